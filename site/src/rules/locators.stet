@@ -1,0 +1,149 @@
+// Reads and writes locators, which are an index's page numbers: "xii", "45f", "*88*" or "123–25".
+import ./pages { Marking, PageNumber, Pages, Range }
+import ./roman
+
+// How much of the second number of a range is printed.
+pub table Elision | label: Str {
+  full            | "In full (123–125)"
+  chicago         | "Chicago (123–25)"
+  shortest        | "Shortest (123–5)"
+}
+
+const openings: List<Text> = [
+  "**", "*", "_", "[", "plate ", "plates ", "pl. ", "figure ", "fig. ", "map ", "table ",
+]
+
+const usual_marks: List<Text> = [
+  "b", "c", "f", "ff", "fig", "figure", "i", "ill", "illus", "m", "map", "n", "nn", "p", "passim",
+  "ph", "photo", "pl", "plate", "t", "tab", "table",
+]
+
+// These make a word of a number, as in "8th", "1850s" and "3D".
+const word_endings: List<Text> = ["st", "nd", "rd", "th", "s", "d", "bc", "ad", "ce"]
+
+const dashes: List<Text> = ["--", "-", "–", "—", "−", "‑", "‒"]
+const digits = ascii_set("0123456789")
+const roman_letters = ascii_set("ivxlc")
+const letters = ascii_set_where(c => c is 'a'..='z' | 'A'..='Z')
+const decoration = ascii_set("*_[]() .")
+
+pub data NotAPage { text: Text }
+
+// Reads a list such as "12, 14–16 , 20f", or fails with the first piece that isn't a locator.
+pub fn parse_pages(text: Str) -> Pages {
+  var ranges = List<Range>()
+  for piece in text.split_in(ascii_set(",;")) {
+    if piece.is_blank() { continue }
+    ranges.push(parse_range(piece) else fail NotAPage { text: piece.trim() })
+  }
+
+  Pages.of(ranges)
+}
+
+// A slip such as "4o" or "45–12" is read as a page with an odd mark, so that it isn't lost.
+pub fn parse_range(piece: Str) -> Range? {
+  text = piece.trim()
+  lowered = text.lower_ascii()
+  opening_size = openings.first_where(opening => lowered.starts_with(opening))?.size else 0
+  start = try parse_number(text[opening_size..])
+  (last, after) = parse_end(start) else (start.number, start.rest)
+  marking = Marking { is_roman: start.is_roman, before: text[..opening_size], after }
+  if not could_be_mark(marking) { return none }
+  Range { first: start.number, last, marking }
+}
+
+data Numbered { number: PageNumber, is_roman: Bool, rest: Str }
+
+fn parse_number(text: Str) -> Numbered? {
+  digit_count = text.bytes.skip(0, digits)
+  if digit_count > 0 {
+    if text.starts_with("0") { return none }
+    number = try PageNumber.of(try text[..digit_count].to_int())
+    return Numbered { number, is_roman: false, rest: text[digit_count..] }
+  }
+
+  letter_count = text.bytes.skip(0, roman_letters)
+  number = try PageNumber.of(try roman.parse(text[..letter_count]))
+  Numbered { number, is_roman: true, rest: text[letter_count..] }
+}
+
+// Reads the second half of a range, and returns its last page and its mark. The mark may be on both
+// ends, as in "45f–47f".
+fn parse_end(start: Numbered) -> (PageNumber, Str)? {
+  dash = try dashes.first_where(it => start.rest.contains(it))
+  (first_mark, some(tail)) = start.rest.cut_text(dash) else return none
+  end = try if start.is_roman {
+    parse_number(tail.trim())
+  } else {
+    parse_elided(start.number, tail.trim())
+  }
+
+  if end.is_roman != start.is_roman or end.number < start.number { return none }
+  if not first_mark.is_blank() and first_mark != end.rest { return none }
+  (end.number, end.rest)
+}
+
+// The digits that "123–5" leaves out come from its first page.
+fn parse_elided(first: PageNumber, text: Str) -> Numbered? {
+  digit_count = text.bytes.skip(0, digits)
+  if digit_count == 0 { return none }
+  first_digits = "{first}"
+  shared = first_digits[..max(first_digits.size - digit_count, 0)]
+  number = try PageNumber.of(try "{shared}{text[..digit_count]}".to_int())
+  Numbered { number, is_roman: false, rest: text[digit_count..] }
+}
+
+// Tells a locator from words that begin like one, such as "10 Downing Street", "8th" or "lit".
+fn could_be_mark(marking: Marking) -> Bool {
+  if marking.is_roman {
+    is_note = marking.after.starts_with("n") and marking.after.bytes.skip(1, digits) > 1
+    return is_note or (is_usual(marking) and marking.after.bytes.skip(0, letters) == 0)
+  }
+
+  mark = marking.after.trim_chars(decoration).lower_ascii()
+  is_usual(marking) or (mark.bytes.count(c => letters.has(c)) < 3 and not word_endings.has(mark))
+}
+
+// Whether this is a mark that indexes use, with any number of its own, as in "n3" or " (fig. 2.1)".
+pub fn is_usual(marking: Marking) -> Bool {
+  mark = marking.after.trim_chars(decoration).lower_ascii()
+  word_size = mark.bytes.skip(0, letters)
+  mark.is_empty()
+    or (usual_marks.has(mark[..word_size]) and mark[word_size..].bytes.find_in(letters) is none)
+}
+
+pub fn write_pages(pages: Pages, elision: Elision) -> Text {
+  pages.ranges.map(range => write_range(range, elision)).join(", ")
+}
+
+pub fn write_range(range: Range, elision: Elision) -> Text {
+  "{range.marking.before}{write_numbers(range, elision)}{range.marking.after}"
+}
+
+fn write_numbers(range: Range, elision: Elision) -> Text {
+  (first, last) = (range.first, range.last)
+  if range.marking.is_roman {
+    return if first == last {
+      roman.write(first)
+    } else {
+      "{roman.write(first)}–{roman.write(last)}"
+    }
+  }
+
+  if first == last { "{first}" } else { "{first}–{elide(first, last, elision)}" }
+}
+
+fn elide(first: PageNumber, last: PageNumber, elision: Elision) -> Text {
+  (from, to) = ("{first}", "{last}")
+  if from.size != to.size { return to }
+  changed = to.size - from.common_prefix(to).size
+  kept = match elision {
+    :full => to.size
+    :chicago if first % 100 == 0 => to.size
+    :chicago => if first % 100 < 10 { changed } else { max(changed, 2) }
+    // The teens keep both digits, since they're spoken as one word.
+    :shortest => if 10 <= last % 100 <= 19 { max(changed, 2) } else { changed }
+  }
+
+  to.last_bytes(kept)
+}

@@ -1,0 +1,43 @@
+fn tidy(text: Str, elision: Elision = :full) -> Text { write_pages(parse_pages(text), elision) }
+
+test "ranges are read with any dash and any elision" {
+  expect tidy("123-5, 201–09; 98 -- 102, 1496—500") == "98–102, 123–125, 201–209, 1496–1500"
+  expect tidy("12-15, xi-xiv, 14-19, ix,") == "ix, xi–xiv, 12–19"
+}
+
+test "marks are kept as they were typed, and only like joins like" {
+  expect tidy("*12*, 10-14, *12-13*, **40**, 45n3, Plate 2")
+    == "10–14, *12–13*, **40**, 45n3, Plate 2"
+  expect tidy("45f-47f, 47f, 47t, 50 (fig. 2.1), 60nn3-4, xiin2")
+    == "xiin2, 45–47f, 47t, 50 (fig. 2.1), 60nn3-4"
+}
+
+test "a slip is kept, but isn't a usual mark" {
+  slip = each("4o", "45-12", "12 14", "2:145", "45-")
+  expect tidy(slip) == slip
+  expect parse_range(slip) is some(range) and not is_usual(range.marking)
+}
+
+test "words aren't pages" {
+  word =
+    each("8th", "1850s", "10 Downing Street", "lit", "x-ray", "mix", "007", "0", "100000", "44 BC")
+  expect parse_range(word) is none
+}
+
+expect parse_pages("12, twelve") fails NotAPage { text: "twelve" }
+
+test "the examples in the Chicago Manual" {
+  examples =
+    "3–10, 71–72, 96–117, 321–28, 498–532, 808–33, 1087–89, 1100–1113, 1496–500, 12991–3001"
+  expect tidy(examples, elision: :chicago) == examples
+  expect tidy("100-104, 201-208, 1103-1104", elision: :chicago) == "100–104, 201–8, 1103–4"
+}
+
+expect tidy("10-12, 30-31, 114-118, 132-136, 198-210", elision: :shortest)
+  == "10–12, 30–1, 114–18, 132–6, 198–210"
+
+test "a range reads back as it was written" (a: PageNumber, b: PageNumber, elision: Elision) {
+  (before, after) = each(("", ""), ("*", "*"), ("", "f"), ("plate ", ""), ("", "n12"))
+  range = Range { first: min(a, b), last: max(a, b), marking: Marking { before, after } }
+  expect parse_range(write_range(range, elision)) == range
+}
