@@ -1,0 +1,91 @@
+// An index is a set of headings, each with its pages and its cross-references.
+import ./heading { Heading }
+import ./pages { Page, Pages }
+
+// A cross-reference is just its target, which may not exist. Whether it's worded "See" or "See
+// also" is decided when it's printed.
+pub data Entry { pages: Pages = Pages(), targets: List<Heading> = [] }
+
+fn Entry.absorb(edit self, other: Entry) {
+  claim every page: Page {
+    @pages.cites(page) == (old @pages.cites(page) or other.pages.cites(page))
+  }
+
+  claim every target: Heading {
+    @targets.has(target) == (old @targets.has(target) or other.targets.has(target))
+  }
+
+  @pages.add_all(other.pages)
+  for target in other.targets {
+    if not @targets.has(target) { @targets.push(target) }
+  }
+}
+
+pub type Index { pub readonly entries: Map<Heading, Entry> }
+  // No subheading is left without the heading above it.
+  claim every heading, _ in @entries {
+    if heading.parent() is some(parent) { @entries.has(parent) }
+  }
+
+pub fn Index.new() -> Index { Index { entries: Map() } }
+
+pub fn Index.has(self, heading: Heading) -> Bool { @entries.has(heading) }
+
+pub spec fn Index.cites_at(self, heading: Heading, page: Page) -> Bool {
+  @entries.get(heading) is some(entry) and entry.pages.cites(page)
+}
+
+pub spec fn Index.cites(self, page: Page) -> Bool {
+  any heading, _ in @entries { @cites_at(heading, page) }
+}
+
+pub spec fn Index.refers(self, heading: Heading, target: Heading) -> Bool {
+  @entries.get(heading) is some(entry) and entry.targets.has(target)
+}
+
+// Adds to what a heading already has. It's created if it's new, and so are the headings above it.
+pub fn Index.file(edit self, heading: Heading, entry: Entry) {
+  claim @has(heading)
+  claim every at: Heading {
+    if old @has(at) { @has(at) }
+  }
+
+  claim every at: Heading {
+    if @has(at) { old @has(at) or heading.is_within(at) }
+  }
+
+  claim every at: Heading {
+    every page: Page {
+      @cites_at(at, page)
+        == (old @cites_at(at, page) or (at == heading and entry.pages.cites(page)))
+    }
+  }
+
+  claim every at: Heading {
+    every target: Heading {
+      @refers(at, target)
+        == (old @refers(at, target) or (at == heading and entry.targets.has(target)))
+    }
+  }
+
+  if heading.parent() is some(parent) and not @has(parent) { @file(parent, Entry {}) }
+  @entries.get_or_insert(heading, Entry {}).absorb(entry)
+}
+
+// Puts an entry in place of what a heading had.
+pub fn Index.replace(edit self, heading: Heading, entry: Entry) {
+  require @has(heading)
+  claim @entries.get(heading) == entry
+  claim every at: Heading { at == heading or @entries.get(at) == old @entries.get(at) }
+
+  @entries[heading] = entry
+}
+
+// Deletes a heading and all that's below it. References to them are left, to be flagged.
+pub fn Index.delete(edit self, heading: Heading) {
+  claim every at: Heading {
+    if at.is_within(heading) { not @has(at) } else { @entries.get(at) == old @entries.get(at) }
+  }
+
+  @entries.retain((other, _) => not other.is_within(heading))
+}
