@@ -31,6 +31,17 @@ pub fn Index.new() -> Index { Index { entries: Map() } }
 
 pub fn Index.has(self, heading: Heading) -> Bool { @entries.has(heading) }
 
+// Every heading that a cross-reference points to.
+pub fn Index.targets(self) -> List<Heading> {
+  claim every _, entry in @entries {
+    every target in entry.targets { result.has(target) }
+  }
+
+  var targets = List<Heading>()
+  for _, entry in @entries { targets.extend(entry.targets) }
+  targets
+}
+
 pub spec fn Index.cites_at(self, heading: Heading, page: Page) -> Bool {
   @entries.get(heading) is some(entry) and entry.pages.cites(page)
 }

@@ -1,0 +1,149 @@
+// Renaming, nesting, promoting, merging and folding all do the same thing: they send each heading
+// to a destination, and combine the entries that arrive at the same one.
+import ./heading { Heading }
+import ./index { Entry, Index }
+import ./pages { Page, Pages }
+
+// A heading that isn't listed stays where it is.
+pub type Move { destinations: Map<Heading, Heading> }
+
+pub fn Move.destination(self, heading: Heading) -> Heading {
+  @destinations.get(heading) else heading
+}
+
+// Sends a heading to another place or name. Its subheadings go with it, and nothing else moves.
+pub fn Move.refile(index: Index, from: Heading, to: Heading) -> Move {
+  claim every heading, _ in index.entries {
+    if heading.is_within(from) {
+      result.destination(heading).names == to.names + heading.names[from.names.size..]
+    } else {
+      result.destination(heading) == heading
+    }
+  }
+
+  // A reference to a subheading that's missing follows too, so that it can still be mended.
+  mentioned = index.entries.keys() + index.targets()
+  var destinations = Map<Heading, Heading>()
+  for heading in mentioned {
+    if heading.is_within(from) {
+      destinations[heading] = Heading { names: to.names + heading.names[from.names.size..] }
+    }
+  }
+
+  Move { destinations }
+}
+
+// Sends each of these subheadings into its parent.
+pub fn Move.fold(subheadings: [Heading]) -> Move {
+  claim every heading: Heading {
+    result.destination(heading)
+      == if subheadings.has(heading) { heading.parent() else heading } else { heading }
+  }
+
+  var destinations = Map<Heading, Heading>()
+  for heading in subheadings { destinations[heading] = heading.parent() else heading }
+  Move { destinations }
+}
+
+// When a heading is combined with one that it refers to, that reference has no more work to do.
+pub fn Move.combines(self, heading: Heading, target: Heading) -> Bool {
+  heading != target and @destination(heading) == @destination(target)
+}
+
+pub fn Move.apply(self, index: Index) -> Index {
+  // Exactly the same pages are cited, with the same marks.
+  claim every page: Page { result.cites(page) == index.cites(page) }
+
+  // Each heading has the pages of the headings that went there, and no others.
+  claim every at: Heading {
+    every page: Page {
+      result.cites_at(at, page) == any source, _ in index.entries {
+        @destination(source) == at and index.cites_at(source, page)
+      }
+    }
+  }
+
+  // A reference follows its target, and if that existed then it still does.
+  claim every source, entry in index.entries {
+    every target in entry.targets {
+      @combines(source, target) or result.refers(@destination(source), @destination(target))
+    }
+  }
+
+  claim every source, _ in index.entries { result.has(@destination(source)) }
+
+  // So a move can't be the cause of a reference that leads nowhere.
+  claim if has_every_target(index) { has_every_target(result) }
+
+  var moved = Index()
+  for heading, entry in index.entries {
+    invariant every at: Heading {
+      every page: Page {
+        moved.cites_at(at, page) == any source, _ in index.entries {
+          not _rest.has(source) and @destination(source) == at and index.cites_at(source, page)
+        }
+      }
+    }
+
+    invariant every source, filed in index.entries {
+      _rest.has(source) or every target in filed.targets {
+        @combines(source, target) or moved.refers(@destination(source), @destination(target))
+      }
+    }
+
+    invariant every source, _ in index.entries {
+      _rest.has(source) or moved.has(@destination(source))
+    }
+
+    invariant if has_every_target(index) {
+      every at: Heading {
+        every target: Heading {
+          if moved.refers(at, target) {
+            any source, _ in index.entries { @destination(source) == target }
+          }
+        }
+      }
+    }
+
+    moved.file(@destination(heading), Entry { ..entry, targets: @redirect(heading, entry.targets) })
+  }
+
+  moved
+}
+
+fn Move.redirect(self, heading: Heading, targets: [Heading]) -> List<Heading> {
+  claim every target in targets {
+    @combines(heading, target) or result.has(@destination(target))
+  }
+
+  claim every found in result {
+    any target in targets { @destination(target) == found }
+  }
+
+  targets.filter(target => not @combines(heading, target)).map(target => @destination(target))
+}
+
+pub spec fn has_every_target(index: Index) -> Bool {
+  every at: Heading {
+    every target: Heading {
+      if index.refers(at, target) { index.has(target) }
+    }
+  }
+}
+
+// Hands some of a heading's pages down to a subheading, which may be new.
+pub fn divide(edit index: Index, heading: Heading, chosen: Pages, name: Str) {
+  require index.has(heading)
+  claim every page: Page { index.cites(page) == (old index).cites(page) }
+  claim every page: Page {
+    if (old index).cites_at(heading, page) {
+      index.cites_at(heading, page) == not chosen.cites(page)
+        and (not chosen.cites(page) or index.cites_at(heading.child(name), page))
+    }
+  }
+
+  entry = copy index.entries[heading]
+  kept = entry.pages.without(chosen)
+  index.replace(heading, Entry { ..entry, pages: kept })
+  index.file(heading.child(name), Entry { pages: entry.pages.without(kept) })
+}
