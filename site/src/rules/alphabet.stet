@@ -1,0 +1,89 @@
+// The two alphabetical orders that indexes use, as the Chicago Manual describes them.
+import text_search
+import unicode
+import ./heading { Heading }
+
+pub table Alphabet | label: Str         | example: Str {
+  word_by_word     | "Word by word"     | "New York comes before Newark."
+  letter_by_letter | "Letter by letter" | "Newark comes before New York."
+}
+
+const small_words: List<Text> = [
+  "a", "an", "and", "as", "at", "by", "for", "from", "in", "of", "on", "the", "to", "versus", "vs",
+  "with",
+]
+
+// A name comes before the same name with a gloss, then with a comma, and then with another word.
+// These marks sort in that order, and before any letter or digit.
+const gloss_mark = "!"
+const comma_mark = "#"
+const space_mark = "$"
+
+const digits = ascii_set("0123456789")
+
+pub fn is_small_word(word: Str) -> Bool { small_words.has(word.lower_ascii()) }
+
+// Returns the headings as they're printed, each followed by its subheadings.
+pub fn Alphabet.sort(self, headings: [Heading]) -> List<Heading> {
+  claim is_permutation(result, headings)
+
+  keys = Map.of(headings, heading => (heading, @path_key(heading)))
+  headings.sorted_by(heading => keys[heading][..])
+}
+
+// Names that tie are told apart by their spelling, or their subheadings would be shuffled together.
+fn Alphabet.path_key(self, heading: Heading) -> List<Text> {
+  var key = List<Text>()
+  for depth, name in heading.names { key.push("{@name_key(name, depth)} {name}") }
+  key
+}
+
+// The letter that a heading is filed under, or "#" for a number or a symbol.
+pub fn initial(heading: Heading) -> Text {
+  key = Alphabet.word_by_word.name_key(heading.names[0], 0)
+  first = key.first_chars(1)
+  if first.char_list().any(c => unicode.is_letter(c)) { unicode.upper(first) } else { "#" }
+}
+
+fn Alphabet.name_key(self, name: Str, depth: Size) -> Text {
+  var key = "", pause = ""
+  for c in pad_numbers(significant_words(name, depth).join(" ")).chars {
+    if c.is_digit() or unicode.is_letter(c) {
+      if not key.is_empty() { key.add(pause) }
+      key.push_char(c)
+      pause = ""
+    } else if c == '(' {
+      pause = gloss_mark
+    } else if c == ',' {
+      pause = comma_mark
+    } else if c == ' ' and pause.is_empty() and self == :word_by_word {
+      pause = space_mark
+    }
+  }
+
+  key
+}
+
+// A subheading isn't filed under "and" or "of". A main heading only loses "The", since "A priori"
+// and "In Memoriam" belong where they're spelled.
+fn significant_words(name: Str, depth: Size) -> List<Text> {
+  words = text_search.fold(name).words().list().map(word => Text(word))
+  start = words.find_where(word => {
+    bare = unicode.trim_where(word, c => unicode.is_punctuation_or_symbol(c) and c != ',')
+    if depth == 0 { bare != "the" } else { not is_small_word(bare) }
+  })
+
+  words[(start else 0)..]
+}
+
+// With this, "Apollo 8" comes before "Apollo 11".
+fn pad_numbers(text: Str) -> Text {
+  var padded = "", rest = text
+  while rest.bytes.find_in(digits) is some(start) {
+    end = rest.bytes.skip(start, digits)
+    padded.add("{rest[..start]}{rest[start..end].pad_start(12, fill: '0')}")
+    rest = rest[end..]
+  }
+
+  padded + rest
+}
