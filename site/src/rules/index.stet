@@ -31,6 +31,16 @@ pub fn Index.new() -> Index { Index { entries: Map() } }
 
 pub fn Index.has(self, heading: Heading) -> Bool { @entries.has(heading) }
 
+// The subheadings of each heading that has any.
+pub fn Index.subheadings(self) -> Map<Heading, List<Heading>> {
+  var below = Map<Heading, List<Heading>>()
+  for heading, _ in @entries {
+    if heading.parent() is some(parent) { below.get_or_insert(parent, []).push(heading) }
+  }
+
+  below
+}
+
 // Every heading that a cross-reference points to.
 pub fn Index.targets(self) -> List<Heading> {
   claim every _, entry in @entries {
