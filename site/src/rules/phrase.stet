@@ -1,0 +1,125 @@
+// Takes one entry's text apart, as in "Smeaton, John, 40–44, *42*. See also Eddystone".
+import ./locators { parse_range }
+import ./pages { Range }
+
+// Some lines can be read in two ways, and only the rest of the index says which is meant.
+pub data Habits {
+  omits_first_comma: Bool = false,  // "apples 12, 14" has two pages, where "Apollo 11, 14" has one.
+  is_long_book: Bool = false,       // "storms, 1703" has a page, and not a year.
+}
+
+// The targets are as they were typed, since the headings that they name may come later.
+pub data Phrase { name: Text, ranges: List<Range> = [], targets: List<Text> = [] }
+
+const see_words: List<Text> = ["see also under ", "see also ", "see under ", "see "]
+const separators = ascii_set(" ,;:(")
+
+pub fn parse_phrase(text: Str, habits: Habits = Habits {}) -> Phrase {
+  (body, reference) = cut_reference(text)
+  (name, ranges) = cut_pages(body, habits)
+  Phrase { name, ranges, targets: parse_targets(reference, name) }
+}
+
+// Splits the text where its cross-reference begins. The second part is empty if it has none.
+pub fn cut_reference(text: Str) -> (Str, Str) {
+  at = find_see(text) else return (text, "")
+  before = text[..at].trim_end()
+  reference = text[at..].trim_end()
+  (
+    without_full_stop(before.trim_end_chars(separators)),
+    if before.ends_with("(") { reference.trim_suffix(".").trim_suffix(")") } else { reference },
+  )
+}
+
+// The word may also be part of a name, as in "Holy See and Italy, 12" or "York, see of".
+fn find_see(text: Str) -> Int? {
+  lowered = text.lower_ascii()
+  var from = 0, unpunctuated: Int? = none
+  while lowered.bytes[from..].find_bytes("see ") is some(offset) {
+    at = from + offset
+    from = at + 1
+    before = text[..at].trim_end()
+    if lowered[at..].starts_with("see of ") { continue }
+    if before.ends_with(".") or before.ends_with("(") { return at }
+    if at == 0 or before.size < at { unpunctuated = at }
+  }
+
+  if unpunctuated is some(at)
+      and not lowered[at..].starts_with("see also ")
+      and ends_in_page(text[at..]) {
+    return none
+  }
+
+  unpunctuated
+}
+
+fn ends_in_page(text: Str) -> Bool { not cut_pages(text, Habits {}).1.is_empty() }
+
+// "See under" points to a subheading that has this entry's own name.
+fn parse_targets(reference: Str, name: Str) -> List<Text> {
+  var targets = List<Text>(), is_under = false
+  for piece in without_full_stop(reference).split(';') {
+    var target = piece.trim()
+    if see_words.first_where(words => target.lower_ascii().starts_with(words)) is some(words) {
+      is_under = words.ends_with("under ")
+      target = target[words.size..].trim()
+    }
+
+    if not target.is_empty() {
+      targets.push(if is_under { "{target}: {name}" } else { target })
+    }
+  }
+
+  targets
+}
+
+// An initial or an abbreviation keeps its own full stop.
+fn without_full_stop(text: Str) -> Str {
+  bare = text.strip_suffix(".") else return text
+  last_word = bare.cut_last(' ').1 else bare
+  is_initial = last_word.size == 1 and last_word[0] is 'A'..='Z'
+  is_short_form = last_word.has('.') or ["Jr", "Sr", "St", "Co", "Inc", "Ltd", "etc"].has(last_word)
+  if is_initial or is_short_form { text } else { bare }
+}
+
+// The pages are taken from the end, since a name may have commas of its own.
+fn cut_pages(text: Str, habits: Habits) -> (Text, List<Range>) {
+  var name = text.trim_end_chars(separators), ranges = List<Range>()
+  while name.cut_last(',') is (before, some(piece)) and parse_locator(piece) is some(range) {
+    if is_year(range, ranges, habits) { break }
+    ranges.insert(0, range)
+    name = before.trim_end_chars(separators)
+  }
+
+  gap = if habits.omits_first_comma { " " } else { "  " }
+  if name.cut_last_text(gap) is (before, some(piece))
+      and parse_locator(piece) is some(range)
+      and not is_year(range, ranges, habits) {
+    ranges.insert(0, range)
+    name = before.trim_end_chars(separators)
+  }
+
+  (tidy_name(name), ranges)
+}
+
+fn parse_locator(piece: Str) -> Range? {
+  parse_range(if piece.ends_with("ff.") { piece } else { piece.trim_suffix(".") })
+}
+
+// In "Great Storm, 1703, 45", the first number is out of order for a page.
+fn is_year(range: Range, following: [Range], habits: Habits) -> Bool {
+  if not 1000 <= range.first <= 2100 { return false }
+  if following.first() is some(next) { next.first < range.first } else { not habits.is_long_book }
+}
+
+pub fn tidy_name(name: Str) -> Text { name.words().list().map(word => Text(word)).join(" ") }
+
+// Whether a name has page numbers in it, as it will if something after them couldn't be read.
+pub fn hides_pages(name: Str) -> Bool {
+  rest = name.cut(',').1 else return false
+  rest.split(',').list().any(piece => {
+    piece.starts_with(" ")
+      and parse_range(piece.trim().cut(' ').0) is some(range)
+      and range.first < 1000
+  })
+}

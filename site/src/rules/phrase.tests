@@ -1,0 +1,54 @@
+import ./locators { write_range }
+
+// Returns "name | pages | targets".
+fn parts(text: Str, habits: Habits = Habits {}) -> Text {
+  phrase = parse_phrase(text, habits: habits)
+  cited = phrase.ranges.map(range => write_range(range, :full)).join(" ")
+  "{phrase.name}|{cited}|{phrase.targets.join("+")}"
+}
+
+test "a name keeps its commas, its numbers and its years" {
+  expect parts("Smeaton, John, xi, 40-4, *42*.") == "Smeaton, John|xi 40–44 *42*|"
+  expect parts("Apollo 11, 14,15") == "Apollo 11|14 15|"
+  expect parts("1914, 23") == "1914|23|"
+  expect parts("Great Storm, 1703, 45") == "Great Storm, 1703|45|"
+  expect parts("World War, 1914-18") == "World War, 1914-18||"
+  expect parts("Army, 8th, 12ff.") == "Army, 8th|12ff.|"
+  expect parts("lamps:") == "lamps||"
+}
+
+test "the rest of the index settles what one line can't" {
+  expect parts("apples 12, 14", habits: Habits { omits_first_comma: true }) == "apples|12 14|"
+  expect parts("apples  12, 14") == "apples|12 14|"
+  expect parts("storms, 1703, 1800", habits: Habits { is_long_book: true }) == "storms|1703 1800|"
+}
+
+test "a reference is found however it's punctuated" {
+  line = each(
+    "oil, 4. See also fuel; lamps: gas.",
+    "oil, 4 (see also fuel; lamps: gas)",
+    "oil, 4; see also fuel; lamps: gas",
+    "oil, 4 see fuel; lamps: gas",
+  )
+  expect parts(line) == "oil|4|fuel+lamps: gas"
+}
+
+test "a name or a target keeps the full stop of an initial" {
+  expect parts("Blair, E. See Orwell, G.") == "Blair, E.||Orwell, G."
+}
+
+expect parts("oil. See under lamps; ships") == "oil||lamps: oil+ships: oil"
+expect parts("gales, see Great Storm, 1703") == "gales||Great Storm, 1703"
+
+test "a bishop's see isn't a reference" {
+  expect parts("Holy See and Italy, 12") == "Holy See and Italy|12|"
+  expect parts("see of York") == "see of York||"
+  expect parts("Holy See see Vatican") == "Holy See||Vatican"
+  expect parts("Tennessee River") == "Tennessee River||"
+}
+
+test "pages that couldn't be read stay in the name, where they can be found" {
+  expect parts("lamps, 12 and elsewhere, 56") == "lamps, 12 and elsewhere|56|"
+  expect hides_pages("lamps, 12 and elsewhere")
+  expect not hides_pages(each("Great Storm, 1703", "prize of £20,500", "Smeaton, John"))
+}
