@@ -1,0 +1,38 @@
+// Finds the heading that a typed cross-reference means.
+import unicode
+import ./heading { Heading }
+
+pub type Directory { by_title: Map<Text, Heading>, by_words: Map<Text, List<Heading>> }
+
+pub fn Directory.new(headings: [Heading]) -> Directory {
+  var by_words = headings.group_by(heading => bare_words(heading.title()))
+  for heading in headings {
+    // A reference may leave out a gloss, as in "See Pharos" for "Pharos (Alexandria)".
+    if heading.name().contains(" (") {
+      by_words.get_or_insert(bare_words(heading.title().cut_last_text(" (").0), []).push(heading)
+    }
+  }
+
+  Directory { by_title: Map.of(headings, heading => (heading.title(), heading)), by_words }
+}
+
+// A target that isn't found is kept as it was typed, to be flagged. There's more than one result if
+// commas were used to separate them.
+pub fn Directory.resolve(self, typed: Str) -> List<Heading> {
+  if @find(typed) is some(heading) { return [heading] }
+  pieces = typed.split(',').list()
+  found = pieces.filter_map(piece => @find(piece.trim()))
+  if found.size == pieces.size { found } else { [Heading.parse(typed)] }
+}
+
+fn Directory.find(self, typed: Str) -> Heading? {
+  if @by_title.get(typed) is some(heading) { return heading }
+  matches = try @by_words.get(bare_words(typed))
+  if matches.size == 1 { matches[0] } else { none }
+}
+
+// Case and punctuation are left out, so that "Lamps, oil" finds "lamps: oil".
+fn bare_words(title: Str) -> Text {
+  words = unicode.split_where(title, c => not unicode.is_letter(c) and not c.is_digit())
+  words.filter(word => not word.is_empty()).map(word => unicode.lower(word)).join(" ")
+}

@@ -1,0 +1,66 @@
+// Reads a pasted index. It never refuses one: what it can't make sense of stays in a heading's
+// name.
+import ./heading { Heading }
+import ./index { Entry, Index }
+import ./links { Directory }
+import ./pages { Pages }
+import ./pasted { Line, entry_lines }
+import ./phrase { Habits, Phrase, parse_phrase }
+
+pub fn parse_index(text: Str) -> Index {
+  placed = place_phrases(entry_lines(text))
+  var index = Index()
+  for (heading, phrase) in placed {
+    index.file(heading, Entry { pages: Pages.of(phrase.ranges) })
+  }
+
+  // A reference can point forward, so these wait until every heading is known.
+  directory = Directory(index.entries.keys())
+  for (heading, phrase) in placed {
+    index.file(heading, Entry {
+      targets: phrase.targets.flat_map(typed => directory.resolve(typed)),
+    })
+  }
+
+  index
+}
+
+// Each line goes under the nearest one above it that's indented less.
+fn place_phrases(lines: [Line]) -> List<(Heading, Phrase)> {
+  habits = find_habits(lines)
+  var placed = List<(Heading, Phrase)>(), above = List<(Int, Heading)>()
+  for line in lines {
+    phrase = parse_phrase(line.text, habits: habits)
+    parent = above.last_where(((indent, _)) => indent < line.indent).map(it => copy it.1)
+    if phrase.name.is_empty() and above.first() is some((_, main)) {
+      placed.push((parent else main, phrase))  // This is a reference on a line of its own.
+      continue
+    }
+
+    heading = Heading.under(parent, if phrase.name.is_empty() { line.text } else { phrase.name })
+    above.retain(((indent, _)) => indent < line.indent)
+    above.push((line.indent, heading))
+    placed.push((heading, phrase))
+  }
+
+  placed
+}
+
+fn find_habits(lines: [Line]) -> Habits {
+  var with_comma = 0, without_comma = 0, is_long_book = false
+  for line in lines {
+    ranges = parse_phrase(line.text).ranges
+    if parse_phrase(line.text, habits: Habits { omits_first_comma: true }).ranges.size
+        > ranges.size {
+      without_comma += 1
+    } else if not ranges.is_empty() {
+      with_comma += 1
+    }
+
+    // A year would come straight after the name, and not after another page.
+    numbers = parse_phrase(line.text, habits: Habits { is_long_book: true }).ranges
+    if numbers.size > 1 and numbers[numbers.size - 1].first >= 1000 { is_long_book = true }
+  }
+
+  Habits { omits_first_comma: without_comma > max(with_comma, 1), is_long_book }
+}

@@ -1,0 +1,55 @@
+import ./helpers { printed }
+
+fn reread(text: Str) -> Text { printed(parse_index(text)) }
+
+test "levels can be shown by spaces, tabs or dashes" {
+  text = each(
+    "lamps\n   oil, 4\n     whale, 5\n   gas, 6\nfog, 1",
+    "\u{feff}lamps,\r\n\toil, 4\r\n\t\twhale, 5\r\n\r\n\tgas, 6\r\nfog,\u{a0}1\r\n",
+    "lamps:\n– oil, 4\n– – whale, 5\n– gas, 6\nfog\t1",
+  )
+  expect reread(text) == "fog, 1|lamps|  gas, 6|  oil, 4|    whale, 5"
+}
+
+test "the title and the dividing letters are dropped, but a heading of one letter isn't" {
+  expect reread("INDEX\nA\nAda, 1\nC\n  pointers, 2") == "Ada, 1|C|  pointers, 2"
+}
+
+test "lines that ran over are joined" {
+  expect reread("fog, 1, 2,\n     3, 10–\n     12. See also\n     haze;\n     mist\nhaze, 5")
+    == "fog, 1, 2, 3, 10–12. See also haze; mist|haze, 5"
+}
+
+test "a reference on its own line belongs to the heading above it" {
+  expect reread("lamps\n  oil, 4\n{each("  ", "")}*See also* fog\nfog, 1")
+    == "fog, 1|lamps. See also fog|  oil, 4"
+}
+
+test "a target is found whatever its case, its punctuation or its gloss" {
+  expect reread("a. See Lamps, oil\nb. See Pharos\nc. See a, b\nlamps\n  oil, 4\nPharos (Egypt), 2")
+    == "a. See lamps: oil|b. See Pharos (Egypt)|c. See a; b|lamps|  oil, 4|Pharos (Egypt), 2"
+}
+
+test "a target that could mean two headings isn't guessed at" {
+  expect reread("a. See Mercury\nMercury (god), 1\nMercury (planet), 2")
+    .starts_with("a. See Mercury|")
+}
+
+test "an index's habits are learned from its lines" {
+  expect reread("apples 12, 14\npears 3") == "apples, 12, 14|pears, 3"
+  expect reread("Apollo 11, 14\nMoon, 3") == "Apollo 11, 14|Moon, 3"
+  expect parse_index("fog, 990, 1002\nstorms, 1703").has(Heading.main("storms"))
+  expect parse_index("fog, 990\nstorms, 1703").has(Heading.main("storms, 1703"))
+}
+
+expect reread("fog, 1-5\nfog, 4-9") == "fog, 1–9"
+expect reread(" \n\n") == ""
+
+test "any text can be read" (picks: List<u8>, noise: Text) {
+  pieces = [
+    "a", "é", ", ", "12", "-", "–", "\n", "  ", ". ", "See ", "also ", "under ", ";", ": ", "(",
+    ")", "*", "iv", "1703",
+  ]
+  text = picks.map(pick => Text(pieces[Int(pick) % pieces.size])).join("")
+  for heading, _ in parse_index("{text}\n{noise}").entries { expect not heading.name().is_empty() }
+}
