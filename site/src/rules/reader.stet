@@ -6,9 +6,10 @@ import ./links { Directory }
 import ./pages { Pages }
 import ./pasted { Line, entry_lines }
 import ./phrase { Habits, Phrase, parse_phrase }
+import ./run_in { unfold }
 
 pub fn parse_index(text: Str) -> Index {
-  placed = place_phrases(entry_lines(text))
+  placed = place_phrases(entry_lines(text).flat_map(unfold))
   var index = Index()
   for (heading, phrase) in placed {
     index.file(heading, Entry { pages: Pages.of(phrase.ranges) })

@@ -42,6 +42,17 @@ test "an index's habits are learned from its lines" {
   expect parse_index("fog, 990\nstorms, 1703").has(Heading.main("storms, 1703"))
 }
 
+test "run-in subheadings are unfolded, each with its own references" {
+  expect reread("lamps, 3: oil, *4* (see also fuel; whales); gas, 6; 8. See also wicks")
+    == "lamps, 3. See also wicks|  gas, 6, 8|  oil, *4*. See also fuel; whales"
+  expect reread("wars, 2; 1914, 30;\n  Crimean, 9") == "wars, 2|  1914, 30|  Crimean, 9"
+}
+
+test "a colon in a title doesn't begin a subheading" {
+  title = each("Star Wars: A New Hope, 4", "*Frankenstein; or, the modern Prometheus*, 9")
+  expect reread(title) == title
+}
+
 expect reread("fog, 1-5\nfog, 4-9") == "fog, 1–9"
 expect reread(" \n\n") == ""
 

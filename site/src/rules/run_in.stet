@@ -1,0 +1,67 @@
+// Some indexes run their subheadings into one paragraph, as in "lamps, 3: gas, 6; oil, 4".
+import ./locators { parse_range }
+import ./pasted { Line }
+import ./phrase { cut_reference }
+
+// This is deeper than any typed indent, so a later line can't land under a run-in subheading.
+const subheading_indent = 1000
+
+// Gives each subheading a line of its own. A reference at the end belongs to the heading.
+pub fn unfold(line: Line) -> List<Line> {
+  masked = mask_asides(line.text)
+  (body, reference) = cut_reference(masked)
+  var lines = List<Line>(), start = 0
+  for end in break_points(body) {
+    piece = line.text[start..end].trim()
+    start = end + 1
+    if edit lines.last() is some(previous) and begins_with_page(piece) {
+      previous.text.add(", {piece}")
+    } else if not piece.is_empty() {
+      lines.push(Line { indent: line.indent + min(lines.size, 1) * subheading_indent, text: piece })
+    }
+  }
+
+  if not reference.is_empty() {
+    edit heading = lines.first() else return [line]
+    heading.text.add(" ({line.text.last_bytes(reference.size)})")
+  }
+
+  lines
+}
+
+// Where each piece ends: at the first colon, at each semicolon, and at the end.
+fn break_points(body: Str) -> List<Int> {
+  var points = List<Int>()
+  if body.cut(';').0.cut_text(": ") is (before, some(after))
+      and (body.has(';') or not is_subtitle(before, after)) {
+    points.push(before.size)
+  }
+
+  for at, byte in body.bytes {
+    if byte == ';' { points.push(at) }
+  }
+
+  points + [body.size]
+}
+
+// "Star Wars: A New Hope" is one name.
+fn is_subtitle(before: Str, after: Str) -> Bool {
+  before.get(0) is some('A'..='Z') and after.get(0) is some('A'..='Z') and not before.has(',')
+}
+
+fn begins_with_page(piece: Str) -> Bool {
+  parse_range(piece.cut(',').0) is some(range) and range.first < 1000
+}
+
+// Hides what's in brackets, quotes or italics, and leaves everything at the same position.
+fn mask_asides(text: Str) -> Text {
+  var masked = Text(text)
+  for (open, close) in [("(", ")"), ("“", "”"), ("\"", "\""), ("*", "*")] {
+    while masked.cut_text(open) is (before, some(rest))
+        and rest.cut_text(close) is (_, some(after)) {
+      masked = "{before}{"_".repeat(text.size - before.size - after.size)}{after}"
+    }
+  }
+
+  masked
+}
