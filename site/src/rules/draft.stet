@@ -1,0 +1,7 @@
+// All of the work on one book's index. Undo goes back to an earlier one of these.
+import ./index { Index }
+import ./reader { parse_index }
+
+pub data Draft { index: Index, pasted: Text }
+
+pub fn Draft.new(pasted: Str) -> Draft { Draft { index: parse_index(pasted), pasted } }
