@@ -40,3 +40,11 @@ body { background: var(--desk) }
 .entry { flex: 1; min-width: 0; font: 1.0625rem/1.35 var(--font-book); white-space: normal; overflow-wrap: anywhere }
 .entry .main { font-weight: 600 }
 .entry .targets { color: var(--primary-text) }
+
+/* Dialogs and notices */
+
+dialog h2 { font: 600 1.375rem var(--font-book); overflow-wrap: anywhere }
+dialog.paste { width: min(62rem, 100vw - 2rem); max-width: none; --code-min-height: min(22rem, 45dvh); --code-max-height: var(--code-min-height) }
+.halves { display: grid; grid-template-columns: repeat(auto-fit, minmax(min(18rem, 100%), 1fr)); gap: 1rem; margin-block: 1rem }
+.preview { max-height: var(--code-max-height); overflow: auto; padding: 0.75rem 1rem; background: var(--paper); border: 1px solid var(--rule) }
+.toasts { --toasts-inset: auto 1rem 1rem auto }

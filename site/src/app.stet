@@ -1,14 +1,25 @@
-import icons { Icon }
-import ./desk
+import widgets/shortcuts { Command, Listener }
+import widgets/toasts { ToastList }
+import widgets/tooltips { Tooltips }
+import ./desk { Direction }
 import ./rules/alphabet { Alphabet }
 import ./rules/style { Style }
+import ./views/masthead { Masthead }
 import ./views/outline_tree { OutlineTree }
 
+const commands = [
+  Command { id: Direction.back, label: "Undo", keys: "mod+z" },
+  Command { id: Direction.forward, label: "Redo", keys: "mod+shift+z" },
+]
+
 view Page() {
-  <div class="desk">
-    <header class="masthead">
-      <h1><Icon name={icons.book_open_text}/>"Back of the Book"</h1>
-    </header>
+  var listener = Listener()
+
+  <div
+    class="desk"
+    on.keydown={if @listener.press(event, commands) is some(direction) { desk.go(direction) }}
+  >
+    <Masthead/>
     <main>
       <section class="paper" aria-label="Index">
         <div class="tools">
@@ -29,5 +40,7 @@ view Page() {
         </footer>
       </section>
     </main>
+    <ToastList/>
+    <Tooltips/>
   </div>
 }

@@ -1,13 +1,19 @@
 // The page's state: the draft, the house style, and what follows from them.
+import extra/undo
+import widgets/toasts
+import ./rules/draft { Draft }
 import ./rules/heading { Heading }
 import ./rules/outline { outline }
 import ./rules/style { Style }
 import ./rules/typeset { count_lines }
 import ./sample { sample }
 
+data Step { draft: Draft, selected: Heading? }
+
 pub var draft = sample()
 pub var style = Style {}
 pub var selected: Heading? = none
+pub var history = undo.History<Step>.new(max_steps: 200)
 
 pub live index = @draft.index
 pub live items = outline(@index, @style)
@@ -16,3 +22,38 @@ pub live line_count = count_lines(@items, @style)
 pub fn select(heading: Heading?) { @selected = heading }
 
 pub fn set_style(chosen: Style) { @style = chosen }
+
+// Every change to the draft comes through here, so that each can be undone.
+pub fn commit(next: Draft, notice: Str) {
+  if next == @draft { return }
+  @history.record(Step { draft: @draft, selected: @selected })
+  @draft = next
+  announce(notice)
+}
+
+// Only the latest notice shows, since its button can only undo the latest change.
+action announce(notice: Text) {
+  restart if running
+
+  if await toasts.show_with_button(notice.replace("*", ""), "Undo that", duration: 6s) {
+    travel(:back)
+  }
+}
+
+pub type Direction = back | forward
+
+pub fn go(direction: Direction) {
+  announce.stop()
+  travel(direction)
+}
+
+fn travel(direction: Direction) {
+  var step = Step { draft: @draft, selected: @selected }
+  match direction {
+    :back => @history.undo(edit step)
+    :forward => @history.redo(edit step)
+  }
+
+  @draft = step.draft
+  select(step.selected)
+}

@@ -1,4 +1,13 @@
-import test_tabs { BrowserTab, css }
+import test_tabs { BrowserTab, css, open_tab, role }
+
+// Opens the page, and pastes in an index that has "|" between its lines.
+pub fn open_with(index: Str) -> BrowserTab {
+  tab = open_tab("/")
+  tab.click(role(:button, "Paste an index"))
+  tab.type("Text of the index", index.replace("|", "\n"))
+  tab.click(css("dialog .primary"))
+  tab
+}
 
 // The outline's rows, as far down as they're drawn.
-pub fn rows(tab: BrowserTab) -> List<Text> { tab.texts(css(".entry")) }
+pub fn rows(tab: BrowserTab) -> List<Text> { tab.texts(css(".entries .entry")) }

@@ -3,9 +3,7 @@ import extra/tree_view
 import extra/viewers/trees
 import ../desk
 import ../rules/heading { Heading }
-import ../rules/locators { write_pages }
-import ../rules/outline { Item }
-import ./words { Words }
+import ./words { EntryWords }
 
 // No name has a line break in it.
 fn id_of(heading: Heading) -> Text { heading.names.join("\n") }
@@ -39,21 +37,4 @@ pub view OutlineTree() {
       </tree_view.TreeRow>
     }
   </tree_view.Rows>
-}
-
-view EntryWords(item: Item) {
-  <span class="entry">
-    <span class="name" class.main={item.heading.depth() == 0}>
-      <Words text={item.heading.name()}/>
-    </span>
-    if not item.pages.is_empty() {
-      <span class="locators">", "<Words text={write_pages(item.pages, desk.style.elision)}/></span>
-    }
-    if not item.targets.is_empty() {
-      "{item.stop()} "<i>{item.see()}</i>" "
-      <span class="targets">
-        <Words text={item.targets.map(target => target.title()).join("; ")}/>
-      </span>
-    }
-  </span>
 }

@@ -1,5 +1,8 @@
 // Draws an index's words, with their italics and bold.
+import ../desk
 import ../rules/emphasis { Span, spans }
+import ../rules/locators { write_pages }
+import ../rules/outline { Item }
 
 pub view Words(text: Str) { <Spans pieces={spans(text)}/> }
 
@@ -11,4 +14,21 @@ pub view Spans(pieces: [Span]) {
       :bold => <b>{span.text}</b>
     }
   }
+}
+
+pub view EntryWords(item: Item) {
+  <span class="entry">
+    <span class="name" class.main={item.heading.depth() == 0}>
+      <Words text={item.heading.name()}/>
+    </span>
+    if not item.pages.is_empty() {
+      <span class="locators">", "<Words text={write_pages(item.pages, desk.style.elision)}/></span>
+    }
+    if not item.targets.is_empty() {
+      "{item.stop()} "<i>{item.see()}</i>" "
+      <span class="targets">
+        <Words text={item.targets.map(target => target.title()).join("; ")}/>
+      </span>
+    }
+  </span>
 }

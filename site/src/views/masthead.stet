@@ -1,0 +1,34 @@
+// The bar along the top, with what applies to the whole index.
+import icons { Icon }
+import ../desk
+import ./paste_dialog { PasteDialog }
+
+pub view Masthead() {
+  var is_pasting = false
+
+  <header class="masthead">
+    <h1><Icon name={icons.book_open_text}/>"Back of the Book"</h1>
+    <button
+      class="ghost icon end"
+      aria-label="Undo"
+      data-tip="Undo"
+      disabled={not desk.history.can_undo()}
+      on.click={desk.go(:back)}
+    >
+      <Icon name={icons.undo_2}/>
+    </button>
+    <button
+      class="ghost icon"
+      aria-label="Redo"
+      data-tip="Redo"
+      disabled={not desk.history.can_redo()}
+      on.click={desk.go(:forward)}
+    >
+      <Icon name={icons.redo_2}/>
+    </button>
+    <button class="primary" on.click={@is_pasting = true}>
+      <Icon name={icons.clipboard_paste}/>"Paste an index"
+    </button>
+    if @is_pasting { <PasteDialog on.close={@is_pasting = false}/> }
+  </header>
+}

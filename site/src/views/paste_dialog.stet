@@ -1,0 +1,80 @@
+// Takes in a new index, and shows how it will be read before it replaces the one on the desk.
+import uploads
+import extra/code_view { CodeField }
+import widgets/dialog { Dialog }
+import ../desk
+import ../rules/draft { Draft }
+import ../rules/outline { outline }
+import ../sample { sample_text }
+import ./words { EntryWords }
+
+const preview_size = 200
+
+const example = """
+  lamps, 68-80, *72*. See also fuel
+    oil for, 75-7, 76f
+    wicks, 74
+  lanterns. See lamps
+  """
+
+pub view PasteDialog(on.close) {
+  var text = ""
+  var is_unreadable = false
+  live draft = Draft(@text)
+  live items = outline(@draft.index, desk.style)
+  live size = @items.size.with_noun("entry", "entries")
+
+  action open_file(file: File) {
+    restart if running
+
+    contents = await Files.read_text(file)
+    @is_unreadable = contents is none
+    @text = contents else @text
+  }
+
+  fn begin() {
+    desk.commit(@draft, "Read {@size}.")
+    desk.select(none)
+    on.close()
+  }
+
+  <Dialog aria-label="Paste an index" class="paste" on.close={on.close()}>
+    <h2>"Paste an index"</h2>
+    <p class="muted">
+      "Subheadings can be indented, dashed or run in. Mark illustrations as you like: *45* for italics, 45f, 45t or plate 3."
+    </p>
+    <div class="halves">
+      <CodeField aria-label="Text of the index" value={edit @text} placeholder={example} autofocus/>
+      <section class="preview" aria-label="How it reads" tabindex="0">
+        for item in @items.first_items(preview_size) {
+          <p style.padding-left="{item.heading.depth()}em"><EntryWords item={item}/></p>
+        }
+        if @items.is_empty() {
+          <p class="muted">"Your index will show here, as it has been read."</p>
+        }
+        if @items.size > preview_size {
+          <p class="muted">"… and {@items.size - preview_size} more"</p>
+        }
+      </section>
+    </div>
+    if @is_unreadable {
+      <p role="alert" class="danger">
+        "That file isn't plain UTF-8 text. Open it, copy the index and paste it here."
+      </p>
+    }
+    <footer class="row">
+      <uploads.FileButton
+        accept=".txt,.md,text/plain"
+        multiple={false}
+        on.files={for file in value { open_file(file) }}
+      >
+        "Open a text file"
+      </uploads.FileButton>
+      <button class="ghost" on.click={@text = sample_text}>"Use the sample"</button>
+      <button class="end" on.click={on.close()}>"Cancel"</button>
+      <button class="primary" disabled={@items.is_empty()} on.click={begin()}>
+        "Check {@size}"
+      </button>
+    </footer>
+  </Dialog>
+}

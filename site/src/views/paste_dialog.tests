@@ -1,0 +1,42 @@
+import test_tabs { css, open_tab, role }
+import ../helpers { open_with, rows }
+
+with test_tabs
+
+test "a pasted index is kept in the chosen order" {
+  tab = open_with("Newark, 3|New York, 9-12, 11-14")
+  expect rows(tab) == ["New York, 9–14", "Newark, 3"]
+  expect tab.is_visible("2 entries · 2 lines")
+  tab.click("Letter by letter")
+  expect rows(tab) == ["Newark, 3", "New York, 9–14"]
+}
+
+test "pasting over an index can be undone and redone" {
+  tab = open_with("fog, 1")
+  tab.click("Undo that")
+  expect rows(tab)[0].starts_with("acetylene") and tab.is_disabled("Undo")
+  tab.press("control+shift+z")
+  expect rows(tab) == ["fog, 1"] and tab.is_disabled("Redo")
+}
+
+test "the preview changes nothing, and an empty index can't be checked" {
+  tab = open_with("fog, 1")
+  tab.click("Paste an index")
+  expect tab.is_disabled("Check 0 entries")
+  tab.type("Text of the index", "lamps: oil, 4; gas, 2")
+  expect tab.texts(css(".preview .entry")) == ["lamps", "gas, 2", "oil, 4"]
+  tab.click("Cancel")
+  expect rows(tab) == ["fog, 1"]
+}
+
+test "a text file can be opened, and any other is explained" {
+  tab = open_tab("/")
+  tab.add_file("index.doc", "application/msword", [0xd0, 0xcf, 0xff])
+  tab.add_file("index.txt", "text/plain", "fog, 1".bytes)
+  tab.click("Paste an index")
+  tab.type(css("input[type=file]"), "index.doc")
+  expect tab.has_text(role(:dialog), "isn't plain UTF-8 text")
+  tab.type(css("input[type=file]"), "index.txt")
+  tab.click("Check 1 entry")
+  expect rows(tab) == ["fog, 1"]
+}
