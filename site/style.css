@@ -16,7 +16,7 @@
 body { background: var(--desk) }
 
 .desk { display: grid; grid-template: auto minmax(0, 1fr) / minmax(0, 1fr); height: 100dvh; max-width: 110rem; margin-inline: auto }
-.desk > main { display: grid; gap: 1rem; padding: 0 1rem 1rem }
+.desk > main { display: grid; grid-template: minmax(0, 1fr) / minmax(0, 1fr) 19.5rem; gap: 1rem; padding: 0 1rem 1rem }
 
 .masthead { display: flex; align-items: center; gap: 0.375rem; padding: 0.75rem 1rem }
 .masthead h1 { display: flex; align-items: center; gap: 0.5rem; font: 600 1.5rem var(--font-book); white-space: nowrap }
@@ -41,9 +41,32 @@ body { background: var(--desk) }
 .entry .main { font-weight: 600 }
 .entry .targets { color: var(--primary-text) }
 
+/* The selected entry, on an index card */
+
+.inspector { overflow-y: auto; outline: none }
+.inspector h2 { font: 600 1.1875rem/1.25 var(--font-book); overflow-wrap: anywhere }
+
+.welcome { display: grid; gap: 0.75rem; padding: 0.75rem 0.5rem; color: var(--muted-foreground) }
+.welcome h2 { color: var(--foreground) }
+.welcome ul { display: grid; gap: 0.875rem; margin: 0; padding: 1rem 0 0; border-top: 1px solid var(--rule) }
+.welcome li { display: flex; gap: 0.75rem }
+.welcome svg { flex: none; margin-top: 0.2em; color: var(--primary-text) }
+
+.index-card { background: var(--paper); border: 1px solid var(--rule); border-radius: var(--radius) }
+.index-card > * { padding: 0.75rem 0.875rem }
+.index-card > :nth-child(n + 3) { border-top: 1px solid var(--rule) }
+.index-card > header { display: flex; align-items: center; justify-content: space-between; border-bottom: 3px double var(--red-ink) }
+.entry-form { display: grid; gap: 0.625rem }
+.entry-form input { font: 1rem var(--font-book) }
+.hint { justify-self: start; font-size: 0.8125rem }
+.actions { display: grid; grid-template-columns: 1fr 1fr; gap: 0.375rem }
+.actions button { justify-content: start; padding-inline: 0.5rem; white-space: nowrap }
+
 /* Dialogs and notices */
 
 dialog h2 { font: 600 1.375rem var(--font-book); overflow-wrap: anywhere }
+dialog.titled h2 { margin: 0 2rem 0.75rem 0 }
+dialog .close { position: absolute; inset: 1rem 1rem auto auto; margin: 0 }
 dialog.paste { width: min(62rem, 100vw - 2rem); max-width: none; --code-min-height: min(22rem, 45dvh); --code-max-height: var(--code-min-height) }
 .halves { display: grid; grid-template-columns: repeat(auto-fit, minmax(min(18rem, 100%), 1fr)); gap: 1rem; margin-block: 1rem }
 .preview { max-height: var(--code-max-height); overflow: auto; padding: 0.75rem 1rem; background: var(--paper); border: 1px solid var(--rule) }

@@ -1,9 +1,12 @@
+import icons { Icon }
 import widgets/shortcuts { Command, Listener }
 import widgets/toasts { ToastList }
 import widgets/tooltips { Tooltips }
 import ./desk { Direction }
 import ./rules/alphabet { Alphabet }
 import ./rules/style { Style }
+import ./views/add_dialog { AddDialog }
+import ./views/inspector { Inspector }
 import ./views/masthead { Masthead }
 import ./views/outline_tree { OutlineTree }
 
@@ -14,6 +17,7 @@ const commands = [
 
 view Page() {
   var listener = Listener()
+  var is_adding = false
 
   <div
     class="desk"
@@ -33,12 +37,17 @@ view Page() {
               </button>
             }
           </div>
+          <button class="ghost end" on.click={@is_adding = true}>
+            <Icon name={icons.plus}/>"Heading…"
+          </button>
+          if @is_adding { <AddDialog parent={none} on.close={@is_adding = false}/> }
         </div>
         <OutlineTree/>
         <footer>
           "{desk.items.size.with_noun("entry", "entries")} · {desk.line_count.with_noun("line", "lines")}"
         </footer>
       </section>
+      <Inspector/>
     </main>
     <ToastList/>
     <Tooltips/>

@@ -17,6 +17,7 @@ pub var history = undo.History<Step>.new(max_steps: 200)
 
 pub live index = @draft.index
 pub live items = outline(@index, @style)
+pub live current = @items.first_where(item => item.heading == @selected)
 pub live line_count = count_lines(@items, @style)
 
 pub fn select(heading: Heading?) { @selected = heading }

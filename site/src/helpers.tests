@@ -11,3 +11,6 @@ pub fn open_with(index: Str) -> BrowserTab {
 
 // The outline's rows, as far down as they're drawn.
 pub fn rows(tab: BrowserTab) -> List<Text> { tab.texts(css(".entries .entry")) }
+
+// Selects the row that has this whole text.
+pub fn pick(tab: BrowserTab, row: Str) { tab.click(css(".entries .entry", text: row)) }

@@ -123,6 +123,17 @@ fn Move.redirect(self, heading: Heading, targets: [Heading]) -> List<Heading> {
   targets.filter(target => not @combines(heading, target)).map(target => @destination(target))
 }
 
+// The number of cross-references that will read differently after the move.
+pub fn Move.count_redirected(self, index: Index) -> Int {
+  index.entries
+    .map((heading, entry) => {
+      entry.targets.count(
+        target => @destination(target) != target and not @combines(heading, target)
+      )
+    })
+    .sum()
+}
+
 pub spec fn has_every_target(index: Index) -> Bool {
   every at: Heading {
     every target: Heading {

@@ -1,0 +1,54 @@
+// The changes that a checker can make. Each one is a single step for Undo, and says what it did.
+import ./desk
+import ./rules/draft { Draft }
+import ./rules/heading { Heading }
+import ./rules/index { Entry }
+import ./rules/moves { Move }
+import ./rules/pages { Pages }
+
+pub fn add(heading: Heading, pages: Pages) {
+  var next = copy desk.draft
+  next.index.file(heading, Entry { pages })
+  verb = if desk.index.has(heading) { "Added pages to" } else { "Added" }
+  desk.commit(next, "{verb} {quoted(heading)}.")
+  desk.select(heading)
+}
+
+pub fn revise(heading: Heading, renamed: Heading, pages: Pages) {
+  var next = copy desk.draft
+  next.index.replace(heading, Entry { ..next.index.entries[heading], pages })
+  if renamed == heading {
+    return desk.commit(next, "Changed the pages of {quoted(heading)}.")
+  }
+
+  refile(next, heading, renamed, "Renamed {quoted(heading)} to {quoted(renamed)}.")
+}
+
+pub fn delete(heading: Heading) {
+  var next = copy desk.draft
+  next.index.delete(heading)
+  broken = next.index.targets().count(target => target.is_within(heading))
+  warning = if broken == 0 {
+    ""
+  } else {
+    " {broken.with_noun("reference leads", "references lead")} nowhere now."
+  }
+
+  desk.commit(next, "Deleted {quoted(heading)}.{warning}")
+  desk.select(none)
+}
+
+// A heading that lands on another is merged with it, and the notice then says that instead.
+fn refile(draft: Draft, from: Heading, to: Heading, notice: Str) {
+  move = Move.refile(draft.index, from, to)
+  done = if draft.index.has(to) { "Merged {quoted(from)} into {quoted(to)}." } else { notice }
+  desk.commit(draft.after(move), "{done}{followers(draft, move)}")
+  desk.select(to)
+}
+
+fn followers(draft: Draft, move: Move) -> Text {
+  count = move.count_redirected(draft.index)
+  if count == 0 { "" } else { " {count.with_noun("reference", "references")} followed." }
+}
+
+fn quoted(heading: Heading) -> Text { "“{heading.title()}”" }

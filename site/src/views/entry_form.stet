@@ -1,0 +1,57 @@
+// The fields for an entry's name and pages, whether it's new or being revised.
+import ../desk
+import ../rules/heading { Heading }
+import ../rules/locators { parse_pages, write_pages }
+import ../rules/pages { Pages }
+import ../rules/phrase { tidy_name }
+
+pub data Filled { heading: Heading, pages: Pages }
+
+type TypedPages = valid(Pages) | invalid(piece: Text)
+
+fn check_pages(text: Str) -> TypedPages {
+  :valid(parse_pages(text) catch e { return :invalid(e.text) })
+}
+
+pub view EntryForm(parent: Heading?, name: Str, pages: Pages, button: Str, on.save: Filled) {
+  var name_text = Text(name)
+  var pages_text = write_pages(pages, :full)
+  live heading = Heading.under(parent, tidy_name(@name_text))
+  live typed = check_pages(@pages_text)
+  live is_renamed = @heading.name() != name
+  live is_changed = @is_renamed or @typed != :valid(pages)
+
+  fn save() {
+    :valid(cited) = copy @typed else return
+    on.save(Filled { heading: @heading, pages: cited })
+  }
+
+  <form class="entry-form" on.submit={save()}>
+    <label>"Heading" <input value={edit @name_text} autocomplete="off"/></label>
+    if @is_renamed and desk.index.has(@heading) {
+      <p class="hint warning">"That heading is already there, so the two will be merged."</p>
+    }
+    <label>
+      "Pages"
+      <input value={edit @pages_text} autocomplete="off" placeholder="12, 30-34, *31*, 56f"/>
+    </label>
+    match @typed {
+      :invalid(piece) => <p class="hint danger">"“{piece}” isn't a page number."</p>
+      :valid(cited) => if cited.closed_up() != cited {
+        <button
+          type="button"
+          class="link hint"
+          on.click={@pages_text = write_pages(cited.closed_up(), :full)}
+        >
+          "Run consecutive pages together"
+        </button>
+      }
+    }
+    <button
+      class.primary={@is_changed}
+      disabled={not @is_changed or @name_text.is_blank() or @typed is :invalid(_)}
+    >
+      {button}
+    </button>
+  </form>
+}

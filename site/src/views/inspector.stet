@@ -1,0 +1,74 @@
+// The selected entry, and all that can be done to it.
+import icons { Icon }
+import ../desk
+import ../edits
+import ../rules/outline { Item }
+import ./add_dialog { AddDialog }
+import ./entry_form { EntryForm }
+import ./words { Words }
+
+pub view Inspector() {
+  <aside
+    class="inspector"
+    class.idle={desk.current is none}
+    aria-label="Selected entry"
+    tabindex="-1"
+  >
+    if desk.current is some(item) {
+      <EntryCard key={item.heading} item={item}/>
+    } else {
+      <Welcome/>
+    }
+  </aside>
+}
+
+view Welcome() {
+  <div class="welcome">
+    <h2>"Pick an entry"</h2>
+    <p>
+      "Then rename it, nest it, merge it or promote it. You can also drag one entry onto another to nest it there."
+    </p>
+    <ul>
+      <li>
+        <Icon name={icons.arrow_down_a_z}/>
+        "Headings fall into order, and overlapping ranges are joined."
+      </li>
+      <li>
+        <Icon name={icons.image}/>"Merging and folding keep every page and illustration mark."
+      </li>
+      <li><Icon name={icons.signpost}/>"Cross-references follow a heading wherever it goes."</li>
+    </ul>
+  </div>
+}
+
+type Question = add_subheading
+
+view EntryCard(item: Item) {
+  var question: Question? = none
+  live heading = item.heading
+
+  <div class="index-card">
+    <header>
+      <h2><Words text={@heading.title()}/></h2>
+      <button class="ghost icon small" aria-label="Close entry" on.click={desk.select(none)}>
+        <Icon name={icons.x}/>
+      </button>
+    </header>
+    <EntryForm
+      key={item.pages}
+      parent={@heading.parent()}
+      name={@heading.name()}
+      pages={item.pages}
+      button="Save"
+      on.save={edits.revise(@heading, value.heading, value.pages)}
+    />
+    <div class="actions">
+      <button on.click={@question = :add_subheading}><Icon name={icons.plus}/>"Subheading…"</button>
+      <button on.click={edits.delete(@heading)}><Icon name={icons.trash_2}/>"Delete"</button>
+    </div>
+  </div>
+  match @question {
+    some(:add_subheading) => <AddDialog parent={@heading} on.close={@question = none}/>
+    none => {}
+  }
+}
