@@ -67,6 +67,8 @@ body { background: var(--desk) }
 dialog h2 { font: 600 1.375rem var(--font-book); overflow-wrap: anywhere }
 dialog.titled h2 { margin: 0 2rem 0.75rem 0 }
 dialog .close { position: absolute; inset: 1rem 1rem auto auto; margin: 0 }
+.picker { display: grid; gap: 0.625rem }
+.picker [role=listbox] { height: 16rem; overflow-y: auto; font: 1rem var(--font-book) }
 dialog.paste { width: min(62rem, 100vw - 2rem); max-width: none; --code-min-height: min(22rem, 45dvh); --code-max-height: var(--code-min-height) }
 .halves { display: grid; grid-template-columns: repeat(auto-fit, minmax(min(18rem, 100%), 1fr)); gap: 1rem; margin-block: 1rem }
 .preview { max-height: var(--code-max-height); overflow: auto; padding: 0.75rem 1rem; background: var(--paper); border: 1px solid var(--rule) }

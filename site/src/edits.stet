@@ -1,4 +1,5 @@
 // The changes that a checker can make. Each one is a single step for Undo, and says what it did.
+import widgets/toasts
 import ./desk
 import ./rules/draft { Draft }
 import ./rules/heading { Heading }
@@ -22,6 +23,35 @@ pub fn revise(heading: Heading, renamed: Heading, pages: Pages) {
   }
 
   refile(next, heading, renamed, "Renamed {quoted(heading)} to {quoted(renamed)}.")
+}
+
+// With no parent, it becomes a main heading.
+pub fn nest(heading: Heading, parent: Heading?) {
+  to = Heading.under(parent, heading.name())
+  if to == heading {
+    return toasts.show("The alphabet sets the order. Drop an entry onto another to nest it.")
+  }
+
+  place = if parent is some(above) { "under {quoted(above)}" } else { "a main heading" }
+  refile(desk.draft, heading, to, "“{heading.name()}” is now {place}.")
+}
+
+pub fn promote(heading: Heading) {
+  if heading.parent() is some(parent) { nest(heading, parent.parent()) }
+}
+
+// Any subheadings of its own move up to take its place.
+pub fn fold(heading: Heading) {
+  if heading.parent() is some(parent) { merge(heading, parent) }
+}
+
+pub fn merge(heading: Heading, into: Heading, leaves_reference: Bool = false) {
+  move = Move.refile(desk.index, heading, into)
+  var next = desk.draft.after(move)
+  if leaves_reference { next.index.file(heading, Entry { targets: [into] }) }
+  verb = if heading.parent() == into { "Folded" } else { "Merged" }
+  desk.commit(next, "{verb} {quoted(heading)} into {quoted(into)}.{followers(desk.draft, move)}")
+  desk.select(into)
 }
 
 pub fn delete(heading: Heading) {

@@ -14,3 +14,9 @@ pub fn rows(tab: BrowserTab) -> List<Text> { tab.texts(css(".entries .entry")) }
 
 // Selects the row that has this whole text.
 pub fn pick(tab: BrowserTab, row: Str) { tab.click(css(".entries .entry", text: row)) }
+
+// Answers the dialog that asks for a heading.
+pub fn choose(tab: BrowserTab, title: Str) {
+  tab.type("Find a heading", title)
+  tab.press_in("Find a heading", "enter")
+}

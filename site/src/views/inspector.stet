@@ -2,9 +2,11 @@
 import icons { Icon }
 import ../desk
 import ../edits
+import ../rules/heading { Heading }
 import ../rules/outline { Item }
 import ./add_dialog { AddDialog }
 import ./entry_form { EntryForm }
+import ./heading_picker { HeadingPicker, headings_where }
 import ./words { Words }
 
 pub view Inspector() {
@@ -41,7 +43,7 @@ view Welcome() {
   </div>
 }
 
-type Question = add_subheading
+type Question = nest | merge | add_subheading
 
 view EntryCard(item: Item) {
   var question: Question? = none
@@ -63,12 +65,48 @@ view EntryCard(item: Item) {
       on.save={edits.revise(@heading, value.heading, value.pages)}
     />
     <div class="actions">
+      <button on.click={@question = :nest}>
+        <Icon name={icons.corner_down_right}/>"Nest under…"
+      </button>
+      <button on.click={@question = :merge}><Icon name={icons.merge}/>"Merge into…"</button>
+      <button disabled={@heading.depth() == 0} on.click={edits.promote(@heading)}>
+        <Icon name={icons.corner_left_up}/>"Promote"
+      </button>
+      <button disabled={@heading.depth() == 0} on.click={edits.fold(@heading)}>
+        <Icon name={icons.fold_vertical}/>"Fold into parent"
+      </button>
       <button on.click={@question = :add_subheading}><Icon name={icons.plus}/>"Subheading…"</button>
       <button on.click={edits.delete(@heading)}><Icon name={icons.trash_2}/>"Delete"</button>
     </div>
   </div>
   match @question {
+    some(:nest) => <NestDialog heading={@heading} on.close={@question = none}/>
+    some(:merge) => <MergeDialog heading={@heading} on.close={@question = none}/>
     some(:add_subheading) => <AddDialog parent={@heading} on.close={@question = none}/>
     none => {}
   }
+}
+
+view NestDialog(heading: Heading, on.close) {
+  <HeadingPicker
+    title="Nest “{heading.title()}” under…"
+    choices={headings_where(other => not other.is_within(heading) and other != heading.parent())}
+    on.pick={edits.nest(heading, value)}
+    on.close={on.close()}
+  />
+}
+
+view MergeDialog(heading: Heading, on.close) {
+  var leaves_reference = false
+
+  <HeadingPicker
+    title="Merge “{heading.title()}” into…"
+    choices={headings_where(other => not other.is_within(heading))}
+    on.pick={edits.merge(heading, value, leaves_reference: @leaves_reference)}
+    on.close={on.close()}
+  >
+    <label>
+      <input type="checkbox" checked={edit @leaves_reference}/>"Leave a See reference behind"
+    </label>
+  </HeadingPicker>
 }

@@ -1,7 +1,9 @@
 // The index as a tree of entries.
 import extra/tree_view
+import extra/tree_view/movable { Movable }
 import extra/viewers/trees
 import ../desk
+import ../edits
 import ../rules/heading { Heading }
 import ./words { EntryWords }
 
@@ -30,11 +32,15 @@ pub view OutlineTree() {
     on.select: desk.select(heading_of(value)),
   )
 
-  <tree_view.Rows tree={@tree} label="Entries" class="entries">
-    view row(it) {
-      <tree_view.TreeRow tree={@tree} row={it}>
-        if @by_id.get(it.id) is some(item) { <EntryWords item={item}/> }
-      </tree_view.TreeRow>
+  <Movable
+    tree={@tree}
+    label="Entries"
+    class="entries"
+    into_leaves
+    on.move={edits.nest(heading_of(value.id), value.parent.map(id => heading_of(id)))}
+  >
+    view text(row) {
+      if @by_id.get(row.id) is some(item) { <EntryWords item={item}/> }
     }
-  </tree_view.Rows>
+  </Movable>
 }

@@ -1,0 +1,57 @@
+import test_tabs { css, role }
+import ../helpers { choose, open_with, pick, rows }
+
+with test_tabs
+
+test "nesting takes the subheadings and references along, and promoting brings them back" {
+  tab = open_with("fuel. See oil: whale|lamps, 3|oil, 4|  whale, 5f")
+  before = rows(tab)
+  pick(tab, "oil, 4")
+  expect tab.is_disabled("Promote") and tab.is_disabled("Fold into parent")
+  tab.click("Nest under…")
+  expect tab.texts(role(:option)) == ["fuel", "lamps"]
+  choose(tab, "lamps")
+  expect rows(tab) == ["fuel. See lamps: oil: whale", "lamps, 3", "oil, 4", "whale, 5f"]
+  tab.click("Promote")
+  expect rows(tab) == before
+}
+
+test "promoting goes up one level, and joins a heading that's already there" {
+  tab = open_with("lamps|  oil|    whale, 5-8|  whale, 7-9, 7f")
+  pick(tab, "whale, 5–8")
+  tab.click("Promote")
+  expect rows(tab) == ["lamps", "oil", "whale, 5–9, 7f"]
+  expect tab.is_visible("Merged “lamps: oil: whale” into “lamps: whale”.")
+}
+
+test "a merge can leave a reference behind" {
+  tab = open_with("arc lights, 1|lamps, 3-6, 5f|lights, 5-9")
+  pick(tab, "lamps, 3–6, 5f")
+  tab.click("Merge into…")
+  tab.click("Leave a See reference behind")
+  choose(tab, "lights")
+  expect rows(tab) == ["arc lights, 1", "lamps. See lights", "lights, 3–9, 5f"]
+}
+
+test "a merge that's abandoned changes nothing" {
+  tab = open_with("lamps, 3|lights, 5")
+  pick(tab, "lamps, 3")
+  tab.click("Merge into…")
+  choose(tab, "nothing like it")
+  tab.click("Cancel")
+  expect rows(tab) == ["lamps, 3", "lights, 5"]
+}
+
+test "folding by hand sends references on to the parent" {
+  tab = open_with("fuel. See lamps: oil|lamps, 3-4|  oil, 4-6, *5*")
+  pick(tab, "oil, 4–6, 5")
+  tab.click("Fold into parent")
+  expect rows(tab) == ["fuel. See lamps", "lamps, 3–6, 5"]
+  expect tab.texts(css(".locators i")) == ["5"]
+}
+
+test "dragging one entry onto another nests it" {
+  tab = open_with("fuel. See oil|lamps, 3|oil, 4")
+  tab.drag(css(".entry", text: "oil, 4"), css(".entry", text: "lamps, 3"))
+  expect rows(tab)[0] == "fuel. See lamps: oil"
+}
