@@ -62,6 +62,14 @@ body { background: var(--desk) }
 .actions { display: grid; grid-template-columns: 1fr 1fr; gap: 0.375rem }
 .actions button { justify-content: start; padding-inline: 0.5rem; white-space: nowrap }
 
+h3 { color: var(--muted-foreground); font-size: 0.6875rem; font-weight: 600; letter-spacing: 0.07em; text-transform: uppercase }
+.heading { display: inline; font: 1rem/1.3 var(--font-book); text-align: start; white-space: normal; overflow-wrap: anywhere }
+s.heading { color: var(--red-ink) }
+.references { display: grid }
+.references ul { margin: 0; padding: 0 }
+.references ul:has(li) { margin-bottom: 0.625rem }
+.references li { display: flex; align-items: center; justify-content: space-between; min-height: 1.75rem }
+
 /* Dialogs and notices */
 
 dialog h2 { font: 600 1.375rem var(--font-book); overflow-wrap: anywhere }

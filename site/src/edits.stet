@@ -68,6 +68,18 @@ pub fn delete(heading: Heading) {
   desk.select(none)
 }
 
+pub fn add_reference(source: Heading, target: Heading) {
+  var next = copy desk.draft
+  next.index.file(source, Entry { targets: [target] })
+  desk.commit(next, "{quoted(source)} now refers to {quoted(target)}.")
+}
+
+pub fn remove_reference(source: Heading, target: Heading) {
+  var next = copy desk.draft
+  next.index.remove_target(source, target)
+  desk.commit(next, "{quoted(source)} no longer refers to {quoted(target)}.")
+}
+
 // A heading that lands on another is merged with it, and the notice then says that instead.
 fn refile(draft: Draft, from: Heading, to: Heading, notice: Str) {
   move = Move.refile(draft.index, from, to)

@@ -102,6 +102,12 @@ pub fn Index.replace(edit self, heading: Heading, entry: Entry) {
   @entries[heading] = entry
 }
 
+pub fn Index.remove_target(edit self, heading: Heading, target: Heading) {
+  require @has(heading)
+
+  @entries[heading].targets.retain(other => other != target)
+}
+
 // Deletes a heading and all that's below it. References to them are left, to be flagged.
 pub fn Index.delete(edit self, heading: Heading) {
   claim every at: Heading {

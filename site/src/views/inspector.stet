@@ -7,6 +7,7 @@ import ../rules/outline { Item }
 import ./add_dialog { AddDialog }
 import ./entry_form { EntryForm }
 import ./heading_picker { HeadingPicker, headings_where }
+import ./references { References }
 import ./words { Words }
 
 pub view Inspector() {
@@ -78,6 +79,7 @@ view EntryCard(item: Item) {
       <button on.click={@question = :add_subheading}><Icon name={icons.plus}/>"Subheading…"</button>
       <button on.click={edits.delete(@heading)}><Icon name={icons.trash_2}/>"Delete"</button>
     </div>
+    <References item={item}/>
   </div>
   match @question {
     some(:nest) => <NestDialog heading={@heading} on.close={@question = none}/>

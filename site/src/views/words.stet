@@ -3,6 +3,7 @@ import ../desk
 import ../rules/emphasis { Span, spans }
 import ../rules/locators { write_pages }
 import ../rules/outline { Item }
+import ../rules/heading { Heading }
 
 pub view Words(text: Str) { <Spans pieces={spans(text)}/> }
 
@@ -31,4 +32,15 @@ pub view EntryWords(item: Item) {
       </span>
     }
   </span>
+}
+
+// Goes to a heading, or is struck out if there's no such heading.
+pub view HeadingLink(heading: Heading) {
+  if desk.index.has(heading) {
+    <button class="link heading" on.click={desk.select(heading)}>
+      <Words text={heading.title()}/>
+    </button>
+  } else {
+    <s class="heading"><Words text={heading.title()}/></s>
+  }
 }
