@@ -1,0 +1,75 @@
+// Finds topics that are filed in two places, whose pages ought to agree.
+import text_search
+import unicode
+import ./alphabet { is_small_word }
+import ./heading { Heading }
+import ./pages { Pages }
+import ./survey { Survey }
+
+// One of the two places, and the pages that a reader who looks only there will miss.
+pub data Twin { heading: Heading, lacks: Pages }
+
+pub fn find_mismatches(survey: Survey, headings: [Heading]) -> List<(Twin, Twin)> {
+  filed = headings.filter(heading => not survey.pages_within(heading).is_empty())
+  by_topic = filed.group_by(heading => topic(heading.title()))
+  var pairs = List<(Twin, Twin)>()
+
+  // These have the same words, as "lenses: Fresnel" and "Fresnel lens" do.
+  for _, group in by_topic {
+    for other in group[1..] { pairs.push(compare(survey, group[0], other)) }
+  }
+
+  // These are subheadings that are also main headings, as in "birds: puffins" and "puffins". One
+  // that has a twin above is an aspect of the main heading, and not the whole of it.
+  for _, group in by_topic {
+    [heading] = group else continue
+    if not names_a_topic(heading) { continue }
+    namesakes = by_topic.get(topic(heading.name())) else continue
+    main = namesakes.first_where(it => it.depth() == 0 and not heading.is_within(it)) else continue
+    (narrow, broad) = compare(survey, heading, main)
+
+    // A main heading with subheadings of its own is expected to say more.
+    pairs.push(
+      (if survey.below(main).is_empty() { narrow } else { Twin { heading, lacks: Pages() } }, broad)
+    )
+  }
+
+  pairs.filter(((first, second)) => not first.lacks.is_empty() or not second.lacks.is_empty())
+}
+
+fn compare(survey: Survey, first: Heading, second: Heading) -> (Twin, Twin) {
+  (ours, theirs) = (survey.pages_within(first), survey.pages_within(second))
+  (
+    Twin { heading: first, lacks: theirs.without(ours) },
+    Twin { heading: second, lacks: ours.without(theirs) },
+  )
+}
+
+// A subheading such as "oil for" or "in wartime" only makes sense with its parent.
+fn names_a_topic(heading: Heading) -> Bool {
+  words = heading.name().words().list()
+  heading.depth() > 0 and not [words.first(), words.last()].any(word => is_small_word(word else ""))
+}
+
+// The same for any two titles that differ only in word order, small words, case or plurals.
+fn topic(title: Str) -> Text {
+  words = unicode
+    .split_where(text_search.fold(title), c => not unicode.is_letter(c) and not c.is_digit())
+    .map(word => Text(word))
+
+  // A lone "a" may be an initial, or a vitamin.
+  words
+    .filter(word => word == "a" or not (word.is_empty() or is_small_word(word)))
+    .map(word => stem(word))
+    .sorted()
+    .join(" ")
+}
+
+// This isn't always a word, since it only has to be the same for "lens" and "lenses".
+fn stem(word: Str) -> Text {
+  if word.size <= 3 { return word }
+  if word.strip_suffix("ies") is some(start) { return "{start}y" }
+  hisses = ["se", "xe", "che", "she"].any(end => word.trim_suffix("s").ends_with(end))
+  singular = if hisses { word.trim_suffix("s").trim_suffix("e") } else { word }
+  if singular.size <= 3 { singular } else { singular.trim_suffix("s") }
+}
