@@ -20,7 +20,7 @@ pub live items = outline(@index, @style)
 pub live current = @items.first_where(item => item.heading == @selected)
 pub live line_count = count_lines(@items, @style)
 
-pub fn select(heading: Heading?) { @selected = heading }
+pub fn select(take heading: Heading?) { @selected = heading }
 
 pub fn set_style(chosen: Style) { @style = chosen }
 

@@ -1,0 +1,127 @@
+// The queries that a checker would raise with the indexer.
+import unicode
+import ./heading { Heading }
+import ./locators { is_usual }
+import ./outline { Item }
+import ./pages { Pages }
+import ./phrase { hides_pages }
+import ./style { Style }
+import ./survey { Survey }
+import ./trails { follow }
+import ./twins { Twin, find_mismatches }
+
+pub type Query =
+  | missing(source: Heading, target: Heading)
+  | dead_end(source: Heading, target: Heading)
+  | circle(stops: List<Heading>)
+  | detour(source: Heading, target: Heading, ends: List<Heading>)
+  | filed_twice(first: Twin, second: Twin)
+  | long_string(heading: Heading, count: Int)
+  | odd_pages(heading: Heading, pages: Pages)
+  | pages_in_name(heading: Heading)
+  | empty(heading: Heading)
+
+// These are in the order that they're listed. A fault strands a reader, and the rest only slow one.
+pub table Kind | label: Str      | is_fault: Bool {
+  circle       | "Circular"      | true
+  nowhere      | "Leads nowhere" | true
+  filed_twice  | "Filed twice"   | false
+  long_string  | "Long string"   | false
+  detour       | "Detour"        | false
+  odd_pages    | "Odd pages"     | false
+  empty        | "No pages"      | false
+}
+
+pub fn Query.kind(self) -> Kind {
+  match self {
+    :missing(_, _) | :dead_end(_, _) => :nowhere
+    :circle(_) => :circle
+    :detour(_, _, _) => :detour
+    :filed_twice(_, _) => :filed_twice
+    :long_string(_, _) => :long_string
+    :odd_pages(_, _) | :pages_in_name(_) => :odd_pages
+    :empty(_) => :empty
+  }
+}
+
+// The entries that get a mark in the margin.
+pub fn Query.headings(self) -> List<Heading> {
+  match self {
+    :missing(source, _) | :dead_end(source, _) | :detour(source, _, _) => [source]
+    :circle(stops) => stops
+    :filed_twice(first, second) => [first.heading, second.heading]
+    :long_string(heading, _)
+      | :odd_pages(heading, _)
+      | :pages_in_name(heading)
+      | :empty(heading) => [heading]
+  }
+}
+
+pub fn find_queries(survey: Survey, items: [Item], style: Style) -> List<Query> {
+  mismatches = find_mismatches(survey, items.map(item => item.heading))
+  var queries = Set.of(mismatches.map(((first, second)) => Query.filed_twice(first, second)))
+  for item in items {
+    queries.extend(check_pages(item, style))
+    queries.extend(item.targets.filter_map(target => check_reference(survey, item.heading, target)))
+  }
+
+  queries.into_list().sorted_by(query => Int(query.kind()))
+}
+
+fn check_pages(item: Item, style: Style) -> List<Query> {
+  var queries = List<Query>()
+  count = item.pages.count()
+  if count > style.longest_string { queries.push(:long_string(item.heading, count)) }
+
+  odd = item.pages.ranges.filter(range => not is_usual(range.marking))
+  if not odd.is_empty() { queries.push(:odd_pages(item.heading, Pages.of(odd))) }
+
+  if hides_pages(item.heading.name()) {
+    queries.push(:pages_in_name(item.heading))
+  } else if count == 0 and item.targets.is_empty() and item.subheading_count == 0 {
+    queries.push(:empty(item.heading))
+  }
+
+  queries
+}
+
+fn check_reference(survey: Survey, source: Heading, target: Heading) -> Query? {
+  match follow(survey, source, target) {
+    :sound => none
+    :missing => if is_general(target) { none } else { :missing(source, target) }
+    :dead_end => :dead_end(source, target)
+    :detour(ends) => :detour(source, target, ends)
+    :circle(stops) => :circle(from_first_stop(stops))
+  }
+}
+
+// "See also specific lighthouses" names a kind of heading, and not any one.
+pub fn is_general(target: Heading) -> Bool {
+  title = target.title().replace("*", "").lower_ascii()
+  ["specific ", "individual ", "names of "].any(start => title.starts_with(start))
+}
+
+// A circle is found from each of its stops. Starting them all at the same one makes them equal.
+fn from_first_stop(take stops: List<Heading>) -> List<Heading> {
+  first = stops.find_min_by(stop => stop.title()) else 0
+  stops.rotate_left(first)
+  stops
+}
+
+// Guesses which heading a reference was meant for: one that's spelled nearly the same, or has the
+// same name in another place, or else the parent of a subheading that's missing.
+pub fn guess_target(items: [Item], source: Heading, target: Heading) -> Heading? {
+  (title, name, parent) =
+    (unicode.lower(target.title()), unicode.lower(target.name()), target.parent())
+  others = items.map(item => item.heading).filter(heading => heading != source)
+  others.first_where(it => is_slip(unicode.lower(it.title()), title))
+    else others.first_where(it => unicode.lower(it.name()) == name)
+    else others.first_where(it => it == parent)
+}
+
+// Whether two spellings agree but for a couple of letters in one place.
+fn is_slip(first: Str, second: Str) -> Bool {
+  start = first.common_prefix(second).size
+  shared = start + first[start..].common_suffix(second[start..]).size
+  shared >= 3 and max(first.size, second.size) - shared <= 2
+}

@@ -1,0 +1,39 @@
+import ./outline { outline }
+import ./reader { parse_index }
+
+fn queries(text: Str) -> List<Text> {
+  index = parse_index(text.replace("|", "\n"))
+  find_queries(Survey(index), outline(index, Style {}), Style {}).map(query => {
+    "{query.kind().label}: {query.headings().map(heading => heading.title()).join(", ")}"
+  })
+}
+
+test "a string is long at seven, and a range counts once" {
+  expect queries("a, 1, 3, 5, 7, 9, 20-90, 80-99").is_empty()
+  expect queries("a|  b, 1, 3, 5, 7, 9, 11, 11f") == ["Long string: a: b"]
+}
+
+test "a circle is raised once, and a reference into it leads nowhere" {
+  expect queries("a. See d|b. See d|c. See b|d. See c") == ["Circular: b, d, c", "Leads nowhere: a"]
+}
+
+test "pages that may have been misread are raised" {
+  expect queries("a, 45-12|b, 12 and so on|c|d, 4n2")
+    == ["Odd pages: a", "Odd pages: b, 12 and so on", "No pages: c"]
+}
+
+expect queries("ships, 4. See also *specific ships*").is_empty()
+expect queries("").is_empty()
+
+test "a missing target is guessed only when something is close" {
+  items = outline(parse_index("fog signals, 1\nkeepers\n  pay, 2\nwages, 3"), Style {})
+  (typed, meant) = each(
+    ("Fog singals", "fog signals"),
+    ("pay", "keepers: pay"),
+    ("keepers: uniforms", "keepers"),
+    ("wage", ""),
+    ("tides", ""),
+  )
+  expect (guess_target(items, Heading.main("wages"), Heading.parse(typed))?.title() else "")
+    == meant
+}
