@@ -11,12 +11,14 @@
   --paper: light-dark(#fffdf7, #24211c);
   --rule: light-dark(#ddd5c4, #3c372f);
   --red-ink: light-dark(#b3281e, #ff9488);
+  --ochre: light-dark(#8a5a00, #e8b657);
 }
 
 body { background: var(--desk) }
+h1, h2, h3, p, ul { margin: 0 }
 
 .desk { display: grid; grid-template: auto minmax(0, 1fr) / minmax(0, 1fr); height: 100dvh; max-width: 110rem; margin-inline: auto }
-.desk > main { display: grid; grid-template: minmax(0, 1fr) / minmax(0, 1fr) 19.5rem; gap: 1rem; padding: 0 1rem 1rem }
+.desk > main { display: grid; grid-template: minmax(0, 1fr) / 20.5rem minmax(0, 1fr) 19.5rem; gap: 1rem; padding: 0 1rem 1rem }
 
 .masthead { display: flex; align-items: center; gap: 0.375rem; padding: 0.75rem 1rem }
 .masthead h1 { display: flex; align-items: center; gap: 0.5rem; font: 600 1.5rem var(--font-book); white-space: nowrap }
@@ -41,6 +43,30 @@ body { background: var(--desk) }
 .entry .main { font-weight: 600 }
 .entry .targets { color: var(--primary-text) }
 
+/* Slips in the margin */
+
+.flag, .slip { --ink: var(--ochre) }
+.fault { --ink: var(--red-ink) }
+.flag { flex: none; padding: 0 0.5rem; border-radius: 1rem; background: color-mix(in srgb, var(--ink) 12%, transparent); color: var(--ink); font-size: 0.75rem; line-height: 1.6 }
+
+.margin { display: flex; flex-direction: column; min-height: 0 }
+.slips { display: grid; gap: 0.5rem; outline: none }
+.slip { display: grid; gap: 0.375rem; padding: 0.375rem 0.75rem 0.75rem; background: var(--paper); border: 1px solid var(--rule); border-radius: var(--radius) }
+.slip.current { border-color: var(--ink) }
+.slip > header, .twin { display: flex; align-items: center; justify-content: space-between; gap: 0.5rem }
+.slip > header { margin-bottom: -0.375rem }
+.slip h3 { color: var(--ink) }
+.slip > footer { display: flex; flex-wrap: wrap; gap: 0.25rem }
+.slip > footer > button { height: auto; white-space: normal; text-align: start }
+.slip .locators { font: 1rem var(--font-book) }
+.route { color: var(--ink) }
+
+/* A proofreader cancels a correction with this word and a row of dots. */
+.stet { margin-right: -0.5rem; color: var(--muted-foreground); font: italic 1rem var(--font-book); text-decoration: underline dotted; text-underline-offset: 3px }
+
+.all-clear { display: grid; justify-items: center; gap: 0.5rem; padding: 2rem 1rem; font: 1.125rem var(--font-book); text-align: center }
+.all-clear svg { width: 2rem; height: 2rem; color: var(--success) }
+
 /* The selected entry, on an index card */
 
 .inspector { overflow-y: auto; outline: none }
@@ -64,6 +90,7 @@ body { background: var(--desk) }
 
 h3 { color: var(--muted-foreground); font-size: 0.6875rem; font-weight: 600; letter-spacing: 0.07em; text-transform: uppercase }
 .heading { display: inline; font: 1rem/1.3 var(--font-book); text-align: start; white-space: normal; overflow-wrap: anywhere }
+button.heading:not(:hover) { text-decoration-color: color-mix(in srgb, currentColor 30%, transparent) }
 s.heading { color: var(--red-ink) }
 .references { display: grid }
 .references ul { margin: 0; padding: 0 }

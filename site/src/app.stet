@@ -9,6 +9,7 @@ import ./views/add_dialog { AddDialog }
 import ./views/inspector { Inspector }
 import ./views/masthead { Masthead }
 import ./views/outline_tree { OutlineTree }
+import ./views/query_list { QueryList }
 
 const commands = [
   Command { id: Direction.back, label: "Undo", keys: "mod+z" },
@@ -25,6 +26,7 @@ view Page() {
   >
     <Masthead/>
     <main>
+      <aside class="margin" aria-label="Queries"><QueryList/></aside>
       <section class="paper" aria-label="Index">
         <div class="tools">
           <div class="segmented" role="group" aria-label="Alphabetical order">

@@ -9,5 +9,5 @@ test "the page opens on the sample, with its ranges joined" {
     "acetylene, 171–74, 173f", "Alexandria. See Pharos (Alexandria)", "Argand, Aimé, 71–73, 72",
     "beacons. See seamarks", "Bell Rock, xi, 88–104, 90", "building of, 89–101, 93f",
   ]
-  expect tab.texts(css(".locators i"))[..2] == ["72", "90"]
+  expect tab.texts(css(".entries .locators i"))[..2] == ["72", "90"]
 }

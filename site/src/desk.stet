@@ -4,7 +4,9 @@ import widgets/toasts
 import ./rules/draft { Draft }
 import ./rules/heading { Heading }
 import ./rules/outline { outline }
+import ./rules/queries { find_queries }
 import ./rules/style { Style }
+import ./rules/survey { Survey }
 import ./rules/typeset { count_lines }
 import ./sample { sample }
 
@@ -19,6 +21,10 @@ pub live index = @draft.index
 pub live items = outline(@index, @style)
 pub live current = @items.first_where(item => item.heading == @selected)
 pub live line_count = count_lines(@items, @style)
+
+live all_queries = find_queries(Survey(@index), @items, @style)
+pub live queries = @all_queries.filter(query => not @draft.standing.has(query))
+pub live standing_count = @all_queries.size - @queries.size
 
 pub fn select(take heading: Heading?) { @selected = heading }
 

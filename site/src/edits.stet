@@ -6,6 +6,7 @@ import ./rules/heading { Heading }
 import ./rules/index { Entry }
 import ./rules/moves { Move }
 import ./rules/pages { Pages }
+import ./rules/queries { Query }
 
 pub fn add(heading: Heading, pages: Pages) {
   var next = copy desk.draft
@@ -78,6 +79,24 @@ pub fn remove_reference(source: Heading, target: Heading) {
   var next = copy desk.draft
   next.index.remove_target(source, target)
   desk.commit(next, "{quoted(source)} no longer refers to {quoted(target)}.")
+}
+
+pub fn repoint(source: Heading, target: Heading, better: [Heading]) {
+  var next = copy desk.draft
+  next.index.remove_target(source, target)
+  next.index.file(source, Entry { targets: better })
+  desk.commit(next, "{quoted(source)} now refers to {better.map(quoted).join(" and ")}.")
+  desk.select(source)
+}
+
+pub fn let_stand(query: Query) {
+  var next = copy desk.draft
+  next.standing.add(query)
+  desk.commit(next, "Let it stand.")
+}
+
+pub fn reopen_queries() {
+  desk.commit(Draft { ..desk.draft, standing: Set() }, "Reopened.")
 }
 
 // A heading that lands on another is merged with it, and the notice then says that instead.

@@ -7,7 +7,11 @@ import ./pages { Pages }
 import ./survey { Survey }
 
 // One of the two places, and the pages that a reader who looks only there will miss.
-pub data Twin { heading: Heading, lacks: Pages }
+pub data Twin {
+  heading: Heading,
+  lacks: Pages = Pages(),
+  remedy: Pages = Pages(),  // These are the whole ranges that have them, which join up when added.
+}
 
 pub fn find_mismatches(survey: Survey, headings: [Heading]) -> List<(Twin, Twin)> {
   filed = headings.filter(heading => not survey.pages_within(heading).is_empty())
@@ -29,20 +33,20 @@ pub fn find_mismatches(survey: Survey, headings: [Heading]) -> List<(Twin, Twin)
     (narrow, broad) = compare(survey, heading, main)
 
     // A main heading with subheadings of its own is expected to say more.
-    pairs.push(
-      (if survey.below(main).is_empty() { narrow } else { Twin { heading, lacks: Pages() } }, broad)
-    )
+    pairs.push((if survey.below(main).is_empty() { narrow } else { Twin { heading } }, broad))
   }
 
   pairs.filter(((first, second)) => not first.lacks.is_empty() or not second.lacks.is_empty())
 }
 
 fn compare(survey: Survey, first: Heading, second: Heading) -> (Twin, Twin) {
-  (ours, theirs) = (survey.pages_within(first), survey.pages_within(second))
-  (
-    Twin { heading: first, lacks: theirs.without(ours) },
-    Twin { heading: second, lacks: ours.without(theirs) },
-  )
+  (shortfall(survey, first, second), shortfall(survey, second, first))
+}
+
+fn shortfall(survey: Survey, heading: Heading, other: Heading) -> Twin {
+  (ours, theirs) = (survey.pages_within(heading), survey.pages_within(other))
+  needed = theirs.ranges.filter(range => not Pages.of([range]).without(ours).is_empty())
+  Twin { heading, lacks: theirs.without(ours), remedy: Pages.of(needed) }
 }
 
 // A subheading such as "oil for" or "in wartime" only makes sense with its parent.

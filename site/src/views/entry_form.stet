@@ -33,7 +33,11 @@ pub view EntryForm(parent: Heading?, name: Str, pages: Pages, button: Str, on.sa
     }
     <label>
       "Pages"
-      <input value={edit @pages_text} autocomplete="off" placeholder="12, 30-34, *31*, 56f"/>
+      <input
+        value={edit @pages_text}
+        autocomplete="off"
+        placeholder="such as 12, 30-34, *31*, 56f"
+      />
     </label>
     match @typed {
       :invalid(piece) => <p class="hint danger">"“{piece}” isn't a page number."</p>

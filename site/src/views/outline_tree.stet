@@ -5,6 +5,7 @@ import extra/viewers/trees
 import ../desk
 import ../edits
 import ../rules/heading { Heading }
+import ../rules/queries { Kind, Query }
 import ./words { EntryWords }
 
 // No name has a line break in it.
@@ -14,8 +15,19 @@ fn heading_of(id: Str) -> Heading {
   Heading { names: id.split('\n').list().map(name => Text(name)) }
 }
 
+// The most serious kind of query about each entry, since those are listed first.
+fn flags_by_id(queries: [Query]) -> Map<Text, Kind> {
+  var flags = Map<Text, Kind>()
+  for query in reverse queries {
+    for heading in query.headings() { flags[id_of(heading)] = query.kind() }
+  }
+
+  flags
+}
+
 pub view OutlineTree() {
   live by_id = Map.of(desk.items, item => (id_of(item.heading), item))
+  live flags = flags_by_id(desk.queries)
   live content = trees.from_records(
     desk.items,
     item => trees.Item {
@@ -41,6 +53,9 @@ pub view OutlineTree() {
   >
     view text(row) {
       if @by_id.get(row.id) is some(item) { <EntryWords item={item}/> }
+      if @flags.get(row.id) is some(kind) {
+        <span class="flag" class.fault={kind.is_fault}>{kind.label}</span>
+      }
     }
   </Movable>
 }

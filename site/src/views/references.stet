@@ -14,7 +14,7 @@ pub view References(item: Item) {
   <div class="references">
     if not item.targets.is_empty() { <h3>{item.see()}</h3> }
     <ul class="outgoing">
-      for target in item.targets key target.names {
+      for target in item.targets key target {
         <li>
           <HeadingLink heading={target}/>
           <button

@@ -3,6 +3,7 @@ import ../desk
 import ../rules/emphasis { Span, spans }
 import ../rules/locators { write_pages }
 import ../rules/outline { Item }
+import ../rules/pages { Pages }
 import ../rules/heading { Heading }
 
 pub view Words(text: Str) { <Spans pieces={spans(text)}/> }
@@ -17,14 +18,16 @@ pub view Spans(pieces: [Span]) {
   }
 }
 
+pub view Locators(pages: Pages) {
+  <span class="locators"><Words text={write_pages(pages, desk.style.elision)}/></span>
+}
+
 pub view EntryWords(item: Item) {
   <span class="entry">
     <span class="name" class.main={item.heading.depth() == 0}>
       <Words text={item.heading.name()}/>
     </span>
-    if not item.pages.is_empty() {
-      <span class="locators">", "<Words text={write_pages(item.pages, desk.style.elision)}/></span>
-    }
+    if not item.pages.is_empty() { ", "<Locators pages={item.pages}/> }
     if not item.targets.is_empty() {
       "{item.stop()} "<i>{item.see()}</i>" "
       <span class="targets">

@@ -1,0 +1,62 @@
+import test_tabs { css, open_tab }
+import ../helpers { choose, open_with, rows }
+
+with test_tabs
+
+test "the sample's faults are all raised, and nothing else is" {
+  tab = open_tab("/")
+  expect tab.texts(css(".slip p:not(.muted)")) == [
+    "beacons → seamarks → daymarks → beacons",
+    "buoys sends readers to daymarks, which never gets them to a page.",
+    "foghorns sends readers to fog signal, which isn't in the index.",
+    "wrecks: on Bell Rock lacks 91.",
+    "Bell Rock: wrecks on is its other place.",
+    "Fresnel lens lacks 168.",
+    "lenses: Fresnel is its other place.",
+    "birds: puffins lacks 203.",
+    "puffins lacks 207.",
+    "storms lists 9 places, with nothing to tell them apart.",
+    "illuminants sends readers to oil, which only sends them on.",
+    "tides has no pages, subheadings or references.",
+  ]
+}
+
+test "a circle is flagged at each stop, and can be straightened out" {
+  tab = open_with("fog, 1|haze. See mist|mist. See haze")
+  expect tab.texts(css(".flag")) == ["Circular", "Circular"]
+  tab.click("Repoint…")
+  choose(tab, "fog")
+  expect tab.texts(css(".flag")) == ["Detour"]
+  tab.click("Point to “fog”")
+  expect rows(tab) == ["fog, 1", "haze. See fog", "mist. See fog"]
+  expect tab.is_visible("No queries are left.")
+}
+
+test "removing a dead reference leaves an empty heading to delete" {
+  tab = open_with("fog, 1|haze. See smog")
+  tab.click("Remove")
+  tab.click("Delete the heading")
+  expect rows(tab) == ["fog, 1"]
+}
+
+test "each of two places can be given the pages that it lacks" {
+  tab = open_with("birds|  puffins, 2-5|puffins, 4-7, 6f")
+  tab.click("Add 6–7, 6f to birds: puffins")
+  tab.click("Add 2–3 to puffins")
+  expect rows(tab) == ["birds", "puffins, 2–7, 6f", "puffins, 2–7, 6f"]
+  expect tab.is_visible("No queries are left.")
+}
+
+test "a query can be left to stand, and reopened" {
+  tab = open_with("fog, 45-12")
+  tab.click("stet")
+  expect tab.count(css(".slip, .flag")) == 0
+  tab.click("Reopen 1 that you let stand")
+  expect tab.texts(css(".slip p")) == ["fog cites 45-12, which may be a slip."]
+}
+
+test "a long list of queries comes in batches" {
+  tab = open_with(List.filled_by(30, n => "topic{n}").join("|"))
+  tab.click("Show more (5 to go)")
+  expect tab.count(css(".slip")) == 30
+}
