@@ -27,6 +27,7 @@ h1, h2, h3, p, ul { margin: 0 }
 /* The sheet in the middle */
 
 .paper {
+  container-type: inline-size;
   display: flex;
   flex-direction: column;
   min-width: 0;
@@ -42,6 +43,13 @@ h1, h2, h3, p, ul { margin: 0 }
 .entry { flex: 1; min-width: 0; font: 1.0625rem/1.35 var(--font-book); white-space: normal; overflow-wrap: anywhere }
 .entry .main { font-weight: 600 }
 .entry .targets { color: var(--primary-text) }
+
+.strip, .scale { flex: none; width: clamp(5rem, 22cqw, 16rem); margin-inline: 0.375rem 0.5rem }
+.scale { display: flex; align-self: end; justify-content: space-between; margin-right: 1rem; color: var(--muted-foreground); font-size: 0.6875rem }
+.strip { position: relative; height: 14px; background: linear-gradient(var(--rule), var(--rule)) center / 100% 1px no-repeat }
+.strip span { position: absolute; inset-block: 4px; min-width: 2px; background: var(--primary-text); border-radius: 1px }
+.strip .marked { inset-block: 1px; background: var(--red-ink) }
+@container (width < 30rem) { .strip, .scale { display: none } }
 
 /* Slips in the margin */
 

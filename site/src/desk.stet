@@ -1,6 +1,7 @@
 // The page's state: the draft, the house style, and what follows from them.
 import extra/undo
 import widgets/toasts
+import ./rules/coverage { last_page }
 import ./rules/draft { Draft }
 import ./rules/heading { Heading }
 import ./rules/outline { outline }
@@ -20,6 +21,7 @@ pub var history = undo.History<Step>.new(max_steps: 200)
 pub live index = @draft.index
 pub live items = outline(@index, @style)
 pub live current = @items.first_where(item => item.heading == @selected)
+pub live book_length = last_page(@items)
 pub live line_count = count_lines(@items, @style)
 
 live all_queries = find_queries(Survey(@index), @items, @style)

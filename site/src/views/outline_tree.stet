@@ -5,7 +5,9 @@ import extra/viewers/trees
 import ../desk
 import ../edits
 import ../rules/heading { Heading }
+import ../rules/outline { Item }
 import ../rules/queries { Kind, Query }
+import ./page_strip { PageStrip, StripScale }
 import ./words { EntryWords }
 
 // No name has a line break in it.
@@ -44,6 +46,7 @@ pub view OutlineTree() {
     on.select: desk.select(heading_of(value)),
   )
 
+  <StripScale/>
   <Movable
     tree={@tree}
     label="Entries"
@@ -52,10 +55,15 @@ pub view OutlineTree() {
     on.move={edits.nest(heading_of(value.id), value.parent.map(id => heading_of(id)))}
   >
     view text(row) {
-      if @by_id.get(row.id) is some(item) { <EntryWords item={item}/> }
-      if @flags.get(row.id) is some(kind) {
-        <span class="flag" class.fault={kind.is_fault}>{kind.label}</span>
-      }
+      if @by_id.get(row.id) is some(item) { <EntryRow item={item} flag={@flags.get(row.id)}/> }
     }
   </Movable>
+}
+
+view EntryRow(item: Item, flag: Kind?) {
+  <EntryWords item={item}/>
+  if flag is some(kind) {
+    <span class="flag" class.fault={kind.is_fault}>{kind.label}</span>
+  }
+  <PageStrip pages={item.pages}/>
 }
