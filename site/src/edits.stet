@@ -55,6 +55,13 @@ pub fn merge(heading: Heading, into: Heading, leaves_reference: Bool = false) {
   desk.select(into)
 }
 
+pub fn divide(heading: Heading, chosen: Pages, name: Str) {
+  var next = copy desk.draft
+  moves.divide(edit next.index, heading, chosen, name)
+  desk.commit(next, "Moved pages down to {quoted(heading.child(name))}.")
+  desk.select(heading)
+}
+
 pub fn delete(heading: Heading) {
   var next = copy desk.draft
   next.index.delete(heading)

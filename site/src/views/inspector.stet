@@ -5,6 +5,7 @@ import ../edits
 import ../rules/heading { Heading }
 import ../rules/outline { Item }
 import ./add_dialog { AddDialog }
+import ./divide_dialog { DivideDialog }
 import ./entry_form { EntryForm }
 import ./heading_picker { HeadingPicker, headings_where }
 import ./references { References }
@@ -44,7 +45,7 @@ view Welcome() {
   </div>
 }
 
-type Question = nest | merge | add_subheading
+type Question = nest | merge | divide | add_subheading
 
 view EntryCard(item: Item) {
   var question: Question? = none
@@ -53,6 +54,14 @@ view EntryCard(item: Item) {
   <div class="index-card">
     <header>
       <h2><Words text={@heading.title()}/></h2>
+      <button
+        class="ghost icon small end"
+        aria-label="Delete"
+        data-tip="Delete, with its pages and subheadings"
+        on.click={edits.delete(@heading)}
+      >
+        <Icon name={icons.trash_2}/>
+      </button>
       <button class="ghost icon small" aria-label="Close entry" on.click={desk.select(none)}>
         <Icon name={icons.x}/>
       </button>
@@ -77,13 +86,16 @@ view EntryCard(item: Item) {
         <Icon name={icons.fold_vertical}/>"Fold into parent"
       </button>
       <button on.click={@question = :add_subheading}><Icon name={icons.plus}/>"Subheading…"</button>
-      <button on.click={edits.delete(@heading)}><Icon name={icons.trash_2}/>"Delete"</button>
+      <button disabled={item.pages.is_empty()} on.click={@question = :divide}>
+        <Icon name={icons.split}/>"Divide pages…"
+      </button>
     </div>
     <References item={item}/>
   </div>
   match @question {
     some(:nest) => <NestDialog heading={@heading} on.close={@question = none}/>
     some(:merge) => <MergeDialog heading={@heading} on.close={@question = none}/>
+    some(:divide) => <DivideDialog heading={@heading} on.close={@question = none}/>
     some(:add_subheading) => <AddDialog parent={@heading} on.close={@question = none}/>
     none => {}
   }

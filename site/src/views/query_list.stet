@@ -6,6 +6,7 @@ import ../rules/heading { Heading }
 import ../rules/locators { write_pages }
 import ../rules/queries { Query, guess_target }
 import ../rules/twins { Twin }
+import ./divide_dialog { DivideDialog }
 import ./references { TargetPicker }
 import ./words { HeadingLink, Locators, Words }
 
@@ -85,9 +86,7 @@ view Slip(query: Query) {
           key twin.heading {
         <TwinPages twin={twin}/>
       }
-      :long_string(heading, count) => <p>
-        <HeadingLink heading={heading}/>" lists {count} places, with nothing to tell them apart."
-      </p>
+      :long_string(heading, count) => <LongString heading={heading} count={count}/>
       :odd_pages(heading, pages) => <p>
         <HeadingLink heading={heading}/>" cites "<Locators pages={pages}/>", which may be a slip."
       </p>
@@ -151,6 +150,16 @@ fn closing_reference(route: [Heading]) -> (Heading, Heading)? {
   }
 
   none
+}
+
+view LongString(heading: Heading, count: Int) {
+  var is_dividing = false
+
+  <p><HeadingLink heading={heading}/>" lists {count} places, with nothing to tell them apart."</p>
+  <footer><button class="small" on.click={@is_dividing = true}>"Divide…"</button></footer>
+  if @is_dividing {
+    <DivideDialog heading={heading} on.close={@is_dividing = false}/>
+  }
 }
 
 view TwinPages(twin: Twin) {
