@@ -1,0 +1,109 @@
+// Shortens an index by folding its slightest subheadings into their parents.
+import ./heading { Heading }
+import ./index { Index }
+import ./moves { Move }
+import ./outline { Item }
+import ./pages { Page }
+import ./phrase { hides_pages }
+import ./style { Style }
+import ./typeset { count_lines }
+
+// `parent` is the entry as it would read afterward. Each cut has a parent of its own, and only
+// folds subheadings that have none below them, so the lines saved by several cuts add up.
+pub data Cut { parent: Item, folded: List<Item> = [], lines_saved: Int = 0 }
+
+pub spec fn is_pointed_to(index: Index, heading: Heading) -> Bool {
+  any _, entry in index.entries { entry.targets.has(heading) }
+}
+
+// Returns cuts that save at least `excess` lines, or else all that it can find.
+pub fn propose(
+  index: Index,
+  items: [Item],
+  style: Style,
+  excess: Int,
+  spared: [Heading],
+) -> List<Cut> {
+  claim every cut in result {
+    every item in cut.folded {
+      not is_pointed_to(index, item.heading) and not spared.has(item.heading)
+    }
+  }
+
+  protected = Set.of(index.targets() + spared)
+  candidates = items.filter(item => can_fold(item) and not protected.has(item.heading))
+  cuts = choose(items, candidates.sorted_by(weight), style, excess)
+  items.filter_map(item => cuts.get(item.heading))
+}
+
+// A subheading's own reference would mislead under the broader heading, and any page numbers that
+// are stuck in its name would be lost.
+fn can_fold(item: Item) -> Bool {
+  item.subheading_count == 0 and item.targets.is_empty() and not hides_pages(item.heading.name())
+}
+
+// A subheading that covers fewer pages will be missed less.
+fn weight(item: Item) -> Int { item.pages.ranges.sum(range => range.last - range.first + 1) }
+
+spec fn only_fold(cuts: Map<Heading, Cut>, candidates: [Item]) -> Bool {
+  every _, cut in cuts {
+    every item in cut.folded { candidates.has(item) }
+  }
+}
+
+fn choose(items: [Item], candidates: [Item], style: Style, excess: Int) -> Map<Heading, Cut> {
+  claim only_fold(result, candidates)
+
+  // A fold may save nothing until the next one fills the line that it began. So each parent has a
+  // trial that keeps growing, which is only chosen when it does better than before.
+  var trials = Map.of(items, item => (item.heading, Cut { parent: item }))
+  var chosen = Map<Heading, Cut>(), saved = 0
+  for allows_long_strings in [false, true] {
+    invariant only_fold(trials, candidates) and only_fold(chosen, candidates)
+
+    for candidate in candidates {
+      invariant only_fold(trials, candidates) and only_fold(chosen, candidates)
+
+      if saved >= excess { return chosen }
+      parent = candidate.heading.parent() else continue
+      if trials[parent].folded.any(item => item.heading == candidate.heading) { continue }
+
+      trial = trials[parent].and_fold(candidate, style)
+      if trial.leaves_long_string(style) and not allows_long_strings { continue }
+      gain = trial.lines_saved - (chosen.get(parent)?.lines_saved else 0)
+      if gain > 0 {
+        chosen[parent] = trial
+        saved += gain
+      }
+
+      trials[parent] = trial
+    }
+  }
+
+  chosen
+}
+
+fn Cut.and_fold(self, subheading: Item, style: Style) -> Cut {
+  claim result.folded == @folded + [subheading]
+
+  var parent = Item { ..@parent, subheading_count: @parent.subheading_count - 1 }
+  parent.pages.add_all(subheading.pages)
+  saved = count_lines([@parent, subheading], style) - count_lines([parent], style)
+  Cut { parent, folded: @folded + [subheading], lines_saved: @lines_saved + saved }
+}
+
+pub fn Cut.leaves_long_string(self, style: Style) -> Bool {
+  @parent.pages.count() > style.longest_string
+}
+
+// This is safe even for cuts that were proposed before a reference was added.
+pub fn make_cuts(index: Index, cuts: [Cut]) -> Index {
+  claim every page: Page { result.cites(page) == index.cites(page) }
+  claim every heading, _ in index.entries {
+    if is_pointed_to(index, heading) { result.has(heading) }
+  }
+
+  targets = Set.of(index.targets())
+  folded = cuts.flat_map(cut => cut.folded.map(item => item.heading))
+  Move.fold(folded.filter(heading => not targets.has(heading))).apply(index)
+}

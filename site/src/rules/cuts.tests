@@ -1,0 +1,75 @@
+import ./helpers { printed }
+import ./index { Entry }
+import ./outline { outline }
+import ./pages { Pages, Range }
+import ./reader { parse_index }
+
+const narrow = Style { column_width: 20, longest_string: 5 }
+
+fn proposals(index: Index, excess: Int) -> List<Cut> {
+  propose(index, outline(index, narrow), narrow, excess, [])
+}
+
+fn shortened(text: Str, excess: Int) -> Text {
+  index = parse_index(text.replace("|", "\n"))
+  printed(make_cuts(index, proposals(index, excess)))
+}
+
+test "the slightest subheadings go first, and no more go than have to" {
+  text = "a, 1|  b, 10–19|  c, *4*|  d, 6–7"
+  expect shortened(text, 0) == text
+  expect shortened(text, 1) == "a, 1, *4*|  b, 10–19|  d, 6–7"
+  expect shortened(text, 2) == "a, 1, *4*, 6–7|  b, 10–19"
+}
+
+test "a subheading stays if it's pointed to, is above one that is, or has more than pages to lose" {
+  text = each(
+    "a|  b, 1|z. See a: b",
+    "a|  b, 1|    c, 2|z. See a: b: c",
+    "a|  b, 1. See also z|z, 2",
+    "a|  b, 1 and so on, 2",
+  )
+  expect shortened(text, 9) == text
+}
+
+test "a long string is a last resort" {
+  text = "a, 1, 2, 3, 4, 5|  b, 6|  c, 7|y|  z, 10–19"
+  expect shortened(text, 1) == "a, 1, 2, 3, 4, 5|  b, 6|  c, 7|y, 10–19"
+  expect shortened(text, 2) == "a, 1, 2, 3, 4, 5, 6|  c, 7|y, 10–19"
+}
+
+test "a fold that only makes its parent run over is left out, unless another gains by it" {
+  expect shortened("lighthouse keepers|  pay, 10", 1) == "lighthouse keepers|  pay, 10"
+  expect shortened("lighthouse keepers|  diet, 20|  pay, 10", 1) == "lighthouse keepers, 10, 20"
+}
+
+// With so few names, generated entries often share a parent or point at each other.
+type Name = fog | lighthouses | oil
+data Place { main: Name, sub: Name?, detail: Name? }
+data Filing { place: Place, page: u8, length: u8, target: Place? }
+
+fn Place.heading(self) -> Heading {
+  Heading { names: [some(@main), @sub, @detail].filter_map(name => name.map(it => Text(it.name))) }
+}
+
+test "each cut saves the lines that it says, alone or with the rest" (
+  filings: List<Filing>,
+  excess: u8,
+) {
+  var index = Index()
+  for filing in filings {
+    first = Int(filing.page) + 1
+    pages = Pages.of([Range { first, last: first + filing.length % 4 }])
+    index.file(filing.place.heading(), Entry { pages })
+    if filing.target is some(target) and target.detail is not none {
+      index.file(Heading.main("signpost"), Entry { targets: [target.heading()] })
+    }
+  }
+
+  cuts = proposals(index, excess)
+  for some_cuts in cuts.map(cut => [cut].list()) + [cuts] {
+    after = make_cuts(index, some_cuts)
+    expect count_lines(outline(index, narrow), narrow) - count_lines(outline(after, narrow), narrow)
+      == some_cuts.sum(cut => cut.lines_saved)
+  }
+}
