@@ -40,6 +40,8 @@ h1, h2, h3, p, ul { margin: 0 }
 .tools { display: flex; flex-wrap: wrap; align-items: center; gap: 0.5rem; padding: 0.625rem 1rem }
 
 .entries { flex: 1; min-height: 0 }
+.entries [role=treeitem] { height: auto; min-height: 28px; padding-block: 2px }
+.entries .entry { padding-left: 2rem; text-indent: -2rem }
 .entry { flex: 1; min-width: 0; font: 1.0625rem/1.35 var(--font-book); white-space: normal; overflow-wrap: anywhere }
 .entry .main { font-weight: 600 }
 .entry .targets { color: var(--primary-text) }
@@ -48,16 +50,19 @@ h1, h2, h3, p, ul { margin: 0 }
 .scale { display: flex; align-self: end; justify-content: space-between; margin-right: 1rem; color: var(--muted-foreground); font-size: 0.6875rem }
 .strip { position: relative; height: 14px; background: linear-gradient(var(--rule), var(--rule)) center / 100% 1px no-repeat }
 .strip span { position: absolute; inset-block: 4px; min-width: 2px; background: var(--primary-text); border-radius: 1px }
-.strip .marked { inset-block: 1px; background: var(--red-ink) }
+.strip .marked { inset-block: -1px 12px; min-width: 3px; background: var(--red-ink) }
 @container (width < 30rem) { .strip, .scale { display: none } }
 
 /* Slips in the margin */
 
 .flag, .slip { --ink: var(--ochre) }
 .fault { --ink: var(--red-ink) }
+.cut { --ink: var(--primary-text) }
 .flag { flex: none; padding: 0 0.5rem; border-radius: 1rem; background: color-mix(in srgb, var(--ink) 12%, transparent); color: var(--ink); font-size: 0.75rem; line-height: 1.6 }
 
 .margin { display: flex; flex-direction: column; min-height: 0 }
+.margin > [role=tabpanel] { flex: 1; min-height: 0; overflow-y: auto; padding: 0.625rem 0 0 }
+[role=tablist] { flex: none }
 .slips { display: grid; gap: 0.5rem; outline: none }
 .slip { display: grid; gap: 0.375rem; padding: 0.375rem 0.75rem 0.75rem; background: var(--paper); border: 1px solid var(--rule); border-radius: var(--radius) }
 .slip.current { border-color: var(--ink) }
@@ -71,6 +76,20 @@ h1, h2, h3, p, ul { margin: 0 }
 
 /* A proofreader cancels a correction with this word and a row of dots. */
 .stet { margin-right: -0.5rem; color: var(--muted-foreground); font: italic 1rem var(--font-book); text-decoration: underline dotted; text-underline-offset: 3px }
+
+.gauge { gap: 0.625rem; padding-top: 0.75rem }
+.gauge > header { margin: 0 }
+.gauge strong { display: block; font: 600 2.25rem/1 var(--font-book) }
+.gauge label { width: 6rem }
+.gauge.fault .verdict { color: var(--red-ink) }
+.bar { display: flex; height: 0.5rem; overflow: hidden; background: var(--rule); border-radius: 1rem }
+.bar span { background: var(--primary-text); transition: width 0.3s }
+.bar .over { background: var(--red-ink) }
+.slip.cut { padding-block: 0.5rem }
+.cut ul { padding: 0 0 0 1rem }
+.cut li { display: flex; align-items: center; justify-content: space-between }
+.cut del { font: 1.0625rem var(--font-book); color: var(--muted-foreground); text-decoration-color: var(--red-ink) }
+.note { padding: 0.375rem 0.25rem; color: var(--muted-foreground) }
 
 .all-clear { display: grid; justify-items: center; gap: 0.5rem; padding: 2rem 1rem; font: 1.125rem var(--font-book); text-align: center }
 .all-clear svg { width: 2rem; height: 2rem; color: var(--success) }

@@ -7,9 +7,9 @@ import ./rules/alphabet { Alphabet }
 import ./rules/style { Style }
 import ./views/add_dialog { AddDialog }
 import ./views/inspector { Inspector }
+import ./views/margin { Margin }
 import ./views/masthead { Masthead }
 import ./views/outline_tree { OutlineTree }
-import ./views/query_list { QueryList }
 
 const commands = [
   Command { id: Direction.back, label: "Undo", keys: "mod+z" },
@@ -26,7 +26,7 @@ view Page() {
   >
     <Masthead/>
     <main>
-      <aside class="margin" aria-label="Queries"><QueryList/></aside>
+      <Margin/>
       <section class="paper" aria-label="Index">
         <div class="tools">
           <div class="segmented" role="group" aria-label="Alphabetical order">

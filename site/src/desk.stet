@@ -2,6 +2,7 @@
 import extra/undo
 import widgets/toasts
 import ./rules/coverage { last_page }
+import ./rules/cuts { propose }
 import ./rules/draft { Draft }
 import ./rules/heading { Heading }
 import ./rules/outline { outline }
@@ -11,11 +12,15 @@ import ./rules/survey { Survey }
 import ./rules/typeset { count_lines }
 import ./sample { sample }
 
+// What the margin is showing.
+pub type Concern = queries | length
+
 data Step { draft: Draft, selected: Heading? }
 
 pub var draft = sample()
 pub var style = Style {}
 pub var selected: Heading? = none
+pub var concern = Concern.queries
 pub var history = undo.History<Step>.new(max_steps: 200)
 
 pub live index = @draft.index
@@ -27,6 +32,11 @@ pub live line_count = count_lines(@items, @style)
 live all_queries = find_queries(Survey(@index), @items, @style)
 pub live queries = @all_queries.filter(query => not @draft.standing.has(query))
 pub live standing_count = @all_queries.size - @queries.size
+
+pub live excess = max(@line_count - (@draft.allowance else @line_count), 0)
+pub live cuts = propose(@index, @items, @style, @excess, @draft.spared)
+
+pub fn attend_to(chosen: Concern) { @concern = chosen }
 
 pub fn select(take heading: Heading?) { @selected = heading }
 

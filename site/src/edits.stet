@@ -1,7 +1,8 @@
 // The changes that a checker can make. Each one is a single step for Undo, and says what it did.
 import widgets/toasts
 import ./desk
-import ./rules/draft { Draft }
+import ./rules/cuts { Cut, make_cuts }
+import ./rules/draft { Allowance, Draft }
 import ./rules/heading { Heading }
 import ./rules/index { Entry }
 import ./rules/moves { Move }
@@ -104,6 +105,30 @@ pub fn let_stand(query: Query) {
 
 pub fn reopen_queries() {
   desk.commit(Draft { ..desk.draft, standing: Set() }, "Reopened.")
+}
+
+pub fn allow(allowance: Allowance?) {
+  desk.commit(Draft { ..desk.draft, allowance }, "Changed the lines allowed.")
+}
+
+pub fn cut(chosen: [Cut]) {
+  folded = chosen.sum(it => it.folded.size).with_noun("subheading", "subheadings")
+  saved = chosen.sum(it => it.lines_saved).with_noun("line", "lines")
+  desk.commit(
+    Draft { ..desk.draft, index: make_cuts(desk.index, chosen) },
+    "Folded {folded}, and saved {saved}.",
+  )
+}
+
+pub fn spare(heading: Heading) {
+  desk.commit(
+    Draft { ..desk.draft, spared: desk.draft.spared + [heading] },
+    "Keeping {quoted(heading)}.",
+  )
+}
+
+pub fn spare_none() {
+  desk.commit(Draft { ..desk.draft, spared: [] }, "Those may be proposed again.")
 }
 
 // A heading that lands on another is merged with it, and the notice then says that instead.

@@ -3,4 +3,4 @@ import ./rules/draft { Draft }
 
 pub const sample_text: Str = embed "sample.txt"
 
-pub fn sample() -> Draft { Draft(sample_text) }
+pub fn sample() -> Draft { Draft { ..Draft(sample_text), allowance: 70 } }

@@ -50,8 +50,8 @@ test "folding by hand sends references on to the parent" {
   expect tab.texts(css(".locators i")) == ["5"]
 }
 
-test "dragging one entry onto another nests it" {
-  tab = open_with("fuel. See oil|lamps, 3|oil, 4")
+test "dragging one entry onto another nests it, even below a row that wraps" {
+  tab = open_with("fuel. See oil|{"gas ".repeat(60)}, 1|lamps, 3|mist, 2|oil, 4")
   tab.drag(css(".entry", text: "oil, 4"), css(".entry", text: "lamps, 3"))
   expect rows(tab)[0] == "fuel. See lamps: oil"
 }

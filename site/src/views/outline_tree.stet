@@ -30,6 +30,7 @@ fn flags_by_id(queries: [Query]) -> Map<Text, Kind> {
 pub view OutlineTree() {
   live by_id = Map.of(desk.items, item => (id_of(item.heading), item))
   live flags = flags_by_id(desk.queries)
+  live proposed = Set.of(desk.cuts.flat_map(cut => cut.folded.map(item => id_of(item.heading))))
   live content = trees.from_records(
     desk.items,
     item => trees.Item {
@@ -55,15 +56,20 @@ pub view OutlineTree() {
     on.move={edits.nest(heading_of(value.id), value.parent.map(id => heading_of(id)))}
   >
     view text(row) {
-      if @by_id.get(row.id) is some(item) { <EntryRow item={item} flag={@flags.get(row.id)}/> }
+      if @by_id.get(row.id) is some(item) {
+        <EntryRow item={item} flag={@flags.get(row.id)} is_proposed={@proposed.has(row.id)}/>
+      }
     }
   </Movable>
 }
 
-view EntryRow(item: Item, flag: Kind?) {
+view EntryRow(item: Item, flag: Kind?, is_proposed: Bool) {
   <EntryWords item={item}/>
-  if flag is some(kind) {
-    <span class="flag" class.fault={kind.is_fault}>{kind.label}</span>
+  match desk.concern {
+    :queries => if flag is some(kind) {
+      <span class="flag" class.fault={kind.is_fault}>{kind.label}</span>
+    }
+    :length => if is_proposed { <span class="flag cut">"To fold"</span> }
   }
   <PageStrip pages={item.pages}/>
 }

@@ -23,10 +23,11 @@ test "the sample's faults are all raised, and nothing else is" {
 
 test "a circle is flagged at each stop, and can be straightened out" {
   tab = open_with("fog, 1|haze. See mist|mist. See haze")
-  expect tab.texts(css(".flag")) == ["Circular", "Circular"]
+  expect tab.texts(css(".entries .flag")) == ["Circular", "Circular"]
+  expect tab.texts(css(".margin .flag")) == ["1"]
   tab.click("Repoint…")
   choose(tab, "fog")
-  expect tab.texts(css(".flag")) == ["Detour"]
+  expect tab.texts(css(".entries .flag")) == ["Detour"]
   tab.click("Point to “fog”")
   expect rows(tab) == ["fog, 1", "haze. See fog", "mist. See fog"]
   expect tab.is_visible("No queries are left.")

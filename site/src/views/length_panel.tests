@@ -1,0 +1,59 @@
+import test_tabs { BrowserTab, css }
+import ../helpers { open_with, pick, rows }
+
+with test_tabs
+
+// This has seven lines. "pay" would be the first to go if nothing pointed to it.
+const seven_lines =
+  "fog, 1-4|  bells, 4-5|  guns, 8-9, 8f|keepers|  diet, 20-29|  pay, 30|wages. See keepers: pay"
+
+fn allow(tab: BrowserTab, typed: Str) {
+  tab.click(css(".margin [role=tab]:last-of-type"))
+  tab.type("Lines allowed", typed)
+  tab.press_in("Lines allowed", "enter")
+}
+
+test "the proposed cuts save the lines that they say" {
+  tab = open_with(seven_lines)
+  allow(tab, "5")
+  expect tab.is_visible("It runs 2 lines over.")
+  expect (7.0 * tab.bounding_box(css(".over")).width / tab.bounding_box(css(".bar")).width).round()
+    == 2.0
+  expect tab.texts(css(".cut h3, .cut .entry"))
+    == ["Saves 2 lines", "fog, 1–5, 8–9, 8f", "bells, 4–5", "guns, 8–9, 8f"]
+  expect tab.texts(css(".entries .entry:has(~ .cut)")) == ["bells, 4–5", "guns, 8–9, 8f"]
+  tab.click("Fold all of these, and save 2 lines")
+  expect rows(tab)[..2] == ["fog, 1–5, 8–9, 8f", "keepers"]
+  expect tab.is_visible("It fits, with 0 lines to spare.")
+    and tab.texts(css(".gauge strong")) == ["5"]
+}
+
+test "a heading that's pointed to isn't cut, however long the index runs" {
+  tab = open_with(seven_lines)
+  allow(tab, "1")
+  expect tab.is_visible("It will still be 3 lines over.")
+  expect tab.texts(css(".protected p")) == ["keepers: pay"]
+  tab.click("Fold into keepers")
+  tab.click("Fold into fog")
+  expect rows(tab)[1..] == ["keepers, 20–29", "pay, 30", "wages. See keepers: pay"]
+  expect tab.is_visible("There's no subheading that can safely be folded to save a line.")
+}
+
+test "a subheading that's kept stays kept when it's renamed, and another is proposed" {
+  tab = open_with(seven_lines)
+  allow(tab, "6")
+  tab.click("Keep fog: bells")
+  pick(tab, "bells, 4–5")
+  tab.type("Heading", "gongs")
+  tab.click("Save")
+  expect tab.texts(css("del")) == ["guns, 8–9, 8f"]
+  tab.click("Reconsider 1 that you kept")
+  expect tab.texts(css("del")) == ["gongs, 4–5"]
+}
+
+test "with no allowance, nothing is proposed" {
+  tab = open_with(seven_lines)
+  allow(tab, "5")
+  allow(tab, "")
+  expect tab.count(css(".cut, .verdict")) == 0
+}
