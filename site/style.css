@@ -36,6 +36,8 @@ h1, h2, h3, p, ul { margin: 0 }
   border-radius: 3px;
   box-shadow: 0 0 0 1px var(--rule), 0 6px 20px #0000001a;
 }
+.paper > [role=tablist] { padding-inline: 1rem }
+.paper > [role=tabpanel] { display: flex; flex: 1; flex-direction: column; min-height: 0; padding: 0 }
 .paper > footer { padding: 0.5rem 1rem; border-top: 1px solid var(--rule); color: var(--muted-foreground); font-size: 0.8rem }
 .tools { display: flex; flex-wrap: wrap; align-items: center; gap: 0.5rem; padding: 0.625rem 1rem }
 
@@ -52,6 +54,13 @@ h1, h2, h3, p, ul { margin: 0 }
 .strip span { position: absolute; inset-block: 4px; min-width: 2px; background: var(--primary-text); border-radius: 1px }
 .strip .marked { inset-block: -1px 12px; min-width: 3px; background: var(--red-ink) }
 @container (width < 30rem) { .strip, .scale { display: none } }
+
+.galley, .changes { flex: 1; min-height: 0; overflow: auto; padding: 1rem }
+.column { margin-inline: auto; font: 1.0625rem/22px var(--font-book) }
+.line { display: flex; white-space: pre }
+.line small { flex: none; width: 3rem; padding-right: 1rem; color: var(--muted-foreground); font: 0.6875rem/22px var(--font-sans); text-align: end; user-select: none }
+.overset { background: color-mix(in srgb, var(--red-ink) 7%, transparent); color: var(--red-ink) }
+.first-overset { border-top: 2px dashed }
 
 /* Slips in the margin */
 

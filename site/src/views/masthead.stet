@@ -1,6 +1,7 @@
 // The bar along the top, with what applies to the whole index.
 import icons { Icon }
 import ../desk
+import ./house_style { HouseStyle }
 import ./paste_dialog { PasteDialog }
 
 pub view Masthead() {
@@ -26,6 +27,7 @@ pub view Masthead() {
     >
       <Icon name={icons.redo_2}/>
     </button>
+    <HouseStyle/>
     <button class="primary" on.click={@is_pasting = true}>
       <Icon name={icons.clipboard_paste}/>"Paste an index"
     </button>

@@ -1,0 +1,22 @@
+// The index as it would be printed. These are the very lines that are counted.
+import ../desk
+import ../rules/typeset { set_lines }
+import ./words { Spans }
+
+pub view Galley() {
+  live lines = desk.items.flat_map(item => set_lines(item, desk.style))
+  live allowed = desk.draft.allowance else @lines.size
+
+  <div class="galley" tabindex="0" role="group" aria-label="Printed lines">
+    <div class="column" style.width="{F64(desk.style.column_width) * 0.5 + 3.0}em">
+      for at, line in @lines key at row_height 22 {
+        <p class="line" class.overset={at >= @allowed} class.first-overset={at == @allowed}>
+          <small>
+            if at == 0 or (at + 1) % 5 == 0 { "{at + 1}" }
+          </small>
+          <span style.padding-left="{F64(line.indent) * 0.5}em"><Spans pieces={line.spans}/></span>
+        </p>
+      }
+    </div>
+  </div>
+}

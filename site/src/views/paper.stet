@@ -1,0 +1,59 @@
+// The sheet in the middle of the desk, which shows the index in one of three ways.
+import icons { Icon }
+import widgets/tabs { Panel, Tabs }
+import ../desk
+import ../rules/alphabet { Alphabet }
+import ../rules/style { Style }
+import ./add_dialog { AddDialog }
+import ./changes { Changes }
+import ./galley { Galley }
+import ./outline_tree { OutlineTree }
+
+table Face | label: Str {
+  outline  | "Outline"
+  galley   | "Proof"
+  changes  | "Changes"
+}
+
+pub view Paper() {
+  var face = Face.outline
+
+  <section class="paper" aria-label="Index">
+    <Tabs id="faces" aria-label="Views" items={Face.all} selected={@face} on.select={@face = value}>
+      view label(choice) { "{choice.label}" }
+    </Tabs>
+    <Panel id="faces">
+      match @face {
+        :outline => <Outline/>
+        :galley => <Galley/>
+        :changes => <Changes/>
+      }
+    </Panel>
+    <footer>
+      "{desk.items.size.with_noun("entry", "entries")} · {desk.line_count.with_noun("line", "lines")}"
+    </footer>
+  </section>
+}
+
+view Outline() {
+  var is_adding = false
+
+  <div class="tools">
+    <div class="segmented" role="group" aria-label="Alphabetical order">
+      for alphabet in Alphabet.all {
+        <button
+          aria-pressed={desk.style.alphabet == alphabet}
+          data-tip={alphabet.example}
+          on.click={desk.set_style(Style { ..desk.style, alphabet })}
+        >
+          {alphabet.label}
+        </button>
+      }
+    </div>
+    <button class="ghost end" on.click={@is_adding = true}>
+      <Icon name={icons.plus}/>"Heading…"
+    </button>
+    if @is_adding { <AddDialog parent={none} on.close={@is_adding = false}/> }
+  </div>
+  <OutlineTree/>
+}

@@ -1,0 +1,39 @@
+import test_tabs { css, open_tab }
+import ../helpers { open_with, pick }
+
+with test_tabs
+
+test "the proof marks the lines that don't fit" {
+  tab = open_tab("/")
+  tab.resize(1280, 2000)
+  tab.click("Proof")
+  expect tab.count(css(".line")) == 78 and tab.is_visible("74 entries · 78 lines")
+  expect tab.count(css(".overset")) == 8 and tab.is_visible("8 over")
+}
+
+test "the proof and the queries follow the house style" {
+  tab = open_with("lighthouses, 121-125, 300")
+  tab.click("Proof")
+  expect tab.texts(css(".line span")) == ["lighthouses, 121–25, 300"]
+  tab.click("House style")
+  tab.type("Page ranges", "In full (123–125)")
+  tab.type("Characters in a line", "21")
+  tab.type("Most page numbers in an entry", "1")
+  tab.type("Characters in a line", "2")
+  tab.press("enter")
+  expect tab.texts(css(".line span")) == ["lighthouses, 121–125,", "300"]
+  expect tab.is_visible("1 entry · 2 lines") and tab.is_visible("Long string")
+}
+
+test "the checker's changes are shown apart from the page's own tidying" {
+  tab = open_with("lamps, 1-5, 4-9|fog, 3")
+  pick(tab, "fog, 3")
+  tab.click("Changes")
+  expect tab.is_visible("Nothing has been changed yet.")
+  tab.type("Heading", "haze")
+  tab.click("Save")
+  expect tab.has_text(css(".changes"), "fog, 3") and tab.has_text(css(".changes"), "haze, 3")
+  expect not tab.has_text(css(".changes"), "1-5, 4-9")
+  tab.click("Include what the page sorted, joined and reworded by itself")
+  expect tab.has_text(css(".changes"), "1-5, 4-9")
+}
