@@ -27,12 +27,12 @@ fn flags_by_id(queries: [Query]) -> Map<Text, Kind> {
   flags
 }
 
-pub view OutlineTree() {
-  live by_id = Map.of(desk.items, item => (id_of(item.heading), item))
+pub view OutlineTree(items: [Item]) {
+  live by_id = Map.of(items, item => (id_of(item.heading), item))
   live flags = flags_by_id(desk.queries)
   live proposed = Set.of(desk.cuts.flat_map(cut => cut.folded.map(item => id_of(item.heading))))
   live content = trees.from_records(
-    desk.items,
+    items,
     item => trees.Item {
       id: id_of(item.heading),
       label: item.heading.name().replace("*", ""),

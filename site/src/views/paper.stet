@@ -3,6 +3,7 @@ import icons { Icon }
 import widgets/tabs { Panel, Tabs }
 import ../desk
 import ../rules/alphabet { Alphabet }
+import ../rules/search { search }
 import ../rules/style { Style }
 import ./add_dialog { AddDialog }
 import ./changes { Changes }
@@ -37,8 +38,15 @@ pub view Paper() {
 
 view Outline() {
   var is_adding = false
+  var typed = ""
+  live found = if @typed.is_blank() {
+    desk.items
+  } else {
+    search(desk.items, @typed, desk.selected)
+  }
 
   <div class="tools">
+    <input type="search" aria-label="Search" placeholder="Find a word or page" value={edit @typed}/>
     <div class="segmented" role="group" aria-label="Alphabetical order">
       for alphabet in Alphabet.all {
         <button
@@ -55,5 +63,12 @@ view Outline() {
     </button>
     if @is_adding { <AddDialog parent={none} on.close={@is_adding = false}/> }
   </div>
-  <OutlineTree/>
+  if desk.items.is_empty() {
+    <p class="all-clear">"The index is empty. Paste one in, or add a heading."</p>
+  } else if @found.is_empty() {
+    <p class="all-clear">"No entry matches that."</p>
+  } else {
+    // Starting over opens every branch, so that none can hide a match.
+    <OutlineTree key={@typed} items={@found}/>
+  }
 }

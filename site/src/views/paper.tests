@@ -1,5 +1,5 @@
 import test_tabs { css, open_tab }
-import ../helpers { open_with, pick }
+import ../helpers { open_with, pick, rows }
 
 with test_tabs
 
@@ -36,4 +36,21 @@ test "the checker's changes are shown apart from the page's own tidying" {
   expect not tab.has_text(css(".changes"), "1-5, 4-9")
   tab.click("Include what the page sorted, joined and reworded by itself")
   expect tab.has_text(css(".changes"), "1-5, 4-9")
+}
+
+test "a search finds the entries that cite a page, under their headings" {
+  tab = open_with("fog, 9-14|lamps|  gas, 12f|  oil, xii, 112, plate 12|Zoë, 3")
+  tab.type("Search", "12")
+  expect rows(tab) == ["fog, 9–14", "lamps", "gas, 12f"]
+  tab.type("Search", "zoe")
+  expect rows(tab) == ["Zoë, 3"]
+  tab.type("Search", "wicks")
+  expect tab.is_visible("No entry matches that.")
+}
+
+test "a search doesn't hide the entry that a query leads to" {
+  tab = open_with("fog, 9|tides")
+  tab.type("Search", "fog")
+  tab.click(css(".slip .heading"))
+  expect rows(tab) == ["fog, 9", "tides"]
 }
