@@ -1,6 +1,7 @@
 // The bar along the top, with what applies to the whole index.
 import icons { Icon }
 import ../desk
+import ./export_menu { ExportMenu }
 import ./house_style { HouseStyle }
 import ./paste_dialog { PasteDialog }
 
@@ -28,6 +29,7 @@ pub view Masthead() {
       <Icon name={icons.redo_2}/>
     </button>
     <HouseStyle/>
+    <ExportMenu/>
     <button class="primary" on.click={@is_pasting = true}>
       <Icon name={icons.clipboard_paste}/>"Paste an index"
     </button>
