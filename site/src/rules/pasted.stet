@@ -33,6 +33,11 @@ fn plain_characters(text: Str) -> Text {
     }
   }
 
+  // The italics may run on into a target that's a title.
+  for see in [". *See also ", ". *See ", "(*see also ", "(*see "] {
+    plain = plain.replace(see, "{see.replace("*", "")}*")
+  }
+
   plain.replace("\t", " ".repeat(tab_width))
 }
 

@@ -3,6 +3,7 @@ import uploads
 import extra/code_view { CodeField }
 import widgets/dialog { Dialog }
 import ../desk
+import ../rules/clipboard { with_formatting }
 import ../rules/draft { Draft }
 import ../rules/outline { outline }
 import ../sample { sample_text }
@@ -32,6 +33,16 @@ pub view PasteDialog(on.close) {
     @text = contents else @text
   }
 
+  fn paste(event: TextEvent) {
+    marked = with_formatting(event.text, event.html)
+    if marked == event.text { return }
+    (start, end) = event.selection else return
+    event.prevent_default()
+    before_caret = @text[..start] + marked.replace("\r", "")
+    @text = before_caret + @text[end..]
+    Window.place_caret("pasted", before_caret)
+  }
+
   fn begin() {
     desk.commit(@draft, "Read {@size}.")
     desk.select(none)
@@ -44,7 +55,14 @@ pub view PasteDialog(on.close) {
       "Subheadings can be indented, dashed or run in. Mark illustrations as you like: *45* for italics, 45f, 45t or plate 3."
     </p>
     <div class="halves">
-      <CodeField aria-label="Text of the index" value={edit @text} placeholder={example} autofocus/>
+      <CodeField
+        id="pasted"
+        on.paste={paste(event)}
+        aria-label="Text of the index"
+        value={edit @text}
+        placeholder={example}
+        autofocus
+      />
       <section class="preview" aria-label="How it reads" tabindex="0">
         for item in @items.first_items(preview_size) {
           <p style.padding-left="{item.heading.depth()}em"><EntryWords item={item}/></p>

@@ -40,3 +40,11 @@ test "a text file can be opened, and any other is explained" {
   tab.click("Check 1 entry")
   expect rows(tab) == ["fog, 1"]
 }
+
+test "italics survive a paste from a word processor" {
+  tab = open_tab("/")
+  tab.click("Paste an index")
+  tab.type("Text of the index", "écueil, 2\n")
+  tab.paste("Text of the index", "fog, 1, 4", html: "<p>fog, 1, <i>4</i></p>")
+  expect tab.value("Text of the index") == "écueil, 2\nfog, 1, *4*"
+}

@@ -1,0 +1,105 @@
+// A word processor copies an index twice: as plain text, which has its lines, and as HTML, which
+// has the italics that mark illustrations and the margins that mark subheadings. This combines the
+// two.
+import html { Tag }
+import ./emphasis { Face }
+import ./locators { parse_range }
+
+data Format { face: Face = :plain, indent: Int = 0, is_hidden: Bool = false }
+data Letter { char: Char, format: Format = Format {} }
+
+const points_per_space = 6.0
+const points_per_unit: List<(Text, F64)> = [("pt", 1.0), ("px", 0.75), ("in", 72.0), ("cm", 28.35)]
+
+// If the two copies don't have the same letters, the plain one is used as it is.
+pub fn with_formatting(plain: Str, markup: Str) -> Text {
+  formatted = letters_of(markup)
+  if formatted.map(letter => letter.char) != plain.char_list().filter(is_visible) { return plain }
+
+  var lines = List<Text>(), used = 0
+  for line in plain.split('\n') {
+    count = line.char_list().count(is_visible)
+    lines.push(mark_line(line, formatted[used..used + count]))
+    used += count
+  }
+
+  lines.join("\n")
+}
+
+fn is_visible(c: Char) -> Bool { not c.is_space() and c != '\u{a0}' }
+
+fn letters_of(markup: Str) -> List<Letter> {
+  var letters = List<Letter>(), open = List<(Text, Format)>()
+  for token in html.tokenizer(markup) {
+    format = copy (open.last()?.1 else Format {})
+    match token {
+      :start(tag) => if not html.is_void(tag.name) { open.push((tag.name, format.inside(tag))) }
+      :end(name) => open.truncate(open.find_last_where(it => it.0 == name) else open.size)
+      :text(text) if not format.is_hidden =>
+        letters.append(text.char_list().filter(is_visible).map(char => Letter { char, format }))
+      else => {}
+    }
+  }
+
+  letters
+}
+
+fn Format.inside(self, tag: Tag) -> Format {
+  style = (tag.get("style") else "").replace(" ", "").replace("\n", "").replace("\r", "")
+  is_italic = ["i", "em"].has(tag.name) or style.contains("font-style:italic")
+
+  // Google Docs wraps all that it copies in a <b> that isn't bold.
+  is_bold = (["b", "strong"].has(tag.name) and not style.starts_with("font-weight:normal"))
+    or style.contains("font-weight:700")
+  Format {
+    face: if is_italic { :italic } else if is_bold and @face == :plain { :bold } else { @face },
+    indent: if tag.name == "p" { paragraph_indent(tag, style) } else { @indent },
+    is_hidden: @is_hidden or ["style", "script", "title"].has(tag.name),
+  }
+}
+
+// Returns a number of spaces. Word's own index styles have their level in their name.
+fn paragraph_indent(tag: Tag, style: Str) -> Int {
+  if tag.get("class")?.strip_prefix("MsoIndex")?.to_int() is some(level) and 1 <= level <= 9 {
+    return 2 * (level - 1)
+  }
+
+  ((points(style, "margin-left:") + points(style, "text-indent:")) / points_per_space).round()
+    .to_int_clamped(0, 40)
+}
+
+fn points(style: Str, property: Str) -> F64 {
+  length = (style.cut_text(property).1 else "").cut(';').0
+  (unit, scale) = points_per_unit.first_where(it => length.ends_with(it.0)) else return 0.0
+  (length.trim_suffix(unit).to_float() else 0.0) * scale
+}
+
+fn mark_line(line: Str, visible: [Letter]) -> Text {
+  var faces = List<(Char, Face)>(), seen = 0
+  for c in line.chars {
+    coming = visible.get(seen)?.format.face else :plain
+    if is_visible(c) { seen += 1 }
+
+    // Punctuation is left plain, so that each page number gets its own marks.
+    is_inside = if is_visible(c) {
+      c is not ',' | ';' | '.' | '(' | ')'
+    } else {
+      faces.last()?.1 == coming
+    }
+
+    faces.push((c, if is_inside { coming } else { :plain }))
+  }
+
+  indent = " ".repeat(visible.first()?.format.indent else 0)
+  indent + faces.chunks_by(it => it.1).map(mark_run).join("")
+}
+
+// Bold means something on a page number, and on a heading it's only design.
+fn mark_run(run: [(Char, Face)]) -> Text {
+  text = run.map(it => "{it.0}").join("")
+  match run[0].1 {
+    :italic => "*{text}*"
+    :bold if parse_range(text) is not none => "**{text}**"
+    else => text
+  }
+}

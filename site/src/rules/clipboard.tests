@@ -1,0 +1,19 @@
+import ./helpers { printed }
+import ./reader { parse_index }
+
+test "Word's italics, bold pages and index styles are kept" {
+  plain = "ships, 4, 5, 9. See also Ark Royal\r\nmasts, 6\r\n"
+  markup = `<style>p {}</style><p class=MsoIndex1><b>ships</b>, <b>4</b>, <i>5, 9. See also Ark Royal</i></p>`
+    + `<p class=MsoIndex2>masts,&nbsp;6</p>`
+  expect printed(parse_index(with_formatting(plain, markup)))
+    == "ships, **4**, *5*, *9*. See also *Ark Royal*|  masts, 6"
+}
+
+test "styles and margins count too, and a hanging indent isn't a level" {
+  markup = `<b style="font-weight:normal"><p style="margin-left:.5in;text-indent:-.5in">fog, 1</p>`
+    + `<p style="margin-left: 12pt">bells, <span style="font-style:italic">2</span></p></b>`
+  expect with_formatting("fog, 1\nbells, 2", markup) == "fog, 1\n  bells, *2*"
+}
+
+expect with_formatting("fog, 1", "") == "fog, 1"
+expect with_formatting("fog, 1", "<i>haze, 1</i>") == "fog, 1"
