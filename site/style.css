@@ -39,6 +39,7 @@ h1, h2, h3, p, ul { margin: 0 }
 .paper > [role=tablist] { padding-inline: 1rem }
 .paper > [role=tabpanel] { display: flex; flex: 1; flex-direction: column; min-height: 0; padding: 0 }
 .paper > footer { padding: 0.5rem 1rem; border-top: 1px solid var(--rule); color: var(--muted-foreground); font-size: 0.8rem }
+.banner { padding: 0.375rem 1rem; background: color-mix(in srgb, var(--primary-text) 8%, transparent); font-size: 0.8125rem }
 .tools { display: flex; flex-wrap: wrap; align-items: center; gap: 0.5rem; padding: 0.625rem 1rem }
 .tools > input { flex: 1 1 8rem; width: auto; min-width: 0 }
 

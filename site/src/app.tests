@@ -1,5 +1,5 @@
-import test_tabs { css, open_tab }
-import ./helpers { rows }
+import test_tabs { css, open_tab, role }
+import ./helpers { open_with, pick, rows }
 
 with test_tabs
 
@@ -10,4 +10,32 @@ test "the page opens on the sample, with its ranges joined" {
     "beacons. See seamarks", "Bell Rock, xi, 88–104, 90", "building of, 89–101, 93f",
   ]
   expect tab.texts(css(".entries .locators i"))[..2] == ["72", "90"]
+}
+
+test "the work and the style outlast a reload" {
+  tab = open_with("New York, *4*|Newark, 3|tides")
+  tab.click("Letter by letter")
+  tab.click("stet")
+  tab.reload()
+  expect rows(tab) == ["Newark, 3", "New York, 4", "tides"]
+  expect tab.is_visible("Reopen 1 that you let stand") and tab.texts(css(".locators i")) == ["4"]
+}
+
+test "a damaged save is reported" {
+  tab = open_with("fog, 1")
+  tab.store(:local, "draft", `{"index":`)
+  tab.reload()
+  expect tab.has_text(css(".banner"), "couldn't be read")
+}
+
+test "two tabs share one draft, and neither can undo the other's work" {
+  first = open_with("fog, 1|haze, 2")
+  second = open_tab("/")
+  pick(first, "fog, 1")
+  first.click("Merge into…")
+  expect first.is_visible(role(:dialog))
+  pick(second, "fog, 1")
+  second.click("Delete")
+  expect rows(first) == ["haze, 2"] and not first.is_visible(role(:dialog))
+  expect first.is_disabled("Undo") and not first.is_visible("Undo that")
 }

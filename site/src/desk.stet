@@ -1,4 +1,5 @@
 // The page's state: the draft, the house style, and what follows from them.
+import storage
 import extra/undo
 import widgets/toasts
 import ./rules/coverage { last_page }
@@ -10,15 +11,20 @@ import ./rules/queries { find_queries }
 import ./rules/style { Style }
 import ./rules/survey { Survey }
 import ./rules/typeset { count_lines }
-import ./sample { sample }
+import ./sample { sample, sample_text }
 
 // What the margin is showing.
 pub type Concern = queries | length
 
 data Step { draft: Draft, selected: Heading? }
 
-pub var draft = sample()
-pub var style = Style {}
+live saved_draft = storage.slot("draft", sample(), on.outside_change: forget_history())
+live saved_style = storage.slot("style", Style {})
+pub live draft = @saved_draft.value
+pub live style = @saved_style.value
+pub live is_unreadable = @saved_draft.is_unreadable
+pub live is_sample = @draft.pasted == sample_text
+
 pub var selected: Heading? = none
 pub var concern = Concern.queries
 pub var history = undo.History<Step>.new(max_steps: 200)
@@ -40,13 +46,13 @@ pub fn attend_to(chosen: Concern) { @concern = chosen }
 
 pub fn select(take heading: Heading?) { @selected = heading }
 
-pub fn set_style(chosen: Style) { @style = chosen }
+pub fn set_style(chosen: Style) { @saved_style.set(chosen) }
 
 // Every change to the draft comes through here, so that each can be undone.
 pub fn commit(next: Draft, notice: Str) {
   if next == @draft { return }
   @history.record(Step { draft: @draft, selected: @selected })
-  @draft = next
+  @saved_draft.set(next)
   announce(notice)
 }
 
@@ -73,6 +79,12 @@ fn travel(direction: Direction) {
     :forward => @history.redo(edit step)
   }
 
-  @draft = step.draft
+  @saved_draft.set(step.draft)
   select(step.selected)
+}
+
+// After another tab has changed the draft, undoing here would erase that tab's work.
+fn forget_history() {
+  announce.stop()
+  @history.clear()
 }

@@ -1,4 +1,5 @@
 // The two alphabetical orders that indexes use, as the Chicago Manual describes them.
+import json { Json }
 import text_search
 import unicode
 import ./heading { Heading }
@@ -7,6 +8,8 @@ pub table Alphabet | label: Str         | example: Str {
   word_by_word     | "Word by word"     | "New York comes before Newark."
   letter_by_letter | "Letter by letter" | "Newark comes before New York."
 }
+
+Alphabet is Json
 
 const small_words: List<Text> = [
   "a", "an", "and", "as", "at", "by", "for", "from", "in", "of", "on", "the", "to", "versus", "vs",

@@ -1,4 +1,5 @@
 // All of the work on one book's index. Undo goes back to an earlier one of these.
+import json { Json }
 import ./heading { Heading }
 import ./index { Index }
 import ./moves { Move }
@@ -14,6 +15,8 @@ pub data Draft {
   allowance: Allowance? = none,  // The book has room for this many lines.
   spared: List<Heading> = [],    // The checker doesn't want these subheadings cut.
 }
+
+Draft is Json
 
 pub fn Draft.new(pasted: Str) -> Draft { Draft { index: parse_index(pasted), pasted } }
 

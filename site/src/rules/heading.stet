@@ -1,5 +1,8 @@
+import json { Json }
+
 // A heading's place in the index: its own name, after the names of the headings above it.
 pub data Heading { names: List<Text> } where names.size > 0
+Heading is Json
 
 pub fn Heading.main(name: Str) -> Heading { Heading { names: [name] } }
 

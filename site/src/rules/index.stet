@@ -1,10 +1,12 @@
 // An index is a set of headings, each with its pages and its cross-references.
+import json { Json }
 import ./heading { Heading }
 import ./pages { Page, Pages }
 
 // A cross-reference is just its target, which may not exist. Whether it's worded "See" or "See
 // also" is decided when it's printed.
 pub data Entry { pages: Pages = Pages(), targets: List<Heading> = [] }
+Entry is Json
 
 fn Entry.absorb(edit self, other: Entry) {
   claim every page: Page {
@@ -26,6 +28,8 @@ pub type Index { pub readonly entries: Map<Heading, Entry> }
   claim every heading, _ in @entries {
     if heading.parent() is some(parent) { @entries.has(parent) }
   }
+
+pub Index is Json
 
 pub fn Index.new() -> Index { Index { entries: Map() } }
 

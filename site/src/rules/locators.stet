@@ -1,4 +1,5 @@
 // Reads and writes locators, which are an index's page numbers: "xii", "45f", "*88*" or "123–25".
+import json { Json }
 import ./pages { Marking, PageNumber, Pages, Range }
 import ./roman
 
@@ -8,6 +9,8 @@ pub table Elision | label: Str {
   chicago         | "Chicago (123–25)"
   shortest        | "Shortest (123–5)"
 }
+
+Elision is Json
 
 const openings: List<Text> = [
   "**", "*", "_", "[", "plate ", "plates ", "pl. ", "figure ", "fig. ", "map ", "table ",

@@ -1,4 +1,5 @@
 // The pages that an entry cites, kept as ranges that never overlap.
+import json { Json }
 
 pub type PageNumber = Int where 1 <= it <= 99_999
 
@@ -6,6 +7,7 @@ pub type PageNumber = Int where 1 <= it <= 99_999
 // "*45*", "45f" or "plate 45". Each publisher has its own marks, so they're kept as they were
 // typed.
 pub data Marking { is_roman: Bool = false, before: Text = "", after: Text = "" }
+Marking is Json
 
 // Whether the number counts something other than pages, as in "plate 4".
 pub fn Marking.is_insert(self) -> Bool { @before.ends_with(" ") }
@@ -15,6 +17,8 @@ pub data Page { number: PageNumber, marking: Marking = Marking {} }
 
 pub data Range { first: PageNumber, last: PageNumber, marking: Marking = Marking {} }
   where first <= last
+
+Range is Json
 
 pub fn Range.cites(self, page: Page) -> Bool {
   page.marking == @marking and @first <= page.number <= @last
@@ -48,9 +52,12 @@ pub fn any_cites(ranges: [Range], page: Page) -> Bool { ranges.any(range => rang
 
 pub type Pages { pub readonly ranges: List<Range> }
   // No page is cited twice.
+  // allow(slow-guard): One entry has few ranges.
   claim every later in 0..@ranges.size {
     every earlier in 0..later { not @ranges[earlier].meets(@ranges[later], 0) }
   }
+
+pub Pages is Json
 
 pub fn Pages.new() -> Pages { Pages { ranges: [] } }
 

@@ -1,4 +1,5 @@
 // The queries that a checker would raise with the indexer.
+import json { Json }
 import unicode
 import ./heading { Heading }
 import ./locators { is_usual }
@@ -20,6 +21,8 @@ pub type Query =
   | odd_pages(heading: Heading, pages: Pages)
   | pages_in_name(heading: Heading)
   | empty(heading: Heading)
+
+Query is Json
 
 // These are in the order that they're listed. A fault strands a reader, and the rest only slow one.
 pub table Kind | label: Str      | is_fault: Bool {

@@ -1,4 +1,5 @@
 // The publisher's house style, which changes how an index is printed and never what it says.
+import json { Json }
 import ./alphabet { Alphabet }
 import ./locators { Elision }
 
@@ -11,3 +12,5 @@ pub data Style {
   column_width: ColumnWidth = 40,
   longest_string: StringLength = 6,  // An entry with more page numbers than this is flagged.
 }
+
+Style is Json

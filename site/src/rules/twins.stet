@@ -1,4 +1,5 @@
 // Finds topics that are filed in two places, whose pages ought to agree.
+import json { Json }
 import text_search
 import unicode
 import ./alphabet { is_small_word }
@@ -12,6 +13,8 @@ pub data Twin {
   lacks: Pages = Pages(),
   remedy: Pages = Pages(),  // These are the whole ranges that have them, which join up when added.
 }
+
+Twin is Json
 
 pub fn find_mismatches(survey: Survey, headings: [Heading]) -> List<(Twin, Twin)> {
   filed = headings.filter(heading => not survey.pages_within(heading).is_empty())

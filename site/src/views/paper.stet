@@ -23,6 +23,15 @@ pub view Paper() {
     <Tabs id="faces" aria-label="Views" items={Face.all} selected={@face} on.select={@face = value}>
       view label(choice) { "{choice.label}" }
     </Tabs>
+    if desk.is_unreadable {
+      <p class="banner danger" role="alert">
+        "The index that was saved in this browser couldn't be read, so here is the sample."
+      </p>
+    } else if desk.is_sample {
+      <p class="banner">
+        "This is a sample, from a book about lighthouses. Try mending it, or paste your own."
+      </p>
+    }
     <Panel id="faces">
       match @face {
         :outline => <Outline/>
