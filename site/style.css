@@ -75,7 +75,7 @@ h1, h2, h3, p, ul { margin: 0 }
 .margin > [role=tabpanel] { flex: 1; min-height: 0; overflow-y: auto; padding: 0.625rem 0 0 }
 [role=tablist] { flex: none }
 .slips { display: grid; gap: 0.5rem; outline: none }
-.slip { display: grid; gap: 0.375rem; padding: 0.375rem 0.75rem 0.75rem; background: var(--paper); border: 1px solid var(--rule); border-radius: var(--radius) }
+.slip { display: grid; align-content: start; gap: 0.375rem; padding: 0.375rem 0.75rem 0.75rem; background: var(--paper); border: 1px solid var(--rule); border-radius: var(--radius) }
 .slip.current { border-color: var(--ink) }
 .slip > header, .twin { display: flex; align-items: center; justify-content: space-between; gap: 0.5rem }
 .slip > header { margin-bottom: -0.375rem }
@@ -146,3 +146,25 @@ dialog.paste { width: min(62rem, 100vw - 2rem); max-width: none; --code-min-heig
 .halves { display: grid; grid-template-columns: repeat(auto-fit, minmax(min(18rem, 100%), 1fr)); gap: 1rem; margin-block: 1rem }
 .preview { max-height: var(--code-max-height); overflow: auto; padding: 0.75rem 1rem; background: var(--paper); border: 1px solid var(--rule) }
 .toasts { --toasts-inset: auto 1rem 1rem auto }
+
+/* With less room, the card floats over the desk, and then the margin goes above the sheet. */
+
+@media (width < 70rem) {
+  .desk > main { grid-template-columns: 19rem minmax(0, 1fr) }
+  .inspector { position: fixed; inset: auto auto 1rem 1rem; z-index: 2; width: 19rem; max-height: 75dvh; border-radius: var(--radius); box-shadow: 0 0 2rem #0005 }
+  .inspector.idle { display: none }
+}
+
+@media (width < 46rem) {
+  .masthead { gap: 0; padding: 0.5rem }
+  .masthead h1 { font-size: 1.125rem }
+  .masthead h1 svg { display: none }
+  .masthead > button { padding-inline: 0.5rem }
+  .tools > input { flex-basis: 100% }
+  .tools { gap: 0.375rem 0; padding-inline: 0.5rem }
+  .desk { height: auto }
+  .desk > main { grid-template: auto 80dvh / minmax(0, 1fr); padding: 0 0.5rem 0.5rem }
+  .desk > main:has(.index-card) { padding-bottom: 43dvh }
+  .margin .slips:not(:has(.gauge)) { grid-auto-columns: minmax(17rem, 1fr); grid-auto-flow: column; overflow-x: auto }
+  .inspector { inset: auto 0 0; width: auto; max-height: 42dvh }
+}

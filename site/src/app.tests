@@ -39,3 +39,12 @@ test "two tabs share one draft, and neither can undo the other's work" {
   expect rows(first) == ["haze, 2"] and not first.is_visible(role(:dialog))
   expect first.is_disabled("Undo") and not first.is_visible("Undo that")
 }
+
+test "the page fits a phone or a tablet, and an entry can be moved there" {
+  tab = open_tab("/")
+  tab.resize(each(360, 900), 800)
+  pick(tab, "cost, 103")
+  tab.click("Promote")
+  expect tab.is_visible("“cost” is now a main heading.")
+  expect not tab.overflows_horizontally(css("html"))
+}

@@ -30,8 +30,8 @@ pub view Masthead() {
     </button>
     <HouseStyle/>
     <ExportMenu/>
-    <button class="primary" on.click={@is_pasting = true}>
-      <Icon name={icons.clipboard_paste}/>"Paste an index"
+    <button class="primary" aria-label="Paste an index" on.click={@is_pasting = true}>
+      <Icon name={icons.clipboard_paste}/><span class="wide-only">"Paste an index"</span>
     </button>
     if @is_pasting { <PasteDialog on.close={@is_pasting = false}/> }
   </header>
