@@ -58,6 +58,8 @@ h1, h2, h3, p, ul { margin: 0 }
 @container (width < 30rem) { .strip, .scale { display: none } }
 
 .galley, .changes { flex: 1; min-height: 0; overflow: auto; padding: 1rem }
+.changes { padding-top: 0 }
+.audit { margin-bottom: 0.5rem; font-weight: 600 }
 .column { margin-inline: auto; font: 1.0625rem/22px var(--font-book) }
 .line { display: flex; white-space: pre }
 .line small { flex: none; width: 3rem; padding-right: 1rem; color: var(--muted-foreground); font: 0.6875rem/22px var(--font-sans); text-align: end; user-select: none }

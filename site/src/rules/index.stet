@@ -45,6 +45,22 @@ pub fn Index.subheadings(self) -> Map<Heading, List<Heading>> {
   below
 }
 
+pub fn Index.all_pages(self) -> Pages {
+  claim every page: Page { result.cites(page) == @cites(page) }
+
+  var pages = Pages()
+  for _, entry in @entries {
+    invariant every page: Page {
+      pages.cites(page)
+        == any heading, _ in @entries { not _rest.has(heading) and @cites_at(heading, page) }
+    }
+
+    pages.add_all(entry.pages)
+  }
+
+  pages
+}
+
 // Every heading that a cross-reference points to.
 pub fn Index.targets(self) -> List<Heading> {
   claim every _, entry in @entries {

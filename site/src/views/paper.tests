@@ -54,3 +54,13 @@ test "a search doesn't hide the entry that a query leads to" {
   tab.click(css(".slip .heading"))
   expect rows(tab) == ["fog, 9", "tides"]
 }
+
+test "the changes say which pages are no longer cited" {
+  tab = open_with("fog, 3-5|  bells, 4-8, 4f|haze, 7-9")
+  pick(tab, "bells, 4–8, 4f")
+  tab.click("Fold into parent")
+  tab.click("Changes")
+  expect tab.is_visible("Every page that was pasted in is still cited, with its mark.")
+  tab.click("Delete")
+  expect tab.texts(css(".audit")) == ["No longer cited anywhere: 3–6, 4f"]
+}
