@@ -1,5 +1,6 @@
 // Reads and writes locators, which are an index's page numbers: "xii", "45f", "*88*" or "123–25".
 import json { Json }
+import ./emphasis { spans }
 import ./pages { Marking, PageNumber, Pages, Range }
 import ./roman
 
@@ -32,15 +33,30 @@ const decoration = ascii_set("*_[]() .")
 
 pub data NotAPage { text: Text }
 
-// Reads a list such as "12, 14–16 , 20f", or fails with the first piece that isn't a locator.
+// Reads a list such as "12, 14–16, 20f", or fails with the first piece that isn't a locator.
 pub fn parse_pages(text: Str) -> Pages {
   var ranges = List<Range>()
-  for piece in text.split_in(ascii_set(",;")) {
+  for piece in spread_emphasis(text).split_in(ascii_set(",;")) {
     if piece.is_blank() { continue }
     ranges.push(parse_range(piece) else fail NotAPage { text: piece.trim() })
   }
 
   Pages.of(ranges)
+}
+
+// Rewrites "*45, 47*" as "*45*, *47*", so that each page keeps its mark when they're separated.
+pub fn spread_emphasis(text: Str) -> Text {
+  spans(text)
+    .map(span => {
+      fence = span.face.fence
+      pieces = span.text.split(',').list()
+      if span.face != :plain and pieces.all(piece => parse_range(piece) is not none) {
+        pieces.map(piece => "{fence}{piece.trim()}{fence}").join(", ")
+      } else {
+        "{fence}{span.text}{fence}"
+      }
+    })
+    .join("")
 }
 
 // A slip such as "4o" or "45–12" is read as a page with an odd mark, so that it isn't lost.

@@ -1,5 +1,5 @@
 // Takes one entry's text apart, as in "Smeaton, John, 40–44, *42*. See also Eddystone".
-import ./locators { parse_range }
+import ./locators { parse_range, spread_emphasis }
 import ./pages { Range }
 
 // Some lines can be read in two ways, and only the rest of the index says which is meant.
@@ -16,7 +16,7 @@ const separators = ascii_set(" ,;:(")
 
 pub fn parse_phrase(text: Str, habits: Habits = Habits {}) -> Phrase {
   (body, reference) = cut_reference(text)
-  (name, ranges) = cut_pages(body, habits)
+  (name, ranges) = cut_pages(spread_emphasis(body), habits)
   Phrase { name, ranges, targets: parse_targets(reference, name) }
 }
 
@@ -77,7 +77,7 @@ fn parse_targets(reference: Str, name: Str) -> List<Text> {
 fn without_full_stop(text: Str) -> Str {
   bare = text.strip_suffix(".") else return text
   last_word = bare.cut_last(' ').1 else bare
-  is_initial = last_word.size == 1 and last_word[0] is 'A'..='Z'
+  is_initial = bare.has(',') and last_word.size == 1 and last_word[0] is 'A'..='Z'
   is_short_form = last_word.has('.') or ["Jr", "Sr", "St", "Co", "Inc", "Ltd", "etc"].has(last_word)
   if is_initial or is_short_form { text } else { bare }
 }

@@ -35,7 +35,11 @@ test "a reference is found however it's punctuated" {
 
 test "a name or a target keeps the full stop of an initial" {
   expect parts("Blair, E. See Orwell, G.") == "Blair, E.||Orwell, G."
+  expect parts("World War I. See Great War") == "World War I||Great War"
 }
+
+expect parts("*Eats, Shoots*, *45, 47-9*, **50,51**")
+  == "*Eats, Shoots*|*45* *47–49* **50** **51**|"
 
 expect parts("oil. See under lamps; ships") == "oil||lamps: oil+ships: oil"
 expect parts("gales, see Great Storm, 1703") == "gales||Great Storm, 1703"
