@@ -48,3 +48,28 @@ test "the page fits a phone or a tablet, and an entry can be moved there" {
   expect tab.is_visible("“cost” is now a main heading.")
   expect not tab.overflows_horizontally(css("html"))
 }
+
+test "work goes on when the browser's storage is full" {
+  tab = open_with("fog, 1|  bells, 2")
+  tab.set_storage_full(true)
+  pick(tab, "bells, 2")
+  tab.click("Fold into parent")
+  expect rows(tab) == ["fog, 1, 2"]
+}
+
+test "an index of 3,000 entries can be read and changed" {
+  set_time_limit(120s)
+  tab = open_with(
+    List.filled_by(1000, n => "topic{n}, {n % 900 + 1}|  early, 5-9|  late, 20f").join("|")
+  )
+  expect tab.is_visible("3,000 entries · 3,000 lines")
+  tab.type("Search", "topic999")
+  pick(tab, "late, 20f")
+  tab.click("Fold into parent")
+  expect rows(tab) == ["topic999, 20f, 100", "early, 5–9"]
+}
+
+test "clicking and typing at random breaks nothing" {
+  set_time_limit(120s)
+  open_tab("/").run_random_steps(120)
+}

@@ -4,7 +4,7 @@ import test_tabs { BrowserTab, css, open_tab, role }
 pub fn open_with(index: Str) -> BrowserTab {
   tab = open_tab("/")
   tab.click(role(:button, "Paste an index"))
-  tab.type("Text of the index", index.replace("|", "\n"))
+  tab.paste("Text of the index", index.replace("|", "\n"))
   tab.click(css("dialog .primary"))
   tab
 }
