@@ -38,7 +38,7 @@ h1, h2, h3, p, ul { margin: 0 }
 }
 .paper > [role=tablist] { padding-inline: 1rem }
 .paper > [role=tabpanel] { display: flex; flex: 1; flex-direction: column; min-height: 0; padding: 0 }
-.paper > footer { padding: 0.5rem 1rem; border-top: 1px solid var(--rule); color: var(--muted-foreground); font-size: 0.8rem }
+.paper > footer { display: flex; justify-content: space-between; padding: 0.5rem 1rem; border-top: 1px solid var(--rule); color: var(--muted-foreground); font-size: 0.8rem }
 .banner { padding: 0.375rem 1rem; background: color-mix(in srgb, var(--primary-text) 8%, transparent); font-size: 0.8125rem }
 .tools { display: flex; flex-wrap: wrap; align-items: center; gap: 0.5rem; padding: 0.625rem 1rem }
 .tools > input { flex: 1 1 8rem; width: auto; min-width: 0 }
@@ -55,7 +55,10 @@ h1, h2, h3, p, ul { margin: 0 }
 .strip { position: relative; height: 14px; background: linear-gradient(var(--rule), var(--rule)) center / 100% 1px no-repeat }
 .strip span { position: absolute; inset-block: 4px; min-width: 2px; background: var(--primary-text); border-radius: 1px }
 .strip .marked { inset-block: -1px 12px; min-width: 3px; background: var(--red-ink) }
-@container (width < 30rem) { .strip, .scale { display: none } }
+.legend { display: flex; gap: 1rem }
+.legend span::before { content: ""; display: inline-block; width: 12px; height: 6px; margin-right: 0.375rem; background: var(--primary-text); vertical-align: middle }
+.legend .marked::before { width: 4px; height: 4px; background: var(--red-ink) }
+@container (width < 30rem) { .strip, .scale, .legend { display: none } }
 
 .galley, .changes { flex: 1; min-height: 0; overflow: auto; padding: 1rem }
 .changes { padding-top: 0 }
@@ -80,7 +83,7 @@ h1, h2, h3, p, ul { margin: 0 }
 .slip { display: grid; align-content: start; gap: 0.375rem; padding: 0.375rem 0.75rem 0.75rem; background: var(--paper); border: 1px solid var(--rule); border-radius: var(--radius) }
 .slip.current { border-color: var(--ink) }
 .slip > header, .twin { display: flex; align-items: center; justify-content: space-between; gap: 0.5rem }
-.slip > header { margin-bottom: -0.375rem }
+.slip > header { margin-bottom: -0.25rem }
 .slip h3 { color: var(--ink) }
 .slip > footer { display: flex; flex-wrap: wrap; gap: 0.25rem }
 .slip > footer > button { height: auto; white-space: normal; text-align: start }
@@ -142,6 +145,8 @@ s.heading { color: var(--red-ink) }
 dialog h2 { font: 600 1.375rem var(--font-book); overflow-wrap: anywhere }
 dialog.titled h2 { margin: 0 2rem 0.75rem 0 }
 dialog .close { position: absolute; inset: 1rem 1rem auto auto; margin: 0 }
+.page-choices { display: flex; flex-wrap: wrap; gap: 0.375rem }
+.page-choices button { font: 1rem var(--font-book) }
 .picker { display: grid; gap: 0.625rem }
 .picker [role=listbox] { height: 16rem; overflow-y: auto; font: 1rem var(--font-book) }
 dialog.paste { width: min(62rem, 100vw - 2rem); max-width: none; --code-min-height: min(22rem, 45dvh); --code-max-height: var(--code-min-height) }

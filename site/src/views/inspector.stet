@@ -41,6 +41,10 @@ view Welcome() {
         <Icon name={icons.image}/>"Merging and folding keep every page and illustration mark."
       </li>
       <li><Icon name={icons.signpost}/>"Cross-references follow a heading wherever it goes."</li>
+      <li>
+        <Icon name={icons.pencil_line}/>
+        <span>"If a query is no fault, mark it "<i>"stet"</i>" to let it stand."</span>
+      </li>
     </ul>
   </div>
 }

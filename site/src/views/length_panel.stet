@@ -43,6 +43,8 @@ view Gauge() {
       <p class="verdict">
         if desk.excess > 0 {
           "It runs {lines(desk.excess)} over."
+        } else if allowed == desk.line_count {
+          "It fits exactly."
         } else {
           "It fits, with {lines(allowed - desk.line_count)} to spare."
         }

@@ -24,8 +24,7 @@ test "the proposed cuts save the lines that they say" {
   expect tab.texts(css(".entries .entry:has(~ .cut)")) == ["bells, 4–5", "guns, 8–9, 8f"]
   tab.click("Fold all of these, and save 2 lines")
   expect rows(tab)[..2] == ["fog, 1–5, 8–9, 8f", "keepers"]
-  expect tab.is_visible("It fits, with 0 lines to spare.")
-    and tab.texts(css(".gauge strong")) == ["5"]
+  expect tab.is_visible("It fits exactly.") and tab.texts(css(".gauge strong")) == ["5"]
 }
 
 test "a heading that's pointed to isn't cut, however long the index runs" {
@@ -56,4 +55,12 @@ test "with no allowance, nothing is proposed" {
   allow(tab, "5")
   allow(tab, "")
   expect tab.count(css(".cut, .verdict")) == 0
+}
+
+test "an allowance that makes no sense proposes nothing" {
+  tab = open_with(seven_lines)
+  allow(tab, "10")
+  expect tab.is_visible("It fits, with 3 lines to spare.")
+  allow(tab, each("0", "six"))
+  expect tab.count(css(".cut")) == 0
 }

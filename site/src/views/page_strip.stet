@@ -18,3 +18,9 @@ pub view PageStrip(pages: Pages) {
 pub view StripScale() {
   <p class="scale" aria-hidden="true"><span>"page 1"</span><span>{desk.book_length}</span></p>
 }
+
+pub view StripLegend() {
+  <p class="legend" aria-hidden="true">
+    <span>"text"</span><span class="marked">"illustration or other mark"</span>
+  </p>
+}

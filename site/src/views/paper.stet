@@ -9,6 +9,7 @@ import ./add_dialog { AddDialog }
 import ./changes { Changes }
 import ./galley { Galley }
 import ./outline_tree { OutlineTree }
+import ./page_strip { StripLegend }
 
 table Face | label: Str {
   outline  | "Outline"
@@ -40,7 +41,11 @@ pub view Paper() {
       }
     </Panel>
     <footer>
-      "{desk.items.size.with_noun("entry", "entries")} · {desk.line_count.with_noun("line", "lines")}"
+      <span>
+        "{desk.items.size.with_noun("entry", "entries")} · "
+        {desk.line_count.with_noun("line", "lines")}
+      </span>
+      if @face == :outline { <StripLegend/> }
     </footer>
   </section>
 }

@@ -1,7 +1,7 @@
 // Takes in a new index, and shows how it will be read before it replaces the one on the desk.
 import uploads
 import extra/code_view { CodeField }
-import widgets/dialog { Dialog }
+import widgets/dialog { AlertDialog }
 import ../desk
 import ../rules/clipboard { with_formatting }
 import ../rules/draft { Draft }
@@ -49,7 +49,8 @@ pub view PasteDialog(on.close) {
     on.close()
   }
 
-  <Dialog aria-label="Paste an index" class="paste" on.close={on.close()}>
+  // A stray click outside would lose the text, so this is the kind of dialog that ignores one.
+  <AlertDialog aria-label="Paste an index" class="paste" on.close={on.close()}>
     <h2>"Paste an index"</h2>
     <p class="muted">
       "Subheadings can be indented, dashed or run in. Mark illustrations as you like: *45* for italics, 45f, 45t or plate 3."
@@ -94,5 +95,5 @@ pub view PasteDialog(on.close) {
         "Check {@size}"
       </button>
     </footer>
-  </Dialog>
+  </AlertDialog>
 }

@@ -1,4 +1,4 @@
-import test_tabs { css, open_tab, role }
+import test_tabs { css, open_tab }
 import ../helpers { open_with, rows }
 
 with test_tabs
@@ -35,7 +35,7 @@ test "a text file can be opened, and any other is explained" {
   tab.add_file("index.txt", "text/plain", "fog, 1".bytes)
   tab.click("Paste an index")
   tab.type(css("input[type=file]"), "index.doc")
-  expect tab.has_text(role(:dialog), "isn't plain UTF-8 text")
+  expect tab.has_text(css("dialog"), "isn't plain UTF-8 text")
   tab.type(css("input[type=file]"), "index.txt")
   tab.click("Check 1 entry")
   expect rows(tab) == ["fog, 1"]

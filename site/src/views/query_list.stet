@@ -165,11 +165,10 @@ view LongString(heading: Heading, count: Int) {
 view TwinPages(twin: Twin) {
   <div class="twin">
     <p>
-      <HeadingLink heading={twin.heading}/>
       if twin.lacks.is_empty() {
-        " is its other place."
+        "Compare "<HeadingLink heading={twin.heading}/>"."
       } else {
-        " lacks "<Locators pages={twin.lacks}/>"."
+        <HeadingLink heading={twin.heading}/>" lacks "<Locators pages={twin.lacks}/>"."
       }
     </p>
     if not twin.lacks.is_empty() {

@@ -10,9 +10,9 @@ test "the sample's faults are all raised, and nothing else is" {
     "buoys sends readers to daymarks, which never gets them to a page.",
     "foghorns sends readers to fog signal, which isn't in the index.",
     "wrecks: on Bell Rock lacks 91.",
-    "Bell Rock: wrecks on is its other place.",
+    "Compare Bell Rock: wrecks on.",
     "Fresnel lens lacks 168.",
-    "lenses: Fresnel is its other place.",
+    "Compare lenses: Fresnel.",
     "birds: puffins lacks 203.",
     "puffins lacks 207.",
     "storms lists 9 places, with nothing to tell them apart.",
