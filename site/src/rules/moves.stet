@@ -63,13 +63,15 @@ pub fn Move.apply(self, index: Index) -> Index {
     }
   }
 
-  // A reference follows its target, and if that existed then it still does.
+  // A reference follows its target, unless the two have become one entry.
   claim every source, entry in index.entries {
     every target in entry.targets {
-      @combines(source, target) or result.refers(@destination(source), @destination(target))
+      @destination(source) == @destination(target)
+        or result.refers(@destination(source), @destination(target))
     }
   }
 
+  // Every heading arrives.
   claim every source, _ in index.entries { result.has(@destination(source)) }
 
   // So a move can't be the cause of a reference that leads nowhere.
@@ -125,13 +127,12 @@ fn Move.redirect(self, heading: Heading, targets: [Heading]) -> List<Heading> {
 
 // The number of cross-references that will read differently after the move.
 pub fn Move.count_redirected(self, index: Index) -> Int {
-  index.entries
-    .map((heading, entry) => {
-      entry.targets.count(
-        target => @destination(target) != target and not @combines(heading, target)
-      )
-    })
-    .sum()
+  var count = 0
+  for heading, entry in index.entries {
+    count += entry.targets.count(it => @destination(it) != it and not @combines(heading, it))
+  }
+
+  count
 }
 
 pub spec fn has_every_target(index: Index) -> Bool {
@@ -148,8 +149,11 @@ pub fn divide(edit index: Index, heading: Heading, chosen: Pages, name: Str) {
   claim every page: Page { index.cites(page) == (old index).cites(page) }
   claim every page: Page {
     if (old index).cites_at(heading, page) {
-      index.cites_at(heading, page) == not chosen.cites(page)
-        and (not chosen.cites(page) or index.cites_at(heading.child(name), page))
+      if chosen.cites(page) {
+        index.cites_at(heading.child(name), page) and not index.cites_at(heading, page)
+      } else {
+        index.cites_at(heading, page)
+      }
     }
   }
 

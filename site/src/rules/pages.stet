@@ -50,11 +50,16 @@ fn Range.without(self, gone: Range) -> List<Range> {
 
 pub fn any_cites(ranges: [Range], page: Page) -> Bool { ranges.any(range => range.cites(page)) }
 
+// This states the rule without using `meets`, so that a slip there can't hide itself.
+fn are_apart(a: Range, b: Range) -> Bool {
+  a.last < b.first or b.last < a.first or a.marking != b.marking
+}
+
 pub type Pages { pub readonly ranges: List<Range> }
   // No page is cited twice.
   // allow(slow-guard): One entry has few ranges.
   claim every later in 0..@ranges.size {
-    every earlier in 0..later { not @ranges[earlier].meets(@ranges[later], 0) }
+    every earlier in 0..later { are_apart(@ranges[earlier], @ranges[later]) }
   }
 
 pub Pages is Json
