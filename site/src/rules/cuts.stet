@@ -62,8 +62,6 @@ fn choose(items: [Item], candidates: [Item], style: Style, excess: Int) -> Map<H
     invariant only_fold(trials, candidates) and only_fold(chosen, candidates)
 
     for candidate in candidates {
-      invariant only_fold(trials, candidates) and only_fold(chosen, candidates)
-
       if saved >= excess { return chosen }
       parent = candidate.heading.parent() else continue
       if trials[parent].folded.any(item => item.heading == candidate.heading) { continue }

@@ -87,13 +87,7 @@ pub fn Pages.add_all(edit self, other: Pages) {
     return
   }
 
-  for at, range in other.ranges {
-    invariant every page: Page {
-      @cites(page) == (old @cites(page) or any_cites(other.ranges[..at], page))
-    }
-
-    @add(range, 0)
-  }
+  for range in other.ranges { @add(range, 0) }
 }
 
 // Runs consecutive pages together, so that "12, 13–14" becomes "12–14". To an indexer the first is
