@@ -12,6 +12,11 @@ pub fn open_with(index: Str) -> BrowserTab {
 // The outline's rows, as far down as they're drawn.
 pub fn rows(tab: BrowserTab) -> List<Text> { tab.texts(css(".entries .entry")) }
 
+// The names that are drawn at each of the outline's first three levels.
+pub fn levels(tab: BrowserTab) -> List<List<Text>> {
+  List.filled_by(3, depth => tab.texts(css("[role=treeitem][aria-level='{depth + 1}'] .name")))
+}
+
 // Selects the row that has this whole text.
 pub fn pick(tab: BrowserTab, row: Str) { tab.click(css(".entries .entry", text: row)) }
 

@@ -1,5 +1,5 @@
 import test_tabs { css, role }
-import ../helpers { choose, open_with, pick, rows }
+import ../helpers { choose, levels, open_with, pick, rows }
 
 with test_tabs
 
@@ -12,7 +12,9 @@ test "nesting takes the subheadings and references along, and promoting brings t
   expect tab.texts(role(:option)) == ["fuel", "lamps"]
   choose(tab, "lamps")
   expect rows(tab) == ["fuel. See lamps: oil: whale", "lamps, 3", "oil, 4", "whale, 5f"]
+  expect levels(tab) == [["fuel", "lamps"], ["oil"], ["whale"]]
   tab.click("Promote")
+  expect levels(tab) == [["fuel", "lamps", "oil"], ["whale"], []]
   expect rows(tab) == before
 }
 

@@ -7,6 +7,8 @@ with test_tabs
 const seven_lines =
   "fog, 1-4|  bells, 4-5|  guns, 8-9, 8f|keepers|  diet, 20-29|  pay, 30|wages. See keepers: pay"
 
+const long_string_warning = "This leaves a long string of page numbers."
+
 fn allow(tab: BrowserTab, typed: Str) {
   tab.click(css(".margin [role=tab]:last-of-type"))
   tab.type("Lines allowed", typed)
@@ -22,7 +24,9 @@ test "the proposed cuts save the lines that they say" {
   expect tab.texts(css(".cut h3, .cut .entry"))
     == ["Saves 2 lines", "fog, 1–5, 8–9, 8f", "bells, 4–5", "guns, 8–9, 8f"]
   expect tab.texts(css(".entries .entry:has(~ .cut)")) == ["bells, 4–5", "guns, 8–9, 8f"]
+  expect not tab.is_visible(long_string_warning)
   tab.click("Fold all of these, and save 2 lines")
+  expect tab.is_visible("Folded 2 subheadings, and saved 2 lines.")
   expect rows(tab)[..2] == ["fog, 1–5, 8–9, 8f", "keepers"]
   expect tab.is_visible("It fits exactly.") and tab.texts(css(".gauge strong")) == ["5"]
 }
@@ -48,6 +52,12 @@ test "a subheading that's kept stays kept when it's renamed, and another is prop
   expect tab.texts(css("del")) == ["guns, 8–9, 8f"]
   tab.click("Reconsider 1 that you kept")
   expect tab.texts(css("del")) == ["gongs, 4–5"]
+}
+
+test "a cut that would leave a long string says so" {
+  tab = open_with("fog, 1, 3, 5, 7, 9, 11|  bells, 13")
+  allow(tab, "1")
+  expect tab.is_visible(long_string_warning)
 }
 
 test "with no allowance, nothing is proposed" {

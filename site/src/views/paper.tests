@@ -9,6 +9,7 @@ test "the proof marks the lines that don't fit" {
   tab.click("Proof")
   expect tab.count(css(".line")) == 78 and tab.is_visible("74 entries · 78 lines")
   expect tab.count(css(".overset")) == 8 and tab.is_visible("8 over")
+  expect tab.texts(css(".line:has(+ .first-overset) > *")) == ["70", "tides"]
 }
 
 test "the proof and the queries follow the house style" {

@@ -33,6 +33,12 @@ test "a circle is flagged at each stop, and can be straightened out" {
   expect tab.is_visible("No queries are left.")
 }
 
+test "an entry with several queries is flagged with the most serious" {
+  tab = open_with("fog, 1, 3, 5, 7, 9, 11, 13. See also smog")
+  expect tab.texts(css(".slip h3")) == ["Leads nowhere", "Long string"]
+  expect tab.texts(css(".entries .flag")) == ["Leads nowhere"]
+}
+
 test "removing a dead reference leaves an empty heading to delete" {
   tab = open_with("fog, 1|haze. See smog")
   tab.click("Remove")
