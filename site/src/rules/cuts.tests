@@ -73,3 +73,8 @@ test "each cut saves the lines that it says, alone or with the rest" (
       == some_cuts.sum(cut => cut.lines_saved)
   }
 }
+
+test "a page that ran over onto the next line outlasts the cuts" {
+  expect shortened("keepers, 14; diet, 124,|    127; pay, 140|lamps, 68", 9)
+    == "keepers, 14, 124, 127, 140|lamps, 68"
+}

@@ -20,6 +20,16 @@ test "lines that ran over are joined" {
     == "fog, 1, 2, 3, 10–12. See also haze; mist|haze, 5"
 }
 
+test "a line runs over to a page, whatever follows that page" {
+  expect reread("keepers, 14; diet, 124,\n    127; pay, 140\nlamps, 68")
+    == "keepers, 14|  diet, 124, 127|  pay, 140|lamps, 68"
+  expect reread("keepers, 14; diet, 124–\n    27; pay, 140")
+    == "keepers, 14|  diet, 124–27|  pay, 140"
+  expect reread(
+    "keepers, 14,\n    118–31: diet, 124; pay, 140\nlamps, 68,\n    70 (see also keepers)"
+  ) == "keepers, 14, 118–31|  diet, 124|  pay, 140|lamps, 68, 70. See also keepers"
+}
+
 test "a reference on its own line belongs to the heading above it" {
   expect reread("lamps\n  oil, 4\n{each("  ", "")}*See also* fog\nfog, 1")
     == "fog, 1|lamps. See also fog|  oil, 4"
