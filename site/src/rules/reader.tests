@@ -74,3 +74,41 @@ test "any text can be read" (picks: List<u8>, noise: Text) {
   text = picks.map(pick => Text(pieces[Int(pick) % pieces.size])).join("")
   for heading, _ in parse_index("{text}\n{noise}").entries { expect not heading.name().is_empty() }
 }
+
+// In these, "/" is a place where a column might break the line.
+const breakable_pages: List<Text> = [
+  "127", "124–/27", "101-/09", "98 -- /102", "12—/14", "12−/14", "12‑/14", "12‒/14", "998–/1002",
+  "1204", "xii", "xi–/xiv", "45f–/47f", "12ff.", "212n2", "212nn3–/4", "212 nn. 3–/4", "*45*",
+  "*45–/47*", "**45, /47**", "plate 2", "pl. 3–/4", "50 (fig. 2.1)", "45-/12",
+]
+
+const between_pages: List<Text> = [", /", ",/", "; pay, /", ": diet, /", " (see also fog); oil, /"]
+
+const after_pages: List<Text> = [
+  "", ".", ". See also fog", ". *See also* fog", ".See fog", " (see also fog)", "(see fog)",
+  " see also Holy See", "; see also fog", ", see fog", " (see\n    also fog)", ";\n    pay, 9",
+  ":\n  pay, 9",
+]
+
+fn one_of(choices: [Text], pick: u8) -> Str { choices[Int(pick) % choices.size] }
+
+test "breaking an entry after a comma or a dash in its pages doesn't change how it's read" (
+  earlier: List<(u8, u8)>,
+  last: u8,
+) {
+  start = earlier.first_items(3).map(((page, between)) => {
+    "{one_of(breakable_pages, page)}{one_of(between_pages, between)}"
+  })
+
+  for ending in after_pages {
+    text = "keepers, /{start.join("")}{one_of(breakable_pages, last)}{ending}\nfog, 1"
+    pieces = text.split_text("/")
+    whole = parse_index(pieces.join(""))
+    for line_break in ["\n    ", "\r\n"] {
+      expect parse_index(pieces.join(line_break)) == whole
+      for at in 1..pieces.size {
+        expect parse_index("{pieces[..at].join("")}{line_break}{pieces[at..].join("")}") == whole
+      }
+    }
+  }
+}
