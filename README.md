@@ -48,6 +48,8 @@ result. Generated sessions of pasting, moving and exporting are compared with a 
 - Only ranges that share a page are joined. `12, 13` is two mentions and `12–13` is one discussion,
   so the entry's card offers to run them together. An illustration never joins the text around it.
 - `45f` is a figure on page 45, and not "45 and the next page".
+- A line that ends in a comma, or in a range's dash, goes on if the next line begins with a page,
+  whatever follows that page. So breaking an entry there doesn't change how it's read.
 - A reference reads *See* if its entry has no pages or subheadings, and otherwise *See also*,
   however it was typed. *See under* becomes a reference to the subheading. One that begins
   "specific", "individual" or "names of" is general, and isn't flagged.

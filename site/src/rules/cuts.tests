@@ -75,6 +75,7 @@ test "each cut saves the lines that it says, alone or with the rest" (
 }
 
 test "a page that ran over onto the next line outlasts the cuts" {
-  expect shortened("keepers, 14; diet, 124,|    127; pay, 140|lamps, 68", 9)
-    == "keepers, 14, 124, 127, 140|lamps, 68"
+  index = parse_index("keepers, 14; diet, 124,\n    127; pay, 140\nlamps, 68")
+  cuts = propose(index, outline(index, Style {}), Style {}, 2, [])
+  expect printed(make_cuts(index, cuts)) == "keepers, 14, 124, 127, 140|lamps, 68"
 }

@@ -25,7 +25,7 @@ const usual_marks: List<Text> = [
 // These make a word of a number, as in "8th", "1850s" and "3D".
 const word_endings: List<Text> = ["st", "nd", "rd", "th", "s", "d", "bc", "ad", "ce"]
 
-const dashes: List<Text> = ["--", "-", "–", "—", "−", "‑", "‒"]
+pub const dashes: List<Text> = ["--", "-", "–", "—", "−", "‑", "‒"]
 const digits = ascii_set("0123456789")
 const roman_letters = ascii_set("ivxlc")
 const letters = ascii_set_where(c => c is 'a'..='z' | 'A'..='Z')

@@ -1,18 +1,22 @@
 // Tidies pasted text into one line for each entry.
-import ./locators { parse_range }
+import ./emphasis { Face }
+import ./locators { dashes, parse_range }
 
 pub data Line { indent: Int, text: Text }
 
 const bullets: List<Text> = ["- ", "* ", "–", "—", "•"]
 const tab_width = 4
 
+// What may follow a page: another page, a subheading or a cross-reference.
+const page_stops: List<Text> = [",", ";", ": ", " see ", "(see ", ".see "]
+
 pub fn entry_lines(text: Str) -> List<Line> {
   var lines = List<Line>()
   for raw in plain_characters(text).lines() {
     line = measure_indent(raw)
     if line.text.is_empty() { continue }
-    if edit lines.last() is some(previous) and runs_over(previous.text, line.text) {
-      previous.text.add(" {line.text}")
+    if edit lines.last() is some(previous) and rejoin(previous.text, line.text) is some(whole) {
+      previous.text = whole
     } else {
       lines.push(line)
     }
@@ -51,14 +55,59 @@ fn measure_indent(raw: Str) -> Line {
   Line { indent: raw.char_count() - rest.char_count(), text: rest.trim_end() }
 }
 
-// Whether a line was broken by the edge of its column. A comma isn't enough to go by, since some
-// indexes put one after a heading that has only subheadings.
+// Makes one line of two, if they were broken by the edge of their column.
+fn rejoin(line: Str, next: Str) -> Text? {
+  // A word processor's italics stop at the break and start again, as in "*124–*" and "*27*".
+  for face in Face.all {
+    start = line.strip_suffix(face.fence) else continue
+    rest = next.strip_prefix(face.fence) else continue
+    dash = open_range_dash(start) else continue
+
+    // The second half may have a leading zero, as in "101–09".
+    if opens_with_page(rest.trim_start_chars(ascii_set("0"))) {
+      return if start.ends_with(" {dash}") { "{start} {rest}" } else { "{start}{rest}" }
+    }
+  }
+
+  if runs_over(line, next) { "{line} {next}" } else { none }
+}
+
+// Whether a line was broken between words. A comma isn't enough to go by, since some indexes put
+// one after a heading that has only subheadings.
 fn runs_over(line: Str, next: Str) -> Bool {
   lowered = line.lower_ascii()
   if [";", ". see", "(see", "see also"].any(end => lowered.ends_with(end)) { return true }
   if lowered.ends_with(",") and lowered.contains(". see ") { return true }
-  [",", "-", "–"].any(end => line.ends_with(end))
+  if line.ends_with(",") { return opens_with_page(next) }
+
+  // A name such as "post-1945" can be broken at its dash too.
+  ["-", "–"].any(end => line.ends_with(end))
     and parse_range(next.cut(',').0.cut_text(". ").0) is not none
+}
+
+fn final_dash(text: Str) -> Text? { dashes.first_where(dash => text.ends_with(dash)) }
+
+// The dash that a line ends in, if it comes after a page and not after a name.
+fn open_range_dash(line: Str) -> Text? {
+  dash = try final_dash(line)
+  pieces = line.trim_suffix(dash).split_in(ascii_set(",;:"))
+  words = pieces[pieces.size - 1].words().list()
+  if words.any(word => parse_range(word) is not none) { dash } else { none }
+}
+
+fn opens_with_page(line: Str) -> Bool {
+  lowered = "{line.lower_ascii()} "
+  end = page_stops.filter_map(stop => lowered.bytes.find_bytes(stop)).min() else line.size
+  first = line[..end]
+
+  // This punctuation is inside a title, such as "*2001: A Space Odyssey*".
+  if line.get(end) is some(':' | ';') and first.starts_with("*") and first.count("*") == 1 {
+    return false
+  }
+
+  // The page may begin a range that's broken in its turn.
+  [first.trim_suffix(final_dash(first) else ""), first.cut_text(". ").0]
+    .any(page => parse_range(page) is not none)
 }
 
 // Drops the word "Index" and the letters that divide it, unless one has subheadings, as "C" might.

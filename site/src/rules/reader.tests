@@ -30,6 +30,30 @@ test "a line runs over to a page, whatever follows that page" {
   ) == "keepers, 14, 118–31|  diet, 124|  pay, 140|lamps, 68, 70. See also keepers"
 }
 
+test "a broken range stays whole when each half has its own italics or bold" {
+  fence = each("*", "**")
+  expect reread("fog, {fence}124–{fence}\n    {fence}27{fence}; bells, 9")
+    == "fog, {fence}124–27{fence}|  bells, 9"
+}
+
+test "a line doesn't run over to a subheading that only begins like a page" {
+  line = each(
+    "*2001: A Space Odyssey*, 4",
+    "10 Downing Street, 4",
+    "8th, 4",
+    "1850s. See fog",
+    "3:16 quoted, 4",
+    "70 seeds, 4",
+    "x-rays, 4",
+  )
+  expect reread("films,\n  {line}") == "films|  {line}"
+}
+
+test "a dash that isn't a range's doesn't take a page from the next line" {
+  expect reread("Boeing—\n  707, 45") == "Boeing—|  707, 45"
+  expect reread("fog, 45-\nox, 3") == "fog, 45-|ox, 3"
+}
+
 test "a reference on its own line belongs to the heading above it" {
   expect reread("lamps\n  oil, 4\n{each("  ", "")}*See also* fog\nfog, 1")
     == "fog, 1|lamps. See also fog|  oil, 4"
@@ -101,7 +125,12 @@ test "breaking an entry after a comma or a dash in its pages doesn't change how 
   })
 
   for ending in after_pages {
-    text = "keepers, /{start.join("")}{one_of(breakable_pages, last)}{ending}\nfog, 1"
+    var text = "keepers, /{start.join("")}{one_of(breakable_pages, last)}{ending}\nfog, 1"
+
+    // Numbers stay in a name if a year or a second colon follows, and there a break is a space.
+    names = parse_index(text.replace("/", "")).entries.keys().map(heading => heading.title())
+    if names.any(name => name.has(',')) { text = text.replace(",/", ", /") }
+
     pieces = text.split_text("/")
     whole = parse_index(pieces.join(""))
     for line_break in ["\n    ", "\r\n"] {
