@@ -54,6 +54,15 @@ test "a subheading that's kept stays kept when it's renamed, and another is prop
   expect tab.texts(css("del")) == ["gongs, 4–5"]
 }
 
+test "a subheading that may be a page is queried, and isn't cut even if the query stands" {
+  tab = open_with("elections|    1860, 45|keepers, 14, 22|    30, 41")
+  expect rows(tab) == ["elections", "1860, 45", "keepers, 14, 22", "30, 41"]
+  expect tab.texts(css(".slip h3, .slip .heading")) == ["Odd pages", "keepers: 30"]
+  if each(false, true) { tab.click("stet") }
+  allow(tab, "1")
+  expect tab.texts(css("del")) == ["1860, 45"]
+}
+
 test "a cut that would leave a long string says so" {
   tab = open_with("fog, 1, 3, 5, 7, 9, 11|  bells, 13")
   allow(tab, "1")
