@@ -2,7 +2,9 @@ import ./helpers { printed }
 import ./index { Entry }
 import ./outline { outline }
 import ./pages { Pages, Range }
+import ./queries { find_queries }
 import ./reader { parse_index }
+import ./survey { Survey }
 
 const narrow = Style { column_width: 20, longest_string: 5 }
 
@@ -79,3 +81,24 @@ test "a page that ran over onto the next line outlasts the cuts" {
   cuts = propose(index, outline(index, Style {}), Style {}, 2, [])
   expect printed(make_cuts(index, cuts)) == "keepers, 14, 124, 127, 140|lamps, 68"
 }
+
+// Says what becomes of a subheading that has this name, in an index that's too long.
+fn fate(name: Str) -> List<Text> {
+  index = parse_index("a, 1\n  {name}, 41")
+  queries = find_queries(Survey(index), outline(index, narrow), narrow)
+  queries.map(query => Text(query.kind().label)) + proposals(index, 9).map(_ => Text("Cut"))
+}
+
+type Numbering = Int where 1 <= it <= 2000
+
+test "a subheading that could be a page below 1000 is queried and kept, and any other is cut" (
+  first: Numbering,
+  more: u8,
+) {
+  numbers = each("{first}", "{first}–{first + more}")
+  name = each(numbers, "*{numbers}*", "**{numbers}**", "{numbers}f", "{numbers}n3")
+  expect fate(name) == [if first < 1000 { "Odd pages" } else { "Cut" }]
+}
+
+expect fate(each("999", "999-1002", "123–5", "plate 2")) == ["Odd pages"]
+expect fate(each("1000", "xii", "8th", "10 Downing Street", "Apollo 11")) == ["Cut"]
