@@ -68,6 +68,10 @@ result. Generated sessions of pasting, moving and exporting are compared with a 
 - Some lines can be read in two ways. `Great Storm, 1703` is taken to end in a year, unless the
   index shows that the book is that long, and `Charlemagne, 742–814` is taken to end in pages. A
   line that was broken in the middle of a name is read as two entries.
+- With no comma at the end of the line above, `30, 41` can't be told from `707, 45` under `Boeing`.
+  So a subheading whose whole name reads as a page or a range, in digits and starting below 1000,
+  stays a subheading. With or without a mark, it gets an Odd pages query, and is never proposed as a
+  cut, even if you let the query stand. Changes doesn't count its name as a page.
 - What can't be read as pages stays in the heading's name, and is flagged if it seems to hold some.
   Mend that before you merge the entry by hand, since its name doesn't survive a merge.
 - Italics and indents from a word processor are tested on HTML in the style of Word's and Google

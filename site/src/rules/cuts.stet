@@ -4,7 +4,7 @@ import ./index { Index }
 import ./moves { Move }
 import ./outline { Item }
 import ./pages { Page }
-import ./phrase { hides_pages }
+import ./phrase { has_pages_in_name }
 import ./style { Style }
 import ./typeset { count_lines }
 
@@ -39,7 +39,7 @@ pub fn propose(
 // A subheading's own reference would mislead under the broader heading, and any page numbers that
 // are stuck in its name would be lost.
 fn can_fold(item: Item) -> Bool {
-  item.subheading_count == 0 and item.targets.is_empty() and not hides_pages(item.heading.name())
+  item.subheading_count == 0 and item.targets.is_empty() and not has_pages_in_name(item.heading)
 }
 
 // A subheading that covers fewer pages will be missed less.

@@ -1,4 +1,5 @@
 // Takes one entry's text apart, as in "Smeaton, John, 40–44, *42*. See also Eddystone".
+import ./heading { Heading }
 import ./locators { parse_range, spread_emphasis }
 import ./pages { Range }
 
@@ -114,8 +115,21 @@ fn is_year(range: Range, following: [Range], habits: Habits) -> Bool {
 
 pub fn tidy_name(name: Str) -> Text { name.words().list().map(word => Text(word)).join(" ") }
 
+// Whether pages might be lost along with this heading's name.
+pub fn has_pages_in_name(heading: Heading) -> Bool {
+  may_be_a_page(heading) or hides_pages(heading.name())
+}
+
+// A line of pages that ran over, such as "30, 41", can't be told from "707, 45" under "Boeing".
+pub fn may_be_a_page(heading: Heading) -> Bool {
+  heading.depth() > 0
+    and parse_range(heading.name()) is some(range)
+    and not range.marking.is_roman
+    and range.first < 1000
+}
+
 // Whether a name has page numbers in it, as it will if something after them couldn't be read.
-pub fn hides_pages(name: Str) -> Bool {
+fn hides_pages(name: Str) -> Bool {
   rest = name.cut(',').1 else return false
   rest.split(',').list().any(piece => {
     piece.starts_with(" ")

@@ -5,7 +5,7 @@ import ./heading { Heading }
 import ./locators { is_usual }
 import ./outline { Item }
 import ./pages { Pages }
-import ./phrase { hides_pages }
+import ./phrase { has_pages_in_name }
 import ./style { Style }
 import ./survey { Survey }
 import ./trails { follow }
@@ -79,7 +79,7 @@ fn check_pages(item: Item, style: Style) -> List<Query> {
   odd = item.pages.ranges.filter(range => not is_usual(range.marking))
   if not odd.is_empty() { queries.push(:odd_pages(item.heading, Pages.of(odd))) }
 
-  if hides_pages(item.heading.name()) {
+  if has_pages_in_name(item.heading) {
     queries.push(:pages_in_name(item.heading))
   } else if count == 0 and item.targets.is_empty() and item.subheading_count == 0 {
     queries.push(:empty(item.heading))

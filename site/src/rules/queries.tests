@@ -23,6 +23,7 @@ test "pages that may have been misread are raised" {
 }
 
 expect queries("ships, 4. See also *specific ships*").is_empty()
+expect queries("707, 45").is_empty()  // Only a subheading is taken for a page.
 expect queries("").is_empty()
 
 test "a missing target is guessed only when something is close" {

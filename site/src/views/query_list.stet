@@ -4,6 +4,7 @@ import ../desk
 import ../edits
 import ../rules/heading { Heading }
 import ../rules/locators { write_pages }
+import ../rules/phrase { may_be_a_page }
 import ../rules/queries { Query, guess_target }
 import ../rules/twins { Twin }
 import ./divide_dialog { DivideDialog }
@@ -92,7 +93,11 @@ view Slip(query: Query) {
       </p>
       :pages_in_name(heading) => <p>
         <HeadingLink heading={heading}/>
-        " seems to have page numbers in its name. Move them to its pages."
+        if may_be_a_page(heading) {
+          " may be a page that ran over from the line above. If so, move it to that entry's pages."
+        } else {
+          " seems to have page numbers in its name. Move them to its pages."
+        }
       </p>
       :empty(heading) => {
         <p><HeadingLink heading={heading}/>" has no pages, subheadings or references."</p>

@@ -62,6 +62,14 @@ test "a query can be left to stand, and reopened" {
   expect tab.texts(css(".slip p")) == ["fog cites 45-12, which may be a slip."]
 }
 
+test "a name that is a page is told apart from one that holds some" {
+  tab = open_with("fog, 12 and so on, 20|keepers, 14|  30, 41")
+  expect tab.texts(css(".slip p")) == [
+    "fog, 12 and so on seems to have page numbers in its name. Move them to its pages.",
+    "keepers: 30 may be a page that ran over from the line above. If so, move it to that entry's pages.",
+  ]
+}
+
 test "a long list of queries comes in batches" {
   tab = open_with(List.filled_by(30, n => "topic{n}").join("|"))
   tab.click("Show more (5 to go)")
