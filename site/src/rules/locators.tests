@@ -12,6 +12,10 @@ test "marks are kept as they were typed, and only like joins like" {
     == "xiin2, 45–47f, 47t, 50 (fig. 2.1), 60nn3-4"
 }
 
+test "the notes on a page go by their numbers" {
+  expect tidy("42, 212n2, 212n9, 212n12") == "42, 212n2, 212n9, 212n12"
+}
+
 test "a slip is kept, but isn't a usual mark" {
   slip = each("4o", "45-12", "12 14", "2:145", "45-")
   expect tidy(slip) == slip
