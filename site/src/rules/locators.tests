@@ -1,3 +1,5 @@
+import random
+
 fn tidy(text: Str, elision: Elision = :full) -> Text { write_pages(parse_pages(text), elision) }
 
 test "ranges are read with any dash and any elision" {
@@ -14,6 +16,30 @@ test "marks are kept as they were typed, and only like joins like" {
 
 test "the notes on a page go by their numbers" {
   expect tidy("42, 212n2, 212n9, 212n12") == "42, 212n2, 212n9, 212n12"
+}
+
+test "any notes come back in order and as they were typed, however they're shuffled" (
+  steps: List<(u8, u8)>,
+  seed: u64,
+) {
+  spellings = [
+    "@n#", "@n#a", "@nn#–9999", "@nn#-9999", "@n.#", "@ n#", "@ n. #", "@ (n. #)", "@N#", "*@n#*",
+  ]
+  var ordered = List<Text>(), rng = random.new(seed)
+  for page in ["12", "212"] {
+    ordered.push(page)
+    ordered.push("{page}n")
+    var note = 0
+    for (step, pick) in steps {
+      note += 1 + step % 40
+      spelling = spellings[Int(pick) % spellings.size]
+      ordered.push(spelling.replace("@", page).replace("#", "{note}"))
+    }
+  }
+
+  var shuffled = copy ordered
+  rng.shuffle(edit shuffled)
+  expect tidy(shuffled.join(", ")) == ordered.join(", ")
 }
 
 test "a slip is kept, but isn't a usual mark" {
