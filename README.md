@@ -37,6 +37,7 @@ These are proved for any index, for calls that return. The code is in site/src/r
 | No proposed cut names a heading that an entry points to, and making cuts never removes one, even if the proposal is out of date. | `propose`, `make_cuts` |
 | No two ranges of an entry that have the same mark overlap. | `Pages` |
 | Sorting loses and repeats no heading. | `Alphabet.sort` |
+| Putting notes in order loses, repeats and rewords no page, and leaves no note after a higher one on its page. Telling which marks are notes on one page, and comparing their numbers, is only tested. | `in_printed_order` |
 
 **The rest is only tested:** reading pasted text, printing and exporting, the alphabetical order,
 finding the queries, that cuts are found at all and save the lines that they say, the small helpers
@@ -48,6 +49,8 @@ result. Generated sessions of pasting, moving and exporting are compared with a 
 - Only ranges that share a page are joined. `12, 13` is two mentions and `12–13` is one discussion,
   so the entry's card offers to run them together. An illustration never joins the text around it.
 - `45f` is a figure on page 45, and not "45 and the next page".
+- The notes on a page go by their numbers, after the plain page and a bare `n`. A run such as
+  `nn3–4` goes by its first. Each is written as it was typed.
 - A line that ends in a comma, or in a range's dash, goes on if the next line begins with a page,
   whatever follows that page. So breaking an entry there doesn't change how it's read.
 - A reference reads *See* if its entry has no pages or subheadings, and otherwise *See also*,

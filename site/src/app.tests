@@ -21,6 +21,19 @@ test "the work and the style outlast a reload" {
   expect tab.is_visible("Reopen 1 that you let stand") and tab.texts(css(".locators i")) == ["4"]
 }
 
+test "a saved draft's notes are shown in order, though they're saved by their spelling" {
+  saved = [
+    `{"index":{"entries":[[{"names":["Smeaton"]},{"pages":{"ranges":[`,
+    `{"first":212,"last":212,"marking":{"is_roman":false,"before":"","after":"n12"}},`,
+    `{"first":212,"last":212,"marking":{"is_roman":false,"before":"","after":"n2"}}`,
+    `]},"targets":[]}]]},"pasted":"Smeaton, 212n2, 212n12","standing":[],"spared":[]}`,
+  ]
+  tab = open_tab("/")
+  tab.store(:local, "draft", saved.join(""))
+  tab.reload()
+  expect rows(tab) == ["Smeaton, 212n2, 212n12"]
+}
+
 test "a damaged save is reported" {
   tab = open_with("fog, 1")
   tab.store(:local, "draft", `{"index":`)

@@ -131,8 +131,55 @@ pub fn is_usual(marking: Marking) -> Bool {
     or (usual_marks.has(mark[..word_size]) and mark[word_size..].bytes.find_in(letters) is none)
 }
 
+// A run such as "nn3–4" goes by its first note, and a bare "n" comes before them all.
+fn note_number(marking: Marking) -> Int? {
+  mark = marking.after.trim_chars(decoration).lower_ascii()
+  if not ["n", "nn"].has(mark[..mark.bytes.skip(0, letters)]) { return none }
+  start = mark.bytes.find_in(digits) else return 0
+  mark[start..mark.bytes.skip(start, digits)].to_int()
+}
+
+fn is_earlier_note(range: Range, other: Range) -> Bool {
+  range.first == other.first
+    and range.marking.is_roman == other.marking.is_roman
+    and range.marking.is_insert() == other.marking.is_insert()
+    and note_number(range.marking) is some(number)
+    and note_number(other.marking) is some(other_number)
+    and number < other_number
+}
+
+// Pages are kept, and saved, with their marks in the order of their spelling, where "n12" comes
+// before "n2". So the notes on a page trade places here, and every other locator stays where it is.
+pub fn in_printed_order(pages: Pages) -> List<Range> {
+  claim is_permutation(result, pages.ranges)
+  claim every later in 0..result.size {
+    every earlier in 0..later { not is_earlier_note(result[later], result[earlier]) }
+  }
+
+  var ranges = pages.ranges
+  for next in 0..ranges.size {
+    invariant every later in 0..next {
+      every earlier in 0..later { not is_earlier_note(ranges[later], ranges[earlier]) }
+    }
+
+    if note_number(ranges[next].marking) is none { continue }
+    var at = next
+    while ranges[..at].find_last_where(other => is_earlier_note(ranges[at], other)) is some(place) {
+      invariant at <= next and every later in 0..=next {
+        later == at
+          or every earlier in 0..later { not is_earlier_note(ranges[later], ranges[earlier]) }
+      }
+
+      ranges.swap(at, place)
+      at = place
+    }
+  }
+
+  ranges
+}
+
 pub fn write_pages(pages: Pages, elision: Elision) -> Text {
-  pages.ranges.map(range => write_range(range, elision)).join(", ")
+  in_printed_order(pages).map(range => write_range(range, elision)).join(", ")
 }
 
 pub fn write_range(range: Range, elision: Elision) -> Text {

@@ -18,6 +18,17 @@ test "the notes on a page go by their numbers" {
   expect tidy("42, 212n2, 212n9, 212n12") == "42, 212n2, 212n9, 212n12"
 }
 
+test "other marks keep their places among the notes, and so do notes that tie" {
+  ordered = each(
+    "xiin2, xiin12, 12n1",
+    "212, 212f, 212n2, 212n12, 212t, *212*, 213n1",
+    "*212*, *212n2*, *212n12*",
+    "212n2, 212n12a, 212n12b, 212nn12–13",
+    "45f12, 45f2",
+  )
+  expect tidy(ordered.split_text(", ").reversed().join(", ")) == ordered
+}
+
 test "any notes come back in order and as they were typed, however they're shuffled" (
   steps: List<(u8, u8)>,
   seed: u64,

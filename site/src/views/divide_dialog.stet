@@ -2,6 +2,7 @@
 import ../desk
 import ../edits
 import ../rules/heading { Heading }
+import ../rules/locators { in_printed_order }
 import ../rules/pages { Pages, Range }
 import ../rules/phrase { tidy_name }
 import ./titled_dialog { TitledDialog }
@@ -10,7 +11,7 @@ import ./words { Locators }
 pub view DivideDialog(heading: Heading, on.close) {
   var chosen = Set<Range>()
   var name = ""
-  live ranges = desk.index.entries.get(heading)?.pages.ranges else []
+  live ranges = in_printed_order(desk.index.entries.get(heading)?.pages else Pages())
   live moving = Pages.of(@ranges.filter(range => @chosen.has(range)))
 
   fn divide() {

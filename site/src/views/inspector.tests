@@ -35,6 +35,19 @@ test "a merge can leave a reference behind" {
   expect rows(tab) == ["arc lights, 1", "lamps. See lights", "lights, 3–9, 5f"]
 }
 
+test "a merge puts the notes of both entries in order" {
+  tab = open_with("Smeaton, John, 212n12, 212n2, 212|towers, 212n9, 212nn3–4, 212n")
+  pick(tab, "towers, 212n, 212nn3–4, 212n9")
+  tab.click("Merge into…")
+  choose(tab, "Smeaton, John")
+  expect rows(tab) == ["Smeaton, John, 212, 212n, 212n2, 212nn3–4, 212n9, 212n12"]
+  expect tab.value("Pages") == "212, 212n, 212n2, 212nn3–4, 212n9, 212n12"
+  expect tab.is_disabled("Save")
+  tab.click("Divide pages…")
+  expect tab.texts(css(".page-choices button"))
+    == ["212", "212n", "212n2", "212nn3–4", "212n9", "212n12"]
+}
+
 test "a merge that's abandoned changes nothing" {
   tab = open_with("lamps, 3|lights, 5")
   pick(tab, "lamps, 3")
