@@ -1,3 +1,4 @@
+import ./helpers { printed }
 import ./outline { outline }
 import ./reader { parse_index }
 
@@ -20,6 +21,15 @@ test "a circle is raised once, and a reference into it leads nowhere" {
 test "pages that may have been misread are raised" {
   expect queries("a, 45-12|b, 12 and so on|c|d, 4n2")
     == ["Odd pages: a", "Odd pages: b, 12 and so on", "No pages: c"]
+}
+
+test "a general reference may begin with and, and is printed last" {
+  lighthouses = "lighthouses, 3. See also towers; *and specific lighthouses*"
+  rest = "specific gravity, 6|towers, 8"
+  text = "{lighthouses}|oil, 5. See also individual fuels; towers; specific gravity|{rest}"
+  expect queries(text).is_empty()
+  expect printed(parse_index(text.replace("|", "\n")))
+    == "{lighthouses}|oil, 5. See also specific gravity; towers; individual fuels|{rest}"
 }
 
 expect queries("ships, 4. See also *specific ships*").is_empty()
