@@ -1,3 +1,4 @@
+import random
 import ./helpers { printed }
 import ./outline { outline }
 import ./reader { parse_index }
@@ -32,6 +33,35 @@ test "a general reference may begin with and, and is printed last" {
     == "{lighthouses}|oil, 5. See also specific gravity; towers; individual fuels|{rest}"
 }
 
+test "any sound references come back unflagged, as they were worded, with the general ones last" (
+  seed: u64,
+) {
+  var rng = random.new(seed)
+  headings: List<Text> = ["and specific heat", "individual rights", "specific gravity", "wicks"]
+  kinds = ["individual fuels", "names of ships", "Specific lighthouses"]
+  var ordered = headings.filter(_ => rng.below(2) == 0)
+  for kind in kinds {
+    if rng.below(2) == 0 { ordered.push(["#", "*#*"][rng.below(2)].replace("#", kind)) }
+  }
+
+  closing = each("", "and #", "*and #*", "*and* #", "and *#*", "And #")
+  if not closing.is_empty() { ordered.push(closing.replace("#", kinds[rng.below(3)])) }
+  if ordered.is_empty() { return }
+
+  var shuffled = copy ordered
+  rng.shuffle(edit shuffled)
+  text = "{headings.join(", 1|")}, 1|zinc, 2. See also {shuffled.join("; ")}"
+  expect printed(parse_index(text.replace("|", "\n"))).cut_last('|').1
+    == "zinc, 2. See also {ordered.join("; ")}"
+  expect queries(text).is_empty()
+}
+
+test "See under adds nothing to a general reference" {
+  index = parse_index("oil. See under specific gravity; and specific fuels\nspecific gravity, 1")
+  expect printed(index) == "oil. See specific gravity: oil; and specific fuels|specific gravity, 1"
+}
+
+expect queries("a, 1. See also b; and c|b, 2") == ["Leads nowhere: a"]
 expect queries("ships, 4. See also *specific ships*").is_empty()
 expect queries("707, 45").is_empty()  // Only a subheading is taken for a page.
 expect queries("").is_empty()
