@@ -36,7 +36,7 @@ These are proved for any index, for calls that return. The code is in site/src/r
 | A cross-reference follows a renamed or moved heading, unless its two ends have become one entry. If its target existed, it still does. | `Move.apply` |
 | No proposed cut names a heading that an entry points to, and making cuts never removes one, even if the proposal is out of date. | `propose`, `make_cuts` |
 | No two ranges of an entry that have the same mark overlap. | `Pages` |
-| Sorting loses and repeats no heading. | `Alphabet.sort` |
+| Putting the outline in order adds, drops and rewords no heading, page or reference. | `outline` |
 | Putting notes in order loses, repeats and rewords no page, and leaves no note after a higher one on its page. Telling which marks are notes on one page, and comparing their numbers, is only tested. | `in_printed_order` |
 
 **The rest is only tested:** reading pasted text, printing and exporting, the alphabetical order,
@@ -54,8 +54,10 @@ result. Generated sessions of pasting, moving and exporting are compared with a 
 - A line that ends in a comma, or in a range's dash, goes on if the next line begins with a page,
   whatever follows that page. So breaking an entry there doesn't change how it's read.
 - A reference reads *See* if its entry has no pages or subheadings, and otherwise *See also*,
-  however it was typed. *See under* becomes a reference to the subheading. One that begins
-  "specific", "individual" or "names of" is general, and isn't flagged.
+  however it was typed. *See under* becomes a reference to the subheading.
+- A reference that begins "specific", "individual" or "names of", perhaps after "and", is general,
+  unless the index has that heading. It isn't flagged, and keeps its wording, even after *See
+  under*. General references are printed after the others, and one with "and" comes last.
 - Two entries that both have pages may refer to each other. That isn't a circle.
 - A topic is filed twice if two entries have the same words, apart from order, small words and
   English plurals, or if a subheading is also a main heading. Synonyms aren't found.

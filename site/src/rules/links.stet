@@ -1,6 +1,22 @@
 // Finds the heading that a typed cross-reference means.
 import unicode
 import ./heading { Heading }
+import ./phrase { Target }
+
+// "See also specific lighthouses" is general: it names a kind of heading, and not any one. These
+// are in the order that they're printed, where an "and" has to close the list.
+pub type Scope = one_heading | general | general_after_and
+
+// This goes by the wording alone, so it's for a target that isn't in the index.
+pub fn scope_of(title: Str) -> Scope {
+  words = title.replace("*", "").lower_ascii()
+  kind = words.trim_prefix("and ").trim_start()
+  if not ["specific ", "individual ", "names of "].any(start => kind.starts_with(start)) {
+    return :one_heading
+  }
+
+  if words.starts_with("and ") { :general_after_and } else { :general }
+}
 
 pub type Directory { by_title: Map<Text, Heading>, by_words: Map<Text, List<Heading>> }
 
@@ -18,7 +34,9 @@ pub fn Directory.new(headings: [Heading]) -> Directory {
 
 // A target that isn't found is kept as it was typed, to be flagged. There's more than one result if
 // commas were used to separate them.
-pub fn Directory.resolve(self, typed: Str) -> List<Heading> {
+pub fn Directory.resolve(self, target: Target) -> List<Heading> {
+  is_general = scope_of(target.words) != :one_heading and @find(target.words) is none
+  typed = if is_general { target.words } else { target.title() }
   if @find(typed) is some(heading) { return [heading] }
   pieces = typed.split(',').list()
   found = pieces.filter_map(piece => @find(piece.trim()))

@@ -1,6 +1,7 @@
 // Puts an index in order, and words each entry as it's printed.
 import ./heading { Heading }
 import ./index { Index }
+import ./links { Scope, scope_of }
 import ./locators { Elision, write_pages }
 import ./pages { Pages }
 import ./style { Style }
@@ -8,15 +9,29 @@ import ./style { Style }
 pub data Item { key heading: Heading, pages: Pages, targets: List<Heading>, subheading_count: Size }
 
 pub fn outline(index: Index, style: Style) -> List<Item> {
+  // Ordering never adds, drops or rewords a heading, a page or a reference.
+  claim is_permutation(result.map(item => item.heading), index.entries.keys())
+  claim every item in result {
+    index.entries.get(item.heading) is some(entry)
+      and item.pages == entry.pages
+      and is_permutation(item.targets, entry.targets)
+  }
+
   subheadings = index.subheadings()
   style.alphabet.sort(index.entries.keys()).map(heading => {
     entry = index.entries[heading]
     Item {
       heading,
       pages: entry.pages,
-      targets: style.alphabet.sort(entry.targets),
+      targets: sort_targets(entry.targets, index, style),
       subheading_count: subheadings.get(heading)?.size else 0,
     }
+  })
+}
+
+fn sort_targets(targets: [Heading], index: Index, style: Style) -> List<Heading> {
+  style.alphabet.sort(targets).sorted_by(target => {
+    Int(if index.has(target) { Scope.one_heading } else { scope_of(target.title()) })
   })
 }
 

@@ -9,8 +9,15 @@ pub data Habits {
   is_long_book: Bool = false,       // "storms, 1703" has a page, and not a year.
 }
 
+// "See under" points to a subheading that has the entry's own name.
+pub data Target { words: Text, subheading: Text? }
+
+pub fn Target.title(self) -> Text {
+  if @subheading is some(name) { "{@words}: {name}" } else { @words }
+}
+
 // The targets are as they were typed, since the headings that they name may come later.
-pub data Phrase { name: Text, ranges: List<Range> = [], targets: List<Text> = [] }
+pub data Phrase { name: Text, ranges: List<Range> = [], targets: List<Target> = [] }
 
 const see_words: List<Text> = ["see also under ", "see also ", "see under ", "see "]
 const separators = ascii_set(" ,;:(")
@@ -56,9 +63,8 @@ fn find_see(text: Str) -> Int? {
 
 fn ends_in_page(text: Str) -> Bool { not cut_pages(text, Habits {}).1.is_empty() }
 
-// "See under" points to a subheading that has this entry's own name.
-fn parse_targets(reference: Str, name: Str) -> List<Text> {
-  var targets = List<Text>(), is_under = false
+fn parse_targets(reference: Str, name: Str) -> List<Target> {
+  var targets = List<Target>(), is_under = false
   for piece in without_full_stop(reference).split(';') {
     var target = piece.trim()
     if see_words.first_where(words => target.lower_ascii().starts_with(words)) is some(words) {
@@ -67,7 +73,7 @@ fn parse_targets(reference: Str, name: Str) -> List<Text> {
     }
 
     if not target.is_empty() {
-      targets.push(if is_under { "{target}: {name}" } else { target })
+      targets.push(Target { words: target, subheading: if is_under { name } else { none } })
     }
   }
 

@@ -2,6 +2,7 @@
 import json { Json }
 import unicode
 import ./heading { Heading }
+import ./links { scope_of }
 import ./locators { is_usual }
 import ./outline { Item }
 import ./pages { Pages }
@@ -91,17 +92,15 @@ fn check_pages(item: Item, style: Style) -> List<Query> {
 fn check_reference(survey: Survey, source: Heading, target: Heading) -> Query? {
   match follow(survey, source, target) {
     :sound => none
-    :missing => if is_general(target) { none } else { :missing(source, target) }
+    :missing => if scope_of(target.title()) == :one_heading {
+      :missing(source, target)
+    } else {
+      none
+    }
     :dead_end => :dead_end(source, target)
     :detour(ends) => :detour(source, target, ends)
     :circle(stops) => :circle(from_first_stop(stops))
   }
-}
-
-// "See also specific lighthouses" names a kind of heading, and not any one.
-pub fn is_general(target: Heading) -> Bool {
-  title = target.title().replace("*", "").lower_ascii()
-  ["specific ", "individual ", "names of "].any(start => title.starts_with(start))
 }
 
 // A circle is found from each of its stops. Starting them all at the same one makes them equal.
