@@ -53,6 +53,16 @@ test "accents, italics and a leading The don't count, and numbers go by their va
   ])
 }
 
+test "kings go by their numbers" {
+  kings = ["Louis VIII", "Louis IX, king of France", "Louis XIV"]
+  expect is_in_order(:word_by_word, kings + ["Louis Philippe", "Louisiana"])
+  expect is_in_order(:letter_by_letter, kings + ["Louisiana", "Louis Philippe"])
+  expect is_in_order(each(Alphabet.all), [
+    "chest pain", "chest X-ray", "*Henry V*", "Henry IX", "Naipaul, Shiva", "Naipaul, V. S.",
+    "vitamin B", "vitamin C",
+  ])
+}
+
 test "a subheading's leading small words don't count, unless that's all it has" {
   expect is_in_order(each(Alphabet.all), [
     "oil: of colza", "oil: price", "oil: in the store", "oil: to", "oil: and whaling",
