@@ -63,6 +63,52 @@ test "kings go by their numbers" {
   ])
 }
 
+fn numeral(number: Int) -> Text {
+  units = ["", "I", "II", "III", "IV", "V", "VI", "VII", "VIII", "IX"]
+  "X".repeat(number / 10) + units[number % 10]
+}
+
+test "each numeral up to XXXIX is filed between the numbers on either side of it" {
+  pattern = each(
+    "Louis #",
+    "Louis #, king",
+    "Louis #,king",
+    "Louis # (king)",
+    "*Louis #*",
+    "*Louis* #",
+    "Louis *#* style",
+    "*Louis #*, a play",
+    "Paul, John #",
+    "André #",
+    "kings: of Louis #",
+    "Vol. #",
+  )
+  alphabet = each(Alphabet.all)
+  for number in 1..=39 {
+    titles = ["{number - 1}", numeral(number), "{number + 1}"].map(it => pattern.replace("#", it))
+    expect is_in_order(alphabet, [titles[0], titles[1], titles[2]])
+  }
+}
+
+test "any other letters are filed as letters" {
+  (before, name) = each(
+    ("Louis Philippe", "Louis XL"),
+    ("Louis Philippe", "Louis xi"),
+    ("Louis Philippe", "Louis Xi"),
+    ("Louis Philippe", "Louis VIIII"),
+    ("Louis Philippe", "Louis V."),
+    ("Louis Philippe", "Louis V's wars"),
+    ("Naipaul, Shiva", "Naipaul, V S"),
+    ("Naipaul, Shiva", "*Naipaul,* V"),
+    ("Naipaul, Shiva", "“Naipaul,” V"),
+    ("U & U", "U & V"),
+    ("Wales", "X"),
+    ("Wales", "X chromosome"),
+    ("rays: gamma", "rays: X"),
+  )
+  expect is_in_order(each(Alphabet.all), [before, name])
+}
+
 test "a subheading's leading small words don't count, unless that's all it has" {
   expect is_in_order(each(Alphabet.all), [
     "oil: of colza", "oil: price", "oil: in the store", "oil: to", "oil: and whaling",
