@@ -77,6 +77,10 @@ result. Generated sessions of pasting, moving and exporting are compared with a 
   So a subheading whose whole name reads as a page or a range, in digits and starting below 1000,
   stays a subheading. With or without a mark, it gets an Odd pages query, and is never proposed as a
   cut, even if you let the query stand. Changes doesn't count its name as a page.
+- A roman numeral from I to XXXIX, in capitals, is filed as its number in both orders. It has to
+  follow a word and a space, with no comma between, and be followed by a space, a comma or the end
+  of the name. Italics make no difference. So `Naipaul, V. S.`, `chest X-ray` and `vitamin C` are
+  filed by their letters, but `Malcolm X` is filed as a ten, and `The X Files` among the numbers.
 - What can't be read as pages stays in the heading's name, and is flagged if it seems to hold some.
   Mend that before you merge the entry by hand, since its name doesn't survive a merge.
 - Italics and indents from a word processor are tested on HTML in the style of Word's and Google

@@ -3,6 +3,7 @@ import json { Json }
 import text_search
 import unicode
 import ./heading { Heading }
+import ./roman
 
 pub table Alphabet | label: Str         | example: Str {
   word_by_word     | "Word by word"     | "New York comes before Newark."
@@ -23,6 +24,7 @@ const comma_mark = "#"
 const space_mark = "$"
 
 const digits = ascii_set("0123456789")
+const numeral_letters = ascii_set("IVX")  // These go as far as XXXIX.
 
 pub fn is_small_word(word: Str) -> Bool { small_words.has(word.lower_ascii()) }
 
@@ -70,13 +72,38 @@ fn Alphabet.name_key(self, name: Str, depth: Size) -> Text {
 // A subheading isn't filed under "and" or "of". A main heading only loses "The", since "A priori"
 // and "In Memoriam" belong where they're spelled.
 fn significant_words(name: Str, depth: Size) -> List<Text> {
-  words = text_search.fold(name).words().list().map(word => Text(word))
+  words = text_search.fold(numerals_as_digits(name)).words().list().map(word => Text(word))
   start = words.find_where(word => {
     bare = unicode.trim_where(word, c => unicode.is_punctuation_or_symbol(c) and c != ',')
     if depth == 0 { bare != "the" } else { not is_small_word(bare) }
   })
 
   words[(start else 0)..]
+}
+
+// With this, "Louis IX" is filed as "Louis 9".
+fn numerals_as_digits(name: Str) -> Text {
+  if name.bytes.find_in(numeral_letters) is none { return name }
+  plain = name.replace("*", "")
+  var words = List<Text>()
+  for word in plain.words() {
+    letters = word.cut(',').0
+    if letters.bytes.all(c => numeral_letters.has(c))
+        and words.last() is some(previous)
+        and takes_a_numeral(previous)
+        and roman.parse(letters.lower_ascii()) is some(number) {
+      words.push("{number}{word[letters.size..]}")
+    } else {
+      words.push(word)
+    }
+  }
+
+  words.join(" ")
+}
+
+// Whether this is a word with no comma after it. The V of "Naipaul, V" is an initial.
+fn takes_a_numeral(word: Str) -> Bool {
+  (word.cut_last(',').1 else word).char_list().any(c => c.is_digit() or unicode.is_letter(c))
 }
 
 // With this, "Apollo 8" comes before "Apollo 11".

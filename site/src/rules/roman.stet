@@ -1,4 +1,4 @@
-// The small roman numerals that number a book's front matter.
+// The small roman numerals that number a book's front matter, and its kings.
 
 const numerals: List<(Int, Text)> = [
   (90, "xc"), (50, "l"), (40, "xl"), (10, "x"), (9, "ix"), (5, "v"), (4, "iv"), (1, "i"),
