@@ -24,6 +24,14 @@ test "pages that may have been misread are raised" {
     == ["Odd pages: a", "Odd pages: b, 12 and so on", "No pages: c"]
 }
 
+test "a line that was broken among its pages raises nothing" {
+  text = each(
+    "keepers, 14; diet, 124–|    27; pay, 140",
+    "keepers, 14,|    118–31: diet, 124; pay, 140|lamps, 68,|    70 (see also keepers)",
+  )
+  expect queries(text).is_empty()
+}
+
 test "a general reference may begin with and, and is printed last" {
   lighthouses = "lighthouses, 3. See also towers; *and specific lighthouses*"
   rest = "specific gravity, 6|towers, 8"

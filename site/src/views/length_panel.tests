@@ -54,6 +54,14 @@ test "a subheading that's kept stays kept when it's renamed, and another is prop
   expect tab.texts(css("del")) == ["gongs, 4–5"]
 }
 
+test "an entry that its column broke has no query, and keeps its pages through the cuts" {
+  tab = open_with("keepers, 14; diet, 124,|    127; pay, 140|lamps, 68")
+  expect tab.is_visible("No queries are left.")
+  allow(tab, "2")
+  tab.click("Fold all of these, and save 2 lines")
+  expect rows(tab) == ["keepers, 14, 124, 127, 140", "lamps, 68"]
+}
+
 test "a subheading that may be a page is queried, and isn't cut even if the query stands" {
   tab = open_with("elections|    1860, 45|keepers, 14, 22|    30, 41")
   expect rows(tab) == ["elections", "1860, 45", "keepers, 14, 22", "30, 41"]
