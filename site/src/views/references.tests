@@ -15,3 +15,10 @@ test "a reference can be added, followed, traced back and removed" {
   tab.click("Remove the reference to fog")
   expect rows(tab) == ["fog, 1", "haze"]
 }
+
+test "a reference that leads nowhere is struck out, and a general one isn't" {
+  tab = open_with("fog, 1. See also and specific fogs; smog")
+  pick(tab, "fog, 1. See also smog; and specific fogs")
+  expect tab.texts(css(".outgoing .heading")) == ["smog", "and specific fogs"]
+  expect tab.texts(css(".outgoing s")) == ["smog"]
+}

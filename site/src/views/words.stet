@@ -1,6 +1,7 @@
 // Draws an index's words, with their italics and bold.
 import ../desk
 import ../rules/emphasis { Span, spans }
+import ../rules/links { scope_of }
 import ../rules/locators { write_pages }
 import ../rules/outline { Item }
 import ../rules/pages { Pages }
@@ -37,12 +38,14 @@ pub view EntryWords(item: Item) {
   </span>
 }
 
-// Goes to a heading, or is struck out if there's no such heading.
+// Goes to a heading, or is struck out if there's no such heading. A general reference is left plain.
 pub view HeadingLink(heading: Heading) {
   if desk.index.has(heading) {
     <button class="link heading" on.click={desk.select(heading)}>
       <Words text={heading.title()}/>
     </button>
+  } else if scope_of(heading.title()) != :one_heading {
+    <span class="heading"><Words text={heading.title()}/></span>
   } else {
     <s class="heading"><Words text={heading.title()}/></s>
   }
