@@ -40,9 +40,12 @@ These are proved for any index, for calls that return. The code is in site/src/r
 | Putting notes in order loses, repeats and rewords no page, and leaves no note after a higher one on its page. Telling which marks are notes on one page, and comparing their numbers, is only tested. | `in_printed_order` |
 
 **The rest is only tested:** reading pasted text, printing and exporting, the alphabetical order,
-finding the queries, that cuts are found at all and save the lines that they say, the small helpers
-that say which heading is above which, and that each button calls the right rule and draws its
-result. Generated sessions of pasting, moving and exporting are compared with a plain model.
+where general references go, finding the queries, that cuts are found at all, spare a name that may
+be a page and save the lines that they say, the small helpers that say which heading is above which,
+and that each button calls the right rule and draws its result. Generated sessions of pasting,
+moving and exporting are compared with a plain model, and entries that are broken among their pages
+with the same entries unbroken. The outline, the proof and both exports have to agree on the order,
+and a test reads all four back.
 
 ## What the brief left open
 
@@ -72,7 +75,9 @@ result. Generated sessions of pasting, moving and exporting are compared with a 
 
 - Some lines can be read in two ways. `Great Storm, 1703` is taken to end in a year, unless the
   index shows that the book is that long, and `Charlemagne, 742–814` is taken to end in pages. A
-  line that was broken in the middle of a name is read as two entries.
+  line that was broken in the middle of a name is read as two entries. A year at the start of a
+  line is joined to a comma above it, as a page would be, so `films,` runs on into `2001: A Space
+  Odyssey` unless the title is in italics.
 - With no comma at the end of the line above, `30, 41` can't be told from `707, 45` under `Boeing`.
   So a subheading whose whole name reads as a page or a range, in digits and starting below 1000,
   stays a subheading. With or without a mark, it gets an Odd pages query, and is never proposed as a

@@ -106,8 +106,9 @@ fn opens_with_page(line: Str) -> Bool {
   }
 
   // The page may begin a range that's broken in its turn.
-  [first.trim_suffix(final_dash(first) else ""), first.cut_text(". ").0]
-    .any(page => parse_range(page) is not none)
+  [first.trim_suffix(final_dash(first) else ""), first.cut_text(". ").0].any(
+    page => parse_range(page) is not none
+  )
 }
 
 // Drops the word "Index" and the letters that divide it, unless one has subheadings, as "C" might.

@@ -38,7 +38,7 @@ pub view EntryWords(item: Item) {
   </span>
 }
 
-// Goes to a heading, or is struck out if there's no such heading. A general reference is left plain.
+// Goes to a heading, or is struck out if there's no such heading. A general reference is plain.
 pub view HeadingLink(heading: Heading) {
   if desk.index.has(heading) {
     <button class="link heading" on.click={desk.select(heading)}>
