@@ -71,8 +71,27 @@ pub fn Move.apply(self, index: Index) -> Index {
     }
   }
 
+  // A heading that referred to itself still does, so that it's still flagged.
+  claim every source, entry in index.entries {
+    if entry.targets.has(source) { result.refers(@destination(source), @destination(source)) }
+  }
+
+  // No reference is invented, and none is bent into a loop.
+  claim every at: Heading {
+    every target: Heading {
+      if result.refers(at, target) { @brings_reference(index, at, target) }
+    }
+  }
+
   // Every heading arrives.
   claim every source, _ in index.entries { result.has(@destination(source)) }
+
+  // No heading is invented, and one that moved is gone unless another arrived at it or below it.
+  claim every at: Heading {
+    if result.has(at) {
+      any source, _ in index.entries { @destination(source).is_within(at) }
+    }
+  }
 
   // So a move can't be the cause of a reference that leads nowhere.
   claim if has_every_target(index) { has_every_target(result) }
@@ -97,13 +116,9 @@ pub fn Move.apply(self, index: Index) -> Index {
       _rest.has(source) or moved.has(@destination(source))
     }
 
-    invariant if has_every_target(index) {
-      every at: Heading {
-        every target: Heading {
-          if moved.refers(at, target) {
-            any source, _ in index.entries { @destination(source) == target }
-          }
-        }
+    invariant every at: Heading {
+      every target: Heading {
+        if moved.refers(at, target) { @brings_reference(index, at, target) }
       }
     }
 
@@ -113,13 +128,23 @@ pub fn Move.apply(self, index: Index) -> Index {
   moved
 }
 
+spec fn Move.brings_reference(self, index: Index, at: Heading, target: Heading) -> Bool {
+  any source, entry in index.entries {
+    @destination(source) == at and any former in entry.targets {
+      @destination(former) == target and (at != target or source == former)
+    }
+  }
+}
+
 fn Move.redirect(self, heading: Heading, targets: [Heading]) -> List<Heading> {
   claim every target in targets {
     @combines(heading, target) or result.has(@destination(target))
   }
 
   claim every found in result {
-    any target in targets { @destination(target) == found }
+    any target in targets {
+      @destination(target) == found and not @combines(heading, target)
+    }
   }
 
   targets.filter(target => not @combines(heading, target)).map(target => @destination(target))
