@@ -84,6 +84,13 @@ pub spec fn Index.refers(self, heading: Heading, target: Heading) -> Bool {
   @entries.get(heading) is some(entry) and entry.targets.has(target)
 }
 
+// Whether each heading refers to just what it does in the other index.
+pub spec fn Index.has_references_of(self, other: Index) -> Bool {
+  every at: Heading {
+    every target: Heading { @refers(at, target) == other.refers(at, target) }
+  }
+}
+
 // Adds to what a heading already has. It's created if it's new, and so are the headings above it.
 pub fn Index.file(edit self, heading: Heading, entry: Entry) {
   claim @has(heading)
@@ -93,6 +100,10 @@ pub fn Index.file(edit self, heading: Heading, entry: Entry) {
 
   claim every at: Heading {
     if @has(at) { old @has(at) or heading.is_within(at) }
+  }
+
+  claim if heading.parent() is some(parent) and old @has(parent) {
+    every at: Heading { @has(at) == (old @has(at) or at == heading) }
   }
 
   claim every at: Heading {

@@ -182,6 +182,27 @@ pub fn divide(edit index: Index, heading: Heading, chosen: Pages, name: Str) {
     }
   }
 
+  // Only the subheading gains a page, and only one that was chosen from the heading's.
+  claim every at: Heading {
+    every page: Page {
+      if index.cites_at(at, page) and not (old index).cites_at(at, page) {
+        at == heading.child(name) and chosen.cites(page) and (old index).cites_at(heading, page)
+      }
+    }
+  }
+
+  // No other heading loses one.
+  claim every at: Heading {
+    every page: Page {
+      if at != heading and (old index).cites_at(at, page) { index.cites_at(at, page) }
+    }
+  }
+
+  claim index.has_references_of(old index)
+  claim every at: Heading {
+    index.has(at) == ((old index).has(at) or at == heading.child(name))
+  }
+
   entry = copy index.entries[heading]
   kept = entry.pages.without(chosen)
   index.replace(heading, Entry { ..entry, pages: kept })
