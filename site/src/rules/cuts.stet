@@ -1,6 +1,6 @@
 // Shortens an index by folding its slightest subheadings into their parents.
 import ./heading { Heading }
-import ./index { Index }
+import ./index { Index, has_all_above }
 import ./moves { Move }
 import ./outline { Item }
 import ./pages { Page }
@@ -94,14 +94,80 @@ pub fn Cut.leaves_long_string(self, style: Style) -> Bool {
   @parent.pages.count() > style.longest_string
 }
 
-// This is safe even for cuts that were proposed before a reference was added.
+// Whether folding this subheading would take away nothing but its name.
+pub spec fn is_dispensable(index: Index, heading: Heading) -> Bool {
+  heading.depth() > 0
+    and index.entries.get(heading) is some(entry)
+    and entry.targets.is_empty()
+    and not index.has_subheadings(heading)
+    and not is_pointed_to(index, heading)
+}
+
+spec fn is_folded(index: Index, cuts: [Cut], heading: Heading) -> Bool {
+  opaque
+
+  is_dispensable(index, heading) and any cut in cuts {
+    any item in cut.folded { item.heading == heading }
+  }
+}
+
+// The index may have changed since the cuts were proposed, so each subheading is looked at again.
 pub fn make_cuts(index: Index, cuts: [Cut]) -> Index {
   claim every page: Page { result.cites(page) == index.cites(page) }
   claim every heading, _ in index.entries {
     if is_pointed_to(index, heading) { result.has(heading) }
   }
 
-  targets = Set.of(index.targets())
-  folded = cuts.flat_map(cut => cut.folded.map(item => item.heading))
-  Move.fold(folded.filter(heading => not targets.has(heading))).apply(index)
+  // The folded subheadings go, and no other heading comes or goes.
+  claim every at: Heading {
+    result.has(at) == (index.has(at) and not is_folded(index, cuts, at))
+  }
+
+  // A heading that stays has its own pages and those of its own folded subheadings, and no others.
+  claim every at: Heading {
+    every page: Page {
+      if not is_folded(index, cuts, at) {
+        result.cites_at(at, page)
+          == (index.cites_at(at, page) or any below, _ in index.entries {
+            below.parent() == at and is_folded(index, cuts, below) and index.cites_at(below, page)
+          })
+      }
+    }
+  }
+
+  claim result.has_references_of(index)
+
+  move = Move.fold(still_to_fold(index, cuts))
+  prove every source, _ in index.entries {
+    index.has(move.destination(source)) and not is_folded(index, cuts, move.destination(source))
+  }
+
+  prove every source, _ in index.entries {
+    every at: Heading {
+      if move.destination(source).is_within(at) { index.has(at) and not is_folded(index, cuts, at) }
+    }
+  } by {
+    has_all_above(index, move.destination(source), at)
+  }
+
+  prove every source, entry in index.entries {
+    every target in entry.targets {
+      move.destination(source) == source and move.destination(target) == target
+    }
+  }
+
+  move.apply(index)
+}
+
+fn still_to_fold(index: Index, cuts: [Cut]) -> List<Heading> {
+  claim every heading: Heading { result.has(heading) == is_folded(index, cuts, heading) }
+
+  (targets, subheadings) = (Set.of(index.targets()), index.subheadings())
+  cuts.flat_map(cut => cut.folded.map(item => item.heading)).filter(heading => {
+    heading.depth() > 0
+      and index.entries.get(heading) is some(entry)
+      and entry.targets.is_empty()
+      and not subheadings.has(heading)
+      and not targets.has(heading)
+  })
 }

@@ -34,6 +34,19 @@ test "a subheading stays if it's pointed to, is above one that is, or has more t
   expect shortened(text, 9) == text
 }
 
+test "a cut that's out of date leaves a subheading that has more to lose by now" {
+  cuts = proposals(parse_index("a, 1\n  b, 2"), 1)
+  expect cuts.size == 1
+  text = each(
+    "a, 1|  b, 2. See also a",
+    "a, 1|  b, 2. See also z|z, 3",
+    "a, 1|  b, 2|    c, 3",
+    "a, 1|  b, 2|z. See a: b",
+    "z, 3",
+  )
+  expect printed(make_cuts(parse_index(text.replace("|", "\n")), cuts)) == text
+}
+
 test "a long string is a last resort" {
   text = "a, 1, 2, 3, 4, 5|  b, 6|  c, 7|y|  z, 10–19"
   expect shortened(text, 1) == "a, 1, 2, 3, 4, 5|  b, 6|  c, 7|y, 10–19"

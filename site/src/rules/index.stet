@@ -35,8 +35,24 @@ pub fn Index.new() -> Index { Index { entries: Map() } }
 
 pub fn Index.has(self, heading: Heading) -> Bool { @entries.has(heading) }
 
+// The index has every heading above one of its own, and not just the parent.
+pub proof fn has_all_above(index: Index, heading: Heading, above: Heading) {
+  decreases heading.names.size
+  claim if index.has(heading) and heading.is_within(above) {
+    index.has(above) and (heading == above or index.has_subheadings(above))
+  }
+
+  if heading.parent() is some(parent) { has_all_above(index, parent, above) }
+}
+
+pub spec fn Index.has_subheadings(self, heading: Heading) -> Bool {
+  any below, _ in @entries { below.parent() == heading }
+}
+
 // The subheadings of each heading that has any.
 pub fn Index.subheadings(self) -> Map<Heading, List<Heading>> {
+  claim every at: Heading { result.has(at) == @has_subheadings(at) }
+
   var below = Map<Heading, List<Heading>>()
   for heading, _ in @entries {
     if heading.parent() is some(parent) { below.get_or_insert(parent, []).push(heading) }
@@ -65,6 +81,10 @@ pub fn Index.all_pages(self) -> Pages {
 pub fn Index.targets(self) -> List<Heading> {
   claim every _, entry in @entries {
     every target in entry.targets { result.has(target) }
+  }
+
+  claim every target in result {
+    any _, entry in @entries { entry.targets.has(target) }
   }
 
   var targets = List<Heading>()
