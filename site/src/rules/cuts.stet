@@ -2,7 +2,8 @@
 import ./heading { Heading }
 import ./index { Index, has_all_above }
 import ./moves { Move }
-import ./outline { Item }
+import ./locators { parse_range }
+import ./outline { Item, outline }
 import ./pages { Page }
 import ./phrase { has_pages_in_name }
 import ./style { Style }
@@ -14,6 +15,20 @@ pub data Cut { parent: Item, folded: List<Item> = [], lines_saved: Int = 0 }
 
 pub spec fn is_pointed_to(index: Index, heading: Heading) -> Bool {
   any _, entry in index.entries { entry.targets.has(heading) }
+}
+
+spec fn is_plain_subheading(item: Item) -> Bool {
+  item.heading.depth() > 0 and item.subheading_count == 0 and item.targets.is_empty()
+}
+
+// This states the rule about a whole name again, so that a slip in `may_be_a_page` can't hide
+// itself.
+spec fn has_no_page_in_name(heading: Heading) -> Bool {
+  opaque
+
+  is_a_page =
+    parse_range(heading.name()) is some(range) and not range.marking.is_roman and range.first <= 999
+  not is_a_page and not has_pages_in_name(heading)
 }
 
 // Returns cuts that save at least `excess` lines, or else all that it can find.
@@ -30,6 +45,15 @@ pub fn propose(
     }
   }
 
+  claim every cut in result {
+    every item in cut.folded { items.has(item) and is_plain_subheading(item) }
+  }
+
+  // A cut takes the subheading's name away, and any page in the name would go with it.
+  claim every cut in result {
+    every item in cut.folded { has_no_page_in_name(item.heading) }
+  }
+
   protected = Set.of(index.targets() + spared)
   candidates = items.filter(item => can_fold(item) and not protected.has(item.heading))
   cuts = choose(items, candidates.sorted_by(weight), style, excess)
@@ -39,7 +63,14 @@ pub fn propose(
 // A subheading's own reference would mislead under the broader heading, and any page numbers that
 // are stuck in its name would be lost.
 fn can_fold(item: Item) -> Bool {
-  item.subheading_count == 0 and item.targets.is_empty() and not has_pages_in_name(item.heading)
+  claim if result {
+    is_plain_subheading(item) and has_no_page_in_name(item.heading)
+  }
+
+  item.heading.depth() > 0
+    and item.subheading_count == 0
+    and item.targets.is_empty()
+    and not has_pages_in_name(item.heading)
 }
 
 // A subheading that covers fewer pages will be missed less.
@@ -157,6 +188,16 @@ pub fn make_cuts(index: Index, cuts: [Cut]) -> Index {
   }
 
   move.apply(index)
+}
+
+// So looking again only passes over a cut that's out of date.
+pub proof fn fresh_cuts_are_all_made(index: Index, style: Style, excess: Int, spared: [Heading]) {
+  claim if outline(index, style) returns items
+      and propose(index, items, style, excess, spared) returns cuts {
+    every cut in cuts {
+      every item in cut.folded { is_folded(index, cuts, item.heading) }
+    }
+  }
 }
 
 fn still_to_fold(index: Index, cuts: [Cut]) -> List<Heading> {

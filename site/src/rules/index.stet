@@ -52,6 +52,7 @@ pub spec fn Index.has_subheadings(self, heading: Heading) -> Bool {
 // The subheadings of each heading that has any.
 pub fn Index.subheadings(self) -> Map<Heading, List<Heading>> {
   claim every at: Heading { result.has(at) == @has_subheadings(at) }
+  claim every _, headings in result { not headings.is_empty() }
 
   var below = Map<Heading, List<Heading>>()
   for heading, _ in @entries {

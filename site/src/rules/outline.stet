@@ -17,6 +17,10 @@ pub fn outline(index: Index, style: Style) -> List<Item> {
       and is_permutation(item.targets, entry.targets)
   }
 
+  claim every item in result {
+    (item.subheading_count > 0) == index.has_subheadings(item.heading)
+  }
+
   subheadings = index.subheadings()
   style.alphabet.sort(index.entries.keys()).map(heading => {
     entry = index.entries[heading]
