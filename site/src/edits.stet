@@ -48,11 +48,10 @@ pub fn fold(heading: Heading) {
 }
 
 pub fn merge(heading: Heading, into: Heading, leaves_reference: Bool = false) {
-  move = Move.refile(desk.index, heading, into)
-  var next = desk.draft.after(move)
+  var next = desk.draft.refiled(heading, into)
   if leaves_reference { next.index.file(heading, Entry { targets: [into] }) }
   verb = if heading.parent() == into { "Folded" } else { "Merged" }
-  desk.commit(next, "{verb} {quoted(heading)} into {quoted(into)}.{followers(desk.draft, move)}")
+  desk.commit(next, "{verb} {quoted(heading)} into {quoted(into)}.{followers(heading, into)}")
   desk.select(into)
 }
 
@@ -133,14 +132,13 @@ pub fn spare_none() {
 
 // A heading that lands on another is merged with it, and the notice then says that instead.
 fn refile(draft: Draft, from: Heading, to: Heading, notice: Str) {
-  move = Move.refile(draft.index, from, to)
   done = if draft.index.has(to) { "Merged {quoted(from)} into {quoted(to)}." } else { notice }
-  desk.commit(draft.after(move), "{done}{followers(draft, move)}")
+  desk.commit(draft.refiled(from, to), "{done}{followers(from, to)}")
   desk.select(to)
 }
 
-fn followers(draft: Draft, move: Move) -> Text {
-  count = move.count_redirected(draft.index)
+fn followers(from: Heading, to: Heading) -> Text {
+  count = Move.refile(desk.index, from, to).count_redirected(desk.index)
   if count == 0 { "" } else { " {count.with_noun("reference", "references")} followed." }
 }
 

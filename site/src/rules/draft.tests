@@ -84,8 +84,7 @@ test "what's exported after any moves has the model's pages and references" (
 ) {
   var (draft, model) = begin(filings)
   for (from, to) in moves {
-    draft =
-      draft.after(Move.refile(draft.index, Heading.parse(from.title()), Heading.parse(to.title())))
+    draft = draft.refiled(Heading.parse(from.title()), Heading.parse(to.title()))
     model = model.after(from.title(), to.title())
   }
 

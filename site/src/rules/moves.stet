@@ -11,6 +11,40 @@ pub fn Move.destination(self, heading: Heading) -> Heading {
   @destinations.get(heading) else heading
 }
 
+// Whether `heading` ends up `at` that place, when `from` is refiled as `to`.
+pub spec fn lands(heading: Heading, at: Heading, from: Heading, to: Heading) -> Bool {
+  opaque
+
+  if heading.is_within(from) {
+    at.names == to.names + heading.names[from.names.size..]
+  } else {
+    at == heading
+  }
+}
+
+// If a heading lands below the old place, then one that was above it lands on that place.
+pub proof fn takes_old_place(
+  index: Index,
+  heading: Heading,
+  at: Heading,
+  from: Heading,
+  to: Heading,
+) {
+  decreases heading.names.size
+  require index.has(heading) and lands(heading, at, from, to)
+  require at.is_within(from) and not to.is_within(from)
+  claim any below, _ in index.entries { lands(below, from, from, to) }
+
+  if at != from {
+    prove heading.is_within(from) and at.names.size > to.names.size
+    if heading.parent() is some(parent) and at.parent() is some(above) {
+      prove parent.is_within(from)
+      prove above.names == to.names + parent.names[from.names.size..]
+      takes_old_place(index, parent, above, from, to)
+    }
+  }
+}
+
 // Sends a heading to another place or name. Its subheadings go with it, and nothing else moves.
 pub fn Move.refile(index: Index, from: Heading, to: Heading) -> Move {
   claim every heading, _ in index.entries {
@@ -22,9 +56,16 @@ pub fn Move.refile(index: Index, from: Heading, to: Heading) -> Move {
   }
 
   // A reference to a subheading that's missing follows too, so that it can still be mended.
+  claim every _, entry in index.entries {
+    every target in entry.targets { lands(target, result.destination(target), from, to) }
+  }
+
   mentioned = index.entries.keys() + index.targets()
   var destinations = Map<Heading, Heading>()
-  for heading in mentioned {
+  for done, heading in mentioned {
+    invariant every moved, at in destinations { lands(moved, at, from, to) }
+    invariant every seen in mentioned[..done] { destinations.has(seen) or not seen.is_within(from) }
+
     if heading.is_within(from) {
       destinations[heading] = Heading { names: to.names + heading.names[from.names.size..] }
     }
