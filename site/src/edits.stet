@@ -1,4 +1,5 @@
 // The changes that a checker can make. Each one is a single step for Undo, and says what it did.
+// No proof can read the desk, so what a change does to the index is left to a rule that has claims.
 import widgets/toasts
 import ./desk
 import ./rules/cuts { Cut, make_cuts }
@@ -10,21 +11,19 @@ import ./rules/pages { Pages }
 import ./rules/queries { Query }
 
 pub fn add(heading: Heading, pages: Pages) {
-  var next = copy desk.draft
-  next.index.file(heading, Entry { pages })
+  next = desk.draft.with_added(heading, Entry { pages })
   verb = if desk.index.has(heading) { "Added pages to" } else { "Added" }
   desk.commit(next, "{verb} {quoted(heading)}.")
   desk.select(heading)
 }
 
 pub fn revise(heading: Heading, renamed: Heading, pages: Pages) {
-  var next = copy desk.draft
-  next.index.replace(heading, Entry { ..next.index.entries[heading], pages })
+  next = desk.draft.revised(heading, renamed, pages)
   if renamed == heading {
     return desk.commit(next, "Changed the pages of {quoted(heading)}.")
   }
 
-  refile(next, heading, renamed, "Renamed {quoted(heading)} to {quoted(renamed)}.")
+  commit_move(next, heading, renamed, "Renamed {quoted(heading)} to {quoted(renamed)}.")
 }
 
 // With no parent, it becomes a main heading.
@@ -35,7 +34,7 @@ pub fn nest(heading: Heading, parent: Heading?) {
   }
 
   place = if parent is some(above) { "under {quoted(above)}" } else { "a main heading" }
-  refile(desk.draft, heading, to, "“{heading.name()}” is now {place}.")
+  commit_move(desk.draft.refiled(heading, to), heading, to, "“{heading.name()}” is now {place}.")
 }
 
 pub fn promote(heading: Heading) {
@@ -48,8 +47,7 @@ pub fn fold(heading: Heading) {
 }
 
 pub fn merge(heading: Heading, into: Heading, leaves_reference: Bool = false) {
-  var next = desk.draft.refiled(heading, into)
-  if leaves_reference { next.index.file(heading, Entry { targets: [into] }) }
+  next = desk.draft.merged(heading, into, leaves_reference)
   verb = if heading.parent() == into { "Folded" } else { "Merged" }
   desk.commit(next, "{verb} {quoted(heading)} into {quoted(into)}.{followers(heading, into)}")
   desk.select(into)
@@ -63,8 +61,7 @@ pub fn divide(heading: Heading, chosen: Pages, name: Str) {
 }
 
 pub fn delete(heading: Heading) {
-  var next = copy desk.draft
-  next.index.delete(heading)
+  next = desk.draft.without(heading)
   broken = next.index.targets().count(target => target.is_within(heading))
   warning = if broken == 0 {
     ""
@@ -77,21 +74,17 @@ pub fn delete(heading: Heading) {
 }
 
 pub fn add_reference(source: Heading, target: Heading) {
-  var next = copy desk.draft
-  next.index.file(source, Entry { targets: [target] })
+  next = desk.draft.with_added(source, Entry { targets: [target] })
   desk.commit(next, "{quoted(source)} now refers to {quoted(target)}.")
 }
 
 pub fn remove_reference(source: Heading, target: Heading) {
-  var next = copy desk.draft
-  next.index.remove_target(source, target)
+  next = desk.draft.repointed(source, target, [])
   desk.commit(next, "{quoted(source)} no longer refers to {quoted(target)}.")
 }
 
 pub fn repoint(source: Heading, target: Heading, better: [Heading]) {
-  var next = copy desk.draft
-  next.index.remove_target(source, target)
-  next.index.file(source, Entry { targets: better })
+  next = desk.draft.repointed(source, target, better)
   desk.commit(next, "{quoted(source)} now refers to {better.map(quoted).join(" and ")}.")
   desk.select(source)
 }
@@ -131,9 +124,9 @@ pub fn spare_none() {
 }
 
 // A heading that lands on another is merged with it, and the notice then says that instead.
-fn refile(draft: Draft, from: Heading, to: Heading, notice: Str) {
-  done = if draft.index.has(to) { "Merged {quoted(from)} into {quoted(to)}." } else { notice }
-  desk.commit(draft.refiled(from, to), "{done}{followers(from, to)}")
+fn commit_move(next: Draft, from: Heading, to: Heading, notice: Str) {
+  done = if desk.index.has(to) { "Merged {quoted(from)} into {quoted(to)}." } else { notice }
+  desk.commit(next, "{done}{followers(from, to)}")
   desk.select(to)
 }
 

@@ -1,9 +1,9 @@
 // All of the work on one book's index. Undo goes back to an earlier one of these.
 import json { Json }
 import ./heading { Heading }
-import ./index { Index }
+import ./index { Entry, Index }
 import ./moves { Move, has_every_target, lands, takes_old_place }
-import ./pages { Page }
+import ./pages { Page, Pages }
 import ./queries { Query }
 import ./reader { parse_index }
 
@@ -20,6 +20,10 @@ pub data Draft {
 Draft is Json
 
 pub fn Draft.new(pasted: Str) -> Draft { Draft { index: parse_index(pasted), pasted } }
+
+spec fn Draft.differs_only_in_index(self, other: Draft) -> Bool {
+  identical(self, Draft { ..other, index: @index })
+}
 
 fn Draft.after(self, move: Move) -> Draft {
   claim identical(result.index, move.apply(@index))
@@ -38,6 +42,21 @@ fn Draft.after(self, move: Move) -> Draft {
   }
 }
 
+// Both ends of each reference go with their headings, unless they become one. There are no others.
+spec fn references_follow(before: Index, after: Index, from: Heading, to: Heading) -> Bool {
+  every at: Heading {
+    every target: Heading {
+      after.refers(at, target) == any source, _ in before.entries {
+        lands(source, at, from, to) and any former: Heading {
+          before.refers(source, former)
+            and lands(former, target, from, to)
+            and (at != target or source == former)
+        }
+      }
+    }
+  }
+}
+
 // This is how a heading is renamed, nested, promoted, merged or folded.
 pub fn Draft.refiled(self, from: Heading, to: Heading) -> Draft {
   claim every page: Page { result.index.cites(page) == @index.cites(page) }
@@ -51,17 +70,7 @@ pub fn Draft.refiled(self, from: Heading, to: Heading) -> Draft {
     }
   }
 
-  // So do both ends of a reference, unless the two have become one entry.
-  claim every at: Heading {
-    every target: Heading {
-      result.index.refers(at, target) == any source, entry in @index.entries {
-        lands(source, at, from, to) and any former in entry.targets {
-          lands(former, target, from, to) and (at != target or source == former)
-        }
-      }
-    }
-  }
-
+  claim references_follow(@index, result.index, from, to)
   claim if has_every_target(@index) { has_every_target(result.index) }
   claim if @index.has(from) { result.index.has(to) }
 
@@ -102,4 +111,122 @@ pub fn Draft.refiled(self, from: Heading, to: Heading) -> Draft {
   }
 
   @after(move)
+}
+
+pub fn Draft.merged(self, heading: Heading, into: Heading, leaves_reference: Bool) -> Draft {
+  spec moved = @refiled(heading, into)
+  claim every page: Page { result.index.cites(page) == @index.cites(page) }
+  claim result.index.has_pages_of(moved.index) and result.differs_only_in_index(moved)
+  claim leaves_reference or identical(result, moved)
+
+  // The only new reference is the one that was asked for, and it leads somewhere.
+  claim every at: Heading {
+    every target: Heading {
+      result.index.refers(at, target)
+        == (moved.index.refers(at, target)
+          or (leaves_reference and at == heading and target == into))
+    }
+  }
+
+  claim if has_every_target(@index) and @index.has(heading) { has_every_target(result.index) }
+
+  next = @refiled(heading, into)
+  if leaves_reference { next.with_added(heading, Entry { targets: [into] }) } else { next }
+}
+
+// Gives an entry the pages and the name that were typed on its card.
+pub fn Draft.revised(self, heading: Heading, renamed: Heading, pages: Pages) -> Draft {
+  require @index.has(heading)
+
+  // Only this entry's own pages can be lost, even if its new name merges it with another.
+  claim every at: Heading {
+    every page: Page {
+      result.index.cites_at(at, page) == any source, _ in @index.entries {
+        lands(source, at, heading, renamed)
+          and if source == heading { pages.cites(page) } else { @index.cites_at(source, page) }
+      }
+    }
+  }
+
+  claim references_follow(@index, result.index, heading, renamed)
+
+  var next = copy self
+  next.index.replace(heading, Entry { ..@index.entries[heading], pages })
+  prove every at: Heading { next.index.has(at) == @index.has(at) }
+  prove next.index.has_references_of(@index)
+  prove every at: Heading {
+    every page: Page {
+      next.index.cites_at(at, page)
+        == if at == heading { pages.cites(page) } else { @index.cites_at(at, page) }
+    }
+  }
+
+  prove every source: Heading {
+    every at: Heading { lands(source, at, heading, heading) == (at == source) }
+  }
+
+  if renamed == heading { next } else { next.refiled(heading, renamed) }
+}
+
+// Adds pages or references to a heading, which may be new.
+pub fn Draft.with_added(self, heading: Heading, entry: Entry) -> Draft {
+  claim every at: Heading {
+    every page: Page {
+      result.index.cites_at(at, page)
+        == (@index.cites_at(at, page) or (at == heading and entry.pages.cites(page)))
+    }
+  }
+
+  claim every at: Heading {
+    every target: Heading {
+      result.index.refers(at, target)
+        == (@index.refers(at, target) or (at == heading and entry.targets.has(target)))
+    }
+  }
+
+  claim result.index.has(heading) and every at, _ in @index.entries { result.index.has(at) }
+  claim result.differs_only_in_index(self)
+
+  var next = copy self
+  next.index.file(heading, entry)
+  next
+}
+
+// Puts other references in the place of one. With no others, it's just removed.
+pub fn Draft.repointed(self, source: Heading, target: Heading, better: [Heading]) -> Draft {
+  require @index.has(source)
+  claim every at: Heading {
+    every other: Heading {
+      result.index.refers(at, other)
+        == if at == source {
+          better.has(other) or (other != target and @index.refers(at, other))
+        } else {
+          @index.refers(at, other)
+        }
+    }
+  }
+
+  claim every at: Heading { result.index.has(at) == @index.has(at) }
+  claim result.index.has_pages_of(@index) and result.differs_only_in_index(self)
+
+  var next = copy self
+  next.index.remove_target(source, target)
+  next.index.file(source, Entry { targets: better })
+  next
+}
+
+pub fn Draft.without(self, heading: Heading) -> Draft {
+  claim every at: Heading {
+    if at.is_within(heading) {
+      not result.index.has(at)
+    } else {
+      result.index.entries.get(at) == @index.entries.get(at)
+    }
+  }
+
+  claim result.differs_only_in_index(self)
+
+  var next = copy self
+  next.index.delete(heading)
+  next
 }

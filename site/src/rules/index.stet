@@ -105,6 +105,13 @@ pub spec fn Index.refers(self, heading: Heading, target: Heading) -> Bool {
   @entries.get(heading) is some(entry) and entry.targets.has(target)
 }
 
+// Whether each heading cites just what it does in the other index.
+pub spec fn Index.has_pages_of(self, other: Index) -> Bool {
+  every at: Heading {
+    every page: Page { @cites_at(at, page) == other.cites_at(at, page) }
+  }
+}
+
 // Whether each heading refers to just what it does in the other index.
 pub spec fn Index.has_references_of(self, other: Index) -> Bool {
   every at: Heading {
@@ -156,6 +163,14 @@ pub fn Index.replace(edit self, heading: Heading, entry: Entry) {
 
 pub fn Index.remove_target(edit self, heading: Heading, target: Heading) {
   require @has(heading)
+  claim every at: Heading {
+    every other: Heading {
+      @refers(at, other) == (old @refers(at, other) and not (at == heading and other == target))
+    }
+  }
+
+  claim @has_pages_of(old self)
+  claim every at: Heading { @has(at) == old @has(at) }
 
   @entries[heading].targets.retain(other => other != target)
 }
