@@ -23,9 +23,32 @@ const see_words: List<Text> = ["see also under ", "see also ", "see under ", "se
 const separators = ascii_set(" ,;:(")
 
 pub fn parse_phrase(text: Str, habits: Habits = Habits {}) -> Phrase {
-  (body, reference) = cut_reference(text)
+  (rest, aside) = cut_inner_reference(text) else (Text(text), "")
+  (body, reference) = cut_reference(rest)
   (name, ranges) = cut_pages(spread_emphasis(body), habits)
-  Phrase { name, ranges, targets: parse_targets(reference, name) }
+  Phrase { name, ranges, targets: parse_targets(aside, name) + parse_targets(reference, name) }
+}
+
+// Takes "oil (see also fuel), 3" apart into "oil, 3" and "see also fuel".
+fn cut_inner_reference(text: Str) -> (Text, Str)? {
+  if not text.has('(') { return none }
+  start = try find_see(text)
+  before = try text[..start].trim_end().strip_suffix("(")
+  end = start + try closing_bracket(text[start..])
+  after = text[end + 1..]
+  if after.trim_suffix(".").is_blank() { return none }
+  ("{before.trim_end()}{after}", text[start..end])
+}
+
+// Finds the end of a bracket that's already open.
+fn closing_bracket(text: Str) -> Int? {
+  var depth = 1
+  for at, byte in text.bytes {
+    if byte == '(' { depth += 1 } else if byte == ')' { depth -= 1 }
+    if depth == 0 { return at }
+  }
+
+  none
 }
 
 // Splits the text where its cross-reference begins. The second part is empty if it has none.

@@ -33,6 +33,11 @@ test "a reference is found however it's punctuated" {
   expect parts(line) == "oil|4|fuel+lamps: gas"
 }
 
+test "pages that follow a reference in brackets are the entry's" {
+  expect parts("oil (see also fuel), 3, *5*") == "oil|3 *5*|fuel"
+  expect parts("oil, 3 (see Pharos (Egypt); fuel), 5") == "oil|3 5|Pharos (Egypt)+fuel"
+}
+
 test "a name or a target keeps the full stop of an initial" {
   expect parts("Blair, E. See Orwell, G.") == "Blair, E.||Orwell, G."
   expect parts("World War I. See Great War") == "World War I||Great War"

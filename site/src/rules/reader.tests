@@ -82,6 +82,11 @@ test "run-in subheadings are unfolded, each with its own references" {
   expect reread("wars, 2; 1914, 30;\n  Crimean, 9") == "wars, 2|  1914, 30|  Crimean, 9"
 }
 
+test "a reference in brackets ends at its own bracket" {
+  expect reread("lamps (see also Pharos (Egypt); fuel), 3; oil, 4. See also wicks")
+    == "lamps, 3. See also fuel; Pharos (Egypt); wicks|  oil, 4"
+}
+
 test "a colon in a title doesn't begin a subheading" {
   title = each("Star Wars: A New Hope, 4", "*Frankenstein; or, the modern Prometheus*, 9")
   expect reread(title) == title

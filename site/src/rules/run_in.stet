@@ -58,8 +58,10 @@ fn mask_asides(text: Str) -> Text {
   var masked = Text(text)
   for (open, close) in [("(", ")"), ("“", "”"), ("\"", "\""), ("*", "*")] {
     while masked.cut_text(open) is (before, some(rest))
-        and rest.cut_text(close) is (_, some(after)) {
-      masked = "{before}{"_".repeat(text.size - before.size - after.size)}{after}"
+        and rest.cut_text(close) is (inside, some(after)) {
+      // Of two brackets, the inner one is the first to close.
+      start = "{before}{open}{inside}".cut_last_text(open).0.size
+      masked = "{masked[..start]}{"_".repeat(text.size - start - after.size)}{after}"
     }
   }
 
