@@ -136,10 +136,15 @@ fn parse_locator(piece: Str) -> Range? {
   parse_range(if piece.ends_with("ff.") { piece } else { piece.trim_suffix(".") })
 }
 
-// In "Great Storm, 1703, 45", the first number is out of order for a page.
+// In "Great Storm, 1703, 45", the first number is out of order for a page. A plate's number says
+// nothing about the order.
 fn is_year(range: Range, following: [Range], habits: Habits) -> Bool {
   if not 1000 <= range.first <= 2100 { return false }
-  if following.first() is some(next) { next.first < range.first } else { not habits.is_long_book }
+  if following.first_where(it => not it.marking.is_insert()) is some(next) {
+    next.first < range.first
+  } else {
+    not habits.is_long_book
+  }
 }
 
 pub fn tidy_name(name: Str) -> Text { name.words().list().map(word => Text(word)).join(" ") }

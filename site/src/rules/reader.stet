@@ -60,6 +60,7 @@ fn find_habits(lines: [Line]) -> Habits {
 
     // A year would come straight after the name, and not after another page.
     numbers = parse_phrase(line.text, habits: Habits { is_long_book: true }).ranges
+      .filter(range => not range.marking.is_insert())
     if numbers.size > 1 and numbers[numbers.size - 1].first >= 1000 { is_long_book = true }
   }
 

@@ -76,6 +76,12 @@ test "an index's habits are learned from its lines" {
   expect parse_index("fog, 990\nstorms, 1703").has(Heading.main("storms, 1703"))
 }
 
+test "a plate after a high page doesn't make a year of it" {
+  expect parse_index("fog, 990, 1002, plate 2").has(Heading.main("fog"))
+  expect parse_index("fog, 990, 1002\nhaze, 1004, plate 2").has(Heading.main("haze"))
+  expect parse_index("fog, 990\nstorms, 1703, plate 2").has(Heading.main("storms, 1703"))
+}
+
 test "run-in subheadings are unfolded, each with its own references" {
   expect reread("lamps, 3: oil, *4* (see also fuel; whales); gas, 6; 8. See also wicks")
     == "lamps, 3. See also wicks|  gas, 6, 8|  oil, *4*. See also fuel; whales"
