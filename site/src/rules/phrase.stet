@@ -21,6 +21,8 @@ pub data Phrase { name: Text, ranges: List<Range> = [], targets: List<Target> = 
 
 const see_words: List<Text> = ["see also under ", "see also ", "see under ", "see "]
 const separators = ascii_set(" ,;:(")
+const currency_signs: List<Text> = ["£", "$", "€", "¥"]
+const amount_characters = ascii_set("0123456789,")
 
 pub fn parse_phrase(text: Str, habits: Habits = Habits {}) -> Phrase {
   (rest, aside) = cut_inner_reference(text) else (Text(text), "")
@@ -116,7 +118,7 @@ fn without_full_stop(text: Str) -> Str {
 fn cut_pages(text: Str, habits: Habits) -> (Text, List<Range>) {
   var name = text.trim_end_chars(separators), ranges = List<Range>()
   while name.cut_last(',') is (before, some(piece)) and parse_locator(piece) is some(range) {
-    if is_year(range, ranges, habits) { break }
+    if is_year(range, ranges, habits) or is_money(before, piece) { break }
     ranges.insert(0, range)
     name = before.trim_end_chars(separators)
   }
@@ -145,6 +147,13 @@ fn is_year(range: Range, following: [Range], habits: Habits) -> Bool {
   } else {
     not habits.is_long_book
   }
+}
+
+// Whether the comma between these two is the one in "£20,500".
+fn is_money(before: Str, after: Str) -> Bool {
+  after.size == 3
+    and after.parse_digits(10) is not none
+    and currency_signs.any(sign => before.trim_end_chars(amount_characters).ends_with(sign))
 }
 
 pub fn tidy_name(name: Str) -> Text { name.words().list().map(word => Text(word)).join(" ") }

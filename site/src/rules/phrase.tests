@@ -17,6 +17,13 @@ test "a name keeps its commas, its numbers and its years" {
   expect parts("lamps:") == "lamps||"
 }
 
+test "the end of a sum of money isn't a page" {
+  name = each("prize of £20,500", "$1,250,300", "fine of €2,100")
+  expect parts(name) == "{name}||"
+  expect parts("{name}, 145,146") == "{name}|145 146|"
+  expect parts("{name},45") == "{name}|45|"
+}
+
 test "the rest of the index settles what one line can't" {
   expect parts("apples 12, 14", habits: Habits { omits_first_comma: true }) == "apples|12 14|"
   expect parts("apples  12, 14") == "apples|12 14|"
