@@ -58,6 +58,7 @@ expect parts("gales, see Great Storm, 1703") == "gales||Great Storm, 1703"
 
 test "a bishop's see isn't a reference" {
   expect parts("Holy See and Italy, 12") == "Holy See and Italy|12|"
+  expect parts("Apostolic See and Italy, 12") == "Apostolic See and Italy|12|"
   expect parts("see of York") == "see of York||"
   expect parts("Holy See see Vatican") == "Holy See||Vatican"
   expect parts("Tennessee River") == "Tennessee River||"

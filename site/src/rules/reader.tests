@@ -93,6 +93,12 @@ test "a reference in brackets ends at its own bracket" {
     == "lamps, 3. See also fuel; Pharos (Egypt); wicks|  oil, 4"
 }
 
+test "the Holy See keeps its name and its pages, whatever follows it" {
+  text = each("Holy See and Italy, *12*", "Holy See and Italy|  pacts, 4", "Holy See (Vatican)")
+  expect reread(text.replace("|", "\n")) == text
+  expect reread("Holy See  12") == "Holy See, 12"
+}
+
 test "a colon in a title doesn't begin a subheading" {
   title = each("Star Wars: A New Hope, 4", "*Frankenstein; or, the modern Prometheus*, 9")
   expect reread(title) == title
