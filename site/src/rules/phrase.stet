@@ -1,12 +1,17 @@
 // Takes one entry's text apart, as in "Smeaton, John, 40–44, *42*. See also Eddystone".
 import ./heading { Heading }
-import ./locators { parse_range, spread_emphasis }
+import ./locators { is_usual, parse_range, spread_emphasis }
 import ./pages { Range }
 
 // Some lines can be read in two ways, and only the rest of the index says which is meant.
 pub data Habits {
   omits_first_comma: Bool = false,  // "apples 12, 14" has two pages, where "Apollo 11, 14" has one.
   is_long_book: Bool = false,       // "storms, 1703" has a page, and not a year.
+}
+
+// What can stand between a name and its first page, in place of a comma.
+fn Habits.gap(self) -> Str {
+  if @omits_first_comma { " " } else { "  " }
 }
 
 // "See under" points to a subheading that has the entry's own name.
@@ -119,12 +124,12 @@ fn cut_pages(text: Str, habits: Habits) -> (Text, List<Range>) {
   var name = text.trim_end_chars(separators), ranges = List<Range>()
   while name.cut_last(',') is (before, some(piece)) and parse_locator(piece) is some(range) {
     if is_year(range, ranges, habits) or is_money(before, piece) { break }
+    if not is_usual(range.marking) and has_end_of_name(before, piece, habits) { break }
     ranges.insert(0, range)
     name = before.trim_end_chars(separators)
   }
 
-  gap = if habits.omits_first_comma { " " } else { "  " }
-  if name.cut_last_text(gap) is (before, some(piece))
+  if name.cut_last_text(habits.gap()) is (before, some(piece))
       and parse_locator(piece) is some(range)
       and not is_year(range, ranges, habits) {
     ranges.insert(0, range)
@@ -132,6 +137,14 @@ fn cut_pages(text: Str, habits: Habits) -> (Text, List<Range>) {
   }
 
   (tidy_name(name), ranges)
+}
+
+// In "Army, 8th  10", what follows the comma isn't page 8 with an odd mark.
+fn has_end_of_name(before: Str, piece: Str, habits: Habits) -> Bool {
+  (word, some(rest)) = piece.trim().cut_last_text(habits.gap()) else return false
+  page = parse_locator(rest) else return false
+  number = parse_range(word) else return true
+  is_money(before, word) or is_year(number, [page], habits)
 }
 
 fn parse_locator(piece: Str) -> Range? {

@@ -30,6 +30,13 @@ test "the rest of the index settles what one line can't" {
   expect parts("storms, 1703, 1800", habits: Habits { is_long_book: true }) == "storms|1703 1800|"
 }
 
+test "a number that ends a name doesn't swallow a first page that has no comma" {
+  name = each("Army, 8th", "prize of £20,500", "Great Storm, 1703")
+  expect parts("{name}  10, 12") == "{name}|10 12|"
+  expect parts("{name} 10, 12", habits: Habits { omits_first_comma: true }) == "{name}|10 12|"
+  expect parts("fog, 8  10, 12") == "fog|8  10 12|"
+}
+
 test "a reference is found however it's punctuated" {
   line = each(
     "oil, 4. See also fuel; lamps: gas.",

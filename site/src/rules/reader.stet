@@ -48,7 +48,7 @@ fn place_phrases(lines: [Line]) -> List<(Heading, Phrase)> {
 }
 
 fn find_habits(lines: [Line]) -> Habits {
-  var with_comma = 0, without_comma = 0, is_long_book = false
+  var with_comma = 0, without_comma = 0
   for line in lines {
     ranges = parse_phrase(line.text).ranges
     if parse_phrase(line.text, habits: Habits { omits_first_comma: true }).ranges.size
@@ -57,12 +57,18 @@ fn find_habits(lines: [Line]) -> Habits {
     } else if not ranges.is_empty() {
       with_comma += 1
     }
-
-    // A year would come straight after the name, and not after another page.
-    numbers = parse_phrase(line.text, habits: Habits { is_long_book: true }).ranges
-      .filter(range => not range.marking.is_insert())
-    if numbers.size > 1 and numbers[numbers.size - 1].first >= 1000 { is_long_book = true }
   }
 
-  Habits { omits_first_comma: without_comma > max(with_comma, 1), is_long_book }
+  omits_first_comma = without_comma > max(with_comma, 1)
+  Habits {
+    omits_first_comma,
+    is_long_book: lines.any(line => shows_long_book(line.text, omits_first_comma)),
+  }
+}
+
+// A year would come straight after the name, and not after another page.
+fn shows_long_book(text: Str, omits_first_comma: Bool) -> Bool {
+  ranges = parse_phrase(text, habits: Habits { omits_first_comma, is_long_book: true }).ranges
+  numbers = ranges.filter(range => not range.marking.is_insert())
+  numbers.size > 1 and numbers[numbers.size - 1].first >= 1000
 }

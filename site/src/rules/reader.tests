@@ -73,6 +73,7 @@ test "an index's habits are learned from its lines" {
   expect reread("apples 12, 14\npears 3") == "apples, 12, 14|pears, 3"
   expect reread("Apollo 11, 14\nMoon, 3") == "Apollo 11, 14|Moon, 3"
   expect parse_index("fog, 990, 1002\nstorms, 1703").has(Heading.main("storms"))
+  expect parse_index("ale 1\nbeer 2\nfog 990, 1002").has(Heading.main("fog"))
   expect parse_index("fog, 990\nstorms, 1703").has(Heading.main("storms, 1703"))
 }
 
