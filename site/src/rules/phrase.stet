@@ -124,7 +124,7 @@ fn cut_pages(text: Str, habits: Habits) -> (Text, List<Range>) {
   var name = text.trim_end_chars(separators), ranges = List<Range>()
   while name.cut_last(',') is (before, some(piece)) and parse_locator(piece) is some(range) {
     if is_year(range, ranges, habits) or is_money(before, piece) { break }
-    if not is_usual(range.marking) and has_end_of_name(before, piece, habits) { break }
+    if has_end_of_name(before, piece, habits) { break }
     ranges.insert(0, range)
     name = before.trim_end_chars(separators)
   }
@@ -143,8 +143,10 @@ fn cut_pages(text: Str, habits: Habits) -> (Text, List<Range>) {
 fn has_end_of_name(before: Str, piece: Str, habits: Habits) -> Bool {
   (word, some(rest)) = piece.trim().cut_last_text(habits.gap()) else return false
   page = parse_locator(rest) else return false
+  if is_money(before, word) { return true }
+  if parse_locator(piece) is some(whole) and is_usual(whole.marking) { return false }
   number = parse_range(word) else return true
-  is_money(before, word) or is_year(number, [page], habits)
+  is_year(number, [page], habits)
 }
 
 fn parse_locator(piece: Str) -> Range? {

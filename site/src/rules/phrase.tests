@@ -34,6 +34,7 @@ test "a number that ends a name doesn't swallow a first page that has no comma" 
   name = each("Army, 8th", "prize of £20,500", "Great Storm, 1703")
   expect parts("{name}  10, 12") == "{name}|10 12|"
   expect parts("{name} 10, 12", habits: Habits { omits_first_comma: true }) == "{name}|10 12|"
+  expect parts("prize of £20,500  i") == "prize of £20,500|i|"
   expect parts("fog, 8  10, 12") == "fog|8  10 12|"
 }
 
