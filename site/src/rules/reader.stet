@@ -47,27 +47,33 @@ fn place_phrases(lines: [Line]) -> List<(Heading, Phrase)> {
   placed
 }
 
+// Until one habit is known, it can hide the pages that would show the other.
 fn find_habits(lines: [Line]) -> Habits {
+  is_long_book = lines.any(line => shows_long_book(line.text))
+  if not mostly_omit_first_comma(lines, is_long_book) { return Habits { is_long_book } }
+  Habits {
+    omits_first_comma: true,
+    is_long_book: lines.any(line => shows_long_book(line.text, omits_first_comma: true)),
+  }
+}
+
+fn mostly_omit_first_comma(lines: [Line], is_long_book: Bool) -> Bool {
   var with_comma = 0, without_comma = 0
   for line in lines {
-    ranges = parse_phrase(line.text).ranges
-    if parse_phrase(line.text, habits: Habits { omits_first_comma: true }).ranges.size
-        > ranges.size {
+    strict = parse_phrase(line.text, habits: Habits { is_long_book })
+    loose = parse_phrase(line.text, habits: Habits { omits_first_comma: true, is_long_book })
+    if loose.ranges.size > strict.ranges.size {
       without_comma += 1
-    } else if not ranges.is_empty() {
+    } else if not strict.ranges.is_empty() {
       with_comma += 1
     }
   }
 
-  omits_first_comma = without_comma > max(with_comma, 1)
-  Habits {
-    omits_first_comma,
-    is_long_book: lines.any(line => shows_long_book(line.text, omits_first_comma)),
-  }
+  without_comma > max(with_comma, 1)
 }
 
 // A year would come straight after the name, and not after another page.
-fn shows_long_book(text: Str, omits_first_comma: Bool) -> Bool {
+fn shows_long_book(text: Str, omits_first_comma: Bool = false) -> Bool {
   ranges = parse_phrase(text, habits: Habits { omits_first_comma, is_long_book: true }).ranges
   numbers = ranges.filter(range => not range.marking.is_insert())
   numbers.size > 1 and numbers[numbers.size - 1].first >= 1000

@@ -77,6 +77,11 @@ test "an index's habits are learned from its lines" {
   expect parse_index("fog, 990\nstorms, 1703").has(Heading.main("storms, 1703"))
 }
 
+test "lines that end in a high page have a say in whether the first comma is left out" {
+  expect reread("Apollo 11, 14\nApollo 13, 20\nMoon, 3, 1002\nSun, 1100")
+    == "Apollo 11, 14|Apollo 13, 20|Moon, 3, 1002|Sun, 1100"
+}
+
 test "a plate after a high page doesn't make a year of it" {
   expect parse_index("fog, 990, 1002, plate 2").has(Heading.main("fog"))
   expect parse_index("fog, 990, 1002\nhaze, 1004, plate 2").has(Heading.main("haze"))
