@@ -1,3 +1,4 @@
+import ./books { make_up_book }
 import ./helpers { printed }
 
 fn reread(text: Str) -> Text { printed(parse_index(text)) }
@@ -120,6 +121,11 @@ test "any text can be read" (picks: List<u8>, noise: Text) {
   ]
   text = picks.map(pick => Text(pieces[Int(pick) % pieces.size])).join("")
   for heading, _ in parse_index("{text}\n{noise}").entries { expect not heading.name().is_empty() }
+}
+
+test "a made-up index is read with no heading, page or reference lost or invented" (seed: u64) {
+  (text, model) = make_up_book(seed)
+  expect model.differences(parse_index(text)) == []
 }
 
 // In these, "/" is a place where a column might break the line.

@@ -1,0 +1,44 @@
+// A plain model of an index, which just lists its headings and what each cites and points to.
+import ./index { Index }
+
+pub type Names = List<Text>
+
+// A page is spelled out with its mark, as in "*45*".
+pub data Model {
+  headings: Set<Names> = Set(),
+  citations: Set<(Names, Text)> = Set(),
+  references: Set<(Names, Names)> = Set(),
+}
+
+pub const front_matter: List<Text> = [
+  "i", "ii", "iii", "iv", "v", "vi", "vii", "viii", "ix", "x", "xi", "xii", "xiii", "xiv", "xv",
+]
+
+pub fn model_of(index: Index) -> Model {
+  var model = Model {}
+  for heading, entry in index.entries {
+    model.headings.add(heading.names)
+    for target in entry.targets { model.references.add((heading.names, target.names)) }
+    for range in entry.pages.ranges {
+      for page in range.first..=range.last {
+        number = if range.marking.is_roman { front_matter[page - 1] } else { "{page}" }
+        model.citations.add((heading.names, "{range.marking.before}{number}{range.marking.after}"))
+      }
+    }
+  }
+
+  model
+}
+
+fn Model.facts(self) -> List<Text> {
+  @headings.keys().map(names => names.join(" > "))
+    + @citations.keys().map(((names, page)) => "{names.join(" > ")} cites {page}")
+    + @references.keys().map(((names, target)) => "{names.join(" > ")} → {target.join(" > ")}")
+}
+
+// Says how an index differs from the model.
+pub fn Model.differences(self, index: Index) -> List<Text> {
+  (expected, found) = (@facts(), model_of(index).facts())
+  expected.filter(fact => not found.has(fact)).map(fact => "lost: {fact}")
+    + found.filter(fact => not expected.has(fact)).map(fact => "invented: {fact}")
+}
