@@ -13,11 +13,20 @@ pub fn Heading.under(parent: Heading?, name: Str) -> Heading {
   if parent is some(above) { above.child(name) } else { Heading.main(name) }
 }
 
-// Reads "lamps: oil" as the subheading "oil" of "lamps".
+// Reads "lamps: oil" as the subheading "oil" of "lamps". A colon in italics is part of a title.
 pub fn Heading.parse(text: Str) -> Heading {
-  (first, rest) = text.cut_text(": ")
-  below = (rest else "").split_text(": ").filter(name => not name.is_blank())
-  Heading { names: ([first] + below).map(name => Text(name.trim())) }
+  var names = List<Text>(), asterisks_left = text.count("*")
+  for piece in text.split_text(": ") {
+    if edit names.last() is some(name) and name.count("*") % 2 == 1 and asterisks_left > 0 {
+      name.add(": {piece}")
+    } else if names.is_empty() or not piece.is_blank() {
+      names.push(piece)
+    }
+
+    asterisks_left -= piece.count("*")
+  }
+
+  Heading { names: names.map(name => Text(name.trim())) }
 }
 
 pub fn Heading.title(self) -> Text { @names.join(": ") }
@@ -35,6 +44,12 @@ pub fn Heading.parent(self) -> Heading? {
 pub fn Heading.is_within(self, other: Heading) -> Bool { @names.starts_with(other.names) }
 
 expect Heading.parse("lamps: oil: whale").parent() == Heading.main("lamps").child("oil")
+
+expect Heading.parse("*Jaws: The Revenge*: cast")
+  == Heading.main("*Jaws: The Revenge*").child("cast")
+
+expect Heading.parse("C*: arrays") == Heading.main("C*").child("arrays")
+expect Heading.parse("") == Heading.main("")
 expect Heading.parse("John 3:16").parent() is none
 expect Heading.parse("lamps: oil").is_within(Heading.main("lamps"))
 expect not Heading.parse("lamps: oil").is_within(Heading.main("lamp"))
