@@ -77,8 +77,9 @@ fn find_see(text: Str) -> Int? {
     at = from + offset
     from = at + 1
     before = text[..at].trim_end()
+    is_punctuated = before.ends_with(".") or before.ends_with("(")
+    if is_punctuated and not text[at..].starts_with("see of ") { return at }
     if lowered[at..].starts_with("see of ") or text[..at + 3].ends_with("Holy See") { continue }
-    if before.ends_with(".") or before.ends_with("(") { return at }
     if at == 0 or before.size < at { unpunctuated = at }
   }
 

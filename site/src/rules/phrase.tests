@@ -68,6 +68,8 @@ test "a bishop's see isn't a reference" {
   expect parts("Holy See and Italy, 12") == "Holy See and Italy|12|"
   expect parts("Apostolic See and Italy, 12") == "Apostolic See and Italy|12|"
   expect parts("see of York") == "see of York||"
+  expect parts("York (see of the archbishop), 4") == "York (see of the archbishop)|4|"
+  expect parts("Lennie. See Of Mice and Men") == "Lennie||Of Mice and Men"
   expect parts("Holy See see Vatican") == "Holy See||Vatican"
   expect parts("Tennessee River") == "Tennessee River||"
 }

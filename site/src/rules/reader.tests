@@ -112,6 +112,7 @@ test "a colon in a title doesn't begin a subheading" {
 }
 
 expect reread("fog, 1-5\nfog, 4-9") == "fog, 1–9"
+expect reread("Lennie. See Of Mice and Men") == "Lennie. See Of Mice and Men"
 expect reread(" \n\n") == ""
 
 test "any text can be read" (picks: List<u8>, noise: Text) {
