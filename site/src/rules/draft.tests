@@ -1,8 +1,12 @@
 // Plays whole sessions against a model that just lists what each heading cites and points to.
+import random
+import ./books { make_up_book }
+import ./cuts { make_cuts, propose }
 import ./helpers { printed }
-import ./locators { write_range }
-import ./outline { outline }
-import ./pages { Range }
+import ./model { Model, Names, spell_out }
+import ./moves { divide }
+import ./outline { outline, write_index }
+import ./steps { Step, choose_step, is_handed_down, take_step }
 import ./queries { find_queries }
 import ./style { Style }
 import ./survey { Survey }
@@ -13,9 +17,11 @@ type Mark = plain | italic | figure
 data Place { main: Name, sub: Name? }
 type Filing = cite(Place, first: u8, more: u8, Mark) | refer(Place, target: Place)
 
-fn Place.title(self) -> Text {
-  if @sub is some(sub) { "{@main.name}: {sub.name}" } else { @main.name }
+fn Place.names(self) -> Names {
+  [some(@main), @sub].filter_map(name => name.map(it => Text(it.name)))
 }
+
+fn Place.title(self) -> Text { @names().join(": ") }
 
 fn Mark.around(self, numbers: Str) -> Text {
   match self {
@@ -25,8 +31,6 @@ fn Mark.around(self, numbers: Str) -> Text {
   }
 }
 
-data Model { citations: Set<(Text, Text)> = Set(), references: Set<(Text, Text)> = Set() }
-
 fn begin(filings: [Filing]) -> (Draft, Model) {
   var text = "", model = Model {}
   for filing in filings {
@@ -35,47 +39,18 @@ fn begin(filings: [Filing]) -> (Draft, Model) {
         first = Int(number % 12) + 1
         last = first + more % 4
         text.add("{place.title()}, {mark.around("{first}-{last}")}\n")
-        for page in first..=last { model.citations.add((place.title(), mark.around("{page}"))) }
+        model.add_heading(place.names())
+        for page in first..=last { model.citations.add((place.names(), mark.around("{page}"))) }
       }
       :refer(place, target) => {
         text.add("{place.title()} (see {target.title()})\n")
-        model.references.add((place.title(), target.title()))
+        model.add_heading(place.names())
+        model.references.add((place.names(), target.names()))
       }
     }
   }
 
   (Draft(text), model)
-}
-
-fn retitle(title: Str, from: Str, to: Str) -> Text {
-  if title.strip_prefix(from) is some(rest) { "{to}{rest}" } else { title }
-}
-
-fn Model.after(self, from: Str, to: Str) -> Model {
-  var next = Model {}
-  for (title, page) in @citations { next.citations.add((retitle(title, from, to), page)) }
-  for (source, target) in @references {
-    moved = (retitle(source, from, to), retitle(target, from, to))
-    if moved.0 != moved.1 or source == target { next.references.add(moved) }
-  }
-
-  next
-}
-
-fn model_of(index: Index) -> Model {
-  var model = Model {}
-  for heading, entry in index.entries {
-    for target in entry.targets { model.references.add((heading.title(), target.title())) }
-    for range in entry.pages.ranges {
-      for page in range.first..=range.last {
-        model.citations.add(
-          (heading.title(), write_range(Range { ..range, first: page, last: page }, :full))
-        )
-      }
-    }
-  }
-
-  model
 }
 
 test "what's exported after any moves has the model's pages and references" (
@@ -85,24 +60,72 @@ test "what's exported after any moves has the model's pages and references" (
   var (draft, model) = begin(filings)
   for (from, to) in moves {
     draft = draft.refiled(Heading.parse(from.title()), Heading.parse(to.title()))
-    model = model.after(from.title(), to.title())
+    model = model.moved(from.names(), to.names())
   }
 
-  expect model_of(parse_index(printed(draft.index).replace("|", "\n"))) == model
+  expect model.differences(parse_index(printed(draft.index).replace("|", "\n"))) == []
+}
+
+fn named(names: Names) -> Heading { Heading { names } }
+
+fn play(draft: Draft, at: Names, step: Step) -> Draft {
+  heading = named(at)
+  pages = draft.index.entries[heading].pages
+  match step {
+    :rename(to) => draft.revised(heading, named(to), pages)
+    :nest(to) | :promote(to) => draft.refiled(heading, named(to))
+    :fold(to) => draft.merged(heading, named(to), false)
+    :merge(to, leaves_reference) => draft.merged(heading, named(to), leaves_reference)
+    :divide(name) => {
+      var next = copy draft
+      chosen = pages.ranges.filter(range => is_handed_down(spell_out(range)[0]))
+      divide(edit next.index, heading, Pages.of(chosen), name)
+      next
+    }
+    :delete => draft.without(heading)
+    :refer(target) => draft.with_added(heading, Entry { targets: [named(target)] })
+    :stop_referring(target) => draft.repointed(heading, named(target), [])
+  }
+}
+
+test "a made-up index agrees with the model through edits, cuts and an export" (
+  seed: u64,
+  style: Style,
+) {
+  var (text, model) = make_up_book(seed)
+  var draft = Draft(text), rng = random.new(seed)
+  for _ in 0..12 {
+    (at, step) = choose_step(model, edit rng) else continue
+    draft = play(draft, at, step)
+    take_step(edit model, at, step)
+    expect model.differences(draft.index) == []
+  }
+
+  cuts = propose(draft.index, outline(draft.index, style), style, rng.below(8), [])
+  for cut in cuts {
+    for item in cut.folded {
+      // A cut changes no reference, not even one to a deleted heading that was below it.
+      folded = model.moved(item.heading.names, cut.parent.heading.names)
+      model = Model { ..folded, references: model.references }
+    }
+  }
+
+  exported = write_index(outline(make_cuts(draft.index, cuts), style), style.elision)
+  expect model.differences(parse_index(exported)) == []
 }
 
 // Whether a reader who tries every reference under a heading ever finds a page.
-fn Model.leads_to_a_page(self, start: Str) -> Bool {
-  var reached: List<Text> = [start]
-  for _ in 0..@references.size {
-    for (source, target) in @references {
+fn leads_to_a_page(model: Model, start: Names) -> Bool {
+  var reached: List<Names> = [start]
+  for _ in 0..model.references.size {
+    for (source, target) in model.references {
       if reached.any(title => source.starts_with(title)) and not reached.has(target) {
         reached.push(target)
       }
     }
   }
 
-  @citations.any(((cited, _)) => reached.any(title => cited.starts_with(title)))
+  model.citations.any(((cited, _)) => reached.any(title => cited.starts_with(title)))
 }
 
 test "every reference that strands a reader is flagged, and no other is said to" (
@@ -112,12 +135,12 @@ test "every reference that strands a reader is flagged, and no other is said to"
   queries = find_queries(Survey(draft.index), outline(draft.index, Style {}), Style {})
   flagged = queries.filter(query => query.kind().is_fault).flat_map(query => query.headings())
   for (source, target) in model.references {
-    expect model.leads_to_a_page(target) or flagged.has(Heading.parse(source))
+    expect leads_to_a_page(model, target) or flagged.has(named(source))
   }
 
   for query in queries {
     if query is :missing(_, target) | :dead_end(_, target) {
-      expect not model.leads_to_a_page(target.title())
+      expect not leads_to_a_page(model, target.names)
     }
   }
 }

@@ -1,5 +1,6 @@
 // A plain model of an index, which just lists its headings and what each cites and points to.
 import ./index { Index }
+import ./pages { Range }
 
 pub type Names = List<Text>
 
@@ -14,20 +15,45 @@ pub const front_matter: List<Text> = [
   "i", "ii", "iii", "iv", "v", "vi", "vii", "viii", "ix", "x", "xi", "xii", "xiii", "xiv", "xv",
 ]
 
-pub fn model_of(index: Index) -> Model {
+pub fn spell_out(range: Range) -> List<Text> {
+  List.filled_by(range.last - range.first + 1, at => {
+    page = range.first + at
+    number = if range.marking.is_roman { front_matter[page - 1] } else { "{page}" }
+    "{range.marking.before}{number}{range.marking.after}"
+  })
+}
+
+fn model_of(index: Index) -> Model {
   var model = Model {}
   for heading, entry in index.entries {
     model.headings.add(heading.names)
     for target in entry.targets { model.references.add((heading.names, target.names)) }
     for range in entry.pages.ranges {
-      for page in range.first..=range.last {
-        number = if range.marking.is_roman { front_matter[page - 1] } else { "{page}" }
-        model.citations.add((heading.names, "{range.marking.before}{number}{range.marking.after}"))
-      }
+      for page in spell_out(range) { model.citations.add((heading.names, page)) }
     }
   }
 
   model
+}
+
+fn retitle(names: Names, from: Names, to: Names) -> Names {
+  if names.starts_with(from) { to + names[from.size..] } else { names }
+}
+
+pub fn Model.add_heading(edit self, names: Names) {
+  for size in 1..=names.size { @headings.add(names[..size]) }
+}
+
+pub fn Model.moved(self, from: Names, to: Names) -> Model {
+  var next = Model {}
+  for names in @headings { next.add_heading(retitle(names, from, to)) }
+  for (names, page) in @citations { next.citations.add((retitle(names, from, to), page)) }
+  for (source, target) in @references {
+    ends = (retitle(source, from, to), retitle(target, from, to))
+    if ends.0 != ends.1 or source == target { next.references.add(ends) }
+  }
+
+  next
 }
 
 fn Model.facts(self) -> List<Text> {
