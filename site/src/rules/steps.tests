@@ -34,7 +34,10 @@ pub fn choose_step(model: Model, edit rng: Rng) -> (Names, Step)? {
     if other != parent { steps.push(:nest(other + [name])) }
   }
 
-  if at.size > 1 { steps.extend([:fold(parent), :promote(at[..at.size - 2] + [name])]) }
+  if at.size > 1 {
+    steps.extend([:fold(parent), :promote(at[..at.size - 2] + [name])])
+  }
+
   if model.citations.any(((names, page)) => names == at and is_handed_down(page)) {
     steps.push(:divide(new_name))
   }
@@ -51,7 +54,8 @@ pub fn is_handed_down(locator: Str) -> Bool { locator.bytes.any(byte => byte is 
 
 pub fn take_step(edit model: Model, at: Names, step: Step) {
   match step {
-    :rename(to) | :nest(to) | :promote(to) | :fold(to) | :merge(to, false) => model = model.moved(at, to)
+    :rename(to) | :nest(to) | :promote(to) | :fold(to) | :merge(to, false) =>
+      model = model.moved(at, to)
     :merge(to, true) => {
       model = model.moved(at, to)
       model.add_heading(at)
