@@ -114,7 +114,8 @@ fn parse_targets(reference: Str, name: Str) -> List<Target> {
 // An initial or an abbreviation keeps its own full stop.
 fn without_full_stop(text: Str) -> Str {
   bare = text.strip_suffix(".") else return text
-  last_word = bare.cut_last(' ').1 else bare
+  ending = bare.cut_last(' ').1 else bare
+  last_word = ending.cut_last(',').1 else ending
   is_initial = bare.has(',') and last_word.size == 1 and last_word[0] is 'A'..='Z'
   is_short_form = last_word.has('.') or ["Jr", "Sr", "St", "Co", "Inc", "Ltd", "etc"].has(last_word)
   if is_initial or is_short_form { text } else { bare }

@@ -31,6 +31,11 @@ test "a line runs over to a page, whatever follows that page" {
   ) == "keepers, 14, 118–31|  diet, 124|  pay, 140|lamps, 68, 70. See also keepers"
 }
 
+test "a line's break doesn't decide whether a mark keeps its full stop" {
+  expect reread("fog, 50 (fig. 2.1),112ff. See haze")
+    == reread("fog, 50 (fig. 2.1),\n  112ff. See haze")
+}
+
 test "a broken range stays whole when each half has its own italics or bold" {
   fence = each("*", "**")
   expect reread("fog, {fence}124–{fence}\n    {fence}27{fence}; bells, 9")
