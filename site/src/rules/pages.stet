@@ -72,6 +72,13 @@ pub fn Pages.of(ranges: [Range]) -> Pages {
   joined(ranges, 0)
 }
 
+// This also runs consecutive pages together, so a whole book's pages come to a few ranges.
+pub fn Pages.covering(ranges: [Range]) -> Pages {
+  claim every page: Page { result.cites(page) == any_cites(ranges, page) }
+
+  joined(ranges, 1)
+}
+
 pub fn Pages.cites(self, page: Page) -> Bool { any_cites(@ranges, page) }
 
 pub fn Pages.is_empty(self) -> Bool { @ranges.is_empty() }

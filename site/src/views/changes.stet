@@ -1,6 +1,7 @@
 // What has changed since the index was pasted in, for sending back to the indexer.
 import extra/diff_view { Diff }
 import ../desk
+import ../rules/audit { Audit }
 import ../rules/outline { outline, write_index }
 import ../rules/reader { parse_index }
 import ./words { Locators }
@@ -9,10 +10,10 @@ pub view Changes() {
   var shows_tidying = false
   live pasted = desk.draft.pasted
   live original = parse_index(@pasted)
-  live dropped = @original.all_pages().without(desk.index.all_pages())
   live tidied = write_index(outline(@original, desk.style), desk.style.elision)
   live before = if @shows_tidying { "{@pasted.trim_end()}\n" } else { @tidied }
   live after = write_index(desk.items, desk.style.elision)
+  live audit = Audit(@pasted, @original, @after, desk.index)
 
   <div class="tools">
     <label>
@@ -21,13 +22,20 @@ pub view Changes() {
     </label>
   </div>
   <div class="changes">
+    if not @audit.dropped.is_empty() {
+      <p class="audit danger">"No longer cited anywhere: "<Locators pages={@audit.dropped}/></p>
+    }
+    if not @audit.vanished.is_empty() {
+      <p class="audit warning">"Pasted in, not read as pages, and now gone: "<Locators pages={@audit.vanished}/></p>
+    }
+    if not @audit.unpasted.is_empty() {
+      <p class="audit warning">"Numbers that weren't pasted in: "<Locators pages={@audit.unpasted}/></p>
+    }
     if @before == @after {
       <p class="all-clear">"Nothing has been changed yet."</p>
     } else {
-      if @dropped.is_empty() {
+      if @audit.dropped.is_empty() and @audit.vanished.is_empty() {
         <p class="audit success">"Every page that was pasted in is still cited, with its mark."</p>
-      } else {
-        <p class="audit danger">"No longer cited anywhere: "<Locators pages={@dropped}/></p>
       }
       <Diff path="index.txt" before={@before} after={@after} layout={:inline}/>
     }

@@ -65,3 +65,17 @@ test "the changes say which pages are no longer cited" {
   tab.click("Delete")
   expect tab.texts(css(".audit")) == ["No longer cited anywhere: 3–6, 4f"]
 }
+
+test "the changes say which numbers went with a name, and which are new" {
+  tab = open_with("keepers, 14|  30, 41")
+  pick(tab, "30, 41")
+  tab.click("Fold into parent")
+  tab.click("Changes")
+  expect tab.texts(css(".audit")) == ["Pasted in, not read as pages, and now gone: 30"]
+  tab.type("Pages", "14, 30-32, 41")
+  tab.click("Save")
+  expect tab.texts(css(".audit")) == [
+    "Numbers that weren't pasted in: 31–32",
+    "Every page that was pasted in is still cited, with its mark.",
+  ]
+}
