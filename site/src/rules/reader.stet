@@ -5,7 +5,7 @@ import ./index { Entry, Index }
 import ./links { Directory }
 import ./pages { Pages }
 import ./pasted { Line, entry_lines }
-import ./phrase { Habits, Phrase, parse_phrase }
+import ./phrase { Habits, Phrase, Target, parse_phrase }
 import ./run_in { unfold }
 
 pub fn parse_index(text: Str) -> Index {
@@ -34,7 +34,14 @@ fn place_phrases(lines: [Line]) -> List<(Heading, Phrase)> {
     phrase = parse_phrase(line.text, habits: habits)
     parent = above.last_where(((indent, _)) => indent < line.indent).map(it => copy it.1)
     if phrase.name.is_empty() and above.first() is some((_, main)) {
-      placed.push((parent else main, phrase))  // This is a reference on a line of its own.
+      // This is a reference on a line of its own, where "See under" had no name to go by.
+      owner = parent else main
+      targets = phrase.targets.map(it => Target {
+        ..it,
+        subheading: it.subheading.map(_ => Text(owner.name())),
+      })
+
+      placed.push((owner, Phrase { ..phrase, targets }))
       continue
     }
 

@@ -65,6 +65,11 @@ test "a reference on its own line belongs to the heading above it" {
     == "fog, 1|lamps. See also fog|  oil, 4"
 }
 
+test "See under on its own line names the heading above it" {
+  expect reread("lamps, 4\n  See also under fog\nfog\n  lamps, 3")
+    == "fog|  lamps, 3|lamps, 4. See also fog: lamps"
+}
+
 test "a target is found whatever its case, its punctuation or its gloss" {
   expect reread("a. See Lamps, oil\nb. See Pharos\nc. See a, b\nlamps\n  oil, 4\nPharos (Egypt), 2")
     == "a. See lamps: oil|b. See Pharos (Egypt)|c. See a; b|lamps|  oil, 4|Pharos (Egypt), 2"
