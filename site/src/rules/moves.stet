@@ -35,13 +35,8 @@ pub proof fn takes_old_place(
   require at.is_within(from) and not to.is_within(from)
   claim any below, _ in index.entries { lands(below, from, from, to) }
 
-  if at != from {
-    prove heading.is_within(from) and at.names.size > to.names.size
-    if heading.parent() is some(parent) and at.parent() is some(above) {
-      prove parent.is_within(from)
-      prove above.names == to.names + parent.names[from.names.size..]
-      takes_old_place(index, parent, above, from, to)
-    }
+  if at != from and heading.parent() is some(parent) and at.parent() is some(above) {
+    takes_old_place(index, parent, above, from, to)
   }
 }
 
@@ -153,10 +148,12 @@ pub fn Move.apply(self, index: Index) -> Index {
       }
     }
 
+    // Each heading so far has arrived.
     invariant every source, _ in index.entries {
       _rest.has(source) or moved.has(@destination(source))
     }
 
+    // Each reference so far came from one in the index.
     invariant every at: Heading {
       every target: Heading {
         if moved.refers(at, target) { @brings_reference(index, at, target) }

@@ -26,10 +26,14 @@ pub view Changes() {
       <p class="audit danger">"No longer cited anywhere: "<Locators pages={@audit.dropped}/></p>
     }
     if not @audit.vanished.is_empty() {
-      <p class="audit warning">"Pasted in, not read as pages, and now gone: "<Locators pages={@audit.vanished}/></p>
+      <p class="audit warning">
+        "Pasted in, not read as pages, and now gone: "<Locators pages={@audit.vanished}/>
+      </p>
     }
     if not @audit.unpasted.is_empty() {
-      <p class="audit warning">"Numbers that weren't pasted in: "<Locators pages={@audit.unpasted}/></p>
+      <p class="audit warning">
+        "Numbers that weren't pasted in: "<Locators pages={@audit.unpasted}/>
+      </p>
     }
     if @before == @after {
       <p class="all-clear">"Nothing has been changed yet."</p>
