@@ -42,6 +42,23 @@ fn Draft.after(self, move: Move) -> Draft {
   }
 }
 
+// Every heading arrives, and none is invented. The old one is gone, unless another takes its place,
+// as "a: b: b" does when "a: b" is folded.
+spec fn headings_follow(before: Index, after: Index, from: Heading, to: Heading) -> Bool {
+  all_arrive = every source, _ in before.entries {
+    any at, _ in after.entries { lands(source, at, from, to) }
+  }
+
+  none_is_invented = every above, _ in after.entries {
+    any source, _ in before.entries {
+      any at: Heading { lands(source, at, from, to) and at.is_within(above) }
+    }
+  }
+
+  is_retaken = to.is_within(from) or any below, _ in before.entries { lands(below, from, from, to) }
+  all_arrive and none_is_invented and (is_retaken or not after.has(from))
+}
+
 // Both ends of each reference go with their headings, unless they become one. There are no others.
 spec fn references_follow(before: Index, after: Index, from: Heading, to: Heading) -> Bool {
   every at: Heading {
@@ -72,13 +89,8 @@ pub fn Draft.refiled(self, from: Heading, to: Heading) -> Draft {
 
   claim references_follow(@index, result.index, from, to)
   claim if has_every_target(@index) { has_every_target(result.index) }
+  claim headings_follow(@index, result.index, from, to)
   claim if @index.has(from) { result.index.has(to) }
-
-  // The old heading is gone, unless another takes its place, as "a: b: b" does if "a: b" is folded.
-  claim if result.index.has(from) {
-    to.is_within(from) or any below, _ in @index.entries { lands(below, from, from, to) }
-  }
-
   claim every kept in @spared {
     if @index.has(kept) {
       any at in result.spared { lands(kept, at, from, to) }
@@ -118,6 +130,8 @@ pub fn Draft.merged(self, heading: Heading, into: Heading, leaves_reference: Boo
   claim every page: Page { result.index.cites(page) == @index.cites(page) }
   claim result.index.has_pages_of(moved.index) and result.differs_only_in_index(moved)
   claim leaves_reference or identical(result, moved)
+  claim every at, _ in moved.index.entries { result.index.has(at) }
+  claim every at, _ in result.index.entries { moved.index.has(at) or heading.is_within(at) }
 
   // The only new reference is the one that was asked for, and it leads somewhere.
   claim every at: Heading {
@@ -149,6 +163,14 @@ pub fn Draft.revised(self, heading: Heading, renamed: Heading, pages: Pages) -> 
   }
 
   claim references_follow(@index, result.index, heading, renamed)
+  claim headings_follow(@index, result.index, heading, renamed)
+  claim every kept in @spared {
+    if @index.has(kept) {
+      any at in result.spared { lands(kept, at, heading, renamed) }
+    }
+  }
+
+  claim identical(result, Draft { ..self, index: result.index, spared: result.spared })
 
   var next = copy self
   next.index.replace(heading, Entry { ..@index.entries[heading], pages })
@@ -185,6 +207,7 @@ pub fn Draft.with_added(self, heading: Heading, entry: Entry) -> Draft {
   }
 
   claim result.index.has(heading) and every at, _ in @index.entries { result.index.has(at) }
+  claim every at, _ in result.index.entries { @index.has(at) or heading.is_within(at) }
   claim result.differs_only_in_index(self)
 
   var next = copy self
