@@ -31,21 +31,47 @@ These are proved for any index, for calls that return. The code is in site/src/r
 
 | Rule | Where |
 |-|-|
-| Folding, merging, renaming, nesting, promoting and dividing leave exactly the same pages cited, each with its mark. | `Move.apply`, `divide`, `make_cuts` |
-| After a move, a heading has the pages of the headings that went there, and no others. Subheadings go with their heading. | `Move.apply`, `Move.refile` |
-| A cross-reference follows a renamed or moved heading, unless its two ends have become one entry. If its target existed, it still does. | `Move.apply` |
-| No proposed cut names a heading that an entry points to, and making cuts never removes one, even if the proposal is out of date. | `propose`, `make_cuts` |
+| Folding, merging, renaming, nesting, promoting, dividing and cutting leave exactly the same pages cited, each with its mark. | `Draft.refiled`, `Draft.merged`, `divide`, `make_cuts` |
+| After a move, a heading has the pages of the headings that went there, and no others. Subheadings go with their heading, and one that you kept from the cuts stays kept. | `Move.apply`, `Draft.refiled` |
+| A move makes no heading but those that arrive and the ones above them. The old heading is gone, unless another takes its place or you leave a reference there. | `Draft.refiled`, `Draft.merged` |
+| A cross-reference follows a renamed or moved heading, unless its two ends have become one entry. If its target existed, it still does. None is invented. | `Draft.refiled`, `Draft.merged` |
+| Saving an entry's card replaces that entry's pages alone, and a new name is a move as above. | `Draft.revised` |
+| Adding pages, and adding, removing or repointing a reference, change no other page or reference. Deleting takes a heading and those below it, and changes no other entry. | `Draft.with_added`, `Draft.repointed`, `Draft.without` |
+| Dividing hands the chosen pages to the one subheading. It changes no reference, and no other heading or its pages. | `divide` |
+| No proposed cut takes a heading that an entry points to, that you kept, that has subheadings or references, or whose name may be a page or hold one. Reading a page out of a name is only tested. | `propose` |
+| A cut removes its subheadings and no others, gives each one's pages to its own parent, and changes no reference. If it's out of date, it passes over a subheading that's now pointed to, or now has subheadings or references. If it isn't, it passes over none. | `make_cuts`, `fresh_cuts_are_all_made` |
+| "No longer cited anywhere" has exactly the pages that were read from the pasted text and are now uncited. | `Audit.new` |
 | No two ranges of an entry that have the same mark overlap. | `Pages` |
 | Putting the outline in order adds, drops and rewords no heading, page or reference. | `outline` |
 | Putting notes in order loses, repeats and rewords no page, and leaves no note after a higher one on its page. Telling which marks are notes on one page, and comparing their numbers, is only tested. | `in_printed_order` |
 
+**The proofs stop** at those functions. They begin with an index that has been read, and end before
+it's printed. The prover can't read the page's state, so site/src/edits.stet has no claims, and
+leaves each change of the index to one of the rules above. The compiler checks that no handler calls
+the index's own editing methods instead (site/src/app.stet). That an entry exists when it's saved,
+divided or repointed is checked at run time.
+
 **The rest is only tested:** reading pasted text, printing and exporting, the alphabetical order,
-where general references go, finding the queries, that cuts are found at all, spare a name that may
-be a page and save the lines that they say, the small helpers that say which heading is above which,
-and that each button calls the right rule and draws its result. Generated sessions of pasting,
-moving and exporting are compared with a plain model, and entries that are broken among their pages
-with the same entries unbroken. The outline, the proof and both exports have to agree on the order,
-and a test reads all four back.
+where general references go, finding the queries, that cuts are found at all, are shown under the
+right parent and save the lines that they say, the small helpers that say which heading is above
+which, Undo and saving, and that each button gives the right headings to the right rule and draws
+its result.
+
+- Made-up indexes, with real names and in several publishers' styles, are read and compared with
+  what was typed. Their maker shares no code with the reader. They keep clear of the lines that can
+  be read in two ways (see Limits).
+- They're then edited, cut and exported beside a plain model. Two such sessions of edits are played
+  through the page's own buttons.
+- Entries that are broken among their pages are compared with the same entries unbroken.
+- The outline, the proof and both exports have to agree on the order, and a test reads all four
+  back.
+
+**Reading is also checked at run time.** Changes goes through the pasted text and the printed index
+for numbers, without the reader, and lists those that are only in one of them. So it sees a page
+that was dropped or made up in reading, and one that was taken for part of a name, once that name is
+gone. It lists a year from a name too, and any number that you added. It ignores marks and entries,
+so it misses a number that's still somewhere else in the index, and one that was wrongly taken for a
+page. That search is only tested.
 
 ## What the brief left open
 
@@ -56,6 +82,7 @@ and a test reads all four back.
   `nn3–4` goes by its first. Each is written as it was typed.
 - A line that ends in a comma, or in a range's dash, goes on if the next line begins with a page,
   whatever follows that page. So breaking an entry there doesn't change how it's read.
+- A reference in brackets may come before the pages, as in `oil (see also fuel), 3`.
 - A reference reads *See* if its entry has no pages or subheadings, and otherwise *See also*,
   however it was typed. *See under* becomes a reference to the subheading.
 - A reference that begins "specific", "individual" or "names of", perhaps after "and", is general,
@@ -68,7 +95,7 @@ and a test reads all four back.
   Lines are counted by characters in an indented layout, so a typesetter's count may differ.
 - Cuts take the subheadings with the fewest pages first, and leave a long string only as a last
   resort. You can still fold a heading that's pointed to by hand, and its references follow. A
-  misspelled reference protects nothing, so settle the queries before you cut.
+  misspelled reference protects nothing and doesn't follow a cut, so settle the queries first.
 - A query that you let stand comes back if one of its headings is renamed or moved.
 
 ## Limits
@@ -78,6 +105,10 @@ and a test reads all four back.
   line that was broken in the middle of a name is read as two entries. A year at the start of a
   line is joined to a comma above it, as a page would be, so `films,` runs on into `2001: A Space
   Odyssey` unless the title is in italics.
+- If most lines seem to have no comma before their first page, all are read that way. So in a short
+  index that's mostly names such as `Apollo 11`, those numbers become pages. A number with a comma
+  is only kept whole after `£`, `$`, `€` or `¥`, so `army of 12,500` cites page 500. Neither is
+  flagged.
 - With no comma at the end of the line above, `30, 41` can't be told from `707, 45` under `Boeing`.
   So a subheading whose whole name reads as a page or a range, in digits and starting below 1000,
   stays a subheading. With or without a mark, it gets an Odd pages query, and is never proposed as a
