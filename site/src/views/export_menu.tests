@@ -41,3 +41,11 @@ test "the outline, the proof and both exports agree on the order" with test_tabs
   expect files[1].text().lines()[1..4].map(line => Text(line))
     == lines.map(line => `\pard\li480\fi-480 ` + line.replace("See", `{\i See}`) + `\par`)
 }
+
+test "pages that are marked with an asterisk keep it, on the page and in the RTF" with test_tabs {
+  tab = open_with("fog, 45*, 46, 47*")
+  expect rows(tab) == ["fog, 45*, 46, 47*"] and tab.count(css(".entries i")) == 0
+  tab.click("Export")
+  tab.click("Download with italics (RTF)")
+  expect tab.downloads()[0].text().lines()[1] == `\pard\li480\fi-480 fog, 45*, 46, 47*\par`
+}
