@@ -8,7 +8,7 @@ const main_names: List<Text> = [
   "lamp", "lamps", "Smeaton, John", "Dalén, Gustaf", "King, M. L., Jr.", "*Forfarshire*",
   "Pharos (Alexandria)", "Great Storm (1703)", "Apollo 11", "Holy See", "St. Ives", "x-rays",
   "Louis XIV", "10 Downing Street", "1850s", "John 3:16", "prize of £20,500", "ivy",
-  "*2001: A Space Odyssey*", "Army, 8th",
+  "*2001: A Space Odyssey*", "Army, 8th", "A* search",
 ]
 
 const sub_names: List<Text> = [
@@ -17,7 +17,7 @@ const sub_names: List<Text> = [
 ]
 
 // In these, "#" is the page or the range.
-const marks: List<Text> = ["#", "#", "#", "*#*", "**#**", "#f", "#t", "#n3", "#n12"]
+const marks: List<Text> = ["#", "#", "#", "*#*", "**#**", "#f", "#t", "#n3", "#n12", "#*"]
 
 // In these, "#" is the pages and "@" is the targets.
 const run_in_references: List<Text> = ["# (see also @)", " (see also @)#"]

@@ -1,5 +1,9 @@
+import random
+import ./books { pick }
 import ./heading { Heading }
-import ./locators { parse_pages }
+import ./locators { parse_pages, parse_range }
+import ./pages { Pages }
+import ./rtf { write_rtf }
 
 fn column(title: Str, cited: Str) -> List<Text> {
   item = Item {
@@ -24,3 +28,43 @@ test "indents take up room" {
 }
 
 expect column("Llanfairpwllgwyngyllgogery", "4") == ["Llanfairpwllgwyngyllgogery,", "    4"]
+
+// Each is given as it's typed and as it should be printed, in RTF. A "#" is a page's number.
+const typed_names: List<(Text, Text)> = [
+  ("fog", "fog"), ("*Ark*", `{\i Ark}`), ("A* search", "A* search"), ("*NSYNC", "*NSYNC"),
+  ("C*-algebras", "C*-algebras"), ("A* in *Ark*", `A* in {\i Ark}`), ("E*Trade", "E*Trade"),
+]
+
+const typed_pages: List<(Text, Text)> = [
+  ("#", "#"), ("*#*", `{\i #}`), ("**#**", `{\b #}`), ("#*f*", `#{\i f}`), ("#*", "#*"),
+  ("#**", "#**"), ("*#", "*#"),
+]
+
+test "each name and page is printed in its own way, whatever stands beside it" (seed: u64) {
+  var rng = random.new(seed)
+  names = rng.sample(typed_names, 4)
+  pages = ["11", "22", "33"].map(number => {
+    (typed, shown) = pick(edit rng, typed_pages)
+    (typed.replace("#", number), shown.replace("#", number))
+  })
+
+  item = Item {
+    heading: Heading.main(names[0].0),
+    pages: Pages.of(pages.filter_map(page => parse_range(page.0))),
+    targets: [Heading.main(names[1].0), Heading.main(names[2].0).child(names[3].0)],
+    subheading_count: 0,
+  }
+
+  expected = "{names[0].1}, {pages.map(page => page.1).join(", ")}. \{\\i See also} "
+    + "{names[1].1}; {names[2].1}: {names[3].1}"
+  expect write_rtf([item], :full).lines()[1] == `\pard\li480\fi-480 ` + expected + `\par`
+
+  [line] = set_lines(item, Style { column_width: 200 }) else panic("It fits on a line.")
+  proof = line.spans.map(span => match span.face {
+    :plain => span.text
+    :italic => `{\i ` + span.text + `}`
+    :bold => `{\b ` + span.text + `}`
+  })
+
+  expect proof.join("") == expected.replace("See also", `See} {\i also`)
+}
