@@ -5,6 +5,7 @@ import widgets/toasts
 import ./rules/coverage { last_page }
 import ./rules/cuts { propose }
 import ./rules/draft { Draft }
+import ./rules/emphasis { without_emphasis }
 import ./rules/heading { Heading }
 import ./rules/outline { outline }
 import ./rules/queries { find_queries }
@@ -60,7 +61,7 @@ pub fn commit(next: Draft, notice: Str) {
 action announce(notice: Text) {
   restart if running
 
-  if await toasts.show_with_button(notice.replace("*", ""), "Undo that", duration: 6s) {
+  if await toasts.show_with_button(without_emphasis(notice), "Undo that", duration: 6s) {
     travel(:back)
   }
 }

@@ -1,4 +1,5 @@
 import json { Json }
+import ./emphasis { mask_italics }
 
 // A heading's place in the index: its own name, after the names of the headings above it.
 pub data Heading { names: List<Text> } where names.size > 0
@@ -15,18 +16,14 @@ pub fn Heading.under(parent: Heading?, name: Str) -> Heading {
 
 // Reads "lamps: oil" as the subheading "oil" of "lamps". A colon in italics is part of a title.
 pub fn Heading.parse(text: Str) -> Heading {
-  var names = List<Text>(), asterisks_left = text.count("*")
-  for piece in text.split_text(": ") {
-    if edit names.last() is some(name) and name.count("*") % 2 == 1 and asterisks_left > 0 {
-      name.add(": {piece}")
-    } else if names.is_empty() or not piece.is_blank() {
-      names.push(piece)
-    }
-
-    asterisks_left -= piece.count("*")
+  var names = List<Text>(), start = 0
+  for piece in mask_italics(text).split_text(": ") {
+    name = text[start..start + piece.size].trim()
+    if names.is_empty() or not name.is_empty() { names.push(name) }
+    start += piece.size + 2
   }
 
-  Heading { names: names.map(name => Text(name.trim())) }
+  Heading { names }
 }
 
 pub fn Heading.title(self) -> Text { @names.join(": ") }

@@ -178,8 +178,17 @@ pub fn in_printed_order(pages: Pages) -> List<Range> {
   ranges
 }
 
-pub fn write_pages(pages: Pages, elision: Elision) -> Text {
-  in_printed_order(pages).map(range => write_range(range, elision)).join(", ")
+pub fn write_pages(pages: Pages, elision: Elision) -> Text { page_pieces(pages, elision).join("") }
+
+// The locators, and the commas between them.
+pub fn page_pieces(pages: Pages, elision: Elision) -> List<Text> {
+  var pieces = List<Text>()
+  for at, range in in_printed_order(pages) {
+    if at > 0 { pieces.push(", ") }
+    pieces.push(write_range(range, elision))
+  }
+
+  pieces
 }
 
 pub fn write_range(range: Range, elision: Elision) -> Text {

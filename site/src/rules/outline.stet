@@ -1,8 +1,9 @@
 // Puts an index in order, and words each entry as it's printed.
+import ./emphasis { Span, spans_of_each }
 import ./heading { Heading }
 import ./index { Index }
 import ./links { Scope, scope_of }
-import ./locators { Elision, write_pages }
+import ./locators { Elision, page_pieces }
 import ./pages { Pages }
 import ./style { Style }
 
@@ -49,16 +50,33 @@ pub fn Item.stop(self) -> Str {
   if @pages.is_empty() and @heading.name().ends_with(".") { "" } else { "." }
 }
 
-// `around_see` goes on each side of "See", to put it in italics.
-pub fn Item.wording(self, elision: Elision, around_see: Str = "") -> Text {
-  var text = Text(@heading.name())
-  if not @pages.is_empty() { text.add(", {write_pages(@pages, elision)}") }
-  if not @targets.is_empty() {
-    titles = @targets.map(target => target.title()).join("; ")
-    text.add("{@stop()} {around_see}{@see()}{around_see} {titles}")
+// The targets' names, and the punctuation between them.
+pub fn Item.target_pieces(self) -> List<Text> {
+  var pieces = List<Text>()
+  for target in @targets {
+    for depth, name in target.names {
+      if not pieces.is_empty() {
+        pieces.push(if depth == 0 { "; " } else { ": " })
+      }
+
+      pieces.push(name)
+    }
   }
 
-  text
+  pieces
+}
+
+fn Item.pieces(self, elision: Elision, see: Str) -> List<Text> {
+  var pieces: List<Text> = [@heading.name()]
+  if not @pages.is_empty() { pieces += [", "] + page_pieces(@pages, elision) }
+  if not @targets.is_empty() { pieces += ["{@stop()} {see} "] + @target_pieces() }
+  pieces
+}
+
+fn Item.wording(self, elision: Elision) -> Text { @pieces(elision, @see()).join("") }
+
+pub fn Item.spans(self, elision: Elision) -> List<Span> {
+  spans_of_each(@pieces(elision, "*{@see()}*"))
 }
 
 // The whole index as text, with a line for each entry.

@@ -1,6 +1,6 @@
 // Writes the index as Rich Text, which a word processor opens with real italics and hanging
 // indents.
-import ./emphasis { Span, spans }
+import ./emphasis { Span }
 import ./locators { Elision }
 import ./outline { Item }
 
@@ -11,7 +11,7 @@ const turnover_indent = 480
 pub fn write_rtf(items: [Item], elision: Elision) -> Text {
   paragraphs = items.map(item => {
     indent = item.heading.depth() * level_indent + turnover_indent
-    words = spans(item.wording(elision, around_see: "*")).map(write_span).join("")
+    words = item.spans(elision).map(write_span).join("")
     "\\pard\\li{indent}\\fi-{turnover_indent} {words}\\par\n"
   })
 

@@ -1,4 +1,5 @@
 // Some indexes run their subheadings into one paragraph, as in "lamps, 3: gas, 6; oil, 4".
+import ./emphasis { mask_italics }
 import ./locators { parse_range }
 import ./pasted { Line }
 import ./phrase { cut_reference }
@@ -55,8 +56,8 @@ fn begins_with_page(piece: Str) -> Bool {
 
 // Hides what's in brackets, quotes or italics, and leaves everything at the same position.
 fn mask_asides(text: Str) -> Text {
-  var masked = Text(text)
-  for (open, close) in [("(", ")"), ("“", "”"), ("\"", "\""), ("*", "*")] {
+  var masked = mask_italics(text)
+  for (open, close) in [("(", ")"), ("“", "”"), ("\"", "\"")] {
     while masked.cut_text(open) is (before, some(rest))
         and rest.cut_text(close) is (inside, some(after)) {
       // Of two brackets, the inner one is the first to close.

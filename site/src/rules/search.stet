@@ -1,5 +1,6 @@
 // Narrows an outline to the entries that have some words, or that cite a page.
 import text_search
+import ./emphasis { without_emphasis }
 import ./heading { Heading }
 import ./locators { parse_range }
 import ./outline { Item }
@@ -13,7 +14,7 @@ pub fn search(items: [Item], typed: Str, pinned: Heading?) -> List<Item> {
   // Going backward reaches each subheading before its parent.
   for item in reverse items {
     heading = item.heading
-    is_match = text_search.contains(heading.title().replace("*", ""), typed.trim())
+    is_match = text_search.contains(without_emphasis(heading.title()), typed.trim())
       or (wanted is some(sought) and item.pages.ranges.any(range => shares_a_leaf(range, sought)))
     if is_match or heading == pinned { kept.add(heading) }
     if kept.has(heading) and heading.parent() is some(parent) { kept.add(parent) }

@@ -1,5 +1,5 @@
 // Breaks entries into the lines of a printed column, which is how an index's length is measured.
-import ./emphasis { Span, spans }
+import ./emphasis { Span }
 import ./outline { Item }
 import ./style { Style }
 
@@ -14,7 +14,7 @@ pub data Line { indent: Int, spans: List<Span> }
 pub fn set_lines(item: Item, style: Style) -> List<Line> {
   indent = item.heading.depth() * level_indent
   var lines = List<Line>(), used = 0
-  for word in take words_of(spans(item.wording(style.elision, around_see: "*"))) {
+  for word in take words_of(item.spans(style.elision)) {
     width = word.sum(span => span.text.char_count())
     if used + 1 + width <= style.column_width and edit lines.last() is some(line) {
       line.spans.push(Span { text: " " })

@@ -2,6 +2,7 @@
 import text_search
 import widgets/combobox { Combobox }
 import ../desk
+import ../rules/emphasis { without_emphasis }
 import ../rules/heading { Heading }
 import ./titled_dialog { TitledDialog }
 import ./words { Words }
@@ -49,7 +50,7 @@ pub view HeadingPicker(
 fn best_matches(choices: [Heading], typed: Str) -> List<Heading> {
   wanted = text_search.fold(typed)
   var matches =
-    choices.map(heading => (text_search.fold(heading.title().replace("*", "")), heading))
+    choices.map(heading => (text_search.fold(without_emphasis(heading.title())), heading))
   matches.retain(((title, _)) => title.contains(wanted))
   matches.sort_by(((title, _)) => (title != wanted, not title.starts_with(wanted)))
   matches.first_items(most_options).map(((_, heading)) => heading)

@@ -4,6 +4,7 @@ import extra/tree_view/movable { Movable }
 import extra/viewers/trees
 import ../desk
 import ../edits
+import ../rules/emphasis { without_emphasis }
 import ../rules/heading { Heading }
 import ../rules/outline { Item }
 import ../rules/queries { Kind, Query }
@@ -35,7 +36,7 @@ pub view OutlineTree(items: [Item]) {
     items,
     item => trees.Item {
       id: id_of(item.heading),
-      label: item.heading.name().replace("*", ""),
+      label: without_emphasis(item.heading.name()),
       starts_open: true,
     },
     item => item.heading.parent().map(parent => id_of(parent)),

@@ -1,8 +1,8 @@
 // Draws an index's words, with their italics and bold.
 import ../desk
-import ../rules/emphasis { Span, spans }
+import ../rules/emphasis { Span, spans, spans_of_each }
 import ../rules/links { scope_of }
-import ../rules/locators { write_pages }
+import ../rules/locators { page_pieces }
 import ../rules/outline { Item }
 import ../rules/pages { Pages }
 import ../rules/heading { Heading }
@@ -20,7 +20,7 @@ pub view Spans(pieces: [Span]) {
 }
 
 pub view Locators(pages: Pages) {
-  <span class="locators"><Words text={write_pages(pages, desk.style.elision)}/></span>
+  <span class="locators"><Spans pieces={spans_of_each(page_pieces(pages, desk.style.elision))}/></span>
 }
 
 pub view EntryWords(item: Item) {
@@ -32,7 +32,7 @@ pub view EntryWords(item: Item) {
     if not item.targets.is_empty() {
       "{item.stop()} "<i>{item.see()}</i>" "
       <span class="targets">
-        <Words text={item.targets.map(target => target.title()).join("; ")}/>
+        <Spans pieces={spans_of_each(item.target_pieces())}/>
       </span>
     }
   </span>
