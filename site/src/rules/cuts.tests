@@ -115,3 +115,11 @@ test "a subheading that could be a page below 1000 is queried and kept, and any 
 
 expect fate(each("999", "999-1002", "123–5", "plate 2")) == ["Odd pages"]
 expect fate(each("1000", "xii", "8th", "10 Downing Street", "Apollo 11")) == ["Cut"]
+
+test "a page that couldn't be read is queried, and outlasts the cuts" {
+  expect fate(each("bells, pp. 45-6", "bells, (45)", "bells,12 and so on")) == ["Odd pages"]
+}
+
+test "a subheading with no pages isn't cut, since its name is all that it says" {
+  expect shortened("fog, 1, 1200; 1300", 9) == "fog, 1, 1200|  1300"
+}
