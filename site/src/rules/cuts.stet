@@ -31,6 +31,13 @@ spec fn has_no_page_in_name(heading: Heading) -> Bool {
   not is_a_page and not has_pages_in_name(heading)
 }
 
+// This owes nothing to the reader, since it's what the reader can't read that stays in a name.
+spec fn has_digit_after_comma(name: Str) -> Bool {
+  any later in 0..name.size {
+    name[later].is_digit() and any earlier in 0..later { name[earlier] == ',' }
+  }
+}
+
 // Returns cuts that save at least `excess` lines, or else all that it can find.
 pub fn propose(
   index: Index,
@@ -52,6 +59,12 @@ pub fn propose(
   // A cut takes the subheading's name away, and any page in the name would go with it.
   claim every cut in result {
     every item in cut.folded { has_no_page_in_name(item.heading) }
+  }
+
+  claim every cut in result {
+    every item in cut.folded {
+      not item.pages.is_empty() and not has_digit_after_comma(item.heading.name())
+    }
   }
 
   protected = Set.of(index.targets() + spared)

@@ -123,3 +123,14 @@ test "a page that couldn't be read is queried, and outlasts the cuts" {
 test "a subheading with no pages isn't cut, since its name is all that it says" {
   expect shortened("fog, 1, 1200; 1300", 9) == "fog, 1, 1200|  1300"
 }
+
+test "however a page is written, it's either read, or else queried and kept" (page: u8) {
+  number = each("{Int(page) + 1}", "xii", "XII")
+  before = each("", "p. ", "pp. ", "page ", "†", "(", "***", "*plate ", "Plate ", "figs. ", "pl.")
+  after = each("", ")", "*", "***", "f", "figs", " and so on")
+  name = "bells,{each("", " ")}{before}{number}{after}"
+  if parse_index("{name}, 41").has(Heading.main("bells")) { return }
+
+  // Capitals are as likely to be part of a name, as in "Gates, William, III".
+  expect if number == "XII" { not fate(name).has("Cut") } else { fate(name) == ["Odd pages"] }
+}
