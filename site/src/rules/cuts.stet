@@ -2,7 +2,7 @@
 import ./heading { Heading }
 import ./index { Index, has_all_above }
 import ./moves { Move }
-import ./locators { parse_range }
+import ./locators { begins_like_page, parse_range }
 import ./outline { Item, outline }
 import ./pages { Page }
 import ./phrase { has_pages_in_name }
@@ -33,6 +33,8 @@ spec fn has_no_page_in_name(heading: Heading) -> Bool {
 
 // This owes nothing to the reader, since it's what the reader can't read that stays in a name.
 spec fn has_digit_after_comma(name: Str) -> Bool {
+  opaque
+
   any later in 0..name.size {
     name[later].is_digit() and any earlier in 0..later { name[earlier] == ',' }
   }
@@ -68,9 +70,16 @@ pub fn propose(
   }
 
   protected = Set.of(index.targets() + spared)
-  candidates = items.filter(item => can_fold(item) and not protected.has(item.heading))
-  cuts = choose(items, candidates.sorted_by(weight), style, excess)
-  items.filter_map(item => cuts.get(item.heading))
+  candidates =
+    items.filter(item => can_fold(item) and not protected.has(item.heading)).sorted_by(weight)
+  prove every item in candidates { is_plain_subheading(item) }
+  by_parent = choose(items, candidates, style, excess)
+  cuts = items.filter_map(item => by_parent.get(item.heading))
+  prove every cut in cuts {
+    every item in cut.folded { candidates.has(item) }
+  }
+
+  cuts
 }
 
 // A subheading's own reference would mislead under the broader heading, and any page numbers that
@@ -80,10 +89,25 @@ fn can_fold(item: Item) -> Bool {
     is_plain_subheading(item) and has_no_page_in_name(item.heading)
   }
 
+  claim if result {
+    not item.pages.is_empty() and not has_digit_after_comma(item.heading.name())
+  }
+
   item.heading.depth() > 0
     and item.subheading_count == 0
     and item.targets.is_empty()
+    and not item.pages.is_empty()
     and not has_pages_in_name(item.heading)
+    and not has_number_after_comma(item.heading.name())
+}
+
+// This is too cautious for a query, since it's true of "storm, 1703" and "Gates, William, III".
+fn has_number_after_comma(name: Str) -> Bool {
+  claim if has_digit_after_comma(name) { result }
+
+  comma = name.bytes.find(',') else return false
+  name.bytes[comma..].any(byte => byte.is_digit())
+    or name[comma..].lower_ascii().split(',').any(piece => begins_like_page(piece))
 }
 
 // A subheading that covers fewer pages will be missed less.

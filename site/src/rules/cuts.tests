@@ -124,8 +124,8 @@ test "a subheading with no pages isn't cut, since its name is all that it says" 
   expect shortened("fog, 1, 1200; 1300", 9) == "fog, 1, 1200|  1300"
 }
 
-test "however a page is written, it's either read, or else queried and kept" (page: u8) {
-  number = each("{Int(page) + 1}", "xii", "XII")
+test "however a page is written, it's either read, or else queried and kept" {
+  number = each("1", "45", "999", "xii", "XII")
   before = each("", "p. ", "pp. ", "page ", "†", "(", "***", "*plate ", "Plate ", "figs. ", "pl.")
   after = each("", ")", "*", "***", "f", "figs", " and so on")
   name = "bells,{each("", " ")}{before}{number}{after}"

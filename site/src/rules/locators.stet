@@ -1,5 +1,6 @@
 // Reads and writes locators, which are an index's page numbers: "xii", "45f", "*88*" or "123–25".
 import json { Json }
+import unicode
 import ./emphasis { spans }
 import ./pages { Marking, PageNumber, Pages, Range }
 import ./roman
@@ -21,6 +22,9 @@ const usual_marks: List<Text> = [
   "b", "c", "f", "ff", "fig", "figure", "i", "ill", "illus", "m", "map", "n", "nn", "p", "passim",
   "ph", "photo", "pl", "plate", "t", "tab", "table",
 ]
+
+// These may stand before a number that can't be read as a locator, as in "pp. 45" or "plate iv".
+const page_words: List<Text> = ["fig", "figure", "map", "p", "page", "pl", "plate", "pp", "table"]
 
 // These make a word of a number, as in "8th", "1850s" and "3D".
 const word_endings: List<Text> = ["st", "nd", "rd", "th", "s", "d", "bc", "ad", "ce"]
@@ -121,6 +125,24 @@ fn could_be_mark(marking: Marking) -> Bool {
 
   mark = marking.after.trim_chars(decoration).lower_ascii()
   is_usual(marking) or (mark.bytes.count(c => letters.has(c)) < 3 and not word_endings.has(mark))
+}
+
+// This is looser than `parse_range`, since it's for text which that couldn't read.
+pub fn begins_like_page(text: Str) -> Bool {
+  words = unicode.split_where(text, c => not (c.is_digit() or unicode.is_letter(c) or c == '-'))
+  word = words.first_where(it => {
+    not it.is_empty() and not page_words.has(it.lower_ascii().trim_suffix("s"))
+  }) else return false
+
+  start = parse_number(word) else return false
+  if start.is_roman {
+    return parse_range(word) is not none
+      or (start.number > 1
+        and start.rest.starts_with("f")
+        and usual_marks.has(start.rest.trim_suffix("s")))
+  }
+
+  start.number < 1000 and not word_endings.has(start.rest.cut('-').0.lower_ascii())
 }
 
 // Whether this is a mark that indexes use, with any number of its own, as in "n3" or " (fig. 2.1)".

@@ -1,6 +1,6 @@
 // Takes one entry's text apart, as in "Smeaton, John, 40–44, *42*. See also Eddystone".
 import ./heading { Heading }
-import ./locators { is_usual, parse_range, spread_emphasis }
+import ./locators { begins_like_page, is_usual, parse_range, spread_emphasis }
 import ./pages { Range }
 
 // Some lines can be read in two ways, and only the rest of the index says which is meant.
@@ -190,10 +190,13 @@ pub fn may_be_a_page(heading: Heading) -> Bool {
 
 // Whether a name has page numbers in it, as it will if something after them couldn't be read.
 fn hides_pages(name: Str) -> Bool {
-  rest = name.cut(',').1 else return false
-  rest.split(',').list().any(piece => {
-    piece.starts_with(" ")
-      and parse_range(piece.trim().cut(' ').0) is some(range)
-      and range.first < 1000
-  })
+  var rest = name
+  while rest.cut_last(',') is (before, some(piece)) {
+    is_thousands =
+      before.bytes.last() is some('0'..='9') and piece.bytes.skip(0, amount_characters) == 3
+    if begins_like_page(piece) and not is_thousands { return true }
+    rest = before
+  }
+
+  false
 }
