@@ -134,3 +134,8 @@ test "however a page is written, it's either read, or else queried and kept" {
   // Capitals are as likely to be part of a name, as in "Gates, William, III".
   expect if number == "XII" { not fate(name).has("Cut") } else { fate(name) == ["Odd pages"] }
 }
+
+test "a subheading stays if a reference that leads nowhere was meant for it" {
+  text = each("keepers|  pay, 3|wages. See pay", "lamps|  oil for, 3|oil. See lamps: oil")
+  expect shortened(text, 9) == text
+}
