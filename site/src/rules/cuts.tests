@@ -139,3 +139,20 @@ test "a subheading stays if a reference that leads nowhere was meant for it" {
   text = each("keepers|  pay, 3|wages. See pay", "lamps|  oil for, 3|oil. See lamps: oil")
   expect shortened(text, 9) == text
 }
+
+test "however a reference is misworded, its subheading stays, and an unlike one goes" (place: u8) {
+  title = "keepers (men): pay of"
+  at = Int(place) % (title.size - 1)
+  typed = each(
+    "{title[..at]}{title[at + 1..]}",
+    "{title[..at]}z{title[at..]}",
+    "{title[..at]}{title[at + 1..at + 2]}{title[at..at + 1]}{title[at + 2..]}",
+    "Pay of",
+    "keepers: pay of",
+    "keepers (men): pay",
+    "keepers (men): pay of the crew",
+    "keepers (men): pay of: in wartime",
+  )
+  expect shortened("keepers (men)|  diet, 2|  pay of, 3|wages. See {typed}", 9)
+    .starts_with("keepers (men), 2|  pay of, 3|")
+}
