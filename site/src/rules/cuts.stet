@@ -1,4 +1,5 @@
 // Shortens an index by folding its slightest subheadings into their parents.
+import ./guesses { possible_targets }
 import ./heading { Heading }
 import ./index { Index, has_all_above }
 import ./moves { Move }
@@ -69,7 +70,8 @@ pub fn propose(
     }
   }
 
-  protected = Set.of(index.targets() + spared)
+  if excess <= 0 { return [] }
+  protected = Set.of(index.targets() + spared + possible_targets(index))
   candidates =
     items.filter(item => can_fold(item) and not protected.has(item.heading)).sorted_by(weight)
   prove every item in candidates { is_plain_subheading(item) }

@@ -1,6 +1,5 @@
 // The queries that a checker would raise with the indexer.
 import json { Json }
-import unicode
 import ./heading { Heading }
 import ./links { scope_of }
 import ./locators { is_usual }
@@ -108,22 +107,4 @@ fn from_first_stop(take stops: List<Heading>) -> List<Heading> {
   first = stops.find_min_by(stop => stop.title()) else 0
   stops.rotate_left(first)
   stops
-}
-
-// Guesses which heading a reference was meant for: one that's spelled nearly the same, or has the
-// same name in another place, or else the parent of a subheading that's missing.
-pub fn guess_target(items: [Item], source: Heading, target: Heading) -> Heading? {
-  (title, name, parent) =
-    (unicode.lower(target.title()), unicode.lower(target.name()), target.parent())
-  others = items.map(item => item.heading).filter(heading => heading != source)
-  others.first_where(it => is_slip(unicode.lower(it.title()), title))
-    else others.first_where(it => unicode.lower(it.name()) == name)
-    else others.first_where(it => it == parent)
-}
-
-// Whether two spellings agree but for a couple of letters in one place.
-fn is_slip(first: Str, second: Str) -> Bool {
-  start = first.common_prefix(second).size
-  shared = start + first[start..].common_suffix(second[start..]).size
-  shared >= 3 and max(first.size, second.size) - shared <= 2
 }

@@ -73,16 +73,3 @@ expect queries("a, 1. See also b; and c|b, 2") == ["Leads nowhere: a"]
 expect queries("ships, 4. See also *specific ships*").is_empty()
 expect queries("707, 45").is_empty()  // Only a subheading is taken for a page.
 expect queries("").is_empty()
-
-test "a missing target is guessed only when something is close" {
-  items = outline(parse_index("fog signals, 1\nkeepers\n  pay, 2\nwages, 3"), Style {})
-  (typed, meant) = each(
-    ("Fog singals", "fog signals"),
-    ("pay", "keepers: pay"),
-    ("keepers: uniforms", "keepers"),
-    ("wage", ""),
-    ("tides", ""),
-  )
-  expect (guess_target(items, Heading.main("wages"), Heading.parse(typed))?.title() else "")
-    == meant
-}

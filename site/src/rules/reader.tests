@@ -181,3 +181,8 @@ test "breaking an entry after a comma or a dash in its pages doesn't change how 
     }
   }
 }
+
+test "a bracket with no partner doesn't garble a reference" {
+  expect reread("oil, 3 (see also fuel.") == "oil, 3. See also fuel"
+  expect reread("oil, 3. See also fuel): gas") == "oil, 3. See also fuel): gas"
+}

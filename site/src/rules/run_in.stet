@@ -22,12 +22,12 @@ pub fn unfold(line: Line) -> List<Line> {
     }
   }
 
-  if not reference.is_empty() {
-    edit heading = lines.first() else return [line]
-    heading.text.add(" ({line.text.last_bytes(reference.size)})")
-  }
+  if reference.is_empty() { return lines }
+  if lines.is_empty() { return [line] }
 
-  lines
+  // The full stop shows that this "see" isn't part of a name.
+  words = line.text[body.size..].trim_start_chars(ascii_set(" ,;:(."))
+  lines + [Line { indent: line.indent + subheading_indent, text: ". {words}" }]
 }
 
 // Where each piece ends: at the first colon, at each semicolon, and at the end.

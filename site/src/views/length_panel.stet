@@ -4,6 +4,7 @@ import ../desk
 import ../edits
 import ../rules/cuts { Cut }
 import ../rules/draft { Allowance }
+import ../rules/guesses { possible_targets }
 import ./words { EntryWords, HeadingLink }
 
 const most_cuts_shown = 100
@@ -111,13 +112,13 @@ view CutSlip(cut: Cut) {
 }
 
 view Protected() {
-  live targets = Set.of(desk.index.targets())
+  live targets = Set.of(desk.index.targets() + possible_targets(desk.index))
   live protected =
     desk.items.filter(item => item.heading.depth() > 0 and @targets.has(item.heading))
 
   if @protected.is_empty() { return }
   <div class="note protected">
-    <h3><Icon name={icons.lock}/>" Never cut, since an entry points here"</h3>
+    <h3><Icon name={icons.lock}/>" Never cut, since an entry points here, or may mean to"</h3>
     for item in @protected { <p><HeadingLink heading={item.heading}/></p> }
   </div>
 }

@@ -2,10 +2,11 @@
 import icons { Icon }
 import ../desk
 import ../edits
+import ../rules/guesses { guess_target }
 import ../rules/heading { Heading }
 import ../rules/locators { write_pages }
 import ../rules/phrase { may_be_a_page }
-import ../rules/queries { Query, guess_target }
+import ../rules/queries { Query }
 import ../rules/twins { Twin }
 import ./divide_dialog { DivideDialog }
 import ./references { TargetPicker }
