@@ -186,3 +186,17 @@ test "a bracket with no partner doesn't garble a reference" {
   expect reread("oil, 3 (see also fuel.") == "oil, 3. See also fuel"
   expect reread("oil, 3. See also fuel): gas") == "oil, 3. See also fuel): gas"
 }
+
+test "a reference is read when its italics run on into a title" {
+  expect reread("ships, 4; *see also Titanic*\n*Titanic*, 5")
+    == "ships, 4. See also *Titanic*|*Titanic*, 5"
+}
+
+test "a title's semicolon doesn't divide a reference" {
+  text = "*Pamela; or, Virtue*, 9|virtue. See *Pamela; or, Virtue*"
+  expect parse_index(text.replace("|", "\n")).targets() == [Heading.main("*Pamela; or, Virtue*")]
+}
+
+test "a run-in subheading with no pages keeps the reference that follows it" {
+  expect reread("lamps, 3; oil, 4; gas, see fuel") == "lamps, 3|  gas. See fuel|  oil, 4"
+}
