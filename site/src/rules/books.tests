@@ -8,7 +8,7 @@ const main_names: List<Text> = [
   "lamp", "lamps", "Smeaton, John", "Dalén, Gustaf", "King, M. L., Jr.", "*Forfarshire*",
   "Pharos (Alexandria)", "Great Storm (1703)", "Apollo 11", "Holy See", "St. Ives", "x-rays",
   "Louis XIV", "10 Downing Street", "1850s", "John 3:16", "prize of £20,500", "ivy",
-  "*2001: A Space Odyssey*", "Army, 8th", "A* search",
+  "*2001: A Space Odyssey*", "Army, 8th", "A* search", "*Pamela; or, Virtue*",
 ]
 
 const sub_names: List<Text> = [

@@ -1,5 +1,6 @@
 import ./books { make_up_book }
 import ./helpers { printed }
+import ./model { Model, Names }
 
 fn reread(text: Str) -> Text { printed(parse_index(text)) }
 
@@ -199,4 +200,45 @@ test "a title's semicolon doesn't divide a reference" {
 
 test "a run-in subheading with no pages keeps the reference that follows it" {
   expect reread("lamps, 3; oil, 4; gas, see fuel") == "lamps, 3|  gas. See fuel|  oil, 4"
+}
+
+test "a reference is its entry's, however it's set off, emphasized or broken" {
+  (entry, source) = each(
+    ("ships, 4. S@", "ships"),
+    ("ships, 4, s@", "ships"),
+    ("ships, 4; s@", "ships"),
+    ("ships, 4 (s@)", "ships"),
+    ("ships, 4\n  s@", "ships"),
+    ("ships, 4\n  liners, s@", "ships: liners"),
+    ("ships, 4; liners, s@", "ships: liners"),
+    ("ships, 4: liners. S@", "ships: liners"),
+  )
+  title = each("Titanic", "Pamela; or, Virtue", "Jaws: The Revenge")
+  form = each(
+    "~ *#*; *Ark*",
+    "*~* *#*; *Ark*",
+    "**~** *#*; *Ark*",
+    "*~ #*; *Ark*",
+    "*~ Ark*; *#*",
+    "*~*\n      *#*; *Ark*",
+    "*~:* *#*; *Ark*",
+  )
+  words = form.replace("#", title).replace("~", each("~", "~ also"))
+  typed = entry.replace("S@", words.replace("~", "See")).replace("s@", words.replace("~", "see"))
+
+  var model = Model {}
+  names: Names = source.split_text(": ").map(name => Text(name))
+  model.add_heading(names)
+  model.citations.add((["ships"], "4"))
+  for target in ["*{title}*", "*Ark*"] {
+    model.add_heading([target])
+    model.references.add((names, [target]))
+  }
+
+  expect model.differences(parse_index("{typed}\n*{title}*\n*Ark*")) == []
+}
+
+test "several targets may share one run of italics" {
+  expect reread("*Ark*, 1\nships. *See Ark; and specific liners*")
+    == "*Ark*, 1|ships. See *Ark*; *and specific liners*"
 }
