@@ -33,8 +33,15 @@ pub fn Directory.new(headings: [Heading]) -> Directory {
 }
 
 // A target that isn't found is kept as it was typed, to be flagged. There's more than one result if
-// commas were used to separate them.
+// they shared their italics, or commas were used to separate them.
 pub fn Directory.resolve(self, target: Target) -> List<Heading> {
+  parts = target.parts()
+  is_several = parts.size > 1 and @find(target.words) is none
+    and parts.any(part => @find(part.words) is not none)
+  if is_several { parts.flat_map(part => @resolve_part(part)) } else { @resolve_part(target) }
+}
+
+fn Directory.resolve_part(self, target: Target) -> List<Heading> {
   is_general = scope_of(target.words) != :one_heading and @find(target.words) is none
   typed = if is_general { target.words } else { target.title() }
   if @find(typed) is some(heading) { return [heading] }

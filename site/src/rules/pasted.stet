@@ -10,6 +10,11 @@ const tab_width = 4
 // What may follow a page: another page, a subheading or a cross-reference.
 const page_stops: List<Text> = [",", ";", ": ", " see ", "(see ", ".see "]
 
+// No entry ends in one of these.
+const open_endings: List<Text> = [
+  ";", ". see", ", see", "; see", "(see", "see also", "see under", "see also under",
+]
+
 pub fn entry_lines(text: Str) -> List<Line> {
   var lines = List<Line>()
   for raw in plain_characters(text).lines() {
@@ -29,20 +34,30 @@ pub fn entry_lines(text: Str) -> List<Line> {
 fn plain_characters(text: Str) -> Text {
   var plain = text.replace("\u{feff}", "").replace("\r", "\n").replace("\u{2003}", "  ")
   for space in ["\u{a0}", "\u{2002}", "\u{2009}", "\u{202f}"] { plain = plain.replace(space, " ") }
-  for see in ["See", "see"] {
-    for more in ["", " also", " under", " also under"] {
-      for fence in ["*", "_"] {
-        plain = plain.replace("{fence}{see}{more}{fence}", "{see}{more}")
+  plain_see(plain).replace("\t", " ".repeat(tab_width))
+}
+
+// Takes the emphasis, and any colon, off the words that begin a reference.
+fn plain_see(text: Str) -> Text {
+  var plain = Text(text)
+  for more in [" also under", " also", " under", ""] {
+    for see in ["See{more}", "see{more}"] {
+      for fence in ["**", "*", "_"] {
+        plain = plain.replace("{fence}{see}{fence}", see).replace("{fence}{see}:{fence}", see)
       }
     }
   }
 
-  // The italics may run on into a target that's a title.
-  for see in [". *See also ", ". *See ", "(*see also ", "(*see "] {
-    plain = plain.replace(see, "{see.replace("*", "")}*")
+  // The italics may run on into a target. A bare "See" may begin a title, or end a name.
+  for see in ["See also under", "see also under", "See also", "see also", "See under", "see under", "see"] {
+    plain = plain.replace("**{see} ", "{see} **").replace("*{see} ", "{see} *")
   }
 
-  plain.replace("\t", " ".repeat(tab_width))
+  for see in [". See", ", see", "; see", "(see", "See also", "see also"] {
+    plain = plain.replace("{see}:", see)
+  }
+
+  plain.replace(". *See ", ". See *")
 }
 
 // A dash or a bullet counts as an indent.
@@ -76,7 +91,7 @@ fn rejoin(line: Str, next: Str) -> Text? {
 // one after a heading that has only subheadings.
 fn runs_over(line: Str, next: Str) -> Bool {
   lowered = line.lower_ascii()
-  if [";", ". see", "(see", "see also"].any(end => lowered.ends_with(end)) { return true }
+  if lowered == "see" or open_endings.any(end => lowered.ends_with(end)) { return true }
   if lowered.ends_with(",") and lowered.contains(". see ") { return true }
   if line.ends_with(",") { return opens_with_page(next) }
 

@@ -1,4 +1,5 @@
 // Takes one entry's text apart, as in "Smeaton, John, 40–44, *42*. See also Eddystone".
+import ./emphasis { mask_italics, spans }
 import ./heading { Heading }
 import ./locators { begins_like_page, is_usual, parse_range, spread_emphasis }
 import ./pages { Range }
@@ -19,6 +20,13 @@ pub data Target { words: Text, subheading: Text? }
 
 pub fn Target.title(self) -> Text {
   if @subheading is some(name) { "{@words}: {name}" } else { @words }
+}
+
+// "*Ark Royal; Titanic*" may be two targets that share their italics.
+pub fn Target.parts(self) -> List<Target> {
+  [span] = spans(@words) else return [self]
+  if span.face != :italic { return [self] }
+  parse_targets(span.text, "").map(part => Target { ..self, words: "*{part.words}*" })
 }
 
 // The targets are as they were typed, since the headings that they name may come later.
@@ -95,9 +103,10 @@ fn find_see(text: Str) -> Int? {
 fn ends_in_page(text: Str) -> Bool { not cut_pages(text, Habits {}).1.is_empty() }
 
 fn parse_targets(reference: Str, name: Str) -> List<Target> {
-  var targets = List<Target>(), is_under = false
-  for piece in without_full_stop(reference).split(';') {
-    var target = piece.trim()
+  var targets = List<Target>(), is_under = false, start = 0
+  for piece in mask_asides(without_full_stop(reference)).split(';') {
+    var target = reference[start..start + piece.size].trim()
+    start += piece.size + 1
     if see_words.first_where(words => target.lower_ascii().starts_with(words)) is some(words) {
       is_under = words.ends_with("under ")
       target = target[words.size..].trim()
@@ -199,4 +208,19 @@ fn hides_pages(name: Str) -> Bool {
   }
 
   false
+}
+
+// Hides what's in brackets, quotes or italics, and leaves everything at the same position.
+pub fn mask_asides(text: Str) -> Text {
+  var masked = mask_italics(text)
+  for (open, close) in [("(", ")"), ("“", "”"), ("\"", "\"")] {
+    while masked.cut_text(open) is (before, some(rest))
+        and rest.cut_text(close) is (inside, some(after)) {
+      // Of two brackets, the inner one is the first to close.
+      start = "{before}{open}{inside}".cut_last_text(open).0.size
+      masked = "{masked[..start]}{"_".repeat(text.size - start - after.size)}{after}"
+    }
+  }
+
+  masked
 }

@@ -1,13 +1,13 @@
 // Some indexes run their subheadings into one paragraph, as in "lamps, 3: gas, 6; oil, 4".
-import ./emphasis { mask_italics }
 import ./locators { parse_range }
 import ./pasted { Line }
-import ./phrase { cut_reference }
+import ./phrase { Habits, cut_reference, mask_asides, parse_phrase }
 
 // This is deeper than any typed indent, so a later line can't land under a run-in subheading.
 const subheading_indent = 1000
 
-// Gives each subheading a line of its own. A reference at the end belongs to the heading.
+// Gives each subheading a line of its own. A reference at the end belongs to the heading,
+// unless it's all that the last subheading has.
 pub fn unfold(line: Line) -> List<Line> {
   masked = mask_asides(line.text)
   (body, reference) = cut_reference(masked)
@@ -27,7 +27,14 @@ pub fn unfold(line: Line) -> List<Line> {
 
   // The full stop shows that this "see" isn't part of a name.
   words = line.text[body.size..].trim_start_chars(ascii_set(" ,;:(."))
-  lines + [Line { indent: line.indent + subheading_indent, text: ". {words}" }]
+  owner = if is_bare(lines[lines.size - 1].text) { lines[lines.size - 1] } else { line }
+  reference_line = Line { indent: owner.indent + 1, text: ". {words}" }
+  lines + [reference_line]
+}
+
+fn is_bare(text: Str) -> Bool {
+  phrase = parse_phrase(text, habits: Habits { omits_first_comma: true, is_long_book: true })
+  phrase.ranges.is_empty() and phrase.targets.is_empty()
 }
 
 // Where each piece ends: at the first colon, at each semicolon, and at the end.
@@ -52,19 +59,4 @@ fn is_subtitle(before: Str, after: Str) -> Bool {
 
 fn begins_with_page(piece: Str) -> Bool {
   parse_range(piece.cut(',').0) is some(range) and range.first < 1000
-}
-
-// Hides what's in brackets, quotes or italics, and leaves everything at the same position.
-fn mask_asides(text: Str) -> Text {
-  var masked = mask_italics(text)
-  for (open, close) in [("(", ")"), ("“", "”"), ("\"", "\"")] {
-    while masked.cut_text(open) is (before, some(rest))
-        and rest.cut_text(close) is (inside, some(after)) {
-      // Of two brackets, the inner one is the first to close.
-      start = "{before}{open}{inside}".cut_last_text(open).0.size
-      masked = "{masked[..start]}{"_".repeat(text.size - start - after.size)}{after}"
-    }
-  }
-
-  masked
 }
