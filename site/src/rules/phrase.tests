@@ -80,3 +80,16 @@ test "pages that couldn't be read stay in the name, where they can be found" {
   expect not hides_pages(each("Great Storm, 1703", "prize of £20,500", "Smeaton, John"))
   expect not hides_pages(each("astronomy, x-ray", "art, 19th-century", "sea, life in", "Army, 8th"))
 }
+
+test "a comma or a space inside a mark doesn't begin another page" {
+  expect parts("fog, 334nn14,16, 340") == "fog|334nn14,16 340|"
+  expect parts("fog 98 n. 3", habits: Habits { omits_first_comma: true }) == "fog|98 n. 3|"
+}
+
+test "a mark that's shared is given to each of its pages" {
+  expect parts("fog, 45, plates 3, 4") == "fog|45 plate 3 plate 4|"
+  expect parts("fog, _45, 47, 49_") == "fog|_45_ _47_ _49_|"
+}
+
+expect parts("fog, *plate 2*") == "fog|*plate 2*|"
+expect parts("army of 12,500, 14") == "army of 12,500|14|"
