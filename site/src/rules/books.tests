@@ -8,7 +8,7 @@ const main_names: List<Text> = [
   "lamp", "lamps", "Smeaton, John", "Dalén, Gustaf", "King, M. L., Jr.", "*Forfarshire*",
   "Pharos (Alexandria)", "Great Storm (1703)", "Apollo 11", "Holy See", "St. Ives", "x-rays",
   "Louis XIV", "10 Downing Street", "1850s", "John 3:16", "prize of £20,500", "ivy",
-  "*2001: A Space Odyssey*", "Army, 8th", "A* search", "*Pamela; or, Virtue*",
+  "*2001: A Space Odyssey*", "Army, 8th", "A* search", "army of 12,500", "*Pamela; or, Virtue*",
 ]
 
 const sub_names: List<Text> = [
@@ -62,7 +62,9 @@ pub fn make_up_book(seed: u64) -> (Text, Model) {
 }
 
 fn Typist.type_index(edit self) -> Text {
-  for main in @rng.sample(main_names, 6) { @add_headings([main]) }
+  // Where only a space comes before the pages, "army of 12,500" can be read as having two.
+  readable = main_names.filter(name => @before_pages != " " or not name.starts_with("army of"))
+  for main in @rng.sample(readable, 6) { @add_headings([main]) }
 
   var lines = List<Text>()
   for names in @model.headings.keys() {
@@ -124,7 +126,10 @@ fn Typist.type_locators(edit self, names: Names) -> List<Text> {
 
   // Where only a space comes before the pages, a bare "Apollo 11" would be read as citing page 11.
   if locators.is_empty() and @before_pages == " " { locators.push(@type_range(names, 1, marks)) }
-  if @rng.chance(0.2) { locators.push(@type_range(names, 1, ["plate #"])) }
+  if @rng.chance(0.2) {
+    locators.push(@type_range(names, 1, ["plate #", "*plate #*"]))
+  }
+
   locators
 }
 

@@ -1,5 +1,7 @@
-import ./books { make_up_book }
+import random
+import ./books { make_up_book, pick }
 import ./helpers { printed }
+import ./locators { parse_pages, write_pages }
 import ./model { Model, Names }
 
 fn reread(text: Str) -> Text { printed(parse_index(text)) }
@@ -241,4 +243,47 @@ test "a reference is its entry's, however it's set off, emphasized or broken" {
 test "several targets may share one run of italics" {
   expect reread("*Ark*, 1\nships. *See Ark; and specific liners*")
     == "*Ark*, 1|ships. See *Ark*; *and specific liners*"
+}
+
+// Each is given as it's typed and as it should be read. A "#" is the first digits of a page.
+const long_locators: List<(Text, Text)> = [
+  ("#1", "#1"),
+  ("#1 - #3", "#1–#3"),
+  ("#1 n. 3", "#1 n. 3"),
+  ("#1 n.3", "#1 n.3"),
+  ("#1nn4,6", "#1nn4,6"),
+  ("#1nn4–6,9,12", "#1nn4–6,9,12"),
+  ("#1 nn. 4, 6, 9", "#1 nn. 4, 6, 9"),
+  ("#1nn4–6", "#1nn4–6"),
+  ("#1 (fig. 2)", "#1 (fig. 2)"),
+  ("#1 (figs. 2, 3, 5)", "#1 (figs. 2, 3, 5)"),
+  ("*#1, #3, #5*", "*#1*, *#3*, *#5*"),
+  ("_#1, #3, #5_", "_#1_, _#3_, _#5_"),
+  ("[#1, #3, #5]", "[#1], [#3], [#5]"),
+]
+
+const plates: List<(Text, Text)> = [
+  ("", ""),
+  (", *pl. 2*", ", *pl. 2*"),
+  (", plates 2, 4, 7", ", plate 2, plate 4, plate 7"),
+]
+
+test "pages that have commas and spaces of their own are read whole, and so is their card" (
+  seed: u64,
+) {
+  var rng = random.new(seed)
+  locators = ["2", "15", "30"].map(digits => {
+    (typed, meant) = pick(edit rng, long_locators)
+    (typed.replace("#", digits), meant.replace("#", digits))
+  })
+
+  ending = pick(edit rng, plates)
+  typed = locators.map(it => it.0).join(", ") + ending.0
+  meant = locators.map(it => it.1).join(", ") + ending.1
+  gap = each(", ", ",", "  ", " ")
+  name = pick(edit rng, ["fog", "Apollo 11", "Army, 8th", "water table"])
+  index = parse_index("ale{gap}1\nbeer{gap}2\n{name}{gap}{typed}")
+  expect index.entries.get(Heading.main(name)).map(it => write_pages(it.pages, :full)) == meant
+  expect write_pages(parse_pages(typed), :full) == meant
+  expect write_pages(parse_pages(meant), :full) == meant
 }
