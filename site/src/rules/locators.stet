@@ -14,13 +14,12 @@ pub table Elision | label: Str {
 
 Elision is Json
 
-const openings: List<Text> = [
-  "**", "*", "_", "[", "plate ", "plates ", "pl. ", "figure ", "fig. ", "map ", "table ",
-]
+const fences: List<(Text, Text)> = [("**", "**"), ("*", "*"), ("_", "_"), ("[", "]")]
+const inserts: List<Text> = ["plate ", "plates ", "pl. ", "figure ", "fig. ", "map ", "table "]
 
 const usual_marks: List<Text> = [
-  "b", "c", "f", "ff", "fig", "figure", "i", "ill", "illus", "m", "map", "n", "nn", "p", "passim",
-  "ph", "photo", "pl", "plate", "t", "tab", "table",
+  "b", "c", "f", "ff", "fig", "figs", "figure", "i", "ill", "illus", "m", "map", "n", "nn", "p",
+  "passim", "ph", "photo", "pl", "plate", "t", "tab", "table",
 ]
 
 // These may stand before a number that can't be read as a locator, as in "pp. 45" or "plate iv".
@@ -33,6 +32,7 @@ pub const dashes: List<Text> = ["--", "-", "–", "—", "−", "‑", "‒"]
 const digits = ascii_set("0123456789")
 const roman_letters = ascii_set("ivxlc")
 const letters = ascii_set_where(c => c is 'a'..='z' | 'A'..='Z')
+const note_list = ascii_set("0123456789,- ")
 const decoration = ascii_set("*_[]() .")
 
 pub data NotAPage { text: Text }
@@ -40,12 +40,78 @@ pub data NotAPage { text: Text }
 // Reads a list such as "12, 14–16, 20f", or fails with the first piece that isn't a locator.
 pub fn parse_pages(text: Str) -> Pages {
   var ranges = List<Range>()
-  for piece in spread_emphasis(text).split_in(ascii_set(",;")) {
+  for piece in split_pages(spread_emphasis(text).replace(";", ",")) {
     if piece.is_blank() { continue }
     ranges.push(parse_range(piece) else fail NotAPage { text: piece.trim() })
   }
 
-  Pages.of(ranges)
+  Pages.of(share_marks(ranges))
+}
+
+// Splits at each comma that isn't inside a mark.
+pub fn split_pages(text: Str) -> List<Text> {
+  var pieces = List<Text>()
+  for piece in text.split(',') {
+    if edit pieces.last() is some(last) and (in_brackets(last, piece) or in_notes(last, piece)) {
+      last.add(",{piece}")
+    } else {
+      pieces.push(piece)
+    }
+  }
+
+  pieces
+}
+
+// Whether the comma between these two is the one in "50 (figs. 2, 3)".
+fn in_brackets(before: Str, after: Str) -> Bool {
+  mark = before.cut_last('(').1 else return false
+  not mark.has(')') and is_usual(Marking { after: "{mark},{after}" })
+}
+
+// Whether it's the one in "334nn14,16" or "334 nn. 14, 16". One note is too few for an "nn", so a
+// list begins there. It goes on while the numbers are too low to be the next page.
+fn in_notes(before: Str, after: Str) -> Bool {
+  (start, some(mark)) = before.cut_last_text("nn") else return false
+  notes = mark.trim_prefix(".").replace("–", "-")
+  if not notes.bytes.all(c => note_list.has(c)) { return false }
+  (some(page), some(last_note), some(next)) =
+    (final_number(start), final_number(notes), parse_range(after)) else return false
+  if next.marking != (Marking {}) and next.marking != (Marking { after: "." }) { return false }
+  next.first > last_note and if notes.has(',') { next.first < page } else { not notes.has('-') }
+}
+
+fn final_number(text: Str) -> Int? {
+  bare = text.trim_end()
+  bare[bare.trim_end_chars(digits).size..].to_int()
+}
+
+// Gives each page of "[45, 47, 49]" or "plates 3, 4" the whole mark. They're in the order typed.
+pub fn share_marks(take ranges: List<Range>) -> List<Range> {
+  for first in 0..ranges.size {
+    opening = copy ranges[first].marking
+    if opening.before.is_empty() { continue }
+    var end = first + 1
+    while ranges.get(end)?.marking is some(it) and it.before.is_empty() and it.after.is_empty() {
+      end += 1
+    }
+
+    if opening.before.lower_ascii() == "plates "
+        and ranges[first].first == ranges[first].last
+        and end > first + 1 {
+      for edit range in ranges[first..end] {
+        range.marking.before = opening.before.replace("s ", " ")
+      }
+    } else if opening.after.is_empty()
+        and ranges.get(end).map(it => copy it.marking) is some(closing)
+        and closing.before.is_empty()
+        and fences.has((opening.before, closing.after)) {
+      for edit range in ranges[first..=end] {
+        range.marking = Marking { ..range.marking, before: opening.before, after: closing.after }
+      }
+    }
+  }
+
+  ranges
 }
 
 // Rewrites "*45, 47*" as "*45*, *47*", so that each page keeps its mark when they're separated.
@@ -67,7 +133,9 @@ pub fn spread_emphasis(text: Str) -> Text {
 pub fn parse_range(piece: Str) -> Range? {
   text = piece.trim()
   lowered = text.lower_ascii()
-  opening_size = openings.first_where(opening => lowered.starts_with(opening))?.size else 0
+  fence_size = fences.first_where(it => text.starts_with(it.0))?.0.size else 0
+  word_size = inserts.first_where(it => lowered[fence_size..].starts_with(it))?.size else 0
+  opening_size = fence_size + word_size
   start = try parse_number(text[opening_size..])
   (last, after) = parse_end(start) else (start.number, start.rest)
   marking = Marking { is_roman: start.is_roman, before: text[..opening_size], after }
@@ -137,9 +205,7 @@ pub fn begins_like_page(text: Str) -> Bool {
   start = parse_number(word) else return false
   if start.is_roman {
     return parse_range(word) is not none
-      or (start.number > 1
-        and start.rest.starts_with("f")
-        and usual_marks.has(start.rest.trim_suffix("s")))
+      or (start.number > 1 and start.rest.starts_with("f") and usual_marks.has(start.rest))
   }
 
   start.number < 1000 and not word_endings.has(start.rest.cut('-').0.lower_ascii())

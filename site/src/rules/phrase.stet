@@ -1,13 +1,16 @@
 // Takes one entry's text apart, as in "Smeaton, John, 40–44, *42*. See also Eddystone".
 import ./emphasis { mask_italics, spans }
 import ./heading { Heading }
-import ./locators { begins_like_page, is_usual, parse_range, spread_emphasis }
+import ./locators {
+  begins_like_page, is_usual, parse_range, share_marks, split_pages, spread_emphasis,
+}
 import ./pages { Range }
 
 // Some lines can be read in two ways, and only the rest of the index says which is meant.
 pub data Habits {
   omits_first_comma: Bool = false,  // "apples 12, 14" has two pages, where "Apollo 11, 14" has one.
   is_long_book: Bool = false,       // "storms, 1703" has a page, and not a year.
+  omits_first_space: Bool = false,  // "Apollo 11,145" has a page, where "army of 12,500" has none.
 }
 
 // What can stand between a name and its first page, in place of a comma.
@@ -133,28 +136,53 @@ fn without_full_stop(text: Str) -> Str {
 // The pages are taken from the end, since a name may have commas of its own.
 fn cut_pages(text: Str, habits: Habits) -> (Text, List<Range>) {
   var name = text.trim_end_chars(separators), ranges = List<Range>()
-  while name.cut_last(',') is (before, some(piece)) and parse_locator(piece) is some(range) {
-    if is_year(range, ranges, habits) or is_money(before, piece) { break }
-    if has_end_of_name(before, piece, habits) { break }
+  var pieces = split_pages(name)
+  while pieces.size > 1 and pieces.pop() is some(piece) {
+    before = name[..name.size - piece.size - 1]
+    locator = piece.trim_end_chars(separators)
+    if not locator.is_empty() {
+      range = parse_locator(locator) else break
+      if is_year(range, ranges, habits) or is_amount(before, locator, habits) { break }
+      if has_end_of_name(before, locator, habits) { break }
+      ranges.insert(0, range)
+    }
+
+    name = before
+  }
+
+  name = name.trim_end_chars(separators)
+  if cut_first_page(name, habits) is some((before, range)) and not is_year(range, ranges, habits) {
     ranges.insert(0, range)
     name = before.trim_end_chars(separators)
   }
 
-  if name.cut_last_text(habits.gap()) is (before, some(piece))
-      and parse_locator(piece) is some(range)
-      and not is_year(range, ranges, habits) {
-    ranges.insert(0, range)
-    name = before.trim_end_chars(separators)
+  (tidy_name(name), share_marks(ranges))
+}
+
+// Takes off a page that has no comma before it. It may have spaces of its own, as "98 n. 3" does,
+// but the "table" of "water table 12" belongs to the name.
+fn cut_first_page(text: Str, habits: Habits) -> (Str, Range)? {
+  (before, some(last_word)) = text.cut_last_text(habits.gap()) else return none
+  plain = parse_locator(last_word)
+  if plain is some(range) and range.marking.is_roman { return (before, range) }
+
+  var name = before
+  while name.cut_last_text(habits.gap()) is (start, some(word)) {
+    if word.size > 2 and word.bytes.all(c => c is 'a'..='z' | 'A'..='Z') { break }
+    if parse_locator(text[start.size..]) is some(range) and is_usual(range.marking) {
+      return (start, range)
+    }
+
+    name = start
   }
 
-  (tidy_name(name), ranges)
+  (before, try plain)
 }
 
 // In "Army, 8th  10", what follows the comma isn't page 8 with an odd mark.
 fn has_end_of_name(before: Str, piece: Str, habits: Habits) -> Bool {
-  (word, some(rest)) = piece.trim().cut_last_text(habits.gap()) else return false
-  page = parse_locator(rest) else return false
-  if is_money(before, word) { return true }
+  (word, page) = cut_first_page(piece.trim(), habits) else return false
+  if is_amount(before, word, habits) { return true }
   if parse_locator(piece) is some(whole) and is_usual(whole.marking) { return false }
   number = parse_range(word) else return true
   is_year(number, [page], habits)
@@ -175,11 +203,18 @@ fn is_year(range: Range, following: [Range], habits: Habits) -> Bool {
   }
 }
 
-// Whether the comma between these two is the one in "£20,500".
-fn is_money(before: Str, after: Str) -> Bool {
-  after.size == 3
-    and after.parse_digits(10) is not none
-    and currency_signs.any(sign => before.trim_end_chars(amount_characters).ends_with(sign))
+// Whether the comma between these two is the one in "£20,500" or "army of 12,500".
+fn is_amount(before: Str, after: Str, habits: Habits) -> Bool {
+  if after.size != 3 or after.parse_digits(10) is none { return false }
+  words = before.trim_end_chars(amount_characters)
+  if currency_signs.any(sign => words.ends_with(sign)) { return true }
+
+  // The number has to follow a word of the name, and not begin the pages or end a mark.
+  clause = words.cut_last(',').1 else words
+  not habits.omits_first_space
+    and clause.ends_with(" ")
+    and not clause.contains(habits.gap())
+    and parse_range("{clause}1") is none
 }
 
 pub fn tidy_name(name: Str) -> Text { name.words().list().map(word => Text(word)).join(" ") }

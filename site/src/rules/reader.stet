@@ -57,7 +57,13 @@ fn place_phrases(lines: [Line]) -> List<(Heading, Phrase)> {
 // Until one habit is known, it can hide the pages that would show the other.
 fn find_habits(lines: [Line]) -> Habits {
   is_long_book = lines.any(line => shows_long_book(line.text))
-  if not mostly_omit_first_comma(lines, is_long_book) { return Habits { is_long_book } }
+  if not mostly_omit_first_comma(lines, is_long_book) {
+    return Habits {
+      is_long_book,
+      omits_first_space: lines.any(line => omits_first_space(line.text)),
+    }
+  }
+
   Habits {
     omits_first_comma: true,
     is_long_book: lines.any(line => shows_long_book(line.text, omits_first_comma: true)),
@@ -84,4 +90,12 @@ fn shows_long_book(text: Str, omits_first_comma: Bool = false) -> Bool {
   ranges = parse_phrase(text, habits: Habits { omits_first_comma, is_long_book: true }).ranges
   numbers = ranges.filter(range => not range.marking.is_insert())
   numbers.size > 1 and numbers[numbers.size - 1].first >= 1000
+}
+
+// Whether this is like "fog,12".
+fn omits_first_space(text: Str) -> Bool {
+  (name, some(pages)) = text.cut(',') else return false
+  pages.get(0) is some('0'..='9')
+    and name.bytes.last() is not some('0'..='9')
+    and parse_phrase(name).ranges.is_empty()
 }

@@ -252,7 +252,7 @@ const long_locators: List<(Text, Text)> = [
   ("#1 n. 3", "#1 n. 3"),
   ("#1 n.3", "#1 n.3"),
   ("#1nn4,6", "#1nn4,6"),
-  ("#1nn4–6,9,12", "#1nn4–6,9,12"),
+  ("#1nn4,6–9,12", "#1nn4,6–9,12"),
   ("#1 nn. 4, 6, 9", "#1 nn. 4, 6, 9"),
   ("#1nn4–6", "#1nn4–6"),
   ("#1 (fig. 2)", "#1 (fig. 2)"),
