@@ -17,3 +17,15 @@ test "styles and margins count too, and a hanging indent isn't a level" {
 
 expect with_formatting("fog, 1", "") == "fog, 1"
 expect with_formatting("fog, 1", "<i>haze, 1</i>") == "fog, 1"
+
+fn from_word(markup: Str) -> Text {
+  with_formatting(markup.replace("<i>", "").replace("</i>", ""), markup)
+}
+
+test "a title or a mark keeps its own punctuation, and is kept apart from a page" {
+  expect from_word("<i>Pamela; or, Virtue</i>, 4") == "*Pamela; or, Virtue*, 4"
+  expect from_word("fog, <i>4, pl. 3</i>") == "fog, *4*, *pl. 3*"
+  expect from_word("<i>Titanic</i>  <i>4</i>, 5") == "*Titanic*  *4*, 5"
+}
+
+expect with_formatting("fog, 4", `fog, <span style="font-weight: bold">4</span>`) == "fog, **4**"
