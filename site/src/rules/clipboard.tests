@@ -1,3 +1,5 @@
+import ./books { make_up_book }
+import ./emphasis { spans, without_emphasis }
 import ./helpers { printed }
 import ./reader { parse_index }
 
@@ -29,3 +31,22 @@ test "a title or a mark keeps its own punctuation, and is kept apart from a page
 }
 
 expect with_formatting("fog, 4", `fog, <span style="font-weight: bold">4</span>`) == "fog, **4**"
+
+test "a made-up index is read as well from a word processor as from plain text" (seed: u64) {
+  (text, model) = make_up_book(seed)
+  var markup = spans(text)
+    .map(span => match span.face {
+      :plain => span.text
+      :italic => "<i>{span.text}</i>"
+      :bold => "<span style='font-weight:bold'>{span.text}</span>"
+    })
+    .join("")
+
+  // A typist may leave the italics on from one thing to the next.
+  if each(false, true) {
+    for between in [", ", ",", ". ", "  "] { markup = markup.replace("</i>{between}<i>", between) }
+    markup = markup.replace("See</i> <i>", "See ")
+  }
+
+  expect model.differences(parse_index(with_formatting(without_emphasis(text), markup))) == []
+}
