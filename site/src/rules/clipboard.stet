@@ -4,10 +4,15 @@
 import html { Tag }
 import ./emphasis { Face }
 import ./locators { parse_range }
+import ./phrase { cut_reference }
 
 data Format { face: Face = :plain, indent: Int = 0, is_hidden: Bool = false }
-data Letter { char: Char, format: Format = Format {} }
 
+// `gap` is the face of the last space before it.
+data Letter { char: Char, format: Format, gap: Face }
+
+const page_ends = ascii_set(",;\t")
+const loose_ends = ascii_set(" ,;.(\t")
 const points_per_space = 6.0
 const points_per_unit: List<(Text, F64)> = [("pt", 1.0), ("px", 0.75), ("in", 72.0), ("cm", 28.35)]
 
@@ -29,14 +34,19 @@ pub fn with_formatting(plain: Str, markup: Str) -> Text {
 fn is_visible(c: Char) -> Bool { not c.is_space() and c != '\u{a0}' }
 
 fn letters_of(markup: Str) -> List<Letter> {
-  var letters = List<Letter>(), open = List<(Text, Format)>()
+  var letters = List<Letter>(), open = List<(Text, Format)>(), gap = Face.plain
   for token in html.tokenizer(markup) {
     format = copy (open.last()?.1 else Format {})
     match token {
       :start(tag) => if not html.is_void(tag.name) { open.push((tag.name, format.inside(tag))) }
       :end(name) => open.truncate(open.find_last_where(it => it.0 == name) else open.size)
-      :text(text) if not format.is_hidden =>
-        letters.append(text.char_list().filter(is_visible).map(char => Letter { char, format }))
+      :text(text) if not format.is_hidden => for char in text.chars {
+        if is_visible(char) {
+          letters.push(Letter { char, format, gap })
+        } else {
+          gap = format.face
+        }
+      }
       else => {}
     }
   }
@@ -51,6 +61,7 @@ fn Format.inside(self, tag: Tag) -> Format {
   // Google Docs wraps all that it copies in a <b> that isn't bold.
   is_bold = (["b", "strong"].has(tag.name) and not style.starts_with("font-weight:normal"))
     or style.contains("font-weight:700")
+    or ";{style}".contains(";font-weight:bold")
   Format {
     face: if is_italic { :italic } else if is_bold and @face == :plain { :bold } else { @face },
     indent: if tag.name == "p" { paragraph_indent(tag, style) } else { @indent },
@@ -78,28 +89,43 @@ fn mark_line(line: Str, visible: [Letter]) -> Text {
   var faces = List<(Char, Face)>(), seen = 0
   for c in line.chars {
     coming = visible.get(seen)?.format.face else :plain
-    if is_visible(c) { seen += 1 }
-
-    // Punctuation is left plain, so that each page number gets its own marks.
-    is_inside = if is_visible(c) {
-      c is not ',' | ';' | '.' | '(' | ')'
-    } else {
-      faces.last()?.1 == coming
-    }
-
+    is_inside = is_visible(c) or (faces.last()?.1 == coming and visible.get(seen)?.gap == coming)
     faces.push((c, if is_inside { coming } else { :plain }))
+    if is_visible(c) { seen += 1 }
   }
 
   indent = " ".repeat(visible.first()?.format.indent else 0)
   indent + faces.chunks_by(it => it.1).map(mark_run).join("")
 }
 
-// Bold means something on a page number, and on a heading it's only design.
+// Each page gets marks of its own, and so does a reference. A title keeps its punctuation.
 fn mark_run(run: [(Char, Face)]) -> Text {
-  text = run.map(it => "{it.0}").join("")
-  match run[0].1 {
-    :italic => "*{text}*"
-    :bold if parse_range(text) is not none => "**{text}**"
-    else => text
+  (text, face) = (run.map(it => "{it.0}").join(""), run[0].1)
+  if face == :plain { return text }
+  var marked = "", start = 0
+  for at, byte in text.bytes {
+    may_end_page = page_ends.has(byte) or text.bytes[at..].starts_with("  ")
+    if not may_end_page and byte is not '.' | '(' { continue }
+    (before, after) = (text[start..at], text[at + 1..].trim_start())
+    if after.lower_ascii().cut(' ').0 == "see"
+        or (may_end_page and (is_page(before) or is_page(after.cut_in(page_ends).0))) {
+      marked.add(fence(before, face))
+      start = at
+    }
   }
+
+  marked + fence(text[start..], face)
+}
+
+fn is_page(text: Str) -> Bool {
+  parse_range(cut_reference("{text} ").0.trim_chars(loose_ends)) is not none
+}
+
+// Bold means something on a page number, and on a heading it's only design.
+fn fence(text: Str, face: Face) -> Text {
+  rest = text.trim_start_chars(loose_ends)
+  var words = rest.trim_end_chars(loose_ends)
+  if not words.has('(') { words = words.trim_suffix(")") }
+  if words.is_empty() or (face == :bold and not is_page(words)) { return text }
+  "{text[..text.size - rest.size]}{face.fence}{words}{face.fence}{rest[words.size..]}"
 }

@@ -50,3 +50,5 @@ test "a made-up index is read as well from a word processor as from plain text" 
 
   expect model.differences(parse_index(with_formatting(without_emphasis(text), markup))) == []
 }
+
+expect printed(parse_index(from_word("fog. <i>See</i> <i>also</i> haze"))) == "fog. See haze"

@@ -39,7 +39,7 @@ fn plain_characters(text: Str) -> Text {
 
 // Takes the emphasis, and any colon, off the words that begin a reference.
 fn plain_see(text: Str) -> Text {
-  var plain = Text(text)
+  var plain = text.replace("ee* *also", "ee also").replace("ee* *under", "ee under")
   for more in [" also under", " also", " under", ""] {
     for see in ["See{more}", "see{more}"] {
       for fence in ["**", "*", "_"] {
