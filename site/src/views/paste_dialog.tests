@@ -48,3 +48,14 @@ test "italics survive a paste from a word processor" {
   tab.paste("Text of the index", "fog, 1, 4", html: "<p>fog, 1, <i>4</i></p>")
   expect tab.value("Text of the index") == "écueil, 2\nfog, 1, *4*"
 }
+
+test "an index can be pasted and checked with only a keyboard" {
+  tab = open_tab("/")
+  tab.click("Paste an index")
+  tab.paste("Text of the index", "fog, 1")
+  tab.press("escape")
+  for _ in 0..4 { tab.press("tab") }
+  expect tab.is_visible("Check 1 entry") and tab.is_focused("Check 1 entry")
+  tab.press("enter")
+  expect rows(tab) == ["fog, 1"]
+}
