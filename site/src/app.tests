@@ -86,3 +86,29 @@ test "clicking and typing at random breaks nothing" {
   set_time_limit(120s)
   open_tab("/").run_random_steps(120)
 }
+
+test "in every dialog, the keyboard reaches each button" {
+  tab = open_with("fog, 1, 3|haze, 2")
+  pick(tab, "fog, 1, 3")
+  opener = each(
+    "Paste an index",
+    "Heading…",
+    "Subheading…",
+    "Nest under…",
+    "Merge into…",
+    "Divide pages…",
+    "Add a cross-reference…",
+  )
+  tab.press_in(role(:button, opener), "enter")
+  buttons = tab.texts(css("dialog button:enabled:not([tabindex='-1'])"))
+  expect not buttons.is_empty()
+
+  var reached = List<Text>()
+  for _ in 0..8 {
+    if tab.count(css("textarea:focus")) > 0 { tab.press("escape") }
+    tab.press("tab")
+    reached += tab.texts(css("dialog button:focus"))
+  }
+
+  expect buttons.filter(button => not reached.has(button)) == []
+}
