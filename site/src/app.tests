@@ -88,9 +88,11 @@ test "clicking and typing at random breaks nothing" {
 }
 
 test "in every dialog, the keyboard reaches each button" {
+  set_time_limit(120s)
   tab = open_with("fog, 1, 3|haze, 2")
+  tab.click("Dismiss")
   pick(tab, "fog, 1, 3")
-  opener = each(
+  openers = [
     "Paste an index",
     "Heading…",
     "Subheading…",
@@ -98,17 +100,20 @@ test "in every dialog, the keyboard reaches each button" {
     "Merge into…",
     "Divide pages…",
     "Add a cross-reference…",
-  )
-  tab.press_in(role(:button, opener), "enter")
-  buttons = tab.texts(css("dialog button:enabled:not([tabindex='-1'])"))
-  expect not buttons.is_empty()
+  ]
+  for opener in openers {
+    tab.press_in(role(:button, opener), "enter")
+    var unreached = tab.texts(css("dialog button:enabled:not([tabindex='-1'])"))
+    expect not unreached.is_empty()
+    for _ in 0..8 {
+      if unreached.is_empty() { break }
+      if tab.count(css("textarea:focus")) > 0 { tab.press("escape") }
+      tab.press("tab")
+      focused = tab.texts(css("dialog button:focus"))
+      unreached.retain(button => not focused.has(button))
+    }
 
-  var reached = List<Text>()
-  for _ in 0..8 {
-    if tab.count(css("textarea:focus")) > 0 { tab.press("escape") }
-    tab.press("tab")
-    reached += tab.texts(css("dialog button:focus"))
+    expect unreached == []
+    tab.click("Cancel")
   }
-
-  expect buttons.filter(button => not reached.has(button)) == []
 }

@@ -53,12 +53,14 @@ pub view PasteDialog(on.close) {
   <AlertDialog aria-label="Paste an index" class="paste" on.close={on.close()}>
     <h2>"Paste an index"</h2>
     <p class="muted">
-      "Subheadings can be indented, dashed or run in. Mark illustrations as you like: *45* for italics, 45f, 45t or plate 3."
+      "Subheadings can be indented, dashed or run in. Mark illustrations as you like: *45* for italics, 45f, 45t or plate 3. Tab indents, so press Escape and then Tab to move on."
     </p>
     <div class="halves">
+      // Escape frees the Tab key here, so it mustn't close the dialog too.
       <CodeField
         id="pasted"
         on.paste={paste(event)}
+        on.keydown.escape={event.prevent_default()}
         aria-label="Text of the index"
         value={edit @text}
         placeholder={example}

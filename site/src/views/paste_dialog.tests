@@ -54,7 +54,7 @@ test "an index can be pasted and checked with only a keyboard" {
   tab.click("Paste an index")
   tab.paste("Text of the index", "fog, 1")
   tab.press("escape")
-  for _ in 0..4 { tab.press("tab") }
+  for _ in 0..5 { tab.press("tab") }
   expect tab.is_visible("Check 1 entry") and tab.is_focused("Check 1 entry")
   tab.press("enter")
   expect rows(tab) == ["fog, 1"]
