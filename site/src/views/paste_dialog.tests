@@ -59,3 +59,12 @@ test "an index can be pasted and checked with only a keyboard" {
   tab.press("enter")
   expect rows(tab) == ["fog, 1"]
 }
+
+test "a paste with italics goes at the end of a file that was opened" {
+  tab = open_tab("/")
+  tab.add_file("index.txt", "text/plain", "ale, 1\r\nbeer, 2\r\nfog, 123\r\n".bytes)
+  tab.click("Paste an index")
+  tab.type(css("input[type=file]"), "index.txt")
+  tab.paste("Text of the index", "haze, 4", html: "haze, <i>4</i>")
+  expect tab.value("Text of the index") == "ale, 1\nbeer, 2\nfog, 123\nhaze, *4*"
+}
