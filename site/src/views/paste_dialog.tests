@@ -60,11 +60,13 @@ test "an index can be pasted and checked with only a keyboard" {
   expect rows(tab) == ["fog, 1"]
 }
 
-test "a paste with italics goes at the end of a file that was opened" {
+test "a paste with italics goes where the caret is, however the lines before it ended" {
+  end = each("\r\n", "\r", "\n")
   tab = open_tab("/")
-  tab.add_file("index.txt", "text/plain", "ale, 1\r\nbeer, 2\r\nfog, 123\r\n".bytes)
+  tab.add_file("index.txt", "text/plain", "ale, 1{end}bière, 2{end}fog, 123{end}".bytes)
   tab.click("Paste an index")
   tab.type(css("input[type=file]"), "index.txt")
-  tab.paste("Text of the index", "haze, 4", html: "haze, <i>4</i>")
-  expect tab.value("Text of the index") == "ale, 1\nbeer, 2\nfog, 123\nhaze, *4*"
+  tab.paste("Text of the index", "haze, 4{end}", html: "haze, <i>4</i>")
+  tab.paste("Text of the index", "mist, 5", html: "mist, <i>5</i>")
+  expect tab.value("Text of the index") == "ale, 1\nbière, 2\nfog, 123\nhaze, *4*\nmist, *5*"
 }
