@@ -18,6 +18,9 @@ const example = """
   lanterns. See lamps
   """
 
+// A field has no carriage returns, and its caret is counted without them.
+fn as_in_field(text: Str) -> Text { text.replace("\r\n", "\n").replace("\r", "\n") }
+
 pub view PasteDialog(on.close) {
   var text = ""
   var is_unreadable = false
@@ -30,15 +33,16 @@ pub view PasteDialog(on.close) {
 
     contents = await Files.read_text(file)
     @is_unreadable = contents is none
-    @text = contents else @text
+    @text = as_in_field(contents else @text)
   }
 
   fn paste(event: TextEvent) {
-    marked = with_formatting(event.text, event.html)
-    if marked == event.text { return }
+    plain = as_in_field(event.text)
+    marked = with_formatting(plain, event.html)
+    if marked == plain { return }
     (start, end) = event.selection else return
     event.prevent_default()
-    before_caret = @text[..start] + marked.replace("\r", "")
+    before_caret = @text[..start] + marked
     @text = before_caret + @text[end..]
     Window.place_caret("pasted", before_caret)
   }
