@@ -73,3 +73,8 @@ expect queries("a, 1. See also b; and c|b, 2") == ["Leads nowhere: a"]
 expect queries("ships, 4. See also *specific ships*").is_empty()
 expect queries("707, 45").is_empty()  // Only a subheading is taken for a page.
 expect queries("").is_empty()
+
+test "a sign is part of a name" {
+  expect queries("C, 4|classes. See C++") == ["Leads nowhere: classes"]
+  expect queries("C, 4|C++, 9").is_empty()
+}
