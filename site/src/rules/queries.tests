@@ -78,3 +78,14 @@ test "a sign is part of a name" {
   expect queries("C, 4|classes. See C++") == ["Leads nowhere: classes"]
   expect queries("C, 4|C++, 9").is_empty()
 }
+
+test "names that differ by any sign are two topics, and by punctuation are one" {
+  sign = each(["+", "++", "#", "*", "%", "′", "♭", "°", "₂", "²", "$", "®"])
+  expect queries("D, 4|z. See D{sign}") == ["Leads nowhere: z"]
+  expect queries("D{sign}, 4|z. See D") == ["Leads nowhere: z"]
+  expect queries("D, 4|D{sign}, 9|z. See d{sign}").is_empty()
+
+  name = each("Fog-horn", "“fog horn”", "*fog horn*", "fog, horn", "fog–horn?", "_fog horn_")
+  expect queries("fog horn, 4|z. See {name}").is_empty()
+  expect queries("fog horn, 4|{name}, 9").size == 1
+}
