@@ -1,7 +1,10 @@
 // Finds the heading that a typed cross-reference means.
 import unicode
+import ./emphasis { without_emphasis }
 import ./heading { Heading }
 import ./phrase { Target }
+
+const punctuation: List<Char> = `.,:;!?¡¿…·/&_()[]"'‘’“”„«»-‐‑‒–—`.char_list()
 
 // "See also specific lighthouses" is general: it names a kind of heading, and not any one. These
 // are in the order that they're printed, where an "and" has to close the list.
@@ -25,7 +28,8 @@ pub fn Directory.new(headings: [Heading]) -> Directory {
   for heading in headings {
     // A reference may leave out a gloss, as in "See Pharos" for "Pharos (Alexandria)".
     if heading.name().contains(" (") {
-      by_words.get_or_insert(bare_words(heading.title().cut_last_text(" (").0), []).push(heading)
+      title = without_emphasis(heading.title())
+      by_words.get_or_insert(bare_words(title.cut_last_text(" (").0), []).push(heading)
     }
   }
 
@@ -45,7 +49,8 @@ fn Directory.resolve_part(self, target: Target) -> List<Heading> {
   is_general = scope_of(target.words) != :one_heading and @find(target.words) is none
   typed = if is_general { target.words } else { target.title() }
   if @find(typed) is some(heading) { return [heading] }
-  pieces = typed.split(',').list()
+  words = without_emphasis(typed)
+  pieces = words.split(',').list()
   found = pieces.filter_map(piece => @find(piece.trim()))
   if found.size == pieces.size { found } else { [Heading.parse(typed)] }
 }
@@ -57,7 +62,12 @@ fn Directory.find(self, typed: Str) -> Heading? {
 }
 
 // Case and punctuation are left out, so that "Lamps, oil" finds "lamps: oil".
-fn bare_words(title: Str) -> Text {
-  words = unicode.split_where(title, c => not unicode.is_letter(c) and not c.is_digit())
-  words.filter(word => not word.is_empty()).map(word => unicode.lower(word)).join(" ")
+fn bare_words(title: Str) -> Text { unicode.lower(words_of(title).join(" ")) }
+
+// Punctuation and italics are left out, but not the sign of "C++" or "B♭".
+pub fn words_of(title: Str) -> List<Text> {
+  unicode
+    .split_where(without_emphasis(title), c => c.is_space() or punctuation.has(c))
+    .filter(word => not word.is_empty())
+    .map(word => Text(word))
 }

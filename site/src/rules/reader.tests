@@ -287,3 +287,6 @@ test "pages that have commas and spaces of their own are read whole, and so is t
   expect write_pages(parse_pages(typed), :full) == meant
   expect write_pages(parse_pages(meant), :full) == meant
 }
+
+expect reread("*Ark (ship)*, 1\n*Bede*, 2\nz. *See Ark, Bede*")
+  .ends_with("See *Ark (ship)*; *Bede*")

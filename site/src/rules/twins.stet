@@ -1,9 +1,9 @@
 // Finds topics that are filed in two places, whose pages ought to agree.
 import json { Json }
 import text_search
-import unicode
 import ./alphabet { is_small_word }
 import ./heading { Heading }
+import ./links { words_of }
 import ./pages { Pages }
 import ./survey { Survey }
 
@@ -60,9 +60,7 @@ fn names_a_topic(heading: Heading) -> Bool {
 
 // The same for any two titles that differ only in word order, small words, case or plurals.
 fn topic(title: Str) -> Text {
-  words = unicode
-    .split_where(text_search.fold(title), c => not unicode.is_letter(c) and not c.is_digit())
-    .map(word => Text(word))
+  words = words_of(title).map(word => text_search.fold(word))
 
   // A lone "a" may be an initial, or a vitamin.
   words
