@@ -1,5 +1,5 @@
 import test_tabs { css, open_tab }
-import ../helpers { choose, open_with, rows }
+import ../helpers { choose, open_with, pick, rows }
 
 with test_tabs
 
@@ -74,4 +74,12 @@ test "a long list of queries comes in batches" {
   tab = open_with(List.filled_by(30, n => "topic{n}").join("|"))
   tab.click("Show more (5 to go)")
   expect tab.count(css(".slip")) == 30
+}
+
+test "a reference to a deleted heading is flagged, even if it's worded like a general one" {
+  tab = open_with("density. See specific gravity; specific metals|specific gravity, 3")
+  pick(tab, "specific gravity, 3")
+  tab.click("Delete")
+  expect tab.texts(css(".slip p"))
+    == ["density sends readers to specific gravity, which isn't in the index."]
 }
