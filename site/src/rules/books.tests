@@ -5,10 +5,31 @@ import ./model { Model, Names, front_matter }
 
 // Many of these have a number, a numeral, a "see" or some punctuation that could be misread.
 const main_names: List<Text> = [
-  "lamp", "lamps", "Smeaton, John", "Dalén, Gustaf", "King, M. L., Jr.", "*Forfarshire*",
-  "Pharos (Alexandria)", "Great Storm (1703)", "Apollo 11", "Holy See", "St. Ives", "x-rays",
-  "Louis XIV", "10 Downing Street", "1850s", "John 3:16", "prize of £20,500", "ivy",
-  "*2001: A Space Odyssey*", "Army, 8th", "A* search", "army of 12,500", "*Pamela; or, Virtue*",
+  "lamp",
+  "lamps",
+  "Smeaton, John",
+  "Dalén, Gustaf",
+  "King, M. L., Jr.",
+  "*Forfarshire*",
+  "Pharos (Alexandria)",
+  "Great Storm (1703)",
+  "Apollo 11",
+  "Holy See",
+  "St. Ives",
+  "x-rays",
+  "Louis XIV",
+  "10 Downing Street",
+  "1850s",
+  "John 3:16",
+  "prize of £20,500",
+  "ivy",
+  "*2001: A Space Odyssey*",
+  "Army, 8th",
+  "A* search",
+  "specific gravity",
+  "individual rights",
+  "army of 12,500",
+  "*Pamela; or, Virtue*",
 ]
 
 const sub_names: List<Text> = [

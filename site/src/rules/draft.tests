@@ -144,3 +144,18 @@ test "every reference that strands a reader is flagged, and no other is said to"
     }
   }
 }
+
+test "whatever its heading is called, a reference that edits have stranded is flagged" (seed: u64) {
+  var (text, model) = make_up_book(seed)
+  var draft = Draft(text), rng = random.new(seed)
+  for _ in 0..12 {
+    (at, step) = choose_step(model, edit rng) else continue
+    draft = play(draft, at, step)
+    take_step(edit model, at, step)
+  }
+
+  queries = find_queries(Survey(draft.index), outline(draft.index, Style {}), Style {})
+  for (source, target) in model.references {
+    expect queries.has(:missing(named(source), named(target))) == not model.headings.has(target)
+  }
+}

@@ -70,6 +70,7 @@ test "See under adds nothing to a general reference" {
 }
 
 expect queries("a, 1. See also b; and c|b, 2") == ["Leads nowhere: a"]
+expect queries("a. See individual rights: speech|individual rights, 4") == ["Leads nowhere: a"]
 expect queries("ships, 4. See also *specific ships*").is_empty()
 expect queries("707, 45").is_empty()  // Only a subheading is taken for a page.
 expect queries("").is_empty()
