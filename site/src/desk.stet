@@ -7,8 +7,10 @@ import ./rules/cuts { propose }
 import ./rules/draft { Draft }
 import ./rules/emphasis { without_emphasis }
 import ./rules/heading { Heading }
+import ./rules/links { general_targets }
 import ./rules/outline { outline }
 import ./rules/queries { find_queries }
+import ./rules/reader { parse_index }
 import ./rules/style { Style }
 import ./rules/survey { Survey }
 import ./rules/typeset { count_lines }
@@ -36,7 +38,11 @@ pub live current = @items.first_where(item => item.heading == @selected)
 pub live book_length = last_page(@items)
 pub live line_count = count_lines(@items, @style)
 
-live all_queries = find_queries(Survey(@index), @items, @style)
+pub live pasted = @draft.pasted
+pub live original = parse_index(@pasted)
+pub live general = general_targets(@original)
+
+live all_queries = find_queries(Survey(@index), @items, @style, general: @general)
 pub live queries = @all_queries.filter(query => not @draft.standing.has(query))
 pub live standing_count = @all_queries.size - @queries.size
 

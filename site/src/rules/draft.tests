@@ -3,6 +3,7 @@ import random
 import ./books { make_up_book }
 import ./cuts { make_cuts, propose }
 import ./helpers { printed }
+import ./links { general_targets }
 import ./model { Model, Names, spell_out }
 import ./moves { divide }
 import ./outline { outline, write_index }
@@ -154,7 +155,8 @@ test "whatever its heading is called, a reference that edits have stranded is fl
     take_step(edit model, at, step)
   }
 
-  queries = find_queries(Survey(draft.index), outline(draft.index, Style {}), Style {})
+  (items, general) = (outline(draft.index, Style {}), general_targets(parse_index(text)))
+  queries = find_queries(Survey(draft.index), items, Style {}, general: general)
   for (source, target) in model.references {
     expect queries.has(:missing(named(source), named(target))) == not model.headings.has(target)
   }

@@ -2,6 +2,7 @@
 import unicode
 import ./emphasis { without_emphasis }
 import ./heading { Heading }
+import ./index { Index }
 import ./phrase { Target }
 
 const punctuation: List<Char> = `.,:;!?¡¿…·/&_()[]"'‘’“”„«»-‐‑‒–—`.char_list()
@@ -19,6 +20,13 @@ pub fn scope_of(title: Str) -> Scope {
   }
 
   if words.starts_with("and ") { :general_after_and } else { :general }
+}
+
+// This takes the index as it was pasted, since a heading that's deleted later was a real target.
+pub fn general_targets(as_pasted: Index) -> Set<Heading> {
+  Set.of(as_pasted.targets().filter(target => {
+    scope_of(target.title()) != :one_heading and not as_pasted.has(Heading.main(target.names[0]))
+  }))
 }
 
 pub type Directory { by_title: Map<Text, Heading>, by_words: Map<Text, List<Heading>> }

@@ -1,7 +1,6 @@
 // The queries that a checker would raise with the indexer.
 import json { Json }
 import ./heading { Heading }
-import ./links { scope_of }
 import ./locators { is_usual }
 import ./outline { Item }
 import ./pages { Pages }
@@ -60,12 +59,20 @@ pub fn Query.headings(self) -> List<Heading> {
   }
 }
 
-pub fn find_queries(survey: Survey, items: [Item], style: Style) -> List<Query> {
+// The `general` targets aren't expected to be in the index.
+pub fn find_queries(
+  survey: Survey,
+  items: [Item],
+  style: Style,
+  general: Set<Heading> = Set(),
+) -> List<Query> {
   mismatches = find_mismatches(survey, items.map(item => item.heading))
   var queries = Set.of(mismatches.map(((first, second)) => Query.filed_twice(first, second)))
   for item in items {
     queries.extend(check_pages(item, style))
-    queries.extend(item.targets.filter_map(target => check_reference(survey, item.heading, target)))
+    queries.extend(
+      item.targets.filter_map(target => check_reference(survey, item.heading, target, general))
+    )
   }
 
   queries.into_list().sorted_by(query => Int(query.kind()))
@@ -88,14 +95,15 @@ fn check_pages(item: Item, style: Style) -> List<Query> {
   queries
 }
 
-fn check_reference(survey: Survey, source: Heading, target: Heading) -> Query? {
+fn check_reference(
+  survey: Survey,
+  source: Heading,
+  target: Heading,
+  general: Set<Heading>,
+) -> Query? {
   match follow(survey, source, target) {
     :sound => none
-    :missing => if scope_of(target.title()) == :one_heading {
-      :missing(source, target)
-    } else {
-      none
-    }
+    :missing => if general.has(target) { none } else { :missing(source, target) }
     :dead_end => :dead_end(source, target)
     :detour(ends) => :detour(source, target, ends)
     :circle(stops) => :circle(from_first_stop(stops))

@@ -1,13 +1,15 @@
 import random
 import ./helpers { printed }
+import ./links { general_targets }
 import ./outline { outline }
 import ./reader { parse_index }
 
 fn queries(text: Str) -> List<Text> {
   index = parse_index(text.replace("|", "\n"))
-  find_queries(Survey(index), outline(index, Style {}), Style {}).map(query => {
-    "{query.kind().label}: {query.headings().map(heading => heading.title()).join(", ")}"
-  })
+  find_queries(Survey(index), outline(index, Style {}), Style {}, general: general_targets(index))
+    .map(query => {
+      "{query.kind().label}: {query.headings().map(heading => heading.title()).join(", ")}"
+    })
 }
 
 test "a string is long at seven, and a range counts once" {

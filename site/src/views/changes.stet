@@ -3,17 +3,14 @@ import extra/diff_view { Diff }
 import ../desk
 import ../rules/audit { Audit }
 import ../rules/outline { outline, write_index }
-import ../rules/reader { parse_index }
 import ./words { Locators }
 
 pub view Changes() {
   var shows_tidying = false
-  live pasted = desk.draft.pasted
-  live original = parse_index(@pasted)
-  live tidied = write_index(outline(@original, desk.style), desk.style.elision)
-  live before = if @shows_tidying { "{@pasted.trim_end()}\n" } else { @tidied }
+  live tidied = write_index(outline(desk.original, desk.style), desk.style.elision)
+  live before = if @shows_tidying { "{desk.pasted.trim_end()}\n" } else { @tidied }
   live after = write_index(desk.items, desk.style.elision)
-  live audit = Audit(@pasted, @original, @after, desk.index)
+  live audit = Audit(desk.pasted, desk.original, @after, desk.index)
 
   <div class="tools">
     <label>

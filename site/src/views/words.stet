@@ -1,7 +1,6 @@
 // Draws an index's words, with their italics and bold.
 import ../desk
 import ../rules/emphasis { Span, spans, spans_of_each }
-import ../rules/links { scope_of }
 import ../rules/locators { page_pieces }
 import ../rules/outline { Item }
 import ../rules/pages { Pages }
@@ -44,7 +43,7 @@ pub view HeadingLink(heading: Heading) {
     <button class="link heading" on.click={desk.select(heading)}>
       <Words text={heading.title()}/>
     </button>
-  } else if scope_of(heading.title()) != :one_heading {
+  } else if desk.general.has(heading) {
     <span class="heading"><Words text={heading.title()}/></span>
   } else {
     <s class="heading"><Words text={heading.title()}/></s>
