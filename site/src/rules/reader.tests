@@ -290,3 +290,7 @@ test "pages that have commas and spaces of their own are read whole, and so is t
 
 expect reread("*Ark (ship)*, 1\n*Bede*, 2\nz. *See Ark, Bede*")
   .ends_with("See *Ark (ship)*; *Bede*")
+
+test "indented subheadings may each end in a semicolon" {
+  expect reread("lamps\n  gas, 6;\n  oil, 4") == "lamps|  gas, 6|  oil, 4"
+}
