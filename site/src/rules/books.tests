@@ -59,6 +59,7 @@ data Typist {
   before_pages: Text,
   dash: Text,
   line_end: Text,
+  after_subheading: Text,
   elides: Bool,
   is_long_book: Bool,
   model: Model = Model {},
@@ -73,6 +74,7 @@ pub fn make_up_book(seed: u64) -> (Text, Model) {
     before_pages: pick(edit rng, [", ", ", ", "  ", " "]),
     dash: pick(edit rng, ["-", "–"]),
     line_end: pick(edit rng, ["\n", "\r\n"]),
+    after_subheading: pick(edit rng, ["", "", ";"]),
     elides: rng.chance(0.5),
     is_long_book: rng.chance(0.3),
     rng,
@@ -93,7 +95,8 @@ fn Typist.type_index(edit self) -> Text {
     if @layout == :run_in and names.size > 1 {
       lines[lines.size - 1].add("; {entry}")
     } else {
-      lines.push("{@layout.indent.repeat(names.size - 1)}{entry}")
+      stop = if names.size > 1 { @after_subheading } else { "" }
+      lines.push("{@layout.indent.repeat(names.size - 1)}{entry}{stop}")
     }
   }
 
