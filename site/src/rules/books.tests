@@ -95,7 +95,10 @@ fn Typist.type_index(edit self) -> Text {
     if @layout == :run_in and names.size > 1 {
       lines[lines.size - 1].add("; {entry}")
     } else {
-      stop = if names.size > 1 { @after_subheading } else { "" }
+      // Before a deeper line with no dash, a semicolon would make this a run-in entry.
+      is_open = @layout != :dashes
+        and @model.headings.any(other => other != names and other.starts_with(names))
+      stop = if names.size > 1 and not is_open { @after_subheading } else { "" }
       lines.push("{@layout.indent.repeat(names.size - 1)}{entry}{stop}")
     }
   }

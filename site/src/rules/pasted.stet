@@ -20,7 +20,8 @@ pub fn entry_lines(text: Str) -> List<Line> {
   for raw in plain_characters(text).lines() {
     line = measure_indent(raw)
     if line.text.is_empty() { continue }
-    if edit lines.last() is some(previous) and rejoin(previous.text, line.text) is some(whole) {
+    margin = lines.first()?.indent else 0
+    if edit lines.last() is some(previous) and not ends_subheading(previous, raw, margin) and rejoin(previous.text, line.text) is some(whole) {
       previous.text = whole
     } else {
       lines.push(line)
@@ -68,6 +69,13 @@ fn measure_indent(raw: Str) -> Line {
   }
 
   Line { indent: raw.char_count() - rest.char_count(), text: rest.trim_end() }
+}
+
+// Where subheadings are indented, a line that runs over is indented further, and has no bullet.
+fn ends_subheading(line: Line, next: Str, margin: Int) -> Bool {
+  line.text.ends_with(";")
+    and line.indent > margin
+    and (measure_indent(next).indent <= line.indent or bullets.any(it => next.trim_start().starts_with(it)))
 }
 
 // Makes one line of two, if they were broken by the edge of their column.
