@@ -51,3 +51,5 @@ test "a plural has the same stem as its singular" {
   )
   expect stem(one) == stem(many)
 }
+
+expect mismatches("volcano, 1|volcanoes, 2") == ["volcano [2] volcanoes [1]"]
