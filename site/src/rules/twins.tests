@@ -40,16 +40,22 @@ test "these aren't mismatches" {
   ).is_empty()
 }
 
-test "a plural has the same stem as its singular" {
-  (one, many) = each(
-    ("gas", "gases"),
-    ("house", "houses"),
-    ("glass", "glasses"),
-    ("ferry", "ferries"),
-    ("box", "boxes"),
-    ("oil", "oils"),
-  )
-  expect stem(one) == stem(many)
+// These make their plurals in each of the usual ways.
+const nouns: List<Text> = [
+  "gas gases", "house houses", "glass glasses", "ferry ferries", "box boxes", "oil oils",
+  "church churches", "cache caches", "movie movies", "tie ties", "key keys", "hero heroes",
+  "shoe shoes", "toe toes", "piano pianos", "wolf wolves", "knife knives", "life lives",
+  "leaf leaves", "cave caves", "cafe cafes", "roof roofs", "waltz waltzes", "prize prizes",
+  "woman women", "seaman seamen", "man men", "omen omens", "child children", "bus buses",
+]
+
+test "each noun is one topic with its own plural, and with no other" {
+  for noun in nouns {
+    for other in nouns {
+      text = "{noun.cut(' ').0}, 1|{other.cut(' ').1 else ""}, 2"
+      expect (text, mismatches(text).is_empty()) == (text, noun != other)
+    }
+  }
 }
 
 expect mismatches("volcano, 1|volcanoes, 2") == ["volcano [2] volcanoes [1]"]
