@@ -70,11 +70,21 @@ fn topic(title: Str) -> Text {
     .join(" ")
 }
 
+// Each plural is without its "s".
+const irregular_endings: List<(Text, Text)> = [
+  ("men", "man"), ("children", "child"), ("lve", "lf"), ("eave", "eaf"), ("ive", "ife"),
+]
+
 // This isn't always a word, since it only has to be the same for "lens" and "lenses".
 fn stem(word: Str) -> Text {
-  if word.size <= 3 { return word }
-  if word.strip_suffix("ies") is some(start) { return "{start}y" }
-  hisses = ["se", "xe", "che", "she"].any(end => word.trim_suffix("s").ends_with(end))
-  singular = if hisses { word.trim_suffix("s").trim_suffix("e") } else { word }
-  if singular.size <= 3 { singular } else { singular.trim_suffix("s") }
+  bare = if word.size <= 3 { word } else { word.trim_suffix("s") }
+  if irregular_endings.first_where(it => bare.ends_with(it.0)) is some((plural, singular)) {
+    return "{bare.trim_suffix(plural)}{singular}"
+  }
+
+  if bare.size <= 3 { return bare }
+  if bare.strip_suffix("ie") is some(start) { return "{start}y" }
+  takes_es = ["se", "xe", "ze", "che", "she", "oe"].any(end => bare.ends_with(end))
+  root = if takes_es { bare.trim_suffix("e") } else { word }
+  if root.size <= 3 { root } else { root.trim_suffix("s") }
 }
