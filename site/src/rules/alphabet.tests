@@ -126,3 +126,17 @@ expect ["École", "The Birds", "1914", "?"].map(name => initial(Heading.main(nam
 
 expect is_in_order(each(Alphabet.all), ["100 days", "20,000 Leagues"])
 expect is_in_order(each(Alphabet.all), ["Aachen", "ʿAbbas", "Acre"])
+
+test "numbers go by their value, with or without commas" (a: u32, b: u32) {
+  if a == b { return }
+  (low, high) = (Int(min(a, b)), Int(max(a, b)))
+  (first, second) = (each("{low}", low.with_commas()), each("{high}", high.with_commas()))
+  expect is_in_order(each(Alphabet.all), ["army of {first} men", "army of {second} men"])
+}
+
+test "no kind of apostrophe changes where a name is filed" {
+  mark = each("'", "‘", "’", "ʻ", "ʼ", "ʾ", "ʿ", "ʹ", "\u{02ba}", "′")
+  at = each(0..=5)
+  name = "Basra"
+  expect is_in_order(each(Alphabet.all), ["Basque", "{name[..at]}{mark}{name[at..]}", "Basrah"])
+}
