@@ -53,6 +53,8 @@ pub fn initial(heading: Heading) -> Text {
 fn Alphabet.name_key(self, name: Str, depth: Size) -> Text {
   var key = "", pause = ""
   for c in pad_numbers(significant_words(name, depth).join(" ")).chars {
+    // Unicode calls these letters, but an index treats the mark of "ʿAbbas" as an apostrophe.
+    if c is 'ʹ'..='ʿ' { continue }
     if c.is_digit() or unicode.is_letter(c) {
       if not key.is_empty() { key.add(pause) }
       key.push_char(c)
@@ -110,8 +112,9 @@ fn takes_a_numeral(word: Str) -> Bool {
 fn pad_numbers(text: Str) -> Text {
   var padded = "", rest = text
   while rest.bytes.find_in(digits) is some(start) {
-    end = rest.bytes.skip(start, digits)
-    padded.add("{rest[..start]}{rest[start..end].pad_start(12, fill: '0')}")
+    var end = rest.bytes.skip(start, digits)
+    while rest.get(end) == ',' and rest.bytes.skip(end + 1, digits) == end + 4 { end += 4 }
+    padded.add("{rest[..start]}{rest[start..end].replace(",", "").pad_start(12, fill: '0')}")
     rest = rest[end..]
   }
 
