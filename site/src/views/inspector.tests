@@ -70,3 +70,10 @@ test "dragging one entry onto another nests it, even below a row that wraps" {
   tab.drag(css(".entry", text: "oil, 4"), css(".entry", text: "lamps, 3"))
   expect rows(tab)[0] == "fuel. See lamps: oil"
 }
+
+test "folding an entry by hand says if pages may have gone with its name" {
+  tab = open_with("fog, 1|  bells, pp. 45-6, 50|haze, 40-49")
+  pick(tab, "bells, pp. 45-6, 50")
+  tab.click("Fold into parent")
+  expect tab.has_text(css("body"), "Any pages in its name weren't carried over.")
+}
