@@ -71,9 +71,17 @@ test "dragging one entry onto another nests it, even below a row that wraps" {
   expect rows(tab)[0] == "fuel. See lamps: oil"
 }
 
-test "folding an entry by hand says if pages may have gone with its name" {
-  tab = open_with("fog, 1|  bells, pp. 45-6, 50|haze, 40-49")
-  pick(tab, "bells, pp. 45-6, 50")
-  tab.click("Fold into parent")
-  expect tab.has_text(css("body"), "Any pages in its name weren't carried over.")
+test "a move by hand gives a warning just when it takes away a name that may hold pages" {
+  set_time_limit(120s)
+  tab = open_with("fog, 1|  bells, pp. 45-6, 50|  30, 41|  guns, 7|haze, 30-49")
+  for row in ["bells, pp. 45-6, 50", "30, 41", "guns, 7"] {
+    for button in ["Fold into parent", "Merge into…", "Promote"] {
+      pick(tab, row)
+      tab.click(button)
+      if button == "Merge into…" { choose(tab, "haze") }
+      expect tab.has_text(css("body"), "Any pages in its name weren't carried over.")
+        == (row != "guns, 7" and not rows(tab).has(row))
+      tab.click("Undo")
+    }
+  }
 }
