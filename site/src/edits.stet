@@ -8,6 +8,7 @@ import ./rules/heading { Heading }
 import ./rules/index { Entry }
 import ./rules/moves { Move }
 import ./rules/pages { Pages }
+import ./rules/phrase { has_pages_in_name }
 import ./rules/queries { Query }
 
 pub fn add(heading: Heading, pages: Pages) {
@@ -49,7 +50,8 @@ pub fn fold(heading: Heading) {
 pub fn merge(heading: Heading, into: Heading, leaves_reference: Bool = false) {
   next = desk.draft.merged(heading, into, leaves_reference)
   verb = if heading.parent() == into { "Folded" } else { "Merged" }
-  desk.commit(next, "{verb} {quoted(heading)} into {quoted(into)}.{followers(heading, into)}")
+  warning = if has_pages_in_name(heading) { " Any pages in its name weren't carried over." } else { "" }
+  desk.commit(next, "{verb} {quoted(heading)} into {quoted(into)}.{followers(heading, into)}{warning}")
   desk.select(into)
 }
 

@@ -36,7 +36,7 @@ pub view Changes() {
       <p class="all-clear">"Nothing has been changed yet."</p>
     } else {
       if @audit.dropped.is_empty() and @audit.vanished.is_empty() {
-        <p class="audit success">"Every page that was pasted in is still cited, with its mark."</p>
+        <p class="audit success">"Every page that was read is still cited, with its mark."</p>
       }
       <Diff path="index.txt" before={@before} after={@after} layout={:inline}/>
     }

@@ -61,7 +61,7 @@ test "the changes say which pages are no longer cited" {
   pick(tab, "bells, 4–8, 4f")
   tab.click("Fold into parent")
   tab.click("Changes")
-  expect tab.is_visible("Every page that was pasted in is still cited, with its mark.")
+  expect tab.is_visible("Every page that was read is still cited, with its mark.")
   tab.click("Delete")
   expect tab.texts(css(".audit")) == ["No longer cited anywhere: 3–6, 4f"]
 }
@@ -76,6 +76,6 @@ test "the changes say which numbers went with a name, and which are new" {
   tab.click("Save")
   expect tab.texts(css(".audit")) == [
     "Numbers that weren't pasted in: 31–32",
-    "Every page that was pasted in is still cited, with its mark.",
+    "Every page that was read is still cited, with its mark.",
   ]
 }
