@@ -294,3 +294,5 @@ expect reread("*Ark (ship)*, 1\n*Bede*, 2\nz. *See Ark, Bede*")
 test "indented subheadings may each end in a semicolon" {
   expect reread("lamps\n  gas, 6;\n  oil, 4") == "lamps|  gas, 6|  oil, 4"
 }
+
+expect reread("fog (see also haze), 12ff.") == "fog, 12ff. See also haze"
