@@ -296,3 +296,9 @@ test "indented subheadings may each end in a semicolon" {
 }
 
 expect reread("fog (see also haze), 12ff.") == "fog, 12ff. See also haze"
+
+test "one full stop comes before a reference, and what's printed reads back the same" {
+  index = parse_index("fog (see also haze), i, {each(breakable_pages).replace("/", "")}")
+  expect printed(index).ends_with(". See also haze") and not printed(index).contains("..")
+  expect parse_index(printed(index)) == index
+}
