@@ -3,7 +3,7 @@ import ./emphasis { Span, spans_of_each }
 import ./heading { Heading }
 import ./index { Index }
 import ./links { Scope, scope_of }
-import ./locators { Elision, page_pieces }
+import ./locators { Elision, in_printed_order, page_pieces }
 import ./pages { Pages }
 import ./style { Style }
 
@@ -45,9 +45,11 @@ pub fn Item.see(self) -> Str {
   if @pages.is_empty() and @subheading_count == 0 { "See" } else { "See also" }
 }
 
-// The full stop before a cross-reference, which a name such as "Smith, J." has already.
+// The full stop before a cross-reference, which "Smith, J." and "12ff." have already.
 pub fn Item.stop(self) -> Str {
-  if @pages.is_empty() and @heading.name().ends_with(".") { "" } else { "." }
+  ranges = in_printed_order(@pages)
+  ending: Str = if ranges.last() is some(range) { range.marking.after } else { @heading.name() }
+  if ending.ends_with(".") { "" } else { "." }
 }
 
 // The targets' names, and the punctuation between them.

@@ -130,7 +130,8 @@ fn without_full_stop(text: Str) -> Str {
   last_word = ending.cut_last(',').1 else ending
   is_initial = bare.has(',') and last_word.size == 1 and last_word[0] is 'A'..='Z'
   is_short_form = last_word.has('.') or ["Jr", "Sr", "St", "Co", "Inc", "Ltd", "etc"].has(last_word)
-  if is_initial or is_short_form { text } else { bare }
+  is_mark = last_word.trim_start_chars(amount_characters) == "ff"
+  if is_initial or is_short_form or is_mark { text } else { bare }
 }
 
 // The pages are taken from the end, since a name may have commas of its own.
