@@ -64,8 +64,10 @@ pub fn split_pages(text: Str) -> List<Text> {
 
 // Whether the comma between these two is the one in "50 (figs. 2, 3)".
 fn in_brackets(before: Str, after: Str) -> Bool {
-  mark = before.cut_last('(').1 else return false
-  not mark.has(')') and is_usual(Marking { after: "{mark},{after}" })
+  (start, some(mark)) = before.cut_last('(') else return false
+  final_number(start) is not none
+    and not mark.has(')')
+    and is_usual(Marking { after: "{mark},{after}" })
 }
 
 // Whether it's the one in "334nn14,16" or "334 nn. 14, 16". One note is too few for an "nn", so a

@@ -1,6 +1,7 @@
 // Tidies pasted text into one line for each entry.
 import ./emphasis { Face }
 import ./locators { dashes, parse_range }
+import ./phrase { cut_reference }
 
 pub data Line { indent: Int, text: Text }
 
@@ -12,7 +13,7 @@ const page_stops: List<Text> = [",", ";", ": ", " see ", "(see ", ".see "]
 
 // No entry ends in one of these.
 const open_endings: List<Text> = [
-  ";", ". see", ", see", "; see", "(see", "see also", "see under", "see also under",
+  ";", ". see", "(see", "see also", "see under", "see also under",
 ]
 
 pub fn entry_lines(text: Str) -> List<Line> {
@@ -100,6 +101,10 @@ fn rejoin(line: Str, next: Str) -> Text? {
 fn runs_over(line: Str, next: Str) -> Bool {
   lowered = line.lower_ascii()
   if lowered == "see" or open_endings.any(end => lowered.ends_with(end)) { return true }
+  if lowered.ends_with(", see") or lowered.ends_with("; see") {
+    return not cut_reference("{line} {next}").1.is_empty()
+  }
+
   if lowered.ends_with(",") and lowered.contains(". see ") { return true }
   if line.ends_with(",") { return opens_with_page(next) }
 

@@ -18,18 +18,19 @@ fn Habits.gap(self) -> Str {
   if @omits_first_comma { " " } else { "  " }
 }
 
-// "See under" points to a subheading that has the entry's own name.
-pub data Target { words: Text, subheading: Text? }
+// "See under" points to a subheading that has the name of the entry, which is `source`.
+pub data Target { words: Text, source: Text, is_under: Bool }
 
 pub fn Target.title(self) -> Text {
-  if @subheading is some(name) { "{@words}: {name}" } else { @words }
+  if @is_under { "{@words}: {@source}" } else { @words }
 }
 
 // "*Ark Royal; Titanic*" may be two targets that share their italics.
 pub fn Target.parts(self) -> List<Target> {
   [span] = spans(@words) else return [self]
   if span.face != :italic { return [self] }
-  parse_targets(span.text, "").map(part => Target { ..self, words: "*{part.words}*" })
+  parse_targets(span.text, @source)
+    .map(part => Target { ..part, words: "*{part.words}*", is_under: @is_under or part.is_under })
 }
 
 // The targets are as they were typed, since the headings that they name may come later.
@@ -116,7 +117,7 @@ fn parse_targets(reference: Str, name: Str) -> List<Target> {
     }
 
     if not target.is_empty() {
-      targets.push(Target { words: target, subheading: if is_under { name } else { none } })
+      targets.push(Target { words: target, source: name, is_under })
     }
   }
 
@@ -171,7 +172,11 @@ fn cut_first_page(text: Str, habits: Habits) -> (Str, Range)? {
   while name.cut_last_text(habits.gap()) is (start, some(word)) {
     if word.size > 2 and word.bytes.all(c => c is 'a'..='z' | 'A'..='Z') { break }
     if parse_locator(text[start.size..]) is some(range) and is_usual(range.marking) {
-      return (start, range)
+      // Only a note or a bracket can claim a number that's a page by itself.
+      mark = range.marking.after
+      if plain is none or not mark.has(' ') or mark.trim().starts_with("n") or mark.ends_with(")") {
+        return (start, range)
+      }
     }
 
     name = start

@@ -36,11 +36,7 @@ fn place_phrases(lines: [Line]) -> List<(Heading, Phrase)> {
     if phrase.name.is_empty() and above.first() is some((_, main)) {
       // This is a reference on a line of its own, where "See under" had no name to go by.
       owner = parent else main
-      targets = phrase.targets.map(it => Target {
-        ..it,
-        subheading: it.subheading.map(_ => Text(owner.name())),
-      })
-
+      targets = phrase.targets.map(it => Target { ..it, source: owner.name() })
       placed.push((owner, Phrase { ..phrase, targets }))
       continue
     }

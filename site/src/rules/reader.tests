@@ -243,6 +243,9 @@ test "a reference is its entry's, however it's set off, emphasized or broken" {
 test "several targets may share one run of italics" {
   expect reread("*Ark*, 1\nships. *See Ark; and specific liners*")
     == "*Ark*, 1|ships. See *Ark*; *and specific liners*"
+  expect reread("ships. *See specific liners; and names of tugs*")
+    == "ships. See *specific liners*; *and names of tugs*"
+  expect reread("*Ark*, 1\nships. *See Ark; see under Bede*").ends_with("*Ark*; *Bede*: ships")
 }
 
 // Each is given as it's typed and as it should be read. A "#" is the first digits of a page.
@@ -301,4 +304,10 @@ test "one full stop comes before a reference, and what's printed reads back the 
   index = parse_index("fog (see also haze), i, {each(breakable_pages).replace("/", "")}")
   expect printed(index).ends_with(". See also haze") and not printed(index).contains("..")
   expect parse_index(printed(index)) == index
+}
+
+test "a name that only looks like a mark or a reference is left alone" {
+  expect reread("Canterbury, see\nfog, 3") == "Canterbury, see|fog, 3"
+  expect parse_index("plan (b, 12, 14").has(Heading.main("plan (b"))
+  expect reread("ale 1\nbeer 2\nFlight 19 B 12") == "ale, 1|beer, 2|Flight 19 B, 12"
 }
