@@ -28,21 +28,23 @@ fn Spelling.new(heading: Heading) -> Spelling {
 // "lamps: oil for", so those count too.
 pub fn possible_targets(index: Index) -> List<Heading> {
   missing = Set.of(index.targets()).keys().filter(it => not index.has(it)).map(it => Spelling(it))
+  names = Set.of(missing.map(it => it.name))
+  parents = Set.of(missing.filter_map(it => it.parent))
+  by_parent = missing.group_by(it => it.parent)
   index.entries.keys().filter(heading => {
     if heading.depth() == 0 { return false }
-    found = Spelling(heading)
-    missing.any(typed => {
-      is_slip(found.title, typed.title)
-        or found.name == typed.name
-        or typed.parent == heading
-        or (typed.parent == found.parent
-          and (found.name.contains(typed.name) or typed.name.contains(found.name)))
-    })
+    Spelling { title, name, parent } = Spelling(heading)
+    names.has(name)
+      or parents.has(heading)
+      or (by_parent.get(parent) is some(siblings)
+        and siblings.any(it => name.contains(it.name) or it.name.contains(name)))
+      or missing.any(it => is_slip(title, it.title))
   })
 }
 
 // Whether two spellings agree but for a couple of letters in one place.
 fn is_slip(first: Str, second: Str) -> Bool {
+  if (first.size - second.size).abs() > 2 { return false }
   start = first.common_prefix(second).size
   shared = start + first[start..].common_suffix(second[start..]).size
   shared >= 3 and max(first.size, second.size) - shared <= 2
