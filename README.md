@@ -10,6 +10,21 @@ tried in Chromium.
     stet prove
     stet release        # writes the site to site/dist
 
+## Questions for the owner
+
+- **Should the paste dialog ask how the index is punctuated?** The page guesses, so a short index
+  that's mostly names like `Apollo 11` is misread with no query. A switch would settle that.
+- **Should pages that were pasted out of order get a query?** They're just sorted. A query would
+  catch `Alfred, 849–899, 45` and `334nn4–6,9`, whose dates and last note are now read as pages.
+- **Is `table 12-3` one table?** It's read as tables 12 to 13, so it's reworded, and joins `table
+  12-5`. A book that numbers its figures by chapter would want them left as they were typed.
+- **Should `See Paris, Texas` get a query** if there's no such heading, but there are `Paris` and
+  `Texas`? It's read as two references.
+- **Should a fold or a merge by hand be refused** if the name may hold pages? It only warns.
+- **Should unfinished typing be kept?** What's on a card but not saved goes when the entry moves or
+  another is picked. Text in the paste dialog goes with Cancel or Use the sample. A browser that's
+  killed may also lose its last minute of saves, and preventing that means moving the saved drafts.
+
 ## Using it
 
 It opens on a sample that has faults planted in it.
@@ -38,7 +53,7 @@ These are proved for any index, for calls that return. The code is in site/src/r
 | Saving an entry's card replaces that entry's pages alone, and a new name is a move as above. | `Draft.revised` |
 | Adding pages, and adding, removing or repointing a reference, change no other page or reference. Deleting takes a heading and those below it, and changes no other entry. | `Draft.with_added`, `Draft.repointed`, `Draft.without` |
 | Dividing hands the chosen pages to the one subheading. It changes no reference, and no other heading or its pages. | `divide` |
-| No proposed cut takes a heading that an entry points to, that you kept, that has subheadings or references, or whose name may be a page or hold one. Reading a page out of a name is only tested. | `propose` |
+| No proposed cut takes a heading that an entry points to, that you kept, that has subheadings or references, that has no pages, or whose name has a digit anywhere after a comma. Nor does it take one whose name reads as a page or seems to hold one, but that reading is only tested. | `propose` |
 | A cut removes its subheadings and no others, gives each one's pages to its own parent, and changes no reference. If it's out of date, it passes over a subheading that's now pointed to, or now has subheadings or references. If it isn't, it passes over none. | `make_cuts`, `fresh_cuts_are_all_made` |
 | "No longer cited anywhere" has exactly the pages that were read from the pasted text and are now uncited. | `Audit.new` |
 | No two ranges of an entry that have the same mark overlap. | `Pages` |
@@ -53,13 +68,13 @@ divided or repointed is checked at run time.
 
 **The rest is only tested:** reading pasted text, printing and exporting, the alphabetical order,
 where general references go, finding the queries, that cuts are found at all, are shown under the
-right parent and save the lines that they say, the small helpers that say which heading is above
-which, Undo and saving, and that each button gives the right headings to the right rule and draws
-its result.
+right parent, save the lines that they say and spare what a broken reference may mean, the small
+helpers that say which heading is above which, Undo and saving, and that each button gives the right
+headings to the right rule and draws its result.
 
 - Made-up indexes, with real names and in several publishers' styles, are read and compared with
-  what was typed. Their maker shares no code with the reader. They keep clear of the lines that can
-  be read in two ways (see Limits).
+  what was typed, both as plain text and as a word processor's. Their maker shares no code with the
+  reader. They keep clear of the lines that can be read in two ways (see Limits).
 - They're then edited, cut and exported beside a plain model. Two such sessions of edits are played
   through the page's own buttons.
 - Entries that are broken among their pages are compared with the same entries unbroken.
@@ -80,22 +95,30 @@ page. That search is only tested.
 - `45f` is a figure on page 45, and not "45 and the next page".
 - The notes on a page go by their numbers, after the plain page and a bare `n`. A run such as
   `nn3–4` goes by its first. Each is written as it was typed.
+- `334nn14,16` and `50 (figs. 2, 3)` are one locator each. A list of notes goes on while its numbers
+  rise and stay below the page's. `plates 3, 4` and `[45, 47]` give their mark to each number, and
+  every plain number after `plates 3` is a plate.
+- An asterisk that ends a word or has no partner, as in `45*` or `A* search`, stands for itself.
+- A subheading that ends in a semicolon only goes on if the next line is deeper and has no dash.
 - A line that ends in a comma, or in a range's dash, goes on if the next line begins with a page,
   whatever follows that page. So breaking an entry there doesn't change how it's read.
 - A reference in brackets may come before the pages, as in `oil (see also fuel), 3`.
 - A reference reads *See* if its entry has no pages or subheadings, and otherwise *See also*,
   however it was typed. *See under* becomes a reference to the subheading.
 - A reference that begins "specific", "individual" or "names of", perhaps after "and", is general,
-  unless the index has that heading. It isn't flagged, and keeps its wording, even after *See
-  under*. General references are printed after the others, and one with "and" comes last.
+  unless the index has that heading, or had its main heading when it was pasted. It isn't flagged,
+  and keeps its wording, even after *See under*. General references are printed after the others,
+  and one with "and" comes last.
 - Two entries that both have pages may refer to each other. That isn't a circle.
 - A topic is filed twice if two entries have the same words, apart from order, small words and
-  English plurals, or if a subheading is also a main heading. Synonyms aren't found.
+  the usual English plurals, or if a subheading is also a main heading. Synonyms aren't found, nor
+  are plurals such as "mice". Signs count, here and in a reference, so `C++` isn't `C`.
 - A string is long at seven page numbers, and a line holds 40 characters. House style changes both.
   Lines are counted by characters in an indented layout, so a typesetter's count may differ.
 - Cuts take the subheadings with the fewest pages first, and leave a long string only as a last
   resort. You can still fold a heading that's pointed to by hand, and its references follow. A
-  misspelled reference protects nothing and doesn't follow a cut, so settle the queries first.
+  reference that leads nowhere protects each subheading that it may mean: one that's spelled nearly
+  the same, has its name, is its parent, or has the same parent and a longer or shorter name.
 - A query that you let stand comes back if one of its headings is renamed or moved.
 
 ## Limits
@@ -106,9 +129,10 @@ page. That search is only tested.
   line is joined to a comma above it, as a page would be, so `films,` runs on into `2001: A Space
   Odyssey` unless the title is in italics.
 - If most lines seem to have no comma before their first page, all are read that way. So in a short
-  index that's mostly names such as `Apollo 11`, those numbers become pages. A number with a comma
-  is only kept whole after `£`, `$`, `€` or `¥`, so `army of 12,500` cites page 500. Neither is
-  flagged.
+  index that's mostly names such as `Apollo 11`, those numbers become pages. In such an index, `army
+  of 12,500` cites two pages, and `fog plate 2` is read as `water table 2` is. In any other, a name
+  keeps a number such as `12,500`, and so `Apollo 11,145` is a name too, unless some line is typed
+  like `fog,3`. A page that's written `1,234` is read as two. These may get no query.
 - With no comma at the end of the line above, `30, 41` can't be told from `707, 45` under `Boeing`.
   So a subheading whose whole name reads as a page or a range, in digits and starting below 1000,
   stays a subheading. With or without a mark, it gets an Odd pages query, and is never proposed as a
@@ -117,11 +141,14 @@ page. That search is only tested.
   follow a word and a space, with no comma between, and be followed by a space, a comma or the end
   of the name. Italics make no difference. So `Naipaul, V. S.`, `chest X-ray` and `vitamin C` are
   filed by their letters, but `Malcolm X` is filed as a ten, and `The X Files` among the numbers.
-- What can't be read as pages stays in the heading's name, and is flagged if it seems to hold some.
-  Mend that before you merge the entry by hand, since its name doesn't survive a merge.
+- What can't be read as pages stays in the heading's name, and is flagged if a comma there is
+  followed by something like a page below 1000. Mend that before you merge the entry by hand, since
+  its name doesn't survive a merge. With no comma, `bells 12, 14` is like `Apollo 11, 14`: it isn't
+  flagged, and may be cut.
 - Italics and indents from a word processor are tested on HTML in the style of Word's and Google
-  Docs', written by hand, and not with those programs.
-- With 4,000 entries, a change took 0.2 to 0.4 seconds. The browser's storage has room for roughly
+  Docs', written by hand, and not with those programs. Bold italics are kept as italics, and
+  underlining is lost.
+- With 4,000 entries, a change took 0.2 to 0.5 seconds. The browser's storage has room for roughly
   three times that many.
 
 ## Stet's parts
