@@ -35,6 +35,9 @@ const letters = ascii_set_where(c => c is 'a'..='z' | 'A'..='Z')
 const note_list = ascii_set("0123456789,- ")
 const decoration = ascii_set("*_[]() .")
 
+// With more than this, "212nn3, 215" is taken to have a slip for "n", and then a page.
+const most_notes_skipped = 10
+
 pub data NotAPage { text: Text }
 
 // Reads a list such as "12, 14–16, 20f", or fails with the first piece that isn't a locator.
@@ -79,7 +82,9 @@ fn in_notes(before: Str, after: Str) -> Bool {
   (some(page), some(last_note), some(next)) =
     (final_number(start), final_number(notes), parse_range(after)) else return false
   if next.marking != (Marking {}) and next.marking != (Marking { after: "." }) { return false }
-  next.first > last_note and if notes.has(',') { next.first < page } else { not notes.has('-') }
+  if next.first <= last_note { return false }
+  if notes.has(',') { return next.first < page }
+  not notes.has('-') and (next.first < page or next.first - last_note <= most_notes_skipped)
 }
 
 fn final_number(text: Str) -> Int? {

@@ -93,3 +93,5 @@ test "a mark that's shared is given to each of its pages" {
 
 expect parts("fog, *plate 2*") == "fog|*plate 2*|"
 expect parts("army of 12,500, 14") == "army of 12,500|14|"
+
+expect parts("fog, 12nn14, 16, 212nn3, 215") == "fog|12nn14, 16 212nn3 215|"
