@@ -50,8 +50,16 @@ pub fn fold(heading: Heading) {
 pub fn merge(heading: Heading, into: Heading, leaves_reference: Bool = false) {
   next = desk.draft.merged(heading, into, leaves_reference)
   verb = if heading.parent() == into { "Folded" } else { "Merged" }
-  warning = if has_pages_in_name(heading) { " Any pages in its name weren't carried over." } else { "" }
-  desk.commit(next, "{verb} {quoted(heading)} into {quoted(into)}.{followers(heading, into)}{warning}")
+  warning = if has_pages_in_name(heading) {
+    " Any pages in its name weren't carried over."
+  } else {
+    ""
+  }
+
+  desk.commit(
+    next,
+    "{verb} {quoted(heading)} into {quoted(into)}.{followers(heading, into)}{warning}",
+  )
   desk.select(into)
 }
 

@@ -15,7 +15,9 @@ fn saved_index(tab: BrowserTab) -> Index {
   json.decode<Draft>(tab.stored(:local, "draft") else "").index
 }
 
-fn shown(names: Names) -> Text { names.map(name => Text(name.trim_chars(ascii_set("*")))).join(": ") }
+fn shown(names: Names) -> Text {
+  names.map(name => Text(name.trim_chars(ascii_set("*")))).join(": ")
+}
 
 fn open_card(tab: BrowserTab, at: Names) {
   row = outline(saved_index(tab), Style {}).find_where(item => item.heading.names == at)

@@ -74,6 +74,8 @@ pub fn propose(
   protected = Set.of(index.targets() + spared + possible_targets(index))
   candidates =
     items.filter(item => can_fold(item) and not protected.has(item.heading)).sorted_by(weight)
+
+  // Without these two steps, the proof takes most of a minute.
   prove every item in candidates { is_plain_subheading(item) }
   by_parent = choose(items, candidates, style, excess)
   cuts = items.filter_map(item => by_parent.get(item.heading))

@@ -48,7 +48,8 @@ pub fn Directory.new(headings: [Heading]) -> Directory {
 // they shared their italics, or commas were used to separate them.
 pub fn Directory.resolve(self, target: Target) -> List<Heading> {
   parts = target.parts()
-  is_several = parts.size > 1 and @find(target.words) is none
+  is_several = parts.size > 1
+    and @find(target.words) is none
     and parts.any(part => @find(part.words) is not none or scope_of(part.words) != :one_heading)
   if is_several { parts.flat_map(part => @resolve_part(part)) } else { @resolve_part(target) }
 }

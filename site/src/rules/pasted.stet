@@ -11,10 +11,13 @@ const tab_width = 4
 // What may follow a page: another page, a subheading or a cross-reference.
 const page_stops: List<Text> = [",", ";", ": ", " see ", "(see ", ".see "]
 
-// No entry ends in one of these.
-const open_endings: List<Text> = [
-  ";", ". see", "(see", "see also", "see under", "see also under",
+const see_words: List<Text> = [
+  "See also under", "see also under", "See also", "see also", "See under", "see under", "See",
+  "see",
 ]
+
+// No entry ends in one of these.
+const open_endings: List<Text> = [";", ". see", "(see", "see also", "see under", "see also under"]
 
 pub fn entry_lines(text: Str) -> List<Line> {
   var lines = List<Line>()
@@ -22,7 +25,9 @@ pub fn entry_lines(text: Str) -> List<Line> {
     line = measure_indent(raw)
     if line.text.is_empty() { continue }
     margin = lines.first()?.indent else 0
-    if edit lines.last() is some(previous) and not ends_subheading(previous, raw, margin) and rejoin(previous.text, line.text) is some(whole) {
+    if edit lines.last() is some(previous)
+        and not ends_subheading(previous, raw, margin)
+        and rejoin(previous.text, line.text) is some(whole) {
       previous.text = whole
     } else {
       lines.push(line)
@@ -42,16 +47,14 @@ fn plain_characters(text: Str) -> Text {
 // Takes the emphasis, and any colon, off the words that begin a reference.
 fn plain_see(text: Str) -> Text {
   var plain = text.replace("ee* *also", "ee also").replace("ee* *under", "ee under")
-  for more in [" also under", " also", " under", ""] {
-    for see in ["See{more}", "see{more}"] {
-      for fence in ["**", "*", "_"] {
-        plain = plain.replace("{fence}{see}{fence}", see).replace("{fence}{see}:{fence}", see)
-      }
+  for see in see_words {
+    for fence in ["**", "*", "_"] {
+      plain = plain.replace("{fence}{see}{fence}", see).replace("{fence}{see}:{fence}", see)
     }
   }
 
   // The italics may run on into a target. A bare "See" may begin a title, or end a name.
-  for see in ["See also under", "see also under", "See also", "see also", "See under", "see under", "see"] {
+  for see in see_words.filter(it => it != "See") {
     plain = plain.replace("**{see} ", "{see} **").replace("*{see} ", "{see} *")
   }
 
@@ -76,7 +79,8 @@ fn measure_indent(raw: Str) -> Line {
 fn ends_subheading(line: Line, next: Str, margin: Int) -> Bool {
   line.text.ends_with(";")
     and line.indent > margin
-    and (measure_indent(next).indent <= line.indent or bullets.any(it => next.trim_start().starts_with(it)))
+    and (measure_indent(next).indent <= line.indent
+      or bullets.any(it => next.trim_start().starts_with(it)))
 }
 
 // Makes one line of two, if they were broken by the edge of their column.

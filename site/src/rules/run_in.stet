@@ -27,9 +27,9 @@ pub fn unfold(line: Line) -> List<Line> {
 
   // The full stop shows that this "see" isn't part of a name.
   words = line.text[body.size..].trim_start_chars(ascii_set(" ,;:(."))
-  owner = if is_bare(lines[lines.size - 1].text) { lines[lines.size - 1] } else { line }
-  reference_line = Line { indent: owner.indent + 1, text: ". {words}" }
-  lines + [reference_line]
+  last = lines[lines.size - 1]
+  indent = 1 + if is_bare(last.text) { last.indent } else { line.indent }
+  lines + [Line { indent, text: ". {words}" }]
 }
 
 fn is_bare(text: Str) -> Bool {

@@ -19,7 +19,9 @@ pub view Spans(pieces: [Span]) {
 }
 
 pub view Locators(pages: Pages) {
-  <span class="locators"><Spans pieces={spans_of_each(page_pieces(pages, desk.style.elision))}/></span>
+  <span class="locators">
+    <Spans pieces={spans_of_each(page_pieces(pages, desk.style.elision))}/>
+  </span>
 }
 
 pub view EntryWords(item: Item) {
