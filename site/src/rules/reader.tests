@@ -311,3 +311,8 @@ test "a name that only looks like a mark or a reference is left alone" {
   expect parse_index("plan (b, 12, 14").has(Heading.main("plan (b"))
   expect reread("ale 1\nbeer 2\nFlight 19 B 12") == "ale, 1|beer, 2|Flight 19 B, 12"
 }
+
+expect reread("tides, table 12-3, table 12-5") == "tides, table 12-3, table 12-5"
+
+expect reread("tides, plates 3-4, plates 4–6, table 12–13, table 13–15")
+  == "tides, plates 3–6, table 12–15"

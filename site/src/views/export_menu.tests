@@ -1,5 +1,6 @@
 import test_tabs { css }
-import ../helpers { open_with, rows }
+import ../helpers { choose, open_with, pick, rows }
+import ../rules/locators { Elision }
 
 test "the whole index is exported, even during a search" with test_tabs {
   tab = open_with("lamps|  oil, *4*|fuel, see lamps")
@@ -48,4 +49,33 @@ test "pages that are marked with an asterisk keep it, on the page and in the RTF
   tab.click("Export")
   tab.click("Download with italics (RTF)")
   expect tab.downloads()[0].text().lines()[1] == `\pard\li480\fi-480 fog, 45*, 46, 47*\par`
+}
+
+test "tables that are numbered by chapter are merged, shown and exported as typed" with test_tabs {
+  set_time_limit(120s)
+  tab = open_with(
+    "tides, table 12-5, fig. 3-12, table 12-3, fig. 3-4|waves, table 12-3, fig. 4.10, fig. 4.2"
+  )
+  expect tab.is_visible("No queries are left.")
+  pick(tab, "waves, fig. 4.2, fig. 4.10, table 12-3")
+  tab.click("Merge into…")
+  choose(tab, "tides")
+  tab.click("House style")
+  tab.type("Page ranges", each(Elision.all).label)
+  tab.press("escape")
+
+  line = "tides, fig. 3-4, fig. 3-12, fig. 4.2, fig. 4.10, table 12-3, table 12-5"
+  expect rows(tab) == [line]
+  tab.click("Proof")
+  expect tab.texts(css(".line > span")).join(" ") == line
+  for choice in ["Download as text", "Download with italics (RTF)"] {
+    tab.click("Export")
+    tab.click(choice)
+  }
+
+  files = tab.downloads()
+  expect files[0].text() == "{line}\n"
+  expect files[1].text().lines()[1] == `\pard\li480\fi-480 ` + line + `\par`
+  tab.click("Changes")
+  expect tab.texts(css(".audit")) == ["Every page that was read is still cited, with its mark."]
 }
