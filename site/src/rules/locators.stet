@@ -138,6 +138,8 @@ pub fn spread_emphasis(text: Str) -> Text {
 
 // A slip such as "4o" or "45–12" is read as a page with an odd mark, so that it isn't lost.
 pub fn parse_range(piece: Str) -> Range? {
+  claim if result is some(range) and range.marking.is_by_chapter() { range.first == range.last }
+
   text = piece.trim()
   lowered = text.lower_ascii()
   fence_size = fences.first_where(it => text.starts_with(it.0))?.0.size else 0

@@ -1,4 +1,11 @@
 import random
+import ./books { pick }
+import ./draft { Draft }
+import ./heading { Heading }
+import ./outline { outline, write_index }
+import ./queries { find_queries }
+import ./style { Style }
+import ./survey { Survey }
 
 fn tidy(text: Str, elision: Elision = :full) -> Text { write_pages(parse_pages(text), elision) }
 
@@ -81,4 +88,55 @@ test "a range reads back as it was written" (a: PageNumber, b: PageNumber, elisi
   (before, after) = each(("", ""), ("*", "*"), ("", "f"), ("plate ", ""), ("", "n12"))
   range = Range { first: min(a, b), last: max(a, b), marking: Marking { before, after } }
   expect parse_range(write_range(range, elision)) == range
+}
+
+// Consecutive numbers tempt a join, and 10 is spelled before 2.
+const chapter_numbers: List<Int> = [1, 2, 3, 4, 10, 12, 13, 112]
+
+test "tables numbered by chapter come back once each, in order, as typed and with no query" (
+  picks: List<(u8, u8)>,
+  seed: u64,
+  elision: Elision,
+) {
+  var rng = random.new(seed)
+  word = each("table", "Table", "figure", "fig.", "map", "plate", "pl.")
+  numbers = Set.of((picks + [(5, 2)]).map(((chapter, place)) => {
+    (chapter_numbers[chapter % 8], chapter_numbers[place % 8])
+  }))
+
+  ordered = numbers.keys().sorted().map(((chapter, place)) => {
+    typed = "{word} {chapter}{pick(edit rng, ["-", "-", "‑", "."])}{place}"
+    pick(edit rng, ["#", "#", "*#*"]).replace("#", typed)
+  })
+
+  var shuffled = ordered + ordered
+  rng.shuffle(edit shuffled)
+  (fog, haze) = (shuffled[..ordered.size].join(", "), shuffled[ordered.size..].join(", "))
+  meant = "7, {ordered.join(", ")}"
+  expect write_pages(parse_pages("{fog}, 7, {haze}").closed_up(), elision) == meant
+
+  gap = pick(edit rng, [", ", "  ", " "])
+  draft =
+    Draft("fog{gap}7, {fog}\nhaze{gap}7, {haze}").refiled(Heading.main("haze"), Heading.main("fog"))
+  style = Style { longest_string: 99 }
+  items = outline(draft.index, style)
+  expect write_index(items, elision) == "fog, {meant}\n"
+  expect find_queries(Survey(draft.index), items, style) == []
+}
+
+test "a table with more after its two numbers isn't reworded, or joined to another" {
+  typed = each("fig. 4-03", "fig. 4-5a", "fig. 4.2.1", "fig. 4.2–5.2", "fig. 4–5.2", "fig. 4-2–4-5")
+  expect tidy("{typed}, fig. 4.2").split_text(", ").sorted() == [typed, "fig. 4.2"].sorted()
+  for start in ["fog, ", "fog "] {
+    expect Draft("ale 1\nbeer 2\n{start}{typed}").index.entries
+        .get(Heading.main("fog"))
+        .map(entry => write_pages(entry.pages, :full))
+      == typed
+  }
+}
+
+test "an en dash makes a range after any word, and so does a hyphen after plates" {
+  word = each("table", "figure", "fig.", "map", "plate", "pl.", "plates")
+  expect tidy("{word} 12–3, {word} 13--15") == "{word} 12–15"
+  expect tidy("Plates 12-3, Plates 13-15") == "Plates 12–15"
 }

@@ -12,6 +12,20 @@ Marking is Json
 // Whether the number counts something other than pages, as in "plate 4".
 pub fn Marking.is_insert(self) -> Bool { @before.ends_with(" ") }
 
+// Word's captions have the hyphen that doesn't break.
+const chapter_joiners: List<Text> = ["-", "‐", "‑", "."]
+
+// "table 12-3" is one table, which is kept as the number 12 with "-3" after it. This gives what
+// follows the hyphen or the full stop. It's none for any other mark, as for "plates 3-4".
+pub fn Marking.within_chapter(self) -> Str? {
+  if @is_roman or not @is_insert() or @before.lower_ascii().ends_with("plates ") { return none }
+  joiner = try chapter_joiners.first_where(it => @after.starts_with(it))
+  rest = @after[joiner.size..]
+  if rest.get(0) is some('0'..='9') { rest } else { none }
+}
+
+pub fn Marking.is_by_chapter(self) -> Bool { @within_chapter() is not none }
+
 // The text on page 45 and the illustration on page 45 are two different things to cite.
 pub data Page { number: PageNumber, marking: Marking = Marking {} }
 
@@ -55,6 +69,11 @@ fn are_apart(a: Range, b: Range) -> Bool {
   a.last < b.first or b.last < a.first or a.marking != b.marking
 }
 
+// "fig. 4.2" and "fig. 5.2" have one mark, but there's no such thing as "fig. 4–5.2".
+pub spec fn keeps_chapters_apart(ranges: [Range]) -> Bool {
+  every range in ranges { not range.marking.is_by_chapter() or range.first == range.last }
+}
+
 pub type Pages { pub readonly ranges: List<Range> }
   // No page is cited twice.
   // allow(slow-guard): One entry has few ranges.
@@ -68,6 +87,7 @@ pub fn Pages.new() -> Pages { Pages { ranges: [] } }
 
 pub fn Pages.of(ranges: [Range]) -> Pages {
   claim every page: Page { result.cites(page) == any_cites(ranges, page) }
+  claim if keeps_chapters_apart(ranges) { keeps_chapters_apart(result.ranges) }
 
   joined(ranges, 0)
 }
@@ -88,6 +108,9 @@ pub fn Pages.count(self) -> Size { @ranges.size }
 
 pub fn Pages.add_all(edit self, other: Pages) {
   claim every page: Page { @cites(page) == (old @cites(page) or other.cites(page)) }
+  claim if keeps_chapters_apart(old @ranges) and keeps_chapters_apart(other.ranges) {
+    keeps_chapters_apart(@ranges)
+  }
 
   if @is_empty() {
     self = other
@@ -101,6 +124,7 @@ pub fn Pages.add_all(edit self, other: Pages) {
 // two mentions and the second is one discussion, so this is only done when it's asked for.
 pub fn Pages.closed_up(self) -> Pages {
   claim every page: Page { result.cites(page) == @cites(page) }
+  claim if keeps_chapters_apart(@ranges) { keeps_chapters_apart(result.ranges) }
 
   joined(@ranges, 1)
 }
