@@ -16,8 +16,6 @@ tried in Chromium.
   that's mostly names like `Apollo 11` is misread with no query. A switch would settle that.
 - **Should pages that were pasted out of order get a query?** They're just sorted. A query would
   catch `Alfred, 849–899, 45` and `334nn4–6,9`, whose dates and last note are now read as pages.
-- **Is `table 12-3` one table?** It's read as tables 12 to 13, so it's reworded, and joins `table
-  12-5`. A book that numbers its figures by chapter would want them left as they were typed.
 - **Should `See Paris, Texas` get a query** if there's no such heading, but there are `Paris` and
   `Texas`? It's read as two references.
 - **Should a fold or a merge by hand be refused** if the name may hold pages? It only warns.
@@ -58,7 +56,8 @@ These are proved for any index, for calls that return. The code is in site/src/r
 | "No longer cited anywhere" has exactly the pages that were read from the pasted text and are now uncited. | `Audit.new` |
 | No two ranges of an entry that have the same mark overlap. | `Pages` |
 | Putting the outline in order adds, drops and rewords no heading, page or reference. | `outline` |
-| Putting notes in order loses, repeats and rewords no page, and leaves no note after a higher one on its page. Telling which marks are notes on one page, and comparing their numbers, is only tested. | `in_printed_order` |
+| Putting notes and tables in order loses, repeats and rewords no page, and leaves none after a higher one of its page or chapter. Telling which marks are of one series, and comparing their numbers, is only tested. | `in_printed_order` |
+| Reading a locator, joining pages and running them together never make a range of tables or figures that are numbered by chapter. Telling which are, and printing them as typed, is only tested. | `parse_range`, `Pages.of`, `Pages.add_all`, `Pages.closed_up` |
 
 **The proofs stop** at those functions. They begin with an index that has been read, and end before
 it's printed. The prover can't read the page's state, so site/src/edits.stet has no claims, and
@@ -95,6 +94,10 @@ page. That search is only tested.
 - `45f` is a figure on page 45, and not "45 and the next page".
 - The notes on a page go by their numbers, after the plain page and a bare `n`. A run such as
   `nn3–4` goes by its first. Each is written as it was typed.
+- After table, figure, fig., map, plate or pl., two numbers joined by a hyphen or a full stop name
+  one thing. It's printed as typed, joins only its exact double, and gets no query. Those with the
+  same word go by their first number, and then their second. With an en dash, or after "plates",
+  it's a range.
 - `334nn14,16` and `50 (figs. 2, 3)` are one locator each. A list of notes goes on while its numbers
   rise and stay below the page's. `plates 3, 4` and `[45, 47]` give their mark to each number, and
   every plain number after `plates 3` is a plate.
@@ -133,6 +136,9 @@ page. That search is only tested.
   of 12,500` cites two pages, and `fog plate 2` is read as `water table 2` is. In any other, a name
   keeps a number such as `12,500`, and so `Apollo 11,145` is a name too, unless some line is typed
   like `fog,3`. A page that's written `1,234` is read as two. These may get no query.
+- `table 12-13` is one table, even if tables 12 to 13 were meant. The word has to come each time,
+  so the end of `table 12-3, 12-5` is read as pages, as is `tides table 12-3` with no comma. `fig.
+  3-4a` and `fig. 4.2–4.5` are kept as typed, with an Odd pages query. `fig. 0.1` isn't read.
 - With no comma at the end of the line above, `30, 41` can't be told from `707, 45` under `Boeing`.
   So a subheading whose whole name reads as a page or a range, in digits and starting below 1000,
   stays a subheading. With or without a mark, it gets an Odd pages query, and is never proposed as a

@@ -175,10 +175,13 @@ fn Typist.type_range(
     "{first + at}"
   })
 
-  for number in numbers { @model.citations.add((names, mark.replace("#", number))) }
-
   (from, to) = (numbers[0], numbers[count - 1])
-  if count == 1 { return mark.replace("#", from) }
   is_elided = @elides and not is_roman and from.size == to.size
-  mark.replace("#", "{from}{@dash}{to[if is_elided { from.common_prefix(to).size } else { 0 }..]}")
+  ending = to[if is_elided { from.common_prefix(to).size } else { 0 }..]
+  typed = if count == 1 { from } else { "{from}{@dash}{ending}" }
+
+  // With a hyphen, "plate 12-3" is one plate.
+  cited: List<Text> = if mark.contains("plate") and @dash == "-" { [typed] } else { numbers }
+  for number in cited { @model.citations.add((names, mark.replace("#", number))) }
+  mark.replace("#", typed)
 }

@@ -106,7 +106,9 @@ pub fn share_marks(take ranges: List<Range>) -> List<Range> {
         and ranges[first].first == ranges[first].last
         and end > first + 1 {
       for edit range in ranges[first..end] {
-        range.marking.before = opening.before.replace("s ", " ")
+        // The "45-12" that follows "plates" is a slip, and not one plate.
+        single = Marking { ..range.marking, before: opening.before.replace("s ", " ") }
+        if not single.is_by_chapter() { range.marking = single }
       }
     } else if opening.after.is_empty()
         and ranges.get(end).map(it => copy it.marking) is some(closing)
@@ -146,10 +148,14 @@ pub fn parse_range(piece: Str) -> Range? {
   word_size = inserts.first_where(it => lowered[fence_size..].starts_with(it))?.size else 0
   opening_size = fence_size + word_size
   start = try parse_number(text[opening_size..])
-  (last, after) = parse_end(start) else (start.number, start.rest)
-  marking = Marking { is_roman: start.is_roman, before: text[..opening_size], after }
-  if not could_be_mark(marking) { return none }
-  Range { first: start.number, last, marking }
+  marking = Marking { is_roman: start.is_roman, before: text[..opening_size], after: start.rest }
+  var range = Range { first: start.number, last: start.number, marking }
+  if not marking.is_by_chapter() and parse_end(start) is some((last, after)) {
+    longer = Range { ..range, last, marking: Marking { ..marking, after } }
+    if not longer.marking.is_by_chapter() { range = longer }
+  }
+
+  if could_be_mark(range.marking) { range } else { none }
 }
 
 data Numbered { number: PageNumber, is_roman: Bool, rest: Str }
@@ -222,7 +228,8 @@ pub fn begins_like_page(text: Str) -> Bool {
 
 // Whether this is a mark that indexes use, with any number of its own, as in "n3" or " (fig. 2.1)".
 pub fn is_usual(marking: Marking) -> Bool {
-  mark = marking.after.trim_chars(decoration).lower_ascii()
+  after_numbers = marking.within_chapter()?.trim_start_chars(digits) else marking.after
+  mark = after_numbers.trim_chars(decoration).lower_ascii()
   word_size = mark.bytes.skip(0, letters)
   mark.is_empty()
     or (usual_marks.has(mark[..word_size]) and mark[word_size..].bytes.find_in(letters) is none)
@@ -236,35 +243,44 @@ fn note_number(marking: Marking) -> Int? {
   mark[start..mark.bytes.skip(start, digits)].to_int()
 }
 
-fn is_earlier_note(range: Range, other: Range) -> Bool {
+// The "n3" of "212n3" is the third of a page's notes, and "table 12-3" is the third of a chapter's
+// tables. This gives the series, and the number within it.
+fn place_in_series(marking: Marking) -> (Text, Int)? {
+  rest = marking.within_chapter() else return ("", try note_number(marking))
+  word = marking.before.trim_chars(decoration).lower_ascii()
+  (word, try rest[..rest.bytes.skip(0, digits)].to_int())
+}
+
+fn is_earlier(range: Range, other: Range) -> Bool {
   range.first == other.first
     and range.marking.is_roman == other.marking.is_roman
     and range.marking.is_insert() == other.marking.is_insert()
-    and note_number(range.marking) is some(number)
-    and note_number(other.marking) is some(other_number)
+    and place_in_series(range.marking) is some((series, number))
+    and place_in_series(other.marking) is some((other_series, other_number))
+    and series == other_series
     and number < other_number
 }
 
 // Pages are kept, and saved, with their marks in the order of their spelling, where "n12" comes
-// before "n2". So the notes on a page trade places here, and every other locator stays where it is.
+// before "n2". So the notes on a page trade places here, as do the tables of a chapter, and every
+// other locator stays where it is.
 pub fn in_printed_order(pages: Pages) -> List<Range> {
   claim is_permutation(result, pages.ranges)
   claim every later in 0..result.size {
-    every earlier in 0..later { not is_earlier_note(result[later], result[earlier]) }
+    every earlier in 0..later { not is_earlier(result[later], result[earlier]) }
   }
 
   var ranges = pages.ranges
   for next in 0..ranges.size {
     invariant every later in 0..next {
-      every earlier in 0..later { not is_earlier_note(ranges[later], ranges[earlier]) }
+      every earlier in 0..later { not is_earlier(ranges[later], ranges[earlier]) }
     }
 
-    if note_number(ranges[next].marking) is none { continue }
+    if place_in_series(ranges[next].marking) is none { continue }
     var at = next
-    while ranges[..at].find_last_where(other => is_earlier_note(ranges[at], other)) is some(place) {
+    while ranges[..at].find_last_where(other => is_earlier(ranges[at], other)) is some(place) {
       invariant at <= next and every later in 0..=next {
-        later == at
-          or every earlier in 0..later { not is_earlier_note(ranges[later], ranges[earlier]) }
+        later == at or every earlier in 0..later { not is_earlier(ranges[later], ranges[earlier]) }
       }
 
       ranges.swap(at, place)

@@ -125,18 +125,18 @@ test "tables numbered by chapter come back once each, in order, as typed and wit
 }
 
 test "a table with more after its two numbers isn't reworded, or joined to another" {
-  typed = each("fig. 4-03", "fig. 4-5a", "fig. 4.2.1", "fig. 4.2–5.2", "fig. 4–5.2", "fig. 4-2–4-5")
+  typed = each("fig. 4-03", "fig. 4-5a", "fig. 4.2.1", "fig. 4.2–5.2", "fig. 4-2–4-5")
   expect tidy("{typed}, fig. 4.2").split_text(", ").sorted() == [typed, "fig. 4.2"].sorted()
-  for start in ["fog, ", "fog "] {
-    expect Draft("ale 1\nbeer 2\n{start}{typed}").index.entries
-        .get(Heading.main("fog"))
-        .map(entry => write_pages(entry.pages, :full))
-      == typed
-  }
+  index = Draft("ale 1\nbeer 2\nfog{each(", ", " ")}{typed}").index
+  expect index.entries.get(Heading.main("fog")).map(it => write_pages(it.pages, :full)) == typed
 }
+
+expect tidy("fig. 4–5.2, fig. 4.2") == "fig. 4.2, fig. 4–5.2"
 
 test "an en dash makes a range after any word, and so does a hyphen after plates" {
   word = each("table", "figure", "fig.", "map", "plate", "pl.", "plates")
   expect tidy("{word} 12–3, {word} 13--15") == "{word} 12–15"
   expect tidy("Plates 12-3, Plates 13-15") == "Plates 12–15"
 }
+
+expect tidy("plates 45-12, 50") == "plates 45-12, plate 50"

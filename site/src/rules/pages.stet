@@ -38,11 +38,15 @@ pub fn Range.cites(self, page: Page) -> Bool {
   page.marking == @marking and @first <= page.number <= @last
 }
 
-// With a reach of 0, two ranges meet if they share a page. With 1, it's enough that they touch.
+// With a reach of 0, two ranges meet if they share a page. With 1, it's enough that they touch,
+// unless their numbers are chapters.
 type Reach = Int where 0 <= it <= 1
 
 fn Range.meets(self, other: Range, reach: Reach) -> Bool {
-  @first <= other.last + reach and other.first <= @last + reach and @marking == other.marking
+  @first <= other.last + reach
+    and other.first <= @last + reach
+    and @marking == other.marking
+    and (not @marking.is_by_chapter() or (@first <= other.last and other.first <= @last))
 }
 
 // An index lists the front matter, then the text, and then any plates.
@@ -71,7 +75,9 @@ fn are_apart(a: Range, b: Range) -> Bool {
 
 // "fig. 4.2" and "fig. 5.2" have one mark, but there's no such thing as "fig. 4–5.2".
 pub spec fn keeps_chapters_apart(ranges: [Range]) -> Bool {
-  every range in ranges { not range.marking.is_by_chapter() or range.first == range.last }
+  every range in ranges {
+    not range.marking.is_by_chapter() or range.first == range.last
+  }
 }
 
 pub type Pages { pub readonly ranges: List<Range> }
