@@ -83,3 +83,34 @@ test "a reference to a deleted heading is flagged, even if it's worded like a ge
   expect tab.texts(css(".slip p"))
     == ["density sends readers to specific gravity, which isn't in the index."]
 }
+
+test "pages that were pasted out of order are sorted, and queried as they were pasted" {
+  lines = [
+    "Alfred, 849–899, 45", "Bede, **40–44**, 12, 14, *3*, xii", "fog, 112, 114, 16, 118",
+    "lamps, 12–20, 14, 14n3", "Smeaton, 334nn4–6, 9",
+  ]
+  tab = open_with(lines.join("|"))
+  expect tab.texts(css(".slip h3")) == ["Out of order", "Out of order", "Out of order"]
+  expect tab.texts(css(".slip .heading")) == ["Alfred", "fog", "Smeaton"]
+  expect tab.texts(css(".slip .locators")) == ["849–99, 45", "112, 114, 16, 118", "334nn4–6, 9"]
+  expect rows(tab)[2] == "fog, 16, 112, 114, 118"
+}
+
+test "an Out of order query follows its entry and outlasts a reload, until new pages are saved" {
+  tab = open_with("fog, 112, 16|weather, 5")
+  pick(tab, "fog, 16, 112")
+  tab.type("Heading", "mist")
+  tab.click("Save")
+  tab.click("Merge into…")
+  choose(tab, "weather")
+  tab.reload()
+  expect rows(tab) == ["weather, 5, 16, 112"]
+  expect tab.texts(css(".slip :is(h3, .heading, .locators)"))
+    == ["Out of order", "weather", "112, 16"]
+  pick(tab, "weather, 5, 16, 112")
+  tab.type("Pages", "5, 112, 116")
+  tab.click("Save")
+  expect tab.is_visible("No queries are left.")
+  tab.click("Undo")
+  expect tab.texts(css(".slip .locators")) == ["112, 16"]
+}
