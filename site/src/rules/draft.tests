@@ -1,9 +1,10 @@
 // Plays whole sessions against a model that just lists what each heading cites and points to.
 import random
-import ./books { make_up_book }
+import ./books { make_up_book, pick }
 import ./cuts { make_cuts, propose }
 import ./helpers { printed }
 import ./links { general_targets }
+import ./locators { parse_pages }
 import ./model { Model, Names, spell_out }
 import ./moves { divide }
 import ./outline { outline, write_index }
@@ -160,4 +161,68 @@ test "whatever its heading is called, a reference that edits have stranded is fl
   for (source, target) in model.references {
     expect queries.has(:missing(named(source), named(target))) == not model.headings.has(target)
   }
+}
+
+// In these, "#" is a number. The order of the first kind counts, and the rest are passed over.
+const counted: List<Text> = ["#", "#", "#–40", "#n", "#n3", "# n. 3", "#nn4–6"]
+
+const passed_over: List<Text> = [
+  "*#*", "**#**", "#f", "#ff.", "#*", "[#]", "*#n3*", "xii", "iin3", "plate #", "table #-3",
+]
+
+// Returns the pages, and whether they're out of order.
+fn type_pages(edit rng: random.Rng) -> (Text, Bool) {
+  var locators = List<Text>(), starts = List<Int>()
+  for _ in 0..=rng.below(5) {
+    (page, counts) = (9 + rng.below(4), rng.chance(0.6))
+    if counts { starts.push(page) }
+    locators.push(pick(edit rng, if counts { counted } else { passed_over }).replace("#", "{page}"))
+  }
+
+  (locators.join(", "), starts != starts.sorted())
+}
+
+fn queried_for_order(draft: Draft) -> List<Names> {
+  find_queries(Survey(draft.index), outline(draft.index, Style {}), Style {})
+    .filter(query => query.kind().label == "Out of order")
+    .flat_map(query => query.headings().map(heading => heading.names))
+    .sorted()
+}
+
+test "each entry that was pasted out of order has a query, until it's dealt with" (
+  places: Set<Place>,
+  seed: u64,
+) {
+  var text = "", model = Model {}, rng = random.new(seed)
+  for place in places {
+    (pages, is_out_of_order) = type_pages(edit rng)
+    text.add("{place.title()}, {pages}\n")
+    model.add_heading(place.names())
+    if pages.contains("xii") { model.citations.add((place.names(), "xii")) }
+    if is_out_of_order { model.out_of_order.push(place.names()) }
+  }
+
+  var draft = Draft(text)
+  expect queried_for_order(draft) == model.out_of_order.sorted()
+  for round in 0..8 {
+    (at, step) = choose_step(model, edit rng) else break
+    if rng.chance(0.1) {
+      draft = draft.revised(named(at), named(at), parse_pages("xii, {100 + round}"))
+      model.out_of_order.retain(names => names != at)
+    }
+
+    draft = play(draft, at, step)
+    take_step(edit model, at, step)
+    expect queried_for_order(draft) == model.out_of_order.sorted()
+  }
+
+  cuts = propose(draft.index, outline(draft.index, Style {}), Style {}, 9, [])
+  for cut in cuts {
+    for item in cut.folded {
+      model = model.moved(item.heading.names, cut.parent.heading.names)
+    }
+  }
+
+  expect queried_for_order(Draft { ..draft, index: make_cuts(draft.index, cuts) })
+    == model.out_of_order.sorted()
 }

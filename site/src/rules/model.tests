@@ -9,6 +9,7 @@ pub data Model {
   headings: Set<Names> = Set(),
   citations: Set<(Names, Text)> = Set(),
   references: Set<(Names, Names)> = Set(),
+  out_of_order: List<Names> = [],  // Each of these has a query, which no export carries.
 }
 
 pub const front_matter: List<Text> = [
@@ -45,7 +46,7 @@ pub fn Model.add_heading(edit self, names: Names) {
 }
 
 pub fn Model.moved(self, from: Names, to: Names) -> Model {
-  var next = Model {}
+  var next = Model { out_of_order: @out_of_order.map(names => retitle(names, from, to)) }
   for names in @headings { next.add_heading(retitle(names, from, to)) }
   for (names, page) in @citations { next.citations.add((retitle(names, from, to), page)) }
   for (source, target) in @references {

@@ -71,6 +71,7 @@ pub fn take_step(edit model: Model, at: Names, step: Step) {
       model.headings.retain(names => not names.starts_with(at))
       model.citations.retain(((names, _)) => not names.starts_with(at))
       model.references.retain(((source, _)) => not source.starts_with(at))
+      model.out_of_order.retain(names => not names.starts_with(at))
     }
     :refer(target) => model.references.add((at, target))
     :stop_referring(target) => model.references.retain(ends => ends != (at, target))
