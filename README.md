@@ -14,8 +14,6 @@ tried in Chromium.
 
 - **Should the paste dialog ask how the index is punctuated?** The page guesses, so a short index
   that's mostly names like `Apollo 11` is misread with no query. A switch would settle that.
-- **Should pages that were pasted out of order get a query?** They're just sorted. A query would
-  catch `Alfred, 849–899, 45` and `334nn4–6,9`, whose dates and last note are now read as pages.
 - **Should `See Paris, Texas` get a query** if there's no such heading, but there are `Paris` and
   `Texas`? It's read as two references.
 - **Should a fold or a merge by hand be refused** if the name may hold pages? It only warns.
@@ -31,8 +29,8 @@ It opens on a sample that has faults planted in it.
    can be written as `xii`, `123-5`, `*45*` (italic), `**45**` (bold), `45f`, `45n3` or `plate 2`.
 2. **Pick an entry** to rename, nest, merge, promote, fold or divide it, or drag it onto another.
 3. **Work through the Queries:** circular references, ones that lead nowhere or by a detour, topics
-   filed twice with different pages, long strings, odd page numbers and empty headings. Most have a
-   button that settles them, and *stet* lets one stand.
+   filed twice with different pages, long strings, odd page numbers, pages out of order and empty
+   headings. Most have a button that settles them, and *stet* lets one stand.
 4. **Under Length,** say how many lines are allowed. Take the proposed folds, or keep a subheading
    and get another proposal.
 5. **Proof** shows the lines that are counted, and **Changes** shows what you've done. **Export**
@@ -51,6 +49,7 @@ These are proved for any index, for calls that return. The code is in site/src/r
 | Saving an entry's card replaces that entry's pages alone, and a new name is a move as above. | `Draft.revised` |
 | Adding pages, and adding, removing or repointing a reference, change no other page or reference. Deleting takes a heading and those below it, and changes no other entry. | `Draft.with_added`, `Draft.repointed`, `Draft.without` |
 | Dividing hands the chosen pages to the one subheading. It changes no reference, and no other heading or its pages. | `divide` |
+| An Out of order query goes with its entry through a rename, move, merge, fold or cut. Dividing, adding pages and changing a reference leave it alone. Saving a card takes away that entry's own, and only if the pages differ. Raising it when the index is read, and listing it, are only tested. | `Draft.refiled`, `Draft.merged`, `make_cuts`, `Draft.revised`, `divide`, `Draft.with_added`, `Draft.repointed` |
 | No proposed cut takes a heading that an entry points to, that you kept, that has subheadings or references, that has no pages, or whose name has a digit anywhere after a comma. Nor does it take one whose name reads as a page or seems to hold one, but that reading is only tested. | `propose` |
 | A cut removes its subheadings and no others, gives each one's pages to its own parent, and changes no reference. If it's out of date, it passes over a subheading that's now pointed to, or now has subheadings or references. If it isn't, it passes over none. | `make_cuts`, `fresh_cuts_are_all_made` |
 | "No longer cited anywhere" has exactly the pages that were read from the pasted text and are now uncited. | `Audit.new` |
@@ -122,6 +121,10 @@ page. That search is only tested.
   resort. You can still fold a heading that's pointed to by hand, and its references follow. A
   reference that leads nowhere protects each subheading that it may mean: one that's spelled nearly
   the same, has its name, is its parent, or has the same parent and a longer or shorter name.
+- Pages are sorted, but an entry gets an Out of order query if, as it was pasted, a page starts
+  lower than the one before it. Only plain pages and notes in digits count. The query shows all the
+  entry's pages in their pasted order, and stays until you save different pages on that card, delete
+  the entry or let it stand. If two such entries are merged, both queries stay.
 - A query that you let stand comes back if one of its headings is renamed or moved.
 
 ## Limits
@@ -139,6 +142,10 @@ page. That search is only tested.
 - `table 12-13` is one table, even if tables 12 to 13 were meant. The word has to come each time,
   so the end of `table 12-3, 12-5` is read as pages, as is `tides table 12-3` with no comma. `fig.
   3-4a` and `fig. 4.2–4.5` are kept as typed, with an Odd pages query. `fig. 0.1` isn't read.
+- Out of order can't see a slip or a date that happens to be in order, as in `Alfred, 45, 849–899`,
+  or one in an italic, bold, roman or otherwise marked page. It doesn't compare two lines that have
+  the same heading, or look at what's typed on a card. A draft that was saved without the query
+  only gets it when it's pasted again.
 - With no comma at the end of the line above, `30, 41` can't be told from `707, 45` under `Boeing`.
   So a subheading whose whole name reads as a page or a range, in digits and starting below 1000,
   stays a subheading. With or without a mark, it gets an Odd pages query, and is never proposed as a

@@ -1,7 +1,7 @@
 // Shortens an index by folding its slightest subheadings into their parents.
 import ./guesses { possible_targets }
 import ./heading { Heading }
-import ./index { Index, has_all_above }
+import ./index { Disorder, Index, has_all_above }
 import ./moves { Move }
 import ./locators { begins_like_page, parse_range }
 import ./outline { Item, outline }
@@ -208,6 +208,20 @@ pub fn make_cuts(index: Index, cuts: [Cut]) -> Index {
   }
 
   claim result.has_references_of(index)
+
+  // An Out of order query stays on its entry, or goes to the parent with the pages.
+  claim every at: Heading {
+    every disorder: Disorder {
+      if not is_folded(index, cuts, at) {
+        result.has_disorder(at, disorder)
+          == (index.has_disorder(at, disorder) or any below, _ in index.entries {
+            below.parent() == at
+              and is_folded(index, cuts, below)
+              and index.has_disorder(below, disorder)
+          })
+      }
+    }
+  }
 
   move = Move.fold(still_to_fold(index, cuts))
   prove every source, _ in index.entries {

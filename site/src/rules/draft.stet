@@ -1,7 +1,7 @@
 // All of the work on one book's index. Undo goes back to an earlier one of these.
 import json { Json }
 import ./heading { Heading }
-import ./index { Entry, Index }
+import ./index { Disorder, Entry, Index }
 import ./moves { Move, has_every_target, lands, takes_old_place }
 import ./pages { Page, Pages }
 import ./queries { Query }
@@ -74,6 +74,17 @@ spec fn references_follow(before: Index, after: Index, from: Heading, to: Headin
   }
 }
 
+// Each Out of order query goes with its heading, and there are no others.
+spec fn disorders_follow(before: Index, after: Index, from: Heading, to: Heading) -> Bool {
+  every at: Heading {
+    every disorder: Disorder {
+      after.has_disorder(at, disorder) == any source, _ in before.entries {
+        lands(source, at, from, to) and before.has_disorder(source, disorder)
+      }
+    }
+  }
+}
+
 // This is how a heading is renamed, nested, promoted, merged or folded.
 pub fn Draft.refiled(self, from: Heading, to: Heading) -> Draft {
   claim every page: Page { result.index.cites(page) == @index.cites(page) }
@@ -88,6 +99,7 @@ pub fn Draft.refiled(self, from: Heading, to: Heading) -> Draft {
   }
 
   claim references_follow(@index, result.index, from, to)
+  claim disorders_follow(@index, result.index, from, to)
   claim if has_every_target(@index) { has_every_target(result.index) }
   claim headings_follow(@index, result.index, from, to)
   claim if @index.has(from) { result.index.has(to) }
@@ -129,6 +141,7 @@ pub fn Draft.merged(self, heading: Heading, into: Heading, leaves_reference: Boo
   spec moved = @refiled(heading, into)
   claim every page: Page { result.index.cites(page) == @index.cites(page) }
   claim result.index.has_pages_of(moved.index) and result.differs_only_in_index(moved)
+  claim result.index.has_disorders_of(moved.index)
   claim leaves_reference or identical(result, moved)
   claim every at, _ in moved.index.entries { result.index.has(at) }
   claim every at, _ in result.index.entries { moved.index.has(at) or heading.is_within(at) }
@@ -162,6 +175,17 @@ pub fn Draft.revised(self, heading: Heading, renamed: Heading, pages: Pages) -> 
     }
   }
 
+  // Different pages settle this entry's Out of order queries, and no other's. A name settles none.
+  claim every at: Heading {
+    every disorder: Disorder {
+      result.index.has_disorder(at, disorder) == any source, entry in @index.entries {
+        lands(source, at, heading, renamed)
+          and @index.has_disorder(source, disorder)
+          and (source != heading or pages == entry.pages)
+      }
+    }
+  }
+
   claim references_follow(@index, result.index, heading, renamed)
   claim headings_follow(@index, result.index, heading, renamed)
   claim every kept in @spared {
@@ -173,13 +197,24 @@ pub fn Draft.revised(self, heading: Heading, renamed: Heading, pages: Pages) -> 
   claim identical(result, Draft { ..self, index: result.index, spared: result.spared })
 
   var next = copy self
-  next.index.replace(heading, Entry { ..@index.entries[heading], pages })
+  former = @index.entries[heading]
+  if pages != former.pages {
+    next.index.replace(heading, Entry { ..former, pages, disorders: [] })
+  }
+
   prove every at: Heading { next.index.has(at) == @index.has(at) }
   prove next.index.has_references_of(@index)
   prove every at: Heading {
     every page: Page {
       next.index.cites_at(at, page)
         == if at == heading { pages.cites(page) } else { @index.cites_at(at, page) }
+    }
+  }
+
+  prove every at: Heading {
+    every disorder: Disorder {
+      next.index.has_disorder(at, disorder)
+        == (@index.has_disorder(at, disorder) and (at != heading or pages == former.pages))
     }
   }
 
@@ -206,6 +241,7 @@ pub fn Draft.with_added(self, heading: Heading, entry: Entry) -> Draft {
     }
   }
 
+  claim if entry.disorders.is_empty() { result.index.has_disorders_of(@index) }
   claim result.index.has(heading) and every at, _ in @index.entries { result.index.has(at) }
   claim every at, _ in result.index.entries { @index.has(at) or heading.is_within(at) }
   claim result.differs_only_in_index(self)
@@ -231,6 +267,7 @@ pub fn Draft.repointed(self, source: Heading, target: Heading, better: [Heading]
 
   claim every at: Heading { result.index.has(at) == @index.has(at) }
   claim result.index.has_pages_of(@index) and result.differs_only_in_index(self)
+  claim result.index.has_disorders_of(@index)
 
   var next = copy self
   next.index.remove_target(source, target)

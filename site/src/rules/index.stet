@@ -1,11 +1,21 @@
 // An index is a set of headings, each with its pages and its cross-references.
 import json { Json }
 import ./heading { Heading }
-import ./pages { Page, Pages }
+import ./pages { Page, Pages, Range }
+
+// Pages that were pasted out of order, as they came. The heading that they were pasted under keeps
+// two such queries apart if their entries are merged, so that each has to be dealt with.
+pub data Disorder { pasted_under: Heading, ranges: List<Range> }
+Disorder is Json
 
 // A cross-reference is just its target, which may not exist. Whether it's worded "See" or "See
 // also" is decided when it's printed.
-pub data Entry { pages: Pages = Pages(), targets: List<Heading> = [] }
+pub data Entry {
+  pages: Pages = Pages(),
+  targets: List<Heading> = [],
+  disorders: List<Disorder> = [],
+}
+
 Entry is Json
 
 fn Entry.absorb(edit self, other: Entry) {
@@ -17,9 +27,17 @@ fn Entry.absorb(edit self, other: Entry) {
     @targets.has(target) == (old @targets.has(target) or other.targets.has(target))
   }
 
+  claim every disorder: Disorder {
+    @disorders.has(disorder) == (old @disorders.has(disorder) or other.disorders.has(disorder))
+  }
+
   @pages.add_all(other.pages)
   for target in other.targets {
     if not @targets.has(target) { @targets.push(target) }
+  }
+
+  for disorder in other.disorders {
+    if not @disorders.has(disorder) { @disorders.push(disorder) }
   }
 }
 
@@ -105,6 +123,10 @@ pub spec fn Index.refers(self, heading: Heading, target: Heading) -> Bool {
   @entries.get(heading) is some(entry) and entry.targets.has(target)
 }
 
+pub spec fn Index.has_disorder(self, heading: Heading, disorder: Disorder) -> Bool {
+  @entries.get(heading) is some(entry) and entry.disorders.has(disorder)
+}
+
 // Whether each heading cites just what it does in the other index.
 pub spec fn Index.has_pages_of(self, other: Index) -> Bool {
   every at: Heading {
@@ -116,6 +138,15 @@ pub spec fn Index.has_pages_of(self, other: Index) -> Bool {
 pub spec fn Index.has_references_of(self, other: Index) -> Bool {
   every at: Heading {
     every target: Heading { @refers(at, target) == other.refers(at, target) }
+  }
+}
+
+// Whether each heading has just the Out of order queries that it has in the other index.
+pub spec fn Index.has_disorders_of(self, other: Index) -> Bool {
+  every at: Heading {
+    every disorder: Disorder {
+      @has_disorder(at, disorder) == other.has_disorder(at, disorder)
+    }
   }
 }
 
@@ -148,6 +179,13 @@ pub fn Index.file(edit self, heading: Heading, entry: Entry) {
     }
   }
 
+  claim every at: Heading {
+    every disorder: Disorder {
+      @has_disorder(at, disorder)
+        == (old @has_disorder(at, disorder) or (at == heading and entry.disorders.has(disorder)))
+    }
+  }
+
   if heading.parent() is some(parent) and not @has(parent) { @file(parent, Entry {}) }
   @entries.get_or_insert(heading, Entry {}).absorb(entry)
 }
@@ -169,7 +207,7 @@ pub fn Index.remove_target(edit self, heading: Heading, target: Heading) {
     }
   }
 
-  claim @has_pages_of(old self)
+  claim @has_pages_of(old self) and @has_disorders_of(old self)
   claim every at: Heading { @has(at) == old @has(at) }
 
   @entries[heading].targets.retain(other => other != target)

@@ -243,6 +243,18 @@ fn note_number(marking: Marking) -> Int? {
   mark[start..mark.bytes.skip(start, digits)].to_int()
 }
 
+// Only plain pages and notes count, since some houses list the others first or last.
+pub fn is_out_of_order(ranges: [Range]) -> Bool {
+  starts = ranges.filter(range => is_plain_or_note(range.marking)).map(range => range.first)
+  starts != starts.sorted()
+}
+
+fn is_plain_or_note(marking: Marking) -> Bool {
+  not marking.is_roman
+    and marking.before.is_empty()
+    and (marking.after.is_empty() or note_number(marking) is not none)
+}
+
 // The "n3" of "212n3" is the third of a page's notes, and "table 12-3" is the third of a chapter's
 // tables. This gives the series, and the number within it.
 fn place_in_series(marking: Marking) -> (Text, Int)? {
@@ -293,10 +305,14 @@ pub fn in_printed_order(pages: Pages) -> List<Range> {
 
 pub fn write_pages(pages: Pages, elision: Elision) -> Text { page_pieces(pages, elision).join("") }
 
-// The locators, and the commas between them.
 pub fn page_pieces(pages: Pages, elision: Elision) -> List<Text> {
+  range_pieces(in_printed_order(pages), elision)
+}
+
+// The locators, and the commas between them.
+pub fn range_pieces(ranges: [Range], elision: Elision) -> List<Text> {
   var pieces = List<Text>()
-  for at, range in in_printed_order(pages) {
+  for at, range in ranges {
     if at > 0 { pieces.push(", ") }
     pieces.push(write_range(range, elision))
   }

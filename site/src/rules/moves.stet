@@ -1,7 +1,7 @@
 // Renaming, nesting, promoting, merging and folding all do the same thing: they send each heading
 // to a destination, and combine the entries that arrive at the same one.
 import ./heading { Heading }
-import ./index { Entry, Index }
+import ./index { Disorder, Entry, Index }
 import ./pages { Page, Pages }
 
 // A heading that isn't listed stays where it is.
@@ -99,6 +99,15 @@ pub fn Move.apply(self, index: Index) -> Index {
     }
   }
 
+  // So it is with the Out of order queries.
+  claim every at: Heading {
+    every disorder: Disorder {
+      result.has_disorder(at, disorder) == any source, _ in index.entries {
+        @destination(source) == at and index.has_disorder(source, disorder)
+      }
+    }
+  }
+
   // A reference follows its target, unless the two have become one entry.
   claim every source, entry in index.entries {
     every target in entry.targets {
@@ -142,6 +151,16 @@ pub fn Move.apply(self, index: Index) -> Index {
       }
     }
 
+    invariant every at: Heading {
+      every disorder: Disorder {
+        moved.has_disorder(at, disorder) == any source, _ in index.entries {
+          not _rest.has(source)
+            and @destination(source) == at
+            and index.has_disorder(source, disorder)
+        }
+      }
+    }
+
     invariant every source, filed in index.entries {
       _rest.has(source) or every target in filed.targets {
         @combines(source, target) or moved.refers(@destination(source), @destination(target))
@@ -160,7 +179,9 @@ pub fn Move.apply(self, index: Index) -> Index {
       }
     }
 
-    moved.file(@destination(heading), Entry { ..entry, targets: @redirect(heading, entry.targets) })
+    var arriving = copy entry
+    arriving.targets = @redirect(heading, entry.targets)
+    moved.file(@destination(heading), arriving)
   }
 
   moved
@@ -236,7 +257,7 @@ pub fn divide(edit index: Index, heading: Heading, chosen: Pages, name: Str) {
     }
   }
 
-  claim index.has_references_of(old index)
+  claim index.has_references_of(old index) and index.has_disorders_of(old index)
   claim every at: Heading {
     index.has(at) == ((old index).has(at) or at == heading.child(name))
   }
@@ -244,5 +265,5 @@ pub fn divide(edit index: Index, heading: Heading, chosen: Pages, name: Str) {
   entry = copy index.entries[heading]
   kept = entry.pages.without(chosen)
   index.replace(heading, Entry { ..entry, pages: kept })
-  index.file(heading.child(name), Entry { pages: entry.pages.without(kept) })
+  index.file(heading.child(name), Entry { pages: entry.pages.without(kept), disorders: [] })
 }

@@ -1,6 +1,7 @@
 // The queries that a checker would raise with the indexer.
 import json { Json }
 import ./heading { Heading }
+import ./index { Disorder }
 import ./locators { is_usual }
 import ./outline { Item }
 import ./pages { Pages }
@@ -20,6 +21,7 @@ pub type Query =
   | odd_pages(heading: Heading, pages: Pages)
   | pages_in_name(heading: Heading)
   | empty(heading: Heading)
+  | out_of_order(heading: Heading, disorder: Disorder)
 
 Query is Json
 
@@ -31,6 +33,7 @@ pub table Kind | label: Str      | is_fault: Bool {
   long_string  | "Long string"   | false
   detour       | "Detour"        | false
   odd_pages    | "Odd pages"     | false
+  out_of_order | "Out of order"  | false
   empty        | "No pages"      | false
 }
 
@@ -42,6 +45,7 @@ pub fn Query.kind(self) -> Kind {
     :filed_twice(_, _) => :filed_twice
     :long_string(_, _) => :long_string
     :odd_pages(_, _) | :pages_in_name(_) => :odd_pages
+    :out_of_order(_, _) => :out_of_order
     :empty(_) => :empty
   }
 }
@@ -55,6 +59,7 @@ pub fn Query.headings(self) -> List<Heading> {
     :long_string(heading, _)
       | :odd_pages(heading, _)
       | :pages_in_name(heading)
+      | :out_of_order(heading, _)
       | :empty(heading) => [heading]
   }
 }
@@ -70,6 +75,8 @@ pub fn find_queries(
   var queries = Set.of(mismatches.map(((first, second)) => Query.filed_twice(first, second)))
   for item in items {
     queries.extend(check_pages(item, style))
+    disorders = survey.index.entries[item.heading].disorders
+    queries.extend(disorders.map(disorder => Query.out_of_order(item.heading, disorder)))
     queries.extend(
       item.targets.filter_map(target => check_reference(survey, item.heading, target, general))
     )

@@ -92,3 +92,8 @@ test "names that differ by any sign are two topics, and by punctuation are one" 
   expect queries("fog horn, 4|z. See {name}").is_empty()
   expect queries("fog horn, 4|{name}, 9").size == 1
 }
+
+test "order is only looked at within one pasted entry" {
+  expect queries("a, 112|a, 16|b, 40; c, 3").is_empty()
+  expect queries("a, 40,|    3, 2|b, 5; c, 9; 4") == ["Out of order: a", "Out of order: b: c"]
+}

@@ -1,8 +1,9 @@
 // Reads a pasted index. It never refuses one: what it can't make sense of stays in a heading's
 // name.
 import ./heading { Heading }
-import ./index { Entry, Index }
+import ./index { Disorder, Entry, Index }
 import ./links { Directory }
+import ./locators { is_out_of_order }
 import ./pages { Pages }
 import ./pasted { Line, entry_lines }
 import ./phrase { Habits, Phrase, Target, parse_phrase }
@@ -12,7 +13,12 @@ pub fn parse_index(text: Str) -> Index {
   placed = place_phrases(entry_lines(text).flat_map(unfold))
   var index = Index()
   for (heading, phrase) in placed {
-    index.file(heading, Entry { pages: Pages.of(phrase.ranges) })
+    var entry = Entry { pages: Pages.of(phrase.ranges) }
+    if is_out_of_order(phrase.ranges) {
+      entry.disorders.push(Disorder { pasted_under: heading, ranges: phrase.ranges })
+    }
+
+    index.file(heading, entry)
   }
 
   // A reference can point forward, so these wait until every heading is known.

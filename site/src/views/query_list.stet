@@ -10,7 +10,7 @@ import ../rules/queries { Query }
 import ../rules/twins { Twin }
 import ./divide_dialog { DivideDialog }
 import ./references { TargetPicker }
-import ./words { HeadingLink, Locators, Words }
+import ./words { HeadingLink, Locators, Ranges, Words }
 
 const batch_size = 25
 
@@ -99,6 +99,14 @@ view Slip(query: Query) {
         } else {
           " seems to have page numbers in its name. Move them to its pages."
         }
+      </p>
+      :out_of_order(heading, disorder) => <p>
+        <HeadingLink heading={heading}/>
+        " has pages that were pasted "
+        if disorder.pasted_under != heading {
+          "under “"<Words text={disorder.pasted_under.title()}/>"” "
+        }
+        "as "<Ranges ranges={disorder.ranges}/>". One may be a slip, or not a page."
       </p>
       :empty(heading) => {
         <p><HeadingLink heading={heading}/>" has no pages, subheadings or references."</p>

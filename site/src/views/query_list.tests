@@ -114,3 +114,16 @@ test "an Out of order query follows its entry and outlasts a reload, until new p
   tab.click("Undo")
   expect tab.texts(css(".slip .locators")) == ["112, 16"]
 }
+
+test "an Out of order query that stands doesn't answer for one that's merged into its entry" {
+  tab = open_with("fog, 112, 16|mist, 112, 16")
+  tab.click(css(".slip:first-child .stet"))
+  pick(tab, "mist, 16, 112")
+  tab.click("Merge into…")
+  choose(tab, "fog")
+  expect tab.texts(css(".slip p"))
+    == ["fog has pages that were pasted under “mist” as 112, 16. One may be a slip, or not a page."]
+  tab.click("stet")
+  tab.reload()
+  expect tab.is_visible("No queries are left.") and tab.is_visible("Reopen 2 that you let stand")
+}

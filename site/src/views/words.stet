@@ -1,9 +1,9 @@
 // Draws an index's words, with their italics and bold.
 import ../desk
 import ../rules/emphasis { Span, spans, spans_of_each }
-import ../rules/locators { page_pieces }
+import ../rules/locators { in_printed_order, range_pieces }
 import ../rules/outline { Item }
-import ../rules/pages { Pages }
+import ../rules/pages { Pages, Range }
 import ../rules/heading { Heading }
 
 pub view Words(text: Str) { <Spans pieces={spans(text)}/> }
@@ -18,9 +18,11 @@ pub view Spans(pieces: [Span]) {
   }
 }
 
-pub view Locators(pages: Pages) {
+pub view Locators(pages: Pages) { <Ranges ranges={in_printed_order(pages)}/> }
+
+pub view Ranges(ranges: [Range]) {
   <span class="locators">
-    <Spans pieces={spans_of_each(page_pieces(pages, desk.style.elision))}/>
+    <Spans pieces={spans_of_each(range_pieces(ranges, desk.style.elision))}/>
   </span>
 }
 
