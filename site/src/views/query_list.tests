@@ -127,3 +127,13 @@ test "an Out of order query that stands doesn't answer for one that's merged int
   tab.reload()
   expect tab.is_visible("No queries are left.") and tab.is_visible("Reopen 2 that you let stand")
 }
+
+test "a new name alone leaves the pages and their query, even if they'd now be read another way" {
+  tab = open_with("fog, 13, 12nn3")
+  pick(tab, "fog, 12nn3, 13")
+  tab.type("Heading", "mist")
+  tab.click("Save")
+  expect tab.texts(css(".slip .locators")) == ["13, 12nn3"]
+  tab.click("Changes")
+  expect tab.texts(css(".audit")) == ["Every page that was read is still cited, with its mark."]
+}
