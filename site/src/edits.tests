@@ -82,3 +82,17 @@ test "the buttons on an entry's card agree with the model, and can be undone" wi
     tab.click("Redo")
   }
 }
+
+test "a card changes no page unless its pages were typed in" with test_tabs {
+  set_time_limit(120s)
+
+  // Once they're sorted, each of these would be read in another way.
+  lines = ["a, 13, 12nn3", "b, 49], 47, [45", "c, 49_, 47, _45"]
+  tab = open_with(lines.join("|"))
+  for heading, entry in saved_index(tab).entries {
+    open_card(tab, heading.names)
+    expect tab.is_disabled("Save")
+    press_buttons(tab, :rename(["new {heading.name()}"]))
+    expect saved_index(tab).entries.get(Heading.main("new {heading.name()}")) == entry
+  }
+}
