@@ -17,7 +17,10 @@ pub view EntryForm(parent: Heading?, name: Str, pages: Pages, button: Str, on.sa
   var name_text = Text(name)
   var pages_text = write_pages(pages, :full)
   live heading = Heading.under(parent, tidy_name(@name_text))
-  live typed = check_pages(@pages_text)
+
+  // Pages that weren't touched aren't read again, since "12nn3, 13" would come back as two notes.
+  live is_retyped = @pages_text != write_pages(pages, :full)
+  live typed = if @is_retyped { check_pages(@pages_text) } else { TypedPages.valid(pages) }
   live is_renamed = @heading.name() != name
   live is_changed = @is_renamed or @typed != :valid(pages)
 
