@@ -1,4 +1,4 @@
-import test_tabs { css, open_tab }
+import test_tabs { BrowserTab, css, open_tab }
 import ../helpers { open_with, rows }
 
 with test_tabs
@@ -69,4 +69,42 @@ test "a paste with italics goes where the caret is, however the lines before it 
   tab.paste("Text of the index", "haze, 4{end}", html: "haze, <i>4</i>")
   tab.paste("Text of the index", "mist, 5", html: "mist, <i>5</i>")
   expect tab.value("Text of the index") == "ale, 1\nbière, 2\nfog, 123\nhaze, *4*\nmist, *5*"
+}
+
+fn reading(tab: BrowserTab) -> List<Text> {
+  tab.texts(css("[aria-label='Before the first page'] [aria-pressed=true]"))
+}
+
+test "a wrong guess at what comes before the first page can be corrected, and Changes agrees" {
+  lines: List<Text> = [
+    "Apollo 8, 12, 14",
+    "Apollo 11, 20–25",
+    "Apollo 13, 40",
+    "Armstrong, Neil, 21",
+  ]
+  tab = open_tab("/")
+  tab.click("Paste an index")
+  tab.paste("Text of the index", lines.join("\n"))
+  expect reading(tab) == ["Space"]
+  tab.click("Comma")
+  expect tab.texts(css(".preview .entry")) == lines
+  tab.click("Check 4 entries")
+  expect tab.is_visible("No queries are left.")
+  tab.reload()
+  tab.click("Changes")
+  expect tab.is_visible("Nothing has been changed yet.") and tab.count(css(".audit")) == 0
+}
+
+test "the choice shows the guess until it's made, and then stays while the text is edited" {
+  tab = open_tab("/")
+  tab.click("Paste an index")
+  tab.type("Text of the index", "fog 12, 14\nhaze 3")
+  expect reading(tab) == ["Space"]
+  tab.type("Text of the index", "fog 12, 14")
+  expect reading(tab) == ["Comma"] and tab.texts(css(".preview .name")) == ["fog 12"]
+  tab.click("Space")
+  expect tab.texts(css(".preview .entry")) == ["fog, 12, 14"]
+  tab.type("Text of the index", "fog 12, 14\ngulls, 5")
+  expect reading(tab) == ["Space"]
+  expect tab.texts(css(".preview .entry")) == ["fog, 12, 14", "gulls, 5"]
 }
