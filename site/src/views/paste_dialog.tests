@@ -108,3 +108,21 @@ test "the choice shows the guess until it's made, and then stays while the text 
   expect reading(tab) == ["Space"]
   expect tab.texts(css(".preview .entry")) == ["fog, 12, 14", "gulls, 5"]
 }
+
+test "whatever the other lines suggest, the choice decides how a line is read, everywhere" {
+  set_time_limit(120s)
+  (choice, name) = each(("Comma", "Apollo 11"), ("Space", "Apollo"))
+  others = each("ale 1\nbeer 2\ncider 3", "ale, 1\nbeer, 2\ncider, 3")
+  tab = open_tab("/")
+  tab.click("Paste an index")
+
+  // An empty text is guessed to have commas, so this also chooses what's shown already.
+  tab.click(choice)
+  tab.paste("Text of the index", "Apollo 11, 20\n{others}")
+  expect reading(tab) == [choice] and tab.texts(css(".preview .name"))[1] == name
+  tab.click("Check 4 entries")
+  tab.reload()
+  expect tab.texts(css(".entries .name"))[1] == name
+  tab.click("Changes")
+  expect tab.is_visible("Nothing has been changed yet.") and tab.count(css(".audit")) == 0
+}
