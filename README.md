@@ -12,8 +12,6 @@ tried in Chromium.
 
 ## Questions for the owner
 
-- **Should the paste dialog ask how the index is punctuated?** The page guesses, so a short index
-  that's mostly names like `Apollo 11` is misread with no query. A switch would settle that.
 - **Should `See Paris, Texas` get a query** if there's no such heading, but there are `Paris` and
   `Texas`? It's read as two references.
 - **Should a fold or a merge by hand be refused** if the name may hold pages? It only warns.
@@ -27,6 +25,8 @@ It opens on a sample that has faults planted in it.
 
 1. **Paste an index,** and check the preview. Subheadings can be indented, dashed or run in. Pages
    can be written as `xii`, `123-5`, `*45*` (italic), `**45**` (bold), `45f`, `45n3` or `plate 2`.
+   **Before the first page** says whether a comma or a space follows each name. It shows a guess
+   until you choose, and Changes reads the pasted text in the same way.
 2. **Pick an entry** to rename, nest, merge, promote, fold or divide it, or drag it onto another.
 3. **Work through the Queries:** circular references, ones that lead nowhere or by a detour, topics
    filed twice with different pages, long strings, odd page numbers, pages out of order and empty
@@ -134,11 +134,11 @@ page. That search is only tested.
   line that was broken in the middle of a name is read as two entries. A year at the start of a
   line is joined to a comma above it, as a page would be, so `films,` runs on into `2001: A Space
   Odyssey` unless the title is in italics.
-- If most lines seem to have no comma before their first page, all are read that way. So in a short
-  index that's mostly names such as `Apollo 11`, those numbers become pages. In such an index, `army
-  of 12,500` cites two pages, and `fog plate 2` is read as `water table 2` is. In any other, a name
-  keeps a number such as `12,500`, and so `Apollo 11,145` is a name too, unless some line is typed
-  like `fog,3`. A page that's written `1,234` is read as two. These may get no query.
+- Comma or Space holds for the whole index. The guess is Space if most lines seem to have no comma
+  before their first page, which is wrong for a short index of names such as `Apollo 11`. With
+  Space, `army of 12,500` cites two pages, and `fog plate 2` is read as `water table 2` is. With
+  Comma, a name keeps a number such as `12,500`, and so `Apollo 11,145` is a name too, unless some
+  line is typed like `fog,3`. A page that's written `1,234` is read as two. These may get no query.
 - `table 12-13` is one table, even if tables 12 to 13 were meant. The word has to come each time,
   so the end of `table 12-3, 12-5` is read as pages, as is `tides table 12-3` with no comma. `fig.
   3-4a` and `fig. 4.2–4.5` are kept as typed, with an Odd pages query. `fig. 0.1` isn't read.

@@ -306,6 +306,7 @@ dialog.paste {
   --code-min-height: min(22rem, 45dvh);
   --code-max-height: var(--code-min-height);
 }
+.reading { margin-top: 0.75rem }
 .halves {
   display: grid;
   grid-template-columns: repeat(auto-fit, minmax(min(18rem, 100%), 1fr));

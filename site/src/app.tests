@@ -117,3 +117,20 @@ test "in every dialog, the keyboard reaches each button" {
     tab.click("Cancel")
   }
 }
+
+test "a draft that was saved with no choice of separator is still compared by the guess" {
+  saved = [
+    `{"index":{"entries":[`,
+    `[{"names":["ale"]},{"pages":{"ranges":[{"first":1,"last":1},{"first":9,"last":9}]}}],`,
+    `[{"names":["fog"]},{"pages":{"ranges":[`,
+    `{"first":4,"last":4,"marking":{"is_roman":false,"before":"fig. ","after":".10"}},`,
+    `{"first":4,"last":4,"marking":{"is_roman":false,"before":"fig. ","after":".2"}}`,
+    `]},"targets":[]}]]},"pasted":"ale 9, 1\nfog fig. 4.2, fig. 4.10","standing":[],"spared":[]}`,
+  ]
+  tab = open_tab("/")
+  tab.store(:local, "draft", saved.join(""))
+  tab.reload()
+  expect rows(tab) == ["ale, 1, 9", "fog, fig. 4.2, fig. 4.10"]
+  tab.click("Changes")
+  expect tab.is_visible("Nothing has been changed yet.") and tab.count(css(".audit")) == 0
+}

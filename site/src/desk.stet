@@ -39,7 +39,8 @@ pub live book_length = last_page(@items)
 pub live line_count = count_lines(@items, @style)
 
 pub live pasted = @draft.pasted
-pub live original = parse_index(@pasted)
+live separator = @draft.separator
+pub live original = parse_index(@pasted, separator: @separator)
 pub live general = general_targets(@original)
 
 live all_queries = find_queries(Survey(@index), @items, @style, general: @general)

@@ -5,7 +5,7 @@ import ./index { Disorder, Entry, Index }
 import ./moves { Move, has_every_target, lands, takes_old_place }
 import ./pages { Page, Pages }
 import ./queries { Query }
-import ./reader { parse_index }
+import ./reader { Separator, parse_index }
 
 pub type Allowance = Int where it >= 1, "Allow at least one line."
 
@@ -15,11 +15,14 @@ pub data Draft {
   standing: Set<Query> = Set(),  // The checker has seen these, and left them as they are.
   allowance: Allowance? = none,  // The book has room for this many lines.
   spared: List<Heading> = [],    // The checker doesn't want these subheadings cut.
+  separator: Separator? = none,  // This is how `pasted` was read. With none, it was by the guess.
 }
 
 Draft is Json
 
-pub fn Draft.new(pasted: Str) -> Draft { Draft { index: parse_index(pasted), pasted } }
+pub fn Draft.new(pasted: Str, separator: Separator? = none) -> Draft {
+  Draft { index: parse_index(pasted, separator: separator), pasted, separator }
+}
 
 spec fn Draft.differs_only_in_index(self, other: Draft) -> Bool {
   identical(self, Draft { ..other, index: @index })

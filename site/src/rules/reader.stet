@@ -1,5 +1,6 @@
 // Reads a pasted index. It never refuses one: what it can't make sense of stays in a heading's
 // name.
+import json { Json }
 import ./heading { Heading }
 import ./index { Disorder, Entry, Index }
 import ./links { Directory }
@@ -9,8 +10,20 @@ import ./pasted { Line, entry_lines }
 import ./phrase { Habits, Phrase, Target, parse_phrase }
 import ./run_in { unfold }
 
-pub fn parse_index(text: Str) -> Index {
-  placed = place_phrases(entry_lines(text).flat_map(unfold))
+// What comes between a name and its first page.
+pub table Separator | label: Str {
+  comma             | "Comma"
+  space             | "Space"
+}
+
+Separator is Json
+
+pub fn guess_separator(text: Str) -> Separator { usual_separator(lines_of(text)) }
+
+// With no separator, it goes by the guess.
+pub fn parse_index(text: Str, separator: Separator? = none) -> Index {
+  lines = lines_of(text)
+  placed = place_phrases(lines, find_habits(lines, separator else usual_separator(lines)))
   var index = Index()
   for (heading, phrase) in placed {
     var entry = Entry { pages: Pages.of(phrase.ranges) }
@@ -32,9 +45,10 @@ pub fn parse_index(text: Str) -> Index {
   index
 }
 
+fn lines_of(text: Str) -> List<Line> { entry_lines(text).flat_map(unfold) }
+
 // Each line goes under the nearest one above it that's indented less.
-fn place_phrases(lines: [Line]) -> List<(Heading, Phrase)> {
-  habits = find_habits(lines)
+fn place_phrases(lines: [Line], habits: Habits) -> List<(Heading, Phrase)> {
   var placed = List<(Heading, Phrase)>(), above = List<(Int, Heading)>()
   for line in lines {
     phrase = parse_phrase(line.text, habits: habits)
@@ -56,23 +70,20 @@ fn place_phrases(lines: [Line]) -> List<(Heading, Phrase)> {
   placed
 }
 
-// Until one habit is known, it can hide the pages that would show the other.
-fn find_habits(lines: [Line]) -> Habits {
-  is_long_book = lines.any(line => shows_long_book(line.text))
-  if not mostly_omit_first_comma(lines, is_long_book) {
-    return Habits {
-      is_long_book,
-      omits_first_space: lines.any(line => omits_first_space(line.text)),
-    }
-  }
-
+fn find_habits(lines: [Line], separator: Separator) -> Habits {
+  omits_first_comma = separator == :space
   Habits {
-    omits_first_comma: true,
-    is_long_book: lines.any(line => shows_long_book(line.text, omits_first_comma: true)),
+    omits_first_comma,
+    is_long_book: lines.any(
+      line => shows_long_book(line.text, omits_first_comma: omits_first_comma)
+    ),
+    omits_first_space: not omits_first_comma and lines.any(line => omits_first_space(line.text)),
   }
 }
 
-fn mostly_omit_first_comma(lines: [Line], is_long_book: Bool) -> Bool {
+fn usual_separator(lines: [Line]) -> Separator {
+  // Until one habit is known, it can hide the pages that would show the other.
+  is_long_book = lines.any(line => shows_long_book(line.text))
   var with_comma = 0, without_comma = 0
   for line in lines {
     strict = parse_phrase(line.text, habits: Habits { is_long_book })
@@ -84,7 +95,7 @@ fn mostly_omit_first_comma(lines: [Line], is_long_book: Bool) -> Bool {
     }
   }
 
-  without_comma > max(with_comma, 1)
+  if without_comma > max(with_comma, 1) { :space } else { :comma }
 }
 
 // A year would come straight after the name, and not after another page.

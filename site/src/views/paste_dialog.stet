@@ -6,6 +6,7 @@ import ../desk
 import ../rules/clipboard { with_formatting }
 import ../rules/draft { Draft }
 import ../rules/outline { outline }
+import ../rules/reader { Separator, guess_separator }
 import ../sample { sample_text }
 import ./words { EntryWords }
 
@@ -24,7 +25,9 @@ fn as_in_field(text: Str) -> Text { text.replace("\r\n", "\n").replace("\r", "\n
 pub view PasteDialog(on.close) {
   var text = ""
   var is_unreadable = false
-  live draft = Draft(@text)
+  var chosen: Separator? = none
+  live separator = @chosen else guess_separator(@text)
+  live draft = Draft(@text, separator: @separator)
   live items = outline(@draft.index, desk.style)
   live size = @items.size.with_noun("entry", "entries")
 
@@ -59,6 +62,22 @@ pub view PasteDialog(on.close) {
     <p class="muted">
       "Subheadings can be indented, dashed or run in. Mark illustrations as you like: *45* for italics, 45f, 45t or plate 3. Tab indents, so press Escape and then Tab to move on."
     </p>
+    <div class="row reading">
+      "Before the first page"
+      <div class="segmented" role="group" aria-label="Before the first page">
+        for choice in Separator.all {
+          <button aria-pressed={@separator == choice} on.click={@chosen = choice}>
+            {choice.label}
+          </button>
+        }
+      </div>
+      <span class="muted">
+        match @separator {
+          :comma => "“Apollo 11, 20” is Apollo 11, on page 20."
+          :space => "“fog 11, 20” is fog, on pages 11 and 20."
+        }
+      </span>
+    </div>
     <div class="halves">
       // Escape frees the Tab key here, so it mustn't close the dialog too.
       <CodeField
