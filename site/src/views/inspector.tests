@@ -85,3 +85,30 @@ test "a move by hand gives a warning just when it takes away a name that may hol
     }
   }
 }
+
+test "a name that is queried can't be folded or merged away until it's mended or let stand" {
+  set_time_limit(120s)
+  tab = open_with("Boeing, 3|    707, 45|towers, 3|    bells, pp. 45-6, 50")
+  before = tab.stored(:local, "draft")
+  for row in ["707, 45", "bells, pp. 45-6, 50"] {
+    pick(tab, row)
+    tab.click("Fold into parent")
+    expect tab.stored(:local, "draft") == before
+    expect tab.has_text(css("body"), "Mend the name, or let its Odd pages query stand.")
+    for main in ["Boeing", "towers"] {
+      tab.click("Merge into…")
+      choose(tab, main)
+      expect tab.stored(:local, "draft") == before
+    }
+  }
+
+  tab.click(css(".slip:first-child .stet"))
+  pick(tab, "707, 45")
+  tab.click("Fold into parent")
+  pick(tab, "bells, pp. 45-6, 50")
+  tab.type("Heading", "bells")
+  tab.type("Pages", "45–46, 50")
+  tab.click("Save")
+  tab.click("Fold into parent")
+  expect rows(tab) == ["Boeing, 3, 45", "towers, 3, 45–46, 50"]
+}
