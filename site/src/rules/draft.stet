@@ -4,6 +4,7 @@ import ./heading { Heading }
 import ./index { Disorder, Entry, Index }
 import ./moves { Move, has_every_target, lands, takes_old_place }
 import ./pages { Page, Pages }
+import ./phrase { has_pages_in_name }
 import ./queries { Query }
 import ./reader { Separator, parse_index }
 
@@ -141,6 +142,9 @@ pub fn Draft.refiled(self, from: Heading, to: Heading) -> Draft {
 }
 
 pub fn Draft.merged(self, heading: Heading, into: Heading, leaves_reference: Bool) -> Draft {
+  // The heading's name goes, and any page in it would go too.
+  claim fails == (has_pages_in_name(heading) and not @standing.has(:pages_in_name(heading)))
+
   spec moved = @refiled(heading, into)
   claim every page: Page { result.index.cites(page) == @index.cites(page) }
   claim result.index.has_pages_of(moved.index) and result.differs_only_in_index(moved)
