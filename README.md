@@ -14,7 +14,6 @@ tried in Chromium.
 
 - **Should `See Paris, Texas` get a query** if there's no such heading, but there are `Paris` and
   `Texas`? It's read as two references.
-- **Should a fold or a merge by hand be refused** if the name may hold pages? It only warns.
 - **Should unfinished typing be kept?** What's on a card but not saved goes when the entry moves or
   another is picked. Text in the paste dialog goes with Cancel or Use the sample. A browser that's
   killed may also lose its last minute of saves, and preventing that means moving the saved drafts.
@@ -46,6 +45,7 @@ These are proved for any index, for calls that return. The code is in site/src/r
 | After a move, a heading has the pages of the headings that went there, and no others. Subheadings go with their heading, and one that you kept from the cuts stays kept. | `Move.apply`, `Draft.refiled` |
 | A move makes no heading but those that arrive and the ones above them. The old heading is gone, unless another takes its place or you leave a reference there. | `Draft.refiled`, `Draft.merged` |
 | A cross-reference follows a renamed or moved heading, unless its two ends have become one entry. If its target existed, it still does. None is invented. | `Draft.refiled`, `Draft.merged` |
+| A fold or a merge is refused just when the heading's name seems to hold pages and you haven't let that query stand. Which names seem to is only tested. | `Draft.merged` |
 | Saving an entry's card replaces that entry's pages alone, and a new name is a move as above. | `Draft.revised` |
 | Adding pages, and adding, removing or repointing a reference, change no other page or reference. Deleting takes a heading and those below it, and changes no other entry. | `Draft.with_added`, `Draft.repointed`, `Draft.without` |
 | Dividing hands the chosen pages to the one subheading. It changes no reference, and no other heading or its pages. | `divide` |
@@ -125,6 +125,9 @@ page. That search is only tested.
   lower than the one before it. Only plain pages and notes in digits count. The query shows all the
   entry's pages in their pasted order, and stays until you save different pages on that card, delete
   the entry or let it stand. If two such entries are merged, both queries stay.
+- A heading can't be folded or merged while the Odd pages query about its name is open. Mend the
+  name, or let the query stand. Saving a new name is never refused for this, nor is nesting or
+  promoting, which keep the name.
 - A query that you let stand comes back if one of its headings is renamed or moved.
 
 ## Limits
@@ -155,8 +158,8 @@ page. That search is only tested.
   of the name. Italics make no difference. So `Naipaul, V. S.`, `chest X-ray` and `vitamin C` are
   filed by their letters, but `Malcolm X` is filed as a ten, and `The X Files` among the numbers.
 - What can't be read as pages stays in the heading's name, and is flagged if a comma there is
-  followed by something like a page below 1000. Mend that before you merge the entry by hand, since
-  its name doesn't survive a merge. With no comma, `bells 12, 14` is like `Apollo 11, 14`: it isn't
+  followed by something like a page below 1000. If you let that stand and then fold or merge the
+  entry, those pages go with the name. With no comma, `bells 12, 14` is like `Apollo 11, 14`: it isn't
   flagged, and may be cut.
 - Italics and indents from a word processor are tested on HTML in the style of Word's and Google
   Docs', written by hand, and not with those programs. Bold italics are kept as italics, and

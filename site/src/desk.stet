@@ -61,6 +61,7 @@ pub fn commit(next: Draft, notice: Str) {
   if next == @draft { return }
   @history.record(Step { draft: @draft, selected: @selected })
   @saved_draft.set(next)
+  refuse.stop()
   announce(notice)
 }
 
@@ -70,6 +71,16 @@ action announce(notice: Text) {
 
   if await toasts.show_with_button(without_emphasis(notice), "Undo that", duration: 6s) {
     travel(:back)
+  }
+}
+
+// Says which query is in the way of a change. A second try replaces the notice, so they don't pile
+// up over the card.
+pub action refuse(reason: Text) {
+  restart if running
+
+  if await toasts.show_with_button(without_emphasis(reason), "Show queries", kind: :warning) {
+    attend_to(:queries)
   }
 }
 

@@ -48,7 +48,11 @@ pub fn fold(heading: Heading) {
 }
 
 pub fn merge(heading: Heading, into: Heading, leaves_reference: Bool = false) {
-  next = desk.draft.merged(heading, into, leaves_reference)
+  next = desk.draft.merged(heading, into, leaves_reference) catch _ {
+    reason = "{quoted(heading)} may have pages in its name, so nothing was changed."
+    return desk.refuse("{reason} Mend the name, or let its Odd pages query stand.")
+  }
+
   verb = if heading.parent() == into { "Folded" } else { "Merged" }
   warning = if has_pages_in_name(heading) {
     " Any pages in its name weren't carried over."

@@ -141,20 +141,23 @@ pub fn Draft.refiled(self, from: Heading, to: Heading) -> Draft {
   @after(move)
 }
 
+pub data NameIsQueried {}
+
 pub fn Draft.merged(self, heading: Heading, into: Heading, leaves_reference: Bool) -> Draft {
   // The heading's name goes, and any page in it would go too.
   claim fails == (has_pages_in_name(heading) and not @standing.has(:pages_in_name(heading)))
 
   spec moved = @refiled(heading, into)
-  claim every page: Page { result.index.cites(page) == @index.cites(page) }
-  claim result.index.has_pages_of(moved.index) and result.differs_only_in_index(moved)
-  claim result.index.has_disorders_of(moved.index)
-  claim leaves_reference or identical(result, moved)
-  claim every at, _ in moved.index.entries { result.index.has(at) }
-  claim every at, _ in result.index.entries { moved.index.has(at) or heading.is_within(at) }
+  claim fails or every page: Page { result.index.cites(page) == @index.cites(page) }
+  claim fails or (result.index.has_pages_of(moved.index) and result.differs_only_in_index(moved))
+  claim fails or result.index.has_disorders_of(moved.index)
+  claim fails or leaves_reference or identical(result, moved)
+  claim fails or every at, _ in moved.index.entries { result.index.has(at) }
+  claim fails
+    or every at, _ in result.index.entries { moved.index.has(at) or heading.is_within(at) }
 
   // The only new reference is the one that was asked for, and it leads somewhere.
-  claim every at: Heading {
+  claim fails or every at: Heading {
     every target: Heading {
       result.index.refers(at, target)
         == (moved.index.refers(at, target)
@@ -162,7 +165,13 @@ pub fn Draft.merged(self, heading: Heading, into: Heading, leaves_reference: Boo
     }
   }
 
-  claim if has_every_target(@index) and @index.has(heading) { has_every_target(result.index) }
+  claim if succeeds and has_every_target(@index) and @index.has(heading) {
+    has_every_target(result.index)
+  }
+
+  if has_pages_in_name(heading) and not @standing.has(:pages_in_name(heading)) {
+    fail NameIsQueried {}
+  }
 
   next = @refiled(heading, into)
   if leaves_reference { next.with_added(heading, Entry { targets: [into] }) } else { next }

@@ -226,3 +226,15 @@ test "each entry that was pasted out of order has a query, until it's dealt with
   expect queried_for_order(Draft { ..draft, index: make_cuts(draft.index, cuts) })
     == model.out_of_order.sorted()
 }
+
+test "a merge is refused just when a query about the name is listed and doesn't stand" {
+  var draft = Draft("a, 1\n  707, 45\n  b, pp. 4, 5\n  c, 4o, 2\n  d 12, 14\ne, 3 or so, 9\nz, 1")
+  items = outline(draft.index, Style {})
+  queries = find_queries(Survey(draft.index), items, Style {})
+  if each(false, true) { draft.standing.add(each(queries)) }
+  for item in items.filter(it => it.heading != Heading.main("z")) {
+    query = Query.pages_in_name(item.heading)
+    merged = some(draft.merged(item.heading, Heading.main("z"), each(false, true))) catch _ { none }
+    expect (merged is none) == (queries.has(query) and not draft.standing.has(query))
+  }
+}

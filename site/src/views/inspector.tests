@@ -74,6 +74,7 @@ test "dragging one entry onto another nests it, even below a row that wraps" {
 test "a move by hand gives a warning just when it takes away a name that may hold pages" {
   set_time_limit(120s)
   tab = open_with("fog, 1|  bells, pp. 45-6, 50|  30, 41|  guns, 7|haze, 30-49")
+  for _ in 0..2 { tab.click(css(".slip:first-child .stet")) }
   for row in ["bells, pp. 45-6, 50", "30, 41", "guns, 7"] {
     for button in ["Fold into parent", "Merge into…", "Promote"] {
       pick(tab, row)
@@ -102,6 +103,8 @@ test "a name that is queried can't be folded or merged away until it's mended or
     }
   }
 
+  tab.click(role(:tab, "Length"))
+  tab.click("Show queries")
   tab.click(css(".slip:first-child .stet"))
   pick(tab, "707, 45")
   tab.click("Fold into parent")
@@ -111,4 +114,12 @@ test "a name that is queried can't be folded or merged away until it's mended or
   tab.click("Save")
   tab.click("Fold into parent")
   expect rows(tab) == ["Boeing, 3, 45", "towers, 3, 45–46, 50"]
+}
+
+test "a new name is saved while the old one is queried, even if that merges the entry" {
+  tab = open_with("Boeing, 3|  707, 45|  jets, 9")
+  pick(tab, "707, 45")
+  tab.type("Heading", "jets")
+  tab.click("Save")
+  expect rows(tab) == ["Boeing, 3", "jets, 9, 45"]
 }
