@@ -91,3 +91,14 @@ test "an allowance that makes no sense proposes nothing" {
   allow(tab, each("0", "six"))
   expect tab.count(css(".cut")) == 0
 }
+
+test "a subheading that has lost its comma isn't cut, but can be folded by hand" {
+  tab = open_with("fog, 3, 12|towers, 2|    bells 12, 14|    stairs, 40–44|    storm of 1703, 50")
+  expect tab.is_visible("No queries are left.")
+  allow(tab, "1")
+  tab.click("Fold all of these, and save 2 lines")
+  expect rows(tab) == ["fog, 3, 12", "towers, 2, 40–44, 50", "bells 12, 14"]
+  pick(tab, "bells 12, 14")
+  tab.click("Fold into parent")
+  expect rows(tab) == ["fog, 3, 12", "towers, 2, 14, 40–44, 50"]
+}
