@@ -22,14 +22,18 @@ spec fn is_plain_subheading(item: Item) -> Bool {
   item.heading.depth() > 0 and item.subheading_count == 0 and item.targets.is_empty()
 }
 
-// This states the rule about a whole name again, so that a slip in `may_be_a_page` can't hide
-// itself.
+spec fn reads_as_page(text: Str) -> Bool {
+  parse_range(text) is some(range) and not range.marking.is_roman and range.first <= 999
+}
+
+// This states the rules about a whole name and its last word again, so that a slip in the code that
+// applies them can't hide itself.
 spec fn has_no_page_in_name(heading: Heading) -> Bool {
   opaque
 
-  is_a_page =
-    parse_range(heading.name()) is some(range) and not range.marking.is_roman and range.first <= 999
-  not is_a_page and not has_pages_in_name(heading)
+  not reads_as_page(heading.name())
+    and not (heading.name().cut_last(' ').1 is some(last_word) and reads_as_page(last_word))
+    and not has_pages_in_name(heading)
 }
 
 // This owes nothing to the reader, since it's what the reader can't read that stays in a name.

@@ -114,7 +114,30 @@ test "a subheading that could be a page below 1000 is queried and kept, and any 
 }
 
 expect fate(each("999", "999-1002", "123–5", "plate 2")) == ["Odd pages"]
-expect fate(each("1000", "xii", "8th", "10 Downing Street", "Apollo 11")) == ["Cut"]
+expect fate(each("1000", "xii", "8th", "10 Downing Street")) == ["Cut"]
+
+test "a name that ends in a page below 1000 is kept with no query, and any other is cut" (
+  first: Numbering,
+  more: u8,
+) {
+  numbers = each("{first}", "{first}–{first + more}", "{first} - {first + more}")
+  form = each(
+    "bells #",
+    "fog bells *#*",
+    "*Apollo #*",
+    "bells **#**",
+    "bells [#]",
+    "bells #f",
+    "bells #n3",
+    "bells # n.3",
+    "bells # ff.",
+    "bells # passim",
+  )
+  expect fate(form.replace("#", numbers)) == if first < 1000 { [] } else { ["Cut"] }
+}
+
+expect fate(each("Apollo 11", "bells 999-1002", "bells 4o", "bells plate 2")).is_empty()
+expect fate(each("storm of 1703", "bells xii", "the 8th", "the 60s", "route 66 in")) == ["Cut"]
 
 test "a page that couldn't be read is queried, and outlasts the cuts" {
   expect fate(each("bells, pp. 45-6", "bells, (45)", "bells,12 and so on")) == ["Odd pages"]
