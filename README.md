@@ -10,14 +10,6 @@ tried in Chromium.
     stet prove
     stet release        # writes the site to site/dist
 
-## Questions for the owner
-
-- **Should `See Paris, Texas` get a query** if there's no such heading, but there are `Paris` and
-  `Texas`? It's read as two references.
-- **Should unfinished typing be kept?** What's on a card but not saved goes when the entry moves or
-  another is picked. Text in the paste dialog goes with Cancel or Use the sample. A browser that's
-  killed may also lose its last minute of saves, and preventing that means moving the saved drafts.
-
 ## Using it
 
 It opens on a sample that has faults planted in it.
@@ -50,7 +42,7 @@ These are proved for any index, for calls that return. The code is in site/src/r
 | Adding pages, and adding, removing or repointing a reference, change no other page or reference. Deleting takes a heading and those below it, and changes no other entry. | `Draft.with_added`, `Draft.repointed`, `Draft.without` |
 | Dividing hands the chosen pages to the one subheading. It changes no reference, and no other heading or its pages. | `divide` |
 | An Out of order query goes with its entry through a rename, move, merge, fold or cut. Dividing, adding pages and changing a reference leave it alone. Saving a card takes away that entry's own, and only if the pages differ. Raising it when the index is read, and listing it, are only tested. | `Draft.refiled`, `Draft.merged`, `make_cuts`, `Draft.revised`, `divide`, `Draft.with_added`, `Draft.repointed` |
-| No proposed cut takes a heading that an entry points to, that you kept, that has subheadings or references, that has no pages, or whose name has a digit anywhere after a comma. Nor does it take one whose name reads as a page or seems to hold one, but that reading is only tested. | `propose` |
+| No proposed cut takes a heading that an entry points to, that you kept, that has subheadings or references, that has no pages, or whose name has a digit anywhere after a comma. Nor does it take one whose name or last word reads as a page, or whose name seems to hold one, but that reading is only tested. | `propose` |
 | A cut removes its subheadings and no others, gives each one's pages to its own parent, and changes no reference. If it's out of date, it passes over a subheading that's now pointed to, or now has subheadings or references. If it isn't, it passes over none. | `make_cuts`, `fresh_cuts_are_all_made` |
 | "No longer cited anywhere" has exactly the pages that were read from the pasted text and are now uncited. | `Audit.new` |
 | No two ranges of an entry that have the same mark overlap. | `Pages` |
@@ -159,8 +151,18 @@ page. That search is only tested.
   filed by their letters, but `Malcolm X` is filed as a ten, and `The X Files` among the numbers.
 - What can't be read as pages stays in the heading's name, and is flagged if a comma there is
   followed by something like a page below 1000. If you let that stand and then fold or merge the
-  entry, those pages go with the name. With no comma, `bells 12, 14` is like `Apollo 11, 14`: it isn't
-  flagged, and may be cut.
+  entry, those pages go with the name.
+- With no comma, `bells 12, 14` is like `Apollo 11, 14`. So a subheading is never proposed as a cut
+  if its name ends in a page or a range, in digits and starting below 1000, with or without a mark.
+  It gets no query, and folding it by hand loses the 12. `bells xii` and `bells 1200` may be cut.
+- `See Paris, Texas` is read as two references, with no query, if there's no such heading but there
+  are `Paris` and `Texas`.
+- What's typed on a card but not saved goes when the entry moves or another is picked. Text in the
+  paste dialog goes with Cancel or Use the sample. A browser that's killed may lose its last minute
+  of saves.
+- A draft that was misread stays so until it's pasted again. Changes reads the pasted text afresh,
+  so it lists a `table 12-3` that was saved as a range as no longer cited.
+- Pages that you retype on a card are all read again, and there `12nn3, 13` is two notes on page 12.
 - Italics and indents from a word processor are tested on HTML in the style of Word's and Google
   Docs', written by hand, and not with those programs. Bold italics are kept as italics, and
   underlining is lost.

@@ -3,10 +3,10 @@ import ./guesses { possible_targets }
 import ./heading { Heading }
 import ./index { Disorder, Index, has_all_above }
 import ./moves { Move }
-import ./locators { begins_like_page, parse_range }
+import ./locators { begins_like_page, is_usual, parse_range }
 import ./outline { Item, outline }
 import ./pages { Page }
-import ./phrase { has_pages_in_name }
+import ./phrase { has_pages_in_name, low_page }
 import ./style { Style }
 import ./typeset { count_lines }
 
@@ -107,6 +107,24 @@ fn can_fold(item: Item) -> Bool {
     and not item.pages.is_empty()
     and not has_pages_in_name(item.heading)
     and not has_number_after_comma(item.heading.name())
+    and not ends_in_page(item.heading.name())
+}
+
+// "bells 12" may have lost its comma. This gets no query, since it's just as true of "Apollo 11".
+fn ends_in_page(name: Str) -> Bool {
+  claim if name.cut_last(' ').1 is some(last_word) and reads_as_page(last_word) { result }
+
+  (start, some(last_word)) = name.cut_last(' ') else return false
+  if low_page(last_word) is not none { return true }
+
+  // A mark may have spaces of its own, as in "12 passim".
+  var rest = start
+  while rest.cut_last(' ') is (before, some(_)) {
+    if low_page(name[before.size..]) is some(range) and is_usual(range.marking) { return true }
+    rest = before
+  }
+
+  false
 }
 
 // This is too cautious for a query, since it's true of "storm, 1703" and "Gates, William, III".

@@ -235,10 +235,13 @@ pub fn has_pages_in_name(heading: Heading) -> Bool {
 
 // A line of pages that ran over, such as "30, 41", can't be told from "707, 45" under "Boeing".
 pub fn may_be_a_page(heading: Heading) -> Bool {
-  heading.depth() > 0
-    and parse_range(heading.name()) is some(range)
-    and not range.marking.is_roman
-    and range.first < 1000
+  heading.depth() > 0 and low_page(heading.name()) is not none
+}
+
+// Reads a page or a range in digits that starts below 1000, and so is unlikely to be a year.
+pub fn low_page(text: Str) -> Range? {
+  range = try parse_range(text)
+  if not range.marking.is_roman and range.first < 1000 { range } else { none }
 }
 
 // Whether a name has page numbers in it, as it will if something after them couldn't be read.
