@@ -140,3 +140,15 @@ test "an en dash makes a range after any word, and so does a hyphen after plates
 }
 
 expect tidy("plates 45-12, 50") == "plates 45-12, plate 50"
+
+test "a table that's numbered by chapter is read whole where it comes first, with no comma" {
+  word = each("table", "figure", "fig.", "map", "plate", "pl.")
+  typed = "{word} {each("3-4", "3.10", "12-3")}, {word} 12-5"
+  index = Draft("high tides {typed}", separator: :space).index
+  expect write_index(outline(index, Style {}), :full) == "high tides, {typed}\n"
+}
+
+test "a name keeps its last word before a page or a range that's no table" {
+  rest = each(" 12", " 12–14", ", 12-14", "  12-14")
+  expect Draft("water table{rest}", separator: :space).index.has(Heading.main("water table"))
+}
