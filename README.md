@@ -134,9 +134,10 @@ page. That search is only tested.
   Space, `army of 12,500` cites two pages, and `fog plate 2` is read as `water table 2` is. With
   Comma, a name keeps a number such as `12,500`, and so `Apollo 11,145` is a name too, unless some
   line is typed like `fog,3`. A page that's written `1,234` is read as two. These may get no query.
-- `table 12-13` is one table, even if tables 12 to 13 were meant. The word has to come each time,
-  so the end of `table 12-3, 12-5` is read as pages, as is `tides table 12-3` with no comma. `fig.
-  3-4a` and `fig. 4.2–4.5` are kept as typed, with an Odd pages query. `fig. 0.1` isn't read.
+- `table 12-13` is one table, even if tables 12 to 13 were meant. With Space, so is the end of
+  `water table 12-13`, unless it has an en dash or a comma. The word has to come each time, so the
+  end of `table 12-3, 12-5` is read as pages. These get no query. `fig. 3-4a` and `fig. 4.2–4.5` are
+  kept as typed, with an Odd pages query. `fig. 0.1` and `table A-1` stay in the heading's name.
 - Out of order can't see a slip or a date that happens to be in order, as in `Alfred, 45, 849–899`,
   or one in an italic, bold, roman or otherwise marked page. It doesn't compare two lines that have
   the same heading, or look at what's typed on a card. A draft that was saved without the query

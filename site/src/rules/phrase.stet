@@ -162,7 +162,7 @@ fn cut_pages(text: Str, habits: Habits) -> (Text, List<Range>) {
 }
 
 // Takes off a page that has no comma before it. It may have spaces of its own, as "98 n. 3" does,
-// but the "table" of "water table 12" belongs to the name.
+// but the "table" of "water table 12" belongs to the name. That of "tides table 12-3" doesn't.
 fn cut_first_page(text: Str, habits: Habits) -> (Str, Range)? {
   (before, some(last_word)) = text.cut_last_text(habits.gap()) else return none
   plain = parse_locator(last_word)
@@ -170,8 +170,10 @@ fn cut_first_page(text: Str, habits: Habits) -> (Str, Range)? {
 
   var name = before
   while name.cut_last_text(habits.gap()) is (start, some(word)) {
+    longer = parse_locator(text[start.size..])
+    if longer is some(range) and range.marking.is_by_chapter() { return (start, range) }
     if word.size > 2 and word.bytes.all(c => c is 'a'..='z' | 'A'..='Z') { break }
-    if parse_locator(text[start.size..]) is some(range) and is_one_locator(range) {
+    if longer is some(range) and is_usual(range.marking) {
       // Only a note or a bracket can claim a number that's a page by itself.
       mark = range.marking.after
       if plain is none or not mark.has(' ') or mark.trim().starts_with("n") or mark.ends_with(")") {
@@ -185,14 +187,15 @@ fn cut_first_page(text: Str, habits: Habits) -> (Str, Range)? {
   (before, try plain)
 }
 
-// Whether a space in this is surely its own, as it is in "98 n. 3" and "fig. 3-4a".
-fn is_one_locator(range: Range) -> Bool { is_usual(range.marking) or range.marking.is_by_chapter() }
-
 // In "Army, 8th  10", what follows the comma isn't page 8 with an odd mark.
 fn has_end_of_name(before: Str, piece: Str, habits: Habits) -> Bool {
   (word, page) = cut_first_page(piece.trim(), habits) else return false
   if is_amount(before, word, habits) { return true }
-  if parse_locator(piece) is some(whole) and is_one_locator(whole) { return false }
+  if parse_locator(piece) is some(whole)
+      and (is_usual(whole.marking) or whole.marking.is_by_chapter()) {
+    return false
+  }
+
   number = parse_range(word) else return true
   is_year(number, [page], habits)
 }
