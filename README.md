@@ -168,7 +168,7 @@ page. That search is only tested.
   Docs', written by hand, and not with those programs. Bold italics are kept as italics, and
   underlining is lost.
 - With 4,000 entries, a change took 0.2 to 0.5 seconds. The browser's storage has room for roughly
-  three times that many.
+  three times that many, and an entry that's out of order takes about twice the room.
 
 ## Stet's parts
 
