@@ -68,6 +68,7 @@ test "the changes say which pages are no longer cited" {
 
 test "the changes say which numbers went with a name, and which are new" {
   tab = open_with("keepers, 14|  30, 41")
+  tab.click("stet")
   pick(tab, "30, 41")
   tab.click("Fold into parent")
   tab.click("Changes")
