@@ -154,6 +154,7 @@ pub fn Pages.without(self, other: Pages) -> Pages {
 
 fn joined(ranges: [Range], reach: Reach) -> Pages {
   claim every page: Page { result.cites(page) == any_cites(ranges, page) }
+  claim if keeps_chapters_apart(ranges) { keeps_chapters_apart(result.ranges) }
 
   var pages = Pages()
   for range in ranges { pages.add(range, reach) }
@@ -163,6 +164,9 @@ fn joined(ranges: [Range], reach: Reach) -> Pages {
 // The new range swallows each range that it meets, until it meets no more.
 fn Pages.add(edit self, range: Range, reach: Reach) {
   claim every page: Page { @cites(page) == (old @cites(page) or range.cites(page)) }
+  claim if keeps_chapters_apart(old @ranges) and keeps_chapters_apart([range]) {
+    keeps_chapters_apart(@ranges)
+  }
 
   var grown = range
   while @ranges.find_where(other => other.meets(grown, reach)) is some(at) {
