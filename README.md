@@ -27,6 +27,21 @@ It opens on a sample that has faults planted in it.
 5. **Proof** shows the lines that are counted, and **Changes** shows what you've done. **Export**
    gives text or RTF. Any change to the index can be undone, until the page is reloaded.
 
+## Indented or run in
+
+House style's **Layout** is Indented or Run in. Proof, the line counts, the cuts and the exports
+follow it, and nothing else does. It's saved with the style, and pasting never changes it. While an
+indented index runs over, Length says how many lines it would take run in, if that's fewer.
+
+- Run in, a heading and its subheadings make one paragraph: `lamps, 3; gas, 6 (see also coal); oil,
+  4. See also towers`. If the heading has no pages, a colon follows it.
+- A heading is run in only if none of its subheadings has subheadings. Otherwise it has its own
+  line, and each subheading goes by the same rule.
+- The layout never changes what the index says. So a heading stays indented if its paragraph, pasted
+  back with Comma, would be read differently from its indented lines. Proof lists these, with why.
+- Each cut says what it saves alone, which is at least a line. "Fold all of these" says what they
+  save together, and a cut is left out if the others save as much without it.
+
 ## The rules, and what's proved
 
 These are proved for any index, for calls that return. The code is in site/src/rules.
@@ -108,7 +123,7 @@ page. That search is only tested.
   the usual English plurals, or if a subheading is also a main heading. Synonyms aren't found, nor
   are plurals such as "mice". Signs count, here and in a reference, so `C++` isn't `C`.
 - A string is long at seven page numbers, and a line holds 40 characters. House style changes both.
-  Lines are counted by characters in an indented layout, so a typesetter's count may differ.
+  Lines are counted by characters in the chosen layout, so a typesetter's count may differ.
 - Cuts take the subheadings with the fewest pages first, and leave a long string only as a last
   resort. You can still fold a heading that's pointed to by hand, and its references follow. A
   reference that leads nowhere protects each subheading that it may mean: one that's spelled nearly
