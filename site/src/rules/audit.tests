@@ -2,13 +2,15 @@ import ./books { make_up_book }
 import ./heading { Heading }
 import ./locators { Elision }
 import ./moves { Move }
-import ./outline { outline, write_index }
+import ./outline { outline }
+import ./paragraph { indented, write_index }
 import ./reader { parse_index }
 import ./style { Style }
 
 // Returns "dropped | vanished | unpasted".
 fn findings(pasted: Str, original: Index, current: Index, elision: Elision = :chicago) -> Text {
-  audit = Audit(pasted, original, write_index(outline(current, Style {}), elision), current)
+  audit =
+    Audit(pasted, original, write_index(indented(outline(current, Style {})), elision), current)
   [audit.dropped, audit.vanished, audit.unpasted].map(pages => write_pages(pages, :full)).join("|")
 }
 

@@ -6,6 +6,7 @@ import ./moves { Move }
 import ./locators { begins_like_page, is_usual, parse_range }
 import ./outline { Item, outline }
 import ./pages { Page }
+import ./paragraph { indented }
 import ./phrase { has_pages_in_name, low_page }
 import ./style { Style }
 import ./typeset { count_lines }
@@ -180,7 +181,8 @@ fn Cut.and_fold(self, subheading: Item, style: Style) -> Cut {
 
   var parent = Item { ..@parent, subheading_count: @parent.subheading_count - 1 }
   parent.pages.add_all(subheading.pages)
-  saved = count_lines([@parent, subheading], style) - count_lines([parent], style)
+  saved =
+    count_lines(indented([@parent, subheading]), style) - count_lines(indented([parent]), style)
   Cut { parent, folded: @folded + [subheading], lines_saved: @lines_saved + saved }
 }
 

@@ -84,7 +84,8 @@ test "each cut saves the lines that it says, alone or with the rest" (
   cuts = proposals(index, excess)
   for some_cuts in cuts.map(cut => [cut].list()) + [cuts] {
     after = make_cuts(index, some_cuts)
-    expect count_lines(outline(index, narrow), narrow) - count_lines(outline(after, narrow), narrow)
+    expect count_lines(indented(outline(index, narrow)), narrow)
+        - count_lines(indented(outline(after, narrow)), narrow)
       == some_cuts.sum(cut => cut.lines_saved)
   }
 }

@@ -7,7 +7,8 @@ import ./links { general_targets }
 import ./locators { parse_pages }
 import ./model { Model, Names, spell_out }
 import ./moves { divide }
-import ./outline { outline, write_index }
+import ./outline { outline }
+import ./paragraph { indented, write_index }
 import ./steps { Step, choose_step, is_handed_down, take_step }
 import ./queries { find_queries }
 import ./style { Style }
@@ -112,7 +113,7 @@ test "a made-up index agrees with the model through edits, cuts and an export" (
     }
   }
 
-  exported = write_index(outline(make_cuts(draft.index, cuts), style), style.elision)
+  exported = write_index(indented(outline(make_cuts(draft.index, cuts), style)), style.elision)
   expect model.differences(parse_index(exported)) == []
 }
 

@@ -1,5 +1,4 @@
-// Puts an index in order, and words each entry as it's printed.
-import ./emphasis { Span, spans_of_each }
+// Puts an index in order, and words the parts of each entry.
 import ./heading { Heading }
 import ./index { Index }
 import ./links { Scope, scope_of }
@@ -68,20 +67,8 @@ pub fn Item.target_pieces(self) -> List<Text> {
   pieces
 }
 
-fn Item.pieces(self, elision: Elision, see: Str) -> List<Text> {
+pub fn Item.name_and_pages(self, elision: Elision) -> List<Text> {
   var pieces: List<Text> = [@heading.name()]
   if not @pages.is_empty() { pieces += [", "] + page_pieces(@pages, elision) }
-  if not @targets.is_empty() { pieces += ["{@stop()} {see} "] + @target_pieces() }
   pieces
-}
-
-fn Item.wording(self, elision: Elision) -> Text { @pieces(elision, @see()).join("") }
-
-pub fn Item.spans(self, elision: Elision) -> List<Span> {
-  spans_of_each(@pieces(elision, "*{@see()}*"))
-}
-
-// The whole index as text, with a line for each entry.
-pub fn write_index(items: [Item], elision: Elision) -> Text {
-  items.map(item => "{"  ".repeat(item.heading.depth())}{item.wording(elision)}\n").join("")
 }

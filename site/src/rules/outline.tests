@@ -1,5 +1,6 @@
 import ./index { Entry }
 import ./locators { parse_pages }
+import ./paragraph { indented, write_index }
 
 test "a reference is a plain See only where there are no pages and no subheadings" {
   targets = ["wicks", "lamps: oil"].map(title => Heading.parse(title))
@@ -8,7 +9,7 @@ test "a reference is a plain See only where there are no pages and no subheading
   index.file(Heading.parse("lamps: oil"), Entry { pages: parse_pages("121-125") })
   index.file(Heading.main("lamps"), Entry { targets: targets[..1] })
   index.file(Heading.main("fuel"), Entry { pages: parse_pages("3"), targets })
-  expect write_index(outline(index, Style {}), :chicago) == """
+  expect write_index(indented(outline(index, Style {})), :chicago) == """
     fuel, 3. See also lamps: oil; wicks
     lamps. See also wicks
       oil, 121–25
@@ -17,4 +18,4 @@ test "a reference is a plain See only where there are no pages and no subheading
     """
 }
 
-expect write_index(outline(Index(), Style {}), :full) == ""
+expect write_index(indented(outline(Index(), Style {})), :full) == ""

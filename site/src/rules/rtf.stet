@@ -2,20 +2,20 @@
 // indents.
 import ./emphasis { Span }
 import ./locators { Elision }
-import ./outline { Item }
+import ./paragraph { Paragraph }
 
 // These are in twentieths of a point.
 const level_indent = 240
 const turnover_indent = 480
 
-pub fn write_rtf(items: [Item], elision: Elision) -> Text {
-  paragraphs = items.map(item => {
-    indent = item.heading.depth() * level_indent + turnover_indent
-    words = item.spans(elision).map(write_span).join("")
+pub fn write_rtf(paragraphs: [Paragraph], elision: Elision) -> Text {
+  written = paragraphs.map(paragraph => {
+    indent = paragraph.item.heading.depth() * level_indent + turnover_indent
+    words = paragraph.spans(elision).map(write_span).join("")
     "\\pard\\li{indent}\\fi-{turnover_indent} {words}\\par\n"
   })
 
-  `{\rtf1\ansi\deff0{\fonttbl{\f0\froman Times New Roman;}}` + "\n" + paragraphs.join("") + `}`
+  `{\rtf1\ansi\deff0{\fonttbl{\f0\froman Times New Roman;}}` + "\n" + written.join("") + `}`
 }
 
 fn write_span(span: Span) -> Text {

@@ -1,6 +1,6 @@
 // Breaks entries into the lines of a printed column, which is how an index's length is measured.
 import ./emphasis { Span }
-import ./outline { Item }
+import ./paragraph { Paragraph }
 import ./style { Style }
 
 const level_indent = 2
@@ -11,10 +11,10 @@ const turnover_indent = 4
 pub data Line { indent: Int, spans: List<Span> }
 
 // A word that's wider than the column sticks out, and isn't broken.
-pub fn set_lines(item: Item, style: Style) -> List<Line> {
-  indent = item.heading.depth() * level_indent
+pub fn set_lines(paragraph: Paragraph, style: Style) -> List<Line> {
+  indent = paragraph.item.heading.depth() * level_indent
   var lines = List<Line>(), used = 0
-  for word in take words_of(item.spans(style.elision)) {
+  for word in take words_of(paragraph.spans(style.elision)) {
     width = word.sum(span => span.text.char_count())
     if used + 1 + width <= style.column_width and edit lines.last() is some(line) {
       line.spans.push(Span { text: " " })
@@ -30,8 +30,8 @@ pub fn set_lines(item: Item, style: Style) -> List<Line> {
   lines
 }
 
-pub fn count_lines(items: [Item], style: Style) -> Int {
-  items.sum(item => set_lines(item, style).size)
+pub fn count_lines(paragraphs: [Paragraph], style: Style) -> Int {
+  paragraphs.sum(paragraph => set_lines(paragraph, style).size)
 }
 
 // A word can change its face partway, as "*45*," does.

@@ -2,6 +2,7 @@ import random
 import ./books { pick }
 import ./heading { Heading }
 import ./locators { parse_pages, parse_range }
+import ./outline { Item }
 import ./pages { Pages }
 import ./rtf { write_rtf }
 
@@ -13,7 +14,7 @@ fn column(title: Str, cited: Str) -> List<Text> {
     subheading_count: 0,
   }
 
-  set_lines(item, Style { column_width: 20 })
+  set_lines(Paragraph { item }, Style { column_width: 20 })
     .map(line => " ".repeat(line.indent) + line.spans.map(span => span.text).join(""))
 }
 
@@ -57,9 +58,11 @@ test "each name and page is printed in its own way, whatever stands beside it" (
 
   expected = "{names[0].1}, {pages.map(page => page.1).join(", ")}. \{\\i See also} "
     + "{names[1].1}; {names[2].1}: {names[3].1}"
-  expect write_rtf([item], :full).lines()[1] == `\pard\li480\fi-480 ` + expected + `\par`
+  expect write_rtf([Paragraph { item }], :full).lines()[1]
+    == `\pard\li480\fi-480 ` + expected + `\par`
 
-  [line] = set_lines(item, Style { column_width: 200 }) else panic("It fits on a line.")
+  [line] =
+    set_lines(Paragraph { item }, Style { column_width: 200 }) else panic("It fits on a line.")
   proof = line.spans.map(span => match span.face {
     :plain => span.text
     :italic => `{\i ` + span.text + `}`

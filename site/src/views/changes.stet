@@ -2,14 +2,15 @@
 import extra/diff_view { Diff }
 import ../desk
 import ../rules/audit { Audit }
-import ../rules/outline { outline, write_index }
+import ../rules/outline { outline }
+import ../rules/paragraph { indented, write_index }
 import ./words { Locators }
 
 pub view Changes() {
   var shows_tidying = false
-  live tidied = write_index(outline(desk.original, desk.style), desk.style.elision)
+  live tidied = write_index(indented(outline(desk.original, desk.style)), desk.style.elision)
   live before = if @shows_tidying { "{desk.pasted.trim_end()}\n" } else { @tidied }
-  live after = write_index(desk.items, desk.style.elision)
+  live after = write_index(indented(desk.items), desk.style.elision)
   live audit = Audit(desk.pasted, desk.original, @after, desk.index)
 
   <div class="tools">

@@ -3,10 +3,10 @@ import icons { Icon }
 import widgets/menus { Menu, MenuItem }
 import widgets/toasts
 import ../desk
-import ../rules/outline { write_index }
+import ../rules/paragraph { write_index }
 import ../rules/rtf { write_rtf }
 
-fn as_text() -> Text { write_index(desk.items, desk.style.elision) }
+fn as_text() -> Text { write_index(desk.paragraphs, desk.style.elision) }
 
 action copy_text() {
   skip if running
@@ -28,7 +28,7 @@ pub view ExportMenu() {
       "Download as text"
     </MenuItem>
     <MenuItem
-      on.click={Files.download(File([write_rtf(desk.items, desk.style.elision)], "index.rtf"))}
+      on.click={Files.download(File([write_rtf(desk.paragraphs, desk.style.elision)], "index.rtf"))}
     >
       "Download with italics (RTF)"
     </MenuItem>

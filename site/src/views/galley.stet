@@ -4,7 +4,7 @@ import ../rules/typeset { set_lines }
 import ./words { Spans }
 
 pub view Galley() {
-  live lines = desk.items.flat_map(item => set_lines(item, desk.style))
+  live lines = desk.paragraphs.flat_map(paragraph => set_lines(paragraph, desk.style))
   live allowed = desk.draft.allowance else @lines.size
 
   <div class="galley" tabindex="0" role="group" aria-label="Printed lines">
