@@ -5,6 +5,8 @@ import ./outline { Item }
 
 pub data Paragraph { item: Item, run_in: List<Item> = [] }
 
+pub fn Paragraph.items(self) -> List<Item> { [@item] + @run_in }
+
 // Gives each entry a paragraph of its own.
 pub fn indented(items: [Item]) -> List<Paragraph> { items.map(item => Paragraph { item }) }
 

@@ -83,6 +83,11 @@ fn ends_subheading(line: Line, next: Str, margin: Int) -> Bool {
       or bullets.any(it => next.trim_start().starts_with(it)))
 }
 
+// If this line would take in any other, it would take in a page.
+pub fn may_run_on(line: Str) -> Bool {
+  Face.all.any(face => rejoin(line, "{face.fence}1{face.fence}") is not none)
+}
+
 // Makes one line of two, if they were broken by the edge of their column.
 fn rejoin(line: Str, next: Str) -> Text? {
   // A word processor's italics stop at the break and start again, as in "*124–*" and "*27*".

@@ -6,7 +6,7 @@ import ./index { Disorder, Entry, Index }
 import ./links { Directory }
 import ./locators { is_out_of_order }
 import ./pages { Pages }
-import ./pasted { Line, entry_lines }
+import ./pasted { Line, entry_lines, may_run_on }
 import ./phrase { Habits, Phrase, Target, parse_phrase }
 import ./run_in { unfold }
 
@@ -43,6 +43,35 @@ pub fn parse_index(text: Str, separator: Separator? = none) -> Index {
   }
 
   index
+}
+
+// Whether two passages would be read alike with Comma, and would show the same habits to the rest
+// of their index.
+pub fn are_read_alike(first: Str, second: Str) -> Bool { reading(first) == reading(second) }
+
+fn reading(text: Str) -> (Habits, Map<Heading, Phrase>) {
+  lines = lines_of(text)
+  habits = find_habits(lines, :comma)
+  var phrases = Map<Heading, Phrase>()
+  for (heading, phrase) in place_phrases(lines, habits) {
+    edit whole = phrases.get_or_insert(heading, Phrase { name: heading.name() })
+    whole.ranges.extend(phrase.ranges)
+    whole.targets.extend(phrase.targets)
+  }
+
+  (habits, phrases)
+}
+
+// Whether a line may be read as part of the entry above it, as "see fog" is, or may take in the
+// line below, as "oil;" does.
+pub fn is_loose(text: Str) -> Bool {
+  entry_lines(text).any(line => line.indent > 0 or may_run_on(line.text) or has_no_name(line))
+}
+
+fn has_no_name(line: Line) -> Bool {
+  pieces = unfold(line)
+  first = pieces.first() else return true
+  parse_phrase(first.text, habits: Habits { is_long_book: true }).name.is_empty()
 }
 
 fn lines_of(text: Str) -> List<Line> { entry_lines(text).flat_map(unfold) }
