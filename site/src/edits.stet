@@ -117,9 +117,9 @@ pub fn allow(allowance: Allowance?) {
   desk.commit(Draft { ..desk.draft, allowance }, "Changed the lines allowed.")
 }
 
-pub fn cut(chosen: [Cut]) {
+pub fn cut(chosen: [Cut], lines_saved: Int) {
   folded = chosen.sum(it => it.folded.size).with_noun("subheading", "subheadings")
-  saved = chosen.sum(it => it.lines_saved).with_noun("line", "lines")
+  saved = lines_saved.with_noun("line", "lines")
   desk.commit(
     Draft { ..desk.draft, index: make_cuts(desk.index, chosen) },
     "Folded {folded}, and saved {saved}.",

@@ -2,18 +2,21 @@
 import ./guesses { possible_targets }
 import ./heading { Heading }
 import ./index { Disorder, Index, has_all_above }
+import ./layout { Tangle }
 import ./moves { Move }
 import ./locators { begins_like_page, is_usual, parse_range }
 import ./outline { Item, outline }
 import ./pages { Page }
-import ./paragraph { indented }
 import ./phrase { has_pages_in_name, low_page }
+import ./plan { Plan }
 import ./style { Style }
-import ./typeset { count_lines }
 
 // `parent` is the entry as it would read afterward. Each cut has a parent of its own, and only
-// folds subheadings that have none below them, so the lines saved by several cuts add up.
-pub data Cut { parent: Item, folded: List<Item> = [], lines_saved: Int = 0 }
+// folds subheadings that have none below them. It saves `lines_saved` if it's taken alone.
+pub data Cut { parent: Item, folded: List<Item>, lines_saved: Int }
+
+// `lines_saved` is what the cuts save together.
+pub data Proposal { cuts: List<Cut> = [], lines_saved: Int = 0 }
 
 pub spec fn is_pointed_to(index: Index, heading: Heading) -> Bool {
   any _, entry in index.entries { entry.targets.has(heading) }
@@ -53,42 +56,52 @@ pub fn propose(
   style: Style,
   excess: Int,
   spared: [Heading],
-) -> List<Cut> {
-  claim every cut in result {
+) -> Proposal {
+  claim every cut in result.cuts {
     every item in cut.folded {
       not is_pointed_to(index, item.heading) and not spared.has(item.heading)
     }
   }
 
-  claim every cut in result {
+  claim every cut in result.cuts {
     every item in cut.folded { items.has(item) and is_plain_subheading(item) }
   }
 
   // A cut takes the subheading's name away, and any page in the name would go with it.
-  claim every cut in result {
+  claim every cut in result.cuts {
     every item in cut.folded { has_no_page_in_name(item.heading) }
   }
 
-  claim every cut in result {
+  claim every cut in result.cuts {
     every item in cut.folded {
       not item.pages.is_empty() and not has_digit_after_comma(item.heading.name())
     }
   }
 
-  if excess <= 0 { return [] }
+  if excess <= 0 { return Proposal {} }
   protected = Set.of(index.targets() + spared + possible_targets(index))
-  candidates =
+  var candidates =
     items.filter(item => can_fold(item) and not protected.has(item.heading)).sorted_by(weight)
+
+  // Near a loose line, a fold may change which other headings are run in.
+  if style.layout == :run_in {
+    tangle = Tangle(items, style.elision)
+    candidates.retain(item => not tangle.has(item))
+  }
 
   // Without these two steps, the proof takes most of a minute.
   prove every item in candidates { is_plain_subheading(item) }
-  by_parent = choose(items, candidates, style, excess)
-  cuts = items.filter_map(item => by_parent.get(item.heading))
+  plan = Plan(items, candidates, style, excess)
+  cuts = items.filter_map(item => {
+    trial = try plan.chosen(item.heading)
+    Cut { parent: trial.parent, folded: trial.folded, lines_saved: plan.saved_alone(trial) }
+  })
+
   prove every cut in cuts {
     every item in cut.folded { candidates.has(item) }
   }
 
-  cuts
+  Proposal { cuts, lines_saved: plan.saved }
 }
 
 // A subheading's own reference would mislead under the broader heading, and any page numbers that
@@ -139,52 +152,6 @@ fn has_number_after_comma(name: Str) -> Bool {
 
 // A subheading that covers fewer pages will be missed less.
 fn weight(item: Item) -> Int { item.pages.ranges.sum(range => range.last - range.first + 1) }
-
-spec fn only_fold(cuts: Map<Heading, Cut>, candidates: [Item]) -> Bool {
-  every _, cut in cuts {
-    every item in cut.folded { candidates.has(item) }
-  }
-}
-
-fn choose(items: [Item], candidates: [Item], style: Style, excess: Int) -> Map<Heading, Cut> {
-  claim only_fold(result, candidates)
-
-  // A fold may save nothing until the next one fills the line that it began. So each parent has a
-  // trial that keeps growing, which is only chosen when it does better than before.
-  var trials = Map.of(items, item => (item.heading, Cut { parent: item }))
-  var chosen = Map<Heading, Cut>(), saved = 0
-  for allows_long_strings in [false, true] {
-    invariant only_fold(trials, candidates) and only_fold(chosen, candidates)
-
-    for candidate in candidates {
-      if saved >= excess { return chosen }
-      parent = candidate.heading.parent() else continue
-      if trials[parent].folded.any(item => item.heading == candidate.heading) { continue }
-
-      trial = trials[parent].and_fold(candidate, style)
-      if trial.leaves_long_string(style) and not allows_long_strings { continue }
-      gain = trial.lines_saved - (chosen.get(parent)?.lines_saved else 0)
-      if gain > 0 {
-        chosen[parent] = trial
-        saved += gain
-      }
-
-      trials[parent] = trial
-    }
-  }
-
-  chosen
-}
-
-fn Cut.and_fold(self, subheading: Item, style: Style) -> Cut {
-  claim result.folded == @folded + [subheading]
-
-  var parent = Item { ..@parent, subheading_count: @parent.subheading_count - 1 }
-  parent.pages.add_all(subheading.pages)
-  saved =
-    count_lines(indented([@parent, subheading]), style) - count_lines(indented([parent]), style)
-  Cut { parent, folded: @folded + [subheading], lines_saved: @lines_saved + saved }
-}
 
 pub fn Cut.leaves_long_string(self, style: Style) -> Bool {
   @parent.pages.count() > style.longest_string
@@ -272,9 +239,9 @@ pub fn make_cuts(index: Index, cuts: [Cut]) -> Index {
 // So looking again only passes over a cut that's out of date.
 pub proof fn fresh_cuts_are_all_made(index: Index, style: Style, excess: Int, spared: [Heading]) {
   claim if outline(index, style) returns items
-      and propose(index, items, style, excess, spared) returns cuts {
-    every cut in cuts {
-      every item in cut.folded { is_folded(index, cuts, item.heading) }
+      and propose(index, items, style, excess, spared) returns proposal {
+    every cut in proposal.cuts {
+      every item in cut.folded { is_folded(index, proposal.cuts, item.heading) }
     }
   }
 }

@@ -2,14 +2,16 @@ import ./helpers { printed }
 import ./index { Entry }
 import ./outline { outline }
 import ./pages { Pages, Range }
+import ./paragraph { indented }
 import ./queries { find_queries }
 import ./reader { parse_index }
 import ./survey { Survey }
+import ./typeset { count_lines }
 
 const narrow = Style { column_width: 20, longest_string: 5 }
 
 fn proposals(index: Index, excess: Int) -> List<Cut> {
-  propose(index, outline(index, narrow), narrow, excess, [])
+  propose(index, outline(index, narrow), narrow, excess, []).cuts
 }
 
 fn shortened(text: Str, excess: Int) -> Text {
@@ -92,7 +94,7 @@ test "each cut saves the lines that it says, alone or with the rest" (
 
 test "a page that ran over onto the next line outlasts the cuts" {
   index = parse_index("keepers, 14; diet, 124,\n    127; pay, 140\nlamps, 68")
-  cuts = propose(index, outline(index, Style {}), Style {}, 2, [])
+  cuts = propose(index, outline(index, Style {}), Style {}, 2, []).cuts
   expect printed(make_cuts(index, cuts)) == "keepers, 14, 124, 127, 140|lamps, 68"
 }
 

@@ -3,12 +3,13 @@ import random
 import ./books { make_up_book, pick }
 import ./cuts { make_cuts, propose }
 import ./helpers { printed }
+import ./layout { arrange }
 import ./links { general_targets }
 import ./locators { parse_pages }
 import ./model { Model, Names, spell_out }
 import ./moves { divide }
 import ./outline { outline }
-import ./paragraph { indented, write_index }
+import ./paragraph { write_index }
 import ./steps { Step, choose_step, is_handed_down, take_step }
 import ./queries { find_queries }
 import ./style { Style }
@@ -104,7 +105,7 @@ test "a made-up index agrees with the model through edits, cuts and an export" (
     expect model.differences(draft.index) == []
   }
 
-  cuts = propose(draft.index, outline(draft.index, style), style, rng.below(8), [])
+  cuts = propose(draft.index, outline(draft.index, style), style, rng.below(8), []).cuts
   for cut in cuts {
     for item in cut.folded {
       // A cut changes no reference, not even one to a deleted heading that was below it.
@@ -113,7 +114,10 @@ test "a made-up index agrees with the model through edits, cuts and an export" (
     }
   }
 
-  exported = write_index(indented(outline(make_cuts(draft.index, cuts), style)), style.elision)
+  exported = write_index(
+    arrange(outline(make_cuts(draft.index, cuts), style), style).paragraphs,
+    style.elision,
+  )
   expect model.differences(parse_index(exported)) == []
 }
 
@@ -217,7 +221,7 @@ test "each entry that was pasted out of order has a query, until it's dealt with
     expect queried_for_order(draft) == model.out_of_order.sorted()
   }
 
-  cuts = propose(draft.index, outline(draft.index, Style {}), Style {}, 9, [])
+  cuts = propose(draft.index, outline(draft.index, Style {}), Style {}, 9, []).cuts
   for cut in cuts {
     for item in cut.folded {
       model = model.moved(item.heading.names, cut.parent.heading.names)

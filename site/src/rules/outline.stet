@@ -39,6 +39,13 @@ fn sort_targets(targets: [Heading], index: Index, style: Style) -> List<Heading>
   })
 }
 
+// This entry as it would be, once one of its subheadings had been folded into it.
+pub fn Item.with_folded(take self, subheading: Item) -> Item {
+  var item = Item { ..self, subheading_count: @subheading_count - 1 }
+  item.pages.add_all(subheading.pages)
+  item
+}
+
 // "See" tells the reader that there's nothing here.
 pub fn Item.see(self) -> Str {
   if @pages.is_empty() and @subheading_count == 0 { "See" } else { "See also" }

@@ -32,15 +32,15 @@ fn Paragraph.pieces(self, elision: Elision, face: Face) -> List<Text> {
 }
 
 // These are the three parts of a run-in paragraph. No word runs from one into the next.
-fn opening(item: Item, elision: Elision) -> List<Text> {
+pub fn opening(item: Item, elision: Elision) -> List<Text> {
   item.name_and_pages(elision) + [if item.pages.is_empty() { ": " } else { "; " }]
 }
 
-fn middle(subheading: Item, elision: Elision, face: Face) -> List<Text> {
+pub fn middle(subheading: Item, elision: Elision, face: Face) -> List<Text> {
   subheading_pieces(subheading, elision, face) + ["; "]
 }
 
-fn closing(item: Item, last: Item, elision: Elision, face: Face) -> List<Text> {
+pub fn closing(item: Item, last: Item, elision: Elision, face: Face) -> List<Text> {
   pieces = subheading_pieces(last, elision, face)
   has_stop = without_emphasis(pieces[pieces.size - 1]).ends_with(".")
   pieces + references(item, if has_stop { "" } else { "." }, face)

@@ -1,5 +1,6 @@
 // Breaks entries into the lines of a printed column, which is how an index's length is measured.
-import ./emphasis { Span }
+import ./emphasis { Span, spans_of_each }
+import ./heading { Heading }
 import ./paragraph { Paragraph }
 import ./style { Style }
 
@@ -10,25 +11,51 @@ const turnover_indent = 4
 
 pub data Line { indent: Int, spans: List<Span> }
 
-// A word that's wider than the column sticks out, and isn't broken.
+// A paragraph that's being set. `used` is how much of its latest line is full.
+pub type Column { width: Int, indent: Int, used: Int = 0, pub readonly line_count: Int = 0 }
+
+pub fn Column.new(heading: Heading, style: Style) -> Column {
+  Column { width: style.column_width, indent: heading.depth() * level_indent }
+}
+
+// Returns the indent, if the word begins a line. One that's wider than the column sticks out, and
+// isn't broken.
+fn Column.place(edit self, word_width: Int) -> Int? {
+  if @line_count > 0 and @used + 1 + word_width <= @width {
+    @used += 1 + word_width
+    return none
+  }
+
+  start = if @line_count == 0 { @indent } else { @indent + turnover_indent }
+  @used = start + word_width
+  @line_count += 1
+  start
+}
+
+pub fn Column.fill(edit self, word_widths: [Int]) {
+  for width in word_widths { _ = @place(width) }
+}
+
 pub fn set_lines(paragraph: Paragraph, style: Style) -> List<Line> {
-  indent = paragraph.item.heading.depth() * level_indent
-  var lines = List<Line>(), used = 0
+  var lines = List<Line>(), column = Column(paragraph.item.heading, style)
   for word in take words_of(paragraph.spans(style.elision)) {
-    width = word.sum(span => span.text.char_count())
-    if used + 1 + width <= style.column_width and edit lines.last() is some(line) {
+    if column.place(width_of(word)) is some(indent) {
+      lines.push(Line { indent, spans: word })
+    } else {
+      edit line = lines[lines.size - 1]
       line.spans.push(Span { text: " " })
       line.spans.append(word)
-      used += 1 + width
-    } else {
-      start = if lines.is_empty() { indent } else { indent + turnover_indent }
-      lines.push(Line { indent: start, spans: word })
-      used = start + width
     }
   }
 
   lines
 }
+
+pub fn word_widths(pieces: [Text]) -> List<Int> {
+  words_of(spans_of_each(pieces)).map(word => width_of(word))
+}
+
+fn width_of(word: [Span]) -> Int { word.sum(span => span.text.char_count()) }
 
 pub fn count_lines(paragraphs: [Paragraph], style: Style) -> Int {
   paragraphs.sum(paragraph => set_lines(paragraph, style).size)

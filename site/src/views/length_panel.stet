@@ -59,12 +59,12 @@ view Gauge() {
 }
 
 view Proposal() {
-  saved = desk.cuts.sum(cut => cut.lines_saved)
+  saved = desk.proposal.lines_saved
 
   if desk.cuts.is_empty() {
     <p class="note">"There's no subheading that can safely be folded to save a line."</p>
   } else {
-    <button class="primary" on.click={edits.cut(desk.cuts)}>
+    <button class="primary" on.click={edits.cut(desk.cuts, saved)}>
       <Icon name={icons.scissors}/>"Fold all of these, and save {lines(saved)}"
     </button>
     if saved < desk.excess {
@@ -85,7 +85,7 @@ view CutSlip(cut: Cut) {
       <button
         class="small"
         aria-label="Fold into {cut.parent.heading.title()}"
-        on.click={edits.cut([cut])}
+        on.click={edits.cut([cut], cut.lines_saved)}
       >
         "Fold"
       </button>
