@@ -7,9 +7,9 @@ import ./rules/cuts { propose }
 import ./rules/draft { Draft }
 import ./rules/emphasis { without_emphasis }
 import ./rules/heading { Heading }
+import ./rules/layout { arrange }
 import ./rules/links { general_targets }
 import ./rules/outline { outline }
-import ./rules/paragraph { indented }
 import ./rules/queries { find_queries }
 import ./rules/reader { parse_index }
 import ./rules/style { Style }
@@ -37,7 +37,8 @@ pub live index = @draft.index
 pub live items = outline(@index, @style)
 pub live current = @items.first_where(item => item.heading == @selected)
 pub live book_length = last_page(@items)
-pub live paragraphs = indented(@items)
+pub live arrangement = arrange(@items, @style)
+pub live paragraphs = @arrangement.paragraphs
 pub live line_count = count_lines(@paragraphs, @style)
 
 pub live pasted = @draft.pasted

@@ -25,3 +25,16 @@ pub fn choose(tab: BrowserTab, title: Str) {
   tab.type("Find a heading", title)
   tab.press_in("Find a heading", "enter")
 }
+
+pub fn set_layout(tab: BrowserTab, label: Str) {
+  tab.click("House style")
+  tab.type("Layout", label)
+  tab.press("escape")
+}
+
+// The text that Export copies, with "|" between its lines.
+pub fn exported(tab: BrowserTab) -> Text {
+  tab.click("Export")
+  tab.click("Copy as text")
+  (tab.copied() else "").trim_end().replace("\n", "|")
+}

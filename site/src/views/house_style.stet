@@ -2,7 +2,7 @@ import icons { Icon }
 import widgets/menus { Popover }
 import ../desk
 import ../rules/locators { Elision }
-import ../rules/style { Style }
+import ../rules/style { Layout, Style }
 
 pub view HouseStyle() {
   <Popover class="ghost" aria-label="House style" popup_label="Style settings">
@@ -10,6 +10,15 @@ pub view HouseStyle() {
       <Icon name={icons.sliders_horizontal}/><span class="wide-only">"House style"</span>
     }
     <div class="stack">
+      <label>
+        "Layout"
+        <select
+          value={desk.style.layout}
+          on.change={desk.set_style(Style { ..desk.style, layout: value })}
+        >
+          for layout in Layout.all { <option value={layout.name}>{layout.label}</option> }
+        </select>
+      </label>
       <label>
         "Page ranges"
         <select

@@ -1,5 +1,5 @@
 import test_tabs { BrowserTab, css }
-import ../helpers { open_with, pick, rows }
+import ../helpers { exported, open_with, pick, rows, set_layout }
 
 with test_tabs
 
@@ -101,4 +101,49 @@ test "a subheading that has lost its comma isn't cut, but can be folded by hand"
   pick(tab, "bells 12, 14")
   tab.click("Fold into parent")
   expect rows(tab) == ["fog, 3, 12", "towers, 2, 14, 40–44, 50"]
+}
+
+test "run in, two folds make one cut" {
+  set_time_limit(120s)
+  tab = open_with(
+    "fog, 1|  bells, 2|  guns, 3|keepers, 118–131|  diet, 124|  families of, 126–129|"
+      + "  logbooks, 160|wages. See keepers: diet"
+  )
+  set_layout(tab, "Run in")
+  allow(tab, "1")
+  expect tab.texts(css(".gauge strong")) == ["4"]
+    and tab.is_visible("It will still be 2 lines over.")
+  expect tab.texts(css(".cut h3, del")) == ["Saves 1 line", "logbooks, 160", "families of, 126–29"]
+  tab.click("Fold into keepers")
+  expect tab.is_visible("Folded 2 subheadings, and saved 1 line.")
+  expect exported(tab)
+    == "fog, 1; bells, 2; guns, 3|keepers, 118–31, 160; diet, 124|wages. See keepers: diet"
+}
+
+test "run in, a cut may save a line of the heading above it" {
+  set_time_limit(120s)
+  tab = open_with("keepers, 14|  duties|    cleaning, 20|  pay, 30|towers, 2")
+  set_layout(tab, "Run in")
+  allow(tab, "1")
+  expect tab.texts(css(".gauge strong")) == ["4"]
+    and tab.is_visible("It will still be 1 line over.")
+  expect tab.texts(css(".cut h3, del")) == ["Saves 2 lines", "cleaning, 20"]
+  tab.click("Fold into keepers: duties")
+  expect exported(tab) == "keepers, 14; duties, 20; pay, 30|towers, 2"
+  tab.click("Undo")
+  tab.click("Keep keepers: duties: cleaning")
+  expect tab.texts(css(".cut h3, del")) == ["Saves 1 line", "pay, 30"]
+}
+
+test "all of the cuts are said to save what they do together, and not their sum" {
+  set_time_limit(120s)
+  long = "cleaning of the lenses and the lamps"
+  tab = open_with("men|  by day|    {long}, 20|  by night|    {long}, 30|towers, 2")
+  set_layout(tab, "Run in")
+  allow(tab, "1")
+  expect tab.texts(css(".gauge strong, .cut h3")) == ["6", "Saves 1 line", "Saves 1 line"]
+  expect tab.is_visible("It will still be 1 line over.")
+  tab.click("Fold all of these, and save 4 lines")
+  expect tab.is_visible("Folded 2 subheadings, and saved 4 lines.")
+  expect tab.texts(css(".gauge strong")) == ["2"]
 }
