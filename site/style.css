@@ -128,6 +128,11 @@ h1, h2, h3, p, ul { margin: 0 }
 .galley, .changes { flex: 1; min-height: 0; overflow: auto; padding: 1rem }
 .changes { padding-top: 0 }
 .audit { margin-bottom: 0.5rem; font-weight: 600 }
+.misread { flex: none; padding: 0.625rem 1rem; border-bottom: 1px solid var(--rule) }
+.misread h3 { color: var(--ochre) }
+.misread ul { max-height: 8rem; overflow-y: auto; margin-top: 0.25rem; padding: 0; list-style: none }
+.misread li { margin: 0; padding: 2px }
+.misread .heading { margin-right: 0.625rem }
 .column { margin-inline: auto; font: 1.0625rem/22px var(--font-book) }
 .line { display: flex; white-space: pre }
 .line small {

@@ -32,7 +32,7 @@ pub fn unfold(line: Line) -> List<Line> {
   lines + [Line { indent, text: ". {words}" }]
 }
 
-fn is_bare(text: Str) -> Bool {
+pub fn is_bare(text: Str) -> Bool {
   phrase = parse_phrase(text, habits: Habits { omits_first_comma: true, is_long_book: true })
   phrase.ranges.is_empty() and phrase.targets.is_empty()
 }
@@ -53,10 +53,10 @@ fn break_points(body: Str) -> List<Int> {
 }
 
 // "Star Wars: A New Hope" is one name.
-fn is_subtitle(before: Str, after: Str) -> Bool {
+pub fn is_subtitle(before: Str, after: Str) -> Bool {
   before.get(0) is some('A'..='Z') and after.get(0) is some('A'..='Z') and not before.has(',')
 }
 
-fn begins_with_page(piece: Str) -> Bool {
+pub fn begins_with_page(piece: Str) -> Bool {
   parse_range(piece.cut(',').0) is some(range) and range.first < 1000
 }
