@@ -212,6 +212,7 @@ h1, h2, h3, p, ul { margin: 0 }
 }
 .bar span { background: var(--primary-text); transition: width 0.3s }
 .bar .over { background: var(--red-ink) }
+.slip.offer { grid-template-columns: 1fr auto; align-items: center; padding-block: 0.5rem }
 .slip.cut { padding-block: 0.5rem }
 .cut ul { padding: 0 0 0 1rem }
 .cut li { display: flex; align-items: center; justify-content: space-between }

@@ -5,6 +5,9 @@ import ../edits
 import ../rules/cuts { Cut }
 import ../rules/draft { Allowance }
 import ../rules/guesses { possible_targets }
+import ../rules/layout { arrange }
+import ../rules/style { Style }
+import ../rules/typeset { count_lines }
 import ./words { EntryWords, HeadingLink }
 
 const most_cuts_shown = 100
@@ -12,6 +15,7 @@ const most_cuts_shown = 100
 pub view LengthPanel() {
   <div class="slips" tabindex="-1">
     <Gauge/>
+    if desk.excess > 0 and desk.style.layout == :indented { <RunInOffer/> }
     if desk.excess > 0 { <Proposal/> }
     if not desk.draft.spared.is_empty() {
       <button class="link hint" on.click={edits.spare_none()}>
@@ -55,6 +59,17 @@ view Gauge() {
         "Say how many lines there's room for, and cuts will be proposed if it runs over."
       </p>
     }
+  </div>
+}
+
+view RunInOffer() {
+  live style = Style { ..desk.style, layout: :run_in }
+  live line_count = count_lines(arrange(desk.items, @style).paragraphs, @style)
+
+  if @line_count >= desk.line_count { return }
+  <div class="slip offer">
+    <p>"It would take {lines(@line_count)} run in."</p>
+    <button class="small" on.click={desk.set_style(@style)}>"Switch to Run in"</button>
   </div>
 }
 

@@ -1,4 +1,4 @@
-import test_tabs { BrowserTab, css }
+import test_tabs { BrowserTab, css, open_tab }
 import ../helpers { exported, open_with, pick, rows, set_layout }
 
 with test_tabs
@@ -146,4 +146,41 @@ test "all of the cuts are said to save what they do together, and not their sum"
   tab.click("Fold all of these, and save 4 lines")
   expect tab.is_visible("Folded 2 subheadings, and saved 4 lines.")
   expect tab.texts(css(".gauge strong")) == ["2"]
+}
+
+test "the sample is offered the run-in layout, and then fits with no cut" {
+  set_time_limit(120s)
+  tab = open_tab("/")
+  queries = tab.texts(css(".margin .slip"))
+  tab.click(css(".margin [role=tab]:last-of-type"))
+  expect tab.is_visible("It would take 62 lines run in.")
+  tab.click("Switch to Run in")
+  expect tab.texts(css(".gauge strong")) == ["62"]
+    and tab.is_visible("It fits, with 8 lines to spare.")
+  expect tab.count(css(".cut, .offer")) == 0
+  lines = exported(tab).split('|').list()
+  expect lines.has("birds: gannets, 201; migration counts, 198–200, 199t; puffins, 202, 207")
+  expect lines.has("wrecks, 12–19; on Bell Rock, 88; on Goodwin Sands, 186. See also *Forfarshire*")
+
+  tab.reload()
+  expect tab.is_visible("74 entries · 62 lines")
+  expect queries.size == 9 and tab.texts(css(".margin .slip")) == queries
+  tab.click("Changes")
+  expect tab.is_visible("Nothing has been changed yet.")
+  set_layout(tab, "Indented")
+  expect tab.is_visible("74 entries · 78 lines")
+}
+
+test "the run-in layout is only offered while it would shorten an indented index that runs over" {
+  set_time_limit(120s)
+  tab = open_with("fog, 1|  bells, 2|France|  Paris, 4")
+  allow(tab, "4")
+  expect tab.count(css(".offer")) == 0
+  allow(tab, "1")
+  expect tab.is_visible("It would take 3 lines run in.")
+  set_layout(tab, "Run in")
+  expect tab.count(css(".offer")) == 0
+  set_layout(tab, "Indented")
+  tab.click("Fold into fog")
+  expect tab.is_visible("It runs 2 lines over.") and tab.count(css(".offer")) == 0
 }
