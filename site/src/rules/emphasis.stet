@@ -42,7 +42,7 @@ fn ends_in_word(text: Str) -> Bool {
   rest.next_back() is some(c) and is_in_word(c)
 }
 
-fn is_in_word(c: Char) -> Bool { c.is_digit() or unicode.is_letter(c) }
+pub fn is_in_word(c: Char) -> Bool { c.is_digit() or unicode.is_letter(c) }
 
 // Italics never run from one piece into the next.
 pub fn spans_of_each(pieces: [Text]) -> List<Span> { pieces.flat_map(piece => spans(piece)) }

@@ -1,8 +1,10 @@
 // Decides which headings have their subheadings run in.
 import ./locators { Elision }
+import ./misreading { is_misread, say_the_same }
+import ./ordinary { is_ordinary }
 import ./outline { Item }
-import ./paragraph { Paragraph, indented, write_index }
-import ./reader { are_read_alike, is_loose }
+import ./paragraph { Paragraph, indented }
+import ./reader { is_loose }
 import ./style { Style }
 
 // `misread` has the paragraphs that were left indented, since they wouldn't say the same.
@@ -50,14 +52,6 @@ fn run_all_in(items: [Item]) -> List<Paragraph> {
   paragraphs
 }
 
-pub fn is_misread(paragraph: Paragraph, elision: Elision) -> Bool {
-  not paragraph.run_in.is_empty() and not say_the_same([paragraph], paragraph.items(), elision)
-}
-
-fn say_the_same(paragraphs: [Paragraph], items: [Item], elision: Elision) -> Bool {
-  are_read_alike(write_index(paragraphs, elision), write_index(indented(items), elision))
-}
-
 // The main headings that have a loose line under them, and the one on either side of each.
 pub type Tangle { names: Set<Text> }
 
@@ -65,7 +59,12 @@ pub fn Tangle.new(items: [Item], elision: Elision) -> Tangle {
   families = items.chunks_by(item => item.heading.names[0]).list()
   var names = Set<Text>()
   for at, family in families {
-    if not family.any(item => is_loose(Paragraph { item }.wording(elision))) { continue }
+    if not family.any(
+      item => not is_ordinary(item) and is_loose(Paragraph { item }.wording(elision))
+    ) {
+      continue
+    }
+
     for near in families[max(at - 1, 0)..min(at + 2, families.size)] {
       names.add(near[0].heading.names[0])
     }

@@ -5,6 +5,7 @@ import ./heading { Heading }
 import ./index { Entry, Index }
 import ./locators { parse_pages }
 import ./outline { outline }
+import ./paragraph { write_index }
 import ./reader { parse_index }
 import ./typeset { count_lines }
 

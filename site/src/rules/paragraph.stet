@@ -46,7 +46,7 @@ pub fn closing(item: Item, last: Item, elision: Elision, face: Face) -> List<Tex
   pieces + references(item, if has_stop { "" } else { "." }, face)
 }
 
-fn subheading_pieces(item: Item, elision: Elision, face: Face) -> List<Text> {
+pub fn subheading_pieces(item: Item, elision: Elision, face: Face) -> List<Text> {
   pieces = item.name_and_pages(elision)
   if item.targets.is_empty() { return pieces }
   pieces + [" ({face.fence}{item.see().lower_ascii()}{face.fence} "] + item.target_pieces() + [")"]

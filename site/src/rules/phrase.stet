@@ -125,7 +125,7 @@ fn parse_targets(reference: Str, name: Str) -> List<Target> {
 }
 
 // An initial or an abbreviation keeps its own full stop.
-fn without_full_stop(text: Str) -> Str {
+pub fn without_full_stop(text: Str) -> Str {
   bare = text.strip_suffix(".") else return text
   ending = bare.cut_last(' ').1 else bare
   last_word = ending.cut_last(',').1 else ending

@@ -1,5 +1,5 @@
 // Counts the lines of one heading and its subheadings, as one after another of them is folded.
-import ./layout { is_misread }
+import ./misreading { is_misread }
 import ./outline { Item }
 import ./paragraph { Paragraph, closing, middle, opening }
 import ./style { Style }
