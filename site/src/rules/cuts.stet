@@ -8,7 +8,7 @@ import ./locators { begins_like_page, is_usual, parse_range }
 import ./outline { Item, outline }
 import ./pages { Page }
 import ./phrase { has_pages_in_name, low_page }
-import ./plan { Plan }
+import ./plan { Choice, Plan }
 import ./style { Style }
 
 // `parent` is the entry as it would read afterward. Each cut has a parent of its own, and only
@@ -93,8 +93,8 @@ pub fn propose(
   prove every item in candidates { is_plain_subheading(item) }
   plan = Plan(items, candidates, style, excess)
   cuts = items.filter_map(item => {
-    trial = try plan.chosen(item.heading)
-    Cut { parent: trial.parent, folded: trial.folded, lines_saved: plan.saved_alone(trial) }
+    Choice { parent, folded, saved_alone } = try plan.choice(item.heading)
+    Cut { parent, folded: folded.map(at => candidates[at]), lines_saved: saved_alone }
   })
 
   prove every cut in cuts {

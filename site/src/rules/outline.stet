@@ -39,11 +39,10 @@ fn sort_targets(targets: [Heading], index: Index, style: Style) -> List<Heading>
   })
 }
 
-// This entry as it would be, once one of its subheadings had been folded into it.
-pub fn Item.with_folded(take self, subheading: Item) -> Item {
-  var item = Item { ..self, subheading_count: @subheading_count - 1 }
-  item.pages.add_all(subheading.pages)
-  item
+// Makes this entry as it would be, once one of its subheadings had been folded into it.
+pub fn Item.fold(edit self, subheading: Item) {
+  @pages.add_all(subheading.pages)
+  @subheading_count -= 1
 }
 
 // "See" tells the reader that there's nothing here.

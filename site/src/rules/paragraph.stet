@@ -23,12 +23,15 @@ pub fn Paragraph.spans(self, elision: Elision) -> List<Span> {
 
 // The face is that of "see".
 fn Paragraph.pieces(self, elision: Elision, face: Face) -> List<Text> {
-  last =
-    @run_in.last() else return @item.name_and_pages(elision) + references(@item, @item.stop(), face)
-
+  last = @run_in.last() else return entry_pieces(@item, elision, face)
   opening(@item, elision)
     + @run_in[..@run_in.size - 1].flat_map(subheading => middle(subheading, elision, face))
     + closing(@item, last, elision, face)
+}
+
+pub fn entry_pieces(item: Item, elision: Elision, face: Face) -> List<Text> {
+  pieces = item.name_and_pages(elision)
+  if item.targets.is_empty() { pieces } else { pieces + references(item, item.stop(), face) }
 }
 
 // These are the three parts of a run-in paragraph. No word runs from one into the next.

@@ -1,5 +1,5 @@
 // Breaks entries into the lines of a printed column, which is how an index's length is measured.
-import ./emphasis { Span, spans_of_each }
+import ./emphasis { Span, without_emphasis }
 import ./heading { Heading }
 import ./paragraph { Paragraph }
 import ./style { Style }
@@ -39,7 +39,7 @@ pub fn Column.fill(edit self, word_widths: [Int]) {
 pub fn set_lines(paragraph: Paragraph, style: Style) -> List<Line> {
   var lines = List<Line>(), column = Column(paragraph.item.heading, style)
   for word in take words_of(paragraph.spans(style.elision)) {
-    if column.place(width_of(word)) is some(indent) {
+    if column.place(word.sum(span => span.text.char_count())) is some(indent) {
       lines.push(Line { indent, spans: word })
     } else {
       edit line = lines[lines.size - 1]
@@ -51,14 +51,21 @@ pub fn set_lines(paragraph: Paragraph, style: Style) -> List<Line> {
   lines
 }
 
-pub fn word_widths(pieces: [Text]) -> List<Int> {
-  words_of(spans_of_each(pieces)).map(word => width_of(word))
-}
-
-fn width_of(word: [Span]) -> Int { word.sum(span => span.text.char_count()) }
-
 pub fn count_lines(paragraphs: [Paragraph], style: Style) -> Int {
   paragraphs.sum(paragraph => set_lines(paragraph, style).size)
+}
+
+// The widths of the words that these pieces make. This is much quicker than setting them.
+pub fn word_widths(pieces: [Text]) -> List<Int> {
+  var widths = List<Int>(), width = 0
+  for piece in pieces {
+    for c in (if piece.has('*') { without_emphasis(piece) } else { copy piece }).chars {
+      if c != ' ' { width += 1 } else if width > 0 { widths.push(replace(edit width, 0)) }
+    }
+  }
+
+  if width > 0 { widths.push(width) }
+  widths
 }
 
 // A word can change its face partway, as "*45*," does.
