@@ -6,11 +6,15 @@ import ../rules/cuts { Cut }
 import ../rules/draft { Allowance }
 import ../rules/guesses { possible_targets }
 import ../rules/layout { arrange }
+import ../rules/outline { Item }
 import ../rules/style { Style }
 import ../rules/typeset { count_lines }
 import ./words { EntryWords, HeadingLink }
 
 const most_cuts_shown = 100
+
+// Drawing thousands of folded subheadings would take over a second.
+const most_folds_shown = 500
 
 pub view LengthPanel() {
   <div class="slips" tabindex="-1">
@@ -75,6 +79,7 @@ view RunInOffer() {
 
 view Proposal() {
   saved = desk.proposal.lines_saved
+  shown = shown_count(desk.cuts)
 
   if desk.cuts.is_empty() {
     <p class="note">"There's no subheading that can safely be folded to save a line."</p>
@@ -86,11 +91,21 @@ view Proposal() {
       <p class="note">"It will still be {lines(desk.excess - saved)} over."</p>
     }
   }
-  for cut in desk.cuts.first_items(most_cuts_shown) key cut.parent.heading { <CutSlip cut={cut}/> }
-  if desk.cuts.size > most_cuts_shown {
-    <p class="note">"The other {desk.cuts.size - most_cuts_shown} are marked in the outline."</p>
+  for cut in desk.cuts.first_items(shown) key cut.parent.heading { <CutSlip cut={cut}/> }
+  if desk.cuts.size > shown {
+    <p class="note">"The other {desk.cuts.size - shown} are marked in the outline."</p>
   }
   <Protected/>
+}
+
+fn shown_count(cuts: [Cut]) -> Size {
+  var fold_count = 0
+  for at, cut in cuts {
+    if at == most_cuts_shown or fold_count >= most_folds_shown { return at }
+    fold_count += cut.folded.size
+  }
+
+  cuts.size
 }
 
 view CutSlip(cut: Cut) {
@@ -107,23 +122,29 @@ view CutSlip(cut: Cut) {
     </header>
     <p class="after"><EntryWords item={cut.parent}/></p>
     <ul>
-      for item in cut.folded {
-        <li>
-          <del><EntryWords item={item}/></del>
-          <button
-            class="ghost small"
-            aria-label="Keep {item.heading.title()}"
-            on.click={edits.spare(item.heading)}
-          >
-            "Keep"
-          </button>
-        </li>
+      if cut.folded.size > most_folds_shown {
+        for item in cut.folded row_height 28 { <Folded item={item}/> }
+      } else {
+        for item in cut.folded { <Folded item={item}/> }
       }
     </ul>
     if cut.leaves_long_string(desk.style) {
       <p class="hint warning">"This leaves a long string of page numbers."</p>
     }
   </article>
+}
+
+view Folded(item: Item) {
+  <li>
+    <del><EntryWords item={item}/></del>
+    <button
+      class="ghost small"
+      aria-label="Keep {item.heading.title()}"
+      on.click={edits.spare(item.heading)}
+    >
+      "Keep"
+    </button>
+  </li>
 }
 
 view Protected() {

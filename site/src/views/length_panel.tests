@@ -184,3 +184,14 @@ test "the run-in layout is only offered while it would shorten an indented index
   tab.click("Fold into fog")
   expect tab.is_visible("It runs 2 lines over.") and tab.count(css(".offer")) == 0
 }
+
+test "only the first cuts are drawn if they fold hundreds of subheadings, but all are made" {
+  set_time_limit(240s)
+  subheadings = List.filled_by(260, at => "  topic{at}, 5").join("|")
+  tab = open_with(["fog", "haze", "mist"].map(name => "{name}|{subheadings}").join("|"))
+  allow(tab, "1")
+  expect tab.count(css(".slip.cut")) == 2
+    and tab.is_visible("The other 1 are marked in the outline.")
+  tab.click("Fold all of these, and save 780 lines")
+  expect rows(tab) == ["fog, 5", "haze, 5", "mist, 5"]
+}
