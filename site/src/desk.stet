@@ -51,7 +51,7 @@ pub live queries = @all_queries.filter(query => not @draft.standing.has(query))
 pub live standing_count = @all_queries.size - @queries.size
 
 pub live excess = max(@line_count - (@draft.allowance else @line_count), 0)
-pub live proposal = propose(@index, @items, @style, @excess, @draft.spared)
+pub live proposal = propose(@index, @items, @arrangement, @style, @excess, @draft.spared)
 pub live cuts = @proposal.cuts
 
 pub fn attend_to(chosen: Concern) { @concern = chosen }

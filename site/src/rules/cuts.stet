@@ -2,7 +2,7 @@
 import ./guesses { possible_targets }
 import ./heading { Heading }
 import ./index { Disorder, Index, has_all_above }
-import ./layout { Tangle }
+import ./layout { Arrangement, arrange }
 import ./moves { Move }
 import ./locators { begins_like_page, is_usual, parse_range }
 import ./outline { Item, outline }
@@ -53,6 +53,7 @@ spec fn has_digit_after_comma(name: Str) -> Bool {
 pub fn propose(
   index: Index,
   items: [Item],
+  arrangement: Arrangement,
   style: Style,
   excess: Int,
   spared: [Heading],
@@ -80,18 +81,19 @@ pub fn propose(
 
   if excess <= 0 { return Proposal {} }
   protected = Set.of(index.targets() + spared + possible_targets(index))
-  var candidates =
-    items.filter(item => can_fold(item) and not protected.has(item.heading)).sorted_by(weight)
 
   // Near a loose line, a fold may change which other headings are run in.
-  if style.layout == :run_in {
-    tangle = Tangle(items, style.elision)
-    candidates.retain(item => not tangle.has(item))
-  }
+  candidates = items
+    .filter(
+      item => can_fold(item)
+        and not protected.has(item.heading)
+        and not arrangement.tangle.has(item)
+    )
+    .sorted_by(weight)
 
   // Without these two steps, the proof takes most of a minute.
   prove every item in candidates { is_plain_subheading(item) }
-  plan = Plan(items, candidates, style, excess)
+  plan = Plan(items, candidates, arrangement, style, excess)
   cuts = items.filter_map(item => {
     Choice { parent, folded, saved_alone } = try plan.choice(item.heading)
     Cut { parent, folded: folded.map(at => candidates[at]), lines_saved: saved_alone }
@@ -239,7 +241,8 @@ pub fn make_cuts(index: Index, cuts: [Cut]) -> Index {
 // So looking again only passes over a cut that's out of date.
 pub proof fn fresh_cuts_are_all_made(index: Index, style: Style, excess: Int, spared: [Heading]) {
   claim if outline(index, style) returns items
-      and propose(index, items, style, excess, spared) returns proposal {
+      and arrange(items, style) returns arrangement
+      and propose(index, items, arrangement, style, excess, spared) returns proposal {
     every cut in proposal.cuts {
       every item in cut.folded { is_folded(index, proposal.cuts, item.heading) }
     }

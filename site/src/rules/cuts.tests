@@ -1,4 +1,4 @@
-import ./helpers { printed }
+import ./helpers { printed, proposed }
 import ./index { Entry }
 import ./outline { outline }
 import ./pages { Pages, Range }
@@ -10,9 +10,7 @@ import ./typeset { count_lines }
 
 const narrow = Style { column_width: 20, longest_string: 5 }
 
-fn proposals(index: Index, excess: Int) -> List<Cut> {
-  propose(index, outline(index, narrow), narrow, excess, []).cuts
-}
+fn proposals(index: Index, excess: Int) -> List<Cut> { proposed(index, narrow, excess).cuts }
 
 fn shortened(text: Str, excess: Int) -> Text {
   index = parse_index(text.replace("|", "\n"))
@@ -94,7 +92,7 @@ test "each cut saves the lines that it says, alone or with the rest" (
 
 test "a page that ran over onto the next line outlasts the cuts" {
   index = parse_index("keepers, 14; diet, 124,\n    127; pay, 140\nlamps, 68")
-  cuts = propose(index, outline(index, Style {}), Style {}, 2, []).cuts
+  cuts = proposed(index, Style {}, 2).cuts
   expect printed(make_cuts(index, cuts)) == "keepers, 14, 124, 127, 140|lamps, 68"
 }
 

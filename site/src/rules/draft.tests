@@ -1,8 +1,8 @@
 // Plays whole sessions against a model that just lists what each heading cites and points to.
 import random
 import ./books { make_up_book, pick }
-import ./cuts { make_cuts, propose }
-import ./helpers { printed }
+import ./cuts { make_cuts }
+import ./helpers { printed, proposed }
 import ./layout { arrange }
 import ./links { general_targets }
 import ./locators { parse_pages }
@@ -105,7 +105,7 @@ test "a made-up index agrees with the model through edits, cuts and an export" (
     expect model.differences(draft.index) == []
   }
 
-  cuts = propose(draft.index, outline(draft.index, style), style, rng.below(8), []).cuts
+  cuts = proposed(draft.index, style, rng.below(8)).cuts
   for cut in cuts {
     for item in cut.folded {
       // A cut changes no reference, not even one to a deleted heading that was below it.
@@ -221,7 +221,7 @@ test "each entry that was pasted out of order has a query, until it's dealt with
     expect queried_for_order(draft) == model.out_of_order.sorted()
   }
 
-  cuts = propose(draft.index, outline(draft.index, Style {}), Style {}, 9, []).cuts
+  cuts = proposed(draft.index, Style {}, 9).cuts
   for cut in cuts {
     for item in cut.folded {
       model = model.moved(item.heading.names, cut.parent.heading.names)

@@ -1,7 +1,9 @@
 import random { Rng }
 import ./books { pick }
+import ./cuts { Proposal, propose }
 import ./heading { Heading }
 import ./index { Entry, Index }
+import ./layout { arrange }
 import ./locators { parse_pages }
 import ./outline { outline }
 import ./paragraph { indented, write_index }
@@ -10,6 +12,11 @@ import ./style { Style }
 // The index as it's printed in the usual style, with "|" between its lines.
 pub fn printed(index: Index) -> Text {
   write_index(indented(outline(index, Style {})), :chicago).trim_end().replace("\n", "|")
+}
+
+pub fn proposed(index: Index, style: Style, excess: Int, spared: [Heading] = []) -> Proposal {
+  items = outline(index, style)
+  propose(index, items, arrange(items, style), style, excess, spared)
 }
 
 const plain_names: List<Text> = ["fog", "oil", "lamps", "Paris", "Rome", "families of keepers", "a"]

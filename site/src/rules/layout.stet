@@ -8,7 +8,11 @@ import ./reader { is_loose }
 import ./style { Style }
 
 // `misread` has the paragraphs that were left indented, since they wouldn't say the same.
-pub data Arrangement { paragraphs: List<Paragraph> = [], misread: List<Paragraph> = [] }
+pub data Arrangement {
+  paragraphs: List<Paragraph> = [],
+  misread: List<Paragraph> = [],
+  tangle: Tangle = Tangle { names: Set() },
+}
 
 // The items are in the outline's order.
 pub fn arrange(items: [Item], style: Style) -> Arrangement {
@@ -19,9 +23,11 @@ pub fn arrange(items: [Item], style: Style) -> Arrangement {
   tangle = Tangle(items, style.elision)
   knot = settle(wanted.filter(((it, _)) => tangle.has(it.item))).paragraphs
   is_knot_misread = not say_the_same(knot, items.filter(it => tangle.has(it)), style.elision)
-  settle(wanted.map(((it, is_wrong)) => {
+  settled = settle(wanted.map(((it, is_wrong)) => {
     (it, is_wrong or (is_knot_misread and tangle.has(it.item) and not it.run_in.is_empty()))
   }))
+
+  Arrangement { ..settled, tangle }
 }
 
 // Each paragraph comes with whether it would be misread.
@@ -55,7 +61,7 @@ fn run_all_in(items: [Item]) -> List<Paragraph> {
 // The main headings that have a loose line under them, and the one on either side of each.
 pub type Tangle { names: Set<Text> }
 
-pub fn Tangle.new(items: [Item], elision: Elision) -> Tangle {
+fn Tangle.new(items: [Item], elision: Elision) -> Tangle {
   families = items.chunks_by(item => item.heading.names[0]).list()
   var names = Set<Text>()
   for at, family in families {

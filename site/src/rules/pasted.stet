@@ -46,6 +46,7 @@ fn plain_characters(text: Str) -> Text {
 
 // Takes the emphasis, and any colon, off the words that begin a reference.
 fn plain_see(text: Str) -> Text {
+  if not text.contains("ee") or text.bytes.find_in(ascii_set("*_:")) is none { return text }
   var plain = text.replace("ee* *also", "ee also").replace("ee* *under", "ee under")
   for see in see_words {
     for fence in ["**", "*", "_"] {

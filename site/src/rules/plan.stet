@@ -1,5 +1,6 @@
 // Chooses which folds to make, and keeps count of the lines that they save.
 import ./heading { Heading }
+import ./layout { Arrangement }
 import ./outline { Item }
 import ./style { Style }
 import ./trial { Tally, Trial }
@@ -25,6 +26,7 @@ type Family {
 
 pub type Plan {
   candidate_count: Int,
+  misread: Set<Heading>,  // These are misread before any cut.
   families: List<Family> = [],
   places: Map<Heading, Size> = Map(),  // This says where each parent's family is.
   uncounted_lines: Int = 0,
@@ -38,8 +40,15 @@ pub type Plan {
 pub data Choice { parent: Item, folded: List<Size>, saved_alone: Int }
 
 // Folds the candidates in their order, until `excess` lines are saved or there are no more.
-pub fn Plan.new(items: [Item], candidates: [Item], style: Style, excess: Int) -> Plan {
-  var plan = Plan { candidate_count: candidates.size }
+pub fn Plan.new(
+  items: [Item],
+  candidates: [Item],
+  arrangement: Arrangement,
+  style: Style,
+  excess: Int,
+) -> Plan {
+  misread = Set.of(arrangement.misread.map(paragraph => paragraph.item.heading))
+  var plan = Plan { candidate_count: candidates.size, misread }
   plan.search(items, candidates, style, excess)
   plan.confirm()
   plan.leave_out_needless()
@@ -86,7 +95,13 @@ fn Plan.search(edit self, items: [Item], candidates: [Item], style: Style, exces
 }
 
 fn Plan.add(edit self, take trial: Trial) {
-  start = trial.tally(trial.is_misread())
+  is_misread = if trial.branch_count == 0 {
+    @misread.has(trial.parent.heading)
+  } else {
+    trial.is_misread()
+  }
+
+  start = trial.tally(is_misread)
   @places[trial.parent.heading] = @families.size
   @families.push(Family {
     start,

@@ -1,8 +1,8 @@
 // The plan keeps its own count, so these make the cuts and set the whole index again.
 import random
 import ./books { make_up_book }
-import ./cuts { Cut, make_cuts, propose }
-import ./helpers { odd_index }
+import ./cuts { Cut, make_cuts }
+import ./helpers { odd_index, proposed }
 import ./index { Index }
 import ./layout { arrange }
 import ./outline { outline }
@@ -20,8 +20,7 @@ fn length(index: Index, style: Style) -> Int {
 // Gives each cut and what it saves alone, then what they save together, and then what they leave.
 fn planned(text: Str, excess: Int, kept: [Text] = []) -> List<Text> {
   index = parse_index(text.replace("|", "\n"))
-  proposal =
-    propose(index, outline(index, run_in), run_in, excess, kept.map(it => Heading.parse(it)))
+  proposal = proposed(index, run_in, excess, spared: kept.map(it => Heading.parse(it)))
   after = arrange(outline(make_cuts(index, proposal.cuts), run_in), run_in).paragraphs
   proposal.cuts.map(
     cut => "{cut.folded.map(it => Text(it.heading.name())).join(" + ")}: {cut.lines_saved}"
@@ -69,7 +68,7 @@ test "a fold that would get its heading misread is passed over" {
 }
 
 fn expect_true_savings(index: Index, style: Style, excess: Int) {
-  proposal = propose(index, outline(index, style), style, excess, [])
+  proposal = proposed(index, style, excess)
   before = length(index, style)
   expect before - length(make_cuts(index, proposal.cuts), style) == proposal.lines_saved
   for cut in proposal.cuts {

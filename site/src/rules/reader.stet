@@ -129,9 +129,20 @@ fn usual_separator(lines: [Line]) -> Separator {
 
 // A year would come straight after the name, and not after another page.
 fn shows_long_book(text: Str, omits_first_comma: Bool = false) -> Bool {
+  if not has_four_digits(text) { return false }
   ranges = parse_phrase(text, habits: Habits { omits_first_comma, is_long_book: true }).ranges
   numbers = ranges.filter(range => not range.marking.is_insert())
   numbers.size > 1 and numbers[numbers.size - 1].first >= 1000
+}
+
+fn has_four_digits(text: Str) -> Bool {
+  var run = 0
+  for byte in text.bytes {
+    run = if byte.is_digit() { run + 1 } else { 0 }
+    if run == 4 { return true }
+  }
+
+  false
 }
 
 // Whether this is like "fog,12".
