@@ -79,6 +79,8 @@ pub fn propose(
     }
   }
 
+  claim every cut in result.cuts { cut.lines_saved >= 1 }
+
   if excess <= 0 { return Proposal {} }
   protected = Set.of(index.targets() + spared + possible_targets(index))
 

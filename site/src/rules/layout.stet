@@ -11,66 +11,80 @@ import ./style { Style }
 pub data Arrangement {
   paragraphs: List<Paragraph> = [],
   misread: List<Paragraph> = [],
-  tangle: Tangle = Tangle { names: Set() },
+  tangle: Tangle = Tangle {},
+}
+
+spec fn entries_of(paragraphs: [Paragraph]) -> [Item] {
+  paragraphs.flat_map(paragraph => [paragraph.item] + paragraph.run_in)
+}
+
+// It has all of the heading's subheadings, none of them has its own, and it wouldn't be misread.
+spec fn is_fit_to_run_in(paragraph: Paragraph, elision: Elision) -> Bool {
+  paragraph.run_in.size == paragraph.item.subheading_count
+    and (every item in paragraph.run_in { item.subheading_count == 0 })
+    and not is_misread(paragraph, elision)
 }
 
 // The items are in the outline's order.
 pub fn arrange(items: [Item], style: Style) -> Arrangement {
+  // Whatever the layout, each entry is printed once, and in its place.
+  claim entries_of(result.paragraphs) == items
+  claim every paragraph in result.paragraphs {
+    paragraph.run_in.is_empty()
+      or (style.layout == :run_in and is_fit_to_run_in(paragraph, style.elision))
+  }
+
   if style.layout == :indented { return Arrangement { paragraphs: indented(items) } }
 
-  // Most paragraphs can be read by themselves. Those near a loose line are also read together.
-  wanted = run_all_in(items).map(it => (it, is_misread(it, style.elision)))
+  // Most paragraphs can be read by themselves. Those near a loose line are also read together, and
+  // all stay indented if they then say something else.
   tangle = Tangle(items, style.elision)
-  knot = settle(wanted.filter(((it, _)) => tangle.has(it.item))).paragraphs
-  is_knot_misread = not say_the_same(knot, items.filter(it => tangle.has(it)), style.elision)
-  settled = settle(wanted.map(((it, is_wrong)) => {
-    (it, is_wrong or (is_knot_misread and tangle.has(it.item) and not it.run_in.is_empty()))
-  }))
+  var arrangement = run_headings_in(items, style.elision, Tangle {})
+  tangled = arrangement.paragraphs.filter(paragraph => tangle.has(paragraph.item))
+  if not say_the_same(tangled, items.filter(item => tangle.has(item)), style.elision) {
+    arrangement = run_headings_in(items, style.elision, tangle)
+  }
 
-  Arrangement { ..settled, tangle }
+  arrangement.tangle = tangle
+  arrangement
 }
 
-// Each paragraph comes with whether it would be misread.
-fn settle(wanted: [(Paragraph, Bool)]) -> Arrangement {
-  var arrangement = Arrangement {}
-  for (paragraph, is_wrong) in wanted {
-    if is_wrong {
-      arrangement.misread.push(paragraph)
-      arrangement.paragraphs.extend(indented(paragraph.items()))
-    } else {
-      arrangement.paragraphs.push(paragraph)
+fn run_headings_in(items: [Item], elision: Elision, barred: Tangle) -> Arrangement {
+  claim entries_of(result.paragraphs) == items
+  claim every paragraph in result.paragraphs {
+    paragraph.run_in.is_empty() or is_fit_to_run_in(paragraph, elision)
+  }
+
+  var arrangement = Arrangement {}, at = 0
+  while at < items.size {
+    invariant 0 <= at <= items.size and entries_of(arrangement.paragraphs) == items[..at]
+
+    var paragraph = Paragraph { item: items[at] }
+    below = items[at + 1..at + 1 + items[at].subheading_count]
+    if not below.is_empty() and below.all(item => item.subheading_count == 0) {
+      whole = Paragraph { item: items[at], run_in: below }
+      if barred.has(whole.item) or is_misread(whole, elision) {
+        arrangement.misread.push(whole)
+      } else {
+        paragraph = whole
+      }
     }
+
+    at += 1 + paragraph.run_in.size
+    arrangement.paragraphs.push(paragraph)
   }
 
   arrangement
 }
 
-// A heading is run in only if none of its subheadings has subheadings.
-fn run_all_in(items: [Item]) -> List<Paragraph> {
-  var paragraphs = List<Paragraph>(), at = 0
-  while at < items.size {
-    following = items[at + 1..at + 1 + items[at].subheading_count]
-    run_in = if following.all(item => item.subheading_count == 0) { following } else { [] }
-    paragraphs.push(Paragraph { item: items[at], run_in })
-    at += 1 + run_in.size
-  }
-
-  paragraphs
-}
-
 // The main headings that have a loose line under them, and the one on either side of each.
-pub type Tangle { names: Set<Text> }
+pub type Tangle { names: Set<Text> = Set() }
 
 fn Tangle.new(items: [Item], elision: Elision) -> Tangle {
   families = items.chunks_by(item => item.heading.names[0]).list()
   var names = Set<Text>()
   for at, family in families {
-    if not family.any(
-      item => not is_ordinary(item) and is_loose(Paragraph { item }.wording(elision))
-    ) {
-      continue
-    }
-
+    if not family.any(item => has_loose_line(item, elision)) { continue }
     for near in families[max(at - 1, 0)..min(at + 2, families.size)] {
       names.add(near[0].heading.names[0])
     }
@@ -80,3 +94,7 @@ fn Tangle.new(items: [Item], elision: Elision) -> Tangle {
 }
 
 pub fn Tangle.has(self, item: Item) -> Bool { @names.has(item.heading.names[0]) }
+
+fn has_loose_line(item: Item, elision: Elision) -> Bool {
+  not is_ordinary(item) and is_loose(Paragraph { item }.wording(elision))
+}

@@ -104,3 +104,19 @@ test "so it is when a paragraph is too long to be read after each fold" {
   index = parse_index(text.replace("#", topics.join("|")).replace("|", "\n"))
   expect_true_savings(index, run_in, each(1, 20, 999))
 }
+
+// With this many candidates, the search counts a long trial only now and then.
+test "so it is in an index of 1,500 entries" {
+  set_time_limit(120s)
+  var rng = random.new(1), text = ""
+  for main in [
+    "fog, 1. See lamps\n",
+    "keepers\n  duties\n    cleaning, 20\n",
+    "lamps\n  707, 4\n",
+  ] {
+    text.add(main)
+    for at in 0..500 { text.add("  topic{at}, {1 + rng.below(900)}\n") }
+  }
+
+  expect_true_savings(parse_index(text), Style { layout: each(Layout.all) }, each(300, 9999))
+}

@@ -51,8 +51,13 @@ pub fn set_lines(paragraph: Paragraph, style: Style) -> List<Line> {
   lines
 }
 
+// These are the lines that Proof shows, and that are counted.
+pub fn set_column(paragraphs: [Paragraph], style: Style) -> List<Line> {
+  paragraphs.flat_map(paragraph => set_lines(paragraph, style))
+}
+
 pub fn count_lines(paragraphs: [Paragraph], style: Style) -> Int {
-  paragraphs.sum(paragraph => set_lines(paragraph, style).size)
+  set_column(paragraphs, style).size
 }
 
 // The widths of the words that these pieces make. This is much quicker than setting them.

@@ -1,11 +1,11 @@
 // The index as it would be printed. These are the very lines that are counted.
 import ../desk
 import ../rules/misreading { explain }
-import ../rules/typeset { set_lines }
+import ../rules/typeset { set_column }
 import ./words { HeadingLink, Spans, Words }
 
 pub view Galley() {
-  live lines = desk.paragraphs.flat_map(paragraph => set_lines(paragraph, desk.style))
+  live lines = set_column(desk.paragraphs, desk.style)
   live allowed = desk.draft.allowance else @lines.size
 
   if not desk.arrangement.misread.is_empty() { <Misread/> }
