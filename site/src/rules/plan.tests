@@ -91,7 +91,12 @@ test "each cut saves what it says, as do all of them, and none is needless" (
   }
 }
 
-test "so it is when a paragraph is too long to be read after each fold" {
+test "no cut is proposed near a line that it could turn into a reference" {
+  text = "Paris, 1|  oil, 990, 1002|    gas, 3|  see fog, 3|    guns of the northern lights, 1200|    horns, 12"
+  expect planned(text, 9)[0] == "all: 0"
+}
+
+test "the savings are true when a paragraph is too long to be read after each fold" {
   topics = List.filled_by(80, at => "  topic {at}th, {200 + 2 * at}–{201 + 2 * at}")
   text = each(
     "preface, 3|  xii, 4|#",
@@ -106,7 +111,7 @@ test "so it is when a paragraph is too long to be read after each fold" {
 }
 
 // With this many candidates, the search counts a long trial only now and then.
-test "so it is in an index of 1,500 entries" {
+test "the savings are true in an index of 1,500 entries" {
   set_time_limit(120s)
   var rng = random.new(1), text = ""
   for main in [

@@ -65,10 +65,15 @@ fn reading(text: Str) -> (Habits, Map<Heading, Phrase>) {
 // Whether a line may be read as part of the entry above it, as "see fog" is, or may take in the
 // line below, as "oil;" does.
 pub fn is_loose(text: Str) -> Bool {
-  entry_lines(text).any(line => line.indent > 0 or may_run_on(line.text) or has_no_name(line))
+  entry_lines(text).any(line => line.indent > 0 or may_run_on(line.text) or may_have_no_name(line))
 }
 
-fn has_no_name(line: Line) -> Bool {
+fn may_have_no_name(line: Line) -> Bool {
+  // "see fog, 3" has a name, but it wouldn't if a fold put page 1200 after that.
+  if line.text.trim_start_chars(ascii_set(" ,;:(.")).lower_ascii().starts_with("see ") {
+    return true
+  }
+
   pieces = unfold(line)
   first = pieces.first() else return true
   parse_phrase(first.text, habits: Habits { is_long_book: true }).name.is_empty()
