@@ -59,6 +59,8 @@ These are proved for any index, for calls that return. The code is in site/src/r
 | An Out of order query goes with its entry through a rename, move, merge, fold or cut. Dividing, adding pages and changing a reference leave it alone. Saving a card takes away that entry's own, and only if the pages differ. Raising it when the index is read, and listing it, are only tested. | `Draft.refiled`, `Draft.merged`, `make_cuts`, `Draft.revised`, `divide`, `Draft.with_added`, `Draft.repointed` |
 | No proposed cut takes a heading that an entry points to, that you kept, that has subheadings or references, that has no pages, or whose name has a digit anywhere after a comma. Nor does it take one whose name or last word reads as a page, or whose name seems to hold one, but that reading is only tested. | `propose` |
 | A cut removes its subheadings and no others, gives each one's pages to its own parent, and changes no reference. If it's out of date, it passes over a subheading that's now pointed to, or now has subheadings or references. If it isn't, it passes over none. | `make_cuts`, `fresh_cuts_are_all_made` |
+| Each proposed cut says that it saves at least one line. That it does is only tested. | `propose` |
+| In either layout, each entry is set once, in the outline's order. Indented, nothing is run in. Run in, a heading takes all of its subheadings or none, and none if one of them has its own or the paragraph is found to be misread. Finding that, that the others are run in, and their wording are only tested. | `arrange` |
 | "No longer cited anywhere" has exactly the pages that were read from the pasted text and are now uncited. | `Audit.new` |
 | No two ranges of an entry that have the same mark overlap. | `Pages` |
 | Putting the outline in order adds, drops and rewords no heading, page or reference. | `outline` |
@@ -73,15 +75,20 @@ divided or repointed is checked at run time.
 
 **The rest is only tested:** reading pasted text, printing and exporting, the alphabetical order,
 where general references go, finding the queries, that cuts are found at all, are shown under the
-right parent, save the lines that they say and spare what a broken reference may mean, the small
-helpers that say which heading is above which, Undo and saving, and that each button gives the right
-headings to the right rule and draws its result.
+right parent, save the lines that they say, alone and together, are each needed and spare what a
+broken reference may mean, that both layouts say the same, the small helpers that say which heading
+is above which, Undo and saving, and that each button gives the right headings to the right rule and
+draws its result.
 
 - Made-up indexes, with real names and in several publishers' styles, are read and compared with
   what was typed, both as plain text and as a word processor's. Their maker shares no code with the
   reader. They keep clear of the lines that can be read in two ways (see Limits).
 - They're then edited, cut and exported beside a plain model. Two such sessions of edits are played
   through the page's own buttons.
+- Both layouts of those indexes, and of others with names that are chosen to be misread, are pasted
+  back and compared. Their cuts are made, one at a time and together, and the lines counted again.
+- The page reads a paragraph back before it runs it in, unless all its entries are ordinary ones,
+  which can only be misread in three ways. Jumbled entries test that shortcut against the reader.
 - Entries that are broken among their pages are compared with the same entries unbroken.
 - The outline, the proof and both exports have to agree on the order, and a test reads all four
   back.
@@ -182,8 +189,19 @@ page. That search is only tested.
 - Italics and indents from a word processor are tested on HTML in the style of Word's and Google
   Docs', written by hand, and not with those programs. Bold italics are kept as italics, and
   underlining is lost.
-- With 4,000 entries, a change took 0.2 to 0.5 seconds. The browser's storage has room for roughly
-  three times that many, and an entry that's out of order takes about twice the room.
+- A line is *loose* if it may join the next, by ending in a comma, a semicolon, a dash or "see", or
+  may be read as part of the one above, by beginning with a dash or "see". Run in, no cut is proposed
+  under its main heading or the one on either side, since a fold there could change the layout of
+  another. If those entries would be misread together, they all stay indented, and Proof lists them.
+- Run in, two folds that would only save a line together aren't proposed if they have different
+  parents. In a very large index, the search only checks now and then how a long paragraph is read
+  and counted, so it may fold a little more than it has to, or stop short. Its figures are exact.
+- Length draws at most 100 cuts, and stops once they've shown 500 subheadings. The rest are marked
+  in the outline, and "Fold all of these" takes them too.
+- With 4,000 entries, a change took 0.2 to 0.9 seconds in either layout, with every possible cut
+  proposed. It took up to 1.1 if every heading had a subheading that must be read back, such as one
+  with a colon. The browser's storage has room for roughly three times that many, and an entry
+  that's out of order takes about twice the room.
 
 ## Stet's parts
 
