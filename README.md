@@ -190,9 +190,10 @@ page. That search is only tested.
   Docs', written by hand, and not with those programs. Bold italics are kept as italics, and
   underlining is lost.
 - A line is *loose* if it may join the next, by ending in a comma, a semicolon, a dash or "see", or
-  may be read as part of the one above, by beginning with a dash or "see". Run in, no cut is proposed
-  under its main heading or the one on either side, since a fold there could change the layout of
-  another. If those entries would be misread together, they all stay indented, and Proof lists them.
+  may be read as part of the one above, by beginning with a dash or "see". Run in, no cut is
+  proposed under its main heading or the one on either side, since a fold there could change the
+  layout of another. If those entries would be misread together, they all stay indented, and Proof
+  lists them.
 - Run in, two folds that would only save a line together aren't proposed if they have different
   parents. In a very large index, the search only checks now and then how a long paragraph is read
   and counted, so it may fold a little more than it has to, or stop short. Its figures are exact.
