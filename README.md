@@ -42,6 +42,22 @@ indented index runs over, Length says how many lines it would take run in, if th
 - Each cut says what it saves alone, which is at least a line. "Fold all of these" says what they
   save together, and a cut is left out if the others save as much without it.
 
+## Main headings with a capital
+
+House style's **Main headings** is As typed or Capitalized. It's saved with the style, and pasting
+never changes it. The capitals show in Proof's lines, the copied text and both downloads. Everything
+else shows names as typed, and the order is the same, so As typed gives back just the text you had.
+
+- A main heading that begins with a small Latin letter, accented or not, gets a capital there.
+  Opening quotation marks, brackets, italics and bold are passed over. Subheadings get none.
+- A name is left as typed if its first word has a capital or a digit, as `eBay` and `p53` do, or if
+  the capital would spell it exactly like another main heading, as with `china` and `China`. Italics
+  are part of the spelling, so `*nature*` gets its capital beside `Nature`.
+- A reference spells its main heading as that heading is printed, even if the subheading after it is
+  missing: `See Fuel: oil`. If the index has no such main heading, the reference keeps its wording.
+- The layout, the line counts and the cuts go by what's printed. So `france` stays indented above
+  `Paris, 4`, since `France: Paris, 4` would be read as one name.
+
 ## The rules, and what's proved
 
 These are proved for any index, for calls that return. The code is in site/src/rules.
@@ -189,6 +205,8 @@ page. That search is only tested.
 - Italics and indents from a word processor are tested on HTML in the style of Word's and Google
   Docs', written by hand, and not with those programs. Bold italics are kept as italics, and
   underlining is lost.
+- Capitalized knows no other names that should stay small, so `de Gaulle` and `t-test` are printed
+  as `De Gaulle` and `T-test`.
 - A line is *loose* if it may join the next, by ending in a comma, a semicolon, a dash or "see", or
   may be read as part of the one above, by beginning with a dash or "see". Run in, no cut is
   proposed under its main heading or the one on either side, since a fold there could change the
