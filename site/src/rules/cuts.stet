@@ -83,22 +83,30 @@ pub fn propose(
 
   if excess <= 0 { return Proposal {} }
   protected = Set.of(index.targets() + spared + possible_targets(index))
+  capitals = arrangement.capitals
 
   // Near a loose line, a fold may change which other headings are run in.
   candidates = items
     .filter(
       item => can_fold(item)
         and not protected.has(item.heading)
-        and not arrangement.tangle.has(item)
+        and not arrangement.tangle.has(capitals.printed(item))
     )
     .sorted_by(weight)
 
   // Without these two steps, the proof takes most of a minute.
   prove every item in candidates { is_plain_subheading(item) }
-  plan = Plan(items, candidates, arrangement, style, excess)
+
+  // The lines are counted as they're printed, but a cut names its entries as they're typed.
+  printed = items.map(item => capitals.printed(item))
+  plan = Plan(printed, candidates.map(item => capitals.printed(item)), arrangement, style, excess)
   cuts = items.filter_map(item => {
-    Choice { parent, folded, saved_alone } = try plan.choice(item.heading)
-    Cut { parent, folded: folded.map(at => candidates[at]), lines_saved: saved_alone }
+    Choice { parent, folded, saved_alone } = try plan.choice(capitals.printed(item).heading)
+    Cut {
+      parent: Item { ..parent, heading: item.heading, targets: item.targets },
+      folded: folded.map(at => candidates[at]),
+      lines_saved: saved_alone,
+    }
   })
 
   prove every cut in cuts {

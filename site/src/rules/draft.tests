@@ -118,6 +118,7 @@ test "a made-up index agrees with the model through edits, cuts and an export" (
     arrange(outline(make_cuts(draft.index, cuts), style), style).paragraphs,
     style.elision,
   )
+  if style.main_headings == :capitalized { model = model.capitalized() }
   expect model.differences(parse_index(exported)) == []
 }
 

@@ -1,4 +1,5 @@
 // Decides which headings have their subheadings run in.
+import ./capitals { Capitals }
 import ./locators { Elision }
 import ./misreading { is_misread, say_the_same }
 import ./ordinary { is_ordinary }
@@ -7,8 +8,10 @@ import ./paragraph { Paragraph, indented }
 import ./reader { is_loose }
 import ./style { Style }
 
-// `misread` has the paragraphs that were left indented, since they wouldn't say the same.
+// `misread` has the paragraphs that were left indented, since they wouldn't say the same. All the
+// names here are spelled as they're printed.
 pub data Arrangement {
+  capitals: Capitals = Capitals([], :as_typed),
   paragraphs: List<Paragraph> = [],
   misread: List<Paragraph> = [],
   tangle: Tangle = Tangle {},
@@ -28,12 +31,18 @@ spec fn is_fit_to_run_in(paragraph: Paragraph, elision: Elision) -> Bool {
 // The items are in the outline's order.
 pub fn arrange(items: [Item], style: Style) -> Arrangement {
   // Whatever the layout, each entry is printed once, and in its place.
-  claim entries_of(result.paragraphs) == items
+  claim entries_of(result.paragraphs) == items.map(item => result.capitals.printed(item))
   claim every paragraph in result.paragraphs {
     paragraph.run_in.is_empty()
       or (style.layout == :run_in and is_fit_to_run_in(paragraph, style.elision))
   }
 
+  // The capitals come first, since "France: Paris" is misread where "france: Paris" isn't.
+  capitals = Capitals(items, style.main_headings)
+  Arrangement { ..lay_out(items.map(item => capitals.printed(item)), style), capitals }
+}
+
+fn lay_out(items: [Item], style: Style) -> Arrangement {
   if style.layout == :indented { return Arrangement { paragraphs: indented(items) } }
 
   // Most paragraphs can be read by themselves. Those near a loose line are also read together, and

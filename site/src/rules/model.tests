@@ -57,6 +57,21 @@ pub fn Model.moved(self, from: Names, to: Names) -> Model {
   next
 }
 
+// The index as Capitalized prints it. The made-up names all begin in ASCII.
+pub fn Model.capitalized(self) -> Model {
+  var next = copy self
+  for names in @headings {
+    [name] = names else continue
+    word = name.cut(' ').0
+    if word.bytes.any(byte => byte is 'A'..='Z' | '0'..='9') { continue }
+    at = word.bytes.skip(0, ascii_set("*\"'(["))
+    printed = name[..at] + name[at..at + 1].upper_ascii() + name[at + 1..]
+    if not @headings.has([printed]) { next = next.moved(names, [printed]) }
+  }
+
+  next
+}
+
 fn Model.facts(self) -> List<Text> {
   @headings.keys().map(names => names.join(" > "))
     + @citations.keys().map(((names, page)) => "{names.join(" > ")} cites {page}")

@@ -91,9 +91,28 @@ test "each cut saves what it says, as do all of them, and none is needless" (
   }
 }
 
+const capitalized = Style { layout: :run_in, main_headings: :capitalized }
+
+test "a cut is counted with the capitals, and names its entries as they're typed" {
+  // As typed, this fold would also let "france: Paris, 4" be run in.
+  index = parse_index(
+    "france. See also wine\n  Paris\n    cafés and bistros of the Left Bank, 4\nwine, 2"
+  )
+  expect proposed(index, capitalized, 9).lines_saved < proposed(index, run_in, 9).lines_saved
+  expect_true_savings(index, capitalized, 9)
+
+  misread = parse_index("france. See also wine\n  Paris, 4\nwine, 2")
+  expect proposed(misread, run_in, 9).cuts == []
+  [cut] = proposed(misread, capitalized, 9).cuts else panic("There's one cut.")
+  expect [cut.parent] == outline(make_cuts(misread, [cut]), capitalized)[..1]
+  expect cut.folded.map(item => item.heading.title()) == ["france: Paris"] and cut.lines_saved == 1
+}
+
 test "no cut is proposed near a line that it could turn into a reference" {
   text = "Paris, 1|  oil, 990, 1002|    gas, 3|  see fog, 3|    guns of the northern lights, 1200|    horns, 12"
   expect planned(text, 9)[0] == "all: 0"
+  small = parse_index(text.replace("Paris", "paris").replace("|", "\n"))
+  expect proposed(small, capitalized, 9).cuts == []
 }
 
 test "the savings are true when a paragraph is too long to be read after each fold" {

@@ -13,12 +13,20 @@ pub table Layout | label: Str {
 
 Layout is Json
 
+pub table Casing | label: Str {
+  as_typed       | "As typed"
+  capitalized    | "Capitalized"
+}
+
+Casing is Json
+
 pub data Style {
   alphabet: Alphabet = :word_by_word,
   elision: Elision = :chicago,
   column_width: ColumnWidth = 40,
   longest_string: StringLength = 6,  // An entry with more page numbers than this is flagged.
   layout: Layout = :indented,
+  main_headings: Casing = :as_typed,
 }
 
 Style is Json

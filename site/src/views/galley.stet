@@ -29,7 +29,7 @@ view Misread() {
     <ul>
       for paragraph in desk.arrangement.misread key paragraph.item.heading row_height 24 {
         <li>
-          <HeadingLink heading={paragraph.item.heading}/>
+          <HeadingLink heading={desk.arrangement.capitals.typed(paragraph.item.heading)}/>
           <span class="muted"><Words text={explain(paragraph, desk.style.elision)}/></span>
         </li>
       }
