@@ -26,9 +26,13 @@ pub fn choose(tab: BrowserTab, title: Str) {
   tab.press_in("Find a heading", "enter")
 }
 
-pub fn set_layout(tab: BrowserTab, label: Str) {
+pub fn set_layout(tab: BrowserTab, label: Str) { set_style(tab, "Layout", label) }
+
+pub fn set_casing(tab: BrowserTab, label: Str) { set_style(tab, "Main headings", label) }
+
+fn set_style(tab: BrowserTab, field: Str, label: Str) {
   tab.click("House style")
-  tab.type("Layout", label)
+  tab.type(field, label)
   tab.press("escape")
 }
 

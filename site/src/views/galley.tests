@@ -1,5 +1,5 @@
 import test_tabs { BrowserTab, css }
-import ../helpers { exported, open_with, pick, set_layout }
+import ../helpers { exported, open_with, pick, set_casing, set_layout }
 
 with test_tabs
 
@@ -40,4 +40,17 @@ test "a heading is run in once its reference can't be taken for a subheading's" 
   tab.click("Save")
   expect exported(tab) == "fuel, 4|lamps, 3; oil, 5. See also fuel"
   expect tab.count(css(".misread")) == 0
+}
+
+test "a heading that its capital would get misread is listed as typed, and leads to its card" {
+  set_time_limit(120s)
+  tab = open_with("france|  Paris, 4")
+  set_layout(tab, "Run in")
+  tab.click("Proof")
+  expect tab.texts(css(".line > span")) == ["france: Paris, 4"] and listed(tab) == []
+  set_casing(tab, "Capitalized")
+  expect tab.texts(css(".line > span")) == ["France", "Paris, 4"]
+  expect listed(tab) == ["france", "“France: Paris” would be read as one name."]
+  tab.click(css(".misread button"))
+  expect tab.texts(css(".index-card h2")) == ["france"]
 }

@@ -2,7 +2,7 @@ import icons { Icon }
 import widgets/menus { Popover }
 import ../desk
 import ../rules/locators { Elision }
-import ../rules/style { Layout, Style }
+import ../rules/style { Casing, Layout, Style }
 
 pub view HouseStyle() {
   <Popover class="ghost" aria-label="House style" popup_label="Style settings">
@@ -17,6 +17,15 @@ pub view HouseStyle() {
           on.change={desk.set_style(Style { ..desk.style, layout: value })}
         >
           for layout in Layout.all { <option value={layout.name}>{layout.label}</option> }
+        </select>
+      </label>
+      <label>
+        "Main headings"
+        <select
+          value={desk.style.main_headings}
+          on.change={desk.set_style(Style { ..desk.style, main_headings: value })}
+        >
+          for casing in Casing.all { <option value={casing.name}>{casing.label}</option> }
         </select>
       </label>
       <label>

@@ -1,5 +1,5 @@
 import test_tabs { css, open_tab, role }
-import ../helpers { exported, open_with, rows, set_layout }
+import ../helpers { exported, open_with, pick, rows, set_casing, set_layout }
 
 with test_tabs
 
@@ -67,4 +67,102 @@ test "a style that was saved with no layout opens as Indented" {
   tab.store(:local, "style", saved)
   tab.reload()
   expect tab.is_visible("74 entries · 74 lines") and rows(tab)[0] == "acetylene, 171–174, 173f"
+}
+
+test "the sample is printed with capitals and shown as typed, until As typed is chosen again" {
+  set_time_limit(240s)
+  tab = open_tab("/")
+  (at_first, queries) = (exported(tab), tab.texts(css(".margin .slip")))
+  set_casing(tab, "Capitalized")
+  text = exported(tab)
+  expect text.starts_with(
+    "Acetylene, 171–74, 173f|Alexandria. See Pharos (Alexandria)|Argand, Aimé, 71–73, *72*|"
+      + "Beacons. See Seamarks|"
+  )
+  expect text.contains("|Foghorns. See fog signal|") and text.contains("|Wages. See Keepers: pay|")
+  expect rows(tab)[0] == "acetylene, 171–74, 173f"
+  expect queries.size == 9 and tab.texts(css(".margin .slip")) == queries
+  tab.click("Proof")
+  expect tab.texts(css(".line > span"))[0] == "Acetylene, 171–74, 173f"
+  tab.click("Changes")
+  expect tab.is_visible("Nothing has been changed yet.")
+
+  tab.reload()
+  expect exported(tab) == text
+  set_casing(tab, "As typed")
+  expect exported(tab) == at_first
+}
+
+test "both downloads have the capitals in either layout, and pasting doesn't change the choice" {
+  set_time_limit(120s)
+  tab = open_tab("/")
+  set_casing(tab, "Capitalized")
+  tab.click(role(:button, "Paste an index"))
+  tab.paste(
+    "Text of the index",
+    "fuel\n  oil, 4\nlamps, 3. See also fuel: oil; specific lamps\n  gas, 6. See also towers\n"
+      + "towers, 2\nwax. See candles",
+  )
+  tab.click(css("dialog .primary"))
+  (layout, text) = each(
+    (
+      "Indented",
+      "Fuel|  oil, 4|Lamps, 3. See also Fuel: oil; specific lamps|  gas, 6. See also Towers|"
+        + "Towers, 2|Wax. See candles",
+    ),
+    (
+      "Run in",
+      "Fuel: oil, 4|Lamps, 3; gas, 6 (see also Towers). See also Fuel: oil; specific lamps|"
+        + "Towers, 2|Wax. See candles",
+    ),
+  )
+  set_layout(tab, layout)
+  expect exported(tab) == text
+  for choice in ["Download as text", "Download with italics (RTF)"] {
+    tab.click("Export")
+    tab.click(choice)
+  }
+
+  files = tab.downloads()
+  expect files[0].text() == tab.copied()
+  paragraphs = files[1].text().lines().filter_map(line => {
+    words = try line.cut_text(`\fi-480 `).1
+    words.replace(`{\i `, "").replace(`}`, "").replace(`\par`, "")
+  })
+
+  expect paragraphs.join("|") == text.replace("  ", "")
+}
+
+test "a name gets its capital once it's no longer spelled like another" {
+  set_time_limit(120s)
+  tab = open_with("China, 9|china, 3|porcelain. See china")
+  set_casing(tab, "Capitalized")
+  expect exported(tab) == "China, 9|china, 3|Porcelain. See china"
+  pick(tab, "china, 3")
+  tab.type("Heading", "china clay")
+  tab.click("Save")
+  expect exported(tab) == "China, 9|China clay, 3|Porcelain. See China clay"
+}
+
+test "a subheading that's promoted gets a capital, but not on its card or in Changes" {
+  set_time_limit(120s)
+  tab = open_with("lamps, 3|  oil, 4|  wicks, 5|light. See lamps: oil")
+  set_casing(tab, "Capitalized")
+  pick(tab, "oil, 4")
+  tab.click("Promote")
+  expect exported(tab) == "Lamps, 3|  wicks, 5|Light. See Oil|Oil, 4"
+  expect tab.value("Heading") == "oil" and tab.texts(css(".index-card h2")) == ["oil"]
+  tab.click("Changes")
+  expect tab.has_text(css(".changes"), "light. See oil")
+}
+
+test "a style that was saved before the capitals opens As typed, and keeps its layout" {
+  tab = open_with("fuel|  oil, 4")
+  saved = `{"alphabet":"word_by_word","elision":"chicago","column_width":40,"longest_string":6,`
+    + `"layout":"run_in"}`
+  tab.store(:local, "style", saved)
+  tab.reload()
+  expect exported(tab) == "fuel: oil, 4"
+  tab.click("House style")
+  expect tab.value("Main headings") == "as_typed"
 }

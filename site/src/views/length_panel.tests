@@ -1,5 +1,5 @@
 import test_tabs { BrowserTab, css, open_tab }
-import ../helpers { exported, open_with, pick, rows, set_layout }
+import ../helpers { exported, open_with, pick, rows, set_casing, set_layout }
 
 with test_tabs
 
@@ -194,4 +194,18 @@ test "only the first cuts are drawn if they fold hundreds of subheadings, but al
     and tab.is_visible("The other 1 are marked in the outline.")
   tab.click("Fold all of these, and save 780 lines")
   expect rows(tab) == ["fog, 5", "haze, 5", "mist, 5"]
+}
+
+test "with capitals, the lines are counted as they're printed, and the names are shown as typed" {
+  set_time_limit(120s)
+  tab = open_with("fog, 1|  bells, 2|france. See also fog|  Paris, 4")
+  allow(tab, "1")
+  expect tab.is_visible("It would take 2 lines run in.")
+  set_casing(tab, "Capitalized")
+  expect tab.is_visible("It would take 3 lines run in.")
+  tab.click("Switch to Run in")
+  expect tab.texts(css(".cut h3, .cut .entry"))
+    == ["Saves 1 line", "france, 4. See also fog", "Paris, 4"]
+  tab.click("Fold into france")
+  expect exported(tab) == "Fog, 1; bells, 2|France, 4. See also Fog"
 }
