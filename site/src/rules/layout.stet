@@ -32,6 +32,8 @@ spec fn is_fit_to_run_in(paragraph: Paragraph, elision: Elision) -> Bool {
 pub fn arrange(items: [Item], style: Style) -> Arrangement {
   // Whatever the layout, each entry is printed once, and in its place.
   claim entries_of(result.paragraphs) == items.map(item => result.capitals.printed(item))
+  claim result.capitals == Capitals(items, style.main_headings)
+  claim if style.main_headings == :as_typed { entries_of(result.paragraphs) == items }
   claim every paragraph in result.paragraphs {
     paragraph.run_in.is_empty()
       or (style.layout == :run_in and is_fit_to_run_in(paragraph, style.elision))
