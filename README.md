@@ -77,6 +77,8 @@ These are proved for any index, for calls that return. The code is in site/src/r
 | A cut removes its subheadings and no others, gives each one's pages to its own parent, and changes no reference. If it's out of date, it passes over a subheading that's now pointed to, or now has subheadings or references. If it isn't, it passes over none. | `make_cuts`, `fresh_cuts_are_all_made` |
 | Each proposed cut says that it saves at least one line. That it does is only tested. | `propose` |
 | In either layout, each entry is set once, in the outline's order. Indented, nothing is run in. Run in, a heading takes all of its subheadings or none, and none if one of them has its own or the paragraph is found to be misread. Finding that, that the others are run in, and their wording are only tested. | `arrange` |
+| As typed, every entry is set just as the outline has it. Capitalized, only main headings are respelled, there and at the start of a reference, and no page or order changes. A name goes without its capital only if another is typed or printed that way. Which names have a capital to get, and what it is, are only tested. | `arrange`, `Capitals.new`, `Capitals.printed` |
+| A reference spells its main heading just as that heading is set, and one whose main heading isn't in the index keeps its wording. No two main headings are given the same spelling. | `capitals_mislead_nobody` |
 | "No longer cited anywhere" has exactly the pages that were read from the pasted text and are now uncited. | `Audit.new` |
 | No two ranges of an entry that have the same mark overlap. | `Pages` |
 | Putting the outline in order adds, drops and rewords no heading, page or reference. | `outline` |
@@ -99,8 +101,8 @@ draws its result.
 - Made-up indexes, with real names and in several publishers' styles, are read and compared with
   what was typed, both as plain text and as a word processor's. Their maker shares no code with the
   reader. They keep clear of the lines that can be read in two ways (see Limits).
-- They're then edited, cut and exported beside a plain model. Two such sessions of edits are played
-  through the page's own buttons.
+- They're then edited, cut and exported beside a plain model, with and without capitals. Two such
+  sessions of edits are played through the page's own buttons.
 - Both layouts of those indexes, and of others with names that are chosen to be misread, are pasted
   back and compared. Their cuts are made, one at a time and together, and the lines counted again.
 - The page reads a paragraph back before it runs it in, unless all its entries are ordinary ones,
@@ -206,7 +208,8 @@ page. That search is only tested.
   Docs', written by hand, and not with those programs. Bold italics are kept as italics, and
   underlining is lost.
 - Capitalized knows no other names that should stay small, so `de Gaulle` and `t-test` are printed
-  as `De Gaulle` and `T-test`.
+  as `De Gaulle` and `T-test`. A reference that leads nowhere has its main heading before its first
+  colon, so `See fuel oil` and `See fuel, oil` get no capital from `fuel`.
 - A line is *loose* if it may join the next, by ending in a comma, a semicolon, a dash or "see", or
   may be read as part of the one above, by beginning with a dash or "see". Run in, no cut is
   proposed under its main heading or the one on either side, since a fold there could change the
