@@ -60,43 +60,53 @@ else shows names as typed, and the order is the same, so As typed gives back jus
 
 ## The rules, and what's proved
 
-These are proved for any index, for calls that return. The code is in site/src/rules.
+These are proved for any index, **as it was read.** Reading pasted text is only tested. So a page
+that was taken for part of a name can be lost with that name. The rules about a reference cover just
+the heading that it was read as naming, and a general one, such as *See under individual
+lighthouses*, keeps nothing from being cut. REVIEWS.md has examples.
+
+A *move* is a rename, nest, promotion, merge or fold. The code is in site/src/rules.
 
 | Rule | Where |
 |-|-|
 | Folding, merging, renaming, nesting, promoting, dividing and cutting leave exactly the same pages cited, each with its mark. | `Draft.refiled`, `Draft.merged`, `divide`, `make_cuts` |
 | After a move, a heading has the pages of the headings that went there, and no others. Subheadings go with their heading, and one that you kept from the cuts stays kept. | `Move.apply`, `Draft.refiled` |
-| A move makes no heading but those that arrive and the ones above them. The old heading is gone, unless another takes its place or you leave a reference there. | `Draft.refiled`, `Draft.merged` |
+| A move invents no heading, apart from any that's needed above the new place. The old heading is gone, unless another takes its place or you leave a reference there. | `Draft.refiled`, `Draft.merged` |
 | A cross-reference follows a renamed or moved heading, unless its two ends have become one entry. If its target existed, it still does. None is invented. | `Draft.refiled`, `Draft.merged` |
-| A fold or a merge is refused just when the heading's name seems to hold pages and you haven't let that query stand. Which names seem to is only tested. | `Draft.merged` |
+| **Fold into parent** and **Merge into…** are refused just when the heading's name seems to hold pages and you haven't let that query stand. Which names seem to is only tested. | `Draft.merged` |
 | Saving an entry's card replaces that entry's pages alone, and a new name is a move as above. | `Draft.revised` |
 | Adding pages, and adding, removing or repointing a reference, change no other page or reference. Deleting takes a heading and those below it, and changes no other entry. | `Draft.with_added`, `Draft.repointed`, `Draft.without` |
 | Dividing hands the chosen pages to the one subheading. It changes no reference, and no other heading or its pages. | `divide` |
 | An Out of order query goes with its entry through a rename, move, merge, fold or cut. Dividing, adding pages and changing a reference leave it alone. Saving a card takes away that entry's own, and only if the pages differ. Raising it when the index is read, and listing it, are only tested. | `Draft.refiled`, `Draft.merged`, `make_cuts`, `Draft.revised`, `divide`, `Draft.with_added`, `Draft.repointed` |
 | No proposed cut takes a heading that an entry points to, that you kept, that has subheadings or references, that has no pages, or whose name has a digit anywhere after a comma. Nor does it take one whose name or last word reads as a page, or whose name seems to hold one, but that reading is only tested. | `propose` |
-| A cut removes its subheadings and no others, gives each one's pages to its own parent, and changes no reference. If it's out of date, it passes over a subheading that's now pointed to, or now has subheadings or references. If it isn't, it passes over none. | `make_cuts`, `fresh_cuts_are_all_made` |
+| A cut removes its subheadings and no others, gives each one's pages to its own parent, and changes no reference. It skips one only if, since it was proposed, that subheading has gone, is now pointed to, or has gained subheadings or references. | `make_cuts`, `fresh_cuts_are_all_made` |
 | Each proposed cut says that it saves at least one line. That it does is only tested. | `propose` |
-| In either layout, each entry is set once, in the outline's order. Indented, nothing is run in. Run in, a heading takes all of its subheadings or none, and none if one of them has its own or the paragraph is found to be misread. Finding that, that the others are run in, and their wording are only tested. | `arrange` |
-| As typed, every entry is set just as the outline has it. Capitalized, only main headings are respelled, there and at the start of a reference, and no page or order changes. A name goes without its capital only if another is typed or printed that way. Which names have a capital to get, and what it is, are only tested. | `arrange`, `Capitals.new`, `Capitals.printed` |
-| A reference spells its main heading just as that heading is set, and one whose main heading isn't in the index keeps its wording. No two main headings are given the same spelling. | `capitals_mislead_nobody` |
+| In either layout, each entry is laid out once, in the outline's order. Indented, nothing is run in. No entry that has subheadings is run into another's paragraph, and no paragraph that's found to be misread is run in. Finding those is only tested. So is the rule that every other heading runs in all of its own subheadings, and no others. | `arrange` |
+| As typed changes no entry. Capitalized changes only the names of main headings, in their own entries and in references, and no page or order. A name that's due a capital gets it, unless another main heading is typed or printed that way. Which names are due one, and which letter it is, are only tested. | `arrange`, `Capitals.new`, `Capitals.printed` |
+| A reference spells its main heading just as that heading's own entry does, and one whose main heading isn't in the index keeps its wording. No two main headings are given the same spelling. | `capitals_mislead_nobody` |
 | "No longer cited anywhere" has exactly the pages that were read from the pasted text and are now uncited. | `Audit.new` |
 | No two ranges of an entry that have the same mark overlap. | `Pages` |
 | Putting the outline in order adds, drops and rewords no heading, page or reference. | `outline` |
 | Putting notes and tables in order loses, repeats and rewords no page, and leaves none after a higher one of its page or chapter. Telling which marks are of one series, and comparing their numbers, is only tested. | `in_printed_order` |
 | Reading a locator, joining pages and running them together never make a range of tables or figures that are numbered by chapter. Telling which are, and printing them as typed, is only tested. | `parse_range`, `Pages.of`, `Pages.add_all`, `Pages.closed_up` |
 
-**The proofs stop** at those functions. They begin with an index that has been read, and end before
-it's printed. The prover can't read the page's state, so site/src/edits.stet has no claims, and
-leaves each change of the index to one of the rules above. The compiler checks that no handler calls
-the index's own editing methods instead (site/src/app.stet). That an entry exists when it's saved,
-divided or repointed is checked at run time.
+**The proofs stop** at those functions, before the index is turned into text, and they don't show
+that a function always finishes. The prover can't read the page's state, so site/src/edits.stet has
+no claims, and leaves each change of the index to one of the rules above. The compiler checks that
+no handler calls the index's own editing methods instead (site/src/app.stet). That an entry exists
+when it's saved, divided or repointed is checked at run time.
 
-**The rest is only tested:** reading pasted text, printing and exporting, the alphabetical order,
-where general references go, finding the queries, that cuts are found at all, are shown under the
-right parent, save the lines that they say, alone and together, are each needed and spare what a
-broken reference may mean, that both layouts say the same, the small helpers that say which heading
-is above which, Undo and saving, and that each button gives the right headings to the right rule and
-draws its result.
+**The rest is only tested:**
+
+- reading pasted text, printing and exporting, and that both layouts say the same;
+- the alphabetical order, where general references go, and which heading is above which;
+- finding the queries;
+- that cuts are found at all, are shown under the right parent, are each needed, save the lines that
+  they say, and spare what a broken reference may mean;
+- Undo and saving, and that each button gives the right headings to the right rule and draws its
+  result.
+
+These are the main tests:
 
 - Made-up indexes, with real names and in several publishers' styles, are read and compared with
   what was typed, both as plain text and as a word processor's. Their maker shares no code with the
@@ -116,7 +126,7 @@ for numbers, without the reader, and lists those that are only in one of them. S
 that was dropped or made up in reading, and one that was taken for part of a name, once that name is
 gone. It lists a year from a name too, and any number that you added. It ignores marks and entries,
 so it misses a number that's still somewhere else in the index, and one that was wrongly taken for a
-page. That search is only tested.
+page. It doesn't see roman numerals in capitals, such as `XII`. That search is only tested.
 
 ## What the brief left open
 
