@@ -1,5 +1,5 @@
 import test_tabs { css, open_tab }
-import ../helpers { choose, open_with, pick, rows }
+import ../helpers { choose, exported, open_with, pick, rows }
 
 with test_tabs
 
@@ -136,4 +136,34 @@ test "a new name alone leaves the pages and their query, even if they'd now be r
   expect tab.texts(css(".slip .locators")) == ["13, 12nn3"]
   tab.click("Changes")
   expect tab.texts(css(".audit")) == ["Every page that was read is still cited, with its mark."]
+}
+
+test "in a long book, a name with high pages is queried, and isn't folded until it's mended" {
+  set_time_limit(120s)
+  text = "fog, 990, 1005|  bells, 1200, 1300, *45*|haze, 1112, 1114, 116, 1118"
+  tab = open_with(text)
+  expect tab.texts(css(".slip :is(h3, .heading)"))
+    == ["Odd pages", "fog: bells, 1200, 1300", "Odd pages", "haze, 1112, 1114"]
+  pick(tab, "bells, 1200, 1300, 45")
+  tab.click("Fold into parent")
+  expect tab.has_text(css("body"), "Mend the name, or let its Odd pages query stand.")
+  expect exported(tab) == text
+  tab.type("Heading", "bells")
+  tab.type("Pages", "1200, 1300, *45*")
+  tab.click("Save")
+  tab.click("Fold into parent")
+  expect exported(tab) == "fog, *45*, 990, 1005, 1200, 1300|haze, 1112, 1114, 116, 1118"
+  expect tab.texts(css(".slip .heading")) == ["haze, 1112, 1114"]
+}
+
+test "a year in a name is queried only while the index cites a page from 1000 up" {
+  set_time_limit(120s)
+  tab = open_with("fog, 3|Great Storm, 1703, 45")
+  expect tab.is_visible("No queries are left.")
+  pick(tab, "fog, 3")
+  tab.type("Pages", "3, 1005")
+  tab.click("Save")
+  expect tab.texts(css(".slip :is(h3, .heading)")) == ["Odd pages", "Great Storm, 1703"]
+  tab.click("Undo")
+  expect tab.is_visible("No queries are left.")
 }
