@@ -244,3 +244,57 @@ test "a merge is refused just when a query about the name is listed and doesn't 
     expect (merged is none) == (queries.has(query) and not draft.standing.has(query))
   }
 }
+
+fn is_name_queried(draft: Draft, heading: Heading) -> Bool {
+  find_queries(Survey(draft.index), outline(draft.index, Style {}), Style {})
+    .has(:pages_in_name(heading))
+}
+
+test "in a long book, a fold or a merge keeps each page that was typed, or waits on a query" (
+  seed: u64,
+) {
+  var rng = random.new(seed)
+  pages = List.filled_by(1 + rng.below(5), _ => {
+    number = pick(edit rng, [1, 997, 1500, 2098, 3000]) + rng.below(5)
+    pick(edit rng, ["#", "#", "*#*", "**#**", "#f", "#n3"]).replace("#", "{number}")
+  })
+
+  draft = Draft("fog, 990, 1005\n  bells, {pages.join(", ")}\nhaze, 3")
+  heading = draft.index.subheadings()[Heading.main("fog")][0]
+  into = Heading.main(each("fog", "haze"))
+  merged = draft.merged(heading, into, each(false, true)) catch _ {
+    expect is_name_queried(draft, heading)
+    return
+  }
+
+  cited = merged.index.entries[into].pages.ranges.flat_map(spell_out)
+  expect pages.filter(page => not cited.has(page)) == []
+}
+
+test "a high number after a comma is queried just when it could be a page of this book" {
+  (pages, is_long) = each(
+    ("999", false),
+    ("plate 1200", false),
+    ("1000", true),
+    ("998–1001", true),
+    ("*1005*", true),
+    ("2500n3", true),
+  )
+  (name, is_due) = each(
+    ("storm, 999", true),
+    ("storm, 1000", is_long),
+    ("storm,2100", is_long),
+    ("storm, 1703–4, effects of", is_long),
+    ("storm, 2101", false),
+    ("storm, 1850s", false),
+    ("storm of 1703", false),
+    ("1703", false),
+  )
+  heading = Heading.main("fog").child(name)
+  draft = Draft("fog, 3")
+    .with_added(heading, Entry { pages: parse_pages("45") })
+    .with_added(Heading.main("haze").child("dust"), Entry { pages: parse_pages(pages) })
+  expect is_name_queried(draft, heading) == is_due
+  expect ((some(draft.merged(heading, Heading.main("fog"), false)) catch _ { none }) is none)
+    == is_due
+}
