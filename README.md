@@ -167,6 +167,9 @@ page. It doesn't see roman numerals in capitals, such as `XII`. That search is o
   lower than the one before it. Only plain pages and notes in digits count. The query shows all the
   entry's pages in their pasted order, and stays until you save different pages on that card, delete
   the entry or let it stand. If two such entries are merged, both queries stay.
+- A name gets an Odd pages query if a comma in it is followed by something like a page below 1000.
+  While the index cites any page from 1000 up, that goes for numbers up to 2100, which the reader
+  may have taken for years. A range that reaches 1000 counts as such a page, and a plate doesn't.
 - A heading can't be folded or merged while the Odd pages query about its name is open. Mend the
   name, or let the query stand. Saving a new name is never refused for this, nor is nesting or
   promoting, which keep the name.
@@ -200,9 +203,11 @@ page. It doesn't see roman numerals in capitals, such as `XII`. That search is o
   follow a word and a space, with no comma between, and be followed by a space, a comma or the end
   of the name. Italics make no difference. So `Naipaul, V. S.`, `chest X-ray` and `vitamin C` are
   filed by their letters, but `Malcolm X` is filed as a ten, and `The X Files` among the numbers.
-- What can't be read as pages stays in the heading's name, and is flagged if a comma there is
-  followed by something like a page below 1000. If you let that stand and then fold or merge the
-  entry, those pages go with the name.
+- What can't be read as pages stays in the heading's name. If you let its query stand and then fold
+  or merge the entry, those pages go with the name. Even in a long book, a number from 1000 to 2100
+  stays there if a lower page follows, as in `bells, 1200, 1300, *45*`, so `Great Storm, 1703, 45`
+  is queried too. If no entry cites a page from 1000 up, neither is queried, and folding by hand
+  loses the numbers. Nor is there a query for a subheading that's just `1200`, with no comma.
 - With no comma, `bells 12, 14` is like `Apollo 11, 14`. So a subheading is never proposed as a cut
   if its name ends in a page or a range, in digits and starting below 1000, with or without a mark.
   It gets no query, and folding it by hand loses the 12. `bells xii` and `bells 1200` may be cut.

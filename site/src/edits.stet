@@ -54,7 +54,7 @@ pub fn merge(heading: Heading, into: Heading, leaves_reference: Bool = false) {
   }
 
   verb = if heading.parent() == into { "Folded" } else { "Merged" }
-  warning = if has_pages_in_name(heading) {
+  warning = if has_pages_in_name(heading, desk.index.is_long_book()) {
     " Any pages in its name weren't carried over."
   } else {
     ""

@@ -32,12 +32,12 @@ spec fn reads_as_page(text: Str) -> Bool {
 
 // This states the rules about a whole name and its last word again, so that a slip in the code that
 // applies them can't hide itself.
-spec fn has_no_page_in_name(heading: Heading) -> Bool {
+spec fn has_no_page_in_name(heading: Heading, is_long_book: Bool) -> Bool {
   opaque
 
   not reads_as_page(heading.name())
     and not (heading.name().cut_last(' ').1 is some(last_word) and reads_as_page(last_word))
-    and not has_pages_in_name(heading)
+    and not has_pages_in_name(heading, is_long_book)
 }
 
 // This owes nothing to the reader, since it's what the reader can't read that stays in a name.
@@ -70,7 +70,7 @@ pub fn propose(
 
   // A cut takes the subheading's name away, and any page in the name would go with it.
   claim every cut in result.cuts {
-    every item in cut.folded { has_no_page_in_name(item.heading) }
+    every item in cut.folded { has_no_page_in_name(item.heading, index.is_long_book()) }
   }
 
   claim every cut in result.cuts {
@@ -84,11 +84,12 @@ pub fn propose(
   if excess <= 0 { return Proposal {} }
   protected = Set.of(index.targets() + spared + possible_targets(index))
   capitals = arrangement.capitals
+  is_long_book = index.is_long_book()
 
   // Near a loose line, a fold may change which other headings are run in.
   candidates = items
     .filter(
-      item => can_fold(item)
+      item => can_fold(item, is_long_book)
         and not protected.has(item.heading)
         and not arrangement.tangle.has(capitals.printed(item))
     )
@@ -118,9 +119,9 @@ pub fn propose(
 
 // A subheading's own reference would mislead under the broader heading, and any page numbers that
 // are stuck in its name would be lost.
-fn can_fold(item: Item) -> Bool {
+fn can_fold(item: Item, is_long_book: Bool) -> Bool {
   claim if result {
-    is_plain_subheading(item) and has_no_page_in_name(item.heading)
+    is_plain_subheading(item) and has_no_page_in_name(item.heading, is_long_book)
   }
 
   claim if result {
@@ -131,7 +132,7 @@ fn can_fold(item: Item) -> Bool {
     and item.subheading_count == 0
     and item.targets.is_empty()
     and not item.pages.is_empty()
-    and not has_pages_in_name(item.heading)
+    and not has_pages_in_name(item.heading, is_long_book)
     and not has_number_after_comma(item.heading.name())
     and not ends_in_page(item.heading.name())
 }
@@ -159,7 +160,7 @@ fn has_number_after_comma(name: Str) -> Bool {
 
   comma = name.bytes.find(',') else return false
   name.bytes[comma..].any(byte => byte.is_digit())
-    or name[comma..].lower_ascii().split(',').any(piece => begins_like_page(piece))
+    or name[comma..].lower_ascii().split(',').any(piece => begins_like_page(piece, true))
 }
 
 // A subheading that covers fewer pages will be missed less.

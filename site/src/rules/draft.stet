@@ -145,7 +145,9 @@ pub data NameIsQueried {}
 
 pub fn Draft.merged(self, heading: Heading, into: Heading, leaves_reference: Bool) -> Draft {
   // The heading's name goes, and any page in it would go too.
-  claim fails == (has_pages_in_name(heading) and not @standing.has(:pages_in_name(heading)))
+  claim fails
+    == (has_pages_in_name(heading, @index.is_long_book())
+      and not @standing.has(:pages_in_name(heading)))
 
   spec moved = @refiled(heading, into)
   claim fails or every page: Page { result.index.cites(page) == @index.cites(page) }
@@ -169,7 +171,8 @@ pub fn Draft.merged(self, heading: Heading, into: Heading, leaves_reference: Boo
     has_every_target(result.index)
   }
 
-  if has_pages_in_name(heading) and not @standing.has(:pages_in_name(heading)) {
+  if has_pages_in_name(heading, @index.is_long_book())
+      and not @standing.has(:pages_in_name(heading)) {
     fail NameIsQueried {}
   }
 

@@ -96,6 +96,24 @@ pub fn Index.all_pages(self) -> Pages {
   pages
 }
 
+// Whether it cites a page from 1000 up. A plate's number says nothing of the book's length.
+pub fn Index.is_long_book(self) -> Bool {
+  claim result == any page: Page {
+    @cites(page) and page.number >= 1000 and not page.marking.is_insert()
+  }
+
+  for heading, entry in @entries {
+    for range in entry.pages.ranges {
+      if range.last >= 1000 and not range.marking.is_insert() {
+        prove @cites_at(heading, Page { number: range.last, marking: range.marking })
+        return true
+      }
+    }
+  }
+
+  false
+}
+
 // Every heading that a cross-reference points to.
 pub fn Index.targets(self) -> List<Heading> {
   claim every _, entry in @entries {

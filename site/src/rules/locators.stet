@@ -38,6 +38,9 @@ const decoration = ascii_set("*_[]() .")
 // With more than this, "212nn3, 215" is taken to have a slip for "n", and then a page.
 const most_notes_skipped = 10
 
+// A number from 1000 up to this may be a year, and so stay in a name.
+pub const last_year = 2100
+
 pub data NotAPage { text: Text }
 
 // Reads a list such as "12, 14–16, 20f", or fails with the first piece that isn't a locator.
@@ -211,7 +214,7 @@ fn could_be_mark(marking: Marking) -> Bool {
 }
 
 // This is looser than `parse_range`, since it's for text which that couldn't read.
-pub fn begins_like_page(text: Str) -> Bool {
+pub fn begins_like_page(text: Str, is_long_book: Bool) -> Bool {
   words = unicode.split_where(text, c => not (c.is_digit() or unicode.is_letter(c) or c == '-'))
   word = words.first_where(it => {
     not it.is_empty() and not page_words.has(it.lower_ascii().trim_suffix("s"))
@@ -223,7 +226,8 @@ pub fn begins_like_page(text: Str) -> Bool {
       or (start.number > 1 and start.rest.starts_with("f") and usual_marks.has(start.rest))
   }
 
-  start.number < 1000 and not word_endings.has(start.rest.cut('-').0.lower_ascii())
+  highest = if is_long_book { last_year } else { 999 }
+  start.number <= highest and not word_endings.has(start.rest.cut('-').0.lower_ascii())
 }
 
 // Whether this is a mark that indexes use, with any number of its own, as in "n3" or " (fig. 2.1)".

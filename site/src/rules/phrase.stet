@@ -2,7 +2,7 @@
 import ./emphasis { mask_italics, spans }
 import ./heading { Heading }
 import ./locators {
-  begins_like_page, is_usual, parse_range, share_marks, split_pages, spread_emphasis,
+  begins_like_page, is_usual, last_year, parse_range, share_marks, split_pages, spread_emphasis,
 }
 import ./pages { Range }
 
@@ -207,7 +207,7 @@ fn parse_locator(piece: Str) -> Range? {
 // In "Great Storm, 1703, 45", the first number is out of order for a page. A plate's number says
 // nothing about the order.
 fn is_year(range: Range, following: [Range], habits: Habits) -> Bool {
-  if not 1000 <= range.first <= 2100 { return false }
+  if not 1000 <= range.first <= last_year { return false }
   if following.first_where(it => not it.marking.is_insert()) is some(next) {
     next.first < range.first
   } else {
@@ -232,8 +232,8 @@ fn is_amount(before: Str, after: Str, habits: Habits) -> Bool {
 pub fn tidy_name(name: Str) -> Text { name.words().list().map(word => Text(word)).join(" ") }
 
 // Whether pages might be lost along with this heading's name.
-pub fn has_pages_in_name(heading: Heading) -> Bool {
-  may_be_a_page(heading) or hides_pages(heading.name())
+pub fn has_pages_in_name(heading: Heading, is_long_book: Bool) -> Bool {
+  may_be_a_page(heading) or hides_pages(heading.name(), is_long_book)
 }
 
 // A line of pages that ran over, such as "30, 41", can't be told from "707, 45" under "Boeing".
@@ -247,13 +247,14 @@ pub fn low_page(text: Str) -> Range? {
   if not range.marking.is_roman and range.first < 1000 { range } else { none }
 }
 
-// Whether a name has page numbers in it, as it will if something after them couldn't be read.
-fn hides_pages(name: Str) -> Bool {
+// Whether a name has page numbers in it, as it will if something after them couldn't be read, or
+// if they were taken for years.
+fn hides_pages(name: Str, is_long_book: Bool) -> Bool {
   var rest = name
   while rest.cut_last(',') is (before, some(piece)) {
     is_thousands =
       before.bytes.last() is some('0'..='9') and piece.bytes.skip(0, amount_characters) == 3
-    if begins_like_page(piece) and not is_thousands { return true }
+    if begins_like_page(piece, is_long_book) and not is_thousands { return true }
     rest = before
   }
 

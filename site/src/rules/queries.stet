@@ -73,8 +73,9 @@ pub fn find_queries(
 ) -> List<Query> {
   mismatches = find_mismatches(survey, items.map(item => item.heading))
   var queries = Set.of(mismatches.map(((first, second)) => Query.filed_twice(first, second)))
+  is_long_book = survey.index.is_long_book()
   for item in items {
-    queries.extend(check_pages(item, style))
+    queries.extend(check_pages(item, style, is_long_book))
     disorders = survey.index.entries[item.heading].disorders
     queries.extend(disorders.map(disorder => Query.out_of_order(item.heading, disorder)))
     queries.extend(
@@ -85,7 +86,7 @@ pub fn find_queries(
   queries.into_list().sorted_by(query => Int(query.kind()))
 }
 
-fn check_pages(item: Item, style: Style) -> List<Query> {
+fn check_pages(item: Item, style: Style, is_long_book: Bool) -> List<Query> {
   var queries = List<Query>()
   count = item.pages.count()
   if count > style.longest_string { queries.push(:long_string(item.heading, count)) }
@@ -93,7 +94,7 @@ fn check_pages(item: Item, style: Style) -> List<Query> {
   odd = item.pages.ranges.filter(range => not is_usual(range.marking))
   if not odd.is_empty() { queries.push(:odd_pages(item.heading, Pages.of(odd))) }
 
-  if has_pages_in_name(item.heading) {
+  if has_pages_in_name(item.heading, is_long_book) {
     queries.push(:pages_in_name(item.heading))
   } else if count == 0 and item.targets.is_empty() and item.subheading_count == 0 {
     queries.push(:empty(item.heading))
