@@ -134,3 +134,16 @@ test "a draft that was saved with no choice of separator is still compared by th
   tab.click("Changes")
   expect tab.is_visible("Nothing has been changed yet.") and tab.count(css(".audit")) == 0
 }
+
+test "a draft that was saved when a general reference lost its under still has no query" {
+  saved = [
+    `{"index":{"entries":[[{"names":["dogs"]},{"pages":{"ranges":[{"first":4,"last":4}]},`,
+    `"targets":[{"names":["individual breeds"]}]}]]},`,
+    `"pasted":"dogs, 4. See also under individual breeds","standing":[],"spared":[]}`,
+  ]
+  tab = open_tab("/")
+  tab.store(:local, "draft", saved.join(""))
+  tab.reload()
+  expect rows(tab) == ["dogs, 4. See also individual breeds"]
+  expect tab.is_visible("No queries are left.")
+}

@@ -209,3 +209,24 @@ test "with capitals, the lines are counted as they're printed, and the names are
   tab.click("Fold into france")
   expect exported(tab) == "Fog, 1; bells, 2|France, 4. See also Fog"
 }
+
+test "a general See under keeps its words, and keeps what it points to from being cut" {
+  set_time_limit(120s)
+  text = "Bell Rock, 3|  cost, 4|  keepers, 5|cost. See under individual lighthouses|"
+    + "Eddystone, 8|  cost of, 9"
+  tab = open_with(text)
+  expect exported(tab) == text and tab.is_visible("No queries are left.")
+  allow(tab, "3")
+  expect tab.texts(css(".cut h3, del")) == ["Saves 1 line", "keepers, 5"]
+  expect tab.texts(css(".protected p")) == ["Bell Rock: cost", "Eddystone: cost of"]
+
+  pick(tab, "cost, 4")
+  tab.click("Fold into parent")
+  expect rows(tab)[0] == "Bell Rock, 3, 4"
+  tab.click("Undo")
+
+  pick(tab, "cost. See under individual lighthouses")
+  tab.click("Delete")
+  allow(tab, "2")
+  expect tab.texts(css("del")) == ["cost, 4", "keepers, 5", "cost of, 9"]
+}

@@ -167,3 +167,10 @@ test "a year in a name is queried only while the index cites a page from 1000 up
   tab.click("Undo")
   expect tab.is_visible("No queries are left.")
 }
+
+test "a general reference may begin with under, or with and under" {
+  text = "dogs, 4. See also under individual breeds|"
+    + "lamps, 3. See also towers; *and under specific fuels*|towers, 4"
+  tab = open_with(text)
+  expect exported(tab) == text and tab.is_visible("No queries are left.")
+}
