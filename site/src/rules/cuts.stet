@@ -3,6 +3,7 @@ import ./guesses { possible_targets }
 import ./heading { Heading }
 import ./index { Disorder, Index, has_all_above }
 import ./layout { Arrangement, arrange }
+import ./links { is_general_under, word_key }
 import ./moves { Move }
 import ./locators { begins_like_page, is_usual, parse_range }
 import ./outline { Item, outline }
@@ -20,6 +21,16 @@ pub data Proposal { cuts: List<Cut> = [], lines_saved: Int = 0 }
 
 pub spec fn is_pointed_to(index: Index, heading: Heading) -> Bool {
   any _, entry in index.entries { entry.targets.has(heading) }
+}
+
+// "cost. See under individual lighthouses" points to each subheading that has "cost" in its name.
+spec fn is_looked_under(index: Index, heading: Heading) -> Bool {
+  opaque
+
+  heading.depth() > 0 and index.has(heading) and any source, entry in index.entries {
+    word_key(heading.name()).contains(word_key(source.name()))
+      and any target in entry.targets { is_general_under(target.title()) and not index.has(target) }
+  }
 }
 
 spec fn is_plain_subheading(item: Item) -> Bool {
@@ -62,6 +73,10 @@ pub fn propose(
     every item in cut.folded {
       not is_pointed_to(index, item.heading) and not spared.has(item.heading)
     }
+  }
+
+  claim every cut in result.cuts {
+    every item in cut.folded { not is_looked_under(index, item.heading) }
   }
 
   claim every cut in result.cuts {
@@ -191,7 +206,7 @@ spec fn is_folded(index: Index, cuts: [Cut], heading: Heading) -> Bool {
 pub fn make_cuts(index: Index, cuts: [Cut]) -> Index {
   claim every page: Page { result.cites(page) == index.cites(page) }
   claim every heading, _ in index.entries {
-    if is_pointed_to(index, heading) { result.has(heading) }
+    if is_pointed_to(index, heading) or is_looked_under(index, heading) { result.has(heading) }
   }
 
   // The folded subheadings go, and no other heading comes or goes.

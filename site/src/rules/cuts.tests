@@ -180,3 +180,36 @@ test "however a reference is misworded, its subheading stays, and an unlike one 
   expect shortened("keepers (men)|  diet, 2|  pay of, 3|wages. See {typed}", 9)
     .starts_with("keepers (men), 2|  pay of, 3|")
 }
+
+test "however a general See under is typed, just the subheadings that it means outlast the cuts" {
+  reference = each(
+    ". See under individual towers",
+    ", 9. *See also under* specific towers",
+    ". *See under names of towers*",
+    " (see under Individual towers)",
+    ". See Eddystone; and under specific towers",
+    ". See Eddystone; *and under specific towers*",
+    ". See Eddystone; see also under specific towers",
+    ". See under Eddystone; and specific towers",
+    "\n  See also under individual towers",
+  )
+  (entry, meant, others) = each(
+    ("cost", "cost|Cost of|at *COST*|low-cost oil|oil (cost)", "costs|accost"),
+    ("*Oil Lamps*", "oil lamps|“oil lamps” in", "oil|lamps, oil|oil and lamps"),
+    ("éclairage", "Éclairage|l’éclairage", "éclair|rééclairage"),
+    ("C++", "in c++", "in C"),
+  )
+  subheadings = "|{meant}|{others}".replace("|", ", 4\n  ")
+  index = parse_index("Eddystone, 1\nBell Rock{subheadings}, 4\n{entry}{reference}")
+  left = make_cuts(index, proposals(index, 99)).subheadings()[Heading.main("Bell Rock")]
+  expect left.map(heading => Text(heading.name())).join("|") == meant
+}
+
+test "a general reference with no under keeps nothing, and one that's added stops an old cut" {
+  plain = "a, 1|  cost, 2|cost. See individual towers"
+  expect shortened(plain, 9) == "a, 1, 2|cost. See individual towers"
+
+  cuts = proposals(parse_index(plain.replace("|", "\n")), 9)
+  under = plain.replace("See", "See under")
+  expect printed(make_cuts(parse_index(under.replace("|", "\n")), cuts)) == under
+}

@@ -22,6 +22,13 @@ pub fn scope_of(title: Str) -> Scope {
   if words.starts_with("and ") { :general_after_and } else { :general }
 }
 
+// Whether this is worded like "under individual lighthouses" or "and under specific fuels".
+pub fn is_general_under(title: Str) -> Bool {
+  words = title.replace("*", "").lower_ascii()
+  words.trim_prefix("and ").trim_start().strip_prefix("under ") is some(kind)
+    and scope_of(kind) == :general
+}
+
 // This takes the index as it was pasted, since a heading that's deleted later was a real target.
 pub fn general_targets(as_pasted: Index) -> Set<Heading> {
   Set.of(as_pasted.targets().filter(target => {
@@ -72,6 +79,9 @@ fn Directory.find(self, typed: Str) -> Heading? {
 
 // Case and punctuation are left out, so that "Lamps, oil" finds "lamps: oil".
 fn bare_words(title: Str) -> Text { unicode.lower(words_of(title).join(" ")) }
+
+// One name has another in it, as whole words and whatever their case, if its key has the other's.
+pub fn word_key(name: Str) -> Text { " {unicode.fold_full(words_of(name).join(" "))} " }
 
 // Punctuation and italics are left out, but not the sign of "C++" or "B♭".
 pub fn words_of(title: Str) -> List<Text> {

@@ -1,7 +1,9 @@
 import random
 import ./helpers { printed }
+import ./layout { arrange }
 import ./links { general_targets }
 import ./outline { outline }
+import ./paragraph { write_index }
 import ./reader { parse_index }
 
 fn queries(text: Str) -> List<Text> {
@@ -65,6 +67,35 @@ test "any sound references come back unflagged, as they were worded, with the ge
     == "zinc, 2. See also {ordered.join("; ")}"
   expect queries(text).is_empty()
 }
+
+test "a general reference keeps its under, isn't flagged, and reads back in either layout" {
+  first = each("", "towers; ", "towers; individual fuels; ")
+  general =
+    each("", "under specific lamps; ", "under *names of ships*; ", "*under specific oils*; ")
+  last = each("", "and #", "and under #", "*and under #*", "*and* under #", "And under *#*")
+  targets = "{first}{general}{last.replace("#", "individual wicks")}".trim_suffix("; ")
+  if targets.is_empty() { return }
+
+  text = "cost, 2. See also {targets}|  oil. See {targets}|towers, 4"
+  index = parse_index(text.replace("|", "\n"))
+  expect printed(index) == text and queries(text).is_empty()
+
+  style = Style { layout: :run_in }
+  paragraphs = arrange(outline(index, style), style).paragraphs
+  expect paragraphs.size == 2
+  expect printed(parse_index(write_index(paragraphs, style.elision))) == text
+}
+
+test "a general reference with under is printed after the others, and one with and comes last" {
+  text = "a. See and under specific fuels; towers; see under individual ships|towers, 4"
+  expect printed(parse_index(text.replace("|", "\n")))
+    == "a. See towers; under individual ships; and under specific fuels|towers, 4"
+}
+
+expect queries("a. See under individual rights: speech|individual rights, 4")
+  == ["Leads nowhere: a"]
+
+expect queries("a. See b; and under c|b, 2") == ["Leads nowhere: a"]
 
 test "See under adds nothing to a general reference" {
   index = parse_index("oil. See under specific gravity; and specific fuels\nspecific gravity, 1")
