@@ -62,8 +62,8 @@ else shows names as typed, and the order is the same, so As typed gives back jus
 
 These are proved for any index, **as it was read.** Reading pasted text is only tested. So a page
 that was taken for part of a name can be lost with that name. The rules about a reference cover just
-the heading that it was read as naming, and a general one, such as *See under individual
-lighthouses*, keeps nothing from being cut. REVIEWS.md has examples.
+the heading that it was read as naming, and a general one keeps nothing from being cut unless it
+says "under". REVIEWS.md has examples.
 
 A *move* is a rename, nest, promotion, merge or fold. The code is in site/src/rules.
 
@@ -79,6 +79,7 @@ A *move* is a rename, nest, promotion, merge or fold. The code is in site/src/ru
 | Dividing hands the chosen pages to the one subheading. It changes no reference, and no other heading or its pages. | `divide` |
 | An Out of order query goes with its entry through a rename, move, merge, fold or cut. Dividing, adding pages and changing a reference leave it alone. Saving a card takes away that entry's own, and only if the pages differ. Raising it when the index is read, and listing it, are only tested. | `Draft.refiled`, `Draft.merged`, `make_cuts`, `Draft.revised`, `divide`, `Draft.with_added`, `Draft.repointed` |
 | No proposed cut takes a heading that an entry points to, that you kept, that has subheadings or references, that has no pages, or whose name has a digit anywhere after a comma. Nor does it take one whose name or last word reads as a page, or whose name seems to hold one, but that reading is only tested. | `propose` |
+| No cut, proposed or made, takes a subheading that a general *See under* points to. Telling which references are of that kind, and splitting a name into words, are only tested. | `propose`, `make_cuts` |
 | A cut removes its subheadings and no others, gives each one's pages to its own parent, and changes no reference. It skips one only if, since it was proposed, that subheading has gone, is now pointed to, or has gained subheadings or references. | `make_cuts`, `fresh_cuts_are_all_made` |
 | Each proposed cut says that it saves at least one line. That it does is only tested. | `propose` |
 | In either layout, each entry is laid out once, in the outline's order. Indented, nothing is run in. No entry that has subheadings is run into another's paragraph, and no paragraph that's found to be misread is run in. Finding those is only tested. So is the rule that every other heading runs in all of its own subheadings, and no others. | `arrange` |
@@ -148,11 +149,15 @@ page. It doesn't see roman numerals in capitals, such as `XII`. That search is o
   whatever follows that page. So breaking an entry there doesn't change how it's read.
 - A reference in brackets may come before the pages, as in `oil (see also fuel), 3`.
 - A reference reads *See* if its entry has no pages or subheadings, and otherwise *See also*,
-  however it was typed. *See under* becomes a reference to the subheading.
-- A reference that begins "specific", "individual" or "names of", perhaps after "and", is general,
-  unless the index has that heading, or had its main heading when it was pasted. It isn't flagged,
-  and keeps its wording, even after *See under*. General references are printed after the others,
-  and one with "and" comes last.
+  however it was typed. *See under* becomes a reference to the subheading, unless it's general.
+- A reference that begins "specific", "individual" or "names of", perhaps after "and", "under" or
+  "and under", is general, unless the index has that heading, or had its main heading when it was
+  pasted. It isn't flagged, and keeps its wording. General references are printed after the others,
+  and one with "and" comes last. *See under* covers its whole list, so `cost. See under towers; and
+  specific fuels` is printed as `cost. See towers: cost; and under specific fuels`.
+- While an entry has a general reference with "under", no cut takes a subheading whose name has that
+  entry's own name in it as whole words, whatever their case, italics or punctuation. Length lists
+  those subheadings, and you can still fold one by hand.
 - Two entries that both have pages may refer to each other. That isn't a circle.
 - A topic is filed twice if two entries have the same words, apart from order, small words and
   the usual English plurals, or if a subheading is also a main heading. Synonyms aren't found, nor
@@ -213,6 +218,9 @@ page. It doesn't see roman numerals in capitals, such as `XII`. That search is o
   It gets no query, and folding it by hand loses the 12. `bells xii` and `bells 1200` may be cut.
 - `See Paris, Texas` is read as two references, with no query, if there's no such heading but there
   are `Paris` and `Texas`.
+- A general *See under* for `cost` keeps `cost of` under any heading, since the page can't tell
+  which are lighthouses. It doesn't keep `costs` or `price`, and folding the last `cost` by hand
+  raises no query. A draft that was saved without the "under" keeps nothing until it's pasted again.
 - What's typed on a card but not saved goes when the entry moves or another is picked. Text in the
   paste dialog goes with Cancel or Use the sample. A browser that's killed may lose its last minute
   of saves.

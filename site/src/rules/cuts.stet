@@ -33,6 +33,21 @@ spec fn is_looked_under(index: Index, heading: Heading) -> Bool {
   }
 }
 
+pub fn looked_under(index: Index) -> List<Heading> {
+  claim every heading: Heading { result.has(heading) == is_looked_under(index, heading) }
+
+  sources = index.entries.keys().filter(source => {
+    index.entries[source].targets.any(it => is_general_under(it.title()) and not index.has(it))
+  })
+
+  if sources.is_empty() { return [] }
+  topics = sources.map(source => word_key(source.name()))
+  index.entries.keys().filter(heading => {
+    words = word_key(heading.name())
+    heading.depth() > 0 and topics.any(topic => words.contains(topic))
+  })
+}
+
 spec fn is_plain_subheading(item: Item) -> Bool {
   item.heading.depth() > 0 and item.subheading_count == 0 and item.targets.is_empty()
 }
@@ -97,7 +112,7 @@ pub fn propose(
   claim every cut in result.cuts { cut.lines_saved >= 1 }
 
   if excess <= 0 { return Proposal {} }
-  protected = Set.of(index.targets() + spared + possible_targets(index))
+  protected = Set.of(index.targets() + looked_under(index) + spared + possible_targets(index))
   capitals = arrangement.capitals
   is_long_book = index.is_long_book()
 
@@ -192,6 +207,7 @@ pub spec fn is_dispensable(index: Index, heading: Heading) -> Bool {
     and entry.targets.is_empty()
     and not index.has_subheadings(heading)
     and not is_pointed_to(index, heading)
+    and not is_looked_under(index, heading)
 }
 
 spec fn is_folded(index: Index, cuts: [Cut], heading: Heading) -> Bool {
@@ -278,7 +294,7 @@ pub proof fn fresh_cuts_are_all_made(index: Index, style: Style, excess: Int, sp
 fn still_to_fold(index: Index, cuts: [Cut]) -> List<Heading> {
   claim every heading: Heading { result.has(heading) == is_folded(index, cuts, heading) }
 
-  (targets, subheadings) = (Set.of(index.targets()), index.subheadings())
+  (targets, subheadings) = (Set.of(index.targets() + looked_under(index)), index.subheadings())
   cuts.flat_map(cut => cut.folded.map(item => item.heading)).filter(heading => {
     heading.depth() > 0
       and index.entries.get(heading) is some(entry)

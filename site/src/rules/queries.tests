@@ -97,9 +97,17 @@ expect queries("a. See under individual rights: speech|individual rights, 4")
 
 expect queries("a. See b; and under c|b, 2") == ["Leads nowhere: a"]
 
-test "See under adds nothing to a general reference" {
-  index = parse_index("oil. See under specific gravity; and specific fuels\nspecific gravity, 1")
-  expect printed(index) == "oil. See specific gravity: oil; and specific fuels|specific gravity, 1"
+test "a general reference shares the under of See under, and doesn't gain the entry's name" {
+  (typed, meant) = each(
+    (
+      "under specific gravity; and specific fuels",
+      "specific gravity: oil; and under specific fuels",
+    ),
+    ("under individual lamps; specific fuels", "under individual lamps; under specific fuels"),
+    ("under individual lamps; and specific fuels", "under individual lamps; and specific fuels"),
+  )
+  index = parse_index("oil. See {typed}\nspecific gravity, 1")
+  expect printed(index) == "oil. See {meant}|specific gravity, 1"
 }
 
 expect queries("a, 1. See also b; and c|b, 2") == ["Leads nowhere: a"]

@@ -37,9 +37,7 @@ pub fn parse_index(text: Str, separator: Separator? = none) -> Index {
   // A reference can point forward, so these wait until every heading is known.
   directory = Directory(index.entries.keys())
   for (heading, phrase) in placed {
-    index.file(heading, Entry {
-      targets: phrase.targets.flat_map(typed => directory.resolve(typed)),
-    })
+    index.file(heading, Entry { targets: directory.resolve(phrase.targets) })
   }
 
   index

@@ -2,7 +2,7 @@
 import icons { Icon }
 import ../desk
 import ../edits
-import ../rules/cuts { Cut }
+import ../rules/cuts { Cut, looked_under }
 import ../rules/draft { Allowance }
 import ../rules/guesses { possible_targets }
 import ../rules/layout { arrange }
@@ -148,7 +148,8 @@ view Folded(item: Item) {
 }
 
 view Protected() {
-  live targets = Set.of(desk.index.targets() + possible_targets(desk.index))
+  live targets =
+    Set.of(desk.index.targets() + looked_under(desk.index) + possible_targets(desk.index))
   live protected =
     desk.items.filter(item => item.heading.depth() > 0 and @targets.has(item.heading))
 
