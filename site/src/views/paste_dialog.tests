@@ -1,5 +1,5 @@
 import test_tabs { BrowserTab, css, open_tab }
-import ../helpers { open_with, rows }
+import ../helpers { exported, open_with, rows }
 
 with test_tabs
 
@@ -125,4 +125,22 @@ test "whatever the other lines suggest, the choice decides how a line is read, e
   expect tab.texts(css(".entries .name"))[1] == name
   tab.click("Changes")
   expect tab.is_visible("Nothing has been changed yet.") and tab.count(css(".audit")) == 0
+}
+
+test "a page that's shown upright and light is pasted with no mark" {
+  set_time_limit(120s)
+  (markup, meant) = each(
+    (
+      "<p class=MsoNormal>fog, <span style='mso-bidi-font-style:italic'>12, </span>"
+        + "<i style='mso-bidi-font-style:normal'>14</i></p>",
+      "fog, 12, *14*",
+    ),
+    ("<p>fog, <i>12<span style='font-style:normal'>, 14</span></i></p>", "fog, *12*, 14"),
+    ("<b>fog, <span style='font-weight:normal'>12, </span>14</b>", "fog, 12, **14**"),
+  )
+  tab = open_tab("/")
+  tab.click("Paste an index")
+  tab.paste("Text of the index", "fog, 12, 14", html: markup)
+  tab.click("Check 1 entry")
+  expect exported(tab) == meant
 }
