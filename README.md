@@ -143,6 +143,9 @@ page. It doesn't see roman numerals in capitals, such as `XII`. That search is o
 - `334nn14,16` and `50 (figs. 2, 3)` are one locator each. A list of notes goes on while its numbers
   rise and stay below the page's. `plates 3, 4` and `[45, 47]` give their mark to each number, and
   every plain number after `plates 3` is a plate.
+- In formatted text, a page or a name is italic or bold only if its tags and their own styles show
+  it so. An inner tag can turn either off again. A weight from 600 up is bold, and bold is only kept
+  on a page. Word's `mso-bidi-` styles change nothing.
 - An asterisk that ends a word or has no partner, as in `45*` or `A* search`, stands for itself.
 - A subheading that ends in a semicolon only goes on if the next line is deeper and has no dash.
 - A line that ends in a comma, or in a range's dash, goes on if the next line begins with a page,
@@ -229,7 +232,8 @@ page. It doesn't see roman numerals in capitals, such as `XII`. That search is o
 - Pages that you retype on a card are all read again, and there `12nn3, 13` is two notes on page 12.
 - Italics and indents from a word processor are tested on HTML in the style of Word's and Google
   Docs', written by hand, and not with those programs. Bold italics are kept as italics, and
-  underlining is lost.
+  underlining is lost. Style sheets are ignored, so a page that only a class sets upright inside
+  italics is still marked, and one that only a class sets in italics isn't.
 - Capitalized knows no other names that should stay small, so `de Gaulle` and `t-test` are printed
   as `De Gaulle` and `T-test`. A reference that leads nowhere has its main heading before its first
   colon, so `See fuel oil` and `See fuel, oil` get no capital from `fuel`.

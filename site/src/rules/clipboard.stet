@@ -6,13 +6,27 @@ import ./emphasis { Face }
 import ./locators { parse_range }
 import ./phrase { cut_reference }
 
-data Format { face: Face = :plain, indent: Int = 0, is_hidden: Bool = false }
+data Format {
+  is_italic: Bool = false,
+  is_bold: Bool = false,
+  indent: Int = 0,
+  is_hidden: Bool = false,
+}
+
+fn Format.face(self) -> Face {
+  if @is_italic { :italic } else if @is_bold { :bold } else { :plain }
+}
+
+// One of a tag's own styles, such as "font-style: italic".
+data Declaration { property: Text, value: Text }
 
 // `gap` is the face of the last space before it.
 data Letter { char: Char, format: Format, gap: Face }
 
 const page_ends = ascii_set(",;\t")
 const loose_ends = ascii_set(" ,;.(\t")
+const font_words: List<Text> = ["normal", "italic", "oblique", "small-caps", "bold", "bolder"]
+
 const points_per_space = 6.0
 const points_per_unit: List<(Text, F64)> = [("pt", 1.0), ("px", 0.75), ("in", 72.0), ("cm", 28.35)]
 
@@ -36,6 +50,8 @@ fn is_visible(c: Char) -> Bool { not c.is_space() and c != '\u{a0}' }
 fn letters_of(markup: Str) -> List<Letter> {
   var letters = List<Letter>(), open = List<(Text, Format)>(), gap = Face.plain
   for token in html.tokenizer(markup) {
+    // A paragraph may be left for the next one to close.
+    if token is :start(tag) and tag.name == "p" and open.last()?.0 == "p" { _ = open.pop() }
     format = copy (open.last()?.1 else Format {})
     match token {
       :start(tag) => if not html.is_void(tag.name) { open.push((tag.name, format.inside(tag))) }
@@ -44,7 +60,7 @@ fn letters_of(markup: Str) -> List<Letter> {
         if is_visible(char) {
           letters.push(Letter { char, format, gap })
         } else {
-          gap = format.face
+          gap = format.face()
         }
       }
       else => {}
@@ -54,33 +70,67 @@ fn letters_of(markup: Str) -> List<Letter> {
   letters
 }
 
+// A style outranks its tag, as in the <b> that Google Docs wraps all that it copies in.
 fn Format.inside(self, tag: Tag) -> Format {
-  style = (tag.get("style") else "").replace(" ", "").replace("\n", "").replace("\r", "")
-  is_italic = ["i", "em"].has(tag.name) or style.contains("font-style:italic")
+  style = declarations(tag)
+  var is_italic = @is_italic or ["i", "em"].has(tag.name)
+  var is_bold = @is_bold or ["b", "strong"].has(tag.name)
+  for Declaration { property, value } in style {
+    words = face_words(value)
+    is_inherited = ["inherit", "unset"].has(value)
+    if ["font", "font-style"].has(property) {
+      is_italic = if is_inherited {
+        @is_italic
+      } else {
+        words.has("italic") or words.has("oblique")
+      }
+    }
 
-  // Google Docs wraps all that it copies in a <b> that isn't bold.
-  is_bold = (["b", "strong"].has(tag.name) and not style.starts_with("font-weight:normal"))
-    or style.contains("font-weight:700")
-    or ";{style}".contains(";font-weight:bold")
+    if ["font", "font-weight"].has(property) {
+      is_bold = if is_inherited { @is_bold } else { words.any(is_heavy) }
+    }
+  }
+
   Format {
-    face: if is_italic { :italic } else if is_bold and @face == :plain { :bold } else { @face },
+    is_italic,
+    is_bold,
     indent: if tag.name == "p" { paragraph_indent(tag, style) } else { @indent },
     is_hidden: @is_hidden or ["style", "script", "title"].has(tag.name),
   }
 }
 
+// In "italic 12pt Gill Sans Bold", what follows the size is only a name.
+fn face_words(value: Str) -> List<Str> {
+  words = value.words().list()
+  size_at = words.find_where(word => not font_words.has(word) and word.to_int() is none)
+  words[..size_at else words.size]
+}
+
+fn is_heavy(weight: Str) -> Bool {
+  ["bold", "bolder"].has(weight) or (weight.to_int() is some(number) and number >= 600)
+}
+
+// Each of these overrides those before it.
+fn declarations(tag: Tag) -> List<Declaration> {
+  style = (tag.get("style") else "").lower_ascii()
+  style.split(';').list().sorted_by(it => it.has('!')).filter_map(it => {
+    (property, value) = it.cut('!').0.cut(':')
+    Declaration { property: property.trim(), value: (try value).trim() }
+  })
+}
+
 // Returns a number of spaces. Word's own index styles have their level in their name.
-fn paragraph_indent(tag: Tag, style: Str) -> Int {
+fn paragraph_indent(tag: Tag, style: [Declaration]) -> Int {
   if tag.get("class")?.strip_prefix("MsoIndex")?.to_int() is some(level) and 1 <= level <= 9 {
     return 2 * (level - 1)
   }
 
-  ((points(style, "margin-left:") + points(style, "text-indent:")) / points_per_space).round()
+  ((points(style, "margin-left") + points(style, "text-indent")) / points_per_space).round()
     .to_int_clamped(0, 40)
 }
 
-fn points(style: Str, property: Str) -> F64 {
-  length = (style.cut_text(property).1 else "").cut(';').0
+fn points(style: [Declaration], property: Str) -> F64 {
+  length = style.last_where(it => it.property == property)?.value else return 0.0
   (unit, scale) = points_per_unit.first_where(it => length.ends_with(it.0)) else return 0.0
   (length.trim_suffix(unit).to_float() else 0.0) * scale
 }
@@ -88,7 +138,7 @@ fn points(style: Str, property: Str) -> F64 {
 fn mark_line(line: Str, visible: [Letter]) -> Text {
   var faces = List<(Char, Face)>(), seen = 0
   for c in line.chars {
-    coming = visible.get(seen)?.format.face else :plain
+    coming = visible.get(seen)?.format.face() else :plain
     is_inside = is_visible(c) or (faces.last()?.1 == coming and visible.get(seen)?.gap == coming)
     faces.push((c, if is_inside { coming } else { :plain }))
     if is_visible(c) { seen += 1 }
