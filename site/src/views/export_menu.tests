@@ -1,5 +1,5 @@
 import test_tabs { css }
-import ../helpers { choose, open_with, pick, rows }
+import ../helpers { choose, exported, open_with, pick, rows }
 import ../rules/locators { Elision }
 
 test "the whole index is exported, even during a search" with test_tabs {
@@ -78,4 +78,14 @@ test "tables that are numbered by chapter are merged, shown and exported as type
   expect files[1].text().lines()[1] == `\pard\li480\fi-480 ` + line + `\par`
   tab.click("Changes")
   expect tab.texts(css(".audit")) == ["Every page that was read is still cited, with its mark."]
+}
+
+test "titles are filed by their own first word, in both orders" with test_tabs {
+  text = "Eliot, 2|  on *In Memoriam*, 4|  letters, 5|Shakespeare, 3|  *As You Like It*, 12|"
+    + "  *Hamlet*, 14|  in London, 5|  *A Midsummer Night’s Dream*, 6|  *The Tempest*, 7|"
+    + "  “To be or not to be”, 8|  *Twelfth Night*, 16"
+  tab = open_with(text)
+  expect exported(tab) == text
+  tab.click("Letter by letter")
+  expect exported(tab) == text
 }
