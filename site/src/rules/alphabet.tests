@@ -140,3 +140,47 @@ test "no kind of apostrophe changes where a name is filed" {
   name = "Basra"
   expect is_in_order(each(Alphabet.all), ["Basque", "{name[..at]}{mark}{name[at..]}", "Basrah"])
 }
+
+// Whether a subheading goes just where a main heading with these words would.
+fn is_filed_as(name: Str, words: Str) -> Bool {
+  Alphabet.all.all(it => it.name_key(name, 1) == it.name_key(words, 0))
+}
+
+test "a title is filed under its first word, apart from an opening The, A or An" {
+  marks = each("*#*", "“#”", "\"#\"", "‘#’", "'#'", "«#»", "„#“", "(*#*)", "*“#”*", "“*#*”")
+  lead = each("", "on ", "and the ")
+  article = each("", "The ", "A ", "an ")
+  ending = each("Sea", "Henry V’s Sea")
+  for word in small_words.filter(it => not ["a", "an", "the"].has(it)) {
+    title = marks.replace("#", "{article}{word} {ending}")
+    expect is_filed_as("{lead}{title}", "{word} {ending}")
+    expect is_filed_as("{lead}{article}{word} {ending}", ending)
+  }
+}
+
+test "a small word is passed over just if it's outside the title, or is its opening article" {
+  (name, words) = each(
+    ("*The A Team*", "A Team"),
+    ("*A. J. Cronin*", "A. J. Cronin"),
+    ("“*As* we were”", "as we were"),
+    ("*As* *You* *Like* *It*", "as you like it"),
+    ("*The* *Tempest*", "tempest"),
+    ("*in* utero", "in utero"),
+    ("“the” in titles", "titles"),
+    ("of “the” and “of” words", "of words"),
+    ("**in London**", "London"),
+    ("(in London)", "London"),
+    ("An Lushan", "Lushan"),
+    ("in *Hamlet*", "Hamlet"),
+    ("to *NSYNC", "NSYNC"),
+  )
+  expect is_filed_as(name, words)
+}
+
+expect is_in_order(each(Alphabet.all), [
+  "*A Midsummer Night’s Dream*",
+  "*As You Like It*",
+  "*Orlando*",
+  "*The Tempest*",
+  "“To Autumn”",
+])
