@@ -161,6 +161,10 @@ page. It doesn't see roman numerals in capitals, such as `XII`. That search is o
 - While an entry has a general reference with "under", no cut takes a subheading whose name has that
   entry's own name in it as whole words, whatever their case, italics or punctuation. Length lists
   those subheadings, and you can still fold one by hand.
+- In both orders, a main heading is filed without an opening "The". A subheading is filed without
+  any of these that open it: a, an, and, as, at, by, for, from, in, of, on, the, to, versus, vs and
+  with. But a word in italics or quotation marks always counts, unless it's the title's opening The,
+  A or An. So `*As You Like It*` goes under A, `on *In Memoriam*` under I and `*The Waves*` under W.
 - Two entries that both have pages may refer to each other. That isn't a circle.
 - A topic is filed twice if two entries have the same words, apart from order, small words and
   the usual English plurals, or if a subheading is also a main heading. Synonyms aren't found, nor
@@ -211,6 +215,9 @@ page. It doesn't see roman numerals in capitals, such as `XII`. That search is o
   follow a word and a space, with no comma between, and be followed by a space, a comma or the end
   of the name. Italics make no difference. So `Naipaul, V. S.`, `chest X-ray` and `vitamin C` are
   filed by their letters, but `Malcolm X` is filed as a ten, and `The X Files` among the numbers.
+- A title or a name with no italics or quotation marks can't be told from other words. As
+  subheadings, `As You Like It` is filed under Y, and `An Lushan` under L. A foreign title's
+  article counts, which puts `*La Bohème*` under L.
 - What can't be read as pages stays in the heading's name. If you let its query stand and then fold
   or merge the entry, those pages go with the name. Even in a long book, a number from 1000 to 2100
   stays there if a lower page follows, as in `bells, 1200, 1300, *45*`, so `Great Storm, 1703, 45`

@@ -2,6 +2,7 @@
 import json { Json }
 import text_search
 import unicode
+import ./emphasis { is_in_word, mask_italics }
 import ./heading { Heading }
 import ./roman
 
@@ -16,6 +17,9 @@ const small_words: List<Text> = [
   "a", "an", "and", "as", "at", "by", "for", "from", "in", "of", "on", "the", "to", "versus", "vs",
   "with",
 ]
+
+const articles: List<Text> = ["a", "an", "the"]
+const quotation_marks: List<Char> = `"'‘’‚“”„‹›«»`.char_list()
 
 // A name comes before the same name with a gloss, then with a comma, and then with another word.
 // These marks sort in that order, and before any letter or digit.
@@ -71,8 +75,8 @@ fn Alphabet.name_key(self, name: Str, depth: Size) -> Text {
   key
 }
 
-// A subheading isn't filed under "and" or "of". A main heading only loses "The", since "A priori"
-// and "In Memoriam" belong where they're spelled.
+// A subheading isn't filed under "and" or "of", unless that's part of a title. A main heading only
+// loses "The", since "A priori" and "In Memoriam" belong where they're spelled.
 fn significant_words(name: Str, depth: Size) -> List<Text> {
   words = text_search.fold(numerals_as_digits(name)).words().list().map(word => Text(word))
   start = words.find_where(word => {
@@ -80,8 +84,36 @@ fn significant_words(name: Str, depth: Size) -> List<Text> {
     if depth == 0 { bare != "the" } else { not is_small_word(bare) }
   })
 
+  if depth > 0 and start != 0 and title_start(name) is some(at) and at < (start else words.size) {
+    return words[at..]
+  }
+
   words[(start else 0)..]
 }
+
+// Finds the first word that's in italics or quotation marks, apart from a title's opening article.
+fn title_start(name: Str) -> Int? {
+  masked = mask_italics(name)
+  var at = 0, is_quoted = false, follows_title = false
+  for place, word in name.words().list() {
+    at += name.bytes[at..].find_bytes(word) else panic("It's a word of the name.")
+    (before, rest) = unicode.split_prefix_where(word, c => not is_in_word(c))
+    (letters, after) = unicode.split_suffix_where(rest, c => not is_in_word(c))
+    if has_quotation_mark(before) { is_quoted = true }
+    is_title = is_quoted or masked.get(at + before.size) == '_'
+
+    // The "A" of "A. J." is an initial.
+    is_article = articles.has(letters.lower_ascii()) and not after.has('.')
+    if is_title and (follows_title or not is_article) { return place }
+    if has_quotation_mark(after) { is_quoted = false }
+    follows_title = is_title
+    at += word.size
+  }
+
+  none
+}
+
+fn has_quotation_mark(text: Str) -> Bool { text.char_list().any(c => quotation_marks.has(c)) }
 
 // With this, "Louis IX" is filed as "Louis 9".
 fn numerals_as_digits(name: Str) -> Text {

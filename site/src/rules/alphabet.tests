@@ -173,6 +173,7 @@ test "a small word is passed over just if it's outside the title, or is its open
     ("An Lushan", "Lushan"),
     ("in *Hamlet*", "Hamlet"),
     ("to *NSYNC", "NSYNC"),
+    ("** ** *In*", "in"),
   )
   expect is_filed_as(name, words)
 }
