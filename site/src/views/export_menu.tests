@@ -1,5 +1,5 @@
-import test_tabs { css }
-import ../helpers { choose, exported, open_with, pick, rows }
+import test_tabs { css, open_tab }
+import ../helpers { choose, exported, open_with, pick, rows, set_layout }
 import ../rules/locators { Elision }
 
 test "the whole index is exported, even during a search" with test_tabs {
@@ -88,4 +88,32 @@ test "titles are filed by their own first word, in both orders" with test_tabs {
   expect exported(tab) == text
   tab.click("Letter by letter")
   expect exported(tab) == text
+}
+
+test "a comma inside quotation marks comes before the first page, and is printed as typed"
+    with test_tabs {
+  set_time_limit(120s)
+  start = "autumn. See Keats, John: “To Autumn”|fog, 3|Keats, John, 8"
+  text = "{start}|  letters, 9|  “Ode to Psyche,” 45|  “To Autumn,” 50, 52"
+  tab = open_tab("/")
+  tab.click("Paste an index")
+  tab.click(each("Comma", "Space"))
+  tab.paste("Text of the index", text.replace("|", "\n"))
+  tab.click("Check 6 entries")
+  expect exported(tab) == text and tab.is_visible("No queries are left.")
+  expect rows(tab) == text.split_text("|").map(line => Text(line.trim()))
+  set_layout(tab, "Run in")
+  expect exported(tab) == "{start}; letters, 9; “Ode to Psyche,” 45; “To Autumn,” 50, 52"
+  pick(tab, "“Ode to Psyche,” 45")
+  tab.click("Fold into parent")
+  expect exported(tab) == "{start}, 45; letters, 9; “To Autumn,” 50, 52"
+}
+
+test "a comma inside italics is printed after them, and a full stop inside needs no second"
+    with test_tabs {
+  rest = "“To Autumn.” See Keats|wax, *12ff.* See also Keats"
+  tab = open_with("Keats, 3|*Titanic,* 12, 14|{rest}")
+  expect tab.is_visible("No queries are left.")
+  expect exported(tab) == "Keats, 3|*Titanic*, 12, 14|{rest}"
+  expect rows(tab)[2..] == ["“To Autumn.” See Keats", "wax, 12ff. See also Keats"]
 }
