@@ -12,7 +12,7 @@ import ./outline { outline }
 import ./paragraph { write_index }
 import ./steps { Step, choose_step, is_handed_down, take_step }
 import ./queries { find_queries }
-import ./style { Style }
+import ./style { Layout, Style }
 import ./survey { Survey }
 
 // With so few names and pages, headings collide and ranges overlap all the time.
@@ -297,4 +297,43 @@ test "a high number after a comma is queried just when it could be a page of thi
   expect is_name_queried(draft, heading) == is_due
   expect ((some(draft.merged(heading, Heading.main("fog"), false)) catch _ { none }) is none)
     == is_due
+}
+
+test "titles with a comma inside read back from the export, after any edits and in either layout" (
+  seed: u64,
+  layout: Layout,
+) {
+  var text = "", model = Model {}, rng = random.new(seed)
+  titles: List<Text> = [
+    "“Ode,”", "“Ode”,", "‘Ode,’", "\"Apollo 11,\"", "*Lamia,*", "on “Ode,”", "fog,",
+  ]
+  for page in 1..=6 {
+    (main, sub) = (pick(edit rng, titles), pick(edit rng, titles))
+    names: Names = [main.replace(",", ""), sub.replace(",", "")]
+    text.add("{main} {page}\n  {sub} {page}f\n")
+    model.add_heading(names)
+    model.citations.extend([(names[..1].list(), "{page}"), (names, "{page}f")])
+  }
+
+  var draft = Draft(text)
+  for _ in 0..8 {
+    style = Style { layout }
+    exported = write_index(arrange(outline(draft.index, style), style).paragraphs, style.elision)
+    expect model.differences(parse_index(exported, separator: :comma)) == []
+    (at, step) = choose_step(model, edit rng) else break
+    draft = play(draft, at, step)
+    take_step(edit model, at, step)
+  }
+}
+
+test "an entry's comma goes where it goes, and isn't forced on the entry that takes it in" {
+  draft = Draft("“Odes”, 3\n  “Psyche,” 45\n“Sonnets,” 7\n  “Homer”, 9")
+  (from, to, meant) = each(
+    ("“Odes”: “Psyche”", "“Odes”", "“Odes”, 3, 45|“Sonnets,” 7|  “Homer”, 9"),
+    ("“Sonnets”: “Homer”", "“Sonnets”", "“Odes”, 3|  “Psyche,” 45|“Sonnets,” 7, 9"),
+    ("“Odes”: “Psyche”", "“Psyche”", "“Odes”, 3|“Psyche,” 45|“Sonnets,” 7|  “Homer”, 9"),
+    ("“Sonnets”", "“Odes”", "“Odes”, 3, 7|  “Homer”, 9|  “Psyche,” 45"),
+    ("“Sonnets”", "sonnets", "“Odes”, 3|  “Psyche,” 45|sonnets, 7|  “Homer”, 9"),
+  )
+  expect printed(draft.refiled(Heading.parse(from), Heading.parse(to)).index) == meant
 }
