@@ -146,6 +146,14 @@ page. It doesn't see roman numerals in capitals, such as `XII`. That search is o
 - In formatted text, a page or a name is italic or bold only if its tags and their own styles show
   it so. An inner tag can turn either off again. A weight from 600 up is bold, and bold is only kept
   on a page. Word's `mso-bidi-` styles change nothing.
+- A comma just inside closing quotation marks, single or double, curly or straight, is the comma
+  before the first page, with Comma or Space. It isn't part of the name, so `“To Autumn,” 50` and
+  `“To Autumn”, 52` are one heading. The entry is printed as it was typed, with the comma inside if
+  it was typed both ways. Where no page follows, as in a reference, there's no comma. An entry that's
+  folded or merged into one with another name doesn't move that one's comma.
+- A comma just inside closing italics or bold is read likewise, after a name or a page, and is
+  printed after them: `*Titanic*, 12`. A full stop just inside any of these marks needs no second
+  one before a reference, as in `“To Autumn.” See Keats` and `*12ff.* See also Keats`.
 - An asterisk that ends a word or has no partner, as in `45*` or `A* search`, stands for itself.
 - A subheading that ends in a semicolon only goes on if the next line is deeper and has no dash.
 - A line that ends in a comma, or in a range's dash, goes on if the next line begins with a page,
@@ -231,6 +239,13 @@ page. It doesn't see roman numerals in capitals, such as `XII`. That search is o
 - A general *See under* for `cost` keeps `cost of` under any heading, since the page can't tell
   which are lighthouses. It doesn't keep `costs` or `price`, and folding the last `cost` by hand
   raises no query. A draft that was saved without the "under" keeps nothing until it's pasted again.
+- A full stop inside a title's marks stays in its name, as that of `“Acme Inc.”` has to. So `“To
+  Autumn.”` and `“To Autumn”` are two headings. A comma there stays too if more of the name follows,
+  as in `“Ode,” 1819`.
+- With no comma inside its closing mark, a title in single quotation marks can't be told from words
+  with apostrophes, and is split at a semicolon, and perhaps a colon. With no page after it, a title
+  that has the word "see" is read as a reference. So such a title doesn't read back from an export
+  once it has no pages, and nor may one with an Odd pages query, such as `“Psalm, 23”`.
 - What's typed on a card but not saved goes when the entry moves or another is picked. Text in the
   paste dialog goes with Cancel or Use the sample. A browser that's killed may lose its last minute
   of saves.

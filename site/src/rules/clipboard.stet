@@ -5,6 +5,7 @@ import html { Tag }
 import ./emphasis { Face }
 import ./locators { parse_range }
 import ./phrase { cut_reference }
+import ./punctuation { cut_closing_marks }
 
 data Format {
   is_italic: Bool = false,
@@ -154,7 +155,9 @@ fn mark_run(run: [(Char, Face)]) -> Text {
   if face == :plain { return text }
   var marked = "", start = 0
   for at, byte in text.bytes {
-    may_end_page = page_ends.has(byte) or text.bytes[at..].starts_with("  ")
+    may_end_page = page_ends.has(byte)
+      or text.bytes[at..].starts_with("  ")
+      or (byte == ' ' and closes_on_punctuation(text[..at]))
     if not may_end_page and byte is not '.' | '(' { continue }
     (before, after) = (text[start..at], text[at + 1..].trim_start())
     if after.lower_ascii().cut(' ').0 == "see"
@@ -167,6 +170,12 @@ fn mark_run(run: [(Char, Face)]) -> Text {
   marked + fence(text[start..], face)
 }
 
+// Whether this ends like “To Autumn,” or “To Autumn.”
+fn closes_on_punctuation(text: Str) -> Bool {
+  (start, marks) = cut_closing_marks(text)
+  not marks.is_empty() and start.bytes.last() is some(',' | '.')
+}
+
 fn is_page(text: Str) -> Bool {
   parse_range(cut_reference("{text} ").0.trim_chars(loose_ends)) is not none
 }
@@ -176,6 +185,6 @@ fn fence(text: Str, face: Face) -> Text {
   rest = text.trim_start_chars(loose_ends)
   var words = rest.trim_end_chars(loose_ends)
   if not words.has('(') { words = words.trim_suffix(")") }
-  if words.is_empty() or (face == :bold and not is_page(words)) { return text }
+  if cut_closing_marks(words).0.is_empty() or (face == :bold and not is_page(words)) { return text }
   "{text[..text.size - rest.size]}{face.fence}{words}{face.fence}{rest[words.size..]}"
 }

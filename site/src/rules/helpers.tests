@@ -27,7 +27,7 @@ const odd_names: List<Text> = [
   "Acme Corp.", "Smith, J.", "Wars: the sequel", "Wars: A Sequel", "gas; coke", "a (b", "c) d",
   "e (f)", "\"g", "h\"", "*Ark*", "*NSYNC", "A*", "Holy See", "York, see of", "to see it",
   "see fog", "fog, see", "oil;", "oil,", "pre-", "– dash", "– – dashes", "(", "of Paris",
-  "under fog", "paris", "index", "ﬁg",
+  "under fog", "paris", "index", "ﬁg", "“Ode,”", "“Ode.”", "‘Ode", "on it,’ again",
 ]
 
 const odd_pages: List<Text> = [

@@ -14,6 +14,7 @@ pub data Entry {
   pages: Pages = Pages(),
   targets: List<Heading> = [],
   disorders: List<Disorder> = [],
+  comma_inside: Text = "",  // The comma before its pages goes inside these marks (see `Name`).
 }
 
 Entry is Json
@@ -32,6 +33,7 @@ fn Entry.absorb(edit self, other: Entry) {
   }
 
   @pages.add_all(other.pages)
+  if @comma_inside.is_empty() { @comma_inside = other.comma_inside }
   for target in other.targets {
     if not @targets.has(target) { @targets.push(target) }
   }

@@ -126,14 +126,16 @@ pub fn share_marks(take ranges: List<Range>) -> List<Range> {
   ranges
 }
 
-// Rewrites "*45, 47*" as "*45*, *47*", so that each page keeps its mark when they're separated.
+// Rewrites "*45, 47*" as "*45*, *47*", so that each page keeps its mark when they're separated. The
+// comma of "*45,*" goes outside too.
 pub fn spread_emphasis(text: Str) -> Text {
   spans(text)
     .map(span => {
       fence = span.face.fence
-      pieces = span.text.split(',').list()
+      listed = span.text.trim_suffix(",")
+      pieces = listed.split(',').list()
       if span.face != :plain and pieces.all(piece => parse_range(piece) is not none) {
-        pieces.map(piece => "{fence}{piece.trim()}{fence}").join(", ")
+        pieces.map(piece => "{fence}{piece.trim()}{fence}").join(", ") + span.text[listed.size..]
       } else {
         "{fence}{span.text}{fence}"
       }

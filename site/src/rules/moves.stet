@@ -181,10 +181,17 @@ pub fn Move.apply(self, index: Index) -> Index {
 
     var arriving = copy entry
     arriving.targets = @redirect(heading, entry.targets)
+    if @joins_another(index, heading) { arriving.comma_inside = "" }
     moved.file(@destination(heading), arriving)
   }
 
   moved
+}
+
+// Whether the heading gives up its name for one that's there already, and so its comma too.
+fn Move.joins_another(self, index: Index, heading: Heading) -> Bool {
+  destination = @destinations.get(heading) else return false
+  destination.name() != heading.name() and index.has(destination)
 }
 
 spec fn Move.brings_reference(self, index: Index, at: Heading, target: Heading) -> Bool {
@@ -265,5 +272,9 @@ pub fn divide(edit index: Index, heading: Heading, chosen: Pages, name: Str) {
   entry = copy index.entries[heading]
   kept = entry.pages.without(chosen)
   index.replace(heading, Entry { ..entry, pages: kept })
-  index.file(heading.child(name), Entry { pages: entry.pages.without(kept), disorders: [] })
+  index.file(heading.child(name), Entry {
+    pages: entry.pages.without(kept),
+    disorders: [],
+    comma_inside: "",
+  })
 }

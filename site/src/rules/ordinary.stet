@@ -5,6 +5,7 @@ import ./emphasis { is_in_word, spans }
 import ./outline { Item }
 import ./pages { Marking }
 import ./phrase { mask_asides, without_full_stop }
+import ./punctuation { ends_in_stop, skip_closing_marks }
 
 const harmless =
   ascii_set_where(c => c is 'a'..='z' | 'A'..='Z' | '0'..='9' or " ,.'-&/!?[]".has(c))
@@ -19,6 +20,7 @@ const words_after_see: List<Text> = ["of", "also", "under"]
 pub fn is_ordinary(item: Item) -> Bool {
   name = item.heading.name()
   is_ordinary_name(name)
+    and ["", "”", "\""].has(item.comma_inside)
     and (not item.pages.is_empty() or (name.size > 1 and takes_a_stop(name)))
     and item.pages.ranges.all(range => is_ordinary_mark(range.marking))
     and item.targets.all(target => {
@@ -41,7 +43,7 @@ fn is_ordinary_mark(marking: Marking) -> Bool {
 
 // Whether the full stop before a reference would be told from one of the text's own.
 fn takes_a_stop(text: Str) -> Bool {
-  not text.ends_with(".")
+  not ends_in_stop(text)
     and [Text(text), mask_asides(text)].all(it => without_full_stop(", {it}.") == ", {it}")
 }
 
@@ -54,7 +56,10 @@ fn is_self_contained(text: Str) -> Bool {
   }
 
   ending = text.trim_end_chars(ascii_set("*"))
-  is_paired and not open_endings.any(it => ending.ends_with(it)) and not has_see(text)
+  is_paired
+    and not open_endings.any(it => ending.ends_with(it))
+    and not has_see(text)
+    and text.split(',').list()[1..].all(after => skip_closing_marks(after).0.is_empty())
 }
 
 // Whether its only signs are brackets or quotes, with none inside another.

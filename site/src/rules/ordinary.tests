@@ -7,6 +7,7 @@ import ./misreading { is_misread, say_the_same }
 import ./pages { Pages }
 import ./paragraph { Paragraph }
 import ./phrase { tidy_name }
+import ./punctuation { cut_closing_marks }
 import ./reader { is_loose }
 
 const words: List<Text> = [
@@ -52,7 +53,14 @@ fn ordinary_item(edit rng: Rng, parent: Heading?) -> Item {
     }
 
     heading = Heading.under(parent, jumbled_name(edit rng))
-    item = Item { heading, pages, targets, subheading_count: if parent is none { 1 } else { 0 } }
+    item = Item {
+      heading,
+      pages,
+      targets,
+      subheading_count: if parent is none { 1 } else { 0 },
+      comma_inside: if rng.chance(0.5) { cut_closing_marks(heading.name()).1 } else { "" },
+    }
+
     if is_ordinary(item) { return item }
   }
 }

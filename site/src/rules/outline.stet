@@ -4,9 +4,16 @@ import ./index { Index }
 import ./links { Scope, scope_of }
 import ./locators { Elision, in_printed_order, page_pieces }
 import ./pages { Pages }
+import ./punctuation { Name, ends_in_inner_comma, ends_in_stop }
 import ./style { Style }
 
-pub data Item { key heading: Heading, pages: Pages, targets: List<Heading>, subheading_count: Size }
+pub data Item {
+  key heading: Heading,
+  pages: Pages,
+  targets: List<Heading>,
+  subheading_count: Size,
+  comma_inside: Text = "",
+}
 
 pub fn outline(index: Index, style: Style) -> List<Item> {
   // Ordering never adds, drops or rewords a heading, a page or a reference.
@@ -14,6 +21,7 @@ pub fn outline(index: Index, style: Style) -> List<Item> {
   claim every item in result {
     index.entries.get(item.heading) is some(entry)
       and item.pages == entry.pages
+      and item.comma_inside == entry.comma_inside
       and is_permutation(item.targets, entry.targets)
   }
 
@@ -29,6 +37,7 @@ pub fn outline(index: Index, style: Style) -> List<Item> {
       pages: entry.pages,
       targets: sort_targets(entry.targets, index, style),
       subheading_count: subheadings.get(heading)?.size else 0,
+      comma_inside: entry.comma_inside,
     }
   })
 }
@@ -50,11 +59,11 @@ pub fn Item.see(self) -> Str {
   if @pages.is_empty() and @subheading_count == 0 { "See" } else { "See also" }
 }
 
-// The full stop before a cross-reference, which "Smith, J." and "12ff." have already.
+// The full stop before a cross-reference, which "Smith, J." and "*12ff.*" have already.
 pub fn Item.stop(self) -> Str {
   ranges = in_printed_order(@pages)
   ending: Str = if ranges.last() is some(range) { range.marking.after } else { @heading.name() }
-  if ending.ends_with(".") { "" } else { "." }
+  if ends_in_stop(ending) { "" } else { "." }
 }
 
 // The targets' names, and the punctuation between them.
@@ -73,8 +82,19 @@ pub fn Item.target_pieces(self) -> List<Text> {
   pieces
 }
 
+pub fn Item.name(self) -> Name { Name { text: @heading.name(), comma_inside: @comma_inside } }
+
+// The name as it's printed, and what comes between that and the pages.
+pub fn Item.before_pages(self) -> (Text, Text) {
+  if @pages.is_empty() { return (@heading.name(), "") }
+  name = @name().typed()
+  gap = if ends_in_inner_comma(name) { " " } else { ", " }
+  (name, gap)
+}
+
 pub fn Item.name_and_pages(self, elision: Elision) -> List<Text> {
-  var pieces: List<Text> = [@heading.name()]
-  if not @pages.is_empty() { pieces += [", "] + page_pieces(@pages, elision) }
+  (name, gap) = @before_pages()
+  var pieces: List<Text> = [name]
+  if not @pages.is_empty() { pieces += [gap] + page_pieces(@pages, elision) }
   pieces
 }

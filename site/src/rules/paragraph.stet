@@ -1,7 +1,8 @@
 // Words an entry as it's printed, along with any subheadings that are run in after it.
-import ./emphasis { Face, Span, spans_of_each, without_emphasis }
+import ./emphasis { Face, Span, spans_of_each }
 import ./locators { Elision }
 import ./outline { Item }
+import ./punctuation { ends_in_stop }
 
 pub data Paragraph { item: Item, run_in: List<Item> = [] }
 
@@ -45,7 +46,7 @@ pub fn middle(subheading: Item, elision: Elision, face: Face) -> List<Text> {
 
 pub fn closing(item: Item, last: Item, elision: Elision, face: Face) -> List<Text> {
   pieces = subheading_pieces(last, elision, face)
-  has_stop = without_emphasis(pieces[pieces.size - 1]).ends_with(".")
+  has_stop = ends_in_stop(pieces[pieces.size - 1])
   pieces + references(item, if has_stop { "" } else { "." }, face)
 }
 

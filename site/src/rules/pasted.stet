@@ -2,6 +2,7 @@
 import ./emphasis { Face }
 import ./locators { dashes, parse_range }
 import ./phrase { cut_reference }
+import ./punctuation { ends_in_comma, ends_in_stop }
 
 pub data Line { indent: Int, text: Text }
 
@@ -17,7 +18,7 @@ const see_words: List<Text> = [
 ]
 
 // No entry ends in one of these.
-const open_endings: List<Text> = [";", ". see", "(see", "see also", "see under", "see also under"]
+const open_endings: List<Text> = [";", "(see", "see also", "see under", "see also under"]
 
 pub fn entry_lines(text: Str) -> List<Line> {
   var lines = List<Line>()
@@ -59,11 +60,21 @@ fn plain_see(text: Str) -> Text {
     plain = plain.replace("**{see} ", "{see} **").replace("*{see} ", "{see} *")
   }
 
-  for see in [". See", ", see", "; see", "(see", "See also", "see also"] {
+  for see in [", see", "; see", "(see", "See also", "see also"] {
     plain = plain.replace("{see}:", see)
   }
 
-  plain.replace(". *See ", ". See *")
+  replace_after_stop(replace_after_stop(plain, " See:", " See"), " *See ", " See *")
+}
+
+fn replace_after_stop(text: Str, part: Str, by: Str) -> Text {
+  var replaced = ""
+  for at, piece in text.split_text(part) {
+    if at > 0 { replaced.add(if ends_in_stop(replaced) { by } else { part }) }
+    replaced.add(piece)
+  }
+
+  replaced
 }
 
 // A dash or a bullet counts as an indent.
@@ -111,16 +122,24 @@ fn rejoin(line: Str, next: Str) -> Text? {
 fn runs_over(line: Str, next: Str) -> Bool {
   lowered = line.lower_ascii()
   if lowered == "see" or open_endings.any(end => lowered.ends_with(end)) { return true }
-  if lowered.ends_with(", see") or lowered.ends_with("; see") {
-    return not cut_reference("{line} {next}").1.is_empty()
+  if lowered.strip_suffix(" see") is some(start) {
+    if ends_in_stop(start) { return true }
+    if ends_in_comma(start) or start.ends_with(";") {
+      return not cut_reference("{line} {next}").1.is_empty()
+    }
   }
 
-  if lowered.ends_with(",") and lowered.contains(". see ") { return true }
-  if line.ends_with(",") { return opens_with_page(next) }
+  if lowered.ends_with(",") and has_see_after_stop(lowered) { return true }
+  if ends_in_comma(line) { return opens_with_page(next) }
 
   // A name such as "post-1945" can be broken at its dash too.
   ["-", "–"].any(end => line.ends_with(end))
     and parse_range(next.cut(',').0.cut_text(". ").0) is not none
+}
+
+fn has_see_after_stop(lowered: Str) -> Bool {
+  pieces = lowered.split_text(" see ")
+  pieces[..pieces.size - 1].any(piece => ends_in_stop(piece))
 }
 
 fn final_dash(text: Str) -> Text? { dashes.first_where(dash => text.ends_with(dash)) }

@@ -5,6 +5,7 @@ import ./locators {
   begins_like_page, is_usual, last_year, parse_range, share_marks, split_pages, spread_emphasis,
 }
 import ./pages { Range }
+import ./punctuation { Name, ends_in_inner_comma, ends_in_stop, skip_closing_marks }
 
 // Some lines can be read in two ways, and only the rest of the index says which is meant.
 pub data Habits {
@@ -34,18 +35,29 @@ pub fn Target.parts(self) -> List<Target> {
 }
 
 // The targets are as they were typed, since the headings that they name may come later.
-pub data Phrase { name: Text, ranges: List<Range> = [], targets: List<Target> = [] }
+pub data Phrase {
+  name: Text,
+  comma_inside: Text = "",
+  ranges: List<Range> = [],
+  targets: List<Target> = [],
+}
 
 const see_words: List<Text> = ["see also under ", "see also ", "see under ", "see "]
 const separators = ascii_set(" ,;:(")
 const currency_signs: List<Text> = ["£", "$", "€", "¥"]
 const amount_characters = ascii_set("0123456789,")
+const opening_quotes: List<Text> = ["“", "‘", "\"", "'"]
+
+// A closing single quotation mark can only be told from an apostrophe by a comma inside it.
+const asides: List<(Text, Text)> = [("(", ")"), ("“", "”"), ("\"", "\""), ("‘", ",’"), ("'", ",'")]
 
 pub fn parse_phrase(text: Str, habits: Habits = Habits {}) -> Phrase {
   (rest, aside) = cut_inner_reference(text) else (Text(text), "")
   (body, reference) = cut_reference(rest)
-  (name, ranges) = cut_pages(spread_emphasis(body), habits)
-  Phrase { name, ranges, targets: parse_targets(aside, name) + parse_targets(reference, name) }
+  (typed, ranges) = cut_pages(spread_emphasis(body), habits)
+  Name { text: name, comma_inside } = Name.parse(typed)
+  targets = parse_targets(aside, name) + parse_targets(reference, name)
+  Phrase { name, comma_inside, ranges, targets }
 }
 
 // Takes "oil (see also fuel), 3" apart into "oil, 3" and "see also fuel".
@@ -89,7 +101,8 @@ fn find_see(text: Str) -> Int? {
     at = from + offset
     from = at + 1
     before = text[..at].trim_end()
-    is_punctuated = before.ends_with(".") or before.ends_with("(")
+    is_punctuated =
+      before.ends_with(".") or before.ends_with("(") or (before.size < at and ends_in_stop(before))
     if is_punctuated and not text[at..].starts_with("see of ") { return at }
     if lowered[at..].starts_with("see of ") or text[..at + 3].ends_with("Holy See") { continue }
     if at == 0 or before.size < at { unpunctuated = at }
@@ -124,9 +137,10 @@ fn parse_targets(reference: Str, name: Str) -> List<Target> {
   targets
 }
 
-// An initial or an abbreviation keeps its own full stop.
+// An initial or an abbreviation keeps its own full stop, and a title such as “To Autumn.” has one.
 pub fn without_full_stop(text: Str) -> Str {
   bare = text.strip_suffix(".") else return text
+  if ends_in_stop(bare) and not bare.ends_with(".") { return bare }
   ending = bare.cut_last(' ').1 else bare
   last_word = ending.cut_last(',').1 else ending
   is_initial = bare.has(',') and last_word.size == 1 and last_word[0] is 'A'..='Z'
@@ -140,8 +154,10 @@ fn cut_pages(text: Str, habits: Habits) -> (Text, List<Range>) {
   var name = text.trim_end_chars(separators), ranges = List<Range>()
   var pieces = split_pages(name)
   while pieces.size > 1 and pieces.pop() is some(piece) {
-    before = name[..name.size - piece.size - 1]
-    locator = piece.trim_end_chars(separators)
+    comma = name.size - piece.size - 1
+    marks = marks_after_comma(name, comma)
+    before = name[..if marks.is_empty() { comma } else { comma + 1 + marks.size }]
+    locator = piece[marks.size..].trim_end_chars(separators)
     if not locator.is_empty() {
       range = parse_locator(locator) else break
       if is_year(range, ranges, habits) or is_amount(before, locator, habits) { break }
@@ -149,6 +165,8 @@ fn cut_pages(text: Str, habits: Habits) -> (Text, List<Range>) {
       ranges.insert(0, range)
     }
 
+    // No page is inside a title, even one such as “Apollo 11,”.
+    if not marks.is_empty() { return (tidy_name(before), share_marks(ranges)) }
     name = before
   }
 
@@ -159,6 +177,17 @@ fn cut_pages(text: Str, habits: Habits) -> (Text, List<Range>) {
   }
 
   (tidy_name(name), share_marks(ranges))
+}
+
+// The marks that close a title just after this comma. Those of "fog,*45*" open a page instead.
+fn marks_after_comma(text: Str, comma: Int) -> Str {
+  var (marks, rest) = skip_closing_marks(text[comma + 1..])
+  if not rest.is_empty() and not rest.starts_with(" ") {
+    if not opening_quotes.any(it => text[..comma].contains(it)) { return "" }
+    marks = marks.trim_end_chars(ascii_set("*"))
+  }
+
+  if ends_in_inner_comma(text[..comma + 1 + marks.size]) { marks } else { "" }
 }
 
 // Takes off a page that has no comma before it. It may have spaces of its own, as "98 n. 3" does,
@@ -264,13 +293,33 @@ fn hides_pages(name: Str, is_long_book: Bool) -> Bool {
 // Hides what's in brackets, quotes or italics, and leaves everything at the same position.
 pub fn mask_asides(text: Str) -> Text {
   var masked = mask_italics(text)
-  for (open, close) in [("(", ")"), ("“", "”"), ("\"", "\"")] {
+  for (open, close) in asides {
     while masked.cut_text(open) is (before, some(rest))
         and rest.cut_text(close) is (inside, some(after)) {
       // Of two brackets, the inner one is the first to close.
       start = "{before}{open}{inside}".cut_last_text(open).0.size
       masked = "{masked[..start]}{"_".repeat(text.size - start - after.size)}{after}"
     }
+  }
+
+  if masked == text { masked } else { with_final_punctuation(text, masked) }
+}
+
+// Shows a title's last comma or full stop again, where that comes before its pages or its
+// reference.
+fn with_final_punctuation(text: Str, take masked: Text) -> Text {
+  for at, byte in text.bytes {
+    if byte is not ',' | '.' or masked[at] == byte { continue }
+    (marks, rest) = skip_closing_marks(text[at + 1..])
+    if marks.is_empty() { continue }
+    is_final = if byte == ',' {
+      parse_range(rest.cut_in(ascii_set(",;:")).0) is not none
+    } else {
+      rest.trim_start().first_bytes(4).lower_ascii() == "see "
+    }
+
+    end = text.size - rest.size
+    if is_final { masked = "{masked[..at]}{text[at..end]}{masked[end..]}" }
   }
 
   masked

@@ -16,7 +16,6 @@ const forms: List<(Text, Text)> = [
   ("‘#,’", "‘#,’"),
   ("'#,'", "'#,'"),
   ("*#,*", "*#*,"),
-  ("“#”,", "“#”,"),
   ("Keats’s “#,”", "Keats’s “#,”"),
   ("“On ‘#,’”", "“On ‘#,’”"),
   ("“On ‘#’,”", "“On ‘#’,”"),
@@ -99,6 +98,7 @@ test "a comma that isn't before a title's pages stays where it is" {
 }
 
 expect printed(pasted(each("“Ode,”50,52", "“Ode,”, 50, 52"))) == "“Ode,” 50, 52"
+expect printed(pasted("“Ode”, 50|“Sonnet,” 52")) == "“Ode”, 50|“Sonnet,” 52"
 expect printed(pasted("fog,*45*,*47*")) == "fog, *45*, *47*"
 expect printed(pasted("Apostolic See and “Rome,” 12")) == "Apostolic See and “Rome,” 12"
 

@@ -26,7 +26,7 @@ pub fn parse_index(text: Str, separator: Separator? = none) -> Index {
   placed = place_phrases(lines, find_habits(lines, separator else usual_separator(lines)))
   var index = Index()
   for (heading, phrase) in placed {
-    var entry = Entry { pages: Pages.of(phrase.ranges) }
+    var entry = Entry { pages: Pages.of(phrase.ranges), comma_inside: phrase.comma_inside }
     if is_out_of_order(phrase.ranges) {
       entry.disorders.push(Disorder { pasted_under: heading, ranges: phrase.ranges })
     }

@@ -27,11 +27,13 @@ pub view Ranges(ranges: [Range]) {
 }
 
 pub view EntryWords(item: Item) {
+  (name, gap) = item.before_pages()
+
   <span class="entry">
     <span class="name" class.main={item.heading.depth() == 0}>
-      <Words text={item.heading.name()}/>
+      <Words text={name}/>
     </span>
-    if not item.pages.is_empty() { ", "<Locators pages={item.pages}/> }
+    if not item.pages.is_empty() { "{gap}"<Locators pages={item.pages}/> }
     if not item.targets.is_empty() {
       "{item.stop()} "<i>{item.see()}</i>" "
       <span class="targets">
