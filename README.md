@@ -150,7 +150,8 @@ page. It doesn't see roman numerals in capitals, such as `XII`. That search is o
   before the first page, with Comma or Space. It isn't part of the name, so `“To Autumn,” 50` and
   `“To Autumn”, 52` are one heading. The entry is printed as it was typed, with the comma inside if
   it was typed both ways. Where no page follows, as in a reference, there's no comma. An entry that's
-  folded or merged into one with another name doesn't move that one's comma.
+  folded or merged into one with another name doesn't move that one's comma. A card shows the
+  comma with the name, where you can type it or take it out.
 - A comma just inside closing italics or bold is read likewise, after a name or a page, and is
   printed after them: `*Titanic*, 12`. A full stop just inside any of these marks needs no second
   one before a reference, as in `“To Autumn.” See Keats` and `*12ff.* See also Keats`.

@@ -9,19 +9,21 @@ import ./rules/index { Entry }
 import ./rules/moves { Move }
 import ./rules/pages { Pages }
 import ./rules/phrase { has_pages_in_name }
+import ./rules/punctuation { Name }
 import ./rules/queries { Query }
 
-pub fn add(heading: Heading, pages: Pages) {
-  next = desk.draft.with_added(heading, Entry { pages })
+pub fn add(heading: Heading, pages: Pages, comma_inside: Str = "") {
+  next = desk.draft.with_added(heading, Entry { pages, comma_inside })
   verb = if desk.index.has(heading) { "Added pages to" } else { "Added" }
   desk.commit(next, "{verb} {quoted(heading)}.")
   desk.select(heading)
 }
 
-pub fn revise(heading: Heading, renamed: Heading, pages: Pages) {
-  next = desk.draft.revised(heading, renamed, pages)
+pub fn revise(heading: Heading, renamed: Heading, pages: Pages, comma_inside: Str) {
+  next = desk.draft.revised(heading, renamed, pages, comma_inside)
   if renamed == heading {
-    return desk.commit(next, "Changed the pages of {quoted(heading)}.")
+    part = if pages == desk.index.entries[heading].pages { "comma" } else { "pages" }
+    return desk.commit(next, "Changed the {part} of {quoted(heading)}.")
   }
 
   commit_move(next, heading, renamed, "Renamed {quoted(heading)} to {quoted(renamed)}.")
@@ -67,10 +69,11 @@ pub fn merge(heading: Heading, into: Heading, leaves_reference: Bool = false) {
   desk.select(into)
 }
 
-pub fn divide(heading: Heading, chosen: Pages, name: Str) {
-  var next = copy desk.draft
-  moves.divide(edit next.index, heading, chosen, name)
-  desk.commit(next, "Moved pages down to {quoted(heading.child(name))}.")
+pub fn divide(heading: Heading, chosen: Pages, name: Name) {
+  subheading = heading.child(name.text)
+  var next = desk.draft.with_added(subheading, Entry { comma_inside: name.comma_inside })
+  moves.divide(edit next.index, heading, chosen, name.text)
+  desk.commit(next, "Moved pages down to {quoted(subheading)}.")
   desk.select(heading)
 }
 

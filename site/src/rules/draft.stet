@@ -181,7 +181,13 @@ pub fn Draft.merged(self, heading: Heading, into: Heading, leaves_reference: Boo
 }
 
 // Gives an entry the pages and the name that were typed on its card.
-pub fn Draft.revised(self, heading: Heading, renamed: Heading, pages: Pages) -> Draft {
+pub fn Draft.revised(
+  self,
+  heading: Heading,
+  renamed: Heading,
+  pages: Pages,
+  comma_inside: Str,
+) -> Draft {
   require @index.has(heading)
 
   // Only this entry's own pages can be lost, even if its new name merges it with another.
@@ -217,9 +223,9 @@ pub fn Draft.revised(self, heading: Heading, renamed: Heading, pages: Pages) -> 
 
   var next = copy self
   former = @index.entries[heading]
-  if pages != former.pages {
-    next.index.replace(heading, Entry { ..former, pages, disorders: [] })
-  }
+  var entry = Entry { ..former, comma_inside }
+  if pages != former.pages { entry = Entry { ..entry, pages, disorders: [] } }
+  next.index.replace(heading, entry)
 
   prove every at: Heading { next.index.has(at) == @index.has(at) }
   prove next.index.has_references_of(@index)

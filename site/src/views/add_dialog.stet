@@ -1,6 +1,7 @@
 import ../edits
 import ../rules/heading { Heading }
 import ../rules/pages { Pages }
+import ../rules/punctuation { Name }
 import ./entry_form { EntryForm }
 import ./titled_dialog { TitledDialog }
 
@@ -14,11 +15,11 @@ pub view AddDialog(parent: Heading?, on.close) {
   <TitledDialog title={title} on.close={on.close()}>
     <EntryForm
       parent={parent}
-      name=""
+      name={Name { text: "" }}
       pages={Pages()}
       button="Add"
       on.save={
-        edits.add(value.heading, value.pages)
+        edits.add(value.heading, value.pages, comma_inside: value.comma_inside)
         on.close()
       }
     />

@@ -5,6 +5,7 @@ import ../rules/heading { Heading }
 import ../rules/locators { in_printed_order }
 import ../rules/pages { Pages, Range }
 import ../rules/phrase { tidy_name }
+import ../rules/punctuation { Name }
 import ./titled_dialog { TitledDialog }
 import ./words { Locators }
 
@@ -15,7 +16,7 @@ pub view DivideDialog(heading: Heading, on.close) {
   live moving = Pages.of(@ranges.filter(range => @chosen.has(range)))
 
   fn divide() {
-    edits.divide(heading, @moving, tidy_name(@name))
+    edits.divide(heading, @moving, Name.parse(tidy_name(@name)))
     on.close()
   }
 

@@ -4,8 +4,9 @@ import ../rules/heading { Heading }
 import ../rules/locators { parse_pages, write_pages }
 import ../rules/pages { Pages }
 import ../rules/phrase { tidy_name }
+import ../rules/punctuation { Name }
 
-pub data Filled { heading: Heading, pages: Pages }
+pub data Filled { heading: Heading, pages: Pages, comma_inside: Text }
 
 type TypedPages = valid(Pages) | invalid(piece: Text)
 
@@ -13,20 +14,21 @@ fn check_pages(text: Str) -> TypedPages {
   :valid(parse_pages(text) catch e { return :invalid(e.text) })
 }
 
-pub view EntryForm(parent: Heading?, name: Str, pages: Pages, button: Str, on.save: Filled) {
-  var name_text = Text(name)
+pub view EntryForm(parent: Heading?, name: Name, pages: Pages, button: Str, on.save: Filled) {
+  var name_text = name.typed()
   var pages_text = write_pages(pages, :full)
-  live heading = Heading.under(parent, tidy_name(@name_text))
+  live new_name = Name.parse(tidy_name(@name_text))
+  live heading = Heading.under(parent, @new_name.text)
 
   // Pages that weren't touched aren't read again, since "12nn3, 13" would come back as two notes.
   live is_retyped = @pages_text != write_pages(pages, :full)
   live typed = if @is_retyped { check_pages(@pages_text) } else { TypedPages.valid(pages) }
-  live is_renamed = @heading.name() != name
-  live is_changed = @is_renamed or @typed != :valid(pages)
+  live is_renamed = @new_name.text != name.text
+  live is_changed = @new_name != name or @typed != :valid(pages)
 
   fn save() {
     :valid(cited) = copy @typed else return
-    on.save(Filled { heading: @heading, pages: cited })
+    on.save(Filled { heading: @heading, pages: cited, comma_inside: @new_name.comma_inside })
   }
 
   <form class="entry-form" on.submit={save()}>

@@ -73,3 +73,37 @@ test "deleting a heading says how many references it broke" {
   expect rows(tab) == ["fuel. See lamps: oil"]
   expect tab.is_visible("Deleted “lamps”. 1 reference leads nowhere now.")
 }
+
+test "a card shows a title's comma, and saves it on whichever side it's typed" {
+  set_time_limit(120s)
+  tab = open_with("a. See “Ode”|“Ode,” 3")
+  pick(tab, "“Ode,” 3")
+  expect tab.value("Heading") == "“Ode,”" and tab.is_disabled("Save")
+  tab.type("Pages", "3, 5")
+  tab.click("Save")
+  expect rows(tab) == ["a. See “Ode”", "“Ode,” 3, 5"]
+  tab.type("Heading", "“Ode”")
+  tab.click("Save")
+  expect rows(tab) == ["a. See “Ode”", "“Ode”, 3, 5"]
+  tab.click("Undo")
+  expect tab.value("Heading") == "“Ode,”"
+  tab.type("Heading", "‘Psyche,’")
+  tab.click("Save")
+  tab.reload()
+  expect rows(tab) == ["a. See ‘Psyche’", "‘Psyche,’ 3, 5"]
+}
+
+test "a title that's added or divided off may be typed with its comma" {
+  set_time_limit(120s)
+  tab = open_with("Keats, 3, 5|  “Ode”")
+  pick(tab, "Keats, 3, 5")
+  tab.click("Divide pages…")
+  tab.click(css(".page-choices button", text: "5"))
+  tab.type("Subheading", "“Ode,”")
+  tab.press_in("Subheading", "enter")
+  tab.click("Subheading…")
+  tab.type(css("dialog label:first-of-type input"), "“Psyche,”")
+  tab.type(css("dialog input[placeholder]"), "9")
+  tab.click("Add")
+  expect rows(tab) == ["Keats, 3", "“Ode,” 5", "“Psyche,” 9"]
+}

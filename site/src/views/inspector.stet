@@ -71,12 +71,12 @@ view EntryCard(item: Item) {
       </button>
     </header>
     <EntryForm
-      key={item.pages}
+      key={(item.pages, item.comma_inside)}
       parent={@heading.parent()}
-      name={@heading.name()}
+      name={item.name()}
       pages={item.pages}
       button="Save"
-      on.save={edits.revise(@heading, value.heading, value.pages)}
+      on.save={edits.revise(@heading, value.heading, value.pages, value.comma_inside)}
     />
     <div class="actions">
       <button on.click={@question = :nest}>
