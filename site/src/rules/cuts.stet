@@ -1,7 +1,7 @@
 // Shortens an index by folding its slightest subheadings into their parents.
 import ./guesses { possible_targets }
 import ./heading { Heading }
-import ./index { Disorder, Index, has_all_above }
+import ./index { Disorder, Entry, Index, has_all_above }
 import ./layout { Arrangement, arrange }
 import ./links { is_general_under, word_key }
 import ./moves { Move }
@@ -28,24 +28,51 @@ spec fn is_looked_under(index: Index, heading: Heading) -> Bool {
   opaque
 
   heading.depth() > 0 and index.has(heading) and any source, entry in index.entries {
-    word_key(heading.name()).contains(word_key(source.name()))
-      and any target in entry.targets { is_general_under(target.title()) and not index.has(target) }
+    has_general_under(index, entry) and word_key(heading.name()).contains(word_key(source.name()))
   }
+}
+
+spec fn has_general_under(index: Index, entry: Entry) -> Bool {
+  opaque
+
+  any target in entry.targets { is_general_under(target.title()) and not index.has(target) }
 }
 
 pub fn looked_under(index: Index) -> List<Heading> {
   claim every heading: Heading { result.has(heading) == is_looked_under(index, heading) }
 
-  sources = index.entries.keys().filter(source => {
-    index.entries[source].targets.any(it => is_general_under(it.title()) and not index.has(it))
-  })
+  topics = topics_looked_for(index)
+  if topics.is_empty() { return [] }
+  index.entries.keys().filter(heading => heading.depth() > 0 and has_topic(heading, topics))
+}
 
-  if sources.is_empty() { return [] }
-  topics = sources.map(source => word_key(source.name()))
-  index.entries.keys().filter(heading => {
-    words = word_key(heading.name())
-    heading.depth() > 0 and topics.any(topic => words.contains(topic))
-  })
+// The word key of each entry that has a general "See under".
+fn topics_looked_for(index: Index) -> List<Text> {
+  claim every source, entry in index.entries {
+    if has_general_under(index, entry) { result.has(word_key(source.name())) }
+  }
+
+  claim every topic in result {
+    any source, entry in index.entries {
+      has_general_under(index, entry) and topic == word_key(source.name())
+    }
+  }
+
+  var topics = List<Text>()
+  for source, entry in index.entries {
+    if entry.targets.any(target => is_general_under(target.title()) and not index.has(target)) {
+      topics.push(word_key(source.name()))
+    }
+  }
+
+  topics
+}
+
+fn has_topic(heading: Heading, topics: [Text]) -> Bool {
+  claim result == any topic in topics { word_key(heading.name()).contains(topic) }
+
+  words = word_key(heading.name())
+  topics.any(topic => words.contains(topic))
 }
 
 spec fn is_plain_subheading(item: Item) -> Bool {

@@ -221,25 +221,13 @@ pub fn Draft.revised(
 
   claim identical(result, Draft { ..self, index: result.index, spared: result.spared })
 
-  var next = copy self
-  former = @index.entries[heading]
-  var entry = Entry { ..former, comma_inside }
-  if pages != former.pages { entry = Entry { ..entry, pages, disorders: [] } }
-  next.index.replace(heading, entry)
-
-  prove every at: Heading { next.index.has(at) == @index.has(at) }
-  prove next.index.has_references_of(@index)
-  prove every at: Heading {
+  next = @retyped(heading, pages, comma_inside)
+  prove every source, _ in @index.entries { next.index.entries.has(source) }
+  prove every source, _ in next.index.entries { @index.entries.has(source) }
+  prove every source, _ in @index.entries {
     every page: Page {
-      next.index.cites_at(at, page)
-        == if at == heading { pages.cites(page) } else { @index.cites_at(at, page) }
-    }
-  }
-
-  prove every at: Heading {
-    every disorder: Disorder {
-      next.index.has_disorder(at, disorder)
-        == (@index.has_disorder(at, disorder) and (at != heading or pages == former.pages))
+      next.index.cites_at(source, page)
+        == if source == heading { pages.cites(page) } else { @index.cites_at(source, page) }
     }
   }
 
@@ -248,6 +236,32 @@ pub fn Draft.revised(
   }
 
   if renamed == heading { next } else { next.refiled(heading, renamed) }
+}
+
+// This is all that a card changes, apart from the name.
+fn Draft.retyped(self, heading: Heading, pages: Pages, comma_inside: Str) -> Draft {
+  require @index.has(heading)
+  claim every at: Heading { result.index.has(at) == @index.has(at) }
+  claim result.index.has_references_of(@index) and result.differs_only_in_index(self)
+  claim every at: Heading {
+    every page: Page {
+      result.index.cites_at(at, page)
+        == if at == heading { pages.cites(page) } else { @index.cites_at(at, page) }
+    }
+  }
+
+  claim every at: Heading {
+    every disorder: Disorder {
+      result.index.has_disorder(at, disorder)
+        == (@index.has_disorder(at, disorder)
+          and (at != heading or pages == @index.entries[heading].pages))
+    }
+  }
+
+  var next = copy self, entry = Entry { ..@index.entries[heading], comma_inside }
+  if pages != entry.pages { entry = Entry { ..entry, pages, disorders: [] } }
+  next.index.replace(heading, entry)
+  next
 }
 
 // Adds pages or references to a heading, which may be new.

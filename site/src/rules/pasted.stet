@@ -70,7 +70,10 @@ fn plain_see(text: Str) -> Text {
 fn replace_after_stop(text: Str, part: Str, by: Str) -> Text {
   var replaced = ""
   for at, piece in text.split_text(part) {
-    if at > 0 { replaced.add(if ends_in_stop(replaced) { by } else { part }) }
+    if at > 0 {
+      replaced.add(if ends_in_stop(replaced) { by } else { part })
+    }
+
     replaced.add(piece)
   }
 

@@ -71,7 +71,7 @@ view EntryCard(item: Item) {
       </button>
     </header>
     <EntryForm
-      key={(item.pages, item.comma_inside)}
+      key={(copy item.pages, item.comma_inside)}
       parent={@heading.parent()}
       name={item.name()}
       pages={item.pages}
