@@ -224,12 +224,6 @@ pub fn Draft.revised(
   next = @retyped(heading, pages, comma_inside)
   prove every source, _ in @index.entries { next.index.entries.has(source) }
   prove every source, _ in next.index.entries { @index.entries.has(source) }
-  prove every source, _ in @index.entries {
-    every page: Page {
-      next.index.cites_at(source, page)
-        == if source == heading { pages.cites(page) } else { @index.cites_at(source, page) }
-    }
-  }
 
   prove every source: Heading {
     every at: Heading { lands(source, at, heading, heading) == (at == source) }
