@@ -130,7 +130,7 @@ fn parse_targets(reference: Str, name: Str) -> List<Target> {
     }
 
     if not target.is_empty() {
-      targets.push(Target { words: target, source: name, is_under })
+      targets.push(Target { words: Name.parse(target).text, source: name, is_under })
     }
   }
 

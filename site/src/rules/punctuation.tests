@@ -68,6 +68,7 @@ test "where no page follows a title, it's printed without its comma" {
   (text, wanted) = each(
     ("a. See {name}|{title} 50", "a. See {name}|{entry}"),
     ("a. See {title}|{title} 50", "a. See {name}|{entry}"),
+    ("a. See {title}", "a. See {name}"),
     ("a, 1; b (see {name})|{title} 50", "a, 1|  b. See {name}|{entry}"),
     ("a. See {name}: b|{title} 50: b, 4", "a. See {name}: b|{entry}|  b, 4"),
     ("a, 1|{title} see a", "a, 1|{name}. See a"),
@@ -99,6 +100,7 @@ test "a comma that isn't before a title's pages stays where it is" {
 
 expect printed(pasted(each("“Ode,”50,52", "“Ode,”, 50, 52"))) == "“Ode,” 50, 52"
 expect printed(pasted("“Ode”, 50|“Sonnet,” 52")) == "“Ode”, 50|“Sonnet,” 52"
+expect pasted("a. See “Ode,”|*Ode*, 2|“Ode,” 50").targets() == [Heading.main("“Ode”")]
 expect printed(pasted("fog,*45*,*47*")) == "fog, *45*, *47*"
 expect printed(pasted("Apostolic See and “Rome,” 12")) == "Apostolic See and “Rome,” 12"
 
