@@ -73,7 +73,7 @@ A *move* is a rename, nest, promotion, merge or fold. The code is in site/src/ru
 | After a move, a heading has the pages of the headings that went there, and no others. Subheadings go with their heading, and one that you kept from the cuts stays kept. | `Move.apply`, `Draft.refiled` |
 | A move invents no heading, apart from any that's needed above the new place. The old heading is gone, unless another takes its place or you leave a reference there. | `Draft.refiled`, `Draft.merged` |
 | A cross-reference follows a renamed or moved heading, unless its two ends have become one entry. If its target existed, it still does. None is invented. | `Draft.refiled`, `Draft.merged` |
-| **Fold into parent** and **Merge into…** are refused just when the heading's name seems to hold pages and you haven't let that query stand. Which names seem to is only tested. | `Draft.merged` |
+| **Fold into parent** and **Merge into…** are refused just when the heading's name seems to hold pages and you haven't let that query stand. That goes by whether the index now cites a page from 1000 up. Which names seem to is only tested. | `Draft.merged`, `Index.is_long_book` |
 | Saving an entry's card replaces that entry's pages alone, and a new name is a move as above. | `Draft.revised` |
 | Adding pages, and adding, removing or repointing a reference, change no other page or reference. Deleting takes a heading and those below it, and changes no other entry. | `Draft.with_added`, `Draft.repointed`, `Draft.without` |
 | Dividing hands the chosen pages to the one subheading. It changes no reference, and no other heading or its pages. | `divide` |
@@ -118,6 +118,9 @@ These are the main tests:
   back and compared. Their cuts are made, one at a time and together, and the lines counted again.
 - The page reads a paragraph back before it runs it in, unless all its entries are ordinary ones,
   which can only be misread in three ways. Jumbled entries test that shortcut against the reader.
+- Titles with a comma or a full stop inside each kind of closing mark are read, edited and read back
+  from both layouts. Pages in tags and styles that are nested at random are compared with how they'd
+  be shown. Pages of a long book, in any order, have to outlast a fold unless it's refused.
 - Entries that are broken among their pages are compared with the same entries unbroken.
 - The outline, the proof and both exports have to agree on the order, and a test reads all four
   back.
@@ -148,10 +151,10 @@ page. It doesn't see roman numerals in capitals, such as `XII`. That search is o
   on a page. Word's `mso-bidi-` styles change nothing.
 - A comma just inside closing quotation marks, single or double, curly or straight, is the comma
   before the first page, with Comma or Space. It isn't part of the name, so `“To Autumn,” 50` and
-  `“To Autumn”, 52` are one heading. The entry is printed as it was typed, with the comma inside if
-  it was typed both ways. Where no page follows, as in a reference, there's no comma. An entry that's
-  folded or merged into one with another name doesn't move that one's comma. A card shows the
-  comma with the name, where you can type it or take it out.
+  `“To Autumn”, 52` are one heading. The entry is printed as it was typed, or with the comma inside
+  if it was typed both ways. Where no page follows, as in a reference, there's no comma. Folding or
+  merging an entry into one with another name doesn't move that one's comma. A card shows the comma
+  with the name, where you can type it or take it out.
 - A comma just inside closing italics or bold is read likewise, after a name or a page, and is
   printed after them: `*Titanic*, 12`. A full stop just inside any of these marks needs no second
   one before a reference, as in `“To Autumn.” See Keats` and `*12ff.* See also Keats`.
@@ -240,13 +243,14 @@ page. It doesn't see roman numerals in capitals, such as `XII`. That search is o
 - A general *See under* for `cost` keeps `cost of` under any heading, since the page can't tell
   which are lighthouses. It doesn't keep `costs` or `price`, and folding the last `cost` by hand
   raises no query. A draft that was saved without the "under" keeps nothing until it's pasted again.
-- A full stop inside a title's marks stays in its name, as that of `“Acme Inc.”` has to. So `“To
-  Autumn.”` and `“To Autumn”` are two headings. A comma there stays too if more of the name follows,
-  as in `“Ode,” 1819`.
-- With no comma inside its closing mark, a title in single quotation marks can't be told from words
-  with apostrophes, and is split at a semicolon, and perhaps a colon. With no page after it, a title
-  that has the word "see" is read as a reference. So such a title doesn't read back from an export
-  once it has no pages, and nor may one with an Odd pages query, such as `“Psalm, 23”`.
+- A full stop inside a title's marks stays in its name, as that of `“Acme Inc.”` has to. So
+  `“Ode.”` and `“Ode”` are two headings, and the first is printed as `“Ode.”, 5` if it's given a
+  page. A comma stays in the name too if more of the name follows, as in `“Ode,” 1819`.
+- Three kinds of title are only told from other text by the comma inside their closing mark, and may
+  not read back from an export that prints them without it. One in single quotation marks is split
+  at a semicolon, and perhaps a colon, since its closing mark looks like an apostrophe. One that has
+  the word "see" and no pages is read as a reference. And one that ends in a comma and a number, as
+  `*Psalm, 23*` does, may lose that number to its pages.
 - What's typed on a card but not saved goes when the entry moves or another is picked. Text in the
   paste dialog goes with Cancel or Use the sample. A browser that's killed may lose its last minute
   of saves.
