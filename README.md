@@ -238,6 +238,8 @@ page. It doesn't see roman numerals in capitals, such as `XII`. That search is o
 - With no comma, `bells 12, 14` is like `Apollo 11, 14`. So a subheading is never proposed as a cut
   if its name ends in a page or a range, in digits and starting below 1000, with or without a mark.
   It gets no query, and folding it by hand loses the 12. `bells xii` and `bells 1200` may be cut.
+- A pasted reference finds the one heading that has its words, whatever their case or punctuation.
+  So one to a deleted `“Ode”` is flagged, but reads back from the export as pointing to `‘Ode’`.
 - `See Paris, Texas` is read as two references, with no query, if there's no such heading but there
   are `Paris` and `Texas`.
 - A general *See under* for `cost` keeps `cost of` under any heading, since the page can't tell

@@ -299,6 +299,20 @@ test "a high number after a comma is queried just when it could be a page of thi
     == is_due
 }
 
+// In a paste, a reference to a heading that's gone finds another, if just one has the same words.
+fn as_pasted(model: Model) -> Model {
+  references = model.references.keys().map(((source, target)) => {
+    alike = model.headings.keys().filter(names => unquoted(names) == unquoted(target))
+    (copy source, if alike.size == 1 { copy alike[0] } else { copy target })
+  })
+
+  Model { ..model, references: Set.of(references) }
+}
+
+fn unquoted(names: Names) -> List<Char> {
+  names.join(" ").char_list().filter(c => c is not '“' | '”' | '‘' | '’')
+}
+
 test "titles with a comma inside read back from the export, after any edits and in either layout" (
   seed: u64,
   layout: Layout,
@@ -319,7 +333,7 @@ test "titles with a comma inside read back from the export, after any edits and 
   for _ in 0..8 {
     style = Style { layout }
     exported = write_index(arrange(outline(draft.index, style), style).paragraphs, style.elision)
-    expect model.differences(parse_index(exported, separator: :comma)) == []
+    expect as_pasted(model).differences(parse_index(exported, separator: :comma)) == []
     (at, step) = choose_step(model, edit rng) else break
     draft = play(draft, at, step)
     take_step(edit model, at, step)
