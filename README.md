@@ -14,8 +14,9 @@ tried in Chromium.
 
 It opens on a sample that has faults planted in it.
 
-1. **Paste an index,** and check the preview. Subheadings can be indented, dashed or run in. Pages
-   can be written as `xii`, `123-5`, `*45*` (italic), `**45**` (bold), `45f`, `45n3` or `plate 2`.
+1. **Paste an index,** and check the preview. Subheadings can be indented, dashed or run in, but
+   `--` isn't a subheading's dash. Pages can be written as `xii`, `123-5`, `*45*` (italic), `**45**`
+   (bold), `45f`, `45n3` or `plate 2`.
    **Before the first page** says whether a comma or a space follows each name. It shows a guess
    until you choose, and Changes reads the pasted text in the same way.
 2. **Pick an entry** to rename, nest, merge, promote, fold or divide it, or drag it onto another.
@@ -25,7 +26,8 @@ It opens on a sample that has faults planted in it.
 4. **Under Length,** say how many lines are allowed. Take the proposed folds, or keep a subheading
    and get another proposal.
 5. **Proof** shows the lines that are counted, and **Changes** shows what you've done. **Export**
-   gives text or RTF. Any change to the index can be undone, until the page is reloaded.
+   gives text or RTF. Undo keeps the last 200 steps, and each *stet* is one. A reload or a change in
+   another tab empties it.
 
 ## Indented or run in
 
@@ -180,7 +182,9 @@ page. It doesn't see roman numerals in capitals, such as `XII`. That search is o
 - Two entries that both have pages may refer to each other. That isn't a circle.
 - A topic is filed twice if two entries have the same words, apart from order, small words and
   the usual English plurals, or if a subheading is also a main heading. Synonyms aren't found, nor
-  are plurals such as "mice". Signs count, here and in a reference, so `C++` isn't `C`.
+  are plurals such as "mice". Signs count, here and in a reference, so `C++` isn't `C`. It misses
+  a subheading that begins or ends with a small word, such as `vitamin A`, and one that only lacks
+  pages of a main heading that has subheadings.
 - A string is long at seven page numbers, and a line holds 40 characters. House style changes both.
   Lines are counted by characters in the chosen layout, so a typesetter's count may differ.
 - Cuts take the subheadings with the fewest pages first, and leave a long string only as a last
@@ -239,7 +243,8 @@ page. It doesn't see roman numerals in capitals, such as `XII`. That search is o
   if its name ends in a page or a range, in digits and starting below 1000, with or without a mark.
   It gets no query, and folding it by hand loses the 12. `bells xii` and `bells 1200` may be cut.
 - A pasted reference finds the one heading that has its words, whatever their case or punctuation.
-  So one to a deleted `“Ode”` is flagged, but reads back from the export as pointing to `‘Ode’`.
+  It may leave out a gloss, so `See mercury` finds `Mercury (planet)`. One to a deleted `“Ode”` is
+  flagged, but reads back from the export as pointing to `‘Ode’`.
 - `See Paris, Texas` is read as two references, with no query, if there's no such heading but there
   are `Paris` and `Texas`.
 - A general *See under* for `cost` keeps `cost of` under any heading, since the page can't tell
