@@ -1,5 +1,5 @@
 import test_tabs { css, open_tab, role }
-import ./helpers { open_with, pick, rows }
+import ./helpers { exported, open_with, pick, rows }
 
 with test_tabs
 
@@ -146,4 +146,21 @@ test "a draft that was saved when a general reference lost its under still has n
   tab.reload()
   expect rows(tab) == ["dogs, 4. See also individual breeds"]
   expect tab.is_visible("No queries are left.")
+}
+
+test "a draft that was saved with a title's comma inside opens with it there" {
+  saved = [
+    `{"index":{"entries":[[{"names":["Keats"]},{"pages":{"ranges":[{"first":3,"last":3,`,
+    `"marking":{"is_roman":false,"before":"","after":""}}]},"targets":[],"disorders":[],`,
+    `"comma_inside":""}],[{"names":["Shelley"]},{"pages":{"ranges":[{"first":7,"last":7,`,
+    `"marking":{"is_roman":false,"before":"","after":""}}]},"targets":[],"disorders":[],`,
+    `"comma_inside":""}],[{"names":["Shelley","“Ode”"]},{"pages":{"ranges":[{"first":9,"last":9,`,
+    `"marking":{"is_roman":false,"before":"","after":""}}]},"targets":[],"disorders":[],`,
+    `"comma_inside":"”"}]]},"pasted":"Keats, 3\n  “Ode,” 5\nShelley, 7","standing":[],"spared":[],`,
+    `"separator":"comma"}`,
+  ]
+  tab = open_tab("/")
+  tab.store(:local, "draft", saved.join(""))
+  tab.reload()
+  expect exported(tab) == "Keats, 3|Shelley, 7|  “Ode,” 9"
 }

@@ -1,5 +1,5 @@
 import test_tabs { css }
-import ../helpers { open_with, pick, rows }
+import ../helpers { choose, exported, open_with, pick, rows }
 
 with test_tabs
 
@@ -106,4 +106,20 @@ test "a title that's added or divided off may be typed with its comma" {
   tab.type(css("dialog input[placeholder]"), "9")
   tab.click("Add")
   expect rows(tab) == ["Keats, 3", "“Ode,” 5", "“Psyche,” 9"]
+}
+
+test "a title keeps its comma when it's nested, and while it has no pages" {
+  set_time_limit(120s)
+  tab = open_with("Keats, 3|  “Ode,” 5|Shelley, 7")
+  pick(tab, "“Ode,” 5")
+  tab.click("Nest under…")
+  choose(tab, "Shelley")
+  expect exported(tab) == "Keats, 3|Shelley, 7|  “Ode,” 5"
+  tab.type("Pages", "")
+  tab.click("Save")
+  expect exported(tab) == "Keats, 3|Shelley, 7|  “Ode”"
+  tab.type("Pages", "9")
+  tab.click("Save")
+  tab.reload()
+  expect exported(tab) == "Keats, 3|Shelley, 7|  “Ode,” 9"
 }

@@ -230,3 +230,19 @@ test "a general See under keeps its words, and keeps what it points to from bein
   allow(tab, "2")
   expect tab.texts(css("del")) == ["cost, 4", "keepers, 5", "cost of, 9"]
 }
+
+test "a general See under keeps subheadings by the name that its entry has now" {
+  set_time_limit(120s)
+  tab = open_with("Bell Rock, 3|  cost, 4|  price, 5|cost. See under individual lighthouses")
+  allow(tab, "1")
+  expect tab.texts(css("del")) == ["price, 5"]
+  expect tab.texts(css(".protected p")) == ["Bell Rock: cost"]
+
+  pick(tab, "cost. See under individual lighthouses")
+  tab.type("Heading", "price")
+  tab.click("Save")
+  expect tab.texts(css("del")) == ["cost, 4"]
+  expect tab.texts(css(".protected p")) == ["Bell Rock: price"]
+  tab.click(css(".margin [role=tab]:first-of-type"))
+  expect tab.is_visible("No queries are left.")
+}

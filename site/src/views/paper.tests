@@ -49,6 +49,16 @@ test "a search finds the entries that cite a page, under their headings" {
   expect tab.is_visible("No entry matches that.")
 }
 
+test "a search tells front matter, plates and pages apart, and may be for a range" {
+  tab = open_with("fog, 9-14|lamps|  gas, 12f|  oil, xii|  wicks, plate 12|tides, 15")
+  tab.type("Search", "xii")
+  expect rows(tab) == ["lamps", "oil, xii"]
+  tab.type("Search", "plate 12")
+  expect rows(tab) == ["lamps", "wicks, plate 12"]
+  tab.type("Search", "14-15")
+  expect rows(tab) == ["fog, 9–14", "tides, 15"]
+}
+
 test "a search doesn't hide the entry that a query leads to" {
   tab = open_with("fog, 9|tides")
   tab.type("Search", "fog")

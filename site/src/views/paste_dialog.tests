@@ -144,3 +144,16 @@ test "a page that's shown upright and light is pasted with no mark" {
   tab.click("Check 1 entry")
   expect exported(tab) == meant
 }
+
+test "levels can be shown by bullets, or by a word processor's margins" {
+  set_time_limit(120s)
+  tab = open_with("lamps, 3|• gas, 6|• oil, 4|• • whale, 5|towers, 2|- stairs, 9")
+  expect exported(tab) == "lamps, 3|  gas, 6|  oil, 4|    whale, 5|towers, 2|  stairs, 9"
+
+  markup = "<p>fog, 1</p><p style='margin-left:16px'>bells, 2</p>"
+    + "<p style='margin-left:1cm'>bronze, <i>3</i></p>"
+  tab.click("Paste an index")
+  tab.paste("Text of the index", "fog, 1\nbells, 2\nbronze, 3", html: markup)
+  tab.click("Check 3 entries")
+  expect exported(tab) == "fog, 1|  bells, 2|    bronze, *3*"
+}

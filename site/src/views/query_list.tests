@@ -174,3 +174,59 @@ test "a general reference may begin with under, or with and under" {
   tab = open_with(text)
   expect exported(tab) == text and tab.is_visible("No queries are left.")
 }
+
+test "once the last high page is deleted, a year in a name is no longer queried, and can be lost" {
+  set_time_limit(120s)
+  text = "fog, 3|  storm, 1703, 45|haze, 998–1001"
+  tab = open_with(text)
+  expect tab.texts(css(".slip :is(h3, .heading)")) == ["Odd pages", "fog: storm, 1703"]
+  pick(tab, "storm, 1703, 45")
+  tab.click("Fold into parent")
+  expect tab.has_text(css("body"), "Mend the name, or let its Odd pages query stand.")
+  expect exported(tab) == text
+
+  pick(tab, "haze, 998–1001")
+  tab.click("Delete")
+  expect tab.is_visible("No queries are left.")
+  pick(tab, "storm, 1703, 45")
+  tab.click("Fold into parent")
+  expect exported(tab) == "fog, 3, 45"
+  tab.click("Changes")
+  expect tab.texts(css(".audit"))
+    == ["No longer cited anywhere: 998–1001", "Pasted in, not read as pages, and now gone: 1703"]
+}
+
+test "a query that stands comes back when its heading is renamed, until that's undone" {
+  tab = open_with("fog, 45-12|haze, 3")
+  tab.click("stet")
+  pick(tab, "fog, 45-12")
+  tab.type("Heading", "mist")
+  tab.click("Save")
+  expect tab.texts(css(".slip :is(h3, .heading)")) == ["Odd pages", "mist"]
+  tab.click("Undo")
+  expect tab.is_visible("No queries are left.") and tab.is_visible("Reopen 1 that you let stand")
+}
+
+test "a circle that runs through a subheading is broken at that subheading's reference" {
+  tab = open_with("fuel. See lamps|lamps|  oil. See fuel")
+  expect tab.texts(css(".slip :is(h3, p)")) == [
+    "Circular",
+    "fuel → lamps → lamps: oil → fuel",
+    "Break it at the reference from “lamps: oil”:",
+  ]
+  tab.click("Remove")
+  expect tab.texts(css(".slip :is(h3, p)")) == [
+    "Leads nowhere",
+    "fuel sends readers to lamps, which never gets them to a page.",
+    "No pages",
+    "lamps: oil has no pages, subheadings or references.",
+  ]
+}
+
+test "a detour can be pointed to all of its ends at once" {
+  tab = open_with("coal, 4|fuel. See coal; oil|heat. See fuel|oil, 6")
+  expect tab.texts(css(".slip h3")) == ["Detour"]
+  tab.click("Point to “coal; oil”")
+  expect exported(tab) == "coal, 4|fuel. See coal; oil|heat. See coal; oil|oil, 6"
+  expect tab.is_visible("No queries are left.")
+}
