@@ -1,12 +1,9 @@
-import ./index { Entry, Index }
-import ./layout { arrange }
-import ./outline { outline }
-import ./paragraph { write_index }
-import ./reader { parse_index }
+import ./helpers { printed, read_index }
+import ./index { Entry }
 import ./style { Layout, Style }
 
 test "a small Latin letter becomes a capital, and the rest of the name stays" {
-  (typed, printed) = each(
+  (typed, meant) = each(
     ("fuel", "Fuel"),
     ("a", "A"),
     ("de Gaulle, Charles", "De Gaulle, Charles"),
@@ -19,7 +16,7 @@ test "a small Latin letter becomes a capital, and the rest of the name stays" {
     ("ǰa", "J\u{30c}a"),
     ("ﬁsh", "Fish"),
   )
-  expect with_capital(typed) == printed
+  expect with_capital(typed) == meant
 }
 
 test "opening quotation marks, brackets and italics are passed over" {
@@ -52,13 +49,8 @@ test "a name is left if it doesn't begin with a small Latin letter" {
   expect with_capital(name) is none
 }
 
-fn written(index: Index, layout: Layout = :indented) -> Text {
-  style = Style { main_headings: :capitalized, layout }
-  write_index(arrange(outline(index, style), style).paragraphs, :full).trim_end().replace("\n", "|")
-}
-
 fn capitalized(text: Str, layout: Layout = :indented) -> Text {
-  written(parse_index(text.replace("|", "\n")), layout: layout)
+  printed(read_index(text), style: Style { main_headings: :capitalized, layout })
 }
 
 expect capitalized("") == ""
@@ -100,10 +92,11 @@ test "a reference goes by its main heading alone" {
 }
 
 test "entries and references keep the order of their typed names" {
-  var index = parse_index("(oil), 1\nOil!, 2")
+  var index = read_index("(oil), 1|Oil!, 2")
   for name in ["oil", "Oil?"] { index.file(Heading.main(name), Entry {}) }
   index.file(Heading.main("wax"), Entry { targets: [Heading.main("oil"), Heading.main("Oil?")] })
-  expect written(index) == "(Oil), 1|Oil!, 2|Oil?|Oil|Wax. See Oil?; Oil"
+  expect printed(index, style: Style { main_headings: :capitalized })
+    == "(Oil), 1|Oil!, 2|Oil?|Oil|Wax. See Oil?; Oil"
 }
 
 test "a heading stays indented if its capital would get it misread" {

@@ -1,11 +1,9 @@
-import ./helpers { printed, proposed }
+import ./helpers { printed, proposed, queries_of, read_index }
 import ./index { Entry }
 import ./outline { outline }
 import ./pages { Pages, Range }
 import ./paragraph { indented }
-import ./queries { find_queries }
 import ./reader { parse_index }
-import ./survey { Survey }
 import ./typeset { count_lines }
 
 const narrow = Style { column_width: 20, longest_string: 5 }
@@ -13,7 +11,7 @@ const narrow = Style { column_width: 20, longest_string: 5 }
 fn proposals(index: Index, excess: Int) -> List<Cut> { proposed(index, narrow, excess).cuts }
 
 fn shortened(text: Str, excess: Int) -> Text {
-  index = parse_index(text.replace("|", "\n"))
+  index = read_index(text)
   printed(make_cuts(index, proposals(index, excess)))
 }
 
@@ -44,7 +42,7 @@ test "a cut that's out of date leaves a subheading that has more to lose by now"
     "a, 1|  b, 2|z. See a: b",
     "z, 3",
   )
-  expect printed(make_cuts(parse_index(text.replace("|", "\n")), cuts)) == text
+  expect printed(make_cuts(read_index(text), cuts)) == text
 }
 
 test "a long string is a last resort" {
@@ -99,7 +97,7 @@ test "a page that ran over onto the next line outlasts the cuts" {
 // Says what becomes of a subheading that has this name, in an index that's too long.
 fn fate(name: Str) -> List<Text> {
   index = parse_index("a, 1\n  {name}, 41")
-  queries = find_queries(Survey(index), outline(index, narrow), narrow)
+  queries = queries_of(index, style: narrow)
   queries.map(query => Text(query.kind().label)) + proposals(index, 9).map(_ => Text("Cut"))
 }
 
@@ -209,7 +207,7 @@ test "a general reference with no under keeps nothing, and one that's added stop
   plain = "a, 1|  cost, 2|cost. See individual towers"
   expect shortened(plain, 9) == "a, 1, 2|cost. See individual towers"
 
-  cuts = proposals(parse_index(plain.replace("|", "\n")), 9)
+  cuts = proposals(read_index(plain), 9)
   under = plain.replace("See", "See under")
-  expect printed(make_cuts(parse_index(under.replace("|", "\n")), cuts)) == under
+  expect printed(make_cuts(read_index(under), cuts)) == under
 }

@@ -2,18 +2,14 @@
 import random
 import ./books { make_up_book, pick }
 import ./cuts { make_cuts }
-import ./helpers { printed, proposed }
-import ./layout { arrange }
+import ./helpers { export_text, printed, proposed, queries_of, read_back, read_index }
 import ./links { general_targets }
 import ./locators { parse_pages }
 import ./model { Model, Names, spell_out }
 import ./moves { divide }
 import ./outline { outline }
-import ./paragraph { write_index }
 import ./steps { Step, choose_step, is_handed_down, take_step }
-import ./queries { find_queries }
 import ./style { Layout, Style }
-import ./survey { Survey }
 
 // With so few names and pages, headings collide and ranges overlap all the time.
 type Name = a | b | d
@@ -67,7 +63,7 @@ test "what's exported after any moves has the model's pages and references" (
     model = model.moved(from.names(), to.names())
   }
 
-  expect model.differences(parse_index(printed(draft.index).replace("|", "\n"))) == []
+  expect model.differences(read_index(printed(draft.index))) == []
 }
 
 fn named(names: Names) -> Heading { Heading { names } }
@@ -114,10 +110,7 @@ test "a made-up index agrees with the model through edits, cuts and an export" (
     }
   }
 
-  exported = write_index(
-    arrange(outline(make_cuts(draft.index, cuts), style), style).paragraphs,
-    style.elision,
-  )
+  exported = export_text(make_cuts(draft.index, cuts), style)
   if style.main_headings == :capitalized { model = model.capitalized() }
   expect model.differences(parse_index(exported)) == []
 }
@@ -140,7 +133,7 @@ test "every reference that strands a reader is flagged, and no other is said to"
   filings: List<Filing>,
 ) {
   (draft, model) = begin(filings)
-  queries = find_queries(Survey(draft.index), outline(draft.index, Style {}), Style {})
+  queries = queries_of(draft.index)
   flagged = queries.filter(query => query.kind().is_fault).flat_map(query => query.headings())
   for (source, target) in model.references {
     expect leads_to_a_page(model, target) or flagged.has(named(source))
@@ -162,8 +155,7 @@ test "whatever its heading is called, a reference that edits have stranded is fl
     take_step(edit model, at, step)
   }
 
-  (items, general) = (outline(draft.index, Style {}), general_targets(parse_index(text)))
-  queries = find_queries(Survey(draft.index), items, Style {}, general: general)
+  queries = queries_of(draft.index, general: general_targets(parse_index(text)))
   for (source, target) in model.references {
     expect queries.has(:missing(named(source), named(target))) == not model.headings.has(target)
   }
@@ -189,7 +181,7 @@ fn type_pages(edit rng: random.Rng) -> (Text, Bool) {
 }
 
 fn queried_for_order(draft: Draft) -> List<Names> {
-  find_queries(Survey(draft.index), outline(draft.index, Style {}), Style {})
+  queries_of(draft.index)
     .filter(query => query.kind().label == "Out of order")
     .flat_map(query => query.headings().map(heading => heading.names))
     .sorted()
@@ -236,7 +228,7 @@ test "each entry that was pasted out of order has a query, until it's dealt with
 test "a merge is refused just when a query about the name is listed and doesn't stand" {
   var draft = Draft("a, 1\n  707, 45\n  b, pp. 4, 5\n  c, 4o, 2\n  d 12, 14\ne, 3 or so, 9\nz, 1")
   items = outline(draft.index, Style {})
-  queries = find_queries(Survey(draft.index), items, Style {})
+  queries = queries_of(draft.index)
   if each(false, true) { draft.standing.add(each(queries)) }
   for item in items.filter(it => it.heading != Heading.main("z")) {
     query = Query.pages_in_name(item.heading)
@@ -246,8 +238,7 @@ test "a merge is refused just when a query about the name is listed and doesn't 
 }
 
 fn is_name_queried(draft: Draft, heading: Heading) -> Bool {
-  find_queries(Survey(draft.index), outline(draft.index, Style {}), Style {})
-    .has(:pages_in_name(heading))
+  queries_of(draft.index).has(:pages_in_name(heading))
 }
 
 test "in a long book, a fold or a merge keeps each page that was typed, or waits on a query" (
@@ -331,9 +322,7 @@ test "titles with a comma inside read back from the export, after any edits and 
 
   var draft = Draft(text)
   for _ in 0..8 {
-    style = Style { layout }
-    exported = write_index(arrange(outline(draft.index, style), style).paragraphs, style.elision)
-    expect as_pasted(model).differences(parse_index(exported, separator: :comma)) == []
+    expect as_pasted(model).differences(read_back(draft.index, Style { layout })) == []
     (at, step) = choose_step(model, edit rng) else break
     draft = play(draft, at, step)
     take_step(edit model, at, step)

@@ -3,15 +3,58 @@ import ./books { pick }
 import ./cuts { Proposal, propose }
 import ./heading { Heading }
 import ./index { Entry, Index }
-import ./layout { arrange }
+import ./layout { Arrangement, arrange }
 import ./locators { parse_pages }
 import ./outline { outline }
-import ./paragraph { indented, write_index }
+import ./paragraph { write_index }
+import ./queries { Query, find_queries }
+import ./reader { Separator, parse_index }
 import ./style { Style }
+import ./survey { Survey }
 
-// The index as it's printed in the usual style, with "|" between its lines.
-pub fn printed(index: Index) -> Text {
-  write_index(indented(outline(index, Style {})), :chicago).trim_end().replace("\n", "|")
+// The tests write an index on one line, with "|" where each of its own lines ends.
+pub fn with_line_breaks(text: Str) -> Text { text.replace("|", "\n") }
+
+pub fn on_one_line(text: Str) -> Text { text.trim_end().replace("\n", "|") }
+
+pub fn read_index(text: Str, separator: Separator? = none) -> Index {
+  parse_index(with_line_breaks(text), separator: separator)
+}
+
+// Makes an index as the cards would. Each row has a heading, its pages and perhaps a target.
+pub fn index_of(rows: [(Str, Str, Str)]) -> Index {
+  var index = Index()
+  for (title, cited, target) in rows {
+    targets: List<Heading> = if target.is_empty() { [] } else { [Heading.parse(target)] }
+    index.file(Heading.parse(title), Entry { pages: parse_pages(cited), targets })
+  }
+
+  index
+}
+
+pub fn arranged(index: Index, style: Style) -> Arrangement { arrange(outline(index, style), style) }
+
+// The text that Export gives.
+pub fn export_text(index: Index, style: Style) -> Text {
+  write_index(arranged(index, style).paragraphs, style.elision)
+}
+
+// That text on one line.
+pub fn printed(index: Index, style: Style = Style {}) -> Text {
+  on_one_line(export_text(index, style))
+}
+
+// Exports the index, and pastes it back with Comma.
+pub fn read_back(index: Index, style: Style) -> Index {
+  parse_index(export_text(index, style), separator: :comma)
+}
+
+pub fn queries_of(
+  index: Index,
+  style: Style = Style {},
+  general: Set<Heading> = Set(),
+) -> List<Query> {
+  find_queries(Survey(index), outline(index, style), style, general: general)
 }
 
 pub fn proposed(index: Index, style: Style, excess: Int, spared: [Heading] = []) -> Proposal {

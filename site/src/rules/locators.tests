@@ -2,11 +2,8 @@ import random
 import ./books { pick }
 import ./draft { Draft }
 import ./heading { Heading }
-import ./outline { outline }
-import ./paragraph { indented, write_index }
-import ./queries { find_queries }
+import ./helpers { export_text, queries_of }
 import ./style { Style }
-import ./survey { Survey }
 
 fn tidy(text: Str, elision: Elision = :full) -> Text { write_pages(parse_pages(text), elision) }
 
@@ -119,10 +116,9 @@ test "tables numbered by chapter come back once each, in order, as typed and wit
   gap = pick(edit rng, [", ", "  ", " "])
   draft =
     Draft("fog{gap}7, {fog}\nhaze{gap}7, {haze}").refiled(Heading.main("haze"), Heading.main("fog"))
-  style = Style { longest_string: 99 }
-  items = outline(draft.index, style)
-  expect write_index(indented(items), elision) == "fog, {meant}\n"
-  expect find_queries(Survey(draft.index), items, style) == []
+  style = Style { longest_string: 99, elision }
+  expect export_text(draft.index, style) == "fog, {meant}\n"
+  expect queries_of(draft.index, style: style) == []
 }
 
 test "a table with more after its two numbers isn't reworded, or joined to another" {
@@ -146,7 +142,7 @@ test "a table that's numbered by chapter is read whole where it comes first, wit
   word = each("table", "figure", "fig.", "map", "plate", "pl.")
   typed = "{word} {each("3-4", "3.10", "12-3")}, {word} 12-5"
   index = Draft("high tides {typed}", separator: :space).index
-  expect write_index(indented(outline(index, Style {})), :full) == "high tides, {typed}\n"
+  expect export_text(index, Style { elision: :full }) == "high tides, {typed}\n"
 }
 
 test "a name keeps its last word before a page or a range that's no table" {

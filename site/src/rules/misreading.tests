@@ -1,16 +1,13 @@
 import ./heading { Heading }
+import ./helpers { arranged, read_index }
 import ./index { Entry }
-import ./layout { arrange }
-import ./outline { outline }
-import ./reader { parse_index }
 import ./style { Style }
 
 // The added headings are as a card would make them.
 fn reasons(text: Str, added: [Text] = []) -> List<Text> {
-  var index = parse_index(text.replace("|", "\n"))
+  var index = read_index(text)
   for title in added { index.file(Heading.parse(title), Entry {}) }
-  style = Style { layout: :run_in }
-  arrange(outline(index, style), style).misread.map(paragraph => explain(paragraph, :full))
+  arranged(index, Style { layout: :run_in }).misread.map(paragraph => explain(paragraph, :full))
 }
 
 expect reasons("Boeing, 3|  707, 45|  history, 9") == ["“707” would be read as a page."]

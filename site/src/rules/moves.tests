@@ -1,15 +1,5 @@
-import ./locators { parse_pages, write_pages }
-
-// Each row has a heading, its pages and perhaps a target.
-fn index_of(rows: [(Str, Str, Str)]) -> Index {
-  var index = Index()
-  for (title, cited, target) in rows {
-    targets: List<Heading> = if target.is_empty() { [] } else { [Heading.parse(target)] }
-    index.file(Heading.parse(title), Entry { pages: parse_pages(cited), targets })
-  }
-
-  index
-}
+import ./helpers { index_of }
+import ./locators { parse_pages }
 
 fn refiled(index: Index, from: Str, to: Str) -> Index {
   Move.refile(index, Heading.parse(from), Heading.parse(to)).apply(index)

@@ -1,12 +1,12 @@
+import ./helpers { read_index }
 import ./outline { outline }
-import ./reader { parse_index }
 import ./rtf { write_rtf }
 import ./style { Style }
 import ./typeset { set_lines }
 
 // Runs the other entries in after the first.
 fn run_together(text: Str) -> Paragraph {
-  items = outline(parse_index(text.replace("|", "\n")), Style {})
+  items = outline(read_index(text), Style {})
   Paragraph { item: items[0], run_in: items[1..] }
 }
 

@@ -1,12 +1,10 @@
 // The plan keeps its own count, so these make the cuts and set the whole index again.
 import random
 import ./books { make_up_book }
-import ./cuts { Cut, make_cuts }
-import ./helpers { odd_index, proposed }
+import ./cuts { make_cuts }
+import ./helpers { arranged, odd_index, printed, proposed, read_index }
 import ./index { Index }
-import ./layout { arrange }
 import ./outline { outline }
-import ./paragraph { write_index }
 import ./reader { parse_index }
 import ./style { ColumnWidth, Layout }
 import ./typeset { count_lines }
@@ -14,17 +12,17 @@ import ./typeset { count_lines }
 const run_in = Style { layout: :run_in }
 
 fn length(index: Index, style: Style) -> Int {
-  count_lines(arrange(outline(index, style), style).paragraphs, style)
+  count_lines(arranged(index, style).paragraphs, style)
 }
 
 // Gives each cut and what it saves alone, then what they save together, and then what they leave.
 fn planned(text: Str, excess: Int, kept: [Text] = []) -> List<Text> {
-  index = parse_index(text.replace("|", "\n"))
+  index = read_index(text)
   proposal = proposed(index, run_in, excess, spared: kept.map(it => Heading.parse(it)))
-  after = arrange(outline(make_cuts(index, proposal.cuts), run_in), run_in).paragraphs
+  after = printed(make_cuts(index, proposal.cuts), style: run_in)
   proposal.cuts.map(
     cut => "{cut.folded.map(it => Text(it.heading.name())).join(" + ")}: {cut.lines_saved}"
-  ) + ["all: {proposal.lines_saved}", write_index(after, :chicago).trim_end().replace("\n", "|")]
+  ) + ["all: {proposal.lines_saved}", after]
 }
 
 test "the folds that it takes to save one line make one cut" {
@@ -111,7 +109,7 @@ test "a cut is counted with the capitals, and names its entries as they're typed
 test "no cut is proposed near a line that it could turn into a reference" {
   text = "Paris, 1|  oil, 990, 1002|    gas, 3|  see fog, 3|    guns of the northern lights, 1200|    horns, 12"
   expect planned(text, 9)[0] == "all: 0"
-  small = parse_index(text.replace("Paris", "paris").replace("|", "\n"))
+  small = read_index(text.replace("Paris", "paris"))
   expect proposed(small, capitalized, 9).cuts == []
 }
 
@@ -125,7 +123,7 @@ test "the savings are true when a paragraph is too long to be read after each fo
     "keepers|  duties|    cleaning, 20|#",
     "notes, 3|  a (first, 4|  b (second), 300–500|#|  zinc), 600–900",
   )
-  index = parse_index(text.replace("#", topics.join("|")).replace("|", "\n"))
+  index = read_index(text.replace("#", topics.join("|")))
   expect_true_savings(index, run_in, each(1, 20, 999))
 }
 

@@ -1,12 +1,9 @@
 import ./clipboard { with_formatting }
 import ./heading { Heading }
-import ./helpers { printed }
+import ./helpers { export_text, printed, read_back, read_index }
 import ./index { Index }
-import ./layout { arrange }
 import ./locators { parse_pages, write_pages }
-import ./outline { outline }
-import ./paragraph { write_index }
-import ./reader { Separator, parse_index }
+import ./reader { Separator }
 import ./style { Layout, Style }
 
 // Each is given as it's typed before a page, and as it's then printed. A "#" is the title.
@@ -24,12 +21,7 @@ const forms: List<(Text, Text)> = [
 ]
 
 fn pasted(text: Str, separator: Separator = :comma) -> Index {
-  parse_index(text.replace("|", "\n"), separator: separator)
-}
-
-fn read_back(index: Index, layout: Layout) -> Index {
-  style = Style { layout }
-  pasted(write_index(arrange(outline(index, style), style).paragraphs, style.elision))
+  read_index(text, separator: separator)
 }
 
 test "a comma inside a title's closing marks is the one before its pages" {
@@ -55,7 +47,7 @@ test "a comma inside a title's closing marks is the one before its pages" {
       }
 
       if gap == " " {
-        expect Layout.all.all(layout => read_back(index, layout) == index)
+        expect Layout.all.all(layout => read_back(index, Style { layout }) == index)
       }
     }
   }
@@ -80,7 +72,7 @@ test "where no page follows a title, it's printed without its comma" {
   )
   index = pasted(text)
   expect printed(index) == wanted
-  expect printed(read_back(index, each(Layout.all))) == wanted
+  expect printed(read_back(index, Style { layout: each(Layout.all) })) == wanted
 }
 
 test "a comma that isn't before a title's pages stays where it is" {
@@ -144,14 +136,13 @@ test "a full stop inside closing marks is the only one before a reference" {
   )
   index = pasted("{entry}{reference.replace("#", see)}")
   expect printed(index) == "{entry} {see} {target}" and index.entries.size == 1
-  expect read_back(index, each(Layout.all)) == index
+  expect read_back(index, Style { layout: each(Layout.all) }) == index
 }
 
 expect printed(pasted("“Ode”. See Keats")) == "“Ode”. See Keats"
 
 test "run in, the last subheading's full stop serves for the heading's reference" {
-  style = Style { layout: :run_in }
   index = pasted("a, 1|wax, 3. See also a|  “Ode,” *12ff.*")
-  expect write_index(arrange(outline(index, style), style).paragraphs, :full)
+  expect export_text(index, Style { layout: :run_in })
     == "a, 1\nwax, 3; “Ode,” *12ff.* See also a\n"
 }

@@ -1,17 +1,13 @@
 import random
-import ./helpers { printed }
-import ./layout { arrange }
+import ./helpers { arranged, export_text, printed, queries_of, read_index }
 import ./links { general_targets }
-import ./outline { outline }
-import ./paragraph { write_index }
 import ./reader { parse_index }
 
 fn queries(text: Str) -> List<Text> {
-  index = parse_index(text.replace("|", "\n"))
-  find_queries(Survey(index), outline(index, Style {}), Style {}, general: general_targets(index))
-    .map(query => {
-      "{query.kind().label}: {query.headings().map(heading => heading.title()).join(", ")}"
-    })
+  index = read_index(text)
+  queries_of(index, general: general_targets(index)).map(query => {
+    "{query.kind().label}: {query.headings().map(heading => heading.title()).join(", ")}"
+  })
 }
 
 test "a string is long at seven, and a range counts once" {
@@ -41,7 +37,7 @@ test "a general reference may begin with and, and is printed last" {
   rest = "specific gravity, 6|towers, 8"
   text = "{lighthouses}|oil, 5. See also individual fuels; towers; specific gravity|{rest}"
   expect queries(text).is_empty()
-  expect printed(parse_index(text.replace("|", "\n")))
+  expect printed(read_index(text))
     == "{lighthouses}|oil, 5. See also specific gravity; towers; individual fuels|{rest}"
 }
 
@@ -63,8 +59,7 @@ test "any sound references come back unflagged, as they were worded, with the ge
   var shuffled = copy ordered
   rng.shuffle(edit shuffled)
   text = "{headings.join(", 1|")}, 1|zinc, 2. See also {shuffled.join("; ")}"
-  expect printed(parse_index(text.replace("|", "\n"))).cut_last('|').1
-    == "zinc, 2. See also {ordered.join("; ")}"
+  expect printed(read_index(text)).cut_last('|').1 == "zinc, 2. See also {ordered.join("; ")}"
   expect queries(text).is_empty()
 }
 
@@ -77,18 +72,17 @@ test "a general reference keeps its under, isn't flagged, and reads back in eith
   if targets.is_empty() { return }
 
   text = "cost, 2. See also {targets}|  oil. See {targets}|towers, 4"
-  index = parse_index(text.replace("|", "\n"))
+  index = read_index(text)
   expect printed(index) == text and queries(text).is_empty()
 
   style = Style { layout: :run_in }
-  paragraphs = arrange(outline(index, style), style).paragraphs
-  expect paragraphs.size == 2
-  expect printed(parse_index(write_index(paragraphs, style.elision))) == text
+  expect arranged(index, style).paragraphs.size == 2
+  expect printed(parse_index(export_text(index, style))) == text
 }
 
 test "a general reference with under is printed after the others, and one with and comes last" {
   text = "a. See and under specific fuels; towers; see under individual ships|towers, 4"
-  expect printed(parse_index(text.replace("|", "\n")))
+  expect printed(read_index(text))
     == "a. See towers; under individual ships; and under specific fuels|towers, 4"
 }
 

@@ -1,6 +1,6 @@
 import random
 import ./books { make_up_book, pick }
-import ./helpers { printed }
+import ./helpers { printed, read_index }
 import ./locators { parse_pages, write_pages }
 import ./model { Model, Names }
 
@@ -115,7 +115,7 @@ test "a reference in brackets ends at its own bracket" {
 
 test "the Holy See keeps its name and its pages, whatever follows it" {
   text = each("Holy See and Italy, *12*", "Holy See and Italy|  pacts, 4", "Holy See (Vatican)")
-  expect reread(text.replace("|", "\n")) == text
+  expect printed(read_index(text)) == text
   expect reread("Holy See  12") == "Holy See, 12"
 }
 
@@ -197,7 +197,7 @@ test "a reference is read when its italics run on into a title" {
 
 test "a title's semicolon doesn't divide a reference" {
   text = "*Pamela; or, Virtue*, 9|virtue. See *Pamela; or, Virtue*"
-  expect parse_index(text.replace("|", "\n")).targets() == [Heading.main("*Pamela; or, Virtue*")]
+  expect read_index(text).targets() == [Heading.main("*Pamela; or, Virtue*")]
 }
 
 test "a run-in subheading with no pages keeps the reference that follows it" {

@@ -1,8 +1,8 @@
-import ./reader { parse_index }
+import ./helpers { read_index }
 
 // Follows the first reference of the heading "a".
 fn trail(text: Str) -> Trail {
-  index = parse_index(text.replace("|", "\n"))
+  index = read_index(text)
   follow(Survey(index), Heading.main("a"), index.entries[Heading.main("a")].targets[0])
 }
 

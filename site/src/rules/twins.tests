@@ -1,9 +1,9 @@
+import ./helpers { read_index }
 import ./locators { write_pages }
-import ./reader { parse_index }
 
 // Each mismatch as two headings, with what each lacks in brackets.
 fn mismatches(text: Str) -> List<Text> {
-  index = parse_index(text.replace("|", "\n"))
+  index = read_index(text)
   find_mismatches(Survey(index), index.entries.keys()).map(((first, second)) => {
     [first, second]
       .map(twin => "{twin.heading.title()} [{write_pages(twin.lacks, :full)}]")
