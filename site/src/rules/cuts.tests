@@ -3,6 +3,7 @@ import ./index { Entry }
 import ./outline { outline }
 import ./pages { Pages, Range }
 import ./paragraph { indented }
+import ./places { Pick, Place }
 import ./reader { parse_index }
 import ./typeset { count_lines }
 
@@ -56,13 +57,15 @@ test "a fold that only makes its parent run over is left out, unless another gai
   expect shortened("lighthouse keepers|  diet, 20|  pay, 10", 1) == "lighthouse keepers, 10, 20"
 }
 
-// With so few names, generated entries often share a parent or point at each other.
-type Name = fog | lighthouses | oil
-data Place { main: Name, sub: Name?, detail: Name? }
-data Filing { place: Place, page: u8, length: u8, target: Place? }
+// A place may have a third level, and a target always does.
+data Filing { place: Place, detail: Pick?, page: u8, length: u8, target: (Place, Pick)? }
 
-fn Place.heading(self) -> Heading {
-  Heading { names: [some(@main), @sub, @detail].filter_map(name => name.map(it => Text(it.name))) }
+// One of these is long enough to fill a narrow column.
+const words: List<Text> = ["fog", "lighthouses", "oil"]
+
+fn heading_at(place: Place, detail: Pick?) -> Heading {
+  heading = Heading { names: place.names(words: words) }
+  if detail is some(pick) { heading.child(words[Int(pick)]) } else { heading }
 }
 
 test "each cut saves the lines that it says, alone or with the rest" (
@@ -73,9 +76,9 @@ test "each cut saves the lines that it says, alone or with the rest" (
   for filing in filings {
     first = Int(filing.page) + 1
     pages = Pages.of([Range { first, last: first + filing.length % 4 }])
-    index.file(filing.place.heading(), Entry { pages })
-    if filing.target is some(target) and target.detail is not none {
-      index.file(Heading.main("signpost"), Entry { targets: [target.heading()] })
+    index.file(heading_at(filing.place, filing.detail), Entry { pages })
+    if filing.target is some((place, detail)) {
+      index.file(Heading.main("signpost"), Entry { targets: [heading_at(place, detail)] })
     }
   }
 

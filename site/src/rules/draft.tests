@@ -8,20 +8,13 @@ import ./locators { parse_pages }
 import ./model { Model, Names, spell_out }
 import ./moves { divide }
 import ./outline { outline }
+import ./places { Place }
 import ./steps { Step, choose_step, is_handed_down, take_step }
 import ./style { Layout, Style }
 
-// With so few names and pages, headings collide and ranges overlap all the time.
-type Name = a | b | d
+// With so few pages and marks, ranges overlap all the time.
 type Mark = plain | italic | figure
-data Place { main: Name, sub: Name? }
 type Filing = cite(Place, first: u8, more: u8, Mark) | refer(Place, target: Place)
-
-fn Place.names(self) -> Names {
-  [some(@main), @sub].filter_map(name => name.map(it => Text(it.name)))
-}
-
-fn Place.title(self) -> Text { @names().join(": ") }
 
 fn Mark.around(self, numbers: Str) -> Text {
   match self {
