@@ -1,17 +1,17 @@
-import test_tabs { css, open_tab }
-import ../helpers { choose, exported, open_with, pick, rows, set_layout }
+import test_tabs { css }
+import ../helpers {
+  choose, download_both, exported, open_paste_dialog, open_with, paste, pick, rows, set_layout,
+  set_style,
+}
 import ../rules/locators { Elision }
 
 test "the whole index is exported, even during a search" with test_tabs {
   tab = open_with("lamps|  oil, *4*|fuel, see lamps")
   tab.type("Search", "oil")
-  for choice in ["Copy as text", "Download as text", "Download with italics (RTF)"] {
-    tab.click("Export")
-    tab.click(choice)
-  }
-
+  tab.click("Export")
+  tab.click("Copy as text")
   expect tab.copied() == "fuel. See lamps\nlamps\n  oil, *4*\n"
-  files = tab.downloads()
+  files = download_both(tab)
   expect files.map(file => file.name) == ["index.txt", "index.rtf"]
   expect tab.copied() == files[0].text()
   expect files[1].text().lines()[1..] == [
@@ -32,12 +32,7 @@ test "the outline, the proof and both exports agree on the order" with test_tabs
   expect rows(tab) == lines
   tab.click("Proof")
   expect tab.texts(css(".line > span")).join(" ") == lines.join(" ")
-  for choice in ["Download as text", "Download with italics (RTF)"] {
-    tab.click("Export")
-    tab.click(choice)
-  }
-
-  files = tab.downloads()
+  files = download_both(tab)
   expect files[0].text() == lines.join("\n") + "\n"
   expect files[1].text().lines()[1..4].map(line => Text(line))
     == lines.map(line => `\pard\li480\fi-480 ` + line.replace("See", `{\i See}`) + `\par`)
@@ -46,9 +41,7 @@ test "the outline, the proof and both exports agree on the order" with test_tabs
 test "pages that are marked with an asterisk keep it, on the page and in the RTF" with test_tabs {
   tab = open_with("fog, 45*, 46, 47*")
   expect rows(tab) == ["fog, 45*, 46, 47*"] and tab.count(css(".entries i")) == 0
-  tab.click("Export")
-  tab.click("Download with italics (RTF)")
-  expect tab.downloads()[0].text().lines()[1] == `\pard\li480\fi-480 fog, 45*, 46, 47*\par`
+  expect download_both(tab)[1].text().lines()[1] == `\pard\li480\fi-480 fog, 45*, 46, 47*\par`
 }
 
 test "tables that are numbered by chapter are merged, shown and exported as typed" with test_tabs {
@@ -60,20 +53,13 @@ test "tables that are numbered by chapter are merged, shown and exported as type
   pick(tab, "waves, fig. 4.2, fig. 4.10, table 12-3")
   tab.click("Merge into…")
   choose(tab, "tides")
-  tab.click("House style")
-  tab.type("Page ranges", each(Elision.all).label)
-  tab.press("escape")
+  set_style(tab, "Page ranges", each(Elision.all).label)
 
   line = "tides, fig. 3-4, fig. 3-12, fig. 4.2, fig. 4.10, table 12-3, table 12-5"
   expect rows(tab) == [line]
   tab.click("Proof")
   expect tab.texts(css(".line > span")).join(" ") == line
-  for choice in ["Download as text", "Download with italics (RTF)"] {
-    tab.click("Export")
-    tab.click(choice)
-  }
-
-  files = tab.downloads()
+  files = download_both(tab)
   expect files[0].text() == "{line}\n"
   expect files[1].text().lines()[1] == `\pard\li480\fi-480 ` + line + `\par`
   tab.click("Changes")
@@ -95,10 +81,9 @@ test "a comma inside quotation marks comes before the first page, and is printed
   set_time_limit(120s)
   start = "autumn. See Keats, John: “To Autumn”|fog, 3|Keats, John, 8"
   text = "{start}|  letters, 9|  “Ode to Psyche,” 45|  “To Autumn,” 50, 52"
-  tab = open_tab("/")
-  tab.click("Paste an index")
+  tab = open_paste_dialog()
   tab.click(each("Comma", "Space"))
-  tab.paste("Text of the index", text.replace("|", "\n"))
+  paste(tab, text)
   tab.click("Check 6 entries")
   expect exported(tab) == text and tab.is_visible("No queries are left.")
   expect rows(tab) == text.split_text("|").map(line => Text(line.trim()))

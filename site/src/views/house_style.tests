@@ -1,5 +1,7 @@
-import test_tabs { css, open_tab, role }
-import ../helpers { exported, open_with, pick, rows, set_casing, set_layout }
+import test_tabs { css, open_tab }
+import ../helpers {
+  download_both, exported, open_with, paste_index, pick, rows, set_casing, set_layout,
+}
 
 with test_tabs
 
@@ -15,12 +17,7 @@ test "the proof, the count and the exports follow the layout" {
   tab = open_with(nine_entries)
   set_layout(tab, "Run in")
   expect exported(tab) == run_in_text
-  for choice in ["Download as text", "Download with italics (RTF)"] {
-    tab.click("Export")
-    tab.click(choice)
-  }
-
-  files = tab.downloads()
+  files = download_both(tab)
   expect files[0].text() == tab.copied()
   expect files[1].text().count(`\par` + "\n") == 4
   expect files[1].text().contains(`gas, 6 ({\i see also} coal); paraffin ({\i see} fuel: oil);`)
@@ -46,9 +43,7 @@ test "the outline and Changes don't follow the layout, and pasting doesn't chang
   set_layout(tab, "Run in")
   expect rows(tab) == indented_rows and indented_rows.size == 9
   for text in [run_in_text, nine_entries] {
-    tab.click(role(:button, "Paste an index"))
-    tab.paste("Text of the index", text.replace("|", "\n"))
-    tab.click(css("dialog .primary"))
+    paste_index(tab, text)
     expect rows(tab) == indented_rows and tab.is_visible("9 entries · 6 lines")
   }
 
@@ -97,13 +92,11 @@ test "both downloads have the capitals in either layout, and pasting doesn't cha
   set_time_limit(120s)
   tab = open_tab("/")
   set_casing(tab, "Capitalized")
-  tab.click(role(:button, "Paste an index"))
-  tab.paste(
-    "Text of the index",
-    "fuel\n  oil, 4\nlamps, 3. See also fuel: oil; specific lamps\n  gas, 6. See also towers\n"
-      + "towers, 2\nwax. See candles",
+  paste_index(
+    tab,
+    "fuel|  oil, 4|lamps, 3. See also fuel: oil; specific lamps|  gas, 6. See also towers|"
+      + "towers, 2|wax. See candles",
   )
-  tab.click(css("dialog .primary"))
   (layout, text) = each(
     (
       "Indented",
@@ -118,12 +111,7 @@ test "both downloads have the capitals in either layout, and pasting doesn't cha
   )
   set_layout(tab, layout)
   expect exported(tab) == text
-  for choice in ["Download as text", "Download with italics (RTF)"] {
-    tab.click("Export")
-    tab.click(choice)
-  }
-
-  files = tab.downloads()
+  files = download_both(tab)
   expect files[0].text() == tab.copied()
   paragraphs = files[1].text().lines().filter_map(line => {
     words = try line.cut_text(`\fi-480 `).1

@@ -1,5 +1,5 @@
 import test_tabs { BrowserTab, css, open_tab }
-import ../helpers { exported, open_with, rows }
+import ../helpers { exported, open_paste_dialog, open_with, paste, paste_index, rows }
 
 with test_tabs
 
@@ -42,17 +42,15 @@ test "a text file can be opened, and any other is explained" {
 }
 
 test "italics survive a paste from a word processor" {
-  tab = open_tab("/")
-  tab.click("Paste an index")
+  tab = open_paste_dialog()
   tab.type("Text of the index", "écueil, 2\n")
-  tab.paste("Text of the index", "fog, 1, 4", html: "<p>fog, 1, <i>4</i></p>")
+  paste(tab, "fog, 1, 4", html: "<p>fog, 1, <i>4</i></p>")
   expect tab.value("Text of the index") == "écueil, 2\nfog, 1, *4*"
 }
 
 test "an index can be pasted and checked with only a keyboard" {
-  tab = open_tab("/")
-  tab.click("Paste an index")
-  tab.paste("Text of the index", "fog, 1")
+  tab = open_paste_dialog()
+  paste(tab, "fog, 1")
   tab.press("escape")
   for _ in 0..5 { tab.press("tab") }
   expect tab.is_visible("Check 1 entry") and tab.is_focused("Check 1 entry")
@@ -66,8 +64,8 @@ test "a paste with italics goes where the caret is, however the lines before it 
   tab.add_file("index.txt", "text/plain", "ale, 1{end}bière, 2{end}fog, 123{end}".bytes)
   tab.click("Paste an index")
   tab.type(css("input[type=file]"), "index.txt")
-  tab.paste("Text of the index", "haze, 4{end}", html: "haze, <i>4</i>")
-  tab.paste("Text of the index", "mist, 5", html: "mist, <i>5</i>")
+  paste(tab, "haze, 4{end}", html: "haze, <i>4</i>")
+  paste(tab, "mist, 5", html: "mist, <i>5</i>")
   expect tab.value("Text of the index") == "ale, 1\nbière, 2\nfog, 123\nhaze, *4*\nmist, *5*"
 }
 
@@ -82,9 +80,8 @@ test "a wrong guess at what comes before the first page can be corrected, and Ch
     "Apollo 13, 40",
     "Armstrong, Neil, 21",
   ]
-  tab = open_tab("/")
-  tab.click("Paste an index")
-  tab.paste("Text of the index", lines.join("\n"))
+  tab = open_paste_dialog()
+  paste(tab, lines.join("\n"))
   expect reading(tab) == ["Space"]
   tab.click("Comma")
   expect tab.texts(css(".preview .entry")) == lines
@@ -96,8 +93,7 @@ test "a wrong guess at what comes before the first page can be corrected, and Ch
 }
 
 test "the choice shows the guess until it's made, and then stays while the text is edited" {
-  tab = open_tab("/")
-  tab.click("Paste an index")
+  tab = open_paste_dialog()
   tab.type("Text of the index", "fog 12, 14\nhaze 3")
   expect reading(tab) == ["Space"]
   tab.type("Text of the index", "fog 12, 14")
@@ -113,12 +109,11 @@ test "whatever the other lines suggest, the choice decides how a line is read, e
   set_time_limit(120s)
   (choice, name) = each(("Comma", "Apollo 11"), ("Space", "Apollo"))
   others = each("ale 1\nbeer 2\ncider 3", "ale, 1\nbeer, 2\ncider, 3")
-  tab = open_tab("/")
-  tab.click("Paste an index")
+  tab = open_paste_dialog()
 
   // An empty text is guessed to have commas, so this also chooses what's shown already.
   tab.click(choice)
-  tab.paste("Text of the index", "Apollo 11, 20\n{others}")
+  paste(tab, "Apollo 11, 20\n{others}")
   expect reading(tab) == [choice] and tab.texts(css(".preview .name"))[1] == name
   tab.click("Check 4 entries")
   tab.reload()
@@ -138,9 +133,8 @@ test "a page that's shown upright and light is pasted with no mark" {
     ("<p>fog, <i>12<span style='font-style:normal'>, 14</span></i></p>", "fog, *12*, 14"),
     ("<b>fog, <span style='font-weight:normal'>12, </span>14</b>", "fog, 12, **14**"),
   )
-  tab = open_tab("/")
-  tab.click("Paste an index")
-  tab.paste("Text of the index", "fog, 12, 14", html: markup)
+  tab = open_paste_dialog()
+  paste(tab, "fog, 12, 14", html: markup)
   tab.click("Check 1 entry")
   expect exported(tab) == meant
 }
@@ -152,8 +146,6 @@ test "levels can be shown by bullets, or by a word processor's margins" {
 
   markup = "<p>fog, 1</p><p style='margin-left:16px'>bells, 2</p>"
     + "<p style='margin-left:1cm'>bronze, <i>3</i></p>"
-  tab.click("Paste an index")
-  tab.paste("Text of the index", "fog, 1\nbells, 2\nbronze, 3", html: markup)
-  tab.click("Check 3 entries")
+  paste_index(tab, "fog, 1|bells, 2|bronze, 3", html: markup)
   expect exported(tab) == "fog, 1|  bells, 2|    bronze, *3*"
 }
