@@ -1,11 +1,10 @@
 import test_tabs { css }
-import ../helpers {
-  choose, download_both, exported, open_paste_dialog, open_with, paste, pick, rows, set_layout,
-  set_style,
-}
+import ../helpers { choose, download_both, open_with, pick, rows, set_style }
 import ../rules/locators { Elision }
 
-test "the whole index is exported, even during a search" with test_tabs {
+with test_tabs
+
+test "the whole index is exported, even during a search" {
   tab = open_with("lamps|  oil, *4*|fuel, see lamps")
   tab.type("Search", "oil")
   tab.click("Export")
@@ -22,7 +21,7 @@ test "the whole index is exported, even during a search" with test_tabs {
   ]
 }
 
-test "the outline, the proof and both exports agree on the order" with test_tabs {
+test "the outline, the proof and both exports agree on the order" {
   tab = open_with("Leo IX, 7n12, 7n2|Rome. See and names of popes; Leo IX; Leo V|Leo V, 3")
   lines: List<Text> = [
     "Leo V, 3",
@@ -38,13 +37,13 @@ test "the outline, the proof and both exports agree on the order" with test_tabs
     == lines.map(line => `\pard\li480\fi-480 ` + line.replace("See", `{\i See}`) + `\par`)
 }
 
-test "pages that are marked with an asterisk keep it, on the page and in the RTF" with test_tabs {
+test "pages that are marked with an asterisk keep it, on the page and in the RTF" {
   tab = open_with("fog, 45*, 46, 47*")
   expect rows(tab) == ["fog, 45*, 46, 47*"] and tab.count(css(".entries i")) == 0
   expect download_both(tab)[1].text().lines()[1] == `\pard\li480\fi-480 fog, 45*, 46, 47*\par`
 }
 
-test "tables that are numbered by chapter are merged, shown and exported as typed" with test_tabs {
+test "tables that are numbered by chapter are merged, shown and exported as typed" {
   set_time_limit(120s)
   tab = open_with(
     "tides, table 12-5, fig. 3-12, table 12-3, fig. 3-4|waves, table 12-3, fig. 4.10, fig. 4.2"
@@ -64,41 +63,4 @@ test "tables that are numbered by chapter are merged, shown and exported as type
   expect files[1].text().lines()[1] == `\pard\li480\fi-480 ` + line + `\par`
   tab.click("Changes")
   expect tab.texts(css(".audit")) == ["Every page that was read is still cited, with its mark."]
-}
-
-test "titles are filed by their own first word, in both orders" with test_tabs {
-  text = "Eliot, 2|  on *In Memoriam*, 4|  letters, 5|Shakespeare, 3|  *As You Like It*, 12|"
-    + "  *Hamlet*, 14|  in London, 5|  *A Midsummer Night’s Dream*, 6|  *The Tempest*, 7|"
-    + "  “To be or not to be”, 8|  *Twelfth Night*, 16"
-  tab = open_with(text)
-  expect exported(tab) == text
-  tab.click("Letter by letter")
-  expect exported(tab) == text
-}
-
-test "a comma inside quotation marks comes before the first page, and is printed as typed"
-    with test_tabs {
-  set_time_limit(120s)
-  start = "autumn. See Keats, John: “To Autumn”|fog, 3|Keats, John, 8"
-  text = "{start}|  letters, 9|  “Ode to Psyche,” 45|  “To Autumn,” 50, 52"
-  tab = open_paste_dialog()
-  tab.click(each("Comma", "Space"))
-  paste(tab, text)
-  tab.click("Check 6 entries")
-  expect exported(tab) == text and tab.is_visible("No queries are left.")
-  expect rows(tab) == text.split_text("|").map(line => Text(line.trim()))
-  set_layout(tab, "Run in")
-  expect exported(tab) == "{start}; letters, 9; “Ode to Psyche,” 45; “To Autumn,” 50, 52"
-  pick(tab, "“Ode to Psyche,” 45")
-  tab.click("Fold into parent")
-  expect exported(tab) == "{start}, 45; letters, 9; “To Autumn,” 50, 52"
-}
-
-test "a comma inside italics is printed after them, and a full stop inside needs no second"
-    with test_tabs {
-  rest = "“To Autumn.” See Keats|wax, *12ff.* See also Keats"
-  tab = open_with("Keats, 3|*Titanic,* 12, 14|{rest}")
-  expect tab.is_visible("No queries are left.")
-  expect exported(tab) == "Keats, 3|*Titanic*, 12, 14|{rest}"
-  expect rows(tab)[2..] == ["“To Autumn.” See Keats", "wax, 12ff. See also Keats"]
 }

@@ -1,5 +1,5 @@
 import test_tabs { css, open_tab }
-import ../helpers { open_with, pick, rows }
+import ../helpers { exported, open_with, pick, rows }
 
 with test_tabs
 
@@ -24,6 +24,16 @@ test "the proof and the queries follow the house style" {
   tab.press("enter")
   expect tab.texts(css(".line span")) == ["lighthouses, 121–125,", "300"]
   expect tab.is_visible("1 entry · 2 lines") and tab.is_visible("Long string")
+}
+
+test "titles are filed by their own first word, in both orders" {
+  text = "Eliot, 2|  on *In Memoriam*, 4|  letters, 5|Shakespeare, 3|  *As You Like It*, 12|"
+    + "  *Hamlet*, 14|  in London, 5|  *A Midsummer Night’s Dream*, 6|  *The Tempest*, 7|"
+    + "  “To be or not to be”, 8|  *Twelfth Night*, 16"
+  tab = open_with(text)
+  expect exported(tab) == text
+  tab.click("Letter by letter")
+  expect exported(tab) == text
 }
 
 test "the checker's changes are shown apart from the page's own tidying" {
