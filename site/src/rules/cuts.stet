@@ -3,7 +3,7 @@ import ./guesses { possible_targets }
 import ./heading { Heading }
 import ./index { Disorder, Entry, Index, has_all_above }
 import ./layout { Arrangement, arrange }
-import ./links { is_general_under, word_key }
+import ./links { is_general_under }
 import ./moves { Move }
 import ./locators { begins_like_page, is_usual, parse_range }
 import ./outline { Item, outline }
@@ -11,6 +11,7 @@ import ./pages { Page }
 import ./phrase { has_pages_in_name, low_page }
 import ./plan { Choice, Plan }
 import ./style { Style }
+import ./word_keys { word_key }
 
 // `parent` is the entry as it would read afterward. Each cut has a parent of its own, and only
 // folds subheadings that have none below them. It saves `lines_saved` if it's taken alone.

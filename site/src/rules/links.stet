@@ -1,11 +1,9 @@
 // Finds the heading that a typed cross-reference means.
-import unicode
 import ./emphasis { without_emphasis }
 import ./heading { Heading }
 import ./index { Index }
 import ./phrase { Target }
-
-const punctuation: List<Char> = `.,:;!?¡¿…·/&_()[]"'‘’“”„«»-‐‑‒–—`.char_list()
+import ./word_keys { title_key }
 
 // "See also specific lighthouses" is general: it names a kind of heading, and not any one. These
 // are in the order that they're printed, where an "and" has to close the list.
@@ -43,12 +41,12 @@ pub fn general_targets(as_pasted: Index) -> Set<Heading> {
 pub type Directory { by_title: Map<Text, Heading>, by_words: Map<Text, List<Heading>> }
 
 pub fn Directory.new(headings: [Heading]) -> Directory {
-  var by_words = headings.group_by(heading => bare_words(heading.title()))
+  var by_words = headings.group_by(heading => title_key(heading.title()))
   for heading in headings {
     // A reference may leave out a gloss, as in "See Pharos" for "Pharos (Alexandria)".
     if heading.name().contains(" (") {
       title = without_emphasis(heading.title())
-      by_words.get_or_insert(bare_words(title.cut_last_text(" (").0), []).push(heading)
+      by_words.get_or_insert(title_key(title.cut_last_text(" (").0), []).push(heading)
     }
   }
 
@@ -101,20 +99,6 @@ fn Directory.headings_in(self, typed: Str) -> List<Heading> {
 
 fn Directory.find(self, typed: Str) -> Heading? {
   if @by_title.get(typed) is some(heading) { return heading }
-  matches = try @by_words.get(bare_words(typed))
+  matches = try @by_words.get(title_key(typed))
   if matches.size == 1 { matches[0] } else { none }
-}
-
-// Case and punctuation are left out, so that "Lamps, oil" finds "lamps: oil".
-fn bare_words(title: Str) -> Text { unicode.lower(words_of(title).join(" ")) }
-
-// One name has another in it, as whole words and whatever their case, if its key has the other's.
-pub fn word_key(name: Str) -> Text { " {unicode.fold_full(words_of(name).join(" "))} " }
-
-// Punctuation and italics are left out, but not the sign of "C++" or "B♭".
-pub fn words_of(title: Str) -> List<Text> {
-  unicode
-    .split_where(without_emphasis(title), c => c.is_space() or punctuation.has(c))
-    .filter(word => not word.is_empty())
-    .map(word => Text(word))
 }

@@ -3,9 +3,9 @@ import json { Json }
 import text_search
 import ./alphabet { is_small_word }
 import ./heading { Heading }
-import ./links { words_of }
 import ./pages { Pages }
 import ./survey { Survey }
+import ./word_keys { words_of }
 
 // One of the two places, and the pages that a reader who looks only there will miss.
 pub data Twin {
