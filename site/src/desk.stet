@@ -6,9 +6,9 @@ import ./rules/coverage { last_page }
 import ./rules/cuts { propose }
 import ./rules/draft { Draft }
 import ./rules/emphasis { without_emphasis }
+import ./rules/general { general_as_pasted }
 import ./rules/heading { Heading }
 import ./rules/layout { arrange }
-import ./rules/links { general_targets }
 import ./rules/outline { outline }
 import ./rules/queries { find_queries }
 import ./rules/reader { parse_index }
@@ -44,7 +44,7 @@ pub live line_count = count_lines(@paragraphs, @style)
 pub live pasted = @draft.pasted
 live separator = @draft.separator
 pub live original = parse_index(@pasted, separator: @separator)
-pub live general = general_targets(@original)
+pub live general = general_as_pasted(@original)
 
 live all_queries = find_queries(Survey(@index), @items, @style, general: @general)
 pub live queries = @all_queries.filter(query => not @draft.standing.has(query))

@@ -1,9 +1,9 @@
 // Shortens an index by folding its slightest subheadings into their parents.
+import ./general { is_looked_under, looked_under }
 import ./guesses { possible_targets }
 import ./heading { Heading }
-import ./index { Disorder, Entry, Index, has_all_above }
+import ./index { Disorder, Index, has_all_above }
 import ./layout { Arrangement, arrange }
-import ./links { is_general_under }
 import ./moves { Move }
 import ./locators { begins_like_page, is_usual, parse_range }
 import ./outline { Item, outline }
@@ -11,7 +11,6 @@ import ./pages { Page }
 import ./phrase { has_pages_in_name, low_page }
 import ./plan { Choice, Plan }
 import ./style { Style }
-import ./word_keys { word_key }
 
 // `parent` is the entry as it would read afterward. Each cut has a parent of its own, and only
 // folds subheadings that have none below them. It saves `lines_saved` if it's taken alone.
@@ -22,58 +21,6 @@ pub data Proposal { cuts: List<Cut> = [], lines_saved: Int = 0 }
 
 pub spec fn is_pointed_to(index: Index, heading: Heading) -> Bool {
   any _, entry in index.entries { entry.targets.has(heading) }
-}
-
-// "cost. See under individual lighthouses" points to each subheading that has "cost" in its name.
-spec fn is_looked_under(index: Index, heading: Heading) -> Bool {
-  opaque
-
-  heading.depth() > 0 and index.has(heading) and any source, entry in index.entries {
-    has_general_under(index, entry) and word_key(heading.name()).contains(word_key(source.name()))
-  }
-}
-
-spec fn has_general_under(index: Index, entry: Entry) -> Bool {
-  opaque
-
-  any target in entry.targets { is_general_under(target.title()) and not index.has(target) }
-}
-
-pub fn looked_under(index: Index) -> List<Heading> {
-  claim every heading: Heading { result.has(heading) == is_looked_under(index, heading) }
-
-  topics = topics_looked_for(index)
-  if topics.is_empty() { return [] }
-  index.entries.keys().filter(heading => heading.depth() > 0 and has_topic(heading, topics))
-}
-
-// The word key of each entry that has a general "See under".
-fn topics_looked_for(index: Index) -> List<Text> {
-  claim every source, entry in index.entries {
-    if has_general_under(index, entry) { result.has(word_key(source.name())) }
-  }
-
-  claim every topic in result {
-    any source, entry in index.entries {
-      has_general_under(index, entry) and topic == word_key(source.name())
-    }
-  }
-
-  var topics = List<Text>()
-  for source, entry in index.entries {
-    if entry.targets.any(target => is_general_under(target.title()) and not index.has(target)) {
-      topics.push(word_key(source.name()))
-    }
-  }
-
-  topics
-}
-
-fn has_topic(heading: Heading, topics: [Text]) -> Bool {
-  claim result == any topic in topics { word_key(heading.name()).contains(topic) }
-
-  words = word_key(heading.name())
-  topics.any(topic => words.contains(topic))
 }
 
 spec fn is_plain_subheading(item: Item) -> Bool {

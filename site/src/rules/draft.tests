@@ -2,8 +2,8 @@
 import random
 import ./books { make_up_book, pick }
 import ./cuts { make_cuts }
+import ./general { general_as_pasted }
 import ./helpers { export_text, printed, proposed, queries_of, read_back, read_index }
-import ./links { general_targets }
 import ./locators { parse_pages }
 import ./model { Model, Names, spell_out }
 import ./moves { divide }
@@ -148,7 +148,7 @@ test "whatever its heading is called, a reference that edits have stranded is fl
     take_step(edit model, at, step)
   }
 
-  queries = queries_of(draft.index, general: general_targets(parse_index(text)))
+  queries = queries_of(draft.index, general: general_as_pasted(parse_index(text)))
   for (source, target) in model.references {
     expect queries.has(:missing(named(source), named(target))) == not model.headings.has(target)
   }

@@ -1,6 +1,7 @@
 import random { Rng }
 import ./books { pick }
 import ./cuts { Proposal, propose }
+import ./general { general_as_pasted }
 import ./heading { Heading }
 import ./index { Entry, Index }
 import ./layout { Arrangement, arrange }
@@ -55,6 +56,14 @@ pub fn queries_of(
   general: Set<Heading> = Set(),
 ) -> List<Query> {
   find_queries(Survey(index), outline(index, style), style, general: general)
+}
+
+// Each query about an index that has just been pasted, as its kind and its headings.
+pub fn raised(text: Str) -> List<Text> {
+  index = read_index(text)
+  queries_of(index, general: general_as_pasted(index)).map(query => {
+    "{query.kind().label}: {query.headings().map(heading => heading.title()).join(", ")}"
+  })
 }
 
 pub fn proposed(index: Index, style: Style, excess: Int, spared: [Heading] = []) -> Proposal {

@@ -1,7 +1,7 @@
 // Puts an index in order, and words the parts of each entry.
+import ./general { rank_in_list }
 import ./heading { Heading }
 import ./index { Index }
-import ./links { Scope, scope_of }
 import ./locators { Elision, in_printed_order, page_pieces }
 import ./pages { Pages }
 import ./punctuation { Name, ends_in_inner_comma, ends_in_stop }
@@ -43,9 +43,7 @@ pub fn outline(index: Index, style: Style) -> List<Item> {
 }
 
 fn sort_targets(targets: [Heading], index: Index, style: Style) -> List<Heading> {
-  style.alphabet.sort(targets).sorted_by(target => {
-    Int(if index.has(target) { Scope.one_heading } else { scope_of(target.title()) })
-  })
+  style.alphabet.sort(targets).sorted_by(target => rank_in_list(index, target))
 }
 
 // Makes this entry as it would be, once one of its subheadings had been folded into it.

@@ -2,8 +2,9 @@
 import icons { Icon }
 import ../desk
 import ../edits
-import ../rules/cuts { Cut, looked_under }
+import ../rules/cuts { Cut }
 import ../rules/draft { Allowance }
+import ../rules/general { looked_under }
 import ../rules/guesses { possible_targets }
 import ../rules/layout { arrange }
 import ../rules/outline { Item }
