@@ -50,6 +50,11 @@ spec fn has_digit_after_comma(name: Str) -> Bool {
   }
 }
 
+// The headings that an entry points to, or may mean to.
+pub fn never_cut(index: Index) -> List<Heading> {
+  index.targets() + looked_under(index) + possible_targets(index)
+}
+
 // Returns cuts that save at least `excess` lines, or else all that it can find.
 pub fn propose(
   index: Index,
@@ -87,7 +92,7 @@ pub fn propose(
   claim every cut in result.cuts { cut.lines_saved >= 1 }
 
   if excess <= 0 { return Proposal {} }
-  protected = Set.of(index.targets() + looked_under(index) + spared + possible_targets(index))
+  protected = Set.of(never_cut(index) + spared)
   capitals = arrangement.capitals
   is_long_book = index.is_long_book()
 

@@ -2,10 +2,8 @@
 import icons { Icon }
 import ../desk
 import ../edits
-import ../rules/cuts { Cut }
+import ../rules/cuts { Cut, never_cut }
 import ../rules/draft { Allowance }
-import ../rules/general { looked_under }
-import ../rules/guesses { possible_targets }
 import ../rules/layout { arrange }
 import ../rules/outline { Item }
 import ../rules/style { Style }
@@ -149,8 +147,7 @@ view Folded(item: Item) {
 }
 
 view Protected() {
-  live targets =
-    Set.of(desk.index.targets() + looked_under(desk.index) + possible_targets(desk.index))
+  live targets = Set.of(never_cut(desk.index))
   live protected =
     desk.items.filter(item => item.heading.depth() > 0 and @targets.has(item.heading))
 
