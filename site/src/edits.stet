@@ -7,20 +7,27 @@ import ./rules/draft { Allowance, Draft }
 import ./rules/heading { Heading }
 import ./rules/index { Entry }
 import ./rules/moves { Move }
+import ./rules/name { Name }
 import ./rules/pages { Pages }
 import ./rules/phrase { has_pages_in_name }
-import ./rules/punctuation { Name }
 import ./rules/queries { Query }
 
-pub fn add(heading: Heading, pages: Pages, comma_inside: Str = "") {
-  next = desk.draft.with_added(heading, Entry { pages, comma_inside })
+// With no parent, it's a main heading. It may be there already.
+pub fn add(parent: Heading?, name: Name, pages: Pages) {
+  heading = Heading.under(parent, name.text)
+  next = desk.draft.with_added(heading, Entry(name, pages))
   verb = if desk.index.has(heading) { "Added pages to" } else { "Added" }
   desk.commit(next, "{verb} {quoted(heading)}.")
   desk.select(heading)
 }
 
-pub fn revise(heading: Heading, renamed: Heading, pages: Pages, comma_inside: Str) {
-  next = desk.draft.revised(heading, renamed, pages, comma_inside)
+pub fn add_pages(heading: Heading, pages: Pages) {
+  add(heading.parent(), Name { text: heading.name() }, pages)
+}
+
+pub fn revise(heading: Heading, name: Name, pages: Pages) {
+  next = desk.draft.revised(heading, name, pages)
+  renamed = heading.renamed(name.text)
   if renamed == heading {
     part = if pages == desk.index.entries[heading].pages { "comma" } else { "pages" }
     return desk.commit(next, "Changed the {part} of {quoted(heading)}.")
@@ -70,10 +77,9 @@ pub fn merge(heading: Heading, into: Heading, leaves_reference: Bool = false) {
 }
 
 pub fn divide(heading: Heading, chosen: Pages, name: Name) {
-  subheading = heading.child(name.text)
-  var next = desk.draft.with_added(subheading, Entry { comma_inside: name.comma_inside })
-  moves.divide(edit next.index, heading, chosen, name.text)
-  desk.commit(next, "Moved pages down to {quoted(subheading)}.")
+  var next = copy desk.draft
+  moves.divide(edit next.index, heading, chosen, name)
+  desk.commit(next, "Moved pages down to {quoted(heading.child(name.text))}.")
   desk.select(heading)
 }
 

@@ -3,6 +3,7 @@ import json { Json }
 import ./heading { Heading }
 import ./index { Disorder, Entry, Index }
 import ./moves { Move, has_every_target, lands, takes_old_place }
+import ./name { Name }
 import ./pages { Page, Pages }
 import ./phrase { has_pages_in_name }
 import ./queries { Query }
@@ -181,14 +182,9 @@ pub fn Draft.merged(self, heading: Heading, into: Heading, leaves_reference: Boo
 }
 
 // Gives an entry the pages and the name that were typed on its card.
-pub fn Draft.revised(
-  self,
-  heading: Heading,
-  renamed: Heading,
-  pages: Pages,
-  comma_inside: Str,
-) -> Draft {
+pub fn Draft.revised(self, heading: Heading, name: Name, pages: Pages) -> Draft {
   require @index.has(heading)
+  spec renamed = heading.renamed(name.text)
 
   // Only this entry's own pages can be lost, even if its new name merges it with another.
   claim every at: Heading {
@@ -221,7 +217,7 @@ pub fn Draft.revised(
 
   claim identical(result, Draft { ..self, index: result.index, spared: result.spared })
 
-  next = @retyped(heading, pages, comma_inside)
+  next = @retyped(heading, name, pages)
   prove every source, _ in @index.entries { next.index.entries.has(source) }
   prove every source, _ in next.index.entries { @index.entries.has(source) }
 
@@ -229,11 +225,12 @@ pub fn Draft.revised(
     every at: Heading { lands(source, at, heading, heading) == (at == source) }
   }
 
-  if renamed == heading { next } else { next.refiled(heading, renamed) }
+  to = heading.renamed(name.text)
+  if to == heading { next } else { next.refiled(heading, to) }
 }
 
-// This is all that a card changes, apart from the name.
-fn Draft.retyped(self, heading: Heading, pages: Pages, comma_inside: Str) -> Draft {
+// This is all that a card changes, apart from the heading.
+fn Draft.retyped(self, heading: Heading, name: Name, pages: Pages) -> Draft {
   require @index.has(heading)
   claim every at: Heading { result.index.has(at) == @index.has(at) }
   claim result.index.has_references_of(@index) and result.differs_only_in_index(self)
@@ -252,9 +249,8 @@ fn Draft.retyped(self, heading: Heading, pages: Pages, comma_inside: Str) -> Dra
     }
   }
 
-  var next = copy self, entry = Entry { ..@index.entries[heading], comma_inside }
-  if pages != entry.pages { entry = Entry { ..entry, pages, disorders: [] } }
-  next.index.replace(heading, entry)
+  var next = copy self
+  next.index.replace(heading, @index.entries[heading].retyped(name, pages))
   next
 }
 

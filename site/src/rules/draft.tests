@@ -65,14 +65,14 @@ fn play(draft: Draft, at: Names, step: Step) -> Draft {
   heading = named(at)
   pages = draft.index.entries[heading].pages
   match step {
-    :rename(to) => draft.revised(heading, named(to), pages, "")
+    :rename(to) => draft.revised(heading, Name { text: named(to).name() }, pages)
     :nest(to) | :promote(to) => draft.refiled(heading, named(to))
     :fold(to) => draft.merged(heading, named(to), false)
     :merge(to, leaves_reference) => draft.merged(heading, named(to), leaves_reference)
     :divide(name) => {
       var next = copy draft
       chosen = pages.ranges.filter(range => is_handed_down(spell_out(range)[0]))
-      divide(edit next.index, heading, Pages.of(chosen), name)
+      divide(edit next.index, heading, Pages.of(chosen), Name { text: name })
       next
     }
     :delete => draft.without(heading)
@@ -198,7 +198,8 @@ test "each entry that was pasted out of order has a query, until it's dealt with
   for round in 0..8 {
     (at, step) = choose_step(model, edit rng) else break
     if rng.chance(0.1) {
-      draft = draft.revised(named(at), named(at), parse_pages("xii, {100 + round}"), "")
+      pages = parse_pages("xii, {100 + round}")
+      draft = draft.revised(named(at), Name { text: named(at).name() }, pages)
       model.out_of_order.retain(names => names != at)
     }
 

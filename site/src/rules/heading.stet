@@ -14,6 +14,8 @@ pub fn Heading.under(parent: Heading?, name: Str) -> Heading {
   if parent is some(above) { above.child(name) } else { Heading.main(name) }
 }
 
+pub fn Heading.renamed(self, name: Str) -> Heading { Heading.under(@parent(), name) }
+
 // Reads "lamps: oil" as the subheading "oil" of "lamps". A colon in italics is part of a title.
 pub fn Heading.parse(text: Str) -> Heading {
   var names = List<Text>(), start = 0

@@ -1,6 +1,7 @@
 // An index is a set of headings, each with its pages and its cross-references.
 import json { Json }
 import ./heading { Heading }
+import ./name { Name }
 import ./pages { Page, Pages, Range }
 
 // Pages that were pasted out of order, as they came. The heading that they were pasted under keeps
@@ -14,10 +15,20 @@ pub data Entry {
   pages: Pages = Pages(),
   targets: List<Heading> = [],
   disorders: List<Disorder> = [],
-  comma_inside: Text = "",  // The comma before its pages goes inside these marks (see `Name`).
+  comma_inside: Text = "",  // This is its `Name`'s, whose text is in its heading.
 }
 
 Entry is Json
+
+pub fn Entry.new(name: Name, take pages: Pages) -> Entry {
+  Entry { pages, comma_inside: name.comma_inside }
+}
+
+// The entry as its card is saved. Different pages settle its Out of order queries.
+pub fn Entry.retyped(self, name: Name, pages: Pages) -> Entry {
+  disorders: List<Disorder> = if pages == @pages { @disorders } else { [] }
+  Entry { ..self, pages, disorders, comma_inside: name.comma_inside }
+}
 
 fn Entry.absorb(edit self, other: Entry) {
   claim every page: Page {

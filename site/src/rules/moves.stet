@@ -2,6 +2,7 @@
 // to a destination, and combine the entries that arrive at the same one.
 import ./heading { Heading }
 import ./index { Disorder, Entry, Index }
+import ./name { Name }
 import ./pages { Page, Pages }
 
 // A heading that isn't listed stays where it is.
@@ -235,13 +236,13 @@ pub spec fn has_every_target(index: Index) -> Bool {
 }
 
 // Hands some of a heading's pages down to a subheading, which may be new.
-pub fn divide(edit index: Index, heading: Heading, chosen: Pages, name: Str) {
+pub fn divide(edit index: Index, heading: Heading, chosen: Pages, name: Name) {
   require index.has(heading)
   claim every page: Page { index.cites(page) == (old index).cites(page) }
   claim every page: Page {
     if (old index).cites_at(heading, page) {
       if chosen.cites(page) {
-        index.cites_at(heading.child(name), page) and not index.cites_at(heading, page)
+        index.cites_at(heading.child(name.text), page) and not index.cites_at(heading, page)
       } else {
         index.cites_at(heading, page)
       }
@@ -252,7 +253,9 @@ pub fn divide(edit index: Index, heading: Heading, chosen: Pages, name: Str) {
   claim every at: Heading {
     every page: Page {
       if index.cites_at(at, page) and not (old index).cites_at(at, page) {
-        at == heading.child(name) and chosen.cites(page) and (old index).cites_at(heading, page)
+        at == heading.child(name.text)
+          and chosen.cites(page)
+          and (old index).cites_at(heading, page)
       }
     }
   }
@@ -266,15 +269,11 @@ pub fn divide(edit index: Index, heading: Heading, chosen: Pages, name: Str) {
 
   claim index.has_references_of(old index) and index.has_disorders_of(old index)
   claim every at: Heading {
-    index.has(at) == ((old index).has(at) or at == heading.child(name))
+    index.has(at) == ((old index).has(at) or at == heading.child(name.text))
   }
 
   entry = copy index.entries[heading]
   kept = entry.pages.without(chosen)
   index.replace(heading, Entry { ..entry, pages: kept })
-  index.file(heading.child(name), Entry {
-    pages: entry.pages.without(kept),
-    disorders: [],
-    comma_inside: "",
-  })
+  index.file(heading.child(name.text), Entry(name, entry.pages.without(kept)))
 }

@@ -42,6 +42,6 @@ test "a folded subheading gives its parent its pages and marks" {
 
 test "dividing moves only pages that the heading has" {
   var index = index_of([("storms", "1, 5-9, 7f, 12", "")])
-  divide(edit index, Heading.main("storms"), parse_pages("5-9, 40"), "of 1703")
+  divide(edit index, Heading.main("storms"), parse_pages("5-9, 40"), Name { text: "of 1703" })
   expect index == index_of([("storms", "1, 7f, 12", ""), ("storms: of 1703", "5-9", "")])
 }

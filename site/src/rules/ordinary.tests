@@ -4,9 +4,9 @@ import ./books { pick }
 import ./heading { Heading }
 import ./locators { parse_range }
 import ./misreading { is_misread, say_the_same }
+import ./name { tidy_name }
 import ./pages { Pages }
 import ./paragraph { Paragraph }
-import ./phrase { tidy_name }
 import ./punctuation { cut_closing_marks }
 import ./reader { is_loose }
 

@@ -3,8 +3,9 @@ import ./general { rank_in_list }
 import ./heading { Heading }
 import ./index { Index }
 import ./locators { Elision, in_printed_order, page_pieces }
+import ./name { Name }
 import ./pages { Pages }
-import ./punctuation { Name, ends_in_inner_comma, ends_in_stop }
+import ./punctuation { ends_in_inner_comma, ends_in_stop }
 import ./style { Style }
 
 pub data Item {
@@ -12,7 +13,7 @@ pub data Item {
   pages: Pages,
   targets: List<Heading>,
   subheading_count: Size,
-  comma_inside: Text = "",
+  comma_inside: Text = "",  // `name` joins this to the heading's text.
 }
 
 pub fn outline(index: Index, style: Style) -> List<Item> {

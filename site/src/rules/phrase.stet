@@ -4,8 +4,9 @@ import ./heading { Heading }
 import ./locators {
   begins_like_page, is_usual, last_year, parse_range, share_marks, split_pages, spread_emphasis,
 }
+import ./name { Name, tidy_name }
 import ./pages { Range }
-import ./punctuation { Name, ends_in_inner_comma, ends_in_stop, skip_closing_marks }
+import ./punctuation { ends_in_inner_comma, ends_in_stop, skip_closing_marks }
 
 // Some lines can be read in two ways, and only the rest of the index says which is meant.
 pub data Habits {
@@ -35,12 +36,7 @@ pub fn Target.parts(self) -> List<Target> {
 }
 
 // The targets are as they were typed, since the headings that they name may come later.
-pub data Phrase {
-  name: Text,
-  comma_inside: Text = "",
-  ranges: List<Range> = [],
-  targets: List<Target> = [],
-}
+pub data Phrase { name: Name, ranges: List<Range> = [], targets: List<Target> = [] }
 
 const see_words: List<Text> = ["see also under ", "see also ", "see under ", "see "]
 const separators = ascii_set(" ,;:(")
@@ -55,9 +51,9 @@ pub fn parse_phrase(text: Str, habits: Habits = Habits {}) -> Phrase {
   (rest, aside) = cut_inner_reference(text) else (Text(text), "")
   (body, reference) = cut_reference(rest)
   (typed, ranges) = cut_pages(spread_emphasis(body), habits)
-  Name { text: name, comma_inside } = Name.parse(typed)
-  targets = parse_targets(aside, name) + parse_targets(reference, name)
-  Phrase { name, comma_inside, ranges, targets }
+  name = Name.parse(typed)
+  targets = parse_targets(aside, name.text) + parse_targets(reference, name.text)
+  Phrase { name, ranges, targets }
 }
 
 // Takes "oil (see also fuel), 3" apart into "oil, 3" and "see also fuel".
@@ -257,8 +253,6 @@ fn is_amount(before: Str, after: Str, habits: Habits) -> Bool {
     and not clause.contains(habits.gap())
     and parse_range("{clause}1") is none
 }
-
-pub fn tidy_name(name: Str) -> Text { name.words().list().map(word => Text(word)).join(" ") }
 
 // Whether pages might be lost along with this heading's name.
 pub fn has_pages_in_name(heading: Heading, is_long_book: Bool) -> Bool {

@@ -4,7 +4,7 @@ import ./locators { write_range }
 fn parts(text: Str, habits: Habits = Habits {}) -> Text {
   phrase = parse_phrase(text, habits: habits)
   cited = phrase.ranges.map(range => write_range(range, :full)).join(" ")
-  "{phrase.name}|{cited}|{phrase.targets.map(it => it.title()).join("+")}"
+  "{phrase.name.text}|{cited}|{phrase.targets.map(it => it.title()).join("+")}"
 }
 
 test "a name keeps its commas, its numbers and its years" {

@@ -5,6 +5,7 @@ import ./heading { Heading }
 import ./index { Disorder, Entry, Index }
 import ./links { Directory }
 import ./locators { is_out_of_order }
+import ./name { Name }
 import ./pages { Pages }
 import ./pasted { Line, entry_lines, may_run_on }
 import ./phrase { Habits, Phrase, Target, parse_phrase }
@@ -26,7 +27,7 @@ pub fn parse_index(text: Str, separator: Separator? = none) -> Index {
   placed = place_phrases(lines, find_habits(lines, separator else usual_separator(lines)))
   var index = Index()
   for (heading, phrase) in placed {
-    var entry = Entry { pages: Pages.of(phrase.ranges), comma_inside: phrase.comma_inside }
+    var entry = Entry(phrase.name, Pages.of(phrase.ranges))
     if is_out_of_order(phrase.ranges) {
       entry.disorders.push(Disorder { pasted_under: heading, ranges: phrase.ranges })
     }
@@ -52,7 +53,7 @@ fn reading(text: Str) -> (Habits, Map<Heading, Phrase>) {
   habits = find_habits(lines, :comma)
   var phrases = Map<Heading, Phrase>()
   for (heading, phrase) in place_phrases(lines, habits) {
-    edit whole = phrases.get_or_insert(heading, Phrase { name: heading.name() })
+    edit whole = phrases.get_or_insert(heading, Phrase { name: Name { text: heading.name() } })
     whole.ranges.extend(phrase.ranges)
     whole.targets.extend(phrase.targets)
   }
@@ -74,7 +75,7 @@ fn may_have_no_name(line: Line) -> Bool {
 
   pieces = unfold(line)
   first = pieces.first() else return true
-  parse_phrase(first.text, habits: Habits { is_long_book: true }).name.is_empty()
+  parse_phrase(first.text, habits: Habits { is_long_book: true }).name.text.is_empty()
 }
 
 fn lines_of(text: Str) -> List<Line> { entry_lines(text).flat_map(unfold) }
@@ -84,8 +85,9 @@ fn place_phrases(lines: [Line], habits: Habits) -> List<(Heading, Phrase)> {
   var placed = List<(Heading, Phrase)>(), above = List<(Int, Heading)>()
   for line in lines {
     phrase = parse_phrase(line.text, habits: habits)
+    name = phrase.name.text
     parent = above.last_where(((indent, _)) => indent < line.indent).map(it => copy it.1)
-    if phrase.name.is_empty() and above.first() is some((_, main)) {
+    if name.is_empty() and above.first() is some((_, main)) {
       // This is a reference on a line of its own, where "See under" had no name to go by.
       owner = parent else main
       targets = phrase.targets.map(it => Target { ..it, source: owner.name() })
@@ -93,7 +95,7 @@ fn place_phrases(lines: [Line], habits: Habits) -> List<(Heading, Phrase)> {
       continue
     }
 
-    heading = Heading.under(parent, if phrase.name.is_empty() { line.text } else { phrase.name })
+    heading = Heading.under(parent, if name.is_empty() { line.text } else { name })
     above.retain(((indent, _)) => indent < line.indent)
     above.push((line.indent, heading))
     placed.push((heading, phrase))

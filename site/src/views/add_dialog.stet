@@ -1,7 +1,7 @@
 import ../edits
 import ../rules/heading { Heading }
+import ../rules/name { Name }
 import ../rules/pages { Pages }
-import ../rules/punctuation { Name }
 import ./entry_form { EntryForm }
 import ./titled_dialog { TitledDialog }
 
@@ -19,7 +19,7 @@ pub view AddDialog(parent: Heading?, on.close) {
       pages={Pages()}
       button="Add"
       on.save={
-        edits.add(value.heading, value.pages, comma_inside: value.comma_inside)
+        edits.add(parent, value.name, value.pages)
         on.close()
       }
     />

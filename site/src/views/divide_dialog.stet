@@ -3,9 +3,8 @@ import ../desk
 import ../edits
 import ../rules/heading { Heading }
 import ../rules/locators { in_printed_order }
+import ../rules/name { Name, tidy_name }
 import ../rules/pages { Pages, Range }
-import ../rules/phrase { tidy_name }
-import ../rules/punctuation { Name }
 import ./titled_dialog { TitledDialog }
 import ./words { Locators }
 

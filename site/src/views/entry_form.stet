@@ -2,11 +2,10 @@
 import ../desk
 import ../rules/heading { Heading }
 import ../rules/locators { parse_pages, write_pages }
+import ../rules/name { Name, tidy_name }
 import ../rules/pages { Pages }
-import ../rules/phrase { tidy_name }
-import ../rules/punctuation { Name }
 
-pub data Filled { heading: Heading, pages: Pages, comma_inside: Text }
+pub data Filled { name: Name, pages: Pages }
 
 type TypedPages = valid(Pages) | invalid(piece: Text)
 
@@ -28,7 +27,7 @@ pub view EntryForm(parent: Heading?, name: Name, pages: Pages, button: Str, on.s
 
   fn save() {
     :valid(cited) = copy @typed else return
-    on.save(Filled { heading: @heading, pages: cited, comma_inside: @new_name.comma_inside })
+    on.save(Filled { name: @new_name, pages: cited })
   }
 
   <form class="entry-form" on.submit={save()}>

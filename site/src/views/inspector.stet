@@ -71,12 +71,12 @@ view EntryCard(item: Item) {
       </button>
     </header>
     <EntryForm
-      key={(copy item.pages, item.comma_inside)}
+      key={(copy item.pages, item.name())}
       parent={@heading.parent()}
       name={item.name()}
       pages={item.pages}
       button="Save"
-      on.save={edits.revise(@heading, value.heading, value.pages, value.comma_inside)}
+      on.save={edits.revise(@heading, value.name, value.pages)}
     />
     <div class="actions">
       <button on.click={@question = :nest}>

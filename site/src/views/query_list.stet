@@ -189,7 +189,7 @@ view TwinPages(twin: Twin) {
       <button
         class="small"
         aria-label="Add {write_pages(twin.lacks, :full)} to {twin.heading.title()}"
-        on.click={edits.add(twin.heading, twin.remedy)}
+        on.click={edits.add_pages(twin.heading, twin.remedy)}
       >
         "Add"
       </button>
