@@ -30,7 +30,7 @@ pub fn Entry.retyped(self, name: Name, pages: Pages) -> Entry {
   Entry { ..self, pages, disorders, comma_inside: name.comma_inside }
 }
 
-fn Entry.absorb(edit self, other: Entry) {
+fn Entry.absorb(edit self, other: Entry, gives_up_name: Bool) {
   claim every page: Page {
     @pages.cites(page) == (old @pages.cites(page) or other.pages.cites(page))
   }
@@ -43,8 +43,11 @@ fn Entry.absorb(edit self, other: Entry) {
     @disorders.has(disorder) == (old @disorders.has(disorder) or other.disorders.has(disorder))
   }
 
+  // This alone says which comma lasts, when entries are pasted, added or moved. The first that's
+  // inside wins, unless it was part of a name that has been given up.
+  if @comma_inside.is_empty() and not gives_up_name { @comma_inside = other.comma_inside }
+
   @pages.add_all(other.pages)
-  if @comma_inside.is_empty() { @comma_inside = other.comma_inside }
   for target in other.targets {
     if not @targets.has(target) { @targets.push(target) }
   }
@@ -182,7 +185,8 @@ pub spec fn Index.has_disorders_of(self, other: Index) -> Bool {
 }
 
 // Adds to what a heading already has. It's created if it's new, and so are the headings above it.
-pub fn Index.file(edit self, heading: Heading, entry: Entry) {
+// `gives_up_name` is for an entry that's folded or merged into one with another name.
+pub fn Index.file(edit self, heading: Heading, entry: Entry, gives_up_name: Bool = false) {
   claim @has(heading)
   claim every at: Heading {
     if old @has(at) { @has(at) }
@@ -218,7 +222,7 @@ pub fn Index.file(edit self, heading: Heading, entry: Entry) {
   }
 
   if heading.parent() is some(parent) and not @has(parent) { @file(parent, Entry {}) }
-  @entries.get_or_insert(heading, Entry {}).absorb(entry)
+  @entries.get_or_insert(heading, Entry {}).absorb(entry, gives_up_name)
 }
 
 // Puts an entry in place of what a heading had.

@@ -182,15 +182,14 @@ pub fn Move.apply(self, index: Index) -> Index {
 
     var arriving = copy entry
     arriving.targets = @redirect(heading, entry.targets)
-    if @joins_another(index, heading) { arriving.comma_inside = "" }
-    moved.file(@destination(heading), arriving)
+    moved.file(@destination(heading), arriving, gives_up_name: @gives_up_name(index, heading))
   }
 
   moved
 }
 
-// Whether the heading gives up its name for one that's there already, and so its comma too.
-fn Move.joins_another(self, index: Index, heading: Heading) -> Bool {
+// Whether the heading gives up its name for one that's there already.
+fn Move.gives_up_name(self, index: Index, heading: Heading) -> Bool {
   destination = @destinations.get(heading) else return false
   destination.name() != heading.name() and index.has(destination)
 }
