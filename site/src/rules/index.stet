@@ -3,6 +3,7 @@ import json { Json }
 import ./heading { Heading }
 import ./name { Name }
 import ./pages { Page, Pages, Range }
+import ./years { first_year }
 
 // Pages that were pasted out of order, as they came. The heading that they were pasted under keeps
 // two such queries apart if their entries are merged, so that each has to be dealt with.
@@ -112,7 +113,8 @@ pub fn Index.all_pages(self) -> Pages {
   pages
 }
 
-// Whether it cites a page from 1000 up. A plate's number says nothing of the book's length.
+// Whether it cites a page as high as a year (see years.stet). A plate's number says nothing of the
+// book's length.
 pub fn Index.is_long_book(self) -> Bool {
   claim result == any page: Page {
     @cites(page) and page.number >= 1000 and not page.marking.is_insert()
@@ -120,7 +122,7 @@ pub fn Index.is_long_book(self) -> Bool {
 
   for heading, entry in @entries {
     for range in entry.pages.ranges {
-      if range.last >= 1000 and not range.marking.is_insert() {
+      if range.last >= first_year and not range.marking.is_insert() {
         prove @cites_at(heading, Page { number: range.last, marking: range.marking })
         return true
       }

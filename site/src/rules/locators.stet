@@ -4,6 +4,7 @@ import unicode
 import ./emphasis { spans }
 import ./pages { Marking, PageNumber, Pages, Range }
 import ./roman
+import ./years { first_year, last_year }
 
 // How much of the second number of a range is printed.
 pub table Elision | label: Str {
@@ -37,9 +38,6 @@ const decoration = ascii_set("*_[]() .")
 
 // With more than this, "212nn3, 215" is taken to have a slip for "n", and then a page.
 const most_notes_skipped = 10
-
-// A number from 1000 up to this may be a year, and so stay in a name.
-pub const last_year = 2100
 
 pub data NotAPage { text: Text }
 
@@ -228,7 +226,7 @@ pub fn begins_like_page(text: Str, is_long_book: Bool) -> Bool {
       or (start.number > 1 and start.rest.starts_with("f") and usual_marks.has(start.rest))
   }
 
-  highest = if is_long_book { last_year } else { 999 }
+  highest = if is_long_book { last_year } else { first_year - 1 }
   start.number <= highest and not word_endings.has(start.rest.cut('-').0.lower_ascii())
 }
 

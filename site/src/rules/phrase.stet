@@ -2,17 +2,23 @@
 import ./emphasis { mask_italics, spans }
 import ./heading { Heading }
 import ./locators {
-  begins_like_page, is_usual, last_year, parse_range, share_marks, split_pages, spread_emphasis,
+  begins_like_page, is_usual, parse_range, share_marks, split_pages, spread_emphasis,
 }
 import ./name { Name, tidy_name }
 import ./pages { Range }
 import ./punctuation { ends_in_inner_comma, ends_in_stop, skip_closing_marks }
+import ./years { first_year, may_be_a_year }
 
 // Some lines can be read in two ways, and only the rest of the index says which is meant.
 pub data Habits {
-  omits_first_comma: Bool = false,  // "apples 12, 14" has two pages, where "Apollo 11, 14" has one.
-  is_long_book: Bool = false,       // "storms, 1703" has a page, and not a year.
-  omits_first_space: Bool = false,  // "Apollo 11,145" has a page, where "army of 12,500" has none.
+  // "apples 12, 14" has two pages, where "Apollo 11, 14" has one.
+  omits_first_comma: Bool = false,
+
+  // "storms, 1703" has a page (see years.stet).
+  reads_years_as_pages: Bool = false,
+
+  // "Apollo 11,145" has a page, where "army of 12,500" has none.
+  omits_first_space: Bool = false,
 }
 
 // What can stand between a name and its first page, in place of a comma.
@@ -232,11 +238,11 @@ fn parse_locator(piece: Str) -> Range? {
 // In "Great Storm, 1703, 45", the first number is out of order for a page. A plate's number says
 // nothing about the order.
 fn is_year(range: Range, following: [Range], habits: Habits) -> Bool {
-  if not 1000 <= range.first <= last_year { return false }
+  if not may_be_a_year(range.first) { return false }
   if following.first_where(it => not it.marking.is_insert()) is some(next) {
     next.first < range.first
   } else {
-    not habits.is_long_book
+    not habits.reads_years_as_pages
   }
 }
 
@@ -267,7 +273,7 @@ pub fn may_be_a_page(heading: Heading) -> Bool {
 // Reads a page or a range in digits that starts below 1000, and so is unlikely to be a year.
 pub fn low_page(text: Str) -> Range? {
   range = try parse_range(text)
-  if not range.marking.is_roman and range.first < 1000 { range } else { none }
+  if not range.marking.is_roman and range.first < first_year { range } else { none }
 }
 
 // Whether a name has page numbers in it, as it will if something after them couldn't be read, or

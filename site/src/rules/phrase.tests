@@ -27,7 +27,8 @@ test "the end of a sum of money isn't a page" {
 test "the rest of the index settles what one line can't" {
   expect parts("apples 12, 14", habits: Habits { omits_first_comma: true }) == "apples|12 14|"
   expect parts("apples  12, 14") == "apples|12 14|"
-  expect parts("storms, 1703, 1800", habits: Habits { is_long_book: true }) == "storms|1703 1800|"
+  expect parts("storms, 1703, 1800", habits: Habits { reads_years_as_pages: true })
+    == "storms|1703 1800|"
 }
 
 test "a number that ends a name doesn't swallow a first page that has no comma" {

@@ -10,6 +10,7 @@ import ./pages { Pages }
 import ./pasted { Line, entry_lines, may_run_on }
 import ./phrase { Habits, Phrase, Target, parse_phrase }
 import ./run_in { unfold }
+import ./years { first_year }
 
 // What comes between a name and its first page.
 pub table Separator | label: Str {
@@ -75,7 +76,7 @@ fn may_have_no_name(line: Line) -> Bool {
 
   pieces = unfold(line)
   first = pieces.first() else return true
-  parse_phrase(first.text, habits: Habits { is_long_book: true }).name.text.is_empty()
+  parse_phrase(first.text, habits: Habits { reads_years_as_pages: true }).name.text.is_empty()
 }
 
 fn lines_of(text: Str) -> List<Line> { entry_lines(text).flat_map(unfold) }
@@ -108,8 +109,8 @@ fn find_habits(lines: [Line], separator: Separator) -> Habits {
   omits_first_comma = separator == :space
   Habits {
     omits_first_comma,
-    is_long_book: lines.any(
-      line => shows_long_book(line.text, omits_first_comma: omits_first_comma)
+    reads_years_as_pages: lines.any(
+      line => shows_high_pages(line.text, omits_first_comma: omits_first_comma)
     ),
     omits_first_space: not omits_first_comma and lines.any(line => omits_first_space(line.text)),
   }
@@ -117,11 +118,12 @@ fn find_habits(lines: [Line], separator: Separator) -> Habits {
 
 fn usual_separator(lines: [Line]) -> Separator {
   // Until one habit is known, it can hide the pages that would show the other.
-  is_long_book = lines.any(line => shows_long_book(line.text))
+  reads_years_as_pages = lines.any(line => shows_high_pages(line.text))
   var with_comma = 0, without_comma = 0
   for line in lines {
-    strict = parse_phrase(line.text, habits: Habits { is_long_book })
-    loose = parse_phrase(line.text, habits: Habits { omits_first_comma: true, is_long_book })
+    strict = parse_phrase(line.text, habits: Habits { reads_years_as_pages })
+    loose =
+      parse_phrase(line.text, habits: Habits { omits_first_comma: true, reads_years_as_pages })
     if loose.ranges.size > strict.ranges.size {
       without_comma += 1
     } else if not strict.ranges.is_empty() {
@@ -133,11 +135,12 @@ fn usual_separator(lines: [Line]) -> Separator {
 }
 
 // A year would come straight after the name, and not after another page.
-fn shows_long_book(text: Str, omits_first_comma: Bool = false) -> Bool {
+fn shows_high_pages(text: Str, omits_first_comma: Bool = false) -> Bool {
   if not has_four_digits(text) { return false }
-  ranges = parse_phrase(text, habits: Habits { omits_first_comma, is_long_book: true }).ranges
+  ranges =
+    parse_phrase(text, habits: Habits { omits_first_comma, reads_years_as_pages: true }).ranges
   numbers = ranges.filter(range => not range.marking.is_insert())
-  numbers.size > 1 and numbers[numbers.size - 1].first >= 1000
+  numbers.size > 1 and numbers[numbers.size - 1].first >= first_year
 }
 
 fn has_four_digits(text: Str) -> Bool {

@@ -2,6 +2,7 @@
 import ./locators { parse_range }
 import ./pasted { Line }
 import ./phrase { Habits, cut_reference, mask_asides, parse_phrase }
+import ./years { first_year }
 
 // This is deeper than any typed indent, so a later line can't land under a run-in subheading.
 const subheading_indent = 1000
@@ -33,7 +34,8 @@ pub fn unfold(line: Line) -> List<Line> {
 }
 
 pub fn is_bare(text: Str) -> Bool {
-  phrase = parse_phrase(text, habits: Habits { omits_first_comma: true, is_long_book: true })
+  phrase =
+    parse_phrase(text, habits: Habits { omits_first_comma: true, reads_years_as_pages: true })
   phrase.ranges.is_empty() and phrase.targets.is_empty()
 }
 
@@ -58,5 +60,5 @@ pub fn is_subtitle(before: Str, after: Str) -> Bool {
 }
 
 pub fn begins_with_page(piece: Str) -> Bool {
-  parse_range(piece.cut(',').0) is some(range) and range.first < 1000
+  parse_range(piece.cut(',').0) is some(range) and range.first < first_year
 }
