@@ -5,11 +5,11 @@ import ./desk
 import ./rules/cuts { Cut, make_cuts }
 import ./rules/draft { Allowance, Draft }
 import ./rules/heading { Heading }
+import ./rules/hidden_pages { has_pages_in_name }
 import ./rules/index { Entry }
 import ./rules/moves { Move }
 import ./rules/name { Name }
 import ./rules/pages { Pages }
-import ./rules/phrase { has_pages_in_name }
 import ./rules/queries { Query }
 
 // With no parent, it's a main heading. It may be there already.

@@ -2,13 +2,12 @@
 import ./general { is_looked_under, looked_under }
 import ./guesses { possible_targets }
 import ./heading { Heading }
+import ./hidden_pages { has_digit_after_comma, has_no_page_in_name, is_safe_to_cut }
 import ./index { Disorder, Index, has_all_above }
 import ./layout { Arrangement, arrange }
 import ./moves { Move }
-import ./locators { begins_like_page, is_usual, parse_range }
 import ./outline { Item, outline }
 import ./pages { Page }
-import ./phrase { has_pages_in_name, low_page }
 import ./plan { Choice, Plan }
 import ./style { Style }
 
@@ -25,29 +24,6 @@ pub spec fn is_pointed_to(index: Index, heading: Heading) -> Bool {
 
 spec fn is_plain_subheading(item: Item) -> Bool {
   item.heading.depth() > 0 and item.subheading_count == 0 and item.targets.is_empty()
-}
-
-spec fn reads_as_page(text: Str) -> Bool {
-  parse_range(text) is some(range) and not range.marking.is_roman and range.first <= 999
-}
-
-// This states the rules about a whole name and its last word again, so that a slip in the code that
-// applies them can't hide itself.
-spec fn has_no_page_in_name(heading: Heading, is_long_book: Bool) -> Bool {
-  opaque
-
-  not reads_as_page(heading.name())
-    and not (heading.name().cut_last(' ').1 is some(last_word) and reads_as_page(last_word))
-    and not has_pages_in_name(heading, is_long_book)
-}
-
-// This owes nothing to the reader, since it's what the reader can't read that stays in a name.
-spec fn has_digit_after_comma(name: Str) -> Bool {
-  opaque
-
-  any later in 0..name.size {
-    name[later].is_digit() and any earlier in 0..later { name[earlier] == ',' }
-  }
 }
 
 // The headings that an entry points to, or may mean to.
@@ -142,35 +118,7 @@ fn can_fold(item: Item, is_long_book: Bool) -> Bool {
     and item.subheading_count == 0
     and item.targets.is_empty()
     and not item.pages.is_empty()
-    and not has_pages_in_name(item.heading, is_long_book)
-    and not has_number_after_comma(item.heading.name())
-    and not ends_in_page(item.heading.name())
-}
-
-// "bells 12" may have lost its comma. This gets no query, since it's just as true of "Apollo 11".
-fn ends_in_page(name: Str) -> Bool {
-  claim if name.cut_last(' ').1 is some(last_word) and reads_as_page(last_word) { result }
-
-  (start, some(last_word)) = name.cut_last(' ') else return false
-  if low_page(last_word) is not none { return true }
-
-  // A mark may have spaces of its own, as in "12 passim".
-  var rest = start
-  while rest.cut_last(' ') is (before, some(_)) {
-    if low_page(name[before.size..]) is some(range) and is_usual(range.marking) { return true }
-    rest = before
-  }
-
-  false
-}
-
-// This is too cautious for a query, since it's true of "storm, 1703" and "Gates, William, III".
-fn has_number_after_comma(name: Str) -> Bool {
-  claim if has_digit_after_comma(name) { result }
-
-  comma = name.bytes.find(',') else return false
-  name.bytes[comma..].any(byte => byte.is_digit())
-    or name[comma..].lower_ascii().split(',').any(piece => begins_like_page(piece, true))
+    and is_safe_to_cut(item.heading, is_long_book)
 }
 
 // A subheading that covers fewer pages will be missed less.

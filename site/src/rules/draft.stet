@@ -1,11 +1,11 @@
 // All of the work on one book's index. Undo goes back to an earlier one of these.
 import json { Json }
 import ./heading { Heading }
+import ./hidden_pages { has_pages_in_name }
 import ./index { Disorder, Entry, Index }
 import ./moves { Move, has_every_target, lands, takes_old_place }
 import ./name { Name }
 import ./pages { Page, Pages }
-import ./phrase { has_pages_in_name }
 import ./queries { Query }
 import ./reader { Separator, parse_index }
 

@@ -1,10 +1,8 @@
 // Reads and writes locators, which are an index's page numbers: "xii", "45f", "*88*" or "123–25".
 import json { Json }
-import unicode
 import ./emphasis { spans }
 import ./pages { Marking, PageNumber, Pages, Range }
 import ./roman
-import ./years { first_year, last_year }
 
 // How much of the second number of a range is printed.
 pub table Elision | label: Str {
@@ -18,16 +16,13 @@ Elision is Json
 const fences: List<(Text, Text)> = [("**", "**"), ("*", "*"), ("_", "_"), ("[", "]")]
 const inserts: List<Text> = ["plate ", "plates ", "pl. ", "figure ", "fig. ", "map ", "table "]
 
-const usual_marks: List<Text> = [
+pub const usual_marks: List<Text> = [
   "b", "c", "f", "ff", "fig", "figs", "figure", "i", "ill", "illus", "m", "map", "n", "nn", "p",
   "passim", "ph", "photo", "pl", "plate", "t", "tab", "table",
 ]
 
-// These may stand before a number that can't be read as a locator, as in "pp. 45" or "plate iv".
-const page_words: List<Text> = ["fig", "figure", "map", "p", "page", "pl", "plate", "pp", "table"]
-
 // These make a word of a number, as in "8th", "1850s" and "3D".
-const word_endings: List<Text> = ["st", "nd", "rd", "th", "s", "d", "bc", "ad", "ce"]
+pub const word_endings: List<Text> = ["st", "nd", "rd", "th", "s", "d", "bc", "ad", "ce"]
 
 pub const dashes: List<Text> = ["--", "-", "–", "—", "−", "‑", "‒"]
 const digits = ascii_set("0123456789")
@@ -161,9 +156,9 @@ pub fn parse_range(piece: Str) -> Range? {
   if could_be_mark(range.marking) { range } else { none }
 }
 
-data Numbered { number: PageNumber, is_roman: Bool, rest: Str }
+pub data Numbered { number: PageNumber, is_roman: Bool, rest: Str }
 
-fn parse_number(text: Str) -> Numbered? {
+pub fn parse_number(text: Str) -> Numbered? {
   digit_count = text.bytes.skip(0, digits)
   if digit_count > 0 {
     if text.starts_with("0") { return none }
@@ -211,23 +206,6 @@ fn could_be_mark(marking: Marking) -> Bool {
 
   mark = marking.after.trim_chars(decoration).lower_ascii()
   is_usual(marking) or (mark.bytes.count(c => letters.has(c)) < 3 and not word_endings.has(mark))
-}
-
-// This is looser than `parse_range`, since it's for text which that couldn't read.
-pub fn begins_like_page(text: Str, is_long_book: Bool) -> Bool {
-  words = unicode.split_where(text, c => not (c.is_digit() or unicode.is_letter(c) or c == '-'))
-  word = words.first_where(it => {
-    not it.is_empty() and not page_words.has(it.lower_ascii().trim_suffix("s"))
-  }) else return false
-
-  start = parse_number(word) else return false
-  if start.is_roman {
-    return parse_range(word) is not none
-      or (start.number > 1 and start.rest.starts_with("f") and usual_marks.has(start.rest))
-  }
-
-  highest = if is_long_book { last_year } else { first_year - 1 }
-  start.number <= highest and not word_endings.has(start.rest.cut('-').0.lower_ascii())
 }
 
 // Whether this is a mark that indexes use, with any number of its own, as in "n3" or " (fig. 2.1)".

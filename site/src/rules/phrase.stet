@@ -1,13 +1,10 @@
 // Takes one entry's text apart, as in "Smeaton, John, 40–44, *42*. See also Eddystone".
 import ./emphasis { mask_italics, spans }
-import ./heading { Heading }
-import ./locators {
-  begins_like_page, is_usual, parse_range, share_marks, split_pages, spread_emphasis,
-}
+import ./locators { is_usual, parse_range, share_marks, split_pages, spread_emphasis }
 import ./name { Name, tidy_name }
 import ./pages { Range }
-import ./punctuation { ends_in_inner_comma, ends_in_stop, skip_closing_marks }
-import ./years { first_year, may_be_a_year }
+import ./punctuation { amount_characters, ends_in_inner_comma, ends_in_stop, skip_closing_marks }
+import ./years { may_be_a_year }
 
 // Some lines can be read in two ways, and only the rest of the index says which is meant.
 pub data Habits {
@@ -47,7 +44,6 @@ pub data Phrase { name: Name, ranges: List<Range> = [], targets: List<Target> = 
 const see_words: List<Text> = ["see also under ", "see also ", "see under ", "see "]
 const separators = ascii_set(" ,;:(")
 const currency_signs: List<Text> = ["£", "$", "€", "¥"]
-const amount_characters = ascii_set("0123456789,")
 const opening_quotes: List<Text> = ["“", "‘", "\"", "'"]
 
 // A closing single quotation mark can only be told from an apostrophe by a comma inside it.
@@ -258,36 +254,6 @@ fn is_amount(before: Str, after: Str, habits: Habits) -> Bool {
     and clause.ends_with(" ")
     and not clause.contains(habits.gap())
     and parse_range("{clause}1") is none
-}
-
-// Whether pages might be lost along with this heading's name.
-pub fn has_pages_in_name(heading: Heading, is_long_book: Bool) -> Bool {
-  may_be_a_page(heading) or hides_pages(heading.name(), is_long_book)
-}
-
-// A line of pages that ran over, such as "30, 41", can't be told from "707, 45" under "Boeing".
-pub fn may_be_a_page(heading: Heading) -> Bool {
-  heading.depth() > 0 and low_page(heading.name()) is not none
-}
-
-// Reads a page or a range in digits that starts below 1000, and so is unlikely to be a year.
-pub fn low_page(text: Str) -> Range? {
-  range = try parse_range(text)
-  if not range.marking.is_roman and range.first < first_year { range } else { none }
-}
-
-// Whether a name has page numbers in it, as it will if something after them couldn't be read, or
-// if they were taken for years.
-fn hides_pages(name: Str, is_long_book: Bool) -> Bool {
-  var rest = name
-  while rest.cut_last(',') is (before, some(piece)) {
-    is_thousands =
-      before.bytes.last() is some('0'..='9') and piece.bytes.skip(0, amount_characters) == 3
-    if begins_like_page(piece, is_long_book) and not is_thousands { return true }
-    rest = before
-  }
-
-  false
 }
 
 // Hides what's in brackets, quotes or italics, and leaves everything at the same position.

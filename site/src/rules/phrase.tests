@@ -75,14 +75,8 @@ test "a bishop's see isn't a reference" {
   expect parts("Tennessee River") == "Tennessee River||"
 }
 
-test "pages that couldn't be read stay in the name, where they can be found" {
+test "pages that couldn't be read stay in the name" {
   expect parts("lamps, 12 and elsewhere, 56") == "lamps, 12 and elsewhere|56|"
-  expect hides_pages("lamps, 12 and elsewhere", false)
-  expect not hides_pages(each("Great Storm, 1703", "prize of £20,500", "Smeaton, John"), false)
-  expect not hides_pages(
-    each("astronomy, x-ray", "art, 19th-century", "sea, life in", "Army, 8th"),
-    true,
-  )
 }
 
 test "a comma or a space inside a mark doesn't begin another page" {

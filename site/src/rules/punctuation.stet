@@ -3,6 +3,8 @@ import unicode
 
 const closing_marks: List<Char> = `”’"'*`.char_list()
 
+pub const amount_characters = ascii_set("0123456789,")
+
 // After one of these, as in the heading “,”, a comma is part of the name.
 const before_a_sign: List<Text> = [" ", ",", "(", "“", "‘"]
 

@@ -1,11 +1,11 @@
 // The queries that a checker would raise with the indexer.
 import json { Json }
 import ./heading { Heading }
+import ./hidden_pages { has_pages_in_name }
 import ./index { Disorder }
 import ./locators { is_usual }
 import ./outline { Item }
 import ./pages { Pages }
-import ./phrase { has_pages_in_name }
 import ./style { Style }
 import ./survey { Survey }
 import ./trails { follow }

@@ -4,8 +4,8 @@ import ../desk
 import ../edits
 import ../rules/guesses { guess_target }
 import ../rules/heading { Heading }
+import ../rules/hidden_pages { may_be_a_page }
 import ../rules/locators { write_pages }
-import ../rules/phrase { may_be_a_page }
 import ../rules/queries { Query }
 import ../rules/twins { Twin }
 import ./divide_dialog { DivideDialog }
