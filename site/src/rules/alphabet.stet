@@ -4,6 +4,7 @@ import text_search
 import unicode
 import ./emphasis { is_in_word, mask_italics }
 import ./heading { Heading }
+import ./quotes { is_quotation_mark }
 import ./roman
 
 pub table Alphabet | label: Str         | example: Str {
@@ -19,7 +20,6 @@ const small_words: List<Text> = [
 ]
 
 const articles: List<Text> = ["a", "an", "the"]
-const quotation_marks: List<Char> = `"'‘’‚“”„‹›«»`.char_list()
 
 // A name comes before the same name with a gloss, then with a comma, and then with another word.
 // These marks sort in that order, and before any letter or digit.
@@ -113,7 +113,7 @@ fn title_start(name: Str) -> Int? {
   none
 }
 
-fn has_quotation_mark(text: Str) -> Bool { text.char_list().any(c => quotation_marks.has(c)) }
+fn has_quotation_mark(text: Str) -> Bool { text.char_list().any(is_quotation_mark) }
 
 // With this, "Louis IX" is filed as "Louis 9".
 fn numerals_as_digits(name: Str) -> Text {

@@ -3,10 +3,8 @@ import unicode
 import ./emphasis { without_emphasis }
 import ./heading { Heading }
 import ./outline { Item }
+import ./quotes { may_open_quotation }
 import ./style { Casing }
-
-// These open a quotation too, though Unicode doesn't say so. The ’ of "’til" is an apostrophe.
-const other_quotes: List<Char> = `"'»›”`.char_list()
 
 // The main headings that get a capital, by how they're typed and by how they're printed.
 pub type Capitals { by_typed: Map<Text, Text> = Map(), by_printed: Map<Text, Text> = Map() }
@@ -119,7 +117,7 @@ fn with_capital(name: Str) -> Text? {
 fn is_capital(c: Char) -> Bool { unicode.category(c) is :uppercase_letter | :titlecase_letter }
 
 fn is_opening(c: Char) -> Bool {
-  unicode.category(c) is :open_punctuation | :initial_punctuation or other_quotes.has(c)
+  unicode.category(c) is :open_punctuation | :initial_punctuation or may_open_quotation(c)
 }
 
 // Some letters have no capital of one character. The "ﬁ" that's copied from a PDF becomes "Fi".

@@ -2,16 +2,18 @@
 // safe to leave one out, which only takes longer.
 import unicode
 import ./emphasis { is_in_word, spans }
+import ./name { Name }
 import ./outline { Item }
 import ./pages { Marking }
 import ./phrase { mask_asides, without_full_stop }
 import ./punctuation { ends_in_stop, skip_closing_marks }
+import ./quotes { double_quotes }
 
 const harmless =
   ascii_set_where(c => c is 'a'..='z' | 'A'..='Z' | '0'..='9' or " ,.'-&/!?[]".has(c))
 
 const other_harmless: List<Char> = "‘’–".char_list()
-const pairs: List<Text> = ["()", "“”", "\"\""]
+const pairs: List<Text> = ["()"] + double_quotes.map(quote => "{quote.open}{quote.close}")
 const open_endings: List<Text> = [",", "-", "–", " "]
 
 // These would change the meaning of a "see" before them.
@@ -20,13 +22,19 @@ const words_after_see: List<Text> = ["of", "also", "under"]
 pub fn is_ordinary(item: Item) -> Bool {
   name = item.heading.name()
   is_ordinary_name(name)
-    and ["", "”", "\""].has(item.comma_inside)
+    and has_ordinary_comma(item.name())
     and (not item.pages.is_empty() or (name.size > 1 and takes_a_stop(name)))
     and item.pages.ranges.all(range => is_ordinary_mark(range.marking))
     and item.targets.all(target => {
       target.names.all(it => is_ordinary_name(it) and it.count(",") == it.count(", "))
         and not words_after_see.has(target.names[0].cut(' ').0.replace("*", "").lower_ascii())
     })
+}
+
+// A comma inside a single mark changes how much of the line is taken for a title (see `asides`),
+// and one inside several marks is rare enough to be read back.
+fn has_ordinary_comma(name: Name) -> Bool {
+  name.comma_inside.is_empty() or double_quotes.any(quote => quote.close == name.comma_inside)
 }
 
 fn is_ordinary_name(name: Str) -> Bool {

@@ -4,6 +4,7 @@ import ./locators { is_usual, parse_range, share_marks, split_pages, spread_emph
 import ./name { Name, tidy_name }
 import ./pages { Range }
 import ./punctuation { amount_characters, ends_in_inner_comma, ends_in_stop, skip_closing_marks }
+import ./quotes { Quote, opening_quotes }
 import ./years { may_be_a_year }
 
 // Some lines can be read in two ways, and only the rest of the index says which is meant.
@@ -44,10 +45,11 @@ pub data Phrase { name: Name, ranges: List<Range> = [], targets: List<Target> = 
 const see_words: List<Text> = ["see also under ", "see also ", "see under ", "see "]
 const separators = ascii_set(" ,;:(")
 const currency_signs: List<Text> = ["£", "$", "€", "¥"]
-const opening_quotes: List<Text> = ["“", "‘", "\"", "'"]
 
 // A closing single quotation mark can only be told from an apostrophe by a comma inside it.
-const asides: List<(Text, Text)> = [("(", ")"), ("“", "”"), ("\"", "\""), ("‘", ",’"), ("'", ",'")]
+const asides: List<(Text, Text)> = [("(", ")")] + Quote.all.map(quote => {
+  (Text(quote.open), if quote.is_double { Text(quote.close) } else { ",{quote.close}" })
+})
 
 pub fn parse_phrase(text: Str, habits: Habits = Habits {}) -> Phrase {
   (rest, aside) = cut_inner_reference(text) else (Text(text), "")

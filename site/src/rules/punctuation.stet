@@ -1,7 +1,9 @@
 // American books put a comma or a full stop inside a title's closing marks: “To Autumn,” 50.
 import unicode
+import ./quotes { closing_quotes }
 
-const closing_marks: List<Char> = `”’"'*`.char_list()
+// Italics close a title as quotation marks do.
+const closing_marks: List<Char> = closing_quotes + ['*']
 
 pub const amount_characters = ascii_set("0123456789,")
 

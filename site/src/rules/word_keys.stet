@@ -2,6 +2,7 @@
 import unicode
 import ./emphasis { without_emphasis }
 
+// Any other mark is a sign, and counts. That goes for the rarest quotation marks too: ‚ ‹ and ›.
 const punctuation: List<Char> = `.,:;!?¡¿…·/&_()[]"'‘’“”„«»-‐‑‒–—`.char_list()
 
 // Punctuation and italics are left out, but not the sign of "C++" or "B♭".
