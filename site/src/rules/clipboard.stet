@@ -2,9 +2,9 @@
 // has the italics that mark illustrations and the margins that mark subheadings. This combines the
 // two.
 import html { Tag }
+import ./cross_references { cut_reference }
 import ./emphasis { Face }
 import ./locators { parse_range }
-import ./phrase { cut_reference }
 import ./punctuation { cut_closing_marks }
 
 data Format {

@@ -1,8 +1,8 @@
 // Finds the heading that a typed cross-reference means.
+import ./cross_references { Target }
 import ./emphasis { without_emphasis }
 import ./general { General, is_general_under }
 import ./heading { Heading }
-import ./phrase { Target }
 import ./word_keys { title_key }
 
 pub type Directory { by_title: Map<Text, Heading>, by_words: Map<Text, List<Heading>> }

@@ -1,9 +1,9 @@
 // Finds whether a run-in paragraph would be read differently from its indented lines, and why.
+import ./asides { mask_asides }
 import ./locators { Elision }
 import ./ordinary { is_ordinary }
 import ./outline { Item }
 import ./paragraph { Paragraph, indented, subheading_pieces, write_index }
-import ./phrase { mask_asides }
 import ./reader { are_read_alike }
 import ./run_in { begins_with_page, is_bare, is_subtitle }
 

@@ -1,12 +1,12 @@
 // Tells the entries that hold no surprise for the reader, so that they needn't be read back. It's
 // safe to leave one out, which only takes longer.
 import unicode
+import ./asides { mask_asides }
 import ./emphasis { is_in_word, spans }
 import ./name { Name }
 import ./outline { Item }
 import ./pages { Marking }
-import ./phrase { mask_asides, without_full_stop }
-import ./punctuation { ends_in_stop, skip_closing_marks }
+import ./punctuation { ends_in_stop, skip_closing_marks, without_full_stop }
 import ./quotes { double_quotes }
 
 const harmless =
@@ -31,7 +31,7 @@ pub fn is_ordinary(item: Item) -> Bool {
     })
 }
 
-// A comma inside a single mark changes how much of the line is taken for a title (see `asides`),
+// A comma inside a single mark changes how much of the line is taken for a title (see asides.stet),
 // and one inside several marks is rare enough to be read back.
 fn has_ordinary_comma(name: Name) -> Bool {
   name.comma_inside.is_empty() or double_quotes.any(quote => quote.close == name.comma_inside)

@@ -1,7 +1,7 @@
 // Tidies pasted text into one line for each entry.
+import ./cross_references { cut_reference }
 import ./emphasis { Face }
 import ./locators { dashes, parse_range }
-import ./phrase { cut_reference }
 import ./punctuation { ends_in_comma, ends_in_stop }
 
 pub data Line { indent: Int, text: Text }

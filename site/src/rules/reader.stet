@@ -1,6 +1,7 @@
 // Reads a pasted index. It never refuses one: what it can't make sense of stays in a heading's
 // name.
 import json { Json }
+import ./cross_references { Target }
 import ./heading { Heading }
 import ./index { Disorder, Entry, Index }
 import ./links { Directory }
@@ -8,8 +9,9 @@ import ./locators { is_out_of_order }
 import ./name { Name }
 import ./pages { Pages }
 import ./pasted { Line, entry_lines, may_run_on }
-import ./phrase { Habits, Phrase, Target, parse_phrase }
+import ./phrase { Phrase, parse_phrase }
 import ./run_in { unfold }
+import ./trailing_pages { Habits }
 import ./years { first_year }
 
 // What comes between a name and its first page.

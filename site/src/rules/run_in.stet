@@ -1,7 +1,10 @@
 // Some indexes run their subheadings into one paragraph, as in "lamps, 3: gas, 6; oil, 4".
+import ./asides { mask_asides }
+import ./cross_references { cut_reference }
 import ./locators { parse_range }
 import ./pasted { Line }
-import ./phrase { Habits, cut_reference, mask_asides, parse_phrase }
+import ./phrase { parse_phrase }
+import ./trailing_pages { Habits }
 import ./years { first_year }
 
 // This is deeper than any typed indent, so a later line can't land under a run-in subheading.
