@@ -25,15 +25,15 @@ fn Habits.gap(self) -> Str {
   if @omits_first_comma { " " } else { "  " }
 }
 
-// The pages are taken from the end, since a name may have commas of its own.
+// The pages are taken from the end, since a name may have commas of its own. None is taken from
+// inside a title, even one such as “Apollo 11,”.
 pub fn cut_pages(text: Str, habits: Habits) -> (Text, List<Range>) {
-  var name = text.trim_end_chars(separators), ranges = List<Range>()
-  var pieces = split_pages(name)
-  while pieces.size > 1 and pieces.pop() is some(piece) {
-    comma = name.size - piece.size - 1
-    marks = marks_after_comma(name, comma)
-    before = name[..if marks.is_empty() { comma } else { comma + 1 + marks.size }]
-    locator = piece[marks.size..].trim_end_chars(separators)
+  var name = text.trim_end_chars(separators), ranges = List<Range>(), has_reached_title = false
+  pieces = split_pages(name)
+  for piece in reverse pieces[1..] {
+    if has_reached_title { break }
+    Sides { before, after, ends_title } = cut_at_comma(name, piece)
+    locator = after.trim_end_chars(separators)
     if not locator.is_empty() {
       range = parse_locator(locator) else break
       if is_year(range, ranges, habits) or is_amount(before, locator, habits) { break }
@@ -41,13 +41,14 @@ pub fn cut_pages(text: Str, habits: Habits) -> (Text, List<Range>) {
       ranges.insert(0, range)
     }
 
-    // No page is inside a title, even one such as “Apollo 11,”.
-    if not marks.is_empty() { return (tidy_name(before), share_marks(ranges)) }
     name = before
+    has_reached_title = ends_title
   }
 
   name = name.trim_end_chars(separators)
-  if cut_first_page(name, habits) is some((before, range)) and not is_year(range, ranges, habits) {
+  if not has_reached_title
+      and cut_first_page(name, habits) is some((before, range))
+      and not is_year(range, ranges, habits) {
     ranges.insert(0, range)
     name = before.trim_end_chars(separators)
   }
@@ -55,15 +56,29 @@ pub fn cut_pages(text: Str, habits: Habits) -> (Text, List<Range>) {
   (tidy_name(name), share_marks(ranges))
 }
 
-// The marks that close a title just after this comma. Those of "fog,*45*" open a page instead.
-fn marks_after_comma(text: Str, comma: Int) -> Str {
-  var (marks, rest) = skip_closing_marks(text[comma + 1..])
-  if not rest.is_empty() and not rest.starts_with(" ") {
-    if not opening_quotes.any(it => text[..comma].contains(it)) { return "" }
-    marks = marks.trim_end_chars(ascii_set("*"))
+// The text on each side of a comma. One that ends a title stays in `before`, with the closing
+// marks.
+data Sides { before: Str, after: Str, ends_title: Bool = false }
+
+// Cuts at the comma before `piece`, which the text ends in.
+fn cut_at_comma(text: Str, piece: Str) -> Sides {
+  start = text.trim_suffix(piece).trim_suffix(",")
+  if after_closing_marks(start, piece) is some(after) {
+    title = text.trim_suffix(after)
+    if ends_in_inner_comma(title) { return Sides { before: title, after, ends_title: true } }
   }
 
-  if ends_in_inner_comma(text[..comma + 1 + marks.size]) { marks } else { "" }
+  Sides { before: start, after: piece }
+}
+
+// Takes off the piece's first marks, if they may close a title in `start`. The asterisk of
+// "fog,*45*" opens a page instead.
+fn after_closing_marks(start: Str, piece: Str) -> Str? {
+  (marks, rest) = skip_closing_marks(piece)
+  if marks.is_empty() { return none }
+  if rest.is_empty() or rest.starts_with(" ") { return rest }
+  if not opening_quotes.any(it => start.contains(it)) { return none }
+  piece.trim_prefix(marks.trim_end_chars(ascii_set("*")))
 }
 
 // Takes off a page that has no comma before it. It may have spaces of its own, as "98 n. 3" does,
