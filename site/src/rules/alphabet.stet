@@ -47,13 +47,6 @@ fn Alphabet.path_key(self, heading: Heading) -> List<Text> {
   key
 }
 
-// The letter that a heading is filed under, or "#" for a number or a symbol.
-pub fn initial(heading: Heading) -> Text {
-  key = Alphabet.word_by_word.name_key(heading.names[0], 0)
-  first = key.first_chars(1)
-  if first.char_list().any(c => unicode.is_letter(c)) { unicode.upper(first) } else { "#" }
-}
-
 fn Alphabet.name_key(self, name: Str, depth: Size) -> Text {
   var key = "", pause = ""
   for c in pad_numbers(significant_words(name, depth).join(" ")).chars {

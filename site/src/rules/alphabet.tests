@@ -121,9 +121,7 @@ test "subheadings stay with their own heading when two headings tie" {
   ])
 }
 
-expect ["École", "The Birds", "1914", "?"].map(name => initial(Heading.main(name)))
-  == ["E", "B", "#", "#"]
-
+expect is_in_order(each(Alphabet.all), ["?", "1914", "The Birds", "École"])
 expect is_in_order(each(Alphabet.all), ["100 days", "20,000 Leagues"])
 expect is_in_order(each(Alphabet.all), ["Aachen", "ʿAbbas", "Acre"])
 

@@ -5,7 +5,7 @@ import ./name { Name }
 import ./punctuation { ends_in_stop, separators, without_full_stop }
 import ./trailing_pages { Habits, cut_pages }
 
-const see_words: List<Text> = ["see also under ", "see also ", "see under ", "see "]
+const reference_openings: List<Text> = ["see also under ", "see also ", "see under ", "see "]
 
 // "See under" points to a subheading that has the name of the entry, which is `source`.
 pub data Target { words: Text, source: Text, is_under: Bool }
@@ -72,21 +72,22 @@ fn find_see(text: Str) -> Int? {
 
   if unpunctuated is some(at)
       and not lowered[at..].starts_with("see also ")
-      and ends_in_page(text[at..]) {
+      and cites_pages(text[at..]) {
     return none
   }
 
   unpunctuated
 }
 
-fn ends_in_page(text: Str) -> Bool { not cut_pages(text, Habits {}).1.is_empty() }
+fn cites_pages(text: Str) -> Bool { not cut_pages(text, Habits {}).1.is_empty() }
 
 pub fn parse_targets(reference: Str, name: Str) -> List<Target> {
   var targets = List<Target>(), is_under = false, start = 0
   for piece in mask_asides(without_full_stop(reference)).split(';') {
     var target = reference[start..start + piece.size].trim()
     start += piece.size + 1
-    if see_words.first_where(words => target.lower_ascii().starts_with(words)) is some(words) {
+    if reference_openings.first_where(words => target.lower_ascii().starts_with(words))
+        is some(words) {
       is_under = words.ends_with("under ")
       target = target[words.size..].trim()
     }

@@ -81,7 +81,7 @@ pub fn propose(
     )
     .sorted_by(weight)
 
-  // Without these two steps, the proof takes most of a minute.
+  // This step is only here to keep the proof quick.
   prove every item in candidates { is_plain_subheading(item) }
 
   // The lines are counted as they're printed, but a cut names its entries as they're typed.

@@ -14,7 +14,7 @@ const harmless =
 
 const other_harmless: List<Char> = "‘’–".char_list()
 const pairs: List<Text> = ["()"] + double_quotes.map(quote => "{quote.open}{quote.close}")
-const open_endings: List<Text> = [",", "-", "–", " "]
+const run_on_endings: List<Text> = [",", "-", "–", " "]
 
 // These would change the meaning of a "see" before them.
 const words_after_see: List<Text> = ["of", "also", "under"]
@@ -65,7 +65,7 @@ fn is_self_contained(text: Str) -> Bool {
 
   ending = text.trim_end_chars(ascii_set("*"))
   is_paired
-    and not open_endings.any(it => ending.ends_with(it))
+    and not run_on_endings.any(it => ending.ends_with(it))
     and not has_see(text)
     and text.split(',').list()[1..].all(after => skip_closing_marks(after).0.is_empty())
 }

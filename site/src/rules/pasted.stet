@@ -4,7 +4,7 @@ import ./emphasis { Face }
 import ./locators { dashes, parse_range }
 import ./punctuation { ends_in_comma, ends_in_stop }
 
-pub data Line { indent: Int, text: Text }
+pub data PastedLine { indent: Int, text: Text }
 
 const bullets: List<Text> = ["- ", "* ", "–", "—", "•"]
 const tab_width = 4
@@ -12,16 +12,16 @@ const tab_width = 4
 // What may follow a page: another page, a subheading or a cross-reference.
 const page_stops: List<Text> = [",", ";", ": ", " see ", "(see ", ".see "]
 
-const see_words: List<Text> = [
+const see_spellings: List<Text> = [
   "See also under", "see also under", "See also", "see also", "See under", "see under", "See",
   "see",
 ]
 
 // No entry ends in one of these.
-const open_endings: List<Text> = [";", "(see", "see also", "see under", "see also under"]
+const unfinished_endings: List<Text> = [";", "(see", "see also", "see under", "see also under"]
 
-pub fn entry_lines(text: Str) -> List<Line> {
-  var lines = List<Line>()
+pub fn entry_lines(text: Str) -> List<PastedLine> {
+  var lines = List<PastedLine>()
   for raw in plain_characters(text).lines() {
     line = measure_indent(raw)
     if line.text.is_empty() { continue }
@@ -49,14 +49,14 @@ fn plain_characters(text: Str) -> Text {
 fn plain_see(text: Str) -> Text {
   if not text.contains("ee") or text.bytes.find_in(ascii_set("*_:")) is none { return text }
   var plain = text.replace("ee* *also", "ee also").replace("ee* *under", "ee under")
-  for see in see_words {
+  for see in see_spellings {
     for fence in ["**", "*", "_"] {
       plain = plain.replace("{fence}{see}{fence}", see).replace("{fence}{see}:{fence}", see)
     }
   }
 
   // The italics may run on into a target. A bare "See" may begin a title, or end a name.
-  for see in see_words.filter(it => it != "See") {
+  for see in see_spellings.filter(it => it != "See") {
     plain = plain.replace("**{see} ", "{see} **").replace("*{see} ", "{see} *")
   }
 
@@ -81,17 +81,17 @@ fn replace_after_stop(text: Str, part: Str, by: Str) -> Text {
 }
 
 // A dash or a bullet counts as an indent.
-fn measure_indent(raw: Str) -> Line {
+fn measure_indent(raw: Str) -> PastedLine {
   var rest = raw.trim_start()
   while bullets.first_where(it => rest.starts_with(it)) is some(bullet) {
     rest = rest[bullet.size..].trim_start()
   }
 
-  Line { indent: raw.char_count() - rest.char_count(), text: rest.trim_end() }
+  PastedLine { indent: raw.char_count() - rest.char_count(), text: rest.trim_end() }
 }
 
 // Where subheadings are indented, a line that runs over is indented further, and has no bullet.
-fn ends_subheading(line: Line, next: Str, margin: Int) -> Bool {
+fn ends_subheading(line: PastedLine, next: Str, margin: Int) -> Bool {
   line.text.ends_with(";")
     and line.indent > margin
     and (measure_indent(next).indent <= line.indent
@@ -124,7 +124,7 @@ fn rejoin(line: Str, next: Str) -> Text? {
 // one after a heading that has only subheadings.
 fn runs_over(line: Str, next: Str) -> Bool {
   lowered = line.lower_ascii()
-  if lowered == "see" or open_endings.any(end => lowered.ends_with(end)) { return true }
+  if lowered == "see" or unfinished_endings.any(end => lowered.ends_with(end)) { return true }
   if lowered.strip_suffix(" see") is some(start) {
     if ends_in_stop(start) { return true }
     if ends_in_comma(start) or start.ends_with(";") {
@@ -172,8 +172,8 @@ fn opens_with_page(line: Str) -> Bool {
 }
 
 // Drops the word "Index" and the letters that divide it, unless one has subheadings, as "C" might.
-fn without_titles(lines: [Line]) -> List<Line> {
-  var kept = List<Line>()
+fn without_titles(lines: [PastedLine]) -> List<PastedLine> {
+  var kept = List<PastedLine>()
   for at, line in lines {
     is_letter = line.text.size == 1 and line.text[0] is 'A'..='Z'
     is_title = is_letter or (at == 0 and line.text.lower_ascii() == "index")

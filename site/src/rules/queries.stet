@@ -75,18 +75,18 @@ pub fn find_queries(
   var queries = Set.of(mismatches.map(((first, second)) => Query.filed_twice(first, second)))
   is_long_book = survey.index.is_long_book()
   for item in items {
-    queries.extend(check_pages(item, style, is_long_book))
+    queries.extend(page_queries(item, style, is_long_book))
     disorders = survey.index.entries[item.heading].disorders
     queries.extend(disorders.map(disorder => Query.out_of_order(item.heading, disorder)))
     queries.extend(
-      item.targets.filter_map(target => check_reference(survey, item.heading, target, general))
+      item.targets.filter_map(target => reference_query(survey, item.heading, target, general))
     )
   }
 
   queries.into_list().sorted_by(query => Int(query.kind()))
 }
 
-fn check_pages(item: Item, style: Style, is_long_book: Bool) -> List<Query> {
+fn page_queries(item: Item, style: Style, is_long_book: Bool) -> List<Query> {
   var queries = List<Query>()
   count = item.pages.count()
   if count > style.longest_string { queries.push(:long_string(item.heading, count)) }
@@ -103,7 +103,7 @@ fn check_pages(item: Item, style: Style, is_long_book: Bool) -> List<Query> {
   queries
 }
 
-fn check_reference(
+fn reference_query(
   survey: Survey,
   source: Heading,
   target: Heading,

@@ -8,7 +8,7 @@ import ./links { Directory }
 import ./locators { is_out_of_order }
 import ./name { Name }
 import ./pages { Pages }
-import ./pasted { Line, entry_lines, may_run_on }
+import ./pasted { PastedLine, entry_lines, may_run_on }
 import ./phrase { Phrase, parse_phrase }
 import ./run_in { unfold }
 import ./trailing_pages { Habits }
@@ -70,7 +70,7 @@ pub fn is_loose(text: Str) -> Bool {
   entry_lines(text).any(line => line.indent > 0 or may_run_on(line.text) or may_have_no_name(line))
 }
 
-fn may_have_no_name(line: Line) -> Bool {
+fn may_have_no_name(line: PastedLine) -> Bool {
   // "see fog, 3" has a name, but it wouldn't if a fold put page 1200 after that.
   if line.text.trim_start_chars(ascii_set(" ,;:(.")).lower_ascii().starts_with("see ") {
     return true
@@ -81,10 +81,10 @@ fn may_have_no_name(line: Line) -> Bool {
   parse_phrase(first.text, habits: Habits { reads_years_as_pages: true }).name.text.is_empty()
 }
 
-fn lines_of(text: Str) -> List<Line> { entry_lines(text).flat_map(unfold) }
+fn lines_of(text: Str) -> List<PastedLine> { entry_lines(text).flat_map(unfold) }
 
 // Each line goes under the nearest one above it that's indented less.
-fn place_phrases(lines: [Line], habits: Habits) -> List<(Heading, Phrase)> {
+fn place_phrases(lines: [PastedLine], habits: Habits) -> List<(Heading, Phrase)> {
   var placed = List<(Heading, Phrase)>(), above = List<(Int, Heading)>()
   for line in lines {
     phrase = parse_phrase(line.text, habits: habits)
@@ -107,7 +107,7 @@ fn place_phrases(lines: [Line], habits: Habits) -> List<(Heading, Phrase)> {
   placed
 }
 
-fn find_habits(lines: [Line], separator: Separator) -> Habits {
+fn find_habits(lines: [PastedLine], separator: Separator) -> Habits {
   omits_first_comma = separator == :space
   Habits {
     omits_first_comma,
@@ -118,7 +118,7 @@ fn find_habits(lines: [Line], separator: Separator) -> Habits {
   }
 }
 
-fn usual_separator(lines: [Line]) -> Separator {
+fn usual_separator(lines: [PastedLine]) -> Separator {
   // Until one habit is known, it can hide the pages that would show the other.
   reads_years_as_pages = lines.any(line => shows_high_pages(line.text))
   var with_comma = 0, without_comma = 0

@@ -2,7 +2,7 @@
 import ./asides { mask_asides }
 import ./cross_references { cut_reference }
 import ./locators { parse_range }
-import ./pasted { Line }
+import ./pasted { PastedLine }
 import ./phrase { parse_phrase }
 import ./trailing_pages { Habits }
 import ./years { first_year }
@@ -12,17 +12,20 @@ const subheading_indent = 1000
 
 // Gives each subheading a line of its own. A reference at the end belongs to the heading,
 // unless it's all that the last subheading has.
-pub fn unfold(line: Line) -> List<Line> {
+pub fn unfold(line: PastedLine) -> List<PastedLine> {
   masked = mask_asides(line.text)
   (body, reference) = cut_reference(masked)
-  var lines = List<Line>(), start = 0
+  var lines = List<PastedLine>(), start = 0
   for end in break_points(body) {
     piece = line.text[start..end].trim()
     start = end + 1
     if edit lines.last() is some(previous) and begins_with_page(piece) {
       previous.text.add(", {piece}")
     } else if not piece.is_empty() {
-      lines.push(Line { indent: line.indent + min(lines.size, 1) * subheading_indent, text: piece })
+      lines.push(PastedLine {
+        indent: line.indent + min(lines.size, 1) * subheading_indent,
+        text: piece,
+      })
     }
   }
 
@@ -33,7 +36,7 @@ pub fn unfold(line: Line) -> List<Line> {
   words = line.text[body.size..].trim_start_chars(ascii_set(" ,;:(."))
   last = lines[lines.size - 1]
   indent = 1 + if is_bare(last.text) { last.indent } else { line.indent }
-  lines + [Line { indent, text: ". {words}" }]
+  lines + [PastedLine { indent, text: ". {words}" }]
 }
 
 pub fn is_bare(text: Str) -> Bool {

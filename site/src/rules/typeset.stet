@@ -9,7 +9,7 @@ const level_indent = 2
 // A line that runs over is indented further than a subheading, so that it can't be taken for one.
 const turnover_indent = 4
 
-pub data Line { indent: Int, spans: List<Span> }
+pub data PrintedLine { indent: Int, spans: List<Span> }
 
 // A paragraph that's being set. `used` is how much of its latest line is full.
 pub type Column { width: Int, indent: Int, used: Int = 0, pub readonly line_count: Int = 0 }
@@ -36,11 +36,11 @@ pub fn Column.fill(edit self, word_widths: [Int]) {
   for width in word_widths { _ = @place(width) }
 }
 
-pub fn set_lines(paragraph: Paragraph, style: Style) -> List<Line> {
-  var lines = List<Line>(), column = Column(paragraph.item.heading, style)
-  for word in take words_of(paragraph.spans(style.elision)) {
+pub fn set_lines(paragraph: Paragraph, style: Style) -> List<PrintedLine> {
+  var lines = List<PrintedLine>(), column = Column(paragraph.item.heading, style)
+  for word in take split_into_words(paragraph.spans(style.elision)) {
     if column.place(word.sum(span => span.text.char_count())) is some(indent) {
-      lines.push(Line { indent, spans: word })
+      lines.push(PrintedLine { indent, spans: word })
     } else {
       edit line = lines[lines.size - 1]
       line.spans.push(Span { text: " " })
@@ -52,7 +52,7 @@ pub fn set_lines(paragraph: Paragraph, style: Style) -> List<Line> {
 }
 
 // These are the lines that Proof shows, and that are counted.
-pub fn set_column(paragraphs: [Paragraph], style: Style) -> List<Line> {
+pub fn set_column(paragraphs: [Paragraph], style: Style) -> List<PrintedLine> {
   paragraphs.flat_map(paragraph => set_lines(paragraph, style))
 }
 
@@ -74,7 +74,7 @@ pub fn word_widths(pieces: [Text]) -> List<Int> {
 }
 
 // A word can change its face partway, as "*45*," does.
-fn words_of(text: [Span]) -> List<List<Span>> {
+fn split_into_words(text: [Span]) -> List<List<Span>> {
   var words = List<List<Span>>(), word = List<Span>()
   for span in text {
     for at, piece in span.text.split(' ').list() {

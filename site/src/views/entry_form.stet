@@ -9,7 +9,7 @@ pub data Filled { name: Name, pages: Pages }
 
 type TypedPages = valid(Pages) | invalid(piece: Text)
 
-fn check_pages(text: Str) -> TypedPages {
+fn TypedPages.parse(text: Str) -> TypedPages {
   :valid(parse_pages(text) catch e { return :invalid(e.text) })
 }
 
@@ -21,7 +21,7 @@ pub view EntryForm(parent: Heading?, name: Name, pages: Pages, button: Str, on.s
 
   // Pages that weren't touched aren't read again, since "12nn3, 13" would come back as two notes.
   live is_retyped = @pages_text != write_pages(pages, :full)
-  live typed = if @is_retyped { check_pages(@pages_text) } else { TypedPages.valid(pages) }
+  live typed = if @is_retyped { TypedPages.parse(@pages_text) } else { TypedPages.valid(pages) }
   live is_renamed = @new_name.text != name.text
   live is_changed = @new_name != name or @typed != :valid(pages)
 

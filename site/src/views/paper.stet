@@ -11,17 +11,23 @@ import ./galley { Galley }
 import ./outline_tree { OutlineTree }
 import ./page_strip { StripLegend }
 
-table Face | label: Str {
-  outline  | "Outline"
-  galley   | "Proof"
-  changes  | "Changes"
+table Sheet | label: Str {
+  outline   | "Outline"
+  galley    | "Proof"
+  changes   | "Changes"
 }
 
 pub view Paper() {
-  var face = Face.outline
+  var sheet = Sheet.outline
 
   <section class="paper" aria-label="Index">
-    <Tabs id="faces" aria-label="Views" items={Face.all} selected={@face} on.select={@face = value}>
+    <Tabs
+      id="sheets"
+      aria-label="Views"
+      items={Sheet.all}
+      selected={@sheet}
+      on.select={@sheet = value}
+    >
       view label(choice) { "{choice.label}" }
     </Tabs>
     if desk.is_unreadable {
@@ -33,8 +39,8 @@ pub view Paper() {
         "This is a sample, from a book about lighthouses. Try mending it, or paste your own."
       </p>
     }
-    <Panel id="faces">
-      match @face {
+    <Panel id="sheets">
+      match @sheet {
         :outline => <Outline/>
         :galley => <Galley/>
         :changes => <Changes/>
@@ -45,7 +51,7 @@ pub view Paper() {
         "{desk.items.size.with_noun("entry", "entries")} · "
         {desk.line_count.with_noun("line", "lines")}
       </span>
-      if @face == :outline { <StripLegend/> }
+      if @sheet == :outline { <StripLegend/> }
     </footer>
   </section>
 }
