@@ -28,6 +28,10 @@ spec fn is_plain_subheading(item: Item) -> Bool {
 
 // The headings that an entry points to, or may mean to.
 pub fn never_cut(index: Index) -> List<Heading> {
+  claim every heading: Heading {
+    if is_pointed_to(index, heading) or is_looked_under(index, heading) { result.has(heading) }
+  }
+
   index.targets() + looked_under(index) + possible_targets(index)
 }
 

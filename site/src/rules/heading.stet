@@ -14,7 +14,11 @@ pub fn Heading.under(parent: Heading?, name: Str) -> Heading {
   if parent is some(above) { above.child(name) } else { Heading.main(name) }
 }
 
-pub fn Heading.renamed(self, name: Str) -> Heading { Heading.under(@parent(), name) }
+pub fn Heading.renamed(self, name: Str) -> Heading {
+  claim result.parent() == @parent() and result.name() == name
+
+  Heading.under(@parent(), name)
+}
 
 // Reads "lamps: oil" as the subheading "oil" of "lamps". A colon in italics is part of a title.
 pub fn Heading.parse(text: Str) -> Heading {

@@ -16,8 +16,9 @@ pub fn has_pages_in_name(heading: Heading, is_long_book: Bool) -> Bool {
   may_be_a_page(heading) or has_page_after_comma(heading.name(), highest_page)
 }
 
-// Whether a cut may take this name away, with nobody looking at it.
+// Whether a cut may take this subheading's name away, with nobody looking at it.
 pub fn is_safe_to_cut(heading: Heading, is_long_book: Bool) -> Bool {
+  proved require heading.depth() > 0
   claim if result {
     has_no_page_in_name(heading, is_long_book) and not has_digit_after_comma(heading.name())
   }
