@@ -1,5 +1,5 @@
 import test_tabs { css, open_tab, role }
-import ./helpers { exported, open_with, pick, rows }
+import ./helpers { exported, open_paste_dialog, open_with, paste, pick, rows }
 
 with test_tabs
 
@@ -10,6 +10,25 @@ test "the page opens on the sample, with its ranges joined" {
     "beacons. See seamarks", "Bell Rock, xi, 88–104, 90", "building of, 89–101, 93f",
   ]
   expect tab.texts(css(".entries .locators i"))[..2] == ["72", "90"]
+}
+
+test "README.md's Getting started runs as it's shown" {
+  set_time_limit(120s)
+  tab = open_paste_dialog()
+  paste(
+    tab,
+    "lamps, 10-14, 12-16|  wicks, 30, *31*|  oil, 20-22|fuel. See lamps: oil|lanterns. See lamp",
+  )
+  tab.click("Check 5 entries")
+  expect tab.texts(css(".slip p")) == ["lanterns sends readers to lamp, which isn't in the index."]
+  tab.click("Point to “lamps”")
+  tab.click(role(:tab, "Length"))
+  tab.type("Lines allowed", "4")
+  tab.press_in("Lines allowed", "enter")
+  expect tab.texts(css("del, .protected p")) == ["wicks, 30, 31", "lamps: oil"]
+  tab.click("Fold all of these, and save 1 line")
+  expect exported(tab)
+    == "fuel. See lamps: oil|lamps, 10–16, 30, *31*|  oil, 20–22|lanterns. See lamps"
 }
 
 test "the work and the style outlast a reload" {
