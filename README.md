@@ -54,11 +54,11 @@ Stet proves these rules for any index, once it has been read:
 - Putting the outline in order adds, drops and rewords no heading, page or reference.
 
 Smaller rules are proved too. Each is marked **Proved** under its subject below, with the names of
-the functions that have its claims. Every rule without that mark is only tested.
+the functions that have its claims. No rule without that mark is proved.
 
 Above all, **reading pasted text is only tested.** So a page that was taken for part of a name can
 be lost with that name, and the rules about a reference cover just the heading that it was read as
-naming. Limits has examples, and REVIEWS.md has more. These are only tested too:
+naming. Limits has examples. These are only tested too:
 
 - The page prints and exports what the index holds, and both layouts say the same.
 - The order is alphabetical, each heading is below its parent, and general references come last.
@@ -205,14 +205,14 @@ digits that starts below 1000, with or without a mark.
 - A name gets an Odd pages query if a comma in it is followed by something like a page below 1000.
   While the index cites any page from 1000 up, that goes for numbers up to 2100, which the reader
   may have taken for years. A range that reaches 1000 counts as such a page, and a plate doesn't.
-  **Proved:** that goes by the pages that are cited now (`Index.is_long_book`).
 - With no comma at the end of the line above, `30, 41` can't be told from `707, 45` under `Boeing`.
   So a subheading whose whole name reads as a low page stays a subheading, and gets that query too.
   Changes doesn't count its name as a page.
 - **Proved:** Fold into parent and Merge into… are refused just when the heading's name seems to
-  hold pages and you haven't let that query stand (`Draft.merged`). Which names seem to is only
-  tested. Saving a new name is never refused for this, so you can mend it. Nor is nesting or
-  promoting, which keep the name.
+  hold pages and you haven't let that query stand. That goes by whether the index now cites a page
+  from 1000 up (`Draft.merged`, `Index.is_long_book`). Which names seem to is only tested.
+- Saving a new name is never refused for this, so you can mend it. Nor is nesting or promoting,
+  which keep the name.
 - **Proved:** no proposed cut takes such a name, even if its query stands. Nor does it take one that
   has a digit anywhere after a comma, or whose last word reads as a low page (`propose`). Reading a
   word as a page is only tested. So `bells 12, 14` isn't cut, though it gets no query, since it's
@@ -296,11 +296,40 @@ else shows names as typed, so As typed gives back just the text you had.
 
 ## Limits
 
-### Reading lines and names
+In these examples, ` / ` is a new line, and `→` is an indent.
+
+### Reading lines and levels
 
 - A line that was broken in the middle of a name is read as two entries. A year at the start of a
   line is joined to a comma above it, as a page would be, so `films,` runs on into `2001: A Space
   Odyssey` unless the title is in italics.
+- Any small difference in indent makes a level, with no query. The form feed that begins a page of
+  text from a PDF makes that line a subheading, and `—bells / — horns` puts `horns` under `bells`.
+  Entries that are indented under their dividing letters become subheadings of `A` and `B`.
+- `keepers, 14: / →diet, 22; pay, 30` puts `pay` under `diet`.
+- Run in, `. See` takes in the subheadings after it, so `fog, 3; bells. See sirens; horns, 5` makes
+  a reference of `horns, 5`. That's flagged.
+- Italics and indents from a word processor are tested on HTML in the style of Word's and Google
+  Docs', written by hand, and not with those programs. Bold italics are kept as italics, and
+  underlining is lost. Style sheets are ignored, so a class sets no indent, and turns italics
+  neither on nor off.
+- Other formatting is lost with no warning too. Nested lists, and indents by `margin` or in `em`,
+  come out as main headings unless the plain copy has indents. One picture with `alt` text can cost
+  the whole paste its italics.
+
+### Reading names
+
+- With no italics or double quotation marks, a title is split into a heading and a subheading at a
+  semicolon, as in `Frankenstein; or, The Modern Prometheus`. So is one with a colon, if either
+  part begins with anything but A to Z, as in `2001: A Space Odyssey`, `Écosse: A History` or
+  `‘Hyperion: A Fragment’`. There's no query, and a cut may take the second part.
+- A name that has the word "see" and no pages may be cut into a false reference, which is flagged.
+  That happens to `See It Now`, `Canterbury, see of` and `*Things to See in Rome*`, and with Space
+  to `Apostolic See 12`.
+- `; (semicolon)` and `: (colon)` lose their signs, with no query. So do `* (asterisk)` and
+  `- (minus sign)`, which are taken for subheadings.
+- `Amazon.com. See retail` keeps both full stops in its name, and `Yahoo! See retail` gains one.
+  `M*A*S*H` loses two asterisks to italics in Proof and the RTF.
 - A full stop inside a title's marks stays in its name, as that of `“Acme Inc.”` has to. So
   `“Ode.”` and `“Ode”` are two headings, and the first is printed as `“Ode.”, 5` if it's given a
   page. A comma stays in the name too if more of the name follows, as in `“Ode,” 1819`.
@@ -309,15 +338,12 @@ else shows names as typed, so As typed gives back just the text you had.
   at a semicolon, and perhaps a colon, since its closing mark looks like an apostrophe. One that has
   the word "see" and no pages is read as a reference. And one that ends in a comma and a number, as
   `*Psalm, 23*` does, may lose that number to its pages.
-- Italics and indents from a word processor are tested on HTML in the style of Word's and Google
-  Docs', written by hand, and not with those programs. Bold italics are kept as italics, and
-  underlining is lost. Style sheets are ignored, so a page that only a class sets upright inside
-  italics is still marked, and one that only a class sets in italics isn't.
 
 ### Reading pages
 
 - `Great Storm, 1703` is taken to end in a year, unless the index shows that the book is that long,
-  and `Charlemagne, 742–814` is taken to end in pages.
+  and `Charlemagne, 742–814` is taken to end in pages. One line such as `elections, 1992, 1996`
+  makes the book seem long, and then `World War, 1939–1945` cites its dates.
 - The guess of Space is wrong for a short index of names such as `Apollo 11`. With Space, `army of
   12,500` cites two pages, and `fog plate 2` is read as `water table 2` is. With Comma, a name keeps
   a number such as `12,500`, and so `Apollo 11,145` is a name too, unless some line is typed like
@@ -326,6 +352,7 @@ else shows names as typed, so As typed gives back just the text you had.
   `water table 12-13`, unless it has an en dash or a comma. The word has to come each time, so the
   end of `table 12-3, 12-5` is read as pages. These get no query. `fig. 3-4a` and `fig. 4.2–4.5` are
   kept as typed, with an Odd pages query. `fig. 0.1` and `table A-1` stay in the heading's name.
+- `45fig.` loses its full stop.
 - Pages that you retype on a card are all read again, and there `12nn3, 13` is two notes on page 12.
 - Out of order can't see a slip or a date that happens to be in order, as in `Alfred, 45, 849–899`,
   or one in an italic, bold, roman or otherwise marked page. It doesn't compare two lines that have
@@ -334,16 +361,21 @@ else shows names as typed, so As typed gives back just the text you had.
 ### Pages that stay in a name
 
 - If you fold or merge an entry by hand, any pages in its name go with that name. That can happen
-  once you let its query stand, or where there's no query, as with the 12 of `bells 12, 14`.
-  `bells xii` and `bells 1200` may even be cut.
+  once you let its query stand, or where there's no query, as in `bells 12, 14`, `bells, A12, 14`
+  or `bells, XII, 14`. Changes lists the 12, but not the XII. `bells xii` and `bells 1200` may even
+  be cut.
+- With Comma, `“Who Goes There?” 45, 50` keeps 45 in its name, with no query.
 - Even in a long book, a number from 1000 to 2100 stays in the name if a lower page follows, as in
   `bells, 1200, 1300, *45*`, so `Great Storm, 1703, 45` is queried too. If no entry cites a page
   from 1000 up, neither is queried. Nor is a subheading that's just `1200`, with no comma.
 
 ### References
 
-- A reference to a deleted `“Ode”` is flagged, but reads back from the export as pointing to
-  `‘Ode’`, if that's the one heading with its words.
+- Finding a heading by its words can turn a broken reference into a wrong one, with no query, as
+  when `See Turkey` finds `turkey`. One to a deleted `“Ode”` is flagged, but reads back from the
+  export as pointing to `‘Ode’`.
+- Under `birds`, `food. See feeding` is flagged, though `feeding` is its sibling.
+- `See lamps, oil` is flagged, but doesn't keep `lamps: oil for` from being cut.
 - `See Paris, Texas` is read as two references, with no query, if there's no such heading but there
   are `Paris` and `Texas`.
 - A general *See under* for `cost` keeps `cost of` under any heading, since the page can't tell
@@ -352,10 +384,10 @@ else shows names as typed, so As typed gives back just the text you had.
 
 ### Filing and capitals
 
-- `Malcolm X` is filed as a ten, and `The X Files` among the numbers.
+- `Malcolm X` is filed as a ten, before `Malcolm Island`, and `The X Files` among the numbers.
 - A title or a name with no italics or quotation marks can't be told from other words. As
-  subheadings, `As You Like It` is filed under Y, and `An Lushan` under L. A foreign title's article
-  counts, which puts `*La Bohème*` under L.
+  subheadings, `As You Like It` is filed under Y, `An Lushan` under L and `A. J.` under J. A foreign
+  title's article counts, which puts `*La Bohème*` under L.
 - Capitalized knows no other names that should stay small, so `de Gaulle` and `t-test` are printed
   as `De Gaulle` and `T-test`. A reference that leads nowhere has its main heading before its first
   colon, so `See fuel oil` and `See fuel, oil` get no capital from `fuel`.
@@ -375,6 +407,10 @@ else shows names as typed, so As typed gives back just the text you had.
 
 ### Editing, saving and speed
 
+- **Run consecutive pages together** also joins notes and figures, so `212n1, 213n1` becomes
+  `212–13n1`. It can't be asked for the plain pages alone.
+- With both `China` and `china` in the index, typing `china` in **Merge into…** and pressing Enter
+  picks `China`.
 - What's typed on a card but not saved goes when the entry moves or another is picked. Text in the
   paste dialog goes with Cancel or Use the sample. A browser that's killed may lose its last minute
   of saves.
@@ -386,6 +422,8 @@ else shows names as typed, so As typed gives back just the text you had.
   proposed. It took up to 1.1 if every heading had a subheading that must be read back, such as one
   with a colon. The browser's storage has room for roughly three times that many, and an entry
   that's out of order takes about twice the room.
+- Changes is slower if there are many notes. While it was open, with three locators in ten being
+  notes, an Undo took 1.9 seconds with 4,000 entries, and 5 with 10,000.
 
 ## Working on the code
 
