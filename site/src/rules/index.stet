@@ -16,7 +16,7 @@ pub data Entry {
   pages: Pages = Pages(),
   targets: List<Heading> = [],
   disorders: List<Disorder> = [],
-  comma_inside: Text = "",  // This is its `Name`'s, whose text is in its heading.
+  comma_inside: Text = "",  // The heading has the rest of the entry's `Name`.
 }
 
 Entry is Json
